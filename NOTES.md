@@ -1,0 +1,47 @@
+# Notes
+
+## Open questions about the spec
+- **May an artist enter any role at all?** Here they choose from a list that the art director writes, which is also the list that guessers get. A list made of what the artists typed would give their roles away as it grew.
+- **Is "from other teams" a rule, or just who usually answers?** Here it's a rule. People say which team they're on, so it rests on their honesty, though an art director can see and correct every team.
+- **How many is "many others"?** The art director chooses for each round. It starts at three other roles.
+- **Should the art director see the intended roles before closing?** Here they don't, so one from another team may answer too.
+- **Who may join?** Anyone who can reach the site and confirm an email address, and every member sees every round's pictures. A studio with unannounced work, or one that fears second accounts, should turn that off in share/joining.stet and invite people instead.
+
+## Rules that must always hold
+A round goes through three stages: pinning, guessing and closed.
+
+| Who | May see | May do |
+|-|-|-|
+| A visitor | Nothing | Join, or sign in |
+| A member | Every round, its numbers and its pictures. Their own intended roles and guesses. The results of a closed round | Choose their team once. Pin, change and take down their own sketches during pinning. Answer a round during guessing |
+| An art director | The same, and who drew each sketch, how many people have answered, and everyone's email address | The same, and set up, open, close and delete any round. Take down any sketch during pinning. Correct teams, and invite or disable members |
+| An admin | The same | The same, and make people art directors or admins |
+
+1. Until a round is closed, nobody but its artist can see a sketch's intended role.
+2. Until a round is closed, nobody can see anyone else's guesses.
+3. An artist can't answer a round that contains their own work.
+4. Nobody answers a round that contains work from their own team.
+5. A pair is flagged as confused only when each sketch was given the other's role at least the chosen number of times, and every such pair is flagged. Two sketches that are meant as the same role are never a confused pair.
+6. A person counts once in a round, and only if they chose a role for every number.
+7. Only an art director sets up, opens, closes or deletes a round.
+8. A round only moves forward, so nobody guesses after the roles have been shown.
+9. Once guessing has begun, the sketches, their intended roles and the list of roles don't change.
+10. Guesses are only made or changed while the round is open for guessing.
+11. Nobody pins or guesses in someone else's name, or changes someone else's intended role.
+12. Once someone has chosen a team, only an art director can change it.
+
+## Other rules that people will notice
+- A round offers 2 to 24 roles, in alphabetical order. Roles that no sketch is meant as are decoys, and several sketches may be meant as the same role.
+- Roles can be added during pinning, but none can be removed or respelled while any sketch is pinned. Refusing only the ones in use would show which those are.
+- An artist chooses their sketch's number, from 1 to 99, to match the wall. No two in a round are the same.
+- A sketch counts as the work of the team that its artist was on when they pinned it.
+- A round needs two sketches before it can be opened. It can be closed with no answers.
+- Each guess is saved as it's made, and can be changed until closing. There's nothing to hand in.
+- Guesses that were made before someone moved to an artist's team still count, but they can't add to them or change them.
+- A guesser may say what made them choose a role. The results show that without their name, though the server does record it.
+- Members aren't told who drew a sketch until its round is closed.
+- A role is a magnet when sketches that are meant as enough different other roles were each given it at least the chosen number of times.
+- An art director can change both of those numbers at any stage, even after closing, and everyone then sees the same new flags.
+- A sketch "reads clearly" if at least two thirds chose its role. It's "misread" if some other role was chosen more often than its own, and otherwise "mixed".
+- A picture is optional, and is a PNG or a JPEG of up to 10 MB. Its file name and embedded text are dropped, since either might name the role.
+- Deleting a round deletes its sketches, pictures and guesses for good.
