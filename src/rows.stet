@@ -1,0 +1,32 @@
+// The rows that the server saves. A form shows the message that follows each `where`.
+import ../share/limits { max_roles }
+
+pub type UserName = Text
+  where not it.is_blank() and it.char_count() <= 100, "Enter a name of up to 100 characters."
+
+// ## Rounds
+
+pub type Title = Text
+  where not it.is_blank() and it.char_count() <= 80, "Enter a title of up to 80 characters."
+
+pub type Brief = Text where it.char_count() <= 500, "Keep this to 500 characters."
+
+// What a character is meant to be, such as a healer. An account's role is in roles.stet.
+pub type RoleName = Text
+  where not it.is_blank() and it.char_count() <= 30, "Keep each role to 30 characters."
+
+pub type RoleList = List<RoleName> where 2 <= it.size <= max_roles, "List from 2 to 24 roles."
+
+pub type Times = Int where 1 <= it <= 999, "Choose a number from 1 to 999."
+pub type RoleCount = Int where 2 <= it < max_roles, "Choose a number from 2 to 23."
+
+// A sketch is taken for a role once it's been given that role `times` times. A role is a magnet
+// once sketches of `magnet_roles` other roles are taken for it.
+pub data Thresholds { times: Times = 3, magnet_roles: RoleCount = 3 }
+
+// What an art director chooses for a round.
+pub data Setup { title: Title, brief: Brief = "", roles: RoleList, thresholds: Thresholds }
+
+pub type Stage = pinning | guessing | closed
+
+pub data Round { setup: Setup, director_id: Text, stage: Stage = :pinning, stage_began: Moment }
