@@ -6,6 +6,12 @@
 :root { --font-heading: "Iowan Old Style", "Palatino Linotype", Georgia, "Liberation Serif", serif }
 
 .short-form { max-width: 26rem }
+.setup { max-width: 46rem }
+.hinted { display: grid; gap: 0.35rem; align-content: start }
+.hinted > small { color: var(--muted-foreground) }
+.brief { max-width: 46rem; white-space: pre-line; overflow-wrap: anywhere }
+.roles { --gap: 0.35rem; margin: 0; padding: 0; list-style: none }
+.roles > li { margin: 0 }
 
 .sign-in { width: 100%; max-width: 24rem; margin-inline: auto }
 .signed-out { visibility: hidden }

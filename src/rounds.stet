@@ -1,5 +1,6 @@
 // The rounds, as every member sees them.
 import server/backend { User }
+import ./access
 import ./account
 import ./rows { Round, Setup, Stage }
 import ./state { State }
@@ -9,6 +10,10 @@ pub data Summary { key id: Text, setup: Setup, director: Text, stage: Stage, sta
 // Gives the newest first.
 export query list(_user: User, db: State) -> List<Summary> {
   db.rounds.all().reversed().to_list().map(((id, round)) => summarize(db, id, round))
+}
+
+export query one(_user: User, db: State, id: Text) -> Summary {
+  summarize(db, id, access.round(db, id))
 }
 
 fn summarize(db: State, id: Str, round: Round) -> Summary {

@@ -1,14 +1,84 @@
-// The first screen, which lists the rounds.
-import ../../src/rounds
+// The first screen, which lists the rounds by stage.
+import icons { Icon }
+import widgets/relative_time { RelativeTime }
+import ../../src/account
+import ../../src/rounds { Summary }
+import ../../src/rows { Stage }
 import ./layout { Shell }
 
+// What needs someone's attention comes first.
+const stage_order: List<Stage> = [:guessing, :pinning, :closed]
+
+table heading(stage: Stage) -> Str {
+  :guessing => "Open for guessing"
+  :pinning  => "Being pinned"
+  :closed   => "Closed"
+}
+
+table began_as(stage: Stage) -> Str {
+  :pinning  => "set up"
+  :guessing => "opened"
+  :closed   => "closed"
+}
+
 view RoundsScreen() at "/" in Shell {
+  live me = await Server.account.me()
   live all_rounds = await Server.rounds.list()
 
   <title>"Rounds"</title>
-  <h1>"Rounds"</h1>
-  if @all_rounds.is_empty() { <p class="empty">"There are no rounds yet."</p> }
-  <ul class="list">
-    for round in @all_rounds { <li>{round.setup.title}</li> }
-  </ul>
+  <header>
+    <hgroup>
+      <h1>"Rounds"</h1>
+      <p>"Do the characters on the wall read as their artists meant them?"</p>
+    </hgroup>
+    if @me.is_director {
+      <a class="button primary" href="/rounds/new"><Icon name={icons.plus}/>"New round"</a>
+    }
+  </header>
+  if @all_rounds.is_empty() { <HowItWorks/> }
+  for stage in stage_order key stage {
+    at_stage = @all_rounds.filter(round => round.stage == stage)
+    if at_stage.is_empty() { continue }
+    <section>
+      <h2>{heading(stage)}</h2>
+      <ul class="rounds">
+        for round in at_stage { <RoundCard round={round}/> }
+      </ul>
+    </section>
+  }
+}
+
+view RoundCard(round: Summary) {
+  <li class="card">
+    <h3><a href="/rounds/{round.id}">{round.setup.title}</a></h3>
+    <p class="muted facts">
+      "{round.director} · {began_as(round.stage)} "
+      <RelativeTime at={round.stage_began} is_past={true}/>
+    </p>
+  </li>
+}
+
+view HowItWorks() {
+  <p class="empty">"There are no rounds yet."</p>
+  <ol class="how">
+    <li class="card">
+      <Icon name={icons.pin}/>
+      <h2>"Artists pin"</h2>
+      <p>
+        "An art director sets up a round. Artists number their sketches, and say in secret which role each is meant to suggest."
+      </p>
+    </li>
+    <li class="card">
+      <Icon name={icons.eye}/>
+      <h2>"Colleagues guess"</h2>
+      <p>"People from other teams look at the wall, and choose a role for every number."</p>
+    </li>
+    <li class="card">
+      <Icon name={icons.arrow_left_right}/>
+      <h2>"Everyone finds out"</h2>
+      <p>
+        "Closing the round shows what read as intended, and which characters were mistaken for each other."
+      </p>
+    </li>
+  </ol>
 }

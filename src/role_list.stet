@@ -1,0 +1,19 @@
+// The list of roles that a round offers.
+import unicode
+import ./rows { RoleList, RoleName }
+
+// Trims the roles, drops those that repeat another but for case, and sorts them, so that their
+// order says nothing about the sketches. Returns none if that leaves too few.
+pub fn tidy(typed: [RoleName]) -> RoleList? {
+  var seen = Set<Text>(), roles = List<RoleName>()
+  for role in typed {
+    name = RoleName.of(Text(unicode.trim(role))) else continue
+    if seen.add(unicode.name_key(name)) { roles.push(name) }
+  }
+
+  roles.sort_by(role => unicode.name_key(role))
+  RoleList.of(roles)
+}
+
+expect tidy(["mage", " Healer ", "Thief", "MAGE"]) == RoleList.of(["Healer", "mage", "Thief"])
+expect tidy(["Healer", "healer "]) is none

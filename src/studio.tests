@@ -1,0 +1,27 @@
+// What the scenes share: a small studio, and the steps of a round.
+import calls { CallError, ExportCall }
+import server/scenarios { TestClient }
+import ./account { signed_in }
+import ./directing
+import ./rows { Setup, Thresholds }
+
+pub fn village() -> Setup {
+  Setup {
+    title: "Village",
+    roles: ["Guard", "Healer", "Mage", "Merchant", "Thief"],
+    thresholds: Thresholds { times: 2, magnet_roles: 2 },
+  }
+}
+
+// Returns the art director, and the id of a round that's ready for pinning.
+pub fn new_round() -> (TestClient, Text) {
+  director = signed_in("admin")
+  id = director.send(Server.directing.create(village()))
+  (director, id)
+}
+
+// Returns what the person is told, or "" if the call isn't refused.
+pub fn refusal<T: Owned>(client: TestClient, call: ExportCall<T>) -> Text {
+  _ = client.send(call) catch error { return error.message }
+  ""
+}
