@@ -1,12 +1,15 @@
 @import "stet/look";
 
 /* The build works out the page's colors from this one. `stet doc PAGE-PARTS.look` has the other settings, and the classes. */
-@palette { color: #b4442a; gray: warm }
+@palette { color: #3450a1; gray: warm }
 
 :root { --font-heading: "Iowan Old Style", "Palatino Linotype", Georgia, "Liberation Serif", serif }
 
 .short-form { max-width: 26rem }
 .setup { max-width: 46rem }
+.team-question { display: flex; flex-wrap: wrap; flex-direction: row; align-items: center; justify-content: space-between; gap: 0.75rem 2rem; background: var(--selected) }
+.team-question > hgroup { flex: 1 1 20rem }
+.team-question > * { margin: 0 }
 .hinted { display: grid; gap: 0.35rem; align-content: start }
 .hinted > small { color: var(--muted-foreground) }
 .brief { max-width: 46rem; white-space: pre-line; overflow-wrap: anywhere }

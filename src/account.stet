@@ -9,11 +9,12 @@ import ./state { database, State }
 
 pub fn name_of(db: State, user_id: Str) -> Text { db.names.get(user_id) else "" }
 
-pub data Profile { name: Text, is_director: Bool, is_admin: Bool }
+pub data Profile { name: Text, team: Text?, is_director: Bool, is_admin: Bool }
 
 export query me(user: User, db: State) -> Profile {
   Profile {
     name: name_of(db, user.id),
+    team: db.teams.get(user.id).map(team => Text(team)),
     is_director: access.is_director(user),
     is_admin: access.is_admin(user),
   }

@@ -4,6 +4,9 @@ import ../share/limits { max_roles }
 pub type UserName = Text
   where not it.is_blank() and it.char_count() <= 100, "Enter a name of up to 100 characters."
 
+pub type TeamName = Text
+  where not it.is_blank() and it.char_count() <= 40, "Enter a team of up to 40 characters."
+
 // ## Rounds
 
 pub type Title = Text

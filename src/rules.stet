@@ -11,6 +11,14 @@ pub fn Change.names_are_own(self) -> Bool {
   @is_by_director() or @after.names.all_changes(@before.names, (id, _, _) => id == @user_id)
 }
 
+pub fn Change.teams_are_chosen_once(self) -> Bool {
+  @is_by_director()
+    or @after.teams.all_changes(
+      @before.teams,
+      (id, old_team, _) => id == @user_id and old_team is none,
+    )
+}
+
 pub fn Change.rounds_are_directed(self) -> Bool {
   @is_by_director() or @after.rounds.all_changes(@before.rounds, (_, _, _) => false)
 }

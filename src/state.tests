@@ -9,10 +9,11 @@ fn round_at(stage: Stage) -> Round {
   Round { setup, director_id: "dee", stage, stage_began: Moment.epoch() }
 }
 
-// Has one round, "r".
+// Has one round, "r". Ann is on the art team.
 fn sample(stage: Stage) -> State {
   var current = State {}
   current.rounds.insert("r", round_at(stage))
+  current.teams.insert("ann", "Art")
   current
 }
 
@@ -29,6 +30,15 @@ test "only an art director can set someone else's name" {
   expect broken_by(:pinning, "ann", db => db.names.put("ann", "Ann")) == ""
   expect broken_by(:pinning, "dee", director, db => db.names.put("ann", "Ann")) == ""
   expect broken_by(:pinning, "bo", db => db.names.put("ann", "Ann")).contains("else's name")
+}
+
+test "only an art director can change a team that's been chosen" {
+  rule = "a team that's been chosen"
+  expect broken_by(:pinning, "new", db => db.teams.put("new", "Audio")) == ""
+  expect broken_by(:pinning, "dee", director, db => db.teams.put("ann", "Audio")) == ""
+  expect broken_by(:pinning, "ann", db => db.teams.put("ann", "Audio")).contains(rule)
+  expect broken_by(:pinning, "ann", db => db.teams.remove("ann")).contains(rule)
+  expect broken_by(:pinning, "ann", db => db.teams.put("new", "Audio")).contains(rule)
 }
 
 test "only an art director can change a round" {

@@ -1,9 +1,16 @@
 // What the scenes share: a small studio, and the steps of a round.
 import calls { CallError, ExportCall }
 import server/scenarios { TestClient }
-import ./account { signed_in }
+import ./account { joined, signed_in }
 import ./directing
-import ./rows { Setup, Thresholds }
+import ./rows { Setup, TeamName, Thresholds }
+import ./teams
+
+pub fn on_team(name: Str, team: TeamName) -> TestClient {
+  person = joined(name)
+  person.send(Server.teams.choose(team))
+  person
+}
 
 pub fn village() -> Setup {
   Setup {

@@ -3,10 +3,16 @@ import ../../src/account
 import ./layout { Field, Shell }
 
 view AccountScreen() at "/account" in Shell {
+  live me = await Server.account.me()
   var is_changed = false
 
   <title>"Your account"</title>
-  <h1>"Your account"</h1>
+  <hgroup>
+    <h1>"Your account"</h1>
+    if @me.team is some(team) {
+      <p>"You're on the {team} team. An art director can change that."</p>
+    }
+  </hgroup>
   <form
     class="card short-form"
     on.submit={

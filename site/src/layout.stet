@@ -3,8 +3,10 @@ import avatar { Avatar }
 import icons { Icon }
 import router
 import widgets/menus
+import widgets/toasts
 import ../../src/account
 import ./sign_in { SignInAgain }
+import ./team_forms { TeamQuestion }
 
 pub const app_name = "Which Sketch Is the Healer"
 
@@ -45,8 +47,12 @@ pub view Shell(children: view()) in Layout {
       </nav>
       <div class="row"><AccountMenu name={@me.name}/></div>
     </header>
-    <main class="flow">children()</main>
+    <main class="flow">
+      if @me.team is none and @section == "rounds" { <TeamQuestion/> }
+      children()
+    </main>
   </div>
+  <toasts.ToastList/>
 }
 
 view AccountMenu(name: Str) {

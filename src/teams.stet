@@ -1,0 +1,48 @@
+// Which team each person is on. That decides which rounds they may answer.
+import calls { Edit }
+import unicode
+import server/backend { Staff, Tx, User }
+import ./rows { TeamName }
+import ./state { State }
+
+// The teams that anyone is on, in alphabetical order.
+export query list(_user: User, db: State) -> List<Text> {
+  var seen = Set<Text>(), teams = List<Text>()
+  for team in db.teams.all().values() {
+    if seen.add(team) { teams.push(team) }
+  }
+
+  teams.sorted_by(team => unicode.name_key(team))
+}
+
+// A person chooses only once, or they could leave a team just to answer its round.
+export mutation choose(edit db: State, edit tx: Tx, team: TeamName) {
+  if db.teams.get(tx.user_id) is some(current) {
+    fail calls.forbidden("You're already on {current}. An art director can change that.")
+  }
+
+  db.teams.put(tx.user_id, usual_spelling(db, team, tx.user_id))
+}
+
+export mutation correct(
+  _director: Staff,
+  edit db: State,
+  person_id: Text,
+  change: Edit<TeamName?>,
+) -> TeamName? {
+  if not db.names.has(person_id) { fail calls.not_found("That person is no longer here.") }
+  typed = change.over(db.teams.get(person_id)) else fail calls.invalid("Enter their team.")
+  team = usual_spelling(db, typed, person_id)
+  db.teams.put(person_id, team)
+  team
+}
+
+// Teams are compared by name, so "audio " has to join those who are already on "Audio".
+fn usual_spelling(db: State, typed: TeamName, person_id: Str) -> TeamName {
+  wanted = unicode.name_key(typed)
+  for (id, team) in db.teams.all().to_list() {
+    if id != person_id and unicode.name_key(team) == wanted { return team }
+  }
+
+  TeamName.of(Text(unicode.trim(typed))) else typed
+}

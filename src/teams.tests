@@ -1,0 +1,38 @@
+import test_tabs { css }
+import server/scenarios
+import ./account { joined, signed_in }
+import ./main { play }
+import ./people { id_of }
+import ./studio { on_team, refusal }
+
+with scenarios
+
+test "a newcomer is asked for their team, and joins it however they spell it" with test_tabs {
+  play(() => {
+    (_, _, bo) = (on_team("ann", " Concept art"), on_team("cy", "Audio"), joined("bo"))
+    tab = bo.open_tab("/")
+    tab.type("Your team", "concept ART ")
+    tab.click("Save team")
+    expect not tab.is_visible("Which team are you on?")
+    expect bo.send(Server.account.me()).team == "Concept art"
+    expect bo.send(Server.teams.list()) == ["Audio", "Concept art"]
+  })
+}
+
+test "a member can't change their team, but an art director can" with test_tabs {
+  play(() => {
+    (ann, director) = (on_team("ann", "Art"), signed_in("admin"))
+    expect refusal(ann, Server.teams.choose("Audio"))
+      == "You're already on Art. An art director can change that."
+    moving = Server.teams.correct(id_of(director, "ann"), Edit.of(some("Art"), some("Audio")))
+    expect ann.send(moving) fails e and e.kind is :forbidden
+
+    tab = director.open_tab("/people")
+    tab.click("Change ann@example.com")
+    tab.click("Change team")
+    tab.type("Their team", "Audio")
+    tab.click("Save")
+    expect ann.send(Server.account.me()).team == "Audio"
+    expect tab.is_visible(css("td", text: "Audio"))
+  })
+}
