@@ -1,10 +1,14 @@
+import calls { Edit }
 import server/access_test { Customer }
 import server/scenarios { anonymous }
 import server/two_worlds
 import ./account { joined, signed_in }
 import ./main { play }
 import ./people { invited }
-import ./studio { new_round }
+import ./rows { Remark }
+import ./studio { new_round, pin }
+import ./teams
+import ./sketches { Intent }
 
 // This fails if a user can see or change what's another's, or use what's only for staff. It finds
 // each export by itself. What the whole studio is meant to share is listed here.
@@ -15,6 +19,7 @@ test "each route keeps users apart" with scenarios {
     :shared("/_calls/reset/*"),
     :shared("/_calls/rounds/*"),
     :shared("/_calls/teams/list"),
+    :shared_input("/_calls/sketches/*", "round_id"),
   ])
 }
 
@@ -46,7 +51,11 @@ fn set_up_users(name: Str) -> Customer {
   expect signed_out.post("/_calls/sign_out", "").status() == 204
   ((clerk, _), (leaver, leaver_id)) =
     (invited("clerk-{name}", :director), invited("left-{name}", :director))
-  _ = new_round()
+  (_, round_id) = new_round()
+  user.send(Server.teams.choose("Art"))
+  clues = Remark.of("{name}'s staff") else panic("that's short enough")
+  first_try = Edit.of(Intent { role: "Healer" }, Intent { role: "Healer", clues })
+  _ = user.send(Server.sketches.change_intent(pin(user, round_id, 1, "Healer"), first_try))
   Customer {
     people: [user],
     staff: [copy admin, copy clerk],  // They may see every user's data.

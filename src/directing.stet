@@ -3,7 +3,7 @@ import calls { Edit }
 import server/backend { Staff, Tx }
 import ./access
 import ./role_list
-import ./rows { Round, Setup }
+import ./rows { RoleList, Round, Setup }
 import ./state { State }
 
 // Returns the new round's id.
@@ -16,8 +16,23 @@ export mutation create(director: Staff, edit db: State, edit tx: Tx, setup: Setu
 export mutation update(_director: Staff, edit db: State, id: Text, change: Edit<Setup>) -> Setup {
   round = access.round(db, id)
   setup = tidy(change.over(round.setup))
+  if setup.roles != round.setup.roles { check_new_roles(db, id, round, setup.roles) }
   db.rounds.put(id, Round { ..round, setup })
   setup
+}
+
+// This doesn't look at which roles are in use, since a refusal would then give them away.
+fn check_new_roles(db: State, id: Str, round: Round, roles: RoleList) {
+  if round.stage is not :pinning {
+    fail calls.invalid("The roles can't change once guessing has begun.", field: "roles")
+  }
+
+  if db.sketches.count_under(id) > 0 and not round.setup.roles.all(role => roles.has(role)) {
+    fail calls.invalid(
+      "Sketches have been pinned, so roles can be added but not removed.",
+      field: "roles",
+    )
+  }
 }
 
 fn tidy(setup: Setup) -> Setup {

@@ -1,4 +1,5 @@
 // The list of roles that a round offers.
+import calls
 import unicode
 import ./rows { RoleList, RoleName }
 
@@ -17,3 +18,9 @@ pub fn tidy(typed: [RoleName]) -> RoleList? {
 
 expect tidy(["mage", " Healer ", "Thief", "MAGE"]) == RoleList.of(["Healer", "mage", "Thief"])
 expect tidy(["Healer", "healer "]) is none
+
+pub fn check_offered(roles: RoleList, role: RoleName) {
+  if not roles.has(role) {
+    fail calls.invalid("“{role}” isn't one of this round's roles.", field: "role")
+  }
+}

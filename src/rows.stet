@@ -33,3 +33,14 @@ pub data Setup { title: Title, brief: Brief = "", roles: RoleList, thresholds: T
 pub type Stage = pinning | guessing | closed
 
 pub data Round { setup: Setup, director_id: Text, stage: Stage = :pinning, stage_began: Moment }
+
+// ## Sketches
+
+pub type Number = Int where 1 <= it <= 99, "Choose a number from 1 to 99."
+pub type Remark = Text where it.char_count() <= 200, "Keep this to 200 characters."
+
+// `team` is the one that the artist was on when they pinned it.
+pub data Sketch { id: Text, number: Number, artist_id: Text, team: TeamName }
+
+// What a sketch is meant to suggest, and what its artist hopes will give that away.
+pub data Intent { role: RoleName, clues: Remark = "" }

@@ -1,5 +1,6 @@
 // What each change to the saved rows has to keep to. `State.rules` names these and runs them.
 import ./roles { Role }
+import ./rows { Stage }
 import ./state { State }
 
 // One transaction, and who it was made for.
@@ -21,4 +22,45 @@ pub fn Change.teams_are_chosen_once(self) -> Bool {
 
 pub fn Change.rounds_are_directed(self) -> Bool {
   @is_by_director() or @after.rounds.all_changes(@before.rounds, (_, _, _) => false)
+}
+
+// An art director may take someone's sketch down, but can't put another in their name.
+pub fn Change.sketches_are_own(self) -> Bool {
+  own_sketches = @after.sketches.all_changes(@before.sketches, (_, old_sketch, new_sketch) => {
+    was_own = old_sketch is none or old_sketch?.artist_id == @user_id
+    match new_sketch {
+      some(sketch) => was_own and sketch.artist_id == @user_id
+      none => was_own or @is_by_director()
+    }
+  })
+
+  // An intent belongs to its sketch's artist, and is only removed along with that sketch.
+  own_intents = @after.intents.all_changes(@before.intents, (key, _, new_intent) => {
+    match new_intent {
+      some(intent) => intent.owner == @user_id and @after.sketches.get(key)?.artist_id == @user_id
+      none => not @after.sketches.has(key)
+    }
+  })
+
+  own_sketches and own_intents
+}
+
+pub fn Change.wall_changes_in_pinning(self) -> Bool {
+  @after.sketches.all_changes(@before.sketches, (key, _, _) => @stays_at(key.0, :pinning))
+    and @after.intents.all_changes(@before.intents, (key, _, _) => @stays_at(key.0, :pinning))
+}
+
+fn Change.stays_at(self, round_id: Str, stage: Stage) -> Bool {
+  @before.rounds.get(round_id)?.stage == stage and @after.rounds.get(round_id)?.stage == stage
+}
+
+// The list is free while the wall is empty, can grow during the rest of pinning, and is then fixed.
+pub fn Change.roles_stay_listed(self) -> Bool {
+  @after.rounds.all_changes(@before.rounds, (id, old_round, new_round) => {
+    (some(was), some(now)) = (old_round, new_round) else return true
+    if was.setup.roles == now.setup.roles { return true }
+    was.stage is :pinning
+      and (@after.sketches.count_under(id) == 0
+        or was.setup.roles.all(role => now.setup.roles.has(role)))
+  })
 }

@@ -1,10 +1,11 @@
 // What the server saves. Rows are held in memory, and each change is synced to a log on disk before
 // the reply is sent.
 import server/members
+import server/private_rows { Private }
 import server/saved_state
 import server/store
 import ./roles { Role }
-import ./rows { Round, TeamName, UserName }
+import ./rows { Intent, Round, Sketch, TeamName, UserName }
 import ./rules
 
 pub type State {
@@ -12,9 +13,17 @@ pub type State {
   pub names: store.Table<Text, UserName> = store.Table(),
   pub teams: store.Table<Text, TeamName> = store.Table(),  // by user id
   pub rounds: store.Table<Text, Round> = store.Table(),    // by id, so the oldest is first
+
+  // By round and number. An intent belongs to its sketch's artist.
+  pub sketches: store.Table<(Text, Int), Sketch> = store.Table(),
+  pub intents: store.Table<(Text, Int), Private<Intent>> = store.Table(),
 }
 
 pub State is store.Tables
+
+pub fn State.sketches_in(self, round_id: Str) -> List<Sketch> {
+  @sketches.all().under(round_id).values()
+}
 
 pub const database = saved_state.Database<State>.new()
 
@@ -36,7 +45,7 @@ pub State is saved_state.Stored {
   // nothing is saved. Each `proved require` has `stet prove` show that no mutation breaks one.
   fn rules(before: State, after: State, edit tx: saved_state.Tx) {
     // A new table won't compile until it's listed here, so that it isn't left without a rule.
-    State { names: _, teams: _, rounds: _ } = after
+    State { names: _, teams: _, rounds: _, sketches: _, intents: _ } = after
     change = rules.Change { before, after, user_id: tx.user_id, role: tx.role }
 
     tx.guard_rule("only an art director can set someone else's name", change.names_are_own())
@@ -50,5 +59,17 @@ pub State is saved_state.Stored {
     directed =
       tx.keeps_rule("only an art director can change a round", change.rounds_are_directed())
     proved require directed
+
+    own_sketches =
+      tx.keeps_rule("only its artist can pin or change a sketch", change.sketches_are_own())
+    proved require own_sketches
+
+    wall_stays =
+      tx.keeps_rule("the wall only changes during pinning", change.wall_changes_in_pinning())
+    proved require wall_stays
+
+    roles_stay =
+      tx.keeps_rule("a role that may be in use stays on the list", change.roles_stay_listed())
+    proved require roles_stay
   }
 }

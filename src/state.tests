@@ -1,6 +1,6 @@
 // These tests break each rule in `State.rules` on purpose. The mutations never do, so nothing else
 // would notice if a rule were weakened or removed.
-import ./rows { Setup, Stage, Thresholds }
+import ./rows { Number, RoleList, Setup, Stage, Thresholds }
 
 const director = Role.director.rank()
 
@@ -9,12 +9,32 @@ fn round_at(stage: Stage) -> Round {
   Round { setup, director_id: "dee", stage, stage_began: Moment.epoch() }
 }
 
-// Has one round, "r". Ann is on the art team.
+// Has one round, "r", in which Ann of the art team has pinned number 1.
 fn sample(stage: Stage) -> State {
   var current = State {}
   current.rounds.insert("r", round_at(stage))
   current.teams.insert("ann", "Art")
+  force_pin(edit current, 1, "ann")
   current
+}
+
+// Records a sketch with none of the mutation's checks.
+fn force_pin(edit current: State, number: Number, artist_id: Str) {
+  current.sketches.put(("r", number), Sketch { id: "s{number}", number, artist_id, team: "Art" })
+  current.intents.put(("r", number), Private(artist_id, Intent { role: "Healer" }))
+}
+
+fn force_take_down(edit current: State) {
+  current.sketches.remove(("r", 1))
+  current.intents.remove(("r", 1))
+}
+
+fn force_intent(edit current: State, owner: Str) {
+  current.intents.put(("r", 1), Private(owner, Intent { role: "Mage" }))
+}
+
+fn force_roles(edit current: State, roles: RoleList) {
+  _ = current.rounds.update("r", round => { round.setup.roles = roles })
 }
 
 // Returns the name of the first rule that this edit breaks, or "" if the rules allow it.
@@ -47,4 +67,35 @@ test "only an art director can change a round" {
   expect broken_by(:pinning, "ann", db => db.rounds.put("s", round_at(:pinning))).contains(rule)
   expect broken_by(:guessing, "ann", db => db.rounds.put("r", round_at(:closed))).contains(rule)
   expect broken_by(:closed, "ann", db => db.rounds.remove("r")).contains(rule)
+}
+
+test "only its artist can pin or change a sketch" {
+  rule = "only its artist"
+  expect broken_by(:pinning, "bo", db => force_pin(edit db, 2, "bo")) == ""
+  expect broken_by(:pinning, "ann", db => force_intent(edit db, "ann")) == ""
+  expect broken_by(:pinning, "ann", db => force_take_down(edit db)) == ""
+  expect broken_by(:pinning, "dee", director, db => force_take_down(edit db)) == ""
+  expect broken_by(:pinning, "bo", db => force_take_down(edit db)).contains(rule)
+
+  rank = each(0, director)
+  expect broken_by(:pinning, "bo", rank, db => force_pin(edit db, 2, "ann")).contains(rule)
+  expect broken_by(:pinning, "bo", rank, db => force_pin(edit db, 1, "bo")).contains(rule)
+  expect broken_by(:pinning, "bo", rank, db => force_intent(edit db, "ann")).contains(rule)
+  expect broken_by(:pinning, "bo", rank, db => force_intent(edit db, "bo")).contains(rule)
+  expect broken_by(:pinning, "bo", rank, db => db.intents.remove(("r", 1))).contains(rule)
+}
+
+test "the wall only changes during pinning" {
+  (rule, stage) = ("the wall only changes", each(Stage.guessing, Stage.closed))
+  expect broken_by(stage, "ann", db => force_pin(edit db, 2, "ann")).contains(rule)
+  expect broken_by(stage, "ann", db => force_intent(edit db, "ann")).contains(rule)
+  expect broken_by(stage, "dee", director, db => force_take_down(edit db)).contains(rule)
+}
+
+test "a role that may be in use stays on the list" {
+  rule = "stays on the list"
+  (longer, other): (RoleList, RoleList) = (["Healer", "Mage", "Thief"], ["Healer", "Thief"])
+  expect broken_by(:pinning, "dee", director, db => force_roles(edit db, longer)) == ""
+  expect broken_by(:pinning, "dee", director, db => force_roles(edit db, other)).contains(rule)
+  expect broken_by(:guessing, "dee", director, db => force_roles(edit db, longer)).contains(rule)
 }

@@ -3,7 +3,8 @@ import calls { CallError, ExportCall }
 import server/scenarios { TestClient }
 import ./account { joined, signed_in }
 import ./directing
-import ./rows { Setup, TeamName, Thresholds }
+import ./rows { Number, RoleName, Setup, TeamName, Thresholds }
+import ./sketches { Intent, Pin }
 import ./teams
 
 pub fn on_team(name: Str, team: TeamName) -> TestClient {
@@ -25,6 +26,12 @@ pub fn new_round() -> (TestClient, Text) {
   director = signed_in("admin")
   id = director.send(Server.directing.create(village()))
   (director, id)
+}
+
+pub fn pin(artist: TestClient, round_id: Str, number: Number, role: RoleName) -> Pin {
+  artist.send(Server.sketches.pin(round_id, number, Intent { role }))
+  wall = artist.send(Server.sketches.wall(round_id))
+  (wall.first_where(card => card.pin.number == number) else panic("it was just pinned")).pin
 }
 
 // Returns what the person is told, or "" if the call isn't refused.

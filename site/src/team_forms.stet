@@ -9,6 +9,7 @@ import ../../src/teams
 pub view TeamQuestion() {
   var typed = ""
 
+  // allow(unchecked-edit): It's only shown to someone who has no team yet.
   <form class="card team-question" on.submit={await Server.teams.choose(form)}>
     <hgroup>
       <h2>"Which team are you on?"</h2>

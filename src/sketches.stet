@@ -1,0 +1,93 @@
+// The sketches on a round's wall, and what their artists mean them to be.
+import calls { Edit }
+import server/backend { Tx, User }
+import server/private_rows { Private }
+import ./access
+import ./account
+import ./role_list
+import ./rows { Number, Remark, RoleName, Sketch }
+import ./state { State }
+
+// Which sketch someone is looking at. A number can be used again once its sketch is taken down.
+pub data Pin { id: Text, round_id: Text, number: Number }
+
+// The page's copy of `rows.Intent`.
+pub data Intent { role: RoleName, clues: Remark = "" }
+
+fn shown(saved: rows.Intent) -> Intent { Intent { role: saved.role, clues: saved.clues } }
+
+fn sealed(artist_id: Str, intent: Intent) -> Private<rows.Intent> {
+  Private(artist_id, rows.Intent { role: intent.role, clues: intent.clues })
+}
+
+// A sketch, with only as much as the user may know of it.
+pub data Card { pin: Pin, artist: Text?, intent: Intent?, is_mine: Bool, may_take_down: Bool }
+
+// Gives the sketches in the order of their numbers.
+export query wall(user: User, db: State, round_id: Text) -> List<Card> {
+  stage = access.round(db, round_id).stage
+  db.sketches_in(round_id).map(sketch => Card {
+    pin: pin_of(round_id, sketch),
+    artist: if access.may_know_artist(user, stage, sketch) {
+      account.name_of(db, sketch.artist_id)
+    } else {
+      none
+    },
+    intent: access.intent(db, user.id, round_id, sketch.number).map(shown),
+    is_mine: sketch.artist_id == user.id,
+    may_take_down: stage is :pinning and access.may_take_down(user.id, user.role, sketch),
+  })
+}
+
+fn pin_of(round_id: Str, sketch: Sketch) -> Pin {
+  Pin { id: sketch.id, round_id, number: sketch.number }
+}
+
+export mutation pin(edit db: State, edit tx: Tx, round_id: Text, number: Number, intent: Intent) {
+  round = access.round_to_pin(db, round_id)
+  team = db.teams.get(tx.user_id) else fail calls.forbidden(access.no_team)
+  role_list.check_offered(round.setup.roles, intent.role)
+  if db.sketches.has((round_id, number)) {
+    fail calls.invalid("Another sketch already has number {number}.", field: "number")
+  }
+
+  sketch = Sketch { id: tx.new_id(), number, artist_id: tx.user_id, team }
+  db.sketches.put((round_id, number), sketch)
+  db.intents.put((round_id, number), sealed(tx.user_id, intent))
+}
+
+export mutation change_intent(
+  edit db: State,
+  edit tx: Tx,
+  pin: Pin,
+  change: Edit<Intent>,
+) -> Intent {
+  round = access.round_to_pin(db, pin.round_id)
+  access.check_is_artist(tx.user_id, pinned(db, pin))
+  saved = access.intent(db, tx.user_id, pin.round_id, pin.number)
+    else panic("an artist may see their own intent")
+
+  intent = change.over(shown(saved))
+  role_list.check_offered(round.setup.roles, intent.role)
+  db.intents.put((pin.round_id, pin.number), sealed(tx.user_id, intent))
+  intent
+}
+
+export mutation take_down(edit db: State, edit tx: Tx, pin: Pin) {
+  _ = access.round_to_pin(db, pin.round_id)
+  if not access.may_take_down(tx.user_id, tx.role, pinned(db, pin)) {
+    fail calls.forbidden("Only its artist or an art director can take a sketch down.")
+  }
+
+  db.sketches.remove((pin.round_id, pin.number))
+  db.intents.remove((pin.round_id, pin.number))
+}
+
+// Refuses a screen that's out of date, even if another sketch has taken the number since.
+pub fn pinned(db: State, pin: Pin) -> Sketch {
+  if db.sketches.get((pin.round_id, pin.number)) is some(sketch) and sketch.id == pin.id {
+    return sketch
+  }
+
+  fail calls.not_found("That sketch has been taken down.")
+}

@@ -1,0 +1,88 @@
+import tasks
+import server/scenarios
+import ./account { joined }
+import ./directing
+import ./main { play }
+import ./rows { Setup }
+import ./studio { new_round, on_team, pin, refusal, village }
+
+with scenarios
+
+test "only its artist sees a sketch's role, and only an art director who else drew it" {
+  play(() => {
+    ((director, id), ann, bo) = (new_round(), on_team("ann", "Art"), on_team("bo", "Art"))
+    _ = (pin(bo, id, 10, "Mage"), pin(ann, id, 9, "Healer"))
+    for_ann = ann.send(Server.sketches.wall(id))
+    expect for_ann.map(card => card.pin.number) == [9, 10]
+    expect for_ann[0].intent?.role == "Healer" and for_ann[1].intent is none
+    expect for_ann[1].artist is none and not for_ann[1].may_take_down
+
+    for_director = director.send(Server.sketches.wall(id))
+    expect for_director.all(card => card.intent is none and card.may_take_down)
+    expect for_director.map(card => card.artist else "") == ["ann", "bo"]
+  })
+}
+
+test "a sketch needs a team, a listed role and a round" {
+  play(() => {
+    ((_, id), ann, healer) = (new_round(), on_team("ann", "Art"), Intent { role: "Healer" })
+    expect refusal(joined("bo"), Server.sketches.pin(id, 1, healer))
+      == "Say which team you're on first."
+    expect refusal(ann, Server.sketches.pin(id, 1, Intent { role: "Pirate" }))
+      == "“Pirate” isn't one of this round's roles."
+    expect refusal(ann, Server.sketches.pin("other", 1, healer)).contains("doesn't exist")
+  })
+}
+
+test "of four artists who want the same number at once, one gets it" {
+  play(() => {
+    simulate(only: [], () => {
+      (_, id) = new_round()
+      artists = ["ann", "bo", "cy", "di"].map(name => on_team(name, "Art"))
+      pinning = Server.sketches.pin(id, 1, Intent { role: "Healer" })
+      answers = tasks.map_index(artists.size, i => refusal(artists[i], pinning))
+      expect answers.count(answer => answer == "") == 1
+      expect answers.count(answer => answer == "Another sketch already has number 1.") == 3
+    })
+  })
+}
+
+test "nobody changes another artist's sketch, and only an art director takes it down" {
+  play(() => {
+    ((director, id), ann, bo) = (new_round(), on_team("ann", "Art"), on_team("bo", "Art"))
+    anns = pin(ann, id, 1, "Healer")
+    change = Edit.of(Intent { role: "Healer" }, Intent { role: "Mage" })
+    for other in [copy bo, copy director] {
+      expect refusal(other, Server.sketches.change_intent(anns, change))
+        == "Only its artist can change a sketch."
+    }
+
+    expect refusal(bo, Server.sketches.take_down(anns)).starts_with("Only its artist or")
+    director.send(Server.sketches.take_down(anns))
+    expect ann.send(Server.sketches.wall(id)).is_empty()
+  })
+}
+
+test "a screen that's out of date can't take down the next sketch with that number" {
+  play(() => {
+    ((director, id), ann) = (new_round(), on_team("ann", "Art"))
+    first = pin(ann, id, 1, "Healer")
+    ann.send(Server.sketches.take_down(first))
+    _ = pin(ann, id, 1, "Mage")
+    expect refusal(director, Server.sketches.take_down(first)) == "That sketch has been taken down."
+    expect ann.send(Server.sketches.wall(id)).size == 1
+  })
+}
+
+test "once a sketch is pinned, no role can be removed, whether or not it's in use" {
+  play(() => {
+    (director, id) = new_round()
+    shorter = Setup { ..village(), roles: ["Guard", "Healer", "Mage"] }
+    _ = director.send(Server.directing.update(id, Edit.of(village(), shorter)))
+    _ = pin(on_team("ann", "Art"), id, 1, each("Healer", "Mage"))
+    shortest = Setup { ..village(), roles: ["Guard", "Healer"] }
+    expect refusal(director, Server.directing.update(id, Edit.of(shorter, shortest)))
+      == "Sketches have been pinned, so roles can be added but not removed."
+    expect refusal(director, Server.directing.update(id, Edit.of(shorter, village()))) == ""
+  })
+}
