@@ -13,6 +13,13 @@
 .hinted { display: grid; gap: 0.35rem; align-content: start }
 .hinted > small { color: var(--muted-foreground) }
 .brief { max-width: 46rem; white-space: pre-line; overflow-wrap: anywhere }
+
+/* The pinboard that sketches hang on. */
+.board {
+  margin-inline: 0; padding: clamp(1rem, 3vw, 1.75rem); border-radius: calc(var(--radius) * 1.5); list-style: none;
+  background: radial-gradient(var(--border) 1px, transparent 1.5px) 0 0 / 14px 14px, var(--secondary);
+}
+
 .roles { --gap: 0.35rem; margin: 0; padding: 0; list-style: none }
 .roles > li { margin: 0 }
 

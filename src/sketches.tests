@@ -1,5 +1,6 @@
 import tasks
-import server/scenarios
+import test_tabs { css }
+import server/scenarios { wait }
 import ./account { joined }
 import ./directing
 import ./main { play }
@@ -84,5 +85,62 @@ test "once a sketch is pinned, no role can be removed, whether or not it's in us
     expect refusal(director, Server.directing.update(id, Edit.of(shorter, shortest)))
       == "Sketches have been pinned, so roles can be added but not removed."
     expect refusal(director, Server.directing.update(id, Edit.of(shorter, village()))) == ""
+  })
+}
+
+// ## Through the page
+
+test "an artist pins a sketch under the first free number, edits it and takes it down"
+    with test_tabs {
+  play(() => {
+    ((_, id), ann, bo) = (new_round(), on_team("ann", "Art"), on_team("bo", "Art"))
+    _ = (pin(bo, id, 1, "Mage"), pin(bo, id, 3, "Thief"))
+    tab = ann.open_tab("/rounds/{id}")
+    tab.click("Pin a sketch")
+    expect tab.value("Number") == "2"
+    tab.type("Meant to suggest", "Healer")
+    tab.click("Pin it")
+    expect tab.texts(css(".sketch h3")) == ["No. 1", "No. 2", "No. 3"]
+    expect tab.texts(css(".secret")) == ["Meant as Healer"]
+    expect not tab.is_visible("Edit number 1") and not tab.is_visible("Take down number 1")
+
+    tab.click("Edit number 2")
+    tab.type("Meant to suggest", "Guard")
+    tab.click("Save")
+    expect tab.texts(css(".secret")) == ["Meant as Guard"]
+
+    tab.click("Take down number 2")
+    tab.click("Take down")
+    expect tab.is_visible("2 sketches on the wall")
+  })
+}
+
+test "an artist whose number was taken meanwhile is told, and chooses another" with test_tabs {
+  play(() => {
+    (_, id) = new_round()
+    tab = on_team("ann", "Art").open_tab("/rounds/{id}")
+    expect tab.is_visible("Nothing is pinned yet.")
+    tab.click("Pin a sketch")
+    tab.type("Meant to suggest", "Healer")
+    _ = pin(on_team("bo", "Art"), id, 1, "Mage")
+    wait(15s)
+    tab.click("Pin it")
+    expect tab.is_visible("Another sketch already has number 1.")
+    tab.type("Number", "2")
+    tab.click("Pin it")
+    expect tab.texts(css(".secret")) == ["Meant as Healer"]
+  })
+}
+
+test "a sketch is pinned once, whatever the network does" with test_tabs {
+  play(() => {
+    (_, id) = new_round()
+    tab = on_team("ann", "Art").open_tab("/rounds/{id}")
+    tab.click("Pin a sketch")
+    tab.type("Meant to suggest", "Healer")
+    tab.set_network(each(:lost_request(1), :lost_reply(1), :repeat(5s)))
+    tab.click("Pin it")
+    wait(45s)
+    expect tab.is_visible("1 sketch on the wall") and not tab.is_visible("Pin it")
   })
 }

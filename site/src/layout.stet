@@ -2,8 +2,10 @@
 import avatar { Avatar }
 import icons { Icon }
 import router
+import widgets/dialog
 import widgets/menus
 import widgets/toasts
+import widgets/tooltips
 import ../../src/account
 import ./sign_in { SignInAgain }
 import ./team_forms { TeamQuestion }
@@ -52,7 +54,9 @@ pub view Shell(children: view()) in Layout {
       children()
     </main>
   </div>
+  <dialog.ConfirmDialog/>
   <toasts.ToastList/>
+  <tooltips.Tooltips/>
 }
 
 view AccountMenu(name: Str) {

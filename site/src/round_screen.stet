@@ -2,12 +2,15 @@
 import icons { Icon }
 import ../../src/account
 import ../../src/rounds
+import ../../src/sketches
 import ./layout { Shell }
+import ./pinning { Pinning }
 import ./stages { StageSteps }
 
 view RoundScreen(id: Text) at "/rounds/{id}" in Shell {
   live me = await Server.account.me()
   live round = await Server.rounds.one(id)
+  live cards = await Server.sketches.wall(id)
 
   <title>{@round.setup.title}</title>
   <header>
@@ -23,7 +26,5 @@ view RoundScreen(id: Text) at "/rounds/{id}" in Shell {
   </header>
   <StageSteps current={@round.stage}/>
   if not @round.setup.brief.is_blank() { <p class="brief">{@round.setup.brief}</p> }
-  <ul class="row roles" aria-label="Roles in this round">
-    for role in @round.setup.roles { <li class="badge">{role}</li> }
-  </ul>
+  <Pinning round={@round} cards={@cards} has_team={@me.team is not none}/>
 }

@@ -1,0 +1,43 @@
+// A round while artists are pinning.
+import icons { Icon }
+import ../../src/rounds { Summary }
+import ../../src/sketches { Card }
+import ./sketch_dialogs { PinDialog }
+import ./wall { Wall }
+
+pub view Pinning(round: Summary, cards: List<Card>, has_team: Bool) {
+  var is_pinning = false
+
+  <section>
+    <header>
+      <hgroup>
+        <h2>"{cards.size.with_noun("sketch", "sketches")} on the wall"</h2>
+        <p>
+          if has_team {
+            "Once you pin a sketch, you and your team sit this round out."
+          } else {
+            "To pin a sketch, first say which team you're on."
+          }
+        </p>
+      </hgroup>
+      <button class="primary" disabled={not has_team} on.click={@is_pinning = true}>
+        <Icon name={icons.pin}/>"Pin a sketch"
+      </button>
+    </header>
+    <Wall round={round} cards={cards}/>
+    <div class="row">
+      <span class="muted">"Roles in this round"</span>
+      <ul class="row roles">
+        for role in round.setup.roles { <li class="badge">{role}</li> }
+      </ul>
+    </div>
+  </section>
+  if @is_pinning {
+    <PinDialog
+      round_id={round.id}
+      roles={round.setup.roles}
+      cards={cards}
+      on.close={@is_pinning = false}
+    />
+  }
+}

@@ -1,0 +1,86 @@
+// Where an artist pins a sketch, or changes what it's meant to be.
+import editing { Draft }
+import widgets/dialog
+import ../../src/rows { Number, RoleList }
+import ../../src/sketches { Card, Intent, Pin }
+import ./layout { Field }
+
+pub view PinDialog(round_id: Text, roles: RoleList, cards: List<Card>, on.close) {
+  // This doesn't follow the wall, since the artist may already have written it on their sketch.
+  var number = first_free_number(cards)
+  var draft = Draft<Intent>.blank()
+
+  <dialog.Dialog aria-label="New sketch" on.close={on.close()}>
+    <form
+      edits={edit @draft}
+      key={round_id}
+      on.submit={
+        await Server.sketches.pin(round_id, form)
+        form.reset()
+        on.close()
+      }
+    >
+      <h2>"Pin a sketch"</h2>
+      <div class="hinted">
+        <Field label="Number" name="number" type="number" value={@number} required/>
+        <small>"Write this on the sketch, and nothing else that names its role."</small>
+      </div>
+      <IntentFields intent={edit @draft} roles={roles}/>
+      <footer>
+        <button class="primary">"Pin it"</button>
+        <button type="button" on.click={on.close()}>"Cancel"</button>
+      </footer>
+    </form>
+  </dialog.Dialog>
+}
+
+fn first_free_number(cards: [Card]) -> Int {
+  var number = 1
+  while cards.any(card => card.pin.number == number) { number += 1 }
+  number
+}
+
+pub view IntentDialog(pin: Pin, intent: Intent, roles: RoleList, on.close) {
+  var draft = Draft.of(intent)
+
+  <dialog.Dialog aria-label="Edit sketch" on.close={on.close()}>
+    <form
+      edits={edit @draft}
+      key={pin.id}
+      on.submit={
+        await Server.sketches.change_intent(pin, form)
+        on.close()
+      }
+    >
+      <h2>"Number {pin.number}"</h2>
+      <IntentFields intent={edit @draft} roles={roles}/>
+      <footer>
+        <button class="primary">"Save"</button>
+        <button type="button" on.click={on.close()}>"Cancel"</button>
+      </footer>
+    </form>
+  </dialog.Dialog>
+}
+
+view IntentFields(edit intent: Draft<Intent>, roles: RoleList) {
+  <div class="hinted">
+    <label>
+      "Meant to suggest"
+      <select value={edit @intent.role} required>
+        <option value="">"Choose a role"</option>
+        for role in roles { <option value={role}>{role}</option> }
+      </select>
+    </label>
+    <small>
+      "Only you can see this until the round closes. An art director can add a missing role."
+    </small>
+  </div>
+  <div class="hinted">
+    <Field
+      label="What should give it away"
+      value={edit @intent.clues}
+      placeholder="Herb satchel, open hands"
+    />
+    <small>"Optional. It's shown with the results, beside what people noticed."</small>
+  </div>
+}
