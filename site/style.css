@@ -10,6 +10,10 @@
 .team-question { display: flex; flex-wrap: wrap; flex-direction: row; align-items: center; justify-content: space-between; gap: 0.75rem 2rem; background: var(--selected) }
 .team-question > hgroup { flex: 1 1 20rem }
 .team-question > * { margin: 0 }
+.round-title { overflow-wrap: anywhere }
+.panel { display: flex; flex-direction: row; flex-wrap: wrap; align-items: center; gap: 0.75rem 1.5rem; padding-block: 0.75rem }
+.panel > * { margin: 0 }
+.panel > :first-child { flex: 1 1 16rem }
 .hinted { display: grid; gap: 0.35rem; align-content: start }
 .hinted > small { color: var(--muted-foreground) }
 .brief { max-width: 46rem; white-space: pre-line; overflow-wrap: anywhere }

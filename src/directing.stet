@@ -1,9 +1,10 @@
 // What art directors do to a round. Each export takes `Staff`, so it refuses anyone else.
-import calls { Edit }
+import calls { Edit, Seen }
 import server/backend { Staff, Tx }
 import ./access
 import ./role_list
-import ./rows { RoleList, Round, Setup }
+import ./rows { RoleList, Round, Setup, Stage }
+import ./sketches { Pin }
 import ./state { State }
 
 // Returns the new round's id.
@@ -40,4 +41,37 @@ fn tidy(setup: Setup) -> Setup {
     else fail calls.invalid("List at least two different roles.", field: "roles")
 
   Setup { ..setup, roles }
+}
+
+// Opening fixes the wall, so it has to be the one that the art director is looking at.
+export mutation open(
+  _director: Staff,
+  edit db: State,
+  edit tx: Tx,
+  id: Text,
+  wall: Seen<List<Pin>>,
+) {
+  round = access.round(db, id)
+  if round.stage is not :pinning { fail calls.invalid("This round has already been opened.") }
+  pins = db.sketches_in(id).map(sketch => sketches.pin_of(id, sketch))
+  wall.check_unchanged(pins)
+  if pins.size < 2 { fail calls.invalid("A round needs at least two sketches.") }
+  db.rounds.put(id, Round { ..round, stage: :guessing, stage_began: tx.now })
+}
+
+export mutation close(_director: Staff, edit db: State, edit tx: Tx, id: Text) {
+  round = access.round(db, id)
+  match round.stage {
+    :pinning => fail calls.invalid("This round hasn't been opened for guessing yet.")
+    :guessing => db.rounds.put(id, Round { ..round, stage: :closed, stage_began: tx.now })
+    :closed => {}  // Another art director got there first.
+  }
+}
+
+export mutation delete(_director: Staff, edit db: State, id: Text, stage: Seen<Stage>) {
+  round = db.rounds.get(id) else return
+  stage.check_unchanged(round.stage)
+  db.rounds.remove(id)
+  _ = db.sketches.remove_range(:under(id))
+  _ = db.intents.remove_range(:under(id))
 }

@@ -3,7 +3,8 @@ import server/scenarios
 import ./account { joined, signed_in }
 import ./main { play }
 import ./rounds
-import ./studio { new_round, refusal, village }
+import ./sketches { Intent }
+import ./studio { OpenRound, new_round, on_team, open_round, opening, pin, refusal, village }
 
 with scenarios
 
@@ -51,6 +52,7 @@ test "an art director renames a round and adds a role" with test_tabs {
   play(() => {
     (director, id) = new_round()
     tab = director.open_tab("/rounds/{id}")
+    tab.click("Manage round")
     tab.click("Settings")
     tab.type("Title", "Old town")
     tab.paste("Roles to choose from", "Bard,")
@@ -82,5 +84,87 @@ test "a member can't set up or change a round" with test_tabs {
     expect ann.send(Server.directing.create(village())) fails e and e.kind is :forbidden
     change = Edit.of(village(), Setup { ..village(), title: "Mine" })
     expect ann.send(Server.directing.update(id, change)) fails e and e.kind is :forbidden
+  })
+}
+
+// ## Opening, closing and deleting
+
+test "an art director opens a round once it has two sketches, and then closes it" with test_tabs {
+  play(() => {
+    ((director, id), ann) = (new_round(), on_team("ann", "Art"))
+    _ = pin(ann, id, 1, "Healer")
+    tab = director.open_tab("/rounds/{id}")
+    expect tab.is_disabled("Open guessing")
+    expect refusal(director, opening(director, id)) == "A round needs at least two sketches."
+    expect refusal(director, Server.directing.close(id)).contains("hasn't been opened")
+
+    _ = pin(ann, id, 2, "Mage")
+    tab.reload()
+    tab.click("Open guessing")
+    tab.click("Open it")
+    expect tab.has_text(css("[aria-current=step]"), "Guessing")
+    tab.click("Close and reveal")
+    tab.click("Close it")
+    expect tab.has_text(css("[aria-current=step]"), "Results")
+    expect refusal(director, opening(director, id)) == "This round has already been opened."
+  })
+}
+
+test "a round isn't opened with a wall that the art director hasn't seen" {
+  play(() => {
+    ((director, id), ann) = (new_round(), on_team("ann", "Art"))
+    _ = (pin(ann, id, 1, "Healer"), pin(ann, id, 2, "Mage"))
+    with_two = opening(director, id)
+    _ = pin(ann, id, 3, "Thief")
+    expect director.send(with_two) fails e and e.code == "changed_elsewhere"
+  })
+}
+
+test "once guessing has begun, the wall and the roles are fixed, but not the thresholds" {
+  play(() => {
+    OpenRound { id, director, ann } = open_round()
+    (first, healer) = (ann.send(Server.sketches.wall(id))[0].pin, Intent { role: "Healer" })
+    too_late = "Pinning is over, so this round's sketches can no longer change."
+    expect refusal(ann, Server.sketches.pin(id, 3, healer)) == too_late
+    expect refusal(ann, Server.sketches.change_intent(first, Edit.of(healer, Intent {
+      role: "Mage",
+    }))) == too_late
+
+    expect refusal(director, Server.sketches.take_down(first)) == too_late
+
+    var setup = village()
+    setup.thresholds.times = 5
+    expect refusal(director, Server.directing.update(id, Edit.of(village(), setup))) == ""
+    more_roles = Setup { ..setup, roles: ["Bard", "Guard", "Healer", "Mage", "Merchant", "Thief"] }
+    expect refusal(director, Server.directing.update(id, Edit.of(setup, more_roles)))
+      == "The roles can't change once guessing has begun."
+  })
+}
+
+test "an artist can't close or delete a round" with test_tabs {
+  play(() => {
+    OpenRound { id, ann, .. } = open_round()
+    tab = ann.open_tab("/rounds/{id}")
+    expect not tab.is_visible("Close and reveal") and not tab.is_visible("Manage round")
+    expect ann.send(opening(ann, id)) fails e and e.kind is :forbidden
+    expect ann.send(Server.directing.close(id)) fails e and e.kind is :forbidden
+    expect ann.send(Server.directing.delete(id, Seen.of(Stage.guessing))) fails e
+      and e.kind is :forbidden
+  })
+}
+
+test "an art director deletes a round, but not from a screen that shows an earlier stage"
+    with test_tabs {
+  play(() => {
+    OpenRound { id, director, ann } = open_round()
+    expect director.send(Server.directing.delete(id, Seen.of(Stage.pinning))) fails e
+      and e.code == "changed_elsewhere"
+
+    tab = director.open_tab("/rounds/{id}")
+    tab.click("Manage round")
+    tab.click("Delete round")
+    tab.click("Delete")
+    expect tab.address() == "/" and tab.is_visible("There are no rounds yet.")
+    expect ann.open_tab("/rounds/{id}").is_visible("That round doesn't exist, or has been deleted.")
   })
 }

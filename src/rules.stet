@@ -24,6 +24,18 @@ pub fn Change.rounds_are_directed(self) -> Bool {
   @is_by_director() or @after.rounds.all_changes(@before.rounds, (_, _, _) => false)
 }
 
+pub fn Change.rounds_move_forward(self) -> Bool {
+  @after.rounds.all_changes(@before.rounds, (_, old_round, new_round) => {
+    match (old_round?.stage, new_round?.stage) {
+      (none, some(:pinning))
+        | (some(:pinning), some(:guessing))
+        | (some(:guessing), some(:closed))
+        | (_, none) => true
+      (old_stage, new_stage) => old_stage == new_stage
+    }
+  })
+}
+
 // An art director may take someone's sketch down, but can't put another in their name.
 pub fn Change.sketches_are_own(self) -> Bool {
   own_sketches = @after.sketches.all_changes(@before.sketches, (_, old_sketch, new_sketch) => {
@@ -46,12 +58,22 @@ pub fn Change.sketches_are_own(self) -> Bool {
 }
 
 pub fn Change.wall_changes_in_pinning(self) -> Bool {
-  @after.sketches.all_changes(@before.sketches, (key, _, _) => @stays_at(key.0, :pinning))
-    and @after.intents.all_changes(@before.intents, (key, _, _) => @stays_at(key.0, :pinning))
+  @after.sketches.all_changes(
+    @before.sketches,
+    (key, _, sketch) => @may_write(key.0, :pinning, sketch is none),
+  )
+    and @after.intents.all_changes(
+      @before.intents,
+      (key, _, intent) => @may_write(key.0, :pinning, intent is none),
+    )
 }
 
-fn Change.stays_at(self, round_id: Str, stage: Stage) -> Bool {
-  @before.rounds.get(round_id)?.stage == stage and @after.rounds.get(round_id)?.stage == stage
+// A round's rows change at just one stage, apart from being removed along with it.
+fn Change.may_write(self, round_id: Str, stage: Stage, is_removal: Bool) -> Bool {
+  match @after.rounds.get(round_id) {
+    some(round) => round.stage == stage and @before.rounds.get(round_id)?.stage == stage
+    none => is_removal
+  }
 }
 
 // The list is free while the wall is empty, can grow during the rest of pinning, and is then fixed.

@@ -39,7 +39,7 @@ export query wall(user: User, db: State, round_id: Text) -> List<Card> {
   })
 }
 
-fn pin_of(round_id: Str, sketch: Sketch) -> Pin {
+pub fn pin_of(round_id: Str, sketch: Sketch) -> Pin {
   Pin { id: sketch.id, round_id, number: sketch.number }
 }
 

@@ -60,6 +60,9 @@ pub State is saved_state.Stored {
       tx.keeps_rule("only an art director can change a round", change.rounds_are_directed())
     proved require directed
 
+    in_order = tx.keeps_rule("a round only moves forward", change.rounds_move_forward())
+    proved require in_order
+
     own_sketches =
       tx.keeps_rule("only its artist can pin or change a sketch", change.sketches_are_own())
     proved require own_sketches

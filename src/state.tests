@@ -69,6 +69,17 @@ test "only an art director can change a round" {
   expect broken_by(:closed, "ann", db => db.rounds.remove("r")).contains(rule)
 }
 
+test "a round only moves forward" {
+  (from, to) = (
+    each(Stage.pinning, Stage.guessing, Stage.closed),
+    each(Stage.pinning, Stage.guessing, Stage.closed),
+  )
+  broken = broken_by(from, "dee", director, db => db.rounds.put("r", round_at(to)))
+  expect broken.contains("moves forward") == (Int(to) - Int(from) is not (0 | 1))
+  expect broken_by(from, "dee", director, db => db.rounds.put("s", round_at(:closed)))
+    .contains("moves forward")
+}
+
 test "only its artist can pin or change a sketch" {
   rule = "only its artist"
   expect broken_by(:pinning, "bo", db => force_pin(edit db, 2, "bo")) == ""

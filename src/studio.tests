@@ -1,5 +1,5 @@
 // What the scenes share: a small studio, and the steps of a round.
-import calls { CallError, ExportCall }
+import calls { ExportCall, Seen }
 import server/scenarios { TestClient }
 import ./account { joined, signed_in }
 import ./directing
@@ -32,6 +32,21 @@ pub fn pin(artist: TestClient, round_id: Str, number: Number, role: RoleName) ->
   artist.send(Server.sketches.pin(round_id, number, Intent { role }))
   wall = artist.send(Server.sketches.wall(round_id))
   (wall.first_where(card => card.pin.number == number) else panic("it was just pinned")).pin
+}
+
+pub fn opening(director: TestClient, round_id: Str) -> ExportCall<()> {
+  pins = director.send(Server.sketches.wall(round_id)).map(card => card.pin)
+  Server.directing.open(round_id, Seen.of(pins))
+}
+
+// A round that's open for guessing. Ann of the art team drew 1 as a healer and 2 as a mage.
+pub data OpenRound { id: Text, director: TestClient, ann: TestClient }
+
+pub fn open_round() -> OpenRound {
+  ((director, id), ann) = (new_round(), on_team("ann", "Art"))
+  _ = (pin(ann, id, 1, "Healer"), pin(ann, id, 2, "Mage"))
+  director.send(opening(director, id))
+  OpenRound { id, director, ann }
 }
 
 // Returns what the person is told, or "" if the call isn't refused.

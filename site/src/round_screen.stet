@@ -1,11 +1,12 @@
 // One round. What's under its heading depends on its stage, and on who is looking.
-import icons { Icon }
 import ../../src/account
 import ../../src/rounds
 import ../../src/sketches
+import ./director_panel { ClosePanel, OpenPanel, RoundMenu }
 import ./layout { Shell }
 import ./pinning { Pinning }
 import ./stages { StageSteps }
+import ./wall { Wall }
 
 view RoundScreen(id: Text) at "/rounds/{id}" in Shell {
   live me = await Server.account.me()
@@ -14,17 +15,23 @@ view RoundScreen(id: Text) at "/rounds/{id}" in Shell {
 
   <title>{@round.setup.title}</title>
   <header>
-    <hgroup>
+    <hgroup class="round-title">
       <h1>{@round.setup.title}</h1>
       <p>"Set up by {@round.director}"</p>
     </hgroup>
-    if @me.is_director {
-      <a class="button ghost" href="/rounds/{id}/settings">
-        <Icon name={icons.settings}/>"Settings"
-      </a>
-    }
+    <StageSteps current={@round.stage}/>
+    if @me.is_director { <RoundMenu round={@round}/> }
   </header>
-  <StageSteps current={@round.stage}/>
   if not @round.setup.brief.is_blank() { <p class="brief">{@round.setup.brief}</p> }
-  <Pinning round={@round} cards={@cards} has_team={@me.team is not none}/>
+  match @round.stage {
+    :pinning => {
+      if @me.is_director { <OpenPanel round={@round} cards={@cards}/> }
+      <Pinning round={@round} cards={@cards} has_team={@me.team is not none}/>
+    }
+    :guessing => {
+      if @me.is_director { <ClosePanel round={@round}/> }
+      <Wall round={@round} cards={@cards}/>
+    }
+    :closed => <Wall round={@round} cards={@cards}/>
+  }
 }

@@ -1,0 +1,76 @@
+// The art director's controls, which move a round on to its next stage.
+import calls
+import icons { Icon }
+import router
+import widgets/dialog
+import widgets/menus
+import ../../src/directing
+import ../../src/rounds { Summary }
+import ../../src/sketches { Card }
+
+pub view OpenPanel(round: Summary, cards: List<Card>) {
+  live decision = calls.deciding_on(cards.map(card => card.pin))
+
+  fn open() {
+    is_sure = await dialog.confirm(
+      "Open guessing with {cards.size.with_noun("sketch", "sketches")}?",
+      detail: "After this, the sketches and the list of roles can't change.",
+      accept: "Open it",
+    )
+
+    if is_sure { await Server.directing.open(round.id, @decision.seen) }
+  }
+
+  <div class="card panel">
+    <p>
+      if cards.size < 2 {
+        "Guessing can open once two sketches are pinned."
+      } else {
+        "When every artist has pinned, open the round to other teams."
+      }
+    </p>
+    <button disabled={cards.size < 2} on.click={await open()}>
+      <Icon name={icons.eye}/>"Open guessing"
+    </button>
+  </div>
+}
+
+pub view ClosePanel(round: Summary) {
+  fn close() {
+    is_sure = await dialog.confirm(
+      "Close this round?",
+      detail: "Everyone will see the intended roles, so it can't be opened again.",
+      accept: "Close it",
+    )
+
+    if is_sure { await Server.directing.close(round.id) }
+  }
+
+  <div class="card panel">
+    <p>"Closing the round shows everyone the results."</p>
+    <button on.click={await close()}><Icon name={icons.lock_open}/>"Close and reveal"</button>
+  </div>
+}
+
+pub view RoundMenu(round: Summary) {
+  live decision = calls.deciding_on(round.stage)
+
+  fn delete() {
+    is_sure = await dialog.confirm(
+      "Delete “{round.setup.title}”?",
+      detail: "Its sketches, pictures and guesses will be gone for good.",
+      accept: "Delete",
+      is_destructive: true,
+    )
+
+    if not is_sure { return }
+    await Server.directing.delete(round.id, @decision.seen)
+    router.replace("/")
+  }
+
+  <menus.Menu class="ghost icon" aria-label="Manage round">
+    view label() { <Icon name={icons.ellipsis}/> }
+    <menus.MenuLink href="/rounds/{round.id}/settings">"Settings"</menus.MenuLink>
+    <menus.MenuItem class="danger" on.click={await delete()}>"Delete round"</menus.MenuItem>
+  </menus.Menu>
+}
