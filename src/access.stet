@@ -4,7 +4,7 @@ import calls
 import server/backend { User }
 import server/private_rows
 import ./roles { Role }
-import ./rows { Intent, Round, Sketch, Stage }
+import ./rows { Guess, Intent, Round, Sketch, Stage }
 import ./state { State }
 
 pub fn is_director(user: User) -> Bool { user.role >= Role.director.rank() }
@@ -51,4 +51,52 @@ pub fn check_is_artist(user_id: Str, sketch: Sketch) {
 
 pub fn may_take_down(user_id: Str, role: Int, sketch: Sketch) -> Bool {
   sketch.artist_id == user_id or role >= Role.director.rank()
+}
+
+// ## Guesses
+
+// How someone is connected to a round. Only an outsider may answer it.
+pub type Standing = artist | teammate | teamless | outsider
+
+pub fn standing(db: State, user_id: Str, round_id: Str) -> Standing {
+  wall = db.sketches_in(round_id)
+  if wall.any(sketch => sketch.artist_id == user_id) { return :artist }
+  team = db.teams.get(user_id) else return :teamless
+  if wall.any(sketch => sketch.team == team) { :teammate } else { :outsider }
+}
+
+pub fn round_to_answer(db: State, user_id: Str, id: Str) -> Round {
+  // The rules would all hold if everyone were refused, so this claims exactly who is let in.
+  claim succeeds
+    == (db.rounds.row(id)?.stage == :guessing
+      and db.teams.row(user_id) is some(team)
+      and db.sketches_in(id).all(sketch => sketch.artist_id != user_id and sketch.team != team))
+
+  found = round(db, id)
+  if answer_refusal(found.stage, standing(db, user_id, id)) is some(reason) {
+    fail calls.forbidden(reason)
+  }
+
+  found
+}
+
+table answer_refusal(stage: Stage, standing: Standing) -> Str? {
+  :pinning  | _         => "This round isn't open for guessing yet."
+  :closed   | _         => "This round has closed, so that answer wasn't saved."
+  :guessing | :artist   => "You can't answer a round that has your own work in it."
+  :guessing | :teammate => "You can't answer a round that has your team's work in it."
+  :guessing | :teamless => no_team
+  :guessing | :outsider => none
+}
+
+// Returns none while the guess is a secret from this user.
+pub fn guess(db: State, user_id: Str, key: (Text, Text, Int)) -> Guess? {
+  // Whoever made it can always see it, and anyone else exactly when the round is closed.
+  claim (result is not none)
+    == (db.guesses.row(key) is some(saved)
+      and (saved.owner == user_id or db.rounds.row(key.0)?.stage == :closed))
+
+  stored = try db.guesses.get(key)
+  if stored.owner != user_id and db.rounds.get(key.0)?.stage != :closed { return none }
+  stored.read(private_rows.read_as(stored.owner))
 }

@@ -1,12 +1,13 @@
 import calls { Edit }
 import server/access_test { Customer }
-import server/scenarios { anonymous }
+import server/scenarios { TestClient, anonymous }
 import server/two_worlds
 import ./account { joined, signed_in }
+import ./guessing
 import ./main { play }
 import ./people { invited }
 import ./rows { Remark }
-import ./studio { new_round, pin }
+import ./studio { new_round, on_team, opening, pin }
 import ./teams
 import ./sketches { Intent }
 
@@ -20,6 +21,8 @@ test "each route keeps users apart" with scenarios {
     :shared("/_calls/rounds/*"),
     :shared("/_calls/teams/list"),
     :shared_input("/_calls/sketches/*", "round_id"),
+    :shared_input("/_calls/guessing/*", "round_id"),
+    :shared_input("/_calls/guessing/*", "id"),
   ])
 }
 
@@ -51,11 +54,7 @@ fn set_up_users(name: Str) -> Customer {
   expect signed_out.post("/_calls/sign_out", "").status() == 204
   ((clerk, _), (leaver, leaver_id)) =
     (invited("clerk-{name}", :director), invited("left-{name}", :director))
-  (_, round_id) = new_round()
-  user.send(Server.teams.choose("Art"))
-  clues = Remark.of("{name}'s staff") else panic("that's short enough")
-  first_try = Edit.of(Intent { role: "Healer" }, Intent { role: "Healer", clues })
-  _ = user.send(Server.sketches.change_intent(pin(user, round_id, 1, "Healer"), first_try))
+  pin_and_guess(user, admin, name)
   Customer {
     people: [user],
     staff: [copy admin, copy clerk],  // They may see every user's data.
@@ -63,4 +62,19 @@ fn set_up_users(name: Str) -> Customer {
     refused: [(signed_out, "/_calls/account/me"), (clerk, only_for_admins)],
     leavers: [(leaver, admin.new_call(Server.people.set_disabled(leaver_id, true)))],
   }
+}
+
+// Gives the user an intent in one round and a guess in another, each with their name in it.
+fn pin_and_guess(user: TestClient, director: TestClient, name: Str) {
+  secret = Remark.of("{name}'s secret") else panic("that's short enough")
+  user.send(Server.teams.choose("Art"))
+  own = pin(user, new_round().1, 1, "Healer")
+  first_try = Edit.of(Intent { role: "Healer" }, Intent { role: "Healer", clues: secret })
+  _ = user.send(Server.sketches.change_intent(own, first_try))
+
+  ((_, id), artist) = (new_round(), on_team("artist-{name}", "Props"))
+  (first, _) = (pin(artist, id, 1, "Guard"), pin(artist, id, 2, "Thief"))
+  director.send(opening(director, id))
+  user.send(Server.guessing.choose(first, "Mage"))
+  user.send(Server.guessing.explain(first, secret))
 }

@@ -6,6 +6,7 @@ import ./role_list
 import ./rows { RoleList, Round, Setup, Stage }
 import ./sketches { Pin }
 import ./state { State }
+import ./turnout
 
 // Returns the new round's id.
 export mutation create(director: Staff, edit db: State, edit tx: Tx, setup: Setup) -> Text {
@@ -59,6 +60,13 @@ export mutation open(
   db.rounds.put(id, Round { ..round, stage: :guessing, stage_began: tx.now })
 }
 
+pub data Progress { finished: Int, partway: Int }
+
+export query progress(_director: Staff, db: State, id: Text) -> Progress {
+  so_far = turnout.of(db, id)
+  Progress { finished: so_far.finished.size, partway: so_far.partway.size }
+}
+
 export mutation close(_director: Staff, edit db: State, edit tx: Tx, id: Text) {
   round = access.round(db, id)
   match round.stage {
@@ -74,4 +82,5 @@ export mutation delete(_director: Staff, edit db: State, id: Text, stage: Seen<S
   db.rounds.remove(id)
   _ = db.sketches.remove_range(:under(id))
   _ = db.intents.remove_range(:under(id))
+  _ = db.guesses.remove_range(:under(id))
 }

@@ -17,8 +17,8 @@ import ./people
 import ./routes
 import ./state { database }
 
-// Nothing else can look inside a saved intent.
-claim never uses private_rows.read_as except [access.intent]
+// Nothing else can look inside a saved intent or guess.
+claim never uses private_rows.read_as except [access.intent, access.guess]
 
 fn main() {
   system.private_file_modes()  // so that this machine's other users can't read what it saves

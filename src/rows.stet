@@ -44,3 +44,8 @@ pub data Sketch { id: Text, number: Number, artist_id: Text, team: TeamName }
 
 // What a sketch is meant to suggest, and what its artist hopes will give that away.
 pub data Intent { role: RoleName, clues: Remark = "" }
+
+// ## Guesses
+
+// The role that someone chose for a sketch, and what made them think so.
+pub data Guess { role: RoleName, reason: Remark = "" }

@@ -86,3 +86,40 @@ pub fn Change.roles_stay_listed(self) -> Bool {
         or was.setup.roles.all(role => now.setup.roles.has(role)))
   })
 }
+
+// A guess can be changed, but is only removed along with its round.
+pub fn Change.guesses_are_own(self) -> Bool {
+  @after.guesses.all_changes(@before.guesses, (key, _, new_guess) => {
+    (round_id, guesser_id, number) = key
+    match new_guess {
+      some(guess) => guesser_id == @user_id
+        and guess.owner == @user_id
+        and @after.sketches.has((round_id, number))
+      none => not @after.rounds.has(round_id)
+    }
+  })
+}
+
+pub fn Change.guesses_change_in_guessing(self) -> Bool {
+  @after.guesses.all_changes(
+    @before.guesses,
+    (key, _, guess) => @may_write(key.0, :guessing, guess is none),
+  )
+}
+
+// The wall is fixed before the first guess, so a guesser can't become an artist afterward.
+pub fn Change.guessers_are_not_artists(self) -> Bool {
+  @after.guesses.all_changes(@before.guesses, (key, _, guess) => {
+    (round_id, guesser_id, _) = key
+    guess is none or @after.sketches_in(round_id).all(sketch => sketch.artist_id != guesser_id)
+  })
+}
+
+pub fn Change.guessers_are_from_other_teams(self) -> Bool {
+  @after.guesses.all_changes(@before.guesses, (key, _, guess) => {
+    (round_id, guesser_id, _) = key
+    guess is none
+      or (@after.teams.get(guesser_id) is some(team)
+        and @after.sketches_in(round_id).all(sketch => sketch.team != team))
+  })
+}

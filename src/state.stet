@@ -5,7 +5,7 @@ import server/private_rows { Private }
 import server/saved_state
 import server/store
 import ./roles { Role }
-import ./rows { Intent, Round, Sketch, TeamName, UserName }
+import ./rows { Guess, Intent, Round, Sketch, TeamName, UserName }
 import ./rules
 
 pub type State {
@@ -17,11 +17,19 @@ pub type State {
   // By round and number. An intent belongs to its sketch's artist.
   pub sketches: store.Table<(Text, Int), Sketch> = store.Table(),
   pub intents: store.Table<(Text, Int), Private<Intent>> = store.Table(),
+
+  // By round, guesser and number, so nobody can have two guesses for one sketch.
+  pub guesses: store.Table<(Text, Text, Int), Private<Guess>> = store.Table(),
 }
 
 pub State is store.Tables
 
 pub fn State.sketches_in(self, round_id: Str) -> List<Sketch> {
+  // The rules and the code both call this, so only this claim would notice if it missed a sketch.
+  claim every number: Int {
+    if @sketches.row((round_id, number)) is some(sketch) { result.has(sketch) }
+  }
+
   @sketches.all().under(round_id).values()
 }
 
@@ -45,7 +53,7 @@ pub State is saved_state.Stored {
   // nothing is saved. Each `proved require` has `stet prove` show that no mutation breaks one.
   fn rules(before: State, after: State, edit tx: saved_state.Tx) {
     // A new table won't compile until it's listed here, so that it isn't left without a rule.
-    State { names: _, teams: _, rounds: _, sketches: _, intents: _ } = after
+    State { names: _, teams: _, rounds: _, sketches: _, intents: _, guesses: _ } = after
     change = rules.Change { before, after, user_id: tx.user_id, role: tx.role }
 
     tx.guard_rule("only an art director can set someone else's name", change.names_are_own())
@@ -74,5 +82,24 @@ pub State is saved_state.Stored {
     roles_stay =
       tx.keeps_rule("a role that may be in use stays on the list", change.roles_stay_listed())
     proved require roles_stay
+
+    own_guesses = tx.keeps_rule("nobody guesses in someone else's name", change.guesses_are_own())
+    proved require own_guesses
+
+    in_time =
+      tx.keeps_rule("guesses only change during guessing", change.guesses_change_in_guessing())
+    proved require in_time
+
+    not_own_work = tx.keeps_rule(
+      "an artist can't answer a round that has their work",
+      change.guessers_are_not_artists(),
+    )
+    proved require not_own_work
+
+    not_own_team = tx.keeps_rule(
+      "nobody answers a round that has their team's work",
+      change.guessers_are_from_other_teams(),
+    )
+    proved require not_own_team
   }
 }

@@ -9,11 +9,13 @@ fn round_at(stage: Stage) -> Round {
   Round { setup, director_id: "dee", stage, stage_began: Moment.epoch() }
 }
 
-// Has one round, "r", in which Ann of the art team has pinned number 1.
+// Has one round, "r", in which Ann has pinned number 1. Bo is on her team, and Cy isn't.
 fn sample(stage: Stage) -> State {
   var current = State {}
   current.rounds.insert("r", round_at(stage))
   current.teams.insert("ann", "Art")
+  current.teams.insert("bo", "Art")
+  current.teams.insert("cy", "Audio")
   force_pin(edit current, 1, "ann")
   current
 }
@@ -31,6 +33,10 @@ fn force_take_down(edit current: State) {
 
 fn force_intent(edit current: State, owner: Str) {
   current.intents.put(("r", 1), Private(owner, Intent { role: "Mage" }))
+}
+
+fn force_guess(edit current: State, guesser_id: Str, number: Int = 1) {
+  current.guesses.put(("r", guesser_id, number), Private(guesser_id, Guess { role: "Mage" }))
 }
 
 fn force_roles(edit current: State, roles: RoleList) {
@@ -109,4 +115,23 @@ test "a role that may be in use stays on the list" {
   expect broken_by(:pinning, "dee", director, db => force_roles(edit db, longer)) == ""
   expect broken_by(:pinning, "dee", director, db => force_roles(edit db, other)).contains(rule)
   expect broken_by(:guessing, "dee", director, db => force_roles(edit db, longer)).contains(rule)
+}
+
+test "nobody guesses in someone else's name, or for a number that isn't there" {
+  rule = "nobody guesses in someone else's name"
+  expect broken_by(:guessing, "cy", db => force_guess(edit db, "cy")) == ""
+  expect broken_by(:guessing, "dee", director, db => force_guess(edit db, "cy")).contains(rule)
+  expect broken_by(:guessing, "cy", db => force_guess(edit db, "cy", number: 2)).contains(rule)
+}
+
+test "guesses only change during guessing" {
+  stage = each(Stage.pinning, Stage.closed)
+  expect broken_by(stage, "cy", db => force_guess(edit db, "cy")).contains("during guessing")
+}
+
+test "only someone from another team, with no work in a round, can answer it" {
+  expect broken_by(:guessing, "ann", db => force_guess(edit db, "ann")).contains("an artist can't")
+  expect broken_by(:guessing, "bo", db => force_guess(edit db, "bo")).contains("their team's work")
+  expect broken_by(:guessing, "new", db => force_guess(edit db, "new"))
+    .contains("their team's work")
 }

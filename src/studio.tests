@@ -3,6 +3,7 @@ import calls { ExportCall, Seen }
 import server/scenarios { TestClient }
 import ./account { joined, signed_in }
 import ./directing
+import ./guessing
 import ./rows { Number, RoleName, Setup, TeamName, Thresholds }
 import ./sketches { Intent, Pin }
 import ./teams
@@ -47,6 +48,16 @@ pub fn open_round() -> OpenRound {
   _ = (pin(ann, id, 1, "Healer"), pin(ann, id, 2, "Mage"))
   director.send(opening(director, id))
   OpenRound { id, director, ann }
+}
+
+pub fn choosing(guesser: TestClient, round_id: Str, place: Int, role: RoleName) -> ExportCall<()> {
+  Server.guessing.choose(guesser.send(Server.sketches.wall(round_id))[place].pin, role)
+}
+
+// Gives the roles to the round's sketches, from the lowest number up.
+pub fn answer(guesser: TestClient, round_id: Str, roles: [RoleName]) {
+  wall = guesser.send(Server.sketches.wall(round_id))
+  for place, role in roles { guesser.send(Server.guessing.choose(wall[place].pin, role)) }
 }
 
 // Returns what the person is told, or "" if the call isn't refused.

@@ -1,0 +1,36 @@
+// A person's own answers to a round. Each guess is saved as it's made.
+import calls
+import server/backend { Tx, User }
+import server/private_rows { Private }
+import ./access
+import ./role_list
+import ./rows { Guess, Remark, RoleName }
+import ./sketches { Pin }
+import ./state { State }
+
+pub data Answer { number: Int, role: Text, reason: Text }
+
+// Gives the user's guesses, in the order of their numbers.
+export query mine(user: User, db: State, round_id: Text) -> List<Answer> {
+  db.sketches_in(round_id).filter_map(sketch => {
+    guess = try access.guess(db, user.id, (round_id, user.id, sketch.number))
+    some(Answer { number: sketch.number, role: guess.role, reason: guess.reason })
+  })
+}
+
+export mutation choose(edit db: State, edit tx: Tx, pin: Pin, role: RoleName) {
+  round = access.round_to_answer(db, tx.user_id, pin.round_id)
+  _ = sketches.pinned(db, pin)
+  role_list.check_offered(round.setup.roles, role)
+  key = (Text(pin.round_id), Text(tx.user_id), Int(pin.number))
+  reason = access.guess(db, tx.user_id, key)?.reason else ""
+  db.guesses.put(key, Private(tx.user_id, Guess { role, reason }))
+}
+
+export mutation explain(edit db: State, edit tx: Tx, pin: Pin, reason: Remark) {
+  _ = access.round_to_answer(db, tx.user_id, pin.round_id)
+  _ = sketches.pinned(db, pin)
+  key = (Text(pin.round_id), Text(tx.user_id), Int(pin.number))
+  guess = access.guess(db, tx.user_id, key) else fail calls.invalid("Choose a role first.")
+  db.guesses.put(key, Private(tx.user_id, Guess { ..guess, reason }))
+}
