@@ -1,5 +1,6 @@
 import calls { Edit }
-import server/scenarios { kill, start }
+import test_tabs { css }
+import server/scenarios { becomes_true, kill, start, wait }
 import ./account { joined }
 import ./directing { Progress }
 import ./main { play }
@@ -71,5 +72,91 @@ test "an art director sees who has finished, and closing ends the guessing" {
     director.send(Server.directing.close(id))
     expect refusal(di, choosing(di, id, 1, "Healer"))
       == "This round has closed, so that answer wasn't saved."
+  })
+}
+
+// ## Through the page
+
+test "a colleague answers a round, and the list and the art director follow along" with test_tabs {
+  play(() => {
+    OpenRound { id, director, .. } = open_round()
+    (tab, office) = (on_team("cy", "Audio").open_tab("/"), director.open_tab("/rounds/{id}"))
+    expect tab.texts(css(".part")) == ["Waiting for your answers"]
+    tab.click("Village")
+    tab.click("Number 1 is Thief")
+    expect tab.has_text(css(".progress"), "1 of 2 answered.") and tab.is_visible("Go to No. 2")
+    expect becomes_true(15s, () => {
+      office.texts(css(".turnout")) == ["0 people have finished. 1 is partway through."]
+    })
+
+    tab.visit("/")
+    expect tab.texts(css(".part")) == ["1 of 2 answered"]
+    tab.click("Village")
+    tab.click("Number 2 is Mage")
+    tab.click("Number 1 is Guard")
+    tab.type("Why, for number 1", "The spear")
+    tab.press("enter")
+    expect tab.has_text(css(".progress"), "All 2 answers are in.")
+    expect becomes_true(15s, () => office.texts(css(".turnout")) == ["1 person has finished."])
+
+    tab.reload()
+    expect tab.is_checked("Number 1 is Guard") and not tab.is_checked("Number 1 is Thief")
+    expect tab.is_checked("Number 2 is Mage") and tab.value("Why, for number 1") == "The spear"
+    tab.click("Back to rounds")
+    expect tab.texts(css(".part")) == ["You've answered"]
+  })
+}
+
+test "those who can't answer are told why, and a newcomer can once they have a team"
+    with test_tabs {
+  play(() => {
+    OpenRound { id, ann, .. } = open_round()
+    for (person, why) in [(ann, "Your own work"), (on_team("bo", "Art"), "Your team has work")] {
+      tab = person.open_tab("/rounds/{id}")
+      expect tab.has_text(css(".alert"), why) and tab.count(css("input[type=radio]")) == 0
+    }
+
+    newcomer = joined("cy").open_tab("/rounds/{id}")
+    expect newcomer.has_text(css(".alert"), "first say which team")
+    newcomer.type("Your team", "Audio")
+    newcomer.click("Save team")
+    expect newcomer.count(css("input[type=radio]")) == 10
+  })
+}
+
+test "a choice that can't be saved goes back, and isn't counted as answered" with test_tabs {
+  play(() => {
+    id = open_round().id
+    tab = on_team("cy", "Audio").open_tab("/rounds/{id}")
+    tab.set_network(:offline)
+    tab.click("Number 1 is Thief")
+    expect tab.is_checked("Number 1 is Thief") and tab.has_text(css(".progress"), "0 of 2")
+    wait(1m)
+    expect not tab.is_checked("Number 1 is Thief")
+    expect tab.has_text(css("body"), "The server can't be reached")
+  })
+}
+
+test "a guess that arrives just after closing is refused, and the guesser is told" with test_tabs {
+  play(() => {
+    OpenRound { id, director, .. } = open_round()
+    cy = on_team("cy", "Audio")
+    tab = cy.open_tab("/rounds/{id}")
+    tab.set_network(:late_request(2s))
+    tab.click("Number 1 is Thief")
+    director.send(Server.directing.close(id))
+    expect becomes_true(15s, () => tab.has_text(css("body"), "that answer wasn't saved"))
+    expect cy.send(Server.guessing.mine(id)).is_empty()
+  })
+}
+
+test "an art director copies a link to the round" with test_tabs {
+  play(() => {
+    OpenRound { id, director, .. } = open_round()
+    tab = director.open_tab("/rounds/{id}")
+    tab.click("Copy link")
+    expect tab.copied() is some(link)
+      and link.starts_with("http")
+      and link.ends_with("/rounds/{id}")
   })
 }

@@ -1,9 +1,11 @@
 // The art director's controls, which move a round on to its next stage.
+import browser
 import calls
 import icons { Icon }
 import router
 import widgets/dialog
 import widgets/menus
+import widgets/toasts
 import ../../src/directing
 import ../../src/rounds { Summary }
 import ../../src/sketches { Card }
@@ -36,19 +38,41 @@ pub view OpenPanel(round: Summary, cards: List<Card>) {
 }
 
 pub view ClosePanel(round: Summary) {
+  live progress = Server.directing.progress(round.id)
+
   fn close() {
     is_sure = await dialog.confirm(
       "Close this round?",
-      detail: "Everyone will see the intended roles, so it can't be opened again.",
+      detail: "Everyone will see the intended roles, so it can't be opened again. Anyone who is only partway through won't be counted.",
       accept: "Close it",
     )
 
     if is_sure { await Server.directing.close(round.id) }
   }
 
+  fn copy_link() {
+    if await Clipboard.write("{window.location.origin}/rounds/{round.id}") {
+      toasts.show("The link is copied. Send it to the other teams.", kind: :success)
+    } else {
+      toasts.show("The link couldn't be copied, so take it from the address bar.", kind: :error)
+    }
+  }
+
   <div class="card panel">
-    <p>"Closing the round shows everyone the results."</p>
-    <button on.click={await close()}><Icon name={icons.lock_open}/>"Close and reveal"</button>
+    <p class="turnout">
+      if @progress is some(so_far) {
+        <strong>"{so_far.finished.with_noun("person has", "people have")} finished."</strong>
+        if so_far.partway > 0 { " {so_far.partway.with_noun("is", "are")} partway through." }
+      }
+    </p>
+    <div class="row">
+      <button class="ghost" on.click={await copy_link()}>
+        <Icon name={icons.link}/>"Copy link"
+      </button>
+      <button class="primary" on.click={await close()}>
+        <Icon name={icons.lock_open}/>"Close and reveal"
+      </button>
+    </div>
   </div>
 }
 

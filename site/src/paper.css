@@ -1,7 +1,7 @@
 /* Paper stays light in dark mode, as the drawings on it do. */
 .paper {
   position: relative; display: flex; flex-direction: column; align-items: center; justify-content: center;
-  aspect-ratio: 4 / 3; border-radius: 3px; background: #fffdf7; color: #6b6557;
+  aspect-ratio: 4 / 5; border-radius: 3px; background: #fffdf7; color: #6b6557;
   box-shadow: 0 0 0 1px #0000001a, 0 2px 6px #0000001f;
 }
 

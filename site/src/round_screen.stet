@@ -1,10 +1,13 @@
 // One round. What's under its heading depends on its stage, and on who is looking.
 import ../../src/account
+import ../../src/guessing
 import ../../src/rounds
 import ../../src/sketches
 import ./director_panel { ClosePanel, OpenPanel, RoundMenu }
 import ./layout { Shell }
 import ./pinning { Pinning }
+import ./questionnaire { Questionnaire }
+import ./sitting_out { SittingOut }
 import ./stages { StageSteps }
 import ./wall { Wall }
 
@@ -12,6 +15,7 @@ view RoundScreen(id: Text) at "/rounds/{id}" in Shell {
   live me = await Server.account.me()
   live round = await Server.rounds.one(id)
   live cards = await Server.sketches.wall(id)
+  live answers = await Server.guessing.mine(id)
 
   <title>{@round.setup.title}</title>
   <header>
@@ -30,7 +34,11 @@ view RoundScreen(id: Text) at "/rounds/{id}" in Shell {
     }
     :guessing => {
       if @me.is_director { <ClosePanel round={@round}/> }
-      <Wall round={@round} cards={@cards}/>
+      if @round.standing is :outsider {
+        <Questionnaire roles={@round.setup.roles} cards={@cards} answers={@answers}/>
+      } else {
+        <SittingOut round={@round} cards={@cards}/>
+      }
     }
     :closed => <Wall round={@round} cards={@cards}/>
   }

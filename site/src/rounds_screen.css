@@ -10,3 +10,5 @@
 .rounds a::after { content: ""; position: absolute; inset: 0 }
 .rounds .card:hover { border-color: var(--ring) }
 .facts { font-size: 0.875rem }
+.card > :global(*) { margin: 0 }
+.card > .part { margin-top: auto; padding-top: 0.5rem }

@@ -52,10 +52,29 @@ view RoundCard(round: Summary) {
   <li class="card">
     <h3><a href="/rounds/{round.id}">{round.setup.title}</a></h3>
     <p class="muted facts">
-      "{round.director} · {began_as(round.stage)} "
+      "{round.sketch_count.with_noun("sketch", "sketches")} · {began_as(round.stage)} "
       <RelativeTime at={round.stage_began} is_past={true}/>
     </p>
+    <div class="part"><YourPart round={round}/></div>
   </li>
+}
+
+view YourPart(round: Summary) {
+  match (round.stage, round.standing) {
+    (_, :artist) => <span class="badge hue-2">"Has your work"</span>
+    (:pinning, _) => <span class="badge">"Open to artists"</span>
+    (:closed, _) => <span class="badge">"Results are in"</span>
+    (:guessing, :teammate) => <span class="badge">"Has your team's work"</span>
+    (:guessing, _) => {
+      if round.answered == 0 {
+        <span class="badge primary">"Waiting for your answers"</span>
+      } else if round.answered < round.sketch_count {
+        <span class="badge warning">"{round.answered} of {round.sketch_count} answered"</span>
+      } else {
+        <span class="badge success">"You've answered"</span>
+      }
+    }
+  }
 }
 
 view HowItWorks() {
