@@ -18,6 +18,7 @@ test "each route keeps users apart" with scenarios {
   access_test.run(play, set_up_users, [
     :shared("/_calls/account/join"),
     :shared("/_calls/reset/*"),
+    :shared("/_calls/results/of"),
     :shared("/_calls/rounds/*"),
     :shared("/_calls/teams/list"),
     :shared_input("/_calls/sketches/*", "round_id"),

@@ -4,7 +4,7 @@ import ./account { joined, signed_in }
 import ./main { play }
 import ./rounds
 import ./sketches { Intent }
-import ./studio { OpenRound, new_round, on_team, open_round, opening, pin, refusal, village }
+import ./studio { Scene, new_round, on_team, open_round, opening, pin, refusal, village }
 
 with scenarios
 
@@ -122,7 +122,7 @@ test "a round isn't opened with a wall that the art director hasn't seen" {
 
 test "once guessing has begun, the wall and the roles are fixed, but not the thresholds" {
   play(() => {
-    OpenRound { id, director, ann } = open_round()
+    Scene { id, director, ann } = open_round()
     (first, healer) = (ann.send(Server.sketches.wall(id))[0].pin, Intent { role: "Healer" })
     too_late = "Pinning is over, so this round's sketches can no longer change."
     expect refusal(ann, Server.sketches.pin(id, 3, healer)) == too_late
@@ -143,7 +143,7 @@ test "once guessing has begun, the wall and the roles are fixed, but not the thr
 
 test "an artist can't close or delete a round" with test_tabs {
   play(() => {
-    OpenRound { id, ann, .. } = open_round()
+    Scene { id, ann, .. } = open_round()
     tab = ann.open_tab("/rounds/{id}")
     expect not tab.is_visible("Close and reveal") and not tab.is_visible("Manage round")
     expect ann.send(opening(ann, id)) fails e and e.kind is :forbidden
@@ -156,7 +156,7 @@ test "an artist can't close or delete a round" with test_tabs {
 test "an art director deletes a round, but not from a screen that shows an earlier stage"
     with test_tabs {
   play(() => {
-    OpenRound { id, director, ann } = open_round()
+    Scene { id, director, ann } = open_round()
     expect director.send(Server.directing.delete(id, Seen.of(Stage.pinning))) fails e
       and e.code == "changed_elsewhere"
 

@@ -5,9 +5,7 @@ import ./account { joined }
 import ./directing { Progress }
 import ./main { play }
 import ./people { id_of }
-import ./studio {
-  OpenRound, answer, choosing, new_round, on_team, open_round, opening, pin, refusal,
-}
+import ./studio { Scene, answer, choosing, new_round, on_team, open_round, opening, pin, refusal }
 import ./teams
 
 with scenarios
@@ -32,7 +30,7 @@ test "a guess can be explained and changed, and outlasts a restart" {
 
 test "an artist can't answer their own round, even after moving to another team" {
   play(() => {
-    OpenRound { id, director, ann } = open_round()
+    Scene { id, director, ann } = open_round()
     own_work = "You can't answer a round that has your own work in it."
     expect refusal(ann, choosing(ann, id, 0, "Healer")) == own_work
     moving = Server.teams.correct(id_of(director, "ann"), Edit.of(some("Art"), some("Audio")))
@@ -61,7 +59,7 @@ test "an artist's teammate can't answer, and nor can someone with no team" {
 
 test "an art director sees who has finished, and closing ends the guessing" {
   play(() => {
-    OpenRound { id, director, .. } = open_round()
+    Scene { id, director, .. } = open_round()
     (cy, di, ed) = (on_team("cy", "Audio"), on_team("di", "Audio"), on_team("ed", "QA"))
     answer(cy, id, ["Mage", "Mage"])
     answer(cy, id, ["Healer", "Mage"])
@@ -79,7 +77,7 @@ test "an art director sees who has finished, and closing ends the guessing" {
 
 test "a colleague answers a round, and the list and the art director follow along" with test_tabs {
   play(() => {
-    OpenRound { id, director, .. } = open_round()
+    Scene { id, director, .. } = open_round()
     (tab, office) = (on_team("cy", "Audio").open_tab("/"), director.open_tab("/rounds/{id}"))
     expect tab.texts(css(".part")) == ["Waiting for your answers"]
     tab.click("Village")
@@ -110,7 +108,7 @@ test "a colleague answers a round, and the list and the art director follow alon
 test "those who can't answer are told why, and a newcomer can once they have a team"
     with test_tabs {
   play(() => {
-    OpenRound { id, ann, .. } = open_round()
+    Scene { id, ann, .. } = open_round()
     for (person, why) in [(ann, "Your own work"), (on_team("bo", "Art"), "Your team has work")] {
       tab = person.open_tab("/rounds/{id}")
       expect tab.has_text(css(".alert"), why) and tab.count(css("input[type=radio]")) == 0
@@ -139,7 +137,7 @@ test "a choice that can't be saved goes back, and isn't counted as answered" wit
 
 test "a guess that arrives just after closing is refused, and the guesser is told" with test_tabs {
   play(() => {
-    OpenRound { id, director, .. } = open_round()
+    Scene { id, director, .. } = open_round()
     cy = on_team("cy", "Audio")
     tab = cy.open_tab("/rounds/{id}")
     tab.set_network(:late_request(2s))
@@ -152,7 +150,7 @@ test "a guess that arrives just after closing is refused, and the guesser is tol
 
 test "an art director copies a link to the round" with test_tabs {
   play(() => {
-    OpenRound { id, director, .. } = open_round()
+    Scene { id, director, .. } = open_round()
     tab = director.open_tab("/rounds/{id}")
     tab.click("Copy link")
     expect tab.copied() is some(link)

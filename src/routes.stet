@@ -7,6 +7,7 @@ import ./directing
 import ./guessing
 import ./people
 import ./reset
+import ./results
 import ./rounds
 import ./sketches
 import ./state { database }
@@ -26,6 +27,7 @@ pub fn add(edit router: backend.Router) {
   guessing.add_routes(edit router)
   people.add_routes(edit router)
   reset.add_routes(edit router)
+  results.add_routes(edit router)
   rounds.add_routes(edit router)
   sketches.add_routes(edit router)
   teams.add_routes(edit router)

@@ -1,0 +1,87 @@
+import tasks
+import server/scenarios { TestClient, kill, start }
+import ./account { joined }
+import ./directing
+import ./main { play }
+import ./studio { Scene, answer, choosing, closed_round, on_team, open_round, refusal }
+
+with scenarios
+
+fn results_for(person: TestClient, id: Str) -> Results {
+  person.send(Server.results.of(id)) else panic("the round is closed")
+}
+
+test "nobody gets results before closing, and every member does afterward" {
+  play(() => {
+    Scene { id, director, ann } = open_round()
+    cy = on_team("cy", "Audio")
+    answer(cy, id, ["Mage", "Healer"])
+    for person in [copy director, ann, cy] { expect person.send(Server.results.of(id)) is none }
+
+    director.send(Server.directing.close(id))
+    outcomes = results_for(joined("newcomer"), id).outcomes
+    expect outcomes.map(outcome => Text(outcome.intent.role)) == ["Healer", "Mage"]
+    expect outcomes.all(outcome => outcome.card.artist == "ann")
+  })
+}
+
+test "the results count only those who finished, and outlast a restart" {
+  play(() => {
+    Scene { id, ann, .. } = closed_round()
+    kill()
+    start([])
+    results = results_for(ann, id)
+    expect results.counted == 4 and results.left_out == 1
+    expect results.outcomes.map(outcome => outcome.counts.values())
+      == [[0, 1, 3, 0, 0], [0, 2, 2, 0, 0], [3, 0, 0, 0, 1], [0, 0, 2, 1, 1], [0, 3, 1, 0, 0]]
+    expect results.outcomes.map(outcome => outcome.verdict)
+      == [:misread, :mixed, :clear, :misread, :clear]
+    expect results.outcomes[0].reasons.map(reason => "{reason.role}: {reason.text}")
+      == ["Healer: Kind face", "Mage: A pointed hood", "Mage: The staff"]
+
+    // Number 8 is a healer too, but was only taken for a mage once.
+    expect results.pairs == [
+      ConfusedPair {
+        first: MixUp { number: 1, role: "Healer", taken_for: "Mage", times: 3 },
+        second: MixUp { number: 2, role: "Mage", taken_for: "Healer", times: 2 },
+      },
+    ]
+    expect results.magnets == [Magnet { role: "Mage", drawn_from: ["Healer", "Thief"] }]
+  })
+}
+
+test "when last answers race with closing, just those who weren't refused are counted" {
+  play(() => {
+    simulate(only: [], () => {
+      Scene { id, director, .. } = open_round()
+      guessers = ["cy", "di", "ed"].map(name => on_team(name, "Audio"))
+      for guesser in guessers { answer(guesser, id, ["Healer"]) }
+      last_answer = choosing(director, id, 1, "Mage")
+      refusals = tasks.map_index(4, i => {
+        if i == 3 {
+          refusal(director, Server.directing.close(id))
+        } else {
+          refusal(guessers[i], last_answer)
+        }
+      })
+
+      saved = refusals[..3].count(reason => reason == "")
+      results = results_for(director, id)
+      expect results.counted == saved and results.left_out == 3 - saved
+      expect results.outcomes.map(outcome => outcome.counts[outcome.intent.role]) == [saved, saved]
+    })
+  })
+}
+
+test "a guess counts once, even if the server crashes or its disk fails" {
+  play(() => {
+    Scene { id, director, .. } = open_round()
+    cy = on_team("cy", "Audio")
+    answer(cy, id, ["Thief"])
+    last_answer = choosing(cy, id, 1, "Thief")
+    _ = simulate(() => cy.post_call(last_answer))
+    cy.send(last_answer)
+    director.send(Server.directing.close(id))
+    expect results_for(cy, id).outcomes.map(outcome => outcome.counts["Thief"]) == [1, 1]
+  })
+}
