@@ -1,5 +1,6 @@
 import tasks
-import server/scenarios { TestClient, kill, start }
+import test_tabs { BrowserTab, css }
+import server/scenarios { TestClient, becomes_true, kill, start }
 import ./account { joined }
 import ./directing
 import ./main { play }
@@ -83,5 +84,49 @@ test "a guess counts once, even if the server crashes or its disk fails" {
     cy.send(last_answer)
     director.send(Server.directing.close(id))
     expect results_for(cy, id).outcomes.map(outcome => outcome.counts["Thief"]) == [1, 1]
+  })
+}
+
+// ## Through the page
+
+// Gives each row of the table as one line.
+fn table_of(tab: BrowserTab) -> List<Text> {
+  tab.texts(css("tr.counts > *, tr.totals > *")).chunks(7).map(cells => cells.join(" | "))
+}
+
+test "the table shows intended roles against guesses, and marks the pair and the magnet"
+    with test_tabs {
+  play(() => {
+    Scene { id, ann, .. } = closed_round()
+    tab = ann.open_tab("/rounds/{id}")
+    expect tab.texts(css(".stats dd"))
+      == ["50%", "10 of 20 guesses", "4", "1 more didn't finish", "1", "1"]
+    expect tab.texts(css("th.guessed"))
+      == ["Guard", "Healer", "Mage magnet", "Thief", "Merchant decoy"]
+    expect table_of(tab) == [
+      "Guard No. 4 | 3 | 0 | 0 | 1 | 0 | 75%",
+      "Healer No. 1 | 0 | 1 | 3 | 0 | 0 | 25%",
+      "Healer No. 8 | 0 | 3 | 1 | 0 | 0 | 75%",
+      "Mage No. 2 | 0 | 2 | 2 | 0 | 0 | 50%",
+      "Thief No. 7 | 0 | 0 | 2 | 1 | 1 | 25%",
+      "Wrong guesses | 0 | 2 | 6 | 1 | 1 | ",
+    ]
+    expect tab.texts(css("td .right")) == ["3", "1", "3", "2", "1"]
+    expect tab.texts(css("td .confused")) == ["3", "2"]
+    expect tab.texts(css("tr:has(.confused) .muted")) == ["No. 1", "No. 2"]
+
+    tab.click("By role")
+    expect table_of(tab)[1] == "Healer No. 1, 8 | 0 | 4 | 4 | 0 | 0 | 50%"
+    expect tab.texts(css("td .confused")) == ["4", "2"]
+  })
+}
+
+test "a guesser's screen turns to the results when the round closes" with test_tabs {
+  play(() => {
+    Scene { id, director, .. } = open_round()
+    tab = on_team("cy", "Audio").open_tab("/rounds/{id}")
+    tab.click("Number 1 is Healer")
+    director.send(Server.directing.close(id))
+    expect becomes_true(15s, () => tab.has_text(css("main"), "there's nothing to count"))
   })
 }

@@ -1,21 +1,23 @@
 // One round. What's under its heading depends on its stage, and on who is looking.
 import ../../src/account
 import ../../src/guessing
+import ../../src/results
 import ../../src/rounds
 import ../../src/sketches
 import ./director_panel { ClosePanel, OpenPanel, RoundMenu }
 import ./layout { Shell }
 import ./pinning { Pinning }
 import ./questionnaire { Questionnaire }
+import ./report { Report }
 import ./sitting_out { SittingOut }
 import ./stages { StageSteps }
-import ./wall { Wall }
 
 view RoundScreen(id: Text) at "/rounds/{id}" in Shell {
   live me = await Server.account.me()
   live round = await Server.rounds.one(id)
   live cards = await Server.sketches.wall(id)
   live answers = await Server.guessing.mine(id)
+  live results = await Server.results.of(id)
 
   <title>{@round.setup.title}</title>
   <header>
@@ -40,6 +42,6 @@ view RoundScreen(id: Text) at "/rounds/{id}" in Shell {
         <SittingOut round={@round} cards={@cards}/>
       }
     }
-    :closed => <Wall round={@round} cards={@cards}/>
+    :closed => if @results is some(results) { <Report results={results}/> }
   }
 }

@@ -1,0 +1,21 @@
+.matrix :global(td:has(.count)) { padding: 2px }
+.guessed, .totals td { min-width: 4.25rem; text-align: center }
+.guessed small { display: block; font-weight: 400 }
+.magnet, .matrix .magnet { background: var(--warning-soft); color: var(--warning); font-weight: 700 }
+.totals > * { color: var(--muted-foreground); font-weight: 400 }
+
+/* A cell is darker the larger its share of the row. */
+.count {
+  --ink: var(--input);
+  display: flex; align-items: center; justify-content: center; gap: 0.3rem; height: 2.5rem; border-radius: 4px;
+  background: color-mix(in oklab, var(--ink) calc(var(--share, 0%) * 0.7), transparent);
+  font-variant-numeric: tabular-nums; print-color-adjust: exact;
+}
+.count.zero:not(.right) { color: var(--input) }
+.count.right { --ink: var(--success-mark); box-shadow: inset 0 0 0 1px var(--success-mark); font-weight: 700 }
+.count.confused { background: var(--destructive-fill); color: var(--destructive-foreground); font-weight: 700 }
+.count.magnet { background: var(--warning-soft) }
+
+.legend { --gap: 0.4rem 1.5rem; margin-inline: 0; padding: 0; list-style: none; color: var(--muted-foreground); font-size: 0.85rem }
+.legend li { display: flex; align-items: center; gap: 0.45rem; margin: 0 }
+.legend .count { width: 1.75rem; height: 1.35rem }
