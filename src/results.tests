@@ -1,7 +1,7 @@
 import tasks
 import test_tabs { BrowserTab, css }
 import server/scenarios { TestClient, becomes_true, kill, start }
-import ./account { joined }
+import ./account { joined, signed_in }
 import ./directing
 import ./main { play }
 import ./studio { Scene, answer, choosing, closed_round, on_team, open_round, refusal }
@@ -128,5 +128,51 @@ test "a guesser's screen turns to the results when the round closes" with test_t
     tab.click("Number 1 is Healer")
     director.send(Server.directing.close(id))
     expect becomes_true(15s, () => tab.has_text(css("main"), "there's nothing to count"))
+    expect tab.texts(css(".outcome h3")) == ["No. 1, Healer", "No. 2, Mage"]
+    expect tab.texts(css(".verdict")) == ["No answers", "No answers"]
+  })
+}
+
+test "the findings name the pair and the magnet, and follow the chosen numbers" with test_tabs {
+  play(() => {
+    Scene { id, director, .. } = closed_round()
+    tab = director.open_tab("/rounds/{id}")
+    expect tab.texts(css(".pair h3, .pair p"))
+      == ["No. 1, Healer", "Taken for Mage by 3 of 4", "No. 2, Mage", "Taken for Healer by 2 of 4"]
+    expect tab.texts(css("li.magnet h3, li.magnet p, li.magnet li"))
+      == ["Mage", "Drew 6 wrong guesses, and pulled in:", "Healer", "Thief"]
+
+    set_times(tab, id, "3")
+    expect tab.is_visible("Each was given the other's role at least 3 times.")
+    expect tab.is_visible("No two sketches were confused both ways.")
+    expect tab.count(css("li.magnet, td .confused")) == 0
+
+    set_times(tab, id, "1")
+    expect tab.texts(css(".pair h3"))
+      == ["No. 1, Healer", "No. 2, Mage", "No. 2, Mage", "No. 8, Healer"]
+  })
+}
+
+fn set_times(tab: BrowserTab, id: Str, times: Str) {
+  tab.visit("/rounds/{id}/settings")
+  tab.type("Mix-ups each way", times)
+  tab.click("Save")
+}
+
+test "an artist sees their own sketches first, with each verdict, count and reason" with test_tabs {
+  play(() => {
+    id = closed_round().id
+    tab = signed_in("bo").open_tab("/rounds/{id}")
+    expect tab.texts(css(".outcome h3"))
+      == ["No. 4, Guard", "No. 7, Thief", "No. 8, Healer", "No. 1, Healer", "No. 2, Mage"]
+    expect tab.texts(css(".verdict"))
+      == ["Reads clearly", "Misread", "Reads clearly", "Misread", "Mixed"]
+    expect tab.texts(css("#sketch-7 .bar")) == ["Mage 2 of 4", "Thief 1 of 4", "Merchant 1 of 4"]
+    expect tab.texts(css("#sketch-1 .reading small, #sketch-1 .clues"))
+      == ["By ann", "Meant to show it: Herb satchel"]
+    expect tab.texts(css("#sketch-1 .bar, #sketch-1 q"))
+      == ["Mage 3 of 4", "A pointed hood", "The staff", "Healer 1 of 4", "Kind face"]
+    expect tab.attribute(css("#sketch-1 .right .bar"), "style") is some(style)
+      and style.contains("25%")
   })
 }

@@ -1,15 +1,20 @@
 // A closed round's results.
 import ../../src/results { Results }
+import ../../src/rows { Setup }
+import ./findings { Findings }
 import ./matrix { Matrix }
 import ./matrix_rows { percent }
+import ./outcomes { Outcomes }
 
-pub view Report(results: Results) {
+pub view Report(setup: Setup, results: Results) {
   if results.counted == 0 {
     <p class="alert">"Nobody chose a role for every number, so there's nothing to count."</p>
   } else {
     <Figures results={results}/>
+    <Findings results={results} thresholds={setup.thresholds}/>
     <Matrix results={results}/>
   }
+  <Outcomes results={results}/>
 }
 
 view Figures(results: Results) {

@@ -42,6 +42,6 @@ view RoundScreen(id: Text) at "/rounds/{id}" in Shell {
         <SittingOut round={@round} cards={@cards}/>
       }
     }
-    :closed => if @results is some(results) { <Report results={results}/> }
+    :closed => if @results is some(results) { <Report setup={@round.setup} results={results}/> }
   }
 }

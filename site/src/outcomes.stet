@@ -1,0 +1,68 @@
+// How each sketch was read, and what people said about it.
+import ../../src/confusion { Verdict }
+import ../../src/results { Outcome, Results }
+import ./matrix_rows { percent }
+import ./paper { Paper }
+
+pub view Outcomes(results: Results) {
+  live own_first = results.outcomes.sorted_by(outcome => not outcome.card.is_mine)
+
+  <section>
+    <h2>"Sketch by sketch"</h2>
+    <ol class="board outcomes">
+      for outcome in @own_first key outcome.card.pin.id {
+        <OutcomeCard outcome={outcome} counted={results.counted}/>
+      }
+    </ol>
+  </section>
+}
+
+view OutcomeCard(outcome: Outcome, counted: Int) {
+  live card = outcome.card
+  live intended = Text(outcome.intent.role)
+
+  // The intended role is listed even if nobody chose it.
+  live roles = outcome.counts.keys()
+    .filter(role => role == @intended or outcome.counts[role] > 0)
+    .sorted_by(role => (-outcome.counts[role], role != @intended))
+
+  <li class="card outcome" id="sketch-{@card.pin.number}">
+    <Paper card={@card}/>
+    <div class="reading">
+      <header>
+        <div>
+          <h3>"No. {@card.pin.number}, {@intended}"</h3>
+          <small class="muted">
+            if @card.is_mine { "Yours" } else { "By {@card.artist else ""}" }
+          </small>
+        </div>
+        <VerdictBadge verdict={outcome.verdict}/>
+      </header>
+      if not outcome.intent.clues.is_blank() {
+        <p class="clues"><span class="muted">"Meant to show it: "</span>{outcome.intent.clues}</p>
+      }
+      <ul class="bars">
+        for role in @roles {
+          <li class.right={role == @intended}>
+            <div class="bar" style.--share="{percent(outcome.counts[role], counted)}%">
+              <span>{role}</span>
+              <span>" {outcome.counts[role]} of {counted}"</span>
+            </div>
+            for i, reason in outcome.reasons.filter(reason => reason.role == role) key i {
+              <q>{reason.text}</q>
+            }
+          </li>
+        }
+      </ul>
+    </div>
+  </li>
+}
+
+pub view VerdictBadge(verdict: Verdict) {
+  match verdict {
+    :clear => <span class="badge verdict success">"Reads clearly"</span>
+    :mixed => <span class="badge verdict warning">"Mixed"</span>
+    :misread => <span class="badge verdict danger">"Misread"</span>
+    :unanswered => <span class="badge verdict">"No answers"</span>
+  }
+}
