@@ -34,3 +34,8 @@
 .sign-in-again > .row { order: -1 }
 .sign-in-again::backdrop { background: var(--background) }
 fieldset[name=code] { display: contents }
+
+.picture-field { display: flex; align-items: center; gap: 1rem; padding: 0.75rem; border: 1px dashed var(--input); border-radius: var(--radius) }
+.picture-field img { width: 4rem; height: 5rem; object-fit: contain }
+.picture-field > div { display: grid; justify-items: start; gap: 0.35rem }
+.picture-field small { color: var(--muted-foreground) }

@@ -6,6 +6,8 @@ import ./account { joined, signed_in }
 import ./guessing
 import ./main { play }
 import ./people { invited }
+import ./picture_metadata { plain_png }
+import ./pictures { upload }
 import ./rows { Remark }
 import ./studio { new_round, on_team, opening, pin }
 import ./teams
@@ -21,6 +23,7 @@ test "each route keeps users apart" with scenarios {
     :shared("/_calls/results/of"),
     :shared("/_calls/rounds/*"),
     :shared("/_calls/teams/list"),
+    :shared("/pictures/*"),
     :shared_input("/_calls/sketches/*", "round_id"),
     :shared_input("/_calls/guessing/*", "round_id"),
     :shared_input("/_calls/guessing/*", "id"),
@@ -72,6 +75,7 @@ fn pin_and_guess(user: TestClient, director: TestClient, name: Str) {
   own = pin(user, new_round().1, 1, "Healer")
   first_try = Edit.of(Intent { role: "Healer" }, Intent { role: "Healer", clues: secret })
   _ = user.send(Server.sketches.change_intent(own, first_try))
+  user.send(upload(own, plain_png()))
 
   ((_, id), artist) = (new_round(), on_team("artist-{name}", "Props"))
   (first, _) = (pin(artist, id, 1, "Guard"), pin(artist, id, 2, "Thief"))

@@ -1,11 +1,13 @@
 // The server's routes.
 import server/backend
 import server/http
+import server/verbs { Verbs }
 import ./account
 import ./account_mail
 import ./directing
 import ./guessing
 import ./people
+import ./pictures
 import ./reset
 import ./results
 import ./rounds
@@ -26,11 +28,13 @@ pub fn add(edit router: backend.Router) {
   directing.add_routes(edit router)
   guessing.add_routes(edit router)
   people.add_routes(edit router)
+  pictures.add_routes(edit router)
   reset.add_routes(edit router)
   results.add_routes(edit router)
   rounds.add_routes(edit router)
   sketches.add_routes(edit router)
   teams.add_routes(edit router)
+  router.stream("GET /pictures/:round_id/:id", pictures.send)
   backend.add_sign_out(edit router, database)
   router.background(() => account_mail.send_codes(database))
   router.background(() => account_mail.send_links(database))

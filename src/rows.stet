@@ -1,4 +1,5 @@
 // The rows that the server saves. A form shows the message that follows each `where`.
+import server/backend_uploads { SavedFile }
 import ../share/limits { max_roles }
 
 pub type UserName = Text
@@ -40,7 +41,16 @@ pub type Number = Int where 1 <= it <= 99, "Choose a number from 1 to 99."
 pub type Remark = Text where it.char_count() <= 200, "Keep this to 200 characters."
 
 // `team` is the one that the artist was on when they pinned it.
-pub data Sketch { id: Text, number: Number, artist_id: Text, team: TeamName }
+pub data Sketch {
+  id: Text,
+  number: Number,
+  artist_id: Text,
+  team: TeamName,
+  picture: Picture? = none,
+}
+
+// Each upload gets a new id, and so a new address, or a page would go on showing the old one.
+pub data Picture { id: Text, file: SavedFile }
 
 // What a sketch is meant to suggest, and what its artist hopes will give that away.
 pub data Intent { role: RoleName, clues: Remark = "" }

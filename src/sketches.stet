@@ -21,13 +21,21 @@ fn sealed(artist_id: Str, intent: Intent) -> Private<rows.Intent> {
 }
 
 // A sketch, with only as much as the user may know of it.
-pub data Card { pin: Pin, artist: Text?, intent: Intent?, is_mine: Bool, may_take_down: Bool }
+pub data Card {
+  pin: Pin,
+  picture_id: Text?,
+  artist: Text?,
+  intent: Intent?,
+  is_mine: Bool,
+  may_take_down: Bool,
+}
 
 // Gives the sketches in the order of their numbers.
 export query wall(user: User, db: State, round_id: Text) -> List<Card> {
   stage = access.round(db, round_id).stage
   db.sketches_in(round_id).map(sketch => Card {
     pin: pin_of(round_id, sketch),
+    picture_id: sketch.picture?.id,
     artist: if access.may_know_artist(user, stage, sketch) {
       account.name_of(db, sketch.artist_id)
     } else {
@@ -43,7 +51,13 @@ pub fn pin_of(round_id: Str, sketch: Sketch) -> Pin {
   Pin { id: sketch.id, round_id, number: sketch.number }
 }
 
-export mutation pin(edit db: State, edit tx: Tx, round_id: Text, number: Number, intent: Intent) {
+export mutation pin(
+  edit db: State,
+  edit tx: Tx,
+  round_id: Text,
+  number: Number,
+  intent: Intent,
+) -> Pin {
   round = access.round_to_pin(db, round_id)
   team = db.teams.get(tx.user_id) else fail calls.forbidden(access.no_team)
   role_list.check_offered(round.setup.roles, intent.role)
@@ -54,6 +68,7 @@ export mutation pin(edit db: State, edit tx: Tx, round_id: Text, number: Number,
   sketch = Sketch { id: tx.new_id(), number, artist_id: tx.user_id, team }
   db.sketches.put((round_id, number), sketch)
   db.intents.put((round_id, number), sealed(tx.user_id, intent))
+  pin_of(round_id, sketch)
 }
 
 export mutation change_intent(

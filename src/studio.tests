@@ -31,8 +31,6 @@ pub fn new_round() -> (TestClient, Text) {
 
 pub fn pin(artist: TestClient, round_id: Str, number: Number, role: RoleName) -> Pin {
   artist.send(Server.sketches.pin(round_id, number, Intent { role }))
-  wall = artist.send(Server.sketches.wall(round_id))
-  (wall.first_where(card => card.pin.number == number) else panic("it was just pinned")).pin
 }
 
 pub fn opening(director: TestClient, round_id: Str) -> ExportCall<()> {
@@ -70,7 +68,7 @@ pub fn answer(guesser: TestClient, round_id: Str, roles: [RoleName]) {
 //     8  Healer (Bo)      0      3      1       0        0
 pub fn closed_round() -> Scene {
   ((director, id), ann, bo) = (new_round(), on_team("ann", "Art"), on_team("bo", "Art"))
-  ann.send(Server.sketches.pin(id, 1, Intent { role: "Healer", clues: "Herb satchel" }))
+  first = ann.send(Server.sketches.pin(id, 1, Intent { role: "Healer", clues: "Herb satchel" }))
   _ = (
     pin(ann, id, 2, "Mage"),
     pin(bo, id, 4, "Guard"),
@@ -79,7 +77,6 @@ pub fn closed_round() -> Scene {
   )
   director.send(opening(director, id))
 
-  first = ann.send(Server.sketches.wall(id))[0].pin
   sheets: List<(Text, Remark, List<RoleName>)> = [
     ("cy", "The staff", ["Mage", "Healer", "Guard", "Mage", "Healer"]),
     ("di", "A pointed hood", ["Mage", "Healer", "Guard", "Mage", "Healer"]),

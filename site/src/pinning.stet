@@ -1,5 +1,6 @@
 // A round while artists are pinning.
 import icons { Icon }
+import uploads
 import ../../src/rounds { Summary }
 import ../../src/sketches { Card }
 import ./sketch_dialogs { PinDialog }
@@ -24,6 +25,7 @@ pub view Pinning(round: Summary, cards: List<Card>, has_team: Bool) {
         <Icon name={icons.pin}/>"Pin a sketch"
       </button>
     </header>
+    <uploads.UploadList group={round.id}/>
     <Wall round={round} cards={cards}/>
     <div class="row">
       <span class="muted">"Roles in this round"</span>

@@ -1,21 +1,24 @@
 // Where an artist pins a sketch, or changes what it's meant to be.
 import editing { Draft }
 import widgets/dialog
-import ../../src/rows { Number, RoleList }
+import ../../src/rows { RoleList }
 import ../../src/sketches { Card, Intent, Pin }
 import ./layout { Field }
+import ./picture_upload { PictureField }
 
 pub view PinDialog(round_id: Text, roles: RoleList, cards: List<Card>, on.close) {
   // This doesn't follow the wall, since the artist may already have written it on their sketch.
   var number = first_free_number(cards)
   var draft = Draft<Intent>.blank()
+  var picture: File? = none
 
   <dialog.Dialog aria-label="New sketch" on.close={on.close()}>
     <form
       edits={edit @draft}
       key={round_id}
       on.submit={
-        await Server.sketches.pin(round_id, form)
+        pin = await Server.sketches.pin(round_id, form)
+        if @picture is some(file) { picture_upload.send(pin, file) }
         form.reset()
         on.close()
       }
@@ -26,6 +29,7 @@ pub view PinDialog(round_id: Text, roles: RoleList, cards: List<Card>, on.close)
         <small>"Write this on the sketch, and nothing else that names its role."</small>
       </div>
       <IntentFields intent={edit @draft} roles={roles}/>
+      <PictureField file={edit @picture}/>
       <footer>
         <button class="primary">"Pin it"</button>
         <button type="button" on.click={on.close()}>"Cancel"</button>

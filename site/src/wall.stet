@@ -1,9 +1,12 @@
 // A round's sketches, for those who aren't guessing. During pinning, artists change them here.
 import icons { Icon }
+import uploads
 import widgets/dialog
+import ../../src/pictures
 import ../../src/rounds { Summary }
 import ../../src/sketches { Card }
 import ./paper { Paper }
+import ./picture_upload { picture_types }
 import ./sketch_dialogs { IntentDialog }
 
 pub view Wall(round: Summary, cards: List<Card>) {
@@ -43,6 +46,7 @@ view WallCard(round: Summary, card: Card) {
         }
       </div>
       if card.is_mine and round.stage is :pinning {
+        <PictureButton card={card}/>
         <button
           class="ghost icon small"
           aria-label="Edit number {@number}"
@@ -75,4 +79,32 @@ view WallCard(round: Summary, card: Card) {
       }
     }
   </li>
+}
+
+view PictureButton(card: Card) {
+  if card.picture_id is none {
+    <uploads.FileButton
+      class="ghost icon small"
+      aria-label="Add a picture to number {card.pin.number}"
+      data-tip="Add a picture"
+      accept={picture_types}
+      multiple={false}
+      on.files={for file in value { picture_upload.send(card.pin, file) }}
+    >
+      <Icon name={icons.image_plus}/>
+    </uploads.FileButton>
+  } else {
+    <button
+      class="ghost icon small"
+      aria-label="Remove the picture of number {card.pin.number}"
+      data-tip="Remove the picture"
+      on.click={
+        if await dialog.confirm("Remove this picture?", accept: "Remove", is_destructive: true) {
+          await Server.pictures.remove(card.pin)
+        }
+      }
+    >
+      <Icon name={icons.image_minus}/>
+    </button>
+  }
 }

@@ -1,0 +1,28 @@
+// Choosing a sketch's picture, and sending it.
+import icons { Icon }
+import uploads
+import ../../src/pictures
+import ../../src/sketches { Pin }
+
+pub const picture_types = "image/png,image/jpeg"
+
+// This is at the top of a file so that it goes on after the dialog that began it has closed.
+pub action send(pin: Pin, file: File) {
+  overlap if running
+
+  _ = await uploads.send(file, () => await Server.pictures.set(pin, file), group: pin.round_id)
+}
+
+// Holds a picture until its sketch has been pinned.
+pub view PictureField(edit file: File?) {
+  <uploads.DropZone class="picture-field" on.files={@file = value.first()}>
+    if @file is some(chosen) { <img file={chosen} alt="The picture that you chose"/> }
+    <div>
+      <uploads.FileButton accept={picture_types} multiple={false} on.files={@file = value.first()}>
+        <Icon name={icons.image}/>
+        if @file is none { "Add a picture" } else { "Choose another" }
+      </uploads.FileButton>
+      <small>"Optional. Drop or paste a PNG or a JPEG of up to 10 MB."</small>
+    </div>
+  </uploads.DropZone>
+}

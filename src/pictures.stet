@@ -1,0 +1,60 @@
+// A sketch's picture, for those who can't get to the wall and for the record.
+import calls
+import server/backend { After, Request, Tx, User }
+import server/backend_uploads { SavedFile }
+import server/http
+import ./access
+import ./picture_metadata
+import ./rows { Picture, Sketch }
+import ./sketches { Pin }
+import ./state { database, State }
+
+pub type PictureFile = calls.Upload<10_000_000>
+
+export mutation set(_user: User, pin: Pin, picture: PictureFile) -> After<NewPicture, ()> {
+  bytes = picture_metadata.strip(picture.bytes)
+    else fail calls.invalid("That isn't a PNG or a JPEG picture, or it's damaged.")
+
+  // Whoever saves the picture gets this name, so it mustn't be healer_final.png.
+  extension = if bytes.starts_with([0xff]) { "jpg" } else { "png" }
+  client_file_name = "sketch-{pin.number}.{extension}"
+  After(NewPicture {
+    pin,
+    picture: calls.Upload { client_file_name, client_content_type: "", bytes },
+  })
+}
+
+data NewPicture { pin: Pin, picture: PictureFile }
+
+NewPicture is backend_uploads.Change {
+  fn save(self, _user: User, edit db: State, edit tx: Tx, file: SavedFile) {
+    picture = Picture { id: tx.new_id(), file: copy file }
+    replace_picture(edit db, tx.user_id, @pin, picture)
+  }
+}
+
+export mutation remove(edit db: State, edit tx: Tx, pin: Pin) {
+  replace_picture(edit db, tx.user_id, pin, none)
+}
+
+fn replace_picture(edit db: State, user_id: Str, pin: Pin, picture: Picture?) {
+  _ = access.round_to_pin(db, pin.round_id)
+  sketch = sketches.pinned(db, pin)
+  access.check_is_artist(user_id, sketch)
+  db.sketches.put((pin.round_id, pin.number), Sketch { ..sketch, picture })
+}
+
+// Every member may see every picture.
+pub fn send(
+  caller: http.SignedIn<Text>,
+  edit out: http.Stream,
+  request: Request,
+  round_id: Str,
+  id: Str,
+) {
+  folder = database.upload_folder()
+  backend_uploads.send(request, caller, database.state(), folder, edit out, (db, _) => {
+    sketch = db.sketches_in(round_id).first_where(it => it.picture?.id == id)
+    sketch?.picture?.file else fail calls.not_found()
+  })
+}

@@ -1,0 +1,83 @@
+import calls { ExportCall }
+import test_tabs { css }
+import server/scenarios { TestClient, anonymous }
+import ./main { play }
+import ./picture_metadata { plain_png, png_titled }
+import ./studio { Scene, new_round, on_team, open_round, pin, refusal }
+
+with scenarios
+
+pub fn upload(sketch: Pin, bytes: [u8], name: Str = "sketch.png") -> ExportCall<()> {
+  Server.pictures.set(sketch, calls.Upload {
+    client_file_name: name,
+    client_content_type: "image/png",
+    bytes,
+  })
+}
+
+fn picture_address(member: TestClient, round_id: Str) -> Text {
+  "/pictures/{round_id}/{member.send(Server.sketches.wall(round_id))[0].picture_id else "none"}"
+}
+
+test "members get a picture without its name or its text, until it's taken down" {
+  play(() => {
+    ((_, id), ann, cy) = (new_round(), on_team("ann", "Art"), on_team("cy", "Audio"))
+    sketch = pin(ann, id, 1, "Healer")
+    ann.send(upload(sketch, png_titled("healer"), name: "healer.png"))
+    address = picture_address(cy, id)
+    reply = cy.get(address)
+    expect reply.bytes() == plain_png()
+    expect reply.header("content-disposition").contains("sketch-1.png")
+    expect anonymous().get(address).status() == 401
+
+    ann.send(Server.sketches.take_down(sketch))
+    expect cy.get(address).status() == 404
+  })
+}
+
+test "only its artist sets a sketch's picture, and only during pinning" {
+  play(() => {
+    Scene { id, director, ann } = open_round()
+    opened = ann.send(Server.sketches.wall(id))[0].pin
+    expect refusal(ann, upload(opened, plain_png())).starts_with("Pinning is over")
+    expect refusal(ann, Server.pictures.remove(opened)).starts_with("Pinning is over")
+
+    sketch = pin(ann, new_round().1, 1, "Healer")
+    expect refusal(director, upload(sketch, plain_png())) == "Only its artist can change a sketch."
+    expect refusal(director, Server.pictures.remove(sketch))
+      == "Only its artist can change a sketch."
+  })
+}
+
+test "an artist pins a sketch with a picture, enlarges it and removes it" with test_tabs {
+  play(() => {
+    ((_, id), ann) = (new_round(), on_team("ann", "Art"))
+    tab = ann.open_tab("/rounds/{id}")
+    tab.add_file("healer.png", "image/png", plain_png())
+    tab.click("Pin a sketch")
+    tab.type("Meant to suggest", "Healer")
+    tab.drop_files(css(".picture-field"), ["healer.png"])
+    tab.click("Pin it")
+    expect tab.attribute(css(".paper img"), "src") == picture_address(ann, id)
+
+    tab.click("Enlarge number 1")
+    expect tab.attribute(css("dialog img"), "src") == picture_address(ann, id)
+    tab.click("Close")
+    tab.click("Remove the picture of number 1")
+    tab.click("Remove")
+    expect tab.count(css(".paper img")) == 0 and tab.is_visible("Add a picture to number 1")
+  })
+}
+
+test "a file that isn't a picture is explained, and the sketch stays pinned" with test_tabs {
+  play(() => {
+    tab = on_team("ann", "Art").open_tab("/rounds/{new_round().1}")
+    tab.add_file("healer.psd", "image/png", "8BPS")
+    tab.click("Pin a sketch")
+    tab.type("Meant to suggest", "Healer")
+    tab.drop_files(css(".picture-field"), ["healer.psd"])
+    tab.click("Pin it")
+    expect tab.has_text(css(".uploads"), "That isn't a PNG or a JPEG picture, or it's damaged.")
+    expect tab.is_visible("1 sketch on the wall")
+  })
+}
