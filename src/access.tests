@@ -3,6 +3,7 @@ import server/access_test { Customer }
 import server/scenarios { TestClient, anonymous }
 import server/two_worlds
 import ./account { joined, signed_in }
+import ./directing
 import ./guessing
 import ./main { play }
 import ./people { invited }
@@ -35,13 +36,21 @@ test "each route keeps users apart" with scenarios {
 test "only an art director can tell what a member's email address is" with scenarios {
   set_time_limit(5m)
   two_worlds.run(play, worlds => {
-    (admin, (bo, _)) = (signed_in("admin"), invited("bo"))
+    (admin, (bo, bo_id)) = (signed_in("admin"), invited("bo"))
+    (_, round_id) = new_round()
+    sketch = pin(on_team("cy", "Art"), round_id, 1, "Healer")
     _ = worlds.secretly_either(
       owner: admin,
       outsiders: [bo, anonymous()],
       () => admin.post_call(Server.people.invite("Ann", "ann@example.com", :member)),
       () => admin.post_call(Server.people.invite("Ann", "amy@example.com", :member)),
     )
+
+    // The test can't make up the arguments for these.
+    _ = bo.post_call(Server.people.set_role(bo_id, :director))
+    _ = bo.post_call(opening(bo, round_id))
+    _ = bo.post_call(Server.directing.close(round_id))
+    _ = bo.post_call(upload(sketch, plain_png()))
   })
 }
 

@@ -12,10 +12,14 @@ pub data Answer { number: Int, role: Text, reason: Text }
 
 // Gives the user's guesses, in the order of their numbers.
 export query mine(user: User, db: State, round_id: Text) -> List<Answer> {
-  db.sketches_in(round_id).filter_map(sketch => {
-    guess = try access.guess(db, user.id, (round_id, user.id, sketch.number))
-    some(Answer { number: sketch.number, role: guess.role, reason: guess.reason })
-  })
+  db.sketches_in(round_id)
+    .map(sketch => answer_for(db, user.id, round_id, sketch.number))
+    .filter_map(answer => answer)
+}
+
+fn answer_for(db: State, user_id: Str, round_id: Str, number: Int) -> Answer? {
+  guess = try access.guess(db, user_id, (round_id, user_id, number))
+  Answer { number, role: guess.role, reason: guess.reason }
 }
 
 export mutation choose(edit db: State, edit tx: Tx, pin: Pin, role: RoleName) {

@@ -39,8 +39,10 @@ pub data Results {
 // Gives none until the round is closed.
 export query of(user: User, db: State, round_id: Text) -> Results? {
   round = access.round(db, round_id)
-  if round.stage is not :closed { return none }
+  if round.stage is :closed { work_out(user, db, round_id, round.setup) } else { none }
+}
 
+fn work_out(user: User, db: State, round_id: Text, setup: Setup) -> Results {
   people = turnout.of(db, round_id)
   var outcomes = List<Outcome>(), readings = List<Reading>()
   for card in sketches.wall(user, db, round_id) {
@@ -51,7 +53,7 @@ export query of(user: User, db: State, round_id: Text) -> Results? {
     })
 
     reading = Reading { intended: intent.role, given: guesses.map(guess => Text(guess.role)) }
-    counts = Map.of(round.setup.roles, role => (Text(role), reading.times(role)))
+    counts = Map.of(setup.roles, role => (Text(role), reading.times(role)))
     outcomes.push(Outcome {
       card,
       intent,
@@ -66,8 +68,8 @@ export query of(user: User, db: State, round_id: Text) -> Results? {
   Results {
     counted: people.finished.size,
     left_out: people.partway.size,
-    pairs: pairs_in(outcomes, readings, round.setup),
-    magnets: magnets_in(readings, round.setup),
+    pairs: pairs_in(outcomes, readings, setup),
+    magnets: magnets_in(readings, setup),
     outcomes,
   }
 }

@@ -123,3 +123,12 @@ pub fn Change.guessers_are_from_other_teams(self) -> Bool {
         and @after.sketches_in(round_id).all(sketch => sketch.team != team))
   })
 }
+
+pub fn Change.rounds_go_whole(self) -> Bool {
+  @after.rounds.all_changes(@before.rounds, (id, _, round) => {
+    round is not none
+      or (@after.sketches.count_under(id) == 0
+        and @after.intents.count_under(id) == 0
+        and @after.guesses.count_under(id) == 0)
+  })
+}

@@ -105,5 +105,8 @@ pub State is saved_state.Stored {
       change.guessers_are_from_other_teams(),
     )
     proved require not_own_team
+
+    all_gone = tx.keeps_rule("a deleted round leaves nothing behind", change.rounds_go_whole())
+    proved require all_gone
   }
 }

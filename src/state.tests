@@ -135,3 +135,13 @@ test "only someone from another team, with no work in a round, can answer it" {
   expect broken_by(:guessing, "new", db => force_guess(edit db, "new"))
     .contains("their team's work")
 }
+
+test "a deleted round leaves nothing behind" {
+  expect broken_by(:closed, "dee", director, db => db.rounds.remove("r")).contains("leaves nothing")
+  deleting = broken_by(:closed, "dee", director, db => {
+    db.rounds.remove("r")
+    force_take_down(edit db)
+  })
+
+  expect deleting == ""
+}
