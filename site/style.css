@@ -24,6 +24,9 @@
   background: radial-gradient(var(--border) 1px, transparent 1.5px) 0 0 / 14px 14px, var(--secondary);
 }
 
+.wall { display: grid; grid-template-columns: repeat(auto-fill, minmax(min(12.5rem, 42%), 1fr)); gap: 1.75rem 1.25rem }
+.sketch { display: grid; gap: 0.5rem; align-content: start; margin: 0; min-width: 0; overflow-wrap: anywhere }
+.sketch h3 { margin: 0 }
 .roles { --gap: 0.35rem; margin: 0; padding: 0; list-style: none }
 .roles > li { margin: 0 }
 

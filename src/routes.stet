@@ -8,6 +8,7 @@ import ./directing
 import ./guessing
 import ./people
 import ./pictures
+import ./portfolio
 import ./reset
 import ./results
 import ./rounds
@@ -29,6 +30,7 @@ pub fn add(edit router: backend.Router) {
   guessing.add_routes(edit router)
   people.add_routes(edit router)
   pictures.add_routes(edit router)
+  portfolio.add_routes(edit router)
   reset.add_routes(edit router)
   results.add_routes(edit router)
   rounds.add_routes(edit router)

@@ -41,7 +41,7 @@ pub fn hides_guesses(
 
 fn is_closed(db: State, round_id: Str) -> Bool { db.rounds.get(round_id)?.stage == :closed }
 
-// These are the queries that show intents or guesses.
+// Every intent or guess that the page shows comes through one of these queries.
 fn look_alike(a: State, b: State, user: User, round_id: Text) -> ProofOnly<Bool> {
   walls = (
     outcome(() => sketches.wall(user, a, round_id)),

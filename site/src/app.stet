@@ -5,6 +5,7 @@ import site
 import ./layout { Layout }
 import ./account_screen
 import ./people_screen
+import ./portfolio_screen
 import ./reset_screens
 import ./round_screen
 import ./rounds_screen

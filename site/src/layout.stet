@@ -41,6 +41,9 @@ pub view Shell(children: view()) in Layout {
         <a href="/" aria-current={if @section == "rounds" { "page" }}>
           <Icon name={icons.layout_grid}/>"Rounds"
         </a>
+        <a href="/sketches" aria-current={if @section == "sketches" { "page" }}>
+          <Icon name={icons.pencil}/>"My sketches"
+        </a>
         if @me.is_director {
           <a href="/people" aria-current={if @section == "people" { "page" }}>
             <Icon name={icons.users}/>"People"
