@@ -42,3 +42,5 @@ fieldset[name=code] { display: contents }
 .picture-field img { width: 4rem; height: 5rem; object-fit: contain }
 .picture-field > div { display: grid; justify-items: start; gap: 0.35rem }
 .picture-field small { color: var(--muted-foreground) }
+
+@media print { .screen-only, .team-question { display: none } }

@@ -176,3 +176,35 @@ test "an artist sees their own sketches first, with each verdict, count and reas
       and style.contains("25%")
   })
 }
+
+test "a guesser sees their own score, unless they didn't finish" with test_tabs {
+  play(() => {
+    address = "/rounds/{closed_round().id}"
+    tab = signed_in("ed").open_tab(address)
+    expect tab.is_visible("You read 3 of 5 as their artists meant them.")
+    expect tab.texts(css("#sketch-7 .own-guess")) == ["You said Merchant."]
+    expect signed_in("gus").open_tab(address).has_text(css(".own-score"), "weren't counted")
+  })
+}
+
+test "anyone downloads the table, and an art director starts the next pass from it" with test_tabs {
+  play(() => {
+    Scene { id, director, ann } = closed_round()
+    tab = ann.open_tab("/rounds/{id}")
+    expect not tab.is_visible("Set up the next pass")
+    tab.click("Download CSV")
+    file = tab.downloads()[0]
+    lines = file.body.utf8_lossy().replace(`"`, "").lines().map(line => Text(line))
+    expect file.name == "Village.csv" and lines.size == 6
+    expect file.body.starts_with([0xef, 0xbb, 0xbf])  // `lines` skips this byte-order mark.
+    expect lines[0] == "Number,Artist,Meant as,Guard,Healer,Mage,Merchant,Thief"
+    expect lines[4] == "7,bo,Thief,0,0,2,1,1"
+
+    office = director.open_tab("/rounds/{id}")
+    office.click("Set up the next pass")
+    expect office.value("Mix-ups each way") == "2"
+    office.type("Title", "Village again")
+    office.click("Create round")
+    expect office.texts(css(".roles li")) == ["Guard", "Healer", "Mage", "Merchant", "Thief"]
+  })
+}

@@ -1,23 +1,25 @@
 // How each sketch was read, and what people said about it.
 import ../../src/confusion { Verdict }
+import ../../src/guessing { Answer }
 import ../../src/results { Outcome, Results }
 import ./matrix_rows { percent }
 import ./paper { Paper }
 
-pub view Outcomes(results: Results) {
+pub view Outcomes(results: Results, answers: List<Answer>) {
   live own_first = results.outcomes.sorted_by(outcome => not outcome.card.is_mine)
 
   <section>
     <h2>"Sketch by sketch"</h2>
     <ol class="board outcomes">
       for outcome in @own_first key outcome.card.pin.id {
-        <OutcomeCard outcome={outcome} counted={results.counted}/>
+        own = answers.first_where(answer => answer.number == outcome.card.pin.number)
+        <OutcomeCard outcome={outcome} counted={results.counted} own_guess={own?.role}/>
       }
     </ol>
   </section>
 }
 
-view OutcomeCard(outcome: Outcome, counted: Int) {
+view OutcomeCard(outcome: Outcome, counted: Int, own_guess: Text?) {
   live card = outcome.card
   live intended = Text(outcome.intent.role)
 
@@ -54,6 +56,7 @@ view OutcomeCard(outcome: Outcome, counted: Int) {
           </li>
         }
       </ul>
+      if own_guess is some(role) { <small class="muted own-guess">"You said {role}."</small> }
     </div>
   </li>
 }

@@ -1,20 +1,56 @@
 // A closed round's results.
+import icons { Icon }
+import ../../src/guessing { Answer }
 import ../../src/results { Results }
-import ../../src/rows { Setup }
+import ../../src/rounds { Summary }
 import ./findings { Findings }
 import ./matrix { Matrix }
 import ./matrix_rows { percent }
 import ./outcomes { Outcomes }
+import ./spreadsheet
 
-pub view Report(setup: Setup, results: Results) {
+// `answers` has the reader's own guesses.
+pub view Report(round: Summary, results: Results, answers: List<Answer>, is_director: Bool) {
+  <div class="card panel screen-only">
+    <p class="own-score">{own_score(results, answers)}</p>
+    <div class="row">
+      <button class="ghost" on.click={spreadsheet.download(round.setup.title, results)}>
+        <Icon name={icons.download}/>"Download CSV"
+      </button>
+      <button class="ghost" on.click={Window.print()}><Icon name={icons.printer}/>"Print"</button>
+      if is_director {
+        <a class="button" href="/rounds/new?like={round.id}">
+          <Icon name={icons.repeat}/>"Set up the next pass"
+        </a>
+      }
+    </div>
+  </div>
   if results.counted == 0 {
     <p class="alert">"Nobody chose a role for every number, so there's nothing to count."</p>
   } else {
     <Figures results={results}/>
-    <Findings results={results} thresholds={setup.thresholds}/>
+    <Findings results={results} thresholds={round.setup.thresholds}/>
     <Matrix results={results}/>
   }
-  <Outcomes results={results}/>
+  <Outcomes results={results} answers={answers}/>
+}
+
+fn own_score(results: Results, answers: [Answer]) -> Text {
+  if answers.is_empty() {
+    return "This round is closed, and everyone can see the roles."
+  }
+
+  if answers.size < results.outcomes.size {
+    return "You didn't choose a role for every number, so your answers weren't counted."
+  }
+
+  right = results.outcomes.count(outcome => {
+    answers.any(
+      answer => answer.number == outcome.card.pin.number and answer.role == outcome.intent.role
+    )
+  })
+
+  "You read {right} of {answers.size} as their artists meant them."
 }
 
 view Figures(results: Results) {

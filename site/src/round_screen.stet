@@ -42,6 +42,8 @@ view RoundScreen(id: Text) at "/rounds/{id}" in Shell {
         <SittingOut round={@round} cards={@cards}/>
       }
     }
-    :closed => if @results is some(results) { <Report setup={@round.setup} results={results}/> }
+    :closed => if @results is some(results) {
+      <Report round={@round} results={results} answers={@answers} is_director={@me.is_director}/>
+    }
   }
 }

@@ -14,9 +14,18 @@ const common_roles: List<Text> = [
   "Merchant", "Noble", "Priest", "Scholar", "Scout", "Thief", "Villain",
 ]
 
-view NewRoundScreen() at "/rounds/new" in Shell {
+// `like` is the id of an earlier round, whose roles and thresholds this one starts from.
+view NewRoundScreen(like: Text? = none) at "/rounds/new" in Shell {
   live me = await Server.account.me()
-  var draft = Draft<Setup>.blank().preset((edit new) => new.thresholds.set(Thresholds {}))
+  live all_rounds = await Server.rounds.list()
+  var draft = Draft<Setup>.blank().preset((edit new) => {
+    if @all_rounds.first_where(round => round.id == like) is some(earlier) {
+      new.roles.set(earlier.setup.roles)
+      new.thresholds.set(earlier.setup.thresholds)
+    } else {
+      new.thresholds.set(Thresholds {})
+    }
+  })
 
   <title>"New round"</title>
   <h1>"New round"</h1>
