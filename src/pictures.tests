@@ -1,6 +1,6 @@
 import calls { ExportCall }
 import test_tabs { css }
-import server/scenarios { TestClient, anonymous }
+import server/scenarios { TestClient, anonymous, becomes_true }
 import ./main { play }
 import ./picture_metadata { plain_png, png_titled }
 import ./studio { Scene, new_round, on_team, open_round, pin, refusal }
@@ -79,5 +79,20 @@ test "a file that isn't a picture is explained, and the sketch stays pinned" wit
     tab.click("Pin it")
     expect tab.has_text(css(".uploads"), "That isn't a PNG or a JPEG picture, or it's damaged.")
     expect tab.is_visible("1 sketch on the wall")
+  })
+}
+
+test "a large picture is sent as a small JPEG" with test_tabs {
+  set_time_limit(2m)
+  play(() => {
+    ((_, id), ann) = (new_round(), on_team("ann", "Art"))
+    tab = ann.open_tab("/rounds/{id}")
+    tab.add_file("scan.png", "image/png", concat([plain_png(), List.filled(1_000_000, u8(0))]))
+    tab.click("Pin a sketch")
+    tab.type("Meant to suggest", "Healer")
+    tab.drop_files(css(".picture-field"), ["scan.png"])
+    tab.click("Pin it")
+    expect becomes_true(20s, () => tab.is_visible("Enlarge number 1"))
+    expect ann.get(picture_address(ann, id)).header("content-type") == "image/jpeg"
   })
 }

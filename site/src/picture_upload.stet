@@ -3,6 +3,7 @@ import icons { Icon }
 import uploads
 import ../../src/pictures
 import ../../src/sketches { Pin }
+import ./shrink
 
 pub const picture_types = "image/png,image/jpeg"
 
@@ -10,7 +11,11 @@ pub const picture_types = "image/png,image/jpeg"
 pub action send(pin: Pin, file: File) {
   overlap if running
 
-  _ = await uploads.send(file, () => await Server.pictures.set(pin, file), group: pin.round_id)
+  _ = await uploads.send(
+    file,
+    () => await Server.pictures.set(pin, await shrink.picture(file)),
+    group: pin.round_id,
+  )
 }
 
 // Holds a picture until its sketch has been pinned.
@@ -22,7 +27,7 @@ pub view PictureField(edit file: File?) {
         <Icon name={icons.image}/>
         if @file is none { "Add a picture" } else { "Choose another" }
       </uploads.FileButton>
-      <small>"Optional. Drop or paste a PNG or a JPEG of up to 10 MB."</small>
+      <small>"Optional. Drop or paste a PNG or a JPEG."</small>
     </div>
   </uploads.DropZone>
 }
