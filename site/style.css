@@ -3,19 +3,27 @@
 /* The build works out the page's colors from this one. `stet doc PAGE-PARTS.look` has the other settings, and the classes. */
 @palette { color: #3450a1; gray: warm }
 
-:root { --font-heading: "Iowan Old Style", "Palatino Linotype", Georgia, "Liberation Serif", serif }
+:root {
+  --font-heading: "Iowan Old Style", "Palatino Linotype", Georgia, "Liberation Serif", serif;
 
+  /* Paper stays light in dark mode, as the drawings on it do. */
+  --paper: #fff;
+  --pencil: #2e2b26;
+}
+
+section h2, .how h2 { font-family: var(--font-heading); font-size: 1.3rem }
 .short-form { max-width: 26rem }
 .setup { max-width: 46rem }
-.team-question { display: flex; flex-wrap: wrap; flex-direction: row; align-items: center; justify-content: space-between; gap: 0.75rem 2rem; background: var(--selected) }
+.team-question { max-width: none; margin-bottom: 2rem; display: flex; flex-wrap: wrap; flex-direction: row; align-items: center; justify-content: space-between; gap: 0.75rem 2rem; background: var(--selected) }
 .team-question > hgroup { flex: 1 1 20rem }
 .team-question > * { margin: 0 }
 .round-title { overflow-wrap: anywhere }
 .panel { display: flex; flex-direction: row; flex-wrap: wrap; align-items: center; gap: 0.75rem 1.5rem; padding-block: 0.75rem }
-.panel > * { margin: 0 }
+.panel > * { max-width: none; margin: 0 }
 .panel > :first-child { flex: 1 1 16rem }
 .hinted { display: grid; gap: 0.35rem; align-content: start }
 .hinted > small { color: var(--muted-foreground) }
+.flow > .alert { max-width: none }
 .brief { max-width: 46rem; white-space: pre-line; overflow-wrap: anywhere }
 
 /* The pinboard that sketches hang on. */

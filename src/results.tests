@@ -169,7 +169,7 @@ test "an artist sees their own sketches first, with each verdict, count and reas
       == ["Reads clearly", "Misread", "Reads clearly", "Misread", "Mixed"]
     expect tab.texts(css("#sketch-7 .bar")) == ["Mage 2 of 4", "Thief 1 of 4", "Merchant 1 of 4"]
     expect tab.texts(css("#sketch-1 .reading small, #sketch-1 .clues"))
-      == ["By ann", "Meant to show it: Herb satchel"]
+      == ["By ann", "Intended clues: Herb satchel"]
     expect tab.texts(css("#sketch-1 .bar, #sketch-1 q"))
       == ["Mage 3 of 4", "A pointed hood", "The staff", "Healer 1 of 4", "Kind face"]
     expect tab.attribute(css("#sketch-1 .right .bar"), "style") is some(style)

@@ -5,6 +5,10 @@ import ./account
 import ./rows { Round, Setup, Stage }
 import ./state { State }
 
+pub data Glimpse { number: Int, picture_id: Text? }
+
+const cover_size = 4
+
 // A round, and the user's part in it.
 pub data Summary {
   key id: Text,
@@ -13,6 +17,7 @@ pub data Summary {
   stage: Stage,
   stage_began: Moment,
   sketch_count: Int,
+  cover: List<Glimpse>,
   standing: Standing,
   answered: Int,
 }
@@ -34,6 +39,11 @@ fn summarize(db: State, user: User, id: Str, round: Round) -> Summary {
     stage: round.stage,
     stage_began: round.stage_began,
     sketch_count: db.sketches.count_under(id),
+    cover: db.sketches.all()
+      .under(id)
+      .limit(cover_size)
+      .values()
+      .map(sketch => Glimpse { number: sketch.number, picture_id: sketch.picture?.id }),
     standing: access.standing(db, user.id, id),
     answered: db.guesses.count_under((id, user.id)),
   }

@@ -1,7 +1,8 @@
 .matrix :global(td:has(.count)) { padding: 2px }
 .guessed, .totals td { min-width: 4.25rem; text-align: center }
-.guessed small { display: block; font-weight: 400 }
-.magnet, .matrix .magnet { background: var(--warning-soft); color: var(--warning); font-weight: 700 }
+.matrix .guessed { padding-block: 0.5rem; color: var(--foreground); font-weight: 600 }
+.guessed small { display: block; color: var(--muted-foreground); font-weight: 400 }
+.magnet, .matrix .magnet, .magnet small { background: var(--warning-soft); color: var(--warning); font-weight: 700 }
 .totals > * { color: var(--muted-foreground); font-weight: 400 }
 
 /* A cell is darker the larger its share of the row. */

@@ -6,7 +6,7 @@
 .reading header { display: flex; flex-wrap: wrap; align-items: start; justify-content: space-between; gap: 0.25rem 0.75rem }
 
 .bars { display: grid; gap: 0.35rem; padding: 0; list-style: none }
-.bars li { --ink: var(--accent); margin: 0 }
+.bars li { --ink: color-mix(in oklab, var(--input) 40%, transparent); margin: 0 }
 .bars .right { --ink: color-mix(in oklab, var(--success-mark) 40%, transparent) }
 .bar {
   display: flex; justify-content: space-between; gap: 0.5rem; padding: 0.25rem 0.55rem; border-radius: 4px;

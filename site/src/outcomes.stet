@@ -41,7 +41,7 @@ view OutcomeCard(outcome: Outcome, counted: Int, own_guess: Text?) {
         <VerdictBadge verdict={outcome.verdict}/>
       </header>
       if not outcome.intent.clues.is_blank() {
-        <p class="clues"><span class="muted">"Meant to show it: "</span>{outcome.intent.clues}</p>
+        <p class="clues"><span class="muted">"Intended clues: "</span>{outcome.intent.clues}</p>
       }
       <ul class="bars">
         for role in @roles {

@@ -44,7 +44,7 @@ view WorkCard(work: Work) {
       <small class="summary">{summary(outcome)}</small>
     } else {
       <div>
-        <span class="badge verdict">
+        <span class="badge verdict primary">
           if work.stage is :pinning { "Not open yet" } else { "Being guessed" }
         </span>
       </div>

@@ -1,7 +1,6 @@
 .questions { display: grid; grid-template-columns: repeat(auto-fill, minmax(min(30rem, 100%), 1fr)); gap: 1.25rem }
 .question { display: grid; grid-template-columns: 2fr 3fr; align-items: start; gap: 1.25rem; margin: 0; scroll-margin-block: 5rem 9rem }
-.question > :global(*) { margin: 0 }
-.answer { display: grid; align-content: space-between; align-self: stretch; gap: 1rem; min-width: 0 }
+.answer { display: grid; align-content: space-between; align-self: stretch; gap: 1rem; min-width: 0; margin: 0 }
 .answer > *, .answer h3 { margin: 0 }
 .choices { display: flex; flex-wrap: wrap; gap: 0.4rem }
 

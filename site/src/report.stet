@@ -29,8 +29,8 @@ pub view Report(round: Summary, results: Results, answers: List<Answer>, is_dire
     <p class="alert">"Nobody chose a role for every number, so there's nothing to count."</p>
   } else {
     <Figures results={results}/>
-    <Findings results={results} thresholds={round.setup.thresholds}/>
     <Matrix results={results}/>
+    <Findings results={results} thresholds={round.setup.thresholds}/>
   }
   <Outcomes results={results} answers={answers}/>
 }

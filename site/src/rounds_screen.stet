@@ -5,6 +5,7 @@ import ../../src/account
 import ../../src/rounds { Summary }
 import ../../src/rows { Stage }
 import ./layout { Shell }
+import ./welcome { HowItWorks }
 
 // What needs someone's attention comes first.
 const stage_order: List<Stage> = [:guessing, :pinning, :closed]
@@ -35,21 +36,27 @@ view RoundsScreen() at "/" in Shell {
       <a class="button primary" href="/rounds/new"><Icon name={icons.plus}/>"New round"</a>
     }
   </header>
-  if @all_rounds.is_empty() { <HowItWorks/> }
-  for stage in stage_order key stage {
-    at_stage = @all_rounds.filter(round => round.stage == stage)
-    if at_stage.is_empty() { continue }
-    <section>
-      <h2>{heading(stage)}</h2>
-      <ul class="rounds">
-        for round in at_stage { <RoundCard round={round}/> }
-      </ul>
-    </section>
+  if @all_rounds.is_empty() {
+    <p class="empty board">"There are no rounds yet."</p>
+    <HowItWorks/>
   }
+  <div class="columns">
+    for stage in stage_order key stage {
+      at_stage = @all_rounds.filter(round => round.stage == stage)
+      if at_stage.is_empty() { continue }
+      <section>
+        <h2>{heading(stage)}</h2>
+        <ul class="rounds">
+          for round in at_stage { <RoundCard round={round}/> }
+        </ul>
+      </section>
+    }
+  </div>
 }
 
 view RoundCard(round: Summary) {
   <li class="card">
+    <Cover round={round}/>
     <h3><a href="/rounds/{round.id}">{round.setup.title}</a></h3>
     <p class="muted facts">
       "{round.sketch_count.with_noun("sketch", "sketches")} · {began_as(round.stage)} "
@@ -77,27 +84,17 @@ view YourPart(round: Summary) {
   }
 }
 
-view HowItWorks() {
-  <p class="empty">"There are no rounds yet."</p>
-  <ol class="how">
-    <li class="card">
-      <Icon name={icons.pin}/>
-      <h2>"Artists pin"</h2>
-      <p>
-        "An art director sets up a round. Artists number their sketches, and say in secret which role each is meant to suggest."
-      </p>
-    </li>
-    <li class="card">
-      <Icon name={icons.eye}/>
-      <h2>"Colleagues guess"</h2>
-      <p>"People from other teams look at the wall, and choose a role for every number."</p>
-    </li>
-    <li class="card">
-      <Icon name={icons.arrow_left_right}/>
-      <h2>"Everyone finds out"</h2>
-      <p>
-        "Closing the round shows what read as intended, and which characters were mistaken for each other."
-      </p>
-    </li>
-  </ol>
+// The first few sketches, as they hang on the wall.
+view Cover(round: Summary) {
+  <div class="board cover" aria-hidden="true">
+    for sketch in round.cover key sketch.number {
+      <span>
+        if sketch.picture_id is some(id) {
+          <img src="/pictures/{round.id}/{id}" alt="" loading="lazy"/>
+        } else {
+          "{sketch.number}"
+        }
+      </span>
+    }
+  </div>
 }

@@ -26,7 +26,7 @@ pub view PinDialog(round_id: Text, roles: RoleList, cards: List<Card>, on.close)
       <h2>"Pin a sketch"</h2>
       <div class="hinted">
         <Field label="Number" name="number" type="number" value={@number} required/>
-        <small>"Write this on the sketch, and nothing else that names its role."</small>
+        <small>"Write this number on the sketch, and nothing that names its role."</small>
       </div>
       <IntentFields intent={edit @draft} roles={roles}/>
       <PictureField file={edit @picture}/>
