@@ -13,8 +13,8 @@ A round goes through three stages: pinning, guessing and closed.
 | Who | May see | May do |
 |-|-|-|
 | A visitor | Nothing | Join, or sign in |
-| A member | Every round, its numbers and its pictures. Their own intended roles and guesses. The results of a closed round | Choose their team once. Pin, change and take down their own sketches during pinning. Answer a round during guessing |
-| An art director | The same, and who drew each sketch, how many people have answered, and everyone's email address | The same, and set up, open, close and delete any round. Take down any sketch during pinning. Correct teams, and invite or disable members |
+| A member | Every round, its numbers and its pictures. Their own intended roles and guesses. The results of a closed round | Change their name, and choose their team once. Pin, change and take down their own sketches during pinning. Answer a round during guessing |
+| An art director | The same, and who drew each sketch, how many people have answered, and everyone's email address | The same, and set up, open, close and delete any round. Take down any sketch during pinning. Correct anyone's team, including their own, and invite or disable members |
 | An admin | The same | The same, and make people art directors or admins |
 
 1. Until a round is closed, nobody but its artist can see a sketch's intended role.
@@ -34,7 +34,7 @@ A round goes through three stages: pinning, guessing and closed.
 - A round offers 2 to 24 roles, in alphabetical order. Roles that no sketch is meant as are decoys, and several sketches may be meant as the same role.
 - Roles can be added during pinning, but none can be removed or respelled while any sketch is pinned. Refusing only the ones in use would show which those are.
 - An artist chooses their sketch's number, from 1 to 99, to match the wall. No two in a round are the same.
-- A sketch counts as the work of the team that its artist was on when they pinned it.
+- A sketch counts as the work of the team that its artist is on now, so correcting a team takes effect at once. Team names that differ only in case are the same team.
 - A round needs two sketches before it can be opened. It can be closed with no answers.
 - Each guess is saved as it's made, and can be changed until closing. There's nothing to hand in.
 - Guesses that were made before someone moved to an artist's team still count, but they can't add to them or change them.

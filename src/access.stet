@@ -62,7 +62,7 @@ pub fn standing(db: State, user_id: Str, round_id: Str) -> Standing {
   wall = db.sketches_in(round_id)
   if wall.any(sketch => sketch.artist_id == user_id) { return :artist }
   team = db.teams.get(user_id) else return :teamless
-  if wall.any(sketch => sketch.team == team) { :teammate } else { :outsider }
+  if wall.any(sketch => db.teams.get(sketch.artist_id) == team) { :teammate } else { :outsider }
 }
 
 pub fn round_to_answer(db: State, user_id: Str, id: Str) -> Round {
@@ -70,7 +70,8 @@ pub fn round_to_answer(db: State, user_id: Str, id: Str) -> Round {
   claim succeeds
     == (db.rounds.row(id)?.stage == :guessing
       and db.teams.row(user_id) is some(team)
-      and db.sketches_in(id).all(sketch => sketch.artist_id != user_id and sketch.team != team))
+      and db.sketches_in(id)
+        .all(sketch => sketch.artist_id != user_id and db.teams.row(sketch.artist_id) != team))
 
   found = round(db, id)
   if answer_refusal(found.stage, standing(db, user_id, id)) is some(reason) {

@@ -1,6 +1,6 @@
 // Joining, signing in, and a user's own account.
-import calls
-import server/backend { Password, Session, User }
+import calls { Edit }
+import server/backend { Password, Session, Tx, User }
 import ../share/joining { anyone_may_join }
 import ./access
 import ./account_mail
@@ -9,15 +9,25 @@ import ./state { database, State }
 
 pub fn name_of(db: State, user_id: Str) -> Text { db.names.get(user_id) else "" }
 
-pub data Profile { name: Text, team: Text?, is_director: Bool, is_admin: Bool }
+pub data Profile { name: UserName, team: Text?, is_director: Bool, is_admin: Bool }
 
 export query me(user: User, db: State) -> Profile {
   Profile {
-    name: name_of(db, user.id),
+    name: saved_name(db, user.id),
     team: db.teams.get(user.id).map(team => Text(team)),
     is_director: access.is_director(user),
     is_admin: access.is_admin(user),
   }
+}
+
+export mutation rename(edit db: State, edit tx: Tx, change: Edit<UserName>) -> UserName {
+  name = change.over(saved_name(db, tx.user_id))
+  db.names.put(tx.user_id, name)
+  name
+}
+
+fn saved_name(db: State, user_id: Str) -> UserName {
+  db.names.get(user_id) else panic("every account is made with a name")
 }
 
 // The page calls this twice: the first call mails a code, and the second brings it. Without that, a

@@ -57,6 +57,17 @@ test "an artist's teammate can't answer, and nor can someone with no team" {
   })
 }
 
+test "correcting an artist's team changes who may answer their round" {
+  play(() => {
+    Scene { id, director, .. } = open_round()
+    (bo, cy) = (on_team("bo", "Art"), on_team("cy", "Concept art"))
+    ann_id = id_of(director, "ann")
+    _ = director.send(Server.teams.correct(ann_id, Edit.of(some("Art"), some("Concept art"))))
+    expect refusal(cy, choosing(cy, id, 0, "Mage")).contains("your team's work")
+    expect refusal(bo, choosing(bo, id, 0, "Mage")) == ""
+  })
+}
+
 test "an art director sees who has finished, and closing ends the guessing" {
   play(() => {
     Scene { id, director, .. } = open_round()
@@ -119,6 +130,21 @@ test "those who can't answer are told why, and a newcomer can once they have a t
     newcomer.type("Your team", "Audio")
     newcomer.click("Save team")
     expect newcomer.count(css("input[type=radio]")) == 10
+  })
+}
+
+test "other people's answers don't disturb a reason that's being typed" with test_tabs {
+  play(() => {
+    (id, cy) = (open_round().id, on_team("cy", "Audio"))
+    tab = cy.open_tab("/rounds/{id}")
+    tab.click("Number 1 is Thief")
+    tab.focus("Why, for number 1")
+    tab.press("a")
+    answer(on_team("di", "QA"), id, ["Mage", "Mage"])
+    wait(15s)
+    tab.press("b")
+    tab.click("Number 2 is Mage")
+    expect cy.send(Server.guessing.mine(id)).map(saved => saved.reason) == ["ab", ""]
   })
 }
 

@@ -40,14 +40,7 @@ pub data Round { setup: Setup, director_id: Text, stage: Stage = :pinning, stage
 pub type Number = Int where 1 <= it <= 99, "Choose a number from 1 to 99."
 pub type Remark = Text where it.char_count() <= 200, "Keep this to 200 characters."
 
-// `team` is the one that the artist was on when they pinned it.
-pub data Sketch {
-  id: Text,
-  number: Number,
-  artist_id: Text,
-  team: TeamName,
-  picture: Picture? = none,
-}
+pub data Sketch { id: Text, number: Number, artist_id: Text, picture: Picture? = none }
 
 // Each upload gets a new id, and so a new address, or a page would go on showing the old one.
 pub data Picture { id: Text, file: SavedFile }

@@ -120,7 +120,7 @@ pub fn Change.guessers_are_from_other_teams(self) -> Bool {
     (round_id, guesser_id, _) = key
     guess is none
       or (@after.teams.get(guesser_id) is some(team)
-        and @after.sketches_in(round_id).all(sketch => sketch.team != team))
+        and @after.sketches_in(round_id).all(sketch => @after.teams.get(sketch.artist_id) != team))
   })
 }
 

@@ -59,13 +59,13 @@ export mutation pin(
   intent: Intent,
 ) -> Pin {
   round = access.round_to_pin(db, round_id)
-  team = db.teams.get(tx.user_id) else fail calls.forbidden(access.no_team)
+  if not db.teams.has(tx.user_id) { fail calls.forbidden(access.no_team) }
   role_list.check_offered(round.setup.roles, intent.role)
   if db.sketches.has((round_id, number)) {
     fail calls.invalid("Another sketch already has number {number}.", field: "number")
   }
 
-  sketch = Sketch { id: tx.new_id(), number, artist_id: tx.user_id, team }
+  sketch = Sketch { id: tx.new_id(), number, artist_id: tx.user_id }
   db.sketches.put((round_id, number), sketch)
   db.intents.put((round_id, number), sealed(tx.user_id, intent))
   pin_of(round_id, sketch)

@@ -22,7 +22,7 @@ fn sample(stage: Stage) -> State {
 
 // Records a sketch with none of the mutation's checks.
 fn force_pin(edit current: State, number: Number, artist_id: Str) {
-  current.sketches.put(("r", number), Sketch { id: "s{number}", number, artist_id, team: "Art" })
+  current.sketches.put(("r", number), Sketch { id: "s{number}", number, artist_id })
   current.intents.put(("r", number), Private(artist_id, Intent { role: "Healer" }))
 }
 
