@@ -28,6 +28,17 @@ test "a guess can be explained and changed, and outlasts a restart" {
   })
 }
 
+test "during guessing, a guesser isn't told who drew what, and nobody is offered a take-down" {
+  play(() => {
+    Scene { id, director, ann } = open_round()
+    wall = on_team("cy", "Audio").send(Server.sketches.wall(id))
+    expect wall.size == 2 and wall.all(card => card.artist is none and card.intent is none)
+    for person in [director, ann] {
+      expect person.send(Server.sketches.wall(id)).all(card => not card.may_take_down)
+    }
+  })
+}
+
 test "an artist can't answer their own round, even after moving to another team" {
   play(() => {
     Scene { id, director, ann } = open_round()
@@ -94,6 +105,7 @@ test "a colleague answers a round, and the list and the art director follow alon
     tab.click("Village")
     tab.click("Number 1 is Thief")
     expect tab.has_text(css(".progress"), "1 of 2 answered.") and tab.is_visible("Go to No. 2")
+    expect tab.value(css("progress")) == "1" and tab.attribute(css("progress"), "max") == "2"
     expect becomes_true(15s, () => {
       office.texts(css(".turnout")) == ["0 people have finished. 1 is partway through."]
     })

@@ -115,6 +115,9 @@ test "the table shows intended roles against guesses, and marks the pair and the
     expect tab.texts(css("td .confused")) == ["3", "2"]
     expect tab.texts(css("tr:has(.confused) .muted")) == ["No. 1", "No. 2"]
 
+    expect tab.attribute(css("tr.counts:first-child .right"), "style") is some(style)
+      and style.contains("75%")
+
     tab.click("By role")
     expect table_of(tab)[1] == "Healer No. 1, 8 | 0 | 4 | 4 | 0 | 0 | 50%"
     expect tab.texts(css("td .confused")) == ["4", "2"]
@@ -148,6 +151,8 @@ test "the findings name the pair and the magnet, and follow the chosen numbers" 
     expect tab.count(css("li.magnet, td .confused")) == 0
 
     set_times(tab, id, "1")
+    expect tab.is_visible("2 or more other roles were each taken for it at least once.")
+    expect tab.texts(css(".stats dd"))[4..] == ["2", "1"]
     expect tab.texts(css(".pair h3"))
       == ["No. 1, Healer", "No. 2, Mage", "No. 2, Mage", "No. 8, Healer"]
   })

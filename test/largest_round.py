@@ -125,6 +125,8 @@ def check(results, intended, sheets):
     drawn = {role: sorted({intended[n] for n in NUMBERS if is_taken_for(n, role)}) for role in ROLES}
     magnets = {role: others for role, others in drawn.items() if len(others) >= MAGNET_ROLES}
     assert magnets and {it["role"]: it["drawn_from"] for it in results["magnets"]} == magnets
+    sizes = [len(it["drawn_from"]) for it in results["magnets"]]
+    assert sizes == sorted(sizes, reverse=True)
 
 
 def main():

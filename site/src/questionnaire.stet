@@ -9,7 +9,9 @@ pub view Questionnaire(roles: RoleList, cards: List<Card>, answers: List<Answer>
   <section>
     <hgroup>
       <h2>"Who is each of these?"</h2>
-      <p>"Go with your first impression. A role may fit several sketches, or none."</p>
+      <p>
+        "Go with your first impression. A role may fit several sketches, or none. The results will show your reasons, but not your name."
+      </p>
     </hgroup>
     <ol class="board questions">
       for card in cards key card.pin.id {
