@@ -12,7 +12,7 @@ NOTES.md has the rules, and the questions that the brief left open. In the code,
 ## What's proved
 `stet prove` shows these for every input. It takes the store and the sign-in on trust.
 
-- **Intended roles and guesses are hidden until closing.** Only two functions can look inside one, and they give it to nobody but its owner until the round is closed. Before then, changing someone else's makes no difference to the wall, the answers or the results that a user is sent. That the other routes give nothing away is only tested.
+- **Intended roles and guesses are hidden until closing.** Only two functions can look inside one, and they give it to nobody but its owner until the round is closed. Before then, changing someone else's makes no difference to the wall, the answers or the results that a user is sent. That the other routes give nothing away is only tested, and that test can't make up calls to the three that upload a picture, give an account a role or reset a password.
 - **No call saves a guess by an artist in a round that has their work,** or by someone on an artist's team, or outside the guessing stage. The check that decides lets everyone else with a team answer. That their guess is then saved is only tested.
 - **A pair is flagged exactly when** its sketches are meant as different roles, and each was given the other's at least the chosen number of times. Gathering the guesses for that, and showing the answer, are only tested.
 - **A round only moves forward,** and only an art director changes it. Once guessing has begun, its sketches, their intended roles and its list of roles are fixed, unless the whole round is deleted.
