@@ -65,6 +65,15 @@ pub fn drawn_to(role: Str, roles: [Text], readings: [Reading], times: Times) -> 
 }
 
 pub fn is_magnet(role: Str, roles: [Text], readings: [Reading], thresholds: Thresholds) -> Bool {
+  // It's a magnet exactly when enough other roles have a sketch that was given it often enough.
+  spec others = roles.count(other => {
+    other != role and readings.any(sketch => {
+      sketch.intended == other and sketch.given.count(guess => guess == role) >= thresholds.times
+    })
+  })
+
+  claim result == (others >= thresholds.magnet_roles)
+
   // A role that was only ever chosen correctly isn't blamed for anything.
   claim if result {
     readings.any(sketch => sketch.intended != role and sketch.given.has(role))
@@ -76,10 +85,17 @@ pub fn is_magnet(role: Str, roles: [Text], readings: [Reading], thresholds: Thre
 pub type Verdict = clear | mixed | misread | unanswered
 
 pub fn Reading.verdict(self) -> Verdict {
+  // Each verdict is given exactly when it's due, which leaves `mixed` for the rest.
+  spec correct = @given.count(guess => guess == @intended)
+  claim (result is :unanswered) == @given.is_empty()
+  claim (result is :clear) == (not @given.is_empty() and 3 * correct >= 2 * @given.size)
+  claim (result is :misread) == @given.any(role => @given.count(guess => guess == role) > correct)
+
   // An artist is never told that a sketch reads clearly if more than a third got it wrong, or that
-  // it was misread if no role beat theirs.
+  // it was misread if no role beat theirs, or if half got it right.
   claim if result is :clear { 3 * @given.count(guess => guess != @intended) <= @given.size }
   claim if result is :misread { @given.any(guess => @times(guess) > @times(@intended)) }
+  claim if result is :misread { 2 * correct < @given.size }
 
   right = @times(@intended)
   if @given.is_empty() { return :unanswered }
