@@ -2,7 +2,7 @@
 // test the user themselves. An export that's only for art directors takes `Staff`.
 import calls
 import server/backend { User }
-import server/private_rows
+import server/private_rows { Private }
 import ./roles { Role }
 import ./rows { Guess, Intent, Round, Sketch, Stage }
 import ./state { State }
@@ -35,6 +35,11 @@ pub fn intent(db: State, user_id: Str, round_id: Str, number: Int) -> Intent? {
     == (db.intents.row((round_id, number)) is some(saved)
       and (saved.owner == user_id or db.rounds.row(round_id)?.stage == :closed))
 
+  // What they see is what was saved.
+  claim if result is some(seen) {
+    db.intents.row((round_id, number)) is some(saved) and saved == Private(saved.owner, seen)
+  }
+
   stored = try db.intents.get((round_id, number))
   if stored.owner != user_id and db.rounds.get(round_id)?.stage != :closed { return none }
   stored.read(private_rows.read_as(stored.owner))
@@ -65,13 +70,17 @@ pub fn standing(db: State, user_id: Str, round_id: Str) -> Standing {
   if wall.any(sketch => db.teams.get(sketch.artist_id) == team) { :teammate } else { :outsider }
 }
 
+// The rules would all hold if everyone were refused, so claims use this to say exactly who's let
+// in.
+pub spec fn may_answer(db: State, user_id: Str, round_id: Str) -> Bool {
+  db.rounds.row(round_id)?.stage == :guessing
+    and db.teams.row(user_id) is some(team)
+    and db.sketches_in(round_id)
+      .all(sketch => sketch.artist_id != user_id and db.teams.row(sketch.artist_id) != team)
+}
+
 pub fn round_to_answer(db: State, user_id: Str, id: Str) -> Round {
-  // The rules would all hold if everyone were refused, so this claims exactly who is let in.
-  claim succeeds
-    == (db.rounds.row(id)?.stage == :guessing
-      and db.teams.row(user_id) is some(team)
-      and db.sketches_in(id)
-        .all(sketch => sketch.artist_id != user_id and db.teams.row(sketch.artist_id) != team))
+  claim succeeds == may_answer(db, user_id, id)
 
   found = round(db, id)
   if answer_refusal(found.stage, standing(db, user_id, id)) is some(reason) {
@@ -96,6 +105,11 @@ pub fn guess(db: State, user_id: Str, key: (Text, Text, Int)) -> Guess? {
   claim (result is not none)
     == (db.guesses.row(key) is some(saved)
       and (saved.owner == user_id or db.rounds.row(key.0)?.stage == :closed))
+
+  // What they see is what was saved.
+  claim if result is some(seen) {
+    db.guesses.row(key) is some(saved) and saved == Private(saved.owner, seen)
+  }
 
   stored = try db.guesses.get(key)
   if stored.owner != user_id and db.rounds.get(key.0)?.stage != :closed { return none }

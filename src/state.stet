@@ -26,9 +26,14 @@ pub type State {
 pub State is store.Tables
 
 pub fn State.sketches_in(self, round_id: Str) -> List<Sketch> {
-  // The rules and the code both call this, so only this claim would notice if it missed a sketch.
+  // The rules and the code both call this, so only these claims would notice if it missed a sketch,
+  // or took one from another round.
   claim every number: Int {
     if @sketches.row((round_id, number)) is some(sketch) { result.has(sketch) }
+  }
+
+  claim every sketch in result {
+    any key: (Text, Int) { key.0 == round_id and @sketches.row(key) == sketch }
   }
 
   @sketches.all().under(round_id).values()
