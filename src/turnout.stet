@@ -5,20 +5,64 @@ import ./state { State }
 pub data Turnout { finished: List<Text> = [], partway: List<Text> = [] }
 
 pub fn of(db: State, round_id: Str) -> Turnout {
-  var answered = Map<Text, Int>()
-  for (_, user_id, _) in db.guesses.all().under(round_id).keys() {
-    answered.get_or_insert(user_id, 0) += 1
+  // Nobody is listed twice, and everyone who has made a guess is in the one list that fits them.
+  claim result.finished.all_distinct(id => id) and result.partway.all_distinct(id => id)
+  claim every id: Text {
+    result.finished.has(id) == (has_begun(db, round_id, id) and has_finished(db, round_id, id))
   }
 
-  sketch_count = db.sketches.count_under(round_id)
+  claim every id: Text {
+    result.partway.has(id) == (has_begun(db, round_id, id) and not has_finished(db, round_id, id))
+  }
+
+  numbers = db.sketches.all().under(round_id).keys().map(key => key.1)
+  everyone = guessers(db, round_id)
   var turnout = Turnout {}
-  for user_id, count in answered {
-    if count == sketch_count {
-      turnout.finished.push(user_id)
+  for at, id in everyone {
+    invariant turnout.finished == everyone[..at].filter(it => has_finished(db, round_id, it))
+    invariant turnout.partway == everyone[..at].filter(it => not has_finished(db, round_id, it))
+
+    if numbers.all(number => db.guesses.has((round_id, id, number))) {
+      turnout.finished.push(id)
     } else {
-      turnout.partway.push(user_id)
+      turnout.partway.push(id)
     }
   }
 
   turnout
+}
+
+fn guessers(db: State, round_id: Str) -> List<Text> {
+  claim result.all_distinct(id => id)
+  claim every id: Text { result.has(id) == has_begun(db, round_id, id) }
+
+  keys = db.guesses.all().under(round_id).keys()
+  ids = Set.of(keys.map(key => key.1)).into_list()
+  prove every key in keys { key.0 == round_id and db.guesses.row(key) is not none }
+  prove every key in keys { has_begun(db, round_id, key.1) }
+  prove every id in ids { has_begun(db, round_id, id) }
+  prove every key in keys { ids.has(key.1) }
+  prove every key: (Text, Text, Int) {
+    if key.0 == round_id and db.guesses.row(key) is not none { keys.has(key) }
+  }
+
+  prove every id: Text {
+    if has_begun(db, round_id, id) { ids.has(id) }
+  }
+
+  ids
+}
+
+pub spec fn has_begun(db: State, round_id: Str, user_id: Str) -> Bool {
+  any key: (Text, Text, Int) {
+    key.0 == round_id and key.1 == user_id and db.guesses.row(key) is not none
+  }
+}
+
+pub spec fn has_finished(db: State, round_id: Str, user_id: Str) -> Bool {
+  every number: Int {
+    if db.sketches.row((round_id, number)) is not none {
+      db.guesses.row((round_id, user_id, number)) is not none
+    }
+  }
 }
