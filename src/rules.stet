@@ -1,6 +1,7 @@
-// What each change to the saved rows has to keep to. `State.rules` names these and runs them.
+// What each change to the saved rows has to keep to. src/state.stet names these and runs them.
+import ./access
 import ./roles { Role }
-import ./rows { Stage }
+import ./rows { RoleName, Stage }
 import ./state { State }
 
 // One transaction, and who it was made for.
@@ -87,6 +88,21 @@ pub fn Change.roles_stay_listed(self) -> Bool {
   })
 }
 
+// The results have a column for each listed role, so a guess of any other would be lost.
+pub fn Change.roles_are_from_the_list(self) -> Bool {
+  @after.intents.all_changes(@before.intents, ((round_id, number), _, row) => {
+    row is none or @offers(round_id, access.intent(@after, @user_id, round_id, number)?.role)
+  })
+    and @after.guesses.all_changes(@before.guesses, (key, _, row) => {
+      role = access.guess(@after, @user_id, key)?.role
+      row is none or role == access.guess(@before, @user_id, key)?.role or @offers(key.0, role)
+    })
+}
+
+fn Change.offers(self, round_id: Str, role: RoleName?) -> Bool {
+  @after.rounds.get(round_id) is some(round) and round.setup.roles.any(listed => listed == role)
+}
+
 // A guess can be changed, but is only removed along with its round.
 pub fn Change.guesses_are_own(self) -> Bool {
   @after.guesses.all_changes(@before.guesses, (key, _, new_guess) => {
@@ -131,4 +147,24 @@ pub fn Change.rounds_go_whole(self) -> Bool {
         and @after.intents.count_under(id) == 0
         and @after.guesses.count_under(id) == 0)
   })
+}
+
+// ## Invariants
+
+// The wall goes by a sketch's `number`, and the turnout by its key.
+pub fn sketches_are_under_their_numbers(before: State, after: State) -> Bool {
+  after.sketches.all_changes(before.sketches, (key, old_sketch, sketch) => {
+    sketch is none or sketch?.number == old_sketch?.number or sketch?.number == key.1
+  })
+}
+
+// An intent is shown to its owner, and a round with one missing could have no results.
+pub fn sketches_have_intents(before: State, after: State) -> Bool {
+  after.sketches.all_changes(before.sketches, (key, old_sketch, sketch) => {
+    old_sketch?.artist_id == sketch?.artist_id or is_paired(after, key)
+  }) and after.intents.all_changes(before.intents, (key, _, _) => is_paired(after, key))
+}
+
+fn is_paired(db: State, key: (Text, Int)) -> Bool {
+  db.sketches.get(key)?.artist_id == db.intents.get(key)?.owner
 }

@@ -92,6 +92,10 @@ pub State is saved_state.Stored {
       tx.keeps_rule("a role that may be in use stays on the list", change.roles_stay_listed())
     proved require roles_stay
 
+    from_the_list =
+      tx.keeps_rule("only a role on the round's list is saved", change.roles_are_from_the_list())
+    proved require from_the_list
+
     own_guesses = tx.keeps_rule("nobody guesses in someone else's name", change.guesses_are_own())
     proved require own_guesses
 
@@ -113,5 +117,20 @@ pub State is saved_state.Stored {
 
     all_gone = tx.keeps_rule("a deleted round leaves nothing behind", change.rounds_go_whole())
     proved require all_gone
+  }
+
+  // These are true of all the rows, so a new release also tests them on those that it starts with.
+  fn invariants(before: State, after: State, edit checks: saved_state.Checks) {
+    numbered = checks.keeps_rule(
+      "a sketch is saved under its own number",
+      rules.sketches_are_under_their_numbers(before, after),
+    )
+    proved require numbered
+
+    paired = checks.keeps_rule(
+      "each sketch has an intent, which belongs to its artist",
+      rules.sketches_have_intents(before, after),
+    )
+    proved require paired
   }
 }

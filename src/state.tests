@@ -1,6 +1,6 @@
 // These tests break each rule in `State.rules` on purpose. The mutations never do, so nothing else
 // would notice if a rule were weakened or removed.
-import ./rows { Number, RoleList, Setup, Stage, Thresholds }
+import ./rows { Number, RoleList, RoleName, Setup, Stage, Thresholds }
 
 const director = Role.director.rank()
 
@@ -31,12 +31,12 @@ fn force_take_down(edit current: State) {
   current.intents.remove(("r", 1))
 }
 
-fn force_intent(edit current: State, owner: Str) {
-  current.intents.put(("r", 1), Private(owner, Intent { role: "Mage" }))
+fn force_intent(edit current: State, owner: Str, role: RoleName = "Mage") {
+  current.intents.put(("r", 1), Private(owner, Intent { role }))
 }
 
-fn force_guess(edit current: State, guesser_id: Str, number: Int = 1) {
-  current.guesses.put(("r", guesser_id, number), Private(guesser_id, Guess { role: "Mage" }))
+fn force_guess(edit current: State, guesser_id: Str, number: Int = 1, role: RoleName = "Mage") {
+  current.guesses.put(("r", guesser_id, number), Private(guesser_id, Guess { role }))
 }
 
 fn force_roles(edit current: State, roles: RoleList) {
@@ -124,6 +124,13 @@ test "nobody guesses in someone else's name, or for a number that isn't there" {
   expect broken_by(:guessing, "cy", db => force_guess(edit db, "cy", number: 2)).contains(rule)
 }
 
+test "only a role on the round's list is saved" {
+  rule = "on the round's list"
+  expect broken_by(:pinning, "ann", db => force_intent(edit db, "ann", role: "Thief"))
+    .contains(rule)
+  expect broken_by(:guessing, "cy", db => force_guess(edit db, "cy", role: "Thief")).contains(rule)
+}
+
 test "guesses only change during guessing" {
   stage = each(Stage.pinning, Stage.closed)
   expect broken_by(stage, "cy", db => force_guess(edit db, "cy")).contains("during guessing")
@@ -144,4 +151,19 @@ test "a deleted round leaves nothing behind" {
   })
 
   expect deleting == ""
+}
+
+test "a sketch is saved under its own number" {
+  renumbering = broken_by(:pinning, "ann", db => {
+    db.sketches.put(("r", 1), Sketch { id: "s1", number: 2, artist_id: "ann" })
+  })
+
+  expect renumbering.contains("under its own number")
+}
+
+test "each sketch has an intent, which belongs to its artist" {
+  rule = "each sketch has an intent"
+  sketch = Sketch { id: "s2", number: 2, artist_id: "ann" }
+  expect broken_by(:pinning, "ann", db => db.sketches.put(("r", 2), sketch)).contains(rule)
+  expect broken_by(:pinning, "ann", db => db.sketches.remove(("r", 1))).contains(rule)
 }
