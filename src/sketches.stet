@@ -5,6 +5,7 @@ import server/private_rows { Private }
 import ./access
 import ./account
 import ./role_list
+import ./roles { Role }
 import ./rows { Number, Remark, RoleName, Sketch }
 import ./state { State }
 
@@ -14,7 +15,11 @@ pub data Pin { id: Text, round_id: Text, number: Number }
 // The page's copy of `rows.Intent`.
 pub data Intent { role: RoleName, clues: Remark = "" }
 
-fn shown(saved: rows.Intent) -> Intent { Intent { role: saved.role, clues: saved.clues } }
+fn shown(saved: rows.Intent) -> Intent {
+  claim result.role == saved.role and result.clues == saved.clues
+
+  Intent { role: saved.role, clues: saved.clues }
+}
 
 fn sealed(artist_id: Str, intent: Intent) -> Private<rows.Intent> {
   Private(artist_id, rows.Intent { role: intent.role, clues: intent.clues })
@@ -32,6 +37,30 @@ pub data Card {
 
 // Gives the sketches in the order of their numbers.
 export query wall(user: User, db: State, round_id: Text) -> List<Card> {
+  // There's a card for each sketch, with the intent that the user may see.
+  spec hung = db.sketches_in(round_id)
+  claim succeeds == (db.rounds.row(round_id) is not none)
+  claim if succeeds {
+    result.size == hung.size and every i, card in result {
+      card.pin.number == hung[i].number
+        and card.intent == access.intent(db, user.id, round_id, hung[i].number).map(shown)
+    }
+  }
+
+  // A card names its artist exactly when the round is closed, or for them or an art director.
+  claim if succeeds {
+    every i, card in result {
+      card.artist
+        == if db.rounds.row(round_id)?.stage == :closed
+            or hung[i].artist_id == user.id
+            or user.role >= Role.director.rank() {
+              some(account.name_of(db, hung[i].artist_id))
+            } else {
+              none
+            }
+    }
+  }
+
   stage = access.round(db, round_id).stage
   db.sketches_in(round_id).map(sketch => Card {
     pin: pin_of(round_id, sketch),
@@ -58,6 +87,17 @@ export mutation pin(
   number: Number,
   intent: Intent,
 ) -> Pin {
+  // Anyone with a team can pin under a free number, and the role is saved as they gave it.
+  claim succeeds
+    == ((old db).rounds.row(round_id) is some(its_round)
+      and its_round.stage is :pinning
+      and its_round.setup.roles.has(intent.role)
+      and (old db).teams.row(tx.user_id) is not none
+      and (old db).sketches.row((round_id, number)) is none)
+  claim if succeeds {
+    is_saved(db, tx.user_id, (Text(round_id), Int(number)), intent)
+  }
+
   round = access.round_to_pin(db, round_id)
   if not db.teams.has(tx.user_id) { fail calls.forbidden(access.no_team) }
   role_list.check_offered(round.setup.roles, intent.role)
@@ -77,6 +117,10 @@ export mutation change_intent(
   pin: Pin,
   change: Edit<Intent>,
 ) -> Intent {
+  claim if succeeds {
+    is_saved(db, tx.user_id, (Text(pin.round_id), Int(pin.number)), result)
+  }
+
   round = access.round_to_pin(db, pin.round_id)
   access.check_is_artist(tx.user_id, pinned(db, pin))
   saved = access.intent(db, tx.user_id, pin.round_id, pin.number)
@@ -86,6 +130,10 @@ export mutation change_intent(
   role_list.check_offered(round.setup.roles, intent.role)
   db.intents.put((pin.round_id, pin.number), sealed(tx.user_id, intent))
   intent
+}
+
+spec fn is_saved(db: State, artist_id: Str, key: (Text, Int), intent: Intent) -> Bool {
+  db.intents.row(key) == Private(artist_id, rows.Intent { role: intent.role, clues: intent.clues })
 }
 
 export mutation take_down(edit db: State, edit tx: Tx, pin: Pin) {
