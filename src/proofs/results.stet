@@ -1,0 +1,117 @@
+// The steps from the saved rows to the results. The piles match the rows, and the findings match
+// the piles, so the findings match the rows.
+part of results
+
+spec fn are_piles_of(saved: Recount, piles: [Pile]) -> Bool {
+  piles.size == saved.wall().size
+    and every i, pile in piles { is_pile_of(saved, saved.wall()[i].number, pile) }
+}
+
+spec fn is_pile_of(saved: Recount, number: Int, pile: Pile) -> Bool {
+  pile.card.pin.number == number
+    and pile.intent.role == saved.meant_as(number)
+    and pile.reading.intended == saved.meant_as(number)
+    and pile.reading.given.size == saved.finished().size
+    and every role: Text {
+      pile.reading.given.count(guess => guess == role) == saved.times_given(number, role)
+    }
+}
+
+spec fn Pile.is_taken_for(self, setup: Setup, role: Str) -> Bool {
+  role != @reading.intended
+    and @reading.given.count(guess => guess == role) >= setup.thresholds.times
+}
+
+proof fn outcomes_match_the_rows(saved: Recount, piles: [Pile]) {
+  require are_piles_of(saved, piles)
+  claim every pile in piles {
+    saved.agrees_on_sketch(pile.card.pin.number, pile.outcome(saved.setup))
+  }
+}
+
+// ## Confused pairs
+
+spec fn are_confused(a: Pile, b: Pile, setup: Setup) -> Bool {
+  a.is_taken_for(setup, b.reading.intended) and b.is_taken_for(setup, a.reading.intended)
+}
+
+spec fn is_pair_of(piles: [Pile], setup: Setup, pair: ConfusedPair) -> Bool {
+  any a in piles {
+    any b in piles {
+      are_confused(a, b, setup) and pair.first == mix_up(a, b) and pair.second == mix_up(b, a)
+    }
+  }
+}
+
+spec fn are_pairs_of(piles: [Pile], setup: Setup, pairs: [ConfusedPair]) -> Bool {
+  pairs.all(pair => is_pair_of(piles, setup, pair)) and every i in 0..piles.size {
+    every j in i + 1..piles.size {
+      (a, b) = (piles[i].card.pin.number, piles[j].card.pin.number)
+      if are_confused(piles[i], piles[j], setup) {
+        pairs.any(pair => pair.first.number == a and pair.second.number == b)
+      }
+    }
+  }
+}
+
+proof fn pairs_match_the_rows(saved: Recount, piles: [Pile], pairs: [ConfusedPair]) {
+  require are_piles_of(saved, piles), are_pairs_of(piles, saved.setup, pairs)
+  claim saved.agrees_on_pairs(pairs)
+
+  prove every a in piles {
+    every b in piles {
+      if are_confused(a, b, saved.setup) { saved.is_mix_up(mix_up(a, b), b.card.pin.number) }
+    }
+  }
+}
+
+// ## Magnets
+
+spec fn draws_from(piles: [Pile], setup: Setup, role: Str, other: Str) -> Bool {
+  piles.any(pile => pile.reading.intended == other and pile.is_taken_for(setup, role))
+}
+
+spec fn drawn_to(piles: [Pile], setup: Setup, role: Str) -> List<Text> {
+  setup.roles.map(other => Text(other)).filter(other => draws_from(piles, setup, role, other))
+}
+
+spec fn are_magnets_of(piles: [Pile], setup: Setup, magnets: [Magnet]) -> Bool {
+  setup.roles.all(role => {
+    magnets.any(magnet => magnet.role == role)
+      == (drawn_to(piles, setup, role).size >= setup.thresholds.magnet_roles)
+  })
+    and magnets.all(magnet => setup.roles.any(role => role == magnet.role))
+    and magnets.all(magnet => magnet.drawn_from == drawn_to(piles, setup, magnet.role))
+}
+
+proof fn readings_draw_as_piles_do(piles: [Pile], setup: Setup, role: Str) {
+  spec readings = piles.map(pile => pile.reading)
+  spec roles = setup.roles.map(other => Text(other))
+  spec drawn = drawn_to(piles, setup, role)
+  claim confusion.drawn_to(role, roles, readings, setup.thresholds.times) == drawn
+  claim confusion.is_magnet(role, roles, readings, setup.thresholds)
+    == (drawn.size >= setup.thresholds.magnet_roles)
+
+  filter_same(
+    roles,
+    other => readings.any(
+      sketch => sketch.intended == other
+        and role != other
+        and sketch.times(role) >= setup.thresholds.times
+    ),
+    other => draws_from(piles, setup, role, other),
+  )
+}
+
+proof fn magnets_match_the_rows(saved: Recount, piles: [Pile], magnets: [Magnet]) {
+  require are_piles_of(saved, piles), are_magnets_of(piles, saved.setup, magnets)
+  claim saved.agrees_on_magnets(magnets)
+
+  prove every role: Text { drawn_to(piles, saved.setup, role) == saved.drawn_to(role) } by {
+    filter_same(
+      saved.setup.roles.map(other => Text(other)),
+      other => draws_from(piles, saved.setup, role, other),
+      other => saved.draws_from(role, other),
+    )
+  }
+}
