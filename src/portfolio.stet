@@ -1,8 +1,10 @@
 // An artist's own sketches from every round, so that they can see whether a redraw helped.
+part proofs/portfolio
+
 import server/backend { User }
 import ./access
-import ./results { Outcome }
-import ./rows { Stage }
+import ./results { Outcome, Results }
+import ./rows { Round, Stage }
 import ./sketches { Card }
 import ./state { State }
 
@@ -11,15 +13,26 @@ pub data Work { round_title: Text, stage: Stage, card: Card, outcome: Outcome? }
 
 // Gives those of the newest round first.
 export query mine(user: User, db: State) -> List<Work> {
-  var works = List<Work>()
-  for (id, round) in db.rounds.all().reversed().to_list() {
-    if access.standing(db, user.id, id) is not :artist { continue }
-    outcomes = results.of(user, db, id)?.outcomes else []
-    for card in sketches.wall(user, db, id).filter(card => card.is_mine) {
-      outcome = copy outcomes.first_where(it => it.card.pin == card.pin)
-      works.push(Work { round_title: round.setup.title, stage: round.stage, card, outcome })
-    }
-  }
+  db.rounds.all()
+    .reversed()
+    .to_list()
+    .map(((id, round)) => works_in(user, db, id, round))
+    .flat_map(works => works)
+}
 
-  works
+fn works_in(user: User, db: State, id: Text, round: Round) -> List<Work> {
+  if access.standing(db, user.id, id) is not :artist { return [] }
+  own_works(round, sketches.wall(user, db, id), results.of(user, db, id)) catch _ {
+    panic("neither refuses a round that exists")
+  }
+}
+
+fn own_works(round: Round, wall: [Card], report: Results?) -> List<Work> {
+  outcomes = report?.outcomes else []
+  wall.filter(card => card.is_mine).map(card => Work {
+    round_title: round.setup.title,
+    stage: round.stage,
+    card,
+    outcome: copy outcomes.first_where(it => it.card.pin == card.pin),
+  })
 }

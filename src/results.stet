@@ -89,36 +89,47 @@ fn pile_for(db: State, user_id: Str, round_id: Str, card: Card, people: [Text]) 
   claim result.card == card
     and result.intent == card.intent
     and result.reading.intended == result.intent.role
-  claim result.reading.given.size == people.size
-  claim if db.rounds.row(round_id)?.stage == :closed {
-    every role: Text {
+  claim if have_all_guessed(db, round_id, card.pin.number, people) {
+    result.reading.given.size == people.size and every role: Text {
       result.reading.given.count(guess => guess == role)
         == people.count(id => recount.role_given(db, round_id, id, card.pin.number) == role)
     }
   }
 
   intent = card.intent else panic("a closed round's intents are open to all")
-  guesses = guesses_for(db, user_id, round_id, card.pin.number, people)
+  signed = guesses_for(db, user_id, round_id, card.pin.number, people)
+  guesses = unsigned(signed)
+  prove if have_all_guessed(db, round_id, card.pin.number, people) {
+    every role: Text {
+      signed.count(guess => guess?.role == role)
+        == people.count(id => recount.role_given(db, round_id, id, card.pin.number) == role)
+    }
+  }
+
   reading = Reading { intended: intent.role, given: guesses.map(guess => Text(guess.role)) }
   Pile { card, intent, reading, reasons: reasons_in(guesses) }
 }
 
-// They're sorted, so that their order doesn't show which came from the same person.
-fn guesses_for(db: State, user_id: Str, round_id: Str, number: Int, people: [Text]) -> List<Guess> {
-  claim result.size == people.size
-  claim if db.rounds.row(round_id)?.stage == :closed {
-    every role: Text {
-      result.count(guess => guess.role == role)
-        == people.count(id => recount.role_given(db, round_id, id, number) == role)
+fn guesses_for(
+  db: State,
+  user_id: Str,
+  round_id: Str,
+  number: Int,
+  people: [Text],
+) -> List<Guess?> {
+  people.map(id => access.guess(db, user_id, (round_id, id, number)))
+}
+
+// Sorts them, so that their order doesn't show which came from the same person.
+fn unsigned(guesses: [Guess?]) -> List<Guess> {
+  claim is_permutation(result, guesses.filter_map(guess => guess)) and result.sorted(comes_before)
+  claim if guesses.all(guess => guess is not none) {
+    result.size == guesses.size and every role: Text {
+      result.count(guess => guess.role == role) == guesses.count(guess => guess?.role == role)
     }
   }
 
-  people
-    .map(
-      id => access.guess(db, user_id, (round_id, id, number))
-        else panic("they've answered every number")
-    )
-    .sorted_by(guess => (guess.role[..], guess.reason[..]))
+  guesses.filter_map(guess => guess).sorted_by(guess => (guess.role[..], guess.reason[..]))
 }
 
 fn reasons_in(guesses: [Guess]) -> List<Reason> {

@@ -151,7 +151,7 @@ pub fn Change.rounds_go_whole(self) -> Bool {
 
 // ## Invariants
 
-// The wall goes by a sketch's `number`, and the turnout by its key.
+// Its intent and its guesses are saved under its key, and looked for under its `number`.
 pub fn sketches_are_under_their_numbers(before: State, after: State) -> Bool {
   after.sketches.all_changes(before.sketches, (key, old_sketch, sketch) => {
     sketch is none or sketch?.number == old_sketch?.number or sketch?.number == key.1

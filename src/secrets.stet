@@ -1,16 +1,25 @@
-// Proofs that what the page reads about a round gives nothing away until it's closed. Nothing calls
-// these. Each reads everything, changes a secret, reads everything again, and compares the two.
-import server/backend { User }
+// Proofs that what the page reads gives no secret away. Nothing calls these. Each reads everything,
+// changes a secret, reads everything again, and compares the two. The round that's asked about may
+// be any, and not just the one whose secret changed.
+import server/backend { Staff, User }
 import server/private_rows { Private }
+import ./access
+import ./directing
 import ./guessing
+import ./portfolio
 import ./results
+import ./rounds
 import ./rows { Guess, Intent }
 import ./sketches
 import ./state { State }
+import ./turnout
+
+// Someone who reads about one round. `staff` is for the query that only art directors may make.
+pub data Asking { user: User, staff: Staff, round_id: Text }
 
 pub fn hides_intents(
   edit db: State,
-  user: User,
+  asking: Asking,
   round_id: Text,
   number: Int,
   other: Intent,
@@ -18,46 +27,64 @@ pub fn hides_intents(
   claim result
 
   stored = db.intents.get((round_id, number)) else return proof_only(true)
-  if stored.owner == user.id or is_closed(db, round_id) { return proof_only(true) }
+  if stored.owner == asking.user.id or is_closed(db, round_id) { return proof_only(true) }
   before = copy db
   db.intents.put((round_id, number), Private(stored.owner, other))
-  look_alike(before, db, user, round_id)
+  look_alike(before, db, asking)
 }
 
 pub fn hides_guesses(
   edit db: State,
-  user: User,
+  asking: Asking,
   key: (Text, Text, Int),
   other: Guess,
 ) -> ProofOnly<Bool> fails nothing {
   claim result
 
   stored = db.guesses.get(key) else return proof_only(true)
-  if stored.owner == user.id or is_closed(db, key.0) { return proof_only(true) }
+  if stored.owner == asking.user.id or is_closed(db, key.0) { return proof_only(true) }
   before = copy db
   db.guesses.put(key, Private(stored.owner, other))
-  look_alike(before, db, user, key.0)
+  look_alike(before, db, asking)
 }
 
 fn is_closed(db: State, round_id: Str) -> Bool { db.rounds.get(round_id)?.stage == :closed }
 
-// Every intent or guess that the page shows comes through one of these queries.
-fn look_alike(a: State, b: State, user: User, round_id: Text) -> ProofOnly<Bool> {
-  walls = (
-    outcome(() => sketches.wall(user, a, round_id)),
-    outcome(() => sketches.wall(user, b, round_id)),
-  )
-  answers = (
-    outcome(() => guessing.mine(user, a, round_id)),
-    outcome(() => guessing.mine(user, b, round_id)),
-  )
-  reports =
-    (outcome(() => results.of(user, a, round_id)), outcome(() => results.of(user, b, round_id)))
-  proof_only(
-    identical(walls.0, walls.1)
-      and identical(answers.0, answers.1)
-      and identical(reports.0, reports.1)
-  )
+// These are all the queries that read the table of intents or of guesses.
+fn look_alike(a: State, b: State, asking: Asking) -> ProofOnly<Bool> {
+  proved require access.agree_but_for_secrets(a, b, asking.user)
+  claim result
+
+  Asking { user, staff, round_id } = asking
+  prove every id: Text {
+    if results.of(user, a, id) returns x and results.of(user, b, id) returns y { identical(x, y) }
+  } by {
+    results.go_by_what_is_seen(a, b, user, id)
+  }
+
+  proof portfolio.goes_by_the_results(a, b, user)
+  proof turnout.goes_by_keys(a, b, round_id)
+
+  walls = agree(a, b, db => sketches.wall(user, db, round_id))
+  answers = agree(a, b, db => guessing.mine(user, db, round_id))
+  reports = agree(a, b, db => results.of(user, db, round_id))
+  works = agree(a, b, db => portfolio.mine(user, db))
+  summaries = agree(a, b, db => rounds.one(user, db, round_id))
+  lists = agree(a, b, db => rounds.list(user, db))
+  turnouts = agree(a, b, db => directing.progress(staff, db, round_id))
+  prove walls
+  prove answers
+  prove reports
+  prove works
+  prove summaries
+  prove lists
+  prove turnouts
+  proof_only(walls and answers and reports and works and summaries and lists and turnouts)
+}
+
+fn agree<T, E>(a: State, b: State, query: fn(State) -> T fails E) -> ProofOnly<Bool> {
+  (first, second) = (outcome(() => query(a)), outcome(() => query(b)))
+  proof_only(identical(first, second))
 }
 
 // A refusal could give a secret away too, so that's compared as well.

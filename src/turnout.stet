@@ -7,6 +7,8 @@ pub data Turnout { finished: List<Text> = [], partway: List<Text> = [] }
 pub fn of(db: State, round_id: Str) -> Turnout {
   // Nobody is listed twice, and everyone who has made a guess is in the one list that fits them.
   claim result.finished.all_distinct(id => id) and result.partway.all_distinct(id => id)
+  claim result.finished.strictly_sorted((a, b) => a < b)
+  claim result.partway.strictly_sorted((a, b) => a < b)
   claim every id: Text {
     result.finished.has(id) == (has_begun(db, round_id, id) and has_finished(db, round_id, id))
   }
@@ -15,14 +17,14 @@ pub fn of(db: State, round_id: Str) -> Turnout {
     result.partway.has(id) == (has_begun(db, round_id, id) and not has_finished(db, round_id, id))
   }
 
-  numbers = db.sketches.all().under(round_id).keys().map(key => key.1)
+  wall = db.sketches_in(round_id)
   everyone = guessers(db, round_id)
   var turnout = Turnout {}
   for at, id in everyone {
     invariant turnout.finished == everyone[..at].filter(it => has_finished(db, round_id, it))
     invariant turnout.partway == everyone[..at].filter(it => not has_finished(db, round_id, it))
 
-    if numbers.all(number => db.guesses.has((round_id, id, number))) {
+    if wall.all(sketch => db.guesses.has((round_id, id, sketch.number))) {
       turnout.finished.push(id)
     } else {
       turnout.partway.push(id)
@@ -33,11 +35,11 @@ pub fn of(db: State, round_id: Str) -> Turnout {
 }
 
 fn guessers(db: State, round_id: Str) -> List<Text> {
-  claim result.all_distinct(id => id)
+  claim result.strictly_sorted((a, b) => a < b)
   claim every id: Text { result.has(id) == has_begun(db, round_id, id) }
 
   keys = db.guesses.all().under(round_id).keys()
-  ids = Set.of(keys.map(key => key.1)).into_list()
+  ids = Set.of(keys.map(key => key.1)).into_list().sorted()
   prove every key in keys { key.0 == round_id and db.guesses.row(key) is not none }
   prove every key in keys { has_begun(db, round_id, key.1) }
   prove every id in ids { has_begun(db, round_id, id) }
@@ -60,9 +62,24 @@ pub spec fn has_begun(db: State, round_id: Str, user_id: Str) -> Bool {
 }
 
 pub spec fn has_finished(db: State, round_id: Str, user_id: Str) -> Bool {
-  every number: Int {
-    if db.sketches.row((round_id, number)) is not none {
-      db.guesses.row((round_id, user_id, number)) is not none
-    }
+  db.sketches_in(round_id)
+    .all(sketch => db.guesses.row((round_id, user_id, sketch.number)) is not none)
+}
+
+// What a guess says makes no difference to the turnout of any round.
+pub proof fn goes_by_keys(a: State, b: State, round_id: Str) {
+  require identical(a.sketches, b.sketches)
+  require every key: (Text, Text, Int) {
+    (a.guesses.row(key) is none) == (b.guesses.row(key) is none)
   }
+
+  claim identical(of(a, round_id), of(b, round_id))
+
+  prove every id: Text { has_begun(a, round_id, id) == has_begun(b, round_id, id) }
+  prove every id: Text {
+    has_finished(a, round_id, id) == has_finished(b, round_id, id)
+  }
+
+  same_members_sorted(of(a, round_id).finished, of(b, round_id).finished, (x, y) => x < y)
+  same_members_sorted(of(a, round_id).partway, of(b, round_id).partway, (x, y) => x < y)
 }

@@ -115,3 +115,93 @@ proof fn magnets_match_the_rows(saved: Recount, piles: [Pile], magnets: [Magnet]
     )
   }
 }
+
+// ## What the results depend on
+
+spec fn have_all_guessed(db: State, round_id: Str, number: Int, people: [Text]) -> Bool {
+  db.rounds.row(round_id)?.stage == :closed
+    and people.all(id => db.guesses.row((round_id, id, number)) is not none)
+}
+
+spec fn comes_before(a: Guess, b: Guess) -> Bool {
+  (a.role[..], a.reason[..]) < (b.role[..], b.reason[..])
+}
+
+proof fn unwrapping_keeps_counts(guesses: [Guess?], one: Guess) {
+  claim guesses.filter_map(guess => guess).count_of(one) == guesses.count_of(some(one))
+
+  if guesses.size > 0 { unwrapping_keeps_counts(guesses[..guesses.size - 1], one) }
+}
+
+proof fn unsigned_forgets_the_order(a: [Guess?], b: [Guess?]) {
+  require is_permutation(a, b)
+  claim identical(unsigned(a), unsigned(b))
+
+  (from_a, from_b) = (a.filter_map(guess => guess), b.filter_map(guess => guess))
+  prove every one: Guess { from_a.count_of(one) == from_b.count_of(one) } by {
+    unwrapping_keeps_counts(a, one)
+    unwrapping_keeps_counts(b, one)
+    permutation_count_of(a, b, some(one))
+  }
+
+  prove is_permutation(from_a, from_b)
+  permutation_sorted(unsigned(a), unsigned(b), comes_before)
+}
+
+// Whether each sketch got the same guesses from these people, whichever of them made which.
+pub spec fn have_same_guesses(
+  a: State,
+  b: State,
+  user: User,
+  round_id: Str,
+  people: [Text],
+) -> Bool {
+  every number: Int {
+    is_permutation(
+      guesses_for(a, user.id, round_id, number, people),
+      guesses_for(b, user.id, round_id, number, people),
+    )
+  }
+}
+
+// The results depend on which guesses each sketch got, and not on who made which.
+pub proof fn go_by_the_guesses_alone(a: State, b: State, user: User, round_id: Text) {
+  require access.agree_but_for_guesses(a, b, user)
+  require if turnout.of(a, round_id) returns people {
+    have_same_guesses(a, b, user, round_id, people.finished)
+  }
+
+  claim if of(user, a, round_id) returns x and of(user, b, round_id) returns y { identical(x, y) }
+
+  turnout.goes_by_keys(a, b, round_id)
+  if turnout.of(a, round_id) returns people {
+    prove every number: Int {
+      identical(
+        unsigned(guesses_for(a, user.id, round_id, number, people.finished)),
+        unsigned(guesses_for(b, user.id, round_id, number, people.finished)),
+      )
+    } by {
+      unsigned_forgets_the_order(
+        guesses_for(a, user.id, round_id, number, people.finished),
+        guesses_for(b, user.id, round_id, number, people.finished),
+      )
+    }
+  }
+}
+
+// Nor do they depend on a guess that's hidden from the user.
+pub proof fn go_by_what_is_seen(a: State, b: State, user: User, round_id: Text) {
+  require access.agree_but_for_secrets(a, b, user)
+  claim if of(user, a, round_id) returns x and of(user, b, round_id) returns y { identical(x, y) }
+
+  if turnout.of(a, round_id) returns people {
+    prove every number: Int {
+      identical(
+        guesses_for(a, user.id, round_id, number, people.finished),
+        guesses_for(b, user.id, round_id, number, people.finished),
+      )
+    }
+  }
+
+  go_by_the_guesses_alone(a, b, user, round_id)
+}
