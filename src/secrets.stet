@@ -7,7 +7,7 @@ import ./access
 import ./directing
 import ./guessing
 import ./portfolio
-import ./results
+import ./results { Trade }
 import ./rounds
 import ./rows { Guess, Intent }
 import ./sketches
@@ -46,6 +46,39 @@ pub fn hides_guesses(
   before = copy db
   db.guesses.put(key, Private(stored.owner, other))
   look_alike(before, db, asking)
+}
+
+// Two people who finished trade their guesses for one sketch, reasons and all. Nobody's results
+// change, so they can't show who gave which reason, or that two reasons came from one person.
+pub fn hides_who_guessed_what(edit db: State, user: User, trade: Trade) -> ProofOnly<Bool>
+    fails nothing {
+  claim result
+
+  Trade { round_id, number, one_id, other_id } = trade
+  finished = turnout.of(db, round_id).finished
+  if not finished.has(one_id) or not finished.has(other_id) { return proof_only(true) }
+  if not is_closed(db, round_id) { return proof_only(true) }
+  ones = access.guess(db, user.id, (round_id, one_id, number)) else return proof_only(true)
+  others = access.guess(db, user.id, (round_id, other_id, number)) else return proof_only(true)
+  before = copy db
+  db.guesses.put((round_id, one_id, number), Private(one_id, others))
+  db.guesses.put((round_id, other_id, number), Private(other_id, ones))
+
+  prove access.agree_but_for_guesses(before, db, user)
+  prove trade.leads(before, db, user)
+  prove every id: Text {
+    if results.of(user, before, id) returns x and results.of(user, db, id) returns y {
+      identical(x, y)
+    }
+  } by {
+    results.ignore_a_trade(before, db, user, trade, id)
+  }
+
+  proof portfolio.goes_by_the_results(before, db, user)
+
+  reports = agree(before, db, state => results.of(user, state, round_id))
+  works = agree(before, db, state => portfolio.mine(user, state))
+  proof_only(reports and works)
 }
 
 fn is_closed(db: State, round_id: Str) -> Bool { db.rounds.get(round_id)?.stage == :closed }

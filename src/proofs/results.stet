@@ -205,3 +205,74 @@ pub proof fn go_by_what_is_seen(a: State, b: State, user: User, round_id: Text) 
 
   go_by_the_guesses_alone(a, b, user, round_id)
 }
+
+// ## Trading guesses
+
+// Two people's guesses for one sketch.
+pub data Trade { round_id: Text, number: Int, one_id: Text, other_id: Text }
+
+// Whether `b` is `a` after the trade, as this user sees it.
+pub spec fn Trade.leads(self, a: State, b: State, user: User) -> Bool {
+  every key: (Text, Text, Int) {
+    identical(access.guess(b, user.id, key), access.guess(a, user.id, (key.0, @source(key), key.2)))
+  }
+}
+
+// Whose guess ends up under this key.
+spec fn Trade.source(self, key: (Text, Text, Int)) -> Text {
+  if key.0 != @round_id or key.2 != @number { return key.1 }
+  if key.1 == @one_id { @other_id } else if key.1 == @other_id { @one_id } else { key.1 }
+}
+
+proof fn trading_only_reorders(
+  a: State,
+  b: State,
+  user: User,
+  trade: Trade,
+  round_id: Str,
+  number: Int,
+  people: [Text],
+) {
+  require trade.leads(a, b, user), people.all_distinct(id => id)
+  require round_id != trade.round_id or (people.has(trade.one_id) and people.has(trade.other_id))
+  claim is_permutation(
+    guesses_for(a, user.id, round_id, number, people),
+    guesses_for(b, user.id, round_id, number, people),
+  )
+
+  (was, now) = (
+    guesses_for(a, user.id, round_id, number, people),
+    guesses_for(b, user.id, round_id, number, people),
+  )
+  if round_id == trade.round_id
+      and number == trade.number
+      and people.find(trade.one_id) is some(i)
+      and people.find(trade.other_id) is some(j) {
+    prove identical(now, was.swapped(i, j))
+    permutation_swapped(was, i, j)
+  } else {
+    prove identical(now, was)
+  }
+}
+
+pub proof fn ignore_a_trade(a: State, b: State, user: User, trade: Trade, round_id: Text) {
+  require access.agree_but_for_guesses(a, b, user), trade.leads(a, b, user)
+  require if turnout.of(a, trade.round_id) returns counted {
+    counted.finished.has(trade.one_id) and counted.finished.has(trade.other_id)
+  }
+
+  claim if of(user, a, round_id) returns x and of(user, b, round_id) returns y { identical(x, y) }
+
+  if turnout.of(a, round_id) returns people {
+    prove every number: Int {
+      is_permutation(
+        guesses_for(a, user.id, round_id, number, people.finished),
+        guesses_for(b, user.id, round_id, number, people.finished),
+      )
+    } by {
+      trading_only_reorders(a, b, user, trade, round_id, number, people.finished)
+    }
+  }
+
+  go_by_the_guesses_alone(a, b, user, round_id)
+}
