@@ -1,6 +1,7 @@
 // Who may see and do what. Queries and mutations get their rows from these functions, and don't
 // test the user themselves. An export that's only for art directors takes `Staff`.
 import calls
+import unicode
 import server/backend { User }
 import server/private_rows { Private }
 import ./roles { Role }
@@ -81,6 +82,15 @@ pub spec fn may_answer(db: State, user_id: Str, round_id: Str) -> Bool {
 
 pub fn round_to_answer(db: State, user_id: Str, id: Str) -> Round {
   claim succeeds == may_answer(db, user_id, id)
+
+  // Nobody gets in by spelling an artist's team another way.
+  claim if succeeds and db.spells_each_team_one_way() and db.teams.row(user_id) is some(own) {
+    every sketch in db.sketches_in(id) {
+      if db.teams.row(sketch.artist_id) is some(team) {
+        unicode.name_key(team) != unicode.name_key(own)
+      }
+    }
+  }
 
   found = round(db, id)
   if answer_refusal(found.stage, standing(db, user_id, id)) is some(reason) {

@@ -1,4 +1,5 @@
 // What each change to the saved rows has to keep to. src/state.stet names these and runs them.
+import unicode
 import ./access
 import ./roles { Role }
 import ./rows { RoleName, Stage }
@@ -167,4 +168,20 @@ pub fn sketches_have_intents(before: State, after: State) -> Bool {
 
 fn is_paired(db: State, key: (Text, Int)) -> Bool {
   db.sketches.get(key)?.artist_id == db.intents.get(key)?.owner
+}
+
+// This reads every team, so it's skipped unless one was saved.
+pub fn teams_have_one_spelling(before: State, after: State) -> Bool {
+  claim if result and before.teams.size() == 0 { after.spells_each_team_one_way() }
+
+  is_unchanged = after.teams.all_changes(before.teams, (_, _, team) => team is none)
+  (is_unchanged and before.teams.size() > 0) or has_one_spelling_each(after)
+}
+
+fn has_one_spelling_each(db: State) -> Bool {
+  claim if result { db.spells_each_team_one_way() }
+
+  teams = db.teams.all().values()
+  spellings = Map.of(teams, team => (unicode.name_key(team), team))
+  teams.all(team => spellings.get(unicode.name_key(team)) == team)
 }

@@ -1,5 +1,6 @@
 // What the server saves. Rows are held in memory, and each change is synced to a log on disk before
 // the reply is sent.
+import unicode
 import server/attachments
 import server/members
 import server/private_rows { Private }
@@ -39,6 +40,23 @@ pub fn State.sketches_in(self, round_id: Str) -> List<Sketch> {
   @sketches.all().under(round_id).values()
 }
 
+// Teams are compared by their saved names, so a second spelling would let a teammate answer.
+pub spec fn State.spells_each_team_one_way(self) -> Bool {
+  every one: Text {
+    every other: Text {
+      if @teams.row(one) is some(a) and @teams.row(other) is some(b) { are_same_or_distinct(a, b) }
+    }
+  }
+}
+
+pub spec fn are_same_or_distinct(a: TeamName, b: TeamName) -> Bool {
+  if unicode.name_key(a) returns a_key and unicode.name_key(b) returns b_key {
+    a == b or a_key != b_key
+  }
+}
+
+pub proof fn new_state_spells_each_team_one_way() { claim State {}.spells_each_team_one_way() }
+
 pub const database = saved_state.Database<State>.new()
 
 // Users sign in with an email address that they've shown is theirs. Their session is in a cookie.
@@ -72,6 +90,11 @@ pub State is saved_state.Stored {
       change.teams_are_chosen_once(),
     )
     proved require teams_stay
+
+    // `invariants` tests this, and here it's proved that no mutation fails that test.
+    if not tx.skips_proof {
+      proved require if before.spells_each_team_one_way() { after.spells_each_team_one_way() }
+    }
 
     directed =
       tx.keeps_rule("only an art director can change a round", change.rounds_are_directed())
@@ -132,5 +155,12 @@ pub State is saved_state.Stored {
       rules.sketches_have_intents(before, after),
     )
     proved require paired
+
+    spelled = rules.teams_have_one_spelling(before, after)
+    checks.guard_rule("a team is spelled one way", spelled)
+    prove if checks.have_passed() { spelled }  // The proof for a start needs this.
+    proved require if before.spells_each_team_one_way() and checks.have_passed() {
+      after.spells_each_team_one_way()
+    }
   }
 }

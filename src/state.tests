@@ -167,3 +167,11 @@ test "each sketch has an intent, which belongs to its artist" {
   expect broken_by(:pinning, "ann", db => db.sketches.put(("r", 2), sketch)).contains(rule)
   expect broken_by(:pinning, "ann", db => db.sketches.remove(("r", 1))).contains(rule)
 }
+
+test "a team is spelled one way" {
+  expect broken_by(:pinning, "new", db => db.teams.put("new", "Art")) == ""
+  expect broken_by(:pinning, "new", db => db.teams.put("new", "ART")).contains("spelled one way")
+  expect broken_by(:pinning, "dee", director, db => db.teams.put("cy", "AUDIO")) == ""
+  expect broken_by(:pinning, "dee", director, db => db.teams.put("bo", "art "))
+    .contains("spelled one way")
+}

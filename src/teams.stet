@@ -3,7 +3,7 @@ import calls { Edit }
 import unicode
 import server/backend { Staff, Tx, User }
 import ./rows { TeamName }
-import ./state { State }
+import ./state { State, are_same_or_distinct }
 
 // The teams that anyone is on, in alphabetical order.
 export query list(_user: User, db: State) -> List<Text> {
@@ -17,6 +17,9 @@ export query list(_user: User, db: State) -> List<Text> {
 
 // A person chooses only once, or they could leave a team just to answer its round.
 export mutation choose(edit db: State, edit tx: Tx, team: TeamName) {
+  claim succeeds == ((old db).teams.row(tx.user_id) is none)
+  claim if succeeds { is_on(db, tx.user_id, team) }
+
   if db.teams.get(tx.user_id) is some(current) {
     fail calls.forbidden("You're already on {current}. An art director can change that.")
   }
@@ -30,6 +33,10 @@ export mutation correct(
   person_id: Text,
   change: Edit<TeamName?>,
 ) -> TeamName? {
+  claim if succeeds {
+    change.over((old db).teams.row(person_id)) is some(given) and is_on(db, person_id, given)
+  }
+
   if not db.names.has(person_id) { fail calls.not_found("That person is no longer here.") }
   typed = change.over(db.teams.get(person_id)) else fail calls.invalid("Enter their team.")
   team = usual_spelling(db, typed, person_id)
@@ -39,10 +46,25 @@ export mutation correct(
 
 // Teams are compared by name, so "audio " has to join those who are already on "Audio".
 fn usual_spelling(db: State, typed: TeamName, person_id: Str) -> TeamName {
-  wanted = unicode.name_key(typed)
+  claim unicode.name_key(result) == unicode.name_key(trimmed(typed))
+  claim if db.spells_each_team_one_way() {
+    every id: Text {
+      if id != person_id and db.teams.row(id) is some(team) { are_same_or_distinct(team, result) }
+    }
+  }
+
+  name = trimmed(typed)
+  wanted = unicode.name_key(name)
   for (id, team) in db.teams.all().to_list() {
     if id != person_id and unicode.name_key(team) == wanted { return team }
   }
 
-  TeamName.of(Text(unicode.trim(typed))) else typed
+  name
+}
+
+fn trimmed(typed: TeamName) -> TeamName { TeamName.of(Text(unicode.trim(typed))) else typed }
+
+spec fn is_on(db: State, person_id: Str, typed: TeamName) -> Bool {
+  db.teams.row(person_id) is some(team)
+    and unicode.name_key(team) == unicode.name_key(trimmed(typed))
 }

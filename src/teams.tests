@@ -1,9 +1,10 @@
+import tasks
 import test_tabs { css }
 import server/scenarios
 import ./account { joined, signed_in }
 import ./main { play }
 import ./people { id_of }
-import ./studio { on_team, refusal }
+import ./studio { choosing, new_round, on_team, opening, pin, refusal }
 
 with scenarios
 
@@ -34,5 +35,28 @@ test "a member can't change their team, but an art director can" with test_tabs 
     tab.click("Save")
     expect ann.send(Server.account.me()).team == "Audio"
     expect tab.is_visible(css("td", text: "Audio"))
+  })
+}
+
+// The proofs take `unicode.name_key` for what counts as the same name, so this tries that.
+test "another spelling of an artist's team can't answer, whether it's chosen or corrected" {
+  play(() => {
+    ((director, id), ann) = (new_round(), on_team("ann", "Décor"))
+    _ = (pin(ann, id, 1, "Healer"), pin(ann, id, 2, "Mage"))
+    director.send(opening(director, id))
+
+    spellings: List<TeamName> = ["DÉCOR", "De\u{301}cor", "\u{a0}décor\u{3000}", "\u{feff}Décor\t"]
+    for i, spelling in spellings {
+      (chooser, mover) = (on_team("bo{i}", spelling), on_team("cy{i}", "Decor"))
+      expect refusal(mover, choosing(mover, id, 0, "Mage")) == ""
+      moving =
+        Server.teams.correct(id_of(director, "cy{i}"), Edit.of(some("Decor"), some(spelling)))
+      expect director.send(moving) == "Décor"
+      for person in [chooser, mover] {
+        expect refusal(person, choosing(person, id, 1, "Mage")).contains("your team's work")
+      }
+    }
+
+    expect ann.send(Server.teams.list()) == ["Décor"]
   })
 }
