@@ -1,5 +1,6 @@
 // Takes the text out of a picture. Drawing programs save a document's title and its layers' names
-// there, which could tell a guesser the role, and a phone saves where the photo was taken.
+// there, which could tell a guesser the role, and a phone saves where the photo was taken. A
+// color profile goes too, since it has a name both outside and inside it.
 import cursor { ByteOrder, Cursor }
 
 must only panic explicitly
@@ -10,7 +11,7 @@ const jpeg_signature: [u8] = [0xff, 0xd8]
 // Returns none unless the file is a whole PNG or JPEG. Whatever follows its end is dropped too.
 pub fn strip(file: [u8]) -> List<u8>? {
   if file.starts_with(png_signature) {
-    return some(strip_png(file) catch _ { return none })
+    return strip_png(file) catch _ { none }
   }
 
   if file.starts_with(jpeg_signature) {
@@ -22,22 +23,35 @@ pub fn strip(file: [u8]) -> List<u8>? {
 
 // ## PNG
 
-// These hold the pixels, and say what their colors are.
-const png_chunks_to_keep: [Str] = [
-  "IHDR", "PLTE", "tRNS", "IDAT", "IEND", "gAMA", "cHRM", "sRGB", "iCCP",
-]
+type Fate = keep | drop | refuse
 
-fn strip_png(file: [u8]) -> List<u8> {
+// Only the pixels and the numbers that say what their colors are stay, with no room for more.
+table chunk_fate(name: Str, size: u32) -> Fate {
+  "PLTE" or "tRNS" or "IDAT" | _  => :keep
+  "IHDR"                     | 13 => :keep
+  "IEND"                     | 0  => :keep
+  "IHDR" or "IEND"           | _  => :refuse
+  "gAMA"                     | 4  => :keep
+  "cHRM"                     | 32 => :keep
+  "sRGB"                     | 1  => :keep
+  _                          | _  => :drop
+}
+
+fn strip_png(file: [u8]) -> List<u8>? {
   var input = cursor.new(file), kept = List<u8>()
   kept.extend(input.bytes(png_signature.size))
   loop {
     size = input.be32()
     name = input.bytes(4)
     body_and_checksum = input.bytes(Int(size) + 4)
-    if png_chunks_to_keep.any(wanted => wanted.bytes == name) {
-      kept.put_be32(size)
-      kept.extend(name)
-      kept.extend(body_and_checksum)
+    match chunk_fate(name.utf8() else "", size) {
+      :keep => {
+        kept.put_be32(size)
+        kept.extend(name)
+        kept.extend(body_and_checksum)
+      }
+      :drop => {}
+      :refuse => return none
     }
 
     if name == "IEND".bytes { return kept }
@@ -49,6 +63,7 @@ fn strip_png(file: [u8]) -> List<u8> {
 const start_of_scan: u8 = 0xda
 const end_of_image: u8 = 0xd9
 const exif_marker: u8 = 0xe1
+const no_thumbnail: [u8] = [0, 0]  // Its width and height.
 
 fn strip_jpeg(file: [u8]) -> List<u8>? {
   var input = cursor.new(file), kept = List<u8>()
@@ -60,14 +75,7 @@ fn strip_jpeg(file: [u8]) -> List<u8>? {
     size = input.be16()  // This counts its own two bytes.
     if size < 2 { return none }
     body = input.bytes(size - 2)
-    if is_needed(marker, body) {
-      kept.extend([0xff, marker])
-      kept.put_be16(size)
-      kept.extend(body)
-    } else if marker == exif_marker and (orientation_in(body) catch _ { none }) is some(turn) {
-      kept.extend(exif_with_only(turn))
-    }
-
+    kept.extend(needed_part(marker, body))
     if marker == start_of_scan { kept.extend(input.bytes(scan_size(input.rest))) }
   }
 }
@@ -81,15 +89,28 @@ fn read_marker(edit input: Cursor) -> u8? {
   }
 }
 
-// Of the segments that applications add, only those about color are needed.
-fn is_needed(marker: u8, body: [u8]) -> Bool {
+// Returns a whole segment, or nothing. Frames, tables and scans stay as they are. Of the segments
+// that applications add, only the numbers that say how to show the pixels do.
+fn needed_part(marker: u8, body: [u8]) -> List<u8> {
+  require body.size <= 0xffff - 2
+
   match marker {
-    0xe0 => body.starts_with("JFIF")
-    0xe2 => body.starts_with("ICC_PROFILE")
-    0xee => body.starts_with("Adobe")
-    0xe1 | 0xe3..=0xed | 0xef | 0xfe => false
-    else => true
+    0xc0..=0xc7 | 0xc9..=0xcf | 0xda..=0xdf => whole_segment(marker, body)
+    0xe0 if body.starts_with("JFIF\0") and body.size >= 12 =>
+      whole_segment(marker, concat([body[..12], no_thumbnail]))
+    0xe1 => (orientation_in(body) catch _ { none }).map(exif_with_only) else []
+    0xee if body.starts_with("Adobe") and body.size >= 12 => whole_segment(marker, body[..12])
+    else => []
   }
+}
+
+fn whole_segment(marker: u8, body: [u8]) -> List<u8> {
+  require body.size <= 0xffff - 2
+
+  var bytes: List<u8> = [0xff, marker]
+  bytes.put_be16(u16(body.size + 2))
+  bytes.extend(body)
+  bytes
 }
 
 // The pixels run up to the next marker, not counting an escaped 0xff or a restart.

@@ -1,4 +1,5 @@
 import codec
+import crc
 
 fn hex(digits: Str) -> List<u8> {
   codec.from_hex(digits.replace(" ", "")) else panic("that isn't hex")
@@ -10,15 +11,46 @@ const png_end = "0000000a49444154789c636800000082008177cd72b6 0000000049454e44ae
 
 pub fn plain_png() -> List<u8> { hex(png_start + png_end) }
 
+fn chunk(name: [u8], body: [u8]) -> List<u8> {
+  var bytes = List<u8>()
+  bytes.put_be32(u32(body.size))
+  bytes.extend(concat([name, body]))
+  bytes.put_be32(crc.crc32(0, concat([name, body])))
+  bytes
+}
+
+fn png_with(chunks: [u8]) -> List<u8> { concat([hex(png_start), chunks, hex(png_end)]) }
+
 pub fn png_titled(title: Str) -> List<u8> {
-  var file = hex(png_start)
-  file.put_be32(u32(title.size + 6))
-  concat([file, "tEXtTitle\0{title}", hex("00000000"), hex(png_end)])
+  png_with(concat([chunk("iCCP", "{title}\0\0"), chunk("tEXt", "Title\0{title}")]))
 }
 
 test "a PNG keeps its pixels, and loses its text and whatever follows its end" {
   expect strip(plain_png()) == plain_png()
   expect strip(concat([png_titled("healer"), "layers: healer"])) == plain_png()
+}
+
+test "a PNG loses its color profile, which has a name" {
+  expect strip(png_with(chunk("iCCP", "healer\0\0and then the profile"))) == plain_png()
+}
+
+test "a PNG keeps its palette and the numbers that describe its colors" {
+  gamma = chunk("gAMA", hex("0000b18f"))
+  primaries = chunk("cHRM", List.filled(32, u8(1)))
+  palette = concat([chunk("PLTE", [1, 2, 3]), chunk("tRNS", [0])])
+  file = png_with(concat([gamma, primaries, chunk("sRGB", [0]), palette]))
+  expect strip(file) == file
+}
+
+test "no chunk of a PNG gets text through, unless it holds pixels or a palette" {
+  names: [Str] = [
+    "IHDR", "IEND", "bKGD", "cHRM", "cICP", "eXIf", "gAMA", "hIST", "iCCP", "iTXt", "pCAL", "pHYs",
+    "sBIT", "sCAL", "sPLT", "sRGB", "tEXt", "tIME", "zTXt", "acTL", "caBX", "mkBF", "prVW",
+  ]
+  for name in names {
+    file = png_with(chunk(name, "it's a healer!"))
+    expect strip(file) == if name is "IHDR" | "IEND" { none } else { plain_png() }
+  }
 }
 
 fn segment(marker: u8, body: [u8]) -> List<u8> {
@@ -32,11 +64,34 @@ fn scan() -> List<u8> { concat([segment(0xda, [1, 2]), hex("11 ff00 22 ffd3 33")
 
 fn jpeg(segments: [u8]) -> List<u8> { concat([hex("ffd8"), segments, hex("ffd9")]) }
 
-test "a JPEG keeps its tables, colors and scans, and loses the text before and between them" {
-  (tables, colors) = (segment(0xdb, [7, 7]), segment(0xe2, "ICC_PROFILE"))
+test "a JPEG keeps its tables and scans, and loses the text before and between them" {
+  (tables, profile) = (segment(0xdb, [7, 7]), segment(0xe2, "ICC_PROFILE\0 desc healer"))
   (xmp, photoshop) = (segment(0xe1, "<title>healer</title>"), segment(0xed, "Photoshop healer"))
-  file = jpeg(concat([xmp, colors, photoshop, tables, scan(), segment(0xfe, "healer"), scan()]))
-  expect strip(concat([file, "healer"])) == jpeg(concat([colors, tables, scan(), scan()]))
+  file = jpeg(concat([xmp, profile, photoshop, tables, scan(), segment(0xfe, "healer"), scan()]))
+  expect strip(concat([file, "healer"])) == jpeg(concat([tables, scan(), scan()]))
+}
+
+test "a JPEG keeps the headers that say how its colors are coded, but nothing that follows them" {
+  (jfif, adobe) =
+    (concat(["JFIF\0", hex("0101 00 0001 0001")]), concat(["Adobe", hex("0064 0000 0000 01")]))
+  headers = concat([segment(0xe0, concat([jfif, [0, 0]])), segment(0xee, adobe)])
+  expect strip(jpeg(concat([headers, scan()]))) == jpeg(concat([headers, scan()]))
+
+  padded = concat([
+    segment(0xe0, concat([jfif, [2, 1], "healer"])),
+    segment(0xee, concat([adobe, "healer"])),
+  ])
+  expect strip(jpeg(concat([padded, scan()]))) == jpeg(concat([headers, scan()]))
+}
+
+test "no segment of a JPEG gets text through, unless a decoder reads it" {
+  label = each("", "JFIF\0", "JFXX\0", "Exif\0\0", "ICC_PROFILE\0", "Adobe", "Ducky", "MPF\0")
+  for marker in 0x01..=0xfe {
+    // These are frames, tables and scans, and the end of the picture.
+    if marker is 0xc0..=0xc7 | 0xc9..=0xcf | 0xd9..=0xdf { continue }
+    file = jpeg(concat([segment(u8(marker), "{label} this is meant as a healer"), scan()]))
+    expect strip(file) is some(stripped) and not stripped.contains("healer")
+  }
 }
 
 test "a photo stays the right way up" {
