@@ -21,8 +21,16 @@ fn chunk(name: [u8], body: [u8]) -> List<u8> {
 
 fn png_with(chunks: [u8]) -> List<u8> { concat([hex(png_start), chunks, hex(png_end)]) }
 
+// A compressed profile of linear grays, whose description is "healer".
+const linear_profile = """
+  78da6360603460000226010686dcbc9222f720c7c888c82805062490985c5cc080177cbbc6c008a22feb32900e9853528b
+  9381f40a204e292f2928616060e401b245b243829c816c905b04a06a40803d23353127b58881ea00e16f847f924b8bcaa0
+  d28c202100872b18cb
+  """
+
 pub fn png_titled(title: Str) -> List<u8> {
-  png_with(concat([chunk("iCCP", "{title}\0\0"), chunk("tEXt", "Title\0{title}")]))
+  profile = chunk("iCCP", concat(["{title}\0\0", hex(linear_profile.replace("\n", ""))]))
+  png_with(concat([profile, chunk("tEXt", "Title\0{title}")]))
 }
 
 test "a PNG keeps its pixels, and loses its text and whatever follows its end" {

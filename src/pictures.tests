@@ -96,3 +96,20 @@ test "a large picture is sent as a small JPEG" with test_tabs {
     expect ann.get(picture_address(ann, id)).header("content-type") == "image/jpeg"
   })
 }
+
+test "a picture with a color profile is redrawn in the page, and stays a PNG" with test_tabs {
+  set_time_limit(2m)
+  play(() => {
+    ((_, id), ann) = (new_round(), on_team("ann", "Art"))
+    tab = ann.open_tab("/rounds/{id}")
+    tab.add_file("scan.png", "image/png", png_titled("healer"))
+    tab.click("Pin a sketch")
+    tab.type("Meant to suggest", "Healer")
+    tab.drop_files(css(".picture-field"), ["scan.png"])
+    tab.click("Pin it")
+    expect becomes_true(20s, () => tab.is_visible("Enlarge number 1"))
+    reply = ann.get(picture_address(ann, id))
+    expect reply.header("content-type") == "image/png" and reply.bytes() != plain_png()
+    expect not reply.bytes().contains("iCCP") and not reply.bytes().contains("healer")
+  })
+}
