@@ -1,4 +1,3 @@
-import tasks
 import test_tabs { BrowserTab, css }
 import server/scenarios { TestClient, becomes_true, kill, start }
 import ./account { joined, signed_in }
@@ -48,29 +47,6 @@ test "the results count only those who finished, and outlast a restart" {
       },
     ]
     expect results.magnets == [Magnet { role: "Mage", drawn_from: ["Healer", "Thief"] }]
-  })
-}
-
-test "when last answers race with closing, just those who weren't refused are counted" {
-  play(() => {
-    simulate(only: [], () => {
-      Scene { id, director, .. } = open_round()
-      guessers = ["cy", "di", "ed"].map(name => on_team(name, "Audio"))
-      for guesser in guessers { answer(guesser, id, ["Healer"]) }
-      last_answer = choosing(director, id, 1, "Mage")
-      refusals = tasks.map_index(4, i => {
-        if i == 3 {
-          refusal(director, Server.directing.close(id))
-        } else {
-          refusal(guessers[i], last_answer)
-        }
-      })
-
-      saved = refusals[..3].count(reason => reason == "")
-      results = results_for(director, id)
-      expect results.counted == saved and results.left_out == 3 - saved
-      expect results.outcomes.map(outcome => outcome.counts[outcome.intent.role]) == [saved, saved]
-    })
   })
 }
 

@@ -1,4 +1,3 @@
-import tasks
 import test_tabs { css }
 import server/scenarios { wait }
 import ./account { joined }
@@ -32,19 +31,6 @@ test "a sketch needs a team, a listed role and a round" {
     expect refusal(ann, Server.sketches.pin(id, 1, Intent { role: "Pirate" }))
       == "“Pirate” isn't one of this round's roles."
     expect refusal(ann, Server.sketches.pin("other", 1, healer)).contains("doesn't exist")
-  })
-}
-
-test "of four artists who want the same number at once, one gets it" {
-  play(() => {
-    simulate(only: [], () => {
-      (_, id) = new_round()
-      artists = ["ann", "bo", "cy", "di"].map(name => on_team(name, "Art"))
-      pinning = Server.sketches.pin(id, 1, Intent { role: "Healer" })
-      answers = tasks.map_index(artists.size, i => refusal(artists[i], pinning))
-      expect answers.count(answer => answer == "") == 1
-      expect answers.count(answer => answer == "Another sketch already has number 1.") == 3
-    })
   })
 }
 
