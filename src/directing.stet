@@ -10,17 +10,30 @@ import ./turnout
 
 // Returns the new round's id.
 export mutation create(director: Staff, edit db: State, edit tx: Tx, setup: Setup) -> Text {
+  claim if succeeds { is_set_up(db, result, setup) }
+
   id = tx.new_id()
   db.rounds.insert(id, Round { setup: tidy(setup), director_id: director.id, stage_began: tx.now })
   id
 }
 
 export mutation update(_director: Staff, edit db: State, id: Text, change: Edit<Setup>) -> Setup {
+  claim if succeeds {
+    (old db).rounds.row(id) is some(was) and is_set_up(db, id, change.over(was.setup))
+  }
+
   round = access.round(db, id)
   setup = tidy(change.over(round.setup))
   if setup.roles != round.setup.roles { check_new_roles(db, id, round, setup.roles) }
   db.rounds.put(id, Round { ..round, setup })
   setup
+}
+
+// The findings go by the numbers that the art director chose, and no role counts twice in them.
+spec fn is_set_up(db: State, id: Str, given: Setup) -> Bool {
+  db.rounds.row(id) is some(round)
+    and round.setup.thresholds == given.thresholds
+    and round.setup.roles.all_distinct(role => role)
 }
 
 // This doesn't look at which roles are in use, since a refusal would then give them away.
@@ -52,6 +65,10 @@ export mutation open(
   id: Text,
   wall: Seen<List<Pin>>,
 ) {
+  claim if succeeds {
+    db.rounds.row(id)?.stage == :guessing and db.sketches_in(id).size >= 2
+  }
+
   round = access.round(db, id)
   if round.stage is not :pinning { fail calls.invalid("This round has already been opened.") }
   pins = db.sketches_in(id).map(sketch => sketches.pin_of(id, sketch))
@@ -68,6 +85,10 @@ export query progress(_director: Staff, db: State, id: Text) -> Progress {
 }
 
 export mutation close(_director: Staff, edit db: State, edit tx: Tx, id: Text) {
+  // The roles would stay hidden even if no round could close, so this claims that any open one can.
+  claim succeeds == ((old db).rounds.row(id)?.stage is some(:guessing | :closed))
+  claim if succeeds { db.rounds.row(id)?.stage == :closed }
+
   round = access.round(db, id)
   match round.stage {
     :pinning => fail calls.invalid("This round hasn't been opened for guessing yet.")

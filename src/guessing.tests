@@ -7,6 +7,7 @@ import ./main { play }
 import ./people { id_of }
 import ./studio { Scene, answer, choosing, new_round, on_team, open_round, opening, pin, refusal }
 import ./teams
+import ./results
 
 with scenarios
 
@@ -76,6 +77,29 @@ test "correcting an artist's team changes who may answer their round" {
     _ = director.send(Server.teams.correct(ann_id, Edit.of(some("Art"), some("Concept art"))))
     expect refusal(cy, choosing(cy, id, 0, "Mage")).contains("your team's work")
     expect refusal(bo, choosing(bo, id, 0, "Mage")) == ""
+  })
+}
+
+test "guesses from before a move to an artist's team still count, but can't be added to or changed" {
+  play(() => {
+    Scene { id, director, .. } = open_round()
+    (cy, di) = (on_team("cy", "Audio"), on_team("di", "Audio"))
+    answer(cy, id, ["Healer", "Thief"])
+    answer(di, id, ["Mage"])
+    for (name, mover) in [("cy", cy), ("di", di)] {
+      _ = director.send(
+        Server.teams.correct(id_of(director, name), Edit.of(some("Audio"), some("Art")))
+      )
+      first = mover.send(Server.sketches.wall(id))[0].pin
+      expect refusal(mover, choosing(mover, id, 1, "Mage")).contains("your team's work")
+      expect refusal(mover, Server.guessing.explain(first, "Herbs")).contains("your team's work")
+    }
+
+    director.send(Server.directing.close(id))
+    expect director.send(Server.results.of(id)) is some(report)
+      and (report.counted, report.left_out) == (1, 1)
+      and report.outcomes.map(outcome => outcome.counts.values())
+        == [[0, 1, 0, 0, 0], [0, 0, 0, 0, 1]]
   })
 }
 
