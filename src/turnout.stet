@@ -18,13 +18,17 @@ pub fn of(db: State, round_id: Str) -> Turnout {
   }
 
   wall = db.sketches_in(round_id)
-  everyone = guessers(db, round_id)
+  answered = numbers_answered(db, round_id)
+  everyone = answered.keys().sorted()
+  prove everyone.strictly_sorted((a, b) => a < b)
+  prove every id: Text { everyone.has(id) == has_begun(db, round_id, id) }
   var turnout = Turnout {}
   for at, id in everyone {
     invariant turnout.finished == everyone[..at].filter(it => has_finished(db, round_id, it))
     invariant turnout.partway == everyone[..at].filter(it => not has_finished(db, round_id, it))
 
-    if wall.all(sketch => db.guesses.has((round_id, id, sketch.number))) {
+    numbers = answered[id]
+    if wall.all(sketch => numbers.has(sketch.number)) {
       turnout.finished.push(id)
     } else {
       turnout.partway.push(id)
@@ -34,25 +38,36 @@ pub fn of(db: State, round_id: Str) -> Turnout {
   turnout
 }
 
-fn guessers(db: State, round_id: Str) -> List<Text> {
-  claim result.strictly_sorted((a, b) => a < b)
+// Gives the numbers that each person has chosen a role for.
+fn numbers_answered(db: State, round_id: Str) -> Map<Text, Set<Int>> {
   claim every id: Text { result.has(id) == has_begun(db, round_id, id) }
+  claim every id, numbers in result {
+    every number: Int {
+      numbers.has(number) == (db.guesses.row((round_id, id, number)) is not none)
+    }
+  }
 
   keys = db.guesses.all().under(round_id).keys()
-  ids = Set.of(keys.map(key => key.1)).into_list().sorted()
   prove every key in keys { key.0 == round_id and db.guesses.row(key) is not none }
-  prove every key in keys { has_begun(db, round_id, key.1) }
-  prove every id in ids { has_begun(db, round_id, id) }
-  prove every key in keys { ids.has(key.1) }
   prove every key: (Text, Text, Int) {
     if key.0 == round_id and db.guesses.row(key) is not none { keys.has(key) }
   }
 
-  prove every id: Text {
-    if has_begun(db, round_id, id) { ids.has(id) }
+  var answered = Map<Text, Set<Int>>()
+  for at, (_, id, number) in keys {
+    invariant every key in keys[..at] {
+      answered.get(key.1) is some(numbers) and numbers.has(key.2)
+    }
+
+    invariant every who, numbers in answered {
+      has_begun(db, round_id, who)
+        and every n in numbers { db.guesses.row((round_id, who, n)) is not none }
+    }
+
+    answered.get_or_insert(id, Set()).add(number)
   }
 
-  ids
+  answered
 }
 
 pub spec fn has_begun(db: State, round_id: Str, user_id: Str) -> Bool {
