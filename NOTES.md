@@ -6,6 +6,7 @@
 - **How many is "many others"?** The art director chooses for each round. It starts at three other roles.
 - **Should the art director see the intended roles before closing?** Here they don't, so one from another team may answer too.
 - **Who may join?** Anyone who can reach the site and confirm an email address, and every member sees every round's pictures. A studio with unannounced work, or one that fears second accounts, should turn that off in share/joining.stet and invite people instead.
+- **Do a picture's exact colors matter?** Here the secret comes first. A color profile has a name, so it's dropped, and the page first converts the picture to sRGB. Colors outside sRGB are lost.
 
 ## Rules that must always hold
 A round goes through three stages: pinning, guessing and closed.
@@ -34,7 +35,7 @@ A round goes through three stages: pinning, guessing and closed.
 - A round offers 2 to 24 roles, in alphabetical order. Roles that no sketch is meant as are decoys, and several sketches may be meant as the same role.
 - Roles can be added during pinning, but none can be removed or respelled while any sketch is pinned. Refusing only the ones in use would show which those are.
 - An artist chooses their sketch's number, from 1 to 99, to match the wall. No two in a round are the same.
-- A sketch counts as the work of the team that its artist is on now, so correcting a team takes effect at once. Team names that differ only in case are the same team.
+- A sketch counts as the work of the team that its artist is on now, so correcting a team takes effect at once. Team names that differ only in case, in the spaces around them or in how an accent was typed are the same team.
 - A round needs two sketches before it can be opened. It can be closed with no answers.
 - Each guess is saved as it's made, and can be changed until closing. There's nothing to hand in.
 - Guesses that were made before someone moved to an artist's team still count, but they can't add to them or change them.

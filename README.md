@@ -7,20 +7,42 @@ A matching questionnaire for a studio's wall of character sketches. Artists pin 
 
 That needs Node 22.15 or later. Open http://127.0.0.1:8081 and sign in as that admin, who can set up rounds and make other people art directors. Everyone else creates an account, with a code that `stet run` prints in place of mailing it. To try a whole round, you need two accounts on different teams.
 
-NOTES.md has the rules, and the questions that the brief left open. In the code, start at src/state.stet for the data, src/rules.stet and src/access.stet for who may do what, and src/confusion.stet for the findings. The page is in site/src/.
+NOTES.md has the rules, and the questions that the brief left open. In the code, start at src/state.stet for the data, src/rules.stet and src/access.stet for who may do what, and src/results.stet and src/confusion.stet for the findings. The page is in site/src/.
 
 ## What's proved
-`stet prove` shows these for every input. It takes the store and the sign-in on trust.
+`stet prove` shows these for every input. It takes the store and the sign-in on trust, and says nothing of timing, or of a call that panics.
 
-- **Intended roles and guesses are hidden until closing.** Only two functions can look inside one, and they give it to nobody but its owner until the round is closed. Before then, changing someone else's makes no difference to the wall, the answers or the results that a user is sent. That the other routes give nothing away is only tested, and that test can't make up calls to the three that upload a picture, give an account a role or reset a password.
-- **No call saves a guess by an artist in a round that has their work,** or by someone on an artist's team, or outside the guessing stage. The check that decides lets everyone else with a team answer. That their guess is then saved is only tested.
-- **A pair is flagged exactly when** its sketches are meant as different roles, and each was given the other's at least the chosen number of times. Gathering the guesses for that, and showing the answer, are only tested.
-- **A round only moves forward,** and only an art director changes it. Once guessing has begun, its sketches, their intended roles and its list of roles are fixed, unless the whole round is deleted.
+**Secrets**
+- **Intended roles and guesses are hidden until closing.** Only two functions can look inside one, and they give it to nobody but its owner until the round is closed. Before then, changing someone else's makes no difference to the reply or the refusal of any of the seven queries that read those tables, whichever round is asked about. src/secrets.stet lists them by hand. That the other routes give nothing away is only tested.
+- **The wall doesn't name a sketch's artist before closing,** except to that artist or an art director. That nothing else gives the artist away is only tested.
+- **The results don't show who made a guess or gave a reason.** If two people who were counted trade their guesses for a sketch, nobody's results or "My sketches" page changes. That the other routes don't show it is only tested.
+
+**Answers**
+- **No call saves a guess by an artist in a round that has their work,** or by someone on an artist's team, or outside the guessing stage.
+- **Everyone else with a team can answer.** Their choice of any listed role for a pinned sketch is accepted and saved as they gave it, and so is their reason. Neither changes another guess.
+- **Two spellings of one team are saved as one name,** whether a member chooses it or an art director corrects it. What counts as the same name is up to Stet's `unicode.name_key` and `unicode.trim`, which is only tested.
+
+**Results**
+- **A person counts once, and exactly when they chose a role for every number.**
+- **The counts that the server sends are those of the saved guesses** of the people who count, for every sketch and every role.
+- **A pair is flagged exactly when** its sketches are meant as different roles, and each was given the other's at least the number of times that's saved for that round.
+- **The magnets and the verdicts are exactly those that NOTES.md's rules give,** from the same guesses. A role that was only ever chosen correctly isn't a magnet, a sketch that over a third got wrong doesn't "read clearly", and one that half got right isn't "misread".
+- These stop at the reply of `results.of`. Which reasons are in it, the order of the findings, that none is listed twice, and picking out an artist's own for "My sketches" are only tested.
+
+**Rounds and sketches**
+- **A round only moves forward,** and only an art director changes it. It's saved with the numbers that they chose, and an open one can always be closed. Once guessing has begun, its sketches, their intended roles and its list of roles are fixed, unless the whole round is deleted. That a valid request to set up, change, open or delete one is accepted is only tested.
+- **Anyone with a team can pin a sketch** under a free number during pinning, and it's saved with the listed role that they gave. Every sketch has an intended role, which belongs to its artist.
 - **Nobody pins or guesses in another's name,** or changes another's sketch, though an art director can take one down. Only an art director changes a team that's been chosen.
-- **A role that was only ever chosen correctly isn't a magnet,** and a sketch that over a third got wrong doesn't "read clearly". The rest of those two rules is only tested.
+
+## What's checked as it runs
+Every change is also tested against the rules in src/state.stet, and saves nothing if it breaks one. One of those isn't proved: that only an art director sets someone else's name. A new release tests the rows that it starts with for a sketch's number and intended role and for the spelling of teams, and won't start if they're wrong.
 
 ## What's only tested
-`stet test --scripts` covers the rest, with several people in simulated tabs, races, lost replies and restarts. That includes counting only those who answered every number, hiding who drew a sketch, taking the text out of pictures, and the figures on each screen. Nothing about the page is proved. test/largest_round.py runs 99 sketches through the built server, and recounts the results in Python.
+`stet test --scripts` covers the rest, with several people in simulated tabs, lost replies and restarts. Nothing about the page is proved, including the figures on each screen.
+- src/secrets.tests changes an intended role, a guess, a sketch's artist or a reason's author, and has others call every route to look for a difference.
+- src/races.tests has four races of four calls. With `--thorough`, each starts its calls in all 24 orders, with five different gaps.
+- src/picture_metadata.tests tries to get text through each kind of JPEG segment and 23 kinds of PNG chunk. Text that's hidden on purpose among the pixels, a palette or a JPEG's tables would get through.
+- test/largest_round.py runs 99 sketches through the built server, and recounts the results in Python.
 
 The app can't stop someone from making a second account, naming the wrong team, or writing the role on their drawing.
 
