@@ -60,3 +60,15 @@ test "another spelling of an artist's team can't answer, whether it's chosen or 
     expect ann.send(Server.teams.list()) == ["Décor"]
   })
 }
+
+test "a stray space inside an artist's team doesn't let a teammate answer" {
+  play(() => {
+    ((director, id), ann) = (new_round(), on_team("ann", "Concept art"))
+    _ = (pin(ann, id, 1, "Healer"), pin(ann, id, 2, "Mage"))
+    director.send(opening(director, id))
+
+    bo = on_team("bo", "Concept  art")
+    expect refusal(bo, choosing(bo, id, 0, "Healer")).contains("your team's work")
+    expect bo.send(Server.teams.list()) == ["Concept art"]
+  })
+}
