@@ -1,0 +1,90 @@
+// Names that read the same are one name, for a team and for a role. These tests retype a name in
+// each way that a reader would overlook, and don't use the code's own idea of "the same".
+import unicode
+import ./access
+import ./role_list
+import ./rows { RoleName, Sketch, TeamName }
+import ./state { State }
+
+type Name = concept_art | decor | models | lighting | silk
+
+// The last two are Turkish, whose capitals of i and ı are İ and I.
+table spelled(name: Name, in_capitals: Bool) -> Str {
+  :concept_art | false => "Concept art"
+  :concept_art | true  => "CONCEPT ART"
+  :decor       | false => "Décor team"
+  :decor       | true  => "DÉCOR TEAM"
+  :models      | false => "3d models"
+  :models      | true  => "3D MODELS"
+  :lighting    | false => "Işık ekibi"
+  :lighting    | true  => "IŞIK EKİBİ"
+  :silk        | false => "ipek yolu"
+  :silk        | true  => "İPEK YOLU"
+}
+
+type Gap = one | two | tab | no_break | wide
+
+table gap_text(gap: Gap) -> Str {
+  :one      => " "
+  :two      => "  "
+  :tab      => "\t"
+  :no_break => "\u{a0}"
+  :wide     => "\u{3000}"
+}
+
+// These come along when a name is pasted from a chat or a document.
+type Unseen = nothing | soft_hyphen | zero_width_space | direction_mark | word_joiner
+
+table unseen_text(unseen: Unseen) -> Str {
+  :nothing          => ""
+  :soft_hyphen      => "\u{ad}"
+  :zero_width_space => "\u{200b}"
+  :direction_mark   => "\u{200e}"
+  :word_joiner      => "\u{2060}"
+}
+
+data Typing {
+  in_capitals: Bool,
+  has_loose_accents: Bool,
+  is_full_width: Bool,
+  is_padded: Bool,
+  gap: Gap,
+  unseen: Unseen,
+  unseen_at: u8,
+}
+
+fn Typing.of(self, name: Name) -> Text {
+  var text = Text(spelled(name, @in_capitals))
+  if @has_loose_accents { text = unicode.nfd(text) }
+  if @is_full_width { text = text.replace("3", "３").replace("C", "Ｃ") }
+  if @is_padded { text = " {text} " }
+  text = text.replace(" ", gap_text(@gap))
+  start = text.first_bytes(@unseen_at)
+  "{start}{unseen_text(@unseen)}{text[start.size..]}"
+}
+
+fn as_team(typed: Text) -> TeamName { TeamName.of(typed) else panic("that's short enough") }
+fn as_role(typed: Text) -> RoleName { RoleName.of(typed) else panic("that's short enough") }
+
+// The rows are put there as they were typed, as an earlier release may have saved them.
+test "an artist's teammates are just those whose team reads the same" (one: Typing, other: Typing) {
+  var db = State {}
+  db.sketches.put(("r", 1), Sketch { id: "s", number: 1, artist_id: "ann" })
+  for anns in Name.all {
+    for bos in Name.all {
+      db.teams.put("ann", as_team(one.of(anns)))
+      db.teams.put("bo", as_team(other.of(bos)))
+      expect access.standing(db, "bo", "r") == if anns == bos { :teammate } else { :outsider }
+    }
+  }
+}
+
+test "a round never offers two roles that read the same" (one: Typing, other: Typing) {
+  typed = Name.all.flat_map(name => [as_role(one.of(name)), as_role(other.of(name))])
+  expect role_list.tidy(typed)?.size == Name.all.size
+}
+
+test "an accent, a digit or a space between two words makes another name" {
+  typed: List<RoleName> = ["Decor", "Décor", "Art 1", "Art 2", "Red cap", "Redcap"]
+  expect role_list.tidy(typed)?.size == typed.size
+}
