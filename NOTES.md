@@ -35,7 +35,8 @@ A round goes through three stages: pinning, guessing and closed.
 - A round offers 2 to 24 roles, in alphabetical order. Roles that no sketch is meant as are decoys, and several sketches may be meant as the same role.
 - Roles can be added during pinning, but none can be removed or respelled while any sketch is pinned. Refusing only the ones in use would show which those are.
 - An artist chooses their sketch's number, from 1 to 99, to match the wall. No two in a round are the same.
-- A sketch counts as the work of the team that its artist is on now, so correcting a team takes effect at once. Team names that differ only in case, in the spaces around them or in how an accent was typed are the same team.
+- A sketch counts as the work of the team that its artist is on now, so correcting a team takes effect at once.
+- Two names of teams, or of roles, are the same if they differ only in case, in the size or kind of their spaces, in characters that don't show, or in how a letter was typed, such as a full-width one. Accents count, apart from the dot on a Turkish i.
 - A round needs two sketches before it can be opened. It can be closed with no answers.
 - Each guess is saved as it's made, and can be changed until closing. There's nothing to hand in.
 - Guesses that were made before someone moved to an artist's team still count, but they can't add to them or change them.

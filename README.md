@@ -20,7 +20,7 @@ NOTES.md has the rules, and the questions that the brief left open. In the code,
 **Answers**
 - **No call saves a guess by an artist in a round that has their work,** or by someone on an artist's team, or outside the guessing stage.
 - **Everyone else with a team can answer.** Their choice of any listed role for a pinned sketch is accepted and saved as they gave it, and so is their reason. Neither changes another guess.
-- **Two spellings of one team are saved as one name,** whether a member chooses it or an art director corrects it. What counts as the same name is up to Stet's `unicode.name_key` and `unicode.trim`, which is only tested.
+- **Two spellings of one team are saved as one name,** whether a member chooses it or an art director corrects it. Neither spelling can answer that team's round. What counts as the same name is up to src/names.stet, which is only tested.
 
 **Results**
 - **A person counts once, and exactly when they chose a role for every number.**

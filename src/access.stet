@@ -1,9 +1,9 @@
 // Who may see and do what. Queries and mutations get their rows from these functions, and don't
 // test the user themselves. An export that's only for art directors takes `Staff`.
 import calls
-import unicode
 import server/backend { User }
 import server/private_rows { Private }
+import ./names
 import ./roles { Role }
 import ./rows { Guess, Intent, Round, Sketch, Stage }
 import ./state { State }
@@ -67,27 +67,33 @@ pub type Standing = artist | teammate | teamless | outsider
 pub fn standing(db: State, user_id: Str, round_id: Str) -> Standing {
   wall = db.sketches_in(round_id)
   if wall.any(sketch => sketch.artist_id == user_id) { return :artist }
-  team = db.teams.get(user_id) else return :teamless
-  if wall.any(sketch => db.teams.get(sketch.artist_id) == team) { :teammate } else { :outsider }
+  own = db.teams.get(user_id) else return :teamless
+  is_teammate = wall.any(
+    sketch => db.teams.get(sketch.artist_id) is some(team) and names.key(team) == names.key(own)
+  )
+
+  if is_teammate { :teammate } else { :outsider }
 }
 
 // The rules would all hold if everyone were refused, so claims use this to say exactly who's let
 // in.
 pub spec fn may_answer(db: State, user_id: Str, round_id: Str) -> Bool {
   db.rounds.row(round_id)?.stage == :guessing
-    and db.teams.row(user_id) is some(team)
-    and db.sketches_in(round_id)
-      .all(sketch => sketch.artist_id != user_id and db.teams.row(sketch.artist_id) != team)
+    and db.teams.row(user_id) is some(own)
+    and db.sketches_in(round_id).all(sketch => {
+      sketch.artist_id != user_id
+        and not (db.teams.row(sketch.artist_id) is some(team) and names.key(team) == names.key(own))
+    })
 }
 
 pub fn round_to_answer(db: State, user_id: Str, id: Str) -> Round {
   claim succeeds == may_answer(db, user_id, id)
 
   // Nobody gets in by spelling an artist's team another way.
-  claim if succeeds and db.spells_each_team_one_way() and db.teams.row(user_id) is some(own) {
+  claim if succeeds and db.teams.row(user_id) is some(own) {
     every sketch in db.sketches_in(id) {
       if db.teams.row(sketch.artist_id) is some(team) {
-        unicode.name_key(team) != unicode.name_key(own)
+        team != own and names.key(team) != names.key(own)
       }
     }
   }

@@ -2,6 +2,7 @@
 import calls { Edit, Seen }
 import server/backend { Staff, Tx }
 import ./access
+import ./names
 import ./role_list
 import ./rows { RoleList, Round, Setup, Stage }
 import ./sketches { Pin }
@@ -10,7 +11,7 @@ import ./turnout
 
 // Returns the new round's id.
 export mutation create(director: Staff, edit db: State, edit tx: Tx, setup: Setup) -> Text {
-  claim if succeeds { is_set_up(db, result, setup) }
+  claim if succeeds { is_set_up(db, result, setup, none) }
 
   id = tx.new_id()
   db.rounds.insert(id, Round { setup: tidy(setup), director_id: director.id, stage_began: tx.now })
@@ -19,21 +20,26 @@ export mutation create(director: Staff, edit db: State, edit tx: Tx, setup: Setu
 
 export mutation update(_director: Staff, edit db: State, id: Text, change: Edit<Setup>) -> Setup {
   claim if succeeds {
-    (old db).rounds.row(id) is some(was) and is_set_up(db, id, change.over(was.setup))
+    (old db).rounds.row(id) is some(was)
+      and is_set_up(db, id, change.over(was.setup), was.setup.roles)
   }
 
   round = access.round(db, id)
-  setup = tidy(change.over(round.setup))
+  given = change.over(round.setup)
+
+  // A list that wasn't edited stays as it was saved, or its round's numbers might be stuck with it.
+  setup = if given.roles == round.setup.roles { given } else { tidy(given) }
   if setup.roles != round.setup.roles { check_new_roles(db, id, round, setup.roles) }
   db.rounds.put(id, Round { ..round, setup })
   setup
 }
 
-// The findings go by the numbers that the art director chose, and no role counts twice in them.
-spec fn is_set_up(db: State, id: Str, given: Setup) -> Bool {
+// The findings go by the numbers that the art director chose, and a new list has no role twice.
+spec fn is_set_up(db: State, id: Str, given: Setup, earlier_roles: RoleList?) -> Bool {
   db.rounds.row(id) is some(round)
     and round.setup.thresholds == given.thresholds
-    and round.setup.roles.all_distinct(role => role)
+    and (round.setup.roles == earlier_roles
+      or round.setup.roles.all_distinct(role => names.key(role)))
 }
 
 // This doesn't look at which roles are in use, since a refusal would then give them away.

@@ -1,24 +1,25 @@
 // The list of roles that a round offers.
 import calls
 import unicode
+import ./names
 import ./rows { RoleList, RoleName }
 
-// Trims the roles, drops those that repeat another but for case, and sorts them, so that their
-// order says nothing about the sketches. Returns none if that leaves too few.
+// Trims the roles, drops those that read the same as another, and sorts them, so that their order
+// says nothing about the sketches. Returns none if that leaves too few.
 pub fn tidy(typed: [RoleName]) -> RoleList? {
   // A role that was listed twice would count twice toward a magnet.
-  claim if result is some(listed) { listed.all_distinct(role => unicode.name_key(role)) }
+  claim if result is some(listed) { listed.all_distinct(role => names.key(role)) }
 
   var seen = Set<Text>(), roles = List<RoleName>()
   for role in typed {
-    invariant roles.all_distinct(kept => unicode.name_key(kept))
-    invariant every kept in roles { seen.has(unicode.name_key(kept)) }
+    invariant roles.all_distinct(kept => names.key(kept))
+    invariant every kept in roles { seen.has(names.key(kept)) }
 
     name = RoleName.of(Text(unicode.trim(role))) else continue
-    if seen.add(unicode.name_key(name)) { roles.push(name) }
+    if seen.add(names.key(name)) { roles.push(name) }
   }
 
-  roles.sort_by(role => unicode.name_key(role))
+  roles.sort_by(role => names.key(role))
   RoleList.of(roles)
 }
 

@@ -1,6 +1,7 @@
 // What each change to the saved rows has to keep to. src/state.stet names these and runs them.
 import unicode
 import ./access
+import ./names
 import ./roles { Role }
 import ./rows { RoleName, Stage }
 import ./state { State }
@@ -136,8 +137,10 @@ pub fn Change.guessers_are_from_other_teams(self) -> Bool {
   @after.guesses.all_changes(@before.guesses, (key, _, guess) => {
     (round_id, guesser_id, _) = key
     guess is none
-      or (@after.teams.get(guesser_id) is some(team)
-        and @after.sketches_in(round_id).all(sketch => @after.teams.get(sketch.artist_id) != team))
+      or (@after.teams.get(guesser_id) is some(own)
+        and not @after.sketches_in(round_id).any(sketch => {
+          @after.teams.get(sketch.artist_id) is some(team) and names.key(team) == names.key(own)
+        }))
   })
 }
 

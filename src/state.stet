@@ -40,7 +40,8 @@ pub fn State.sketches_in(self, round_id: Str) -> List<Sketch> {
   @sketches.all().under(round_id).values()
 }
 
-// Teams are compared by their saved names, so a second spelling would let a teammate answer.
+// This goes by `unicode.name_key`, since a release won't start on rows that break it, and saved
+// teams may differ in what only `names.key` overlooks. Those are still one team.
 pub spec fn State.spells_each_team_one_way(self) -> Bool {
   every one: Text {
     every other: Text {

@@ -143,6 +143,15 @@ test "only someone from another team, with no work in a round, can answer it" {
     .contains("their team's work")
 }
 
+test "a team that's saved under a second spelling still can't answer" {
+  var before = sample(:guessing), tx = saved_state.fake_tx("bo", Moment.epoch(), 0)
+  before.teams.put("bo", "Art\u{200b}")
+  var after = copy before
+  force_guess(edit after, "bo")
+  saved_state.run_rules(before, after, edit tx)
+  expect tx.broken_rule is some(rule) and "{rule.text()}".contains("their team's work")
+}
+
 test "a deleted round leaves nothing behind" {
   expect broken_by(:closed, "dee", director, db => db.rounds.remove("r")).contains("leaves nothing")
   deleting = broken_by(:closed, "dee", director, db => {

@@ -2,6 +2,7 @@
 import calls { Edit }
 import unicode
 import server/backend { Staff, Tx, User }
+import ./names
 import ./rows { TeamName }
 import ./state { State, are_same_or_distinct }
 
@@ -9,10 +10,10 @@ import ./state { State, are_same_or_distinct }
 export query list(_user: User, db: State) -> List<Text> {
   var seen = Set<Text>(), teams = List<Text>()
   for team in db.teams.all().values() {
-    if seen.add(team) { teams.push(team) }
+    if seen.add(names.key(team)) { teams.push(team) }
   }
 
-  teams.sorted_by(team => unicode.name_key(team))
+  teams.sorted_by(team => names.key(team))
 }
 
 // A person chooses only once, or they could leave a team just to answer its round.
@@ -44,9 +45,9 @@ export mutation correct(
   team
 }
 
-// Teams are compared by name, so "audio " has to join those who are already on "Audio".
+// Someone who types "audio " joins those who are already on "Audio", and is shown as they are.
 fn usual_spelling(db: State, typed: TeamName, person_id: Str) -> TeamName {
-  claim unicode.name_key(result) == unicode.name_key(trimmed(typed))
+  claim names.key(result) == names.key(trimmed(typed))
   claim if db.spells_each_team_one_way() {
     every id: Text {
       if id != person_id and db.teams.row(id) is some(team) { are_same_or_distinct(team, result) }
@@ -54,9 +55,9 @@ fn usual_spelling(db: State, typed: TeamName, person_id: Str) -> TeamName {
   }
 
   name = trimmed(typed)
-  wanted = unicode.name_key(name)
+  wanted = names.key(name)
   for (id, team) in db.teams.all().to_list() {
-    if id != person_id and unicode.name_key(team) == wanted { return team }
+    if id != person_id and names.key(team) == wanted { return team }
   }
 
   name
@@ -65,6 +66,5 @@ fn usual_spelling(db: State, typed: TeamName, person_id: Str) -> TeamName {
 fn trimmed(typed: TeamName) -> TeamName { TeamName.of(Text(unicode.trim(typed))) else typed }
 
 spec fn is_on(db: State, person_id: Str, typed: TeamName) -> Bool {
-  db.teams.row(person_id) is some(team)
-    and unicode.name_key(team) == unicode.name_key(trimmed(typed))
+  db.teams.row(person_id) is some(team) and names.key(team) == names.key(trimmed(typed))
 }

@@ -38,7 +38,7 @@ test "a member can't change their team, but an art director can" with test_tabs 
   })
 }
 
-// The proofs take `unicode.name_key` for what counts as the same name, so this tries that.
+// The proofs take `names.key` for what counts as the same name, so this tries that.
 test "another spelling of an artist's team can't answer, whether it's chosen or corrected" {
   play(() => {
     ((director, id), ann) = (new_round(), on_team("ann", "Décor"))

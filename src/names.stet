@@ -1,0 +1,18 @@
+// When two names that people typed, for a team or for a role, are the same name.
+import unicode
+
+// Two names have one key if they differ only in case, in their spacing, in characters that don't
+// show, or in how a letter was encoded. A page can't show those differences, or readers ignore
+// them. Accents still count.
+pub fn key(name: Str) -> Text { as_it_reads(unicode.name_key(name)) }
+
+fn as_it_reads(name: Str) -> Text {
+  var visible = ""
+  for letter in name.chars {
+    if not unicode.is_default_ignorable(letter) { visible.push_char(letter) }
+  }
+
+  // Turkish pairs I with ı and İ with i, so those four have to be one letter.
+  plain = unicode.name_key(unicode.nfkc(visible)).replace("ı", "i").replace("i\u{307}", "i")
+  unicode.words(plain).join(" ")
+}
