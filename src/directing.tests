@@ -25,6 +25,18 @@ test "an art director sets up a round, and its roles are tidied and sorted" with
   })
 }
 
+test "typing Smith and pressing Enter adds Smith, and not Blacksmith" with test_tabs {
+  play(() => {
+    tab = signed_in("admin").open_tab("/rounds/new")
+    tab.type("Title", "Harbor town")
+    tab.paste("Roles to choose from", "Healer,")
+    tab.type("Roles to choose from", "Smith")
+    tab.press("enter")
+    tab.click("Create round")
+    expect tab.texts(css(".roles li")) == ["Healer", "Smith"]
+  })
+}
+
 test "a mistake in the form is explained, and what was typed stays" with test_tabs {
   play(() => {
     tab = signed_in("admin").open_tab("/rounds/new")
