@@ -37,6 +37,25 @@ test "typing Smith and pressing Enter adds Smith, and not Blacksmith" with test_
   })
 }
 
+test "a role is added as it was typed, unless a suggestion is picked" with test_tabs {
+  play(() => {
+    tab = signed_in("admin").open_tab("/rounds/new")
+    tab.type("Title", "Harbor town")
+    tab.type("Roles to choose from", "Heal")
+    tab.click(css("[role=option]", text: "Healer"))
+
+    // These are the start, the middle, the end and the whole of a suggestion, and no part of one.
+    ending = each("enter", ",", "tab")
+    for role in ["Villa", "Keep", "Smith", "Guard", "Pirate"] {
+      tab.type("Roles to choose from", role)
+      tab.press(ending)
+    }
+
+    tab.click("Create round")
+    expect tab.texts(css(".roles li")) == ["Guard", "Healer", "Keep", "Pirate", "Smith", "Villa"]
+  })
+}
+
 test "a mistake in the form is explained, and what was typed stays" with test_tabs {
   play(() => {
     tab = signed_in("admin").open_tab("/rounds/new")

@@ -20,6 +20,17 @@ test "a newcomer is asked for their team, and joins it however they spell it" wi
   })
 }
 
+test "a team is saved as it was typed, even if that's part of a suggestion" with test_tabs {
+  play(() => {
+    (_, bo, typed) = (on_team("ann", "Concept art"), joined("bo"), each("Concept", "Art"))
+    tab = bo.open_tab("/")
+    tab.type("Your team", typed)
+    expect tab.texts(css("[role=option]")) == ["Concept art"]
+    tab.press("enter")
+    expect bo.send(Server.account.me()).team == typed
+  })
+}
+
 test "a member can't change their team, but an art director can" with test_tabs {
   play(() => {
     (ann, director) = (on_team("ann", "Art"), signed_in("admin"))
