@@ -44,9 +44,10 @@ test "a role is added as it was typed, unless a suggestion is picked" with test_
     tab.type("Roles to choose from", "Heal")
     tab.click(css("[role=option]", text: "Healer"))
 
-    // These are the start, the middle, the end and the whole of a suggestion, and no part of one.
+    // These are the start, the middle, the end and the whole of a suggestion, no part of one, and a
+    // repeat.
     ending = each("enter", ",", "tab")
-    for role in ["Villa", "Keep", "Smith", "Guard", "Pirate"] {
+    for role in ["Villa", "Keep", "Smith", "Guard", "Pirate", "Smith"] {
       tab.type("Roles to choose from", role)
       tab.press(ending)
     }

@@ -2,6 +2,7 @@
 import editing { Draft }
 import router
 import text_search
+import unicode
 import widgets/combobox { MultiSelect, Option }
 import ../../src/account
 import ../../src/directing
@@ -127,8 +128,7 @@ view SetupFields(edit setup: Draft<Setup>) {
 view RolesField(edit roles: Draft<RoleList>) {
   var search = ""
   live chosen = @roles.map(role => as_option(role.text()))
-  live offered =
-    common_roles.filter(role => text_search.contains(role, @search)).map(role => as_option(role))
+  live offered = suggestions(unicode.trim(@search), @chosen).map(role => as_option(role))
 
   <div class="hinted" form-part={edit @roles}>
     <label for="roles">"Roles to choose from"</label>
@@ -148,6 +148,15 @@ view RolesField(edit roles: Draft<RoleList>) {
       "Artists and guessers both choose from these. Type any role and press Enter. Add a few that nobody is drawing, so that the last sketch can't be guessed by elimination."
     </small>
   </div>
+}
+
+// Enter picks the first suggestion that isn't chosen yet, so that has to be what was typed.
+fn suggestions(typed: Str, chosen: [Option]) -> List<Text> {
+  if typed.is_empty() { return common_roles }
+  if chosen.any(role => unicode.equals_no_case(role.value, typed)) { return [] }
+
+  first = common_roles.first_where(role => unicode.equals_no_case(role, typed)) else typed
+  [Text(first)] + common_roles.filter(role => role != first and text_search.contains(role, typed))
 }
 
 fn as_option(role: Str) -> Option { Option { value: role, label: role } }
