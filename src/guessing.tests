@@ -220,3 +220,17 @@ test "an art director copies a link to the round" with test_tabs {
       and link.ends_with("/rounds/{id}")
   })
 }
+
+test "a reason is saved even if the tab is closed with the caret still in it" with test_tabs {
+  play(() => {
+    (id, cy) = (open_round().id, on_team("cy", "Audio"))
+    answer(cy, id, ["Thief", "Mage"])
+    tab = cy.open_tab("/rounds/{id}")
+    tab.focus("Why, for number 2")
+    for letter in ["h", "a", "t"] { tab.press(letter) }
+    wait(5s)
+    expect tab.has_text(css(".progress"), "All 2 answers are in.")
+    tab.close()
+    expect cy.send(Server.guessing.mine(id))[1].reason == "hat"
+  })
+}
