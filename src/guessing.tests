@@ -1,7 +1,7 @@
 import calls { Edit }
 import test_tabs { css }
 import server/scenarios { becomes_true, kill, start, wait }
-import ./account { joined }
+import ./account { joined, signed_in }
 import ./directing { Progress }
 import ./main { play }
 import ./people { id_of }
@@ -232,5 +232,42 @@ test "a reason is saved even if the tab is closed with the caret still in it" wi
     expect tab.has_text(css(".progress"), "All 2 answers are in.")
     tab.close()
     expect cy.send(Server.guessing.mine(id))[1].reason == "hat"
+  })
+}
+
+type Leaving = reload | back | link | sign_out | round_closes
+
+test "however and whenever a guesser leaves, their reason is saved or they're warned"
+    with test_tabs {
+  set_time_limit(2m)
+  play(() => {
+    (Scene { id, director, .. }, cy) = (open_round(), on_team("cy", "Audio"))
+    answer(cy, id, ["Thief", "Mage"])
+    tab = cy.open_tab("/")
+    tab.click("Village")
+    tab.focus("Why, for number 2")
+    for letter in ["h", "a", "t"] { tab.press(letter) }
+
+    (pause, leaving) = (each(0s, 3s), Leaving.all[each(0..Leaving.all.size)])
+    wait(pause)
+    match leaving {
+      :reload => tab.reload()
+      :back => tab.back()
+      :link => tab.click("Back to rounds")
+      :sign_out => {
+        tab.click("Account menu for cy")
+        tab.click("Sign out")
+      }
+      :round_closes => director.send(Server.directing.close(id))
+    }
+
+    wait(15s)
+    if pause == 0s and leaving is :reload {
+      expect tab.browser_messages().any(message => message.contains("Leave site?"))
+    } else if pause == 0s and leaving is :round_closes {
+      expect tab.has_text(css("body"), "that answer wasn't saved")
+    } else {
+      expect signed_in("cy").send(Server.guessing.mine(id))[1].reason == "hat"
+    }
   })
 }
