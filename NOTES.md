@@ -40,7 +40,7 @@ A round goes through three stages: pinning, guessing and closed.
 - A round needs two sketches before it can be opened. It can be closed with no answers.
 - Each guess is saved as it's made, and can be changed until closing. There's nothing to hand in.
 - Guesses that were made before someone moved to an artist's team still count, but they can't add to them or change them.
-- A guesser may say what made them choose a role. The results show that without their name, though the server does record it.
+- A guesser may say what made them choose a role. That's saved whenever they pause for a second, so closing a round can catch it half written. The results show it without their name, though the server does record it.
 - Members aren't told who drew a sketch until its round is closed.
 - A role is a magnet when sketches that are meant as enough different other roles were each given it at least the chosen number of times.
 - An art director can change both of those numbers at any stage, even after closing, and everyone then sees the same new flags.

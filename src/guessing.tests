@@ -184,6 +184,30 @@ test "other people's answers don't disturb a reason that's being typed" with tes
   })
 }
 
+test "a reason that's saved in pieces isn't disturbed by a slow save, or lost in an outage"
+    with test_tabs {
+  play(() => {
+    (id, cy) = (open_round().id, on_team("cy", "Audio"))
+    answer(cy, id, ["Thief", "Mage"])
+    tab = cy.open_tab("/rounds/{id}")
+    tab.focus("Why, for number 1")
+    tab.set_network(each(:late_request(2s), :lost_reply(1)))
+    for letter in ["h", "o", "o", "d"] {
+      tab.press(letter)
+      wait(1.5s)
+    }
+
+    wait(15s)
+    expect tab.value("Why, for number 1") == "hood"
+    expect cy.send(Server.guessing.mine(id))[0].reason == "hood"
+
+    tab.set_network(:offline)
+    tab.press("s")
+    wait(1m)
+    expect tab.has_text(css("body"), "You had typed: “hoods”")
+  })
+}
+
 test "a choice that can't be saved goes back, and isn't counted as answered" with test_tabs {
   play(() => {
     id = open_round().id
@@ -265,7 +289,7 @@ test "however and whenever a guesser leaves, their reason is saved or they're wa
     if pause == 0s and leaving is :reload {
       expect tab.browser_messages().any(message => message.contains("Leave site?"))
     } else if pause == 0s and leaving is :round_closes {
-      expect tab.has_text(css("body"), "that answer wasn't saved")
+      expect tab.has_text(css("body"), "that answer wasn't saved. You had typed: “hat”")
     } else {
       expect signed_in("cy").send(Server.guessing.mine(id))[1].reason == "hat"
     }

@@ -1,8 +1,9 @@
 // Where a colleague chooses a role for every number.
+import calls { CallError }
 import icons { Icon }
 import ../../src/guessing { Answer }
 import ../../src/rows { Remark, RoleList }
-import ../../src/sketches { Card }
+import ../../src/sketches { Card, Pin }
 import ./paper { Paper }
 
 pub view Questionnaire(roles: RoleList, cards: List<Card>, answers: List<Answer>) {
@@ -26,14 +27,32 @@ pub view Questionnaire(roles: RoleList, cards: List<Card>, answers: List<Answer>
   </section>
 }
 
+// What's been typed as each sketch's reason and isn't saved yet, by the sketch's id.
+var unsaved = Map<Text, Remark>()
+
+// Closing a tab doesn't count as leaving its field, so a pause in the typing saves it too. This is
+// at the top of the file so that it goes on after the questionnaire has gone.
+action save_reason(pin: Pin, typed: Text, delay: Duration) {
+  restart if running for pin
+
+  reason = Remark.of(typed) else return
+  @unsaved[pin.id] = reason
+  await sleep(delay)
+  await Server.guessing.explain(pin, reason) catch error {
+    _ = @unsaved.swap_remove(pin.id)
+    fail CallError { ..error, message: "{error.message} You had typed: “{reason}”" }
+  }
+
+  _ = @unsaved.swap_remove(pin.id)
+}
+
 view Question(card: Card, roles: RoleList, saved: Answer?) {
   live number = card.pin.number
 
   // A choice shows at once, and goes back if the server refuses it.
   live chosen = Server.guessing.choose.pending_for(card.pin).map(args => Text(args.role))
     else (saved?.role else "")
-  live reason = Server.guessing.explain.pending_for(card.pin).map(args => Text(args.reason))
-    else (saved?.reason else "")
+  live reason = @unsaved.get(card.pin.id).map(typed => Text(typed)) else (saved?.reason else "")
 
   <li class="card question" id="question-{@number}" tabindex="-1">
     <Paper card={card}/>
@@ -61,7 +80,8 @@ view Question(card: Card, roles: RoleList, saved: Answer?) {
         maxlength="200"
         disabled={@chosen == ""}
         value={@reason}
-        on.change={if Remark.of(value) is some(typed) { Server.guessing.explain(card.pin, typed) }}
+        on.input={save_reason(card.pin, value, 1s)}
+        on.change={save_reason(card.pin, value, 0s)}
       />
     </div>
   </li>
