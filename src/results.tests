@@ -3,7 +3,10 @@ import server/scenarios { TestClient, becomes_true, kill, start }
 import ./account { joined, signed_in }
 import ./directing
 import ./main { play }
-import ./studio { Scene, answer, choosing, closed_round, on_team, open_round, refusal }
+import ./rows { RoleList, RoleName }
+import ./studio {
+  Scene, answer, choosing, closed_round, on_team, open_round, opening, pin, refusal, village,
+}
 
 with scenarios
 
@@ -187,5 +190,39 @@ test "anyone downloads the table, and an art director starts the next pass from 
     office.type("Title", "Village again")
     office.click("Create round")
     expect office.texts(css(".roles li")) == ["Guard", "Healer", "Mage", "Merchant", "Thief"]
+  })
+}
+
+// ## On paper
+
+// What's left of a sheet of A4 between its margins, in CSS pixels.
+const paper_width = 718
+
+// Shows a closed round as it's printed. Its two sketches were confused with each other.
+fn printed(roles: RoleList) -> BrowserTab {
+  (director, ann, cy) = (signed_in("admin"), on_team("ann", "Art"), on_team("cy", "Audio"))
+  var setup = Setup { ..village(), roles }
+  setup.thresholds.times = 1
+  id = director.send(Server.directing.create(setup))
+  _ = (pin(ann, id, 1, roles[0]), pin(ann, id, 2, roles[1]))
+  director.send(opening(director, id))
+  answer(cy, id, [roles[1], roles[0]])
+  director.send(Server.directing.close(id))
+
+  tab = ann.open_tab("/rounds/{id}")
+  tab.resize(paper_width, 1_000)
+  tab.set_printing(true)
+  tab
+}
+
+fn roles_like(start: Str, count: Int) -> RoleList {
+  roles = List.filled_by(count, i => RoleName.of("{start}{i}") else panic("that's short enough"))
+  RoleList.of(roles) else panic("that's few enough")
+}
+
+test "a printout of sixteen roles has every column" with test_tabs {
+  play(() => {
+    last = printed(roles_like("Guard", 16)).bounding_box(css("thead th:last-child"))
+    expect last.x + last.width <= F64(paper_width)
   })
 }
