@@ -1,5 +1,6 @@
 import test_tabs { BrowserTab, css }
 import server/scenarios { TestClient, becomes_true, kill, start }
+import ../share/limits { max_roles }
 import ./account { joined, signed_in }
 import ./directing
 import ./main { play }
@@ -215,8 +216,8 @@ fn printed(roles: RoleList) -> BrowserTab {
   tab
 }
 
-fn roles_like(start: Str, count: Int) -> RoleList {
-  roles = List.filled_by(count, i => RoleName.of("{start}{i}") else panic("that's short enough"))
+fn roles_like(name: Str, count: Int) -> RoleList {
+  roles = List.filled_by(count, i => RoleName.of("{name}{i}") else panic("that's short enough"))
   RoleList.of(roles) else panic("that's few enough")
 }
 
@@ -224,5 +225,18 @@ test "a printout of sixteen roles has every column" with test_tabs {
   play(() => {
     last = printed(roles_like("Guard", 16)).bounding_box(css("thead th:last-child"))
     expect last.x + last.width <= F64(paper_width)
+  })
+}
+
+test "nothing spills off the paper or out of its cell, however many roles there are"
+    with test_tabs {
+  set_time_limit(5m)
+  play(() => {
+    name = each("Guard", "W".repeat(28))  // With its number, that's the longest name allowed.
+    tab = printed(roles_like(name, each(2, 8, 9, max_roles)))
+    expect not tab.overflows_horizontally(css("html, .matrix, .matrix th, .matrix td, .count"))
+    for cell in tab.bounding_boxes(css(".matrix th, .matrix td")) {
+      expect cell.x >= 0.0 and cell.x + cell.width <= F64(paper_width)
+    }
   })
 }
