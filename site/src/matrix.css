@@ -20,3 +20,19 @@
 .legend { --gap: 0.4rem 1.5rem; margin-inline: 0; padding: 0; list-style: none; color: var(--muted-foreground); font-size: 0.85rem }
 .legend li { display: flex; align-items: center; gap: 0.45rem; margin: 0 }
 .legend .count { width: 1.75rem; height: 1.35rem }
+
+/* Paper can't scroll, so the columns share its width. With many roles, their names go on end. */
+@media print {
+  .matrix :global(table) { table-layout: fixed; width: 100%; min-width: 0 }
+  .matrix :global(th), .matrix :global(td) { min-width: 0; white-space: normal; overflow-wrap: anywhere }
+  .matrix :global(thead th:first-child) { width: 7.5rem }
+  .matrix :global(thead th:last-child) { width: 4.5rem }
+  .matrix .guessed, .matrix .totals td { padding-inline: 0; font-size: 0.7rem }
+
+  .crowded .matrix .guessed { vertical-align: bottom }
+  .crowded .guessed > div { display: inline-block; writing-mode: vertical-rl; white-space: nowrap; line-height: 1 }
+  .crowded .guessed small { display: inline; margin-inline-start: 0.3rem; font-size: inherit }
+  .crowded .matrix :global(td:has(.count)) { padding: 1px }
+  .crowded .matrix .count { flex-direction: column; gap: 0 }
+  .crowded .matrix .count, .crowded .matrix .totals td { font-size: 0.6rem }
+}

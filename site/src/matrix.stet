@@ -25,7 +25,7 @@ pub view Matrix(results: Results) {
     on.query: @query = value,
   )
 
-  <section>
+  <section class.crowded={@roles.size > 8}>
     <header>
       <hgroup>
         <h2>"Intended roles against guesses"</h2>
@@ -74,12 +74,14 @@ view RoleHeader(results: Results, role: Text) {
   live is_magnet = results.magnets.any(magnet => magnet.role == role)
 
   <th scope="col" class="guessed" class.magnet={@is_magnet}>
-    {role}
-    if @is_magnet {
-      <small><Icon name={icons.magnet}/>" magnet"</small>
-    } else if matrix_rows.is_decoy(results, role) {
-      <small>" decoy"</small>
-    }
+    <div>
+      {role}
+      if @is_magnet {
+        <small><Icon name={icons.magnet}/>" magnet"</small>
+      } else if matrix_rows.is_decoy(results, role) {
+        <small>" decoy"</small>
+      }
+    </div>
   </th>
 }
 
