@@ -111,6 +111,16 @@ test "a photo stays the right way up" {
   expect strip(jpeg(concat([exif, scan()]))) == jpeg(concat([upright, scan()]))
 }
 
+test "a PNG stays the right way up" {
+  file = png_with(chunk("eXIf", hex("4d4d002a 00000008 0001 011200030000000100060000 00000000")))
+  expect strip(file) == file
+}
+
+test "a PNG in Display P3 keeps its colors" {
+  file = png_with(chunk("cICP", [12, 13, 0, 1]))
+  expect strip(file) == file
+}
+
 test "a file that's cut short, or of another kind, is refused" {
   for whole in [plain_png(), jpeg(scan())] {
     for size in 0..whole.size { expect strip(whole[..size]) is none }
