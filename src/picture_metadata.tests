@@ -121,6 +121,45 @@ test "a PNG in Display P3 keeps its colors" {
   expect strip(file) == file
 }
 
+// The PNG standard (third edition) has these chunks for how a still picture's colors are shown,
+// beside a palette and a profile. Each has this many bytes.
+const color_chunks: [(Str, Int)] = [
+  ("cHRM", 32), ("gAMA", 4), ("sRGB", 1), ("cICP", 4), ("mDCV", 24), ("cLLI", 8),
+]
+
+type Orientation = u8 where 1 <= it <= 8
+
+// An Exif block as a program would save it, with a description before the orientation.
+fn described_exif(orientation: Orientation) -> List<u8> {
+  concat([
+    hex("49492a00 08000000 0200 0e0102000700000026000000 1201030001000000"),
+    [orientation, 0, 0, 0, 0, 0, 0, 0],
+    "healer\0",
+  ])
+}
+
+test "either format keeps all that says how it's shown, and none of the text around that" (
+  orientation: Orientation,
+  numbers: [u8; 32],
+  is_present: [Bool; 6],
+) {
+  bare_exif =
+    concat([hex("4d4d002a 00000008 0001 0112000300000001 00"), [orientation, 0, 0, 0, 0, 0, 0]])
+  var given = chunk("eXIf", described_exif(orientation)), wanted = chunk("eXIf", bare_exif)
+  for i, (name, size) in color_chunks {
+    if not is_present[i] { continue }
+    given.extend(concat([chunk("tEXt", "Title\0healer"), chunk(name, numbers[..size])]))
+    wanted.extend(chunk(name, numbers[..size]))
+  }
+
+  expect strip(png_with(given)) == png_with(wanted)
+  expect strip(photo_with(described_exif(orientation))) == photo_with(bare_exif)
+}
+
+fn photo_with(exif: [u8]) -> List<u8> {
+  jpeg(concat([segment(0xe1, concat(["Exif\0\0", exif])), scan()]))
+}
+
 test "a file that's cut short, or of another kind, is refused" {
   for whole in [plain_png(), jpeg(scan())] {
     for size in 0..whole.size { expect strip(whole[..size]) is none }
