@@ -45,5 +45,5 @@ A round goes through three stages: pinning, guessing and closed.
 - A role is a magnet when sketches that are meant as enough different other roles were each given it at least the chosen number of times.
 - An art director can change both of those numbers at any stage, even after closing, and everyone then sees the same new flags.
 - A sketch "reads clearly" if at least two thirds chose its role. It's "misread" if some other role was chosen more often than its own, and otherwise "mixed".
-- A picture is optional, and is a PNG or a JPEG. The page turns one of over 1 MB into a JPEG of at most 2,000 pixels a side. It redraws a smaller one that has a color profile in sRGB, within that size and in its own format. The server takes up to 10 MB at a time and 2 GB from one person. Its file name, embedded text and color profile are dropped, since any of them might name the role.
+- A picture is optional, and is a PNG or a JPEG. The page turns one of over 1 MB into a JPEG of at most 2,000 pixels a side. It redraws a smaller one that has a color profile in sRGB, within that size and in its own format. The server takes up to 10 MB at a time and 2 GB from one person. Its file name, embedded text and color profile are dropped, since any of them might name the role. It stays the right way up.
 - Deleting a round deletes its sketches, pictures and guesses for good.

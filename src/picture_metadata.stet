@@ -1,6 +1,7 @@
 // Takes the text out of a picture. Drawing programs save a document's title and its layers' names
 // there, which could tell a guesser the role, and a phone saves where the photo was taken. A
 // color profile goes too, since it has a name both outside and inside it.
+import crc
 import cursor { ByteOrder, Cursor }
 
 must only panic explicitly
@@ -23,9 +24,9 @@ pub fn strip(file: [u8]) -> List<u8>? {
 
 // ## PNG
 
-type Fate = keep | drop | refuse
+type Fate = keep | keep_orientation | drop | refuse
 
-// Only the pixels and the numbers that say what their colors are stay, with no room for more.
+// Only the pixels and the numbers that say how to show them stay, with no room for more.
 table chunk_fate(name: Str, size: u32) -> Fate {
   "PLTE" or "tRNS" or "IDAT" | _  => :keep
   "IHDR"                     | 13 => :keep
@@ -34,6 +35,10 @@ table chunk_fate(name: Str, size: u32) -> Fate {
   "gAMA"                     | 4  => :keep
   "cHRM"                     | 32 => :keep
   "sRGB"                     | 1  => :keep
+  "cICP"                     | 4  => :keep
+  "mDCV"                     | 24 => :keep
+  "cLLI"                     | 8  => :keep
+  "eXIf"                     | _  => :keep_orientation
   _                          | _  => :drop
 }
 
@@ -50,6 +55,11 @@ fn strip_png(file: [u8]) -> List<u8>? {
         kept.extend(name)
         kept.extend(body_and_checksum)
       }
+      :keep_orientation => if bare_exif(body_and_checksum[..size]) is some(exif) {
+        kept.put_be32(u32(exif.size))
+        kept.extend(concat([name, exif]))
+        kept.put_be32(crc.crc32(0, concat([name, exif])))
+      }
       :drop => {}
       :refuse => return none
     }
@@ -62,7 +72,7 @@ fn strip_png(file: [u8]) -> List<u8>? {
 
 const start_of_scan: u8 = 0xda
 const end_of_image: u8 = 0xd9
-const exif_marker: u8 = 0xe1
+const exif_label = "Exif\0\0"
 const no_thumbnail: [u8] = [0, 0]  // Its width and height.
 
 fn strip_jpeg(file: [u8]) -> List<u8>? {
@@ -98,7 +108,8 @@ fn needed_part(marker: u8, body: [u8]) -> List<u8> {
     0xc0..=0xc7 | 0xc9..=0xcf | 0xda..=0xdf => whole_segment(marker, body)
     0xe0 if body.starts_with("JFIF\0") and body.size >= 12 =>
       whole_segment(marker, concat([body[..12], no_thumbnail]))
-    0xe1 => (orientation_in(body) catch _ { none }).map(exif_with_only) else []
+    0xe1 if body.strip_prefix(exif_label) is some(tiff) and bare_exif(tiff) is some(exif) =>
+      whole_segment(marker, concat([exif_label, exif]))
     0xee if body.starts_with("Adobe") and body.size >= 12 => whole_segment(marker, body[..12])
     else => []
   }
@@ -122,11 +133,22 @@ fn scan_size(rest: [u8]) -> Size {
   rest.size
 }
 
+// ## Exif, which both formats use
+
 const orientation_tag: u16 = 0x0112
 
-// A phone saves its pixels as the sensor saw them, with a note of which way up they go.
-fn orientation_in(exif: [u8]) -> u8? {
-  tiff = try exif.strip_prefix("Exif\0\0")
+// A phone saves its pixels as the sensor saw them, with a note of which way up they go. This
+// returns a block whose one directory has just that entry, or none if there's no such note.
+fn bare_exif(tiff: [u8]) -> [u8; 26]? {
+  orientation = try (orientation_in(tiff) catch _ { none })
+  [
+    'M', 'M', 0, '*', 0, 0, 0, 8, 0, 1,
+    0x01, 0x12, 0, 3, 0, 0, 0, 1, 0, orientation, 0, 0,
+    0, 0, 0, 0,
+  ]
+}
+
+fn orientation_in(tiff: [u8]) -> u8? {
   var header = cursor.new(tiff), entries = cursor.new(tiff)
   order: ByteOrder = if header.bytes(4).starts_with("II") { :little } else { :big }
   _ = entries.bytes(Int(header.u32(order)))
@@ -139,15 +161,4 @@ fn orientation_in(exif: [u8]) -> u8? {
   }
 
   none
-}
-
-// A whole segment, whose one directory has one entry.
-fn exif_with_only(orientation: u8) -> List<u8> {
-  concat([
-    [0xff, exif_marker, 0, 34],
-    "Exif\0\0MM\0*",
-    [0, 0, 0, 8, 0, 1],
-    [0x01, 0x12, 0, 3, 0, 0, 0, 1, 0, orientation, 0, 0],
-    [0, 0, 0, 0],
-  ])
 }

@@ -143,9 +143,9 @@ test "either format keeps all that says how it's shown, and none of the text aro
   numbers: [u8; 32],
   is_present: [Bool; 6],
 ) {
-  bare_exif =
+  upright_exif =
     concat([hex("4d4d002a 00000008 0001 0112000300000001 00"), [orientation, 0, 0, 0, 0, 0, 0]])
-  var given = chunk("eXIf", described_exif(orientation)), wanted = chunk("eXIf", bare_exif)
+  var given = chunk("eXIf", described_exif(orientation)), wanted = chunk("eXIf", upright_exif)
   for i, (name, size) in color_chunks {
     if not is_present[i] { continue }
     given.extend(concat([chunk("tEXt", "Title\0healer"), chunk(name, numbers[..size])]))
@@ -153,7 +153,7 @@ test "either format keeps all that says how it's shown, and none of the text aro
   }
 
   expect strip(png_with(given)) == png_with(wanted)
-  expect strip(photo_with(described_exif(orientation))) == photo_with(bare_exif)
+  expect strip(photo_with(described_exif(orientation))) == photo_with(upright_exif)
 }
 
 fn photo_with(exif: [u8]) -> List<u8> {
@@ -169,7 +169,7 @@ test "a file that's cut short, or of another kind, is refused" {
 }
 
 test "stripping a damaged file twice is the same as once" (at: u8, byte: u8, is_png: Bool) {
-  var file = if is_png { png_titled("healer") } else { jpeg(concat([exif_with_only(6), scan()])) }
+  var file = if is_png { png_titled("healer") } else { photo_with(described_exif(6)) }
   file[Int(at) % file.size] = byte
   if strip(file) is some(stripped) { expect strip(stripped) == stripped }
 }
