@@ -14,11 +14,11 @@ NOTES.md has the rules, and the questions that the brief left open. In the code,
 
 **Secrets**
 - **Intended roles and guesses are hidden until closing.** Only two functions can look inside one, and they give it to nobody but its owner until the round is closed. Before then, changing someone else's makes no difference to the reply or the refusal of any of the seven queries that read those tables, whichever round is asked about. src/secrets.stet lists them by hand. That the other routes give nothing away is only tested.
-- **The wall doesn't name a sketch's artist before closing,** except to that artist or an art director. That nothing else gives the artist away is only tested.
-- **The results don't show who made a guess or gave a reason.** If two people who were counted trade their guesses for a sketch, nobody's results or "My sketches" page changes. That the other routes don't show it is only tested.
+- **The wall doesn't name a sketch's artist before closing,** except to that artist or an art director. An artist's teammates do learn that their team has work there. That nothing else gives the artist away is only tested.
+- **The results don't show who made a guess or gave a reason.** If two people who were counted trade their guesses for a sketch, nobody's results or "My sketches" page changes. That's no help if only one or two were counted. That the other routes don't show it is only tested.
 
 **Answers**
-- **No call saves a guess by an artist in a round that has their work,** or by someone on an artist's team, or outside the guessing stage.
+- **No call saves a guess by an artist in a round that has their work,** or by someone who is on an artist's team at the time, or outside the guessing stage.
 - **Everyone else with a team can answer.** Their choice of any listed role for a pinned sketch is accepted and saved as they gave it, and so is their reason. Neither changes another guess.
 - **Two spellings of one team are saved as one name,** whether a member chooses it or an art director corrects it. Neither spelling can answer that team's round. What counts as the same name is up to src/names.stet, which is only tested.
 
@@ -41,7 +41,8 @@ Every change is also tested against the rules in src/state.stet, and saves nothi
 `stet test --scripts` covers the rest, with several people in simulated tabs, lost replies and restarts. Nothing about the page is proved, including the figures on each screen.
 - src/secrets.tests changes an intended role, a guess, a sketch's artist or a reason's author, and has others call every route to look for a difference.
 - src/races.tests has four races of four calls. With `--thorough`, each starts its calls in all 24 orders, with five different gaps.
-- src/picture_metadata.tests tries to get text through each kind of JPEG segment and 23 kinds of PNG chunk. Text that's hidden on purpose among the pixels, a palette or a JPEG's tables would get through.
+- src/names.tests retypes the names of teams and roles in ways that read the same.
+- src/picture_metadata.tests tries to get text through each kind of JPEG segment and 23 kinds of PNG chunk. Text among the pixels, even transparent ones, or hidden on purpose in a palette, the numbers for colors or a JPEG's tables would get through.
 - test/largest_round.py runs 99 sketches through the built server, and recounts the results in Python.
 
 The app can't stop someone from making a second account, naming the wrong team, or writing the role on their drawing.
