@@ -1,17 +1,8 @@
 # Notes
 
 ## Open questions about the spec
-- **May an artist enter any role at all?** Here they choose from a list that the art director writes, which is also the list that guessers get. A list made of what the artists typed would give their roles away as it grew.
-- **Is "from other teams" a rule, or just who usually answers?** Here it's a rule. People say which team they're on, so it rests on their honesty, though an art director can see and correct every team. A name with a letter from another alphabet, such as a Cyrillic А in "Art", looks right and is another team.
 - **Should an art director be able to strike someone's answers?** Here nobody can. If a teammate answered under the wrong team, or someone used a second account, those answers still count after the team is corrected or the account is disabled.
-- **May an art director change their own team?** Here they may, so one can leave their team, answer its round and go back.
-- **Should a round with very few answers show its reasons?** Here it does. The page promises not to show names, but if only one person finished, anyone who knows who that was can read all their guesses and reasons.
 - **Should what's been erased from a PNG be wiped?** Here a small one keeps its pixels as they came. Some drawing programs only make erased pixels transparent, so a guesser with an editor could bring back an erased label. Redrawing every picture in the page would wipe those, and would shrink some.
-- **Should opening wait for pictures?** Here it only checks that the art director has seen the same sketches. An artist can change a picture just before, and one that's still being sent is refused, with a notice.
-- **How many is "many others"?** The art director chooses for each round. It starts at three other roles.
-- **Should the art director see the intended roles before closing?** Here they don't, so one from another team may answer too.
-- **Who may join?** Anyone who can reach the site and confirm an email address, and every member sees every round's pictures. A studio with unannounced work, or one that fears second accounts, should turn that off in share/joining.stet and invite people instead.
-- **Do a picture's exact colors matter?** Here the secret comes first. A color profile has a name, so it's dropped, and the page first converts the picture to sRGB. Colors outside sRGB are lost.
 
 ## Rules that must always hold
 A round goes through three stages: pinning, guessing and closed.
@@ -37,19 +28,27 @@ A round goes through three stages: pinning, guessing and closed.
 12. Once someone has chosen a team, only an art director can change it.
 
 ## Other rules that people will notice
+- Anyone who can reach the site and confirm an email address may join, and every member sees every round's pictures. A studio with unannounced work, or one that fears second accounts, should turn that off in share/joining.stet and invite people instead.
+- An artist chooses a role from a list that the art director writes, which is also the list that guessers get. A list made of what the artists typed would give their roles away as it grew.
 - A round offers 2 to 24 roles, in alphabetical order. Roles that no sketch is meant as are decoys, and several sketches may be meant as the same role.
 - Roles can be added during pinning, but none can be removed or respelled while any sketch is pinned. Refusing only the ones in use would show which those are.
 - An artist chooses their sketch's number, from 1 to 99, to match the wall. No two in a round are the same.
+- People say which team they're on, so rule 4 rests on their honesty, though an art director can see and correct every team.
+- An art director may change their own team, so one can leave their team, answer its round and go back.
+- An art director doesn't see the intended roles before closing, so one from another team may answer too.
 - A sketch counts as the work of the team that its artist is on now, so correcting a team takes effect at once.
-- Two names of teams, or of roles, are the same if they differ only in case, in the size or kind of their spaces, in characters that don't show, or in how a letter was typed, such as a full-width one. Accents count, apart from the dot on a Turkish i.
+- Two names of teams, or of roles, are the same if they differ only in case, in the size or kind of their spaces, in characters that don't show, or in how a letter was typed, such as a full-width one. Accents count, apart from the dot on a Turkish i. A name with a letter from another alphabet, such as a Cyrillic А in "Art", looks right and is another name.
 - A team keeps its first member's spelling. To respell one with several members, an art director moves them all to another name and back.
 - A round needs two sketches before it can be opened. It can be closed with no answers.
+- Opening only checks that the art director has seen the same sketches, and doesn't wait for pictures. An artist can change a picture just before, and one that's still being sent is refused, with a notice.
 - Each guess is saved as it's made, and can be changed until closing. There's nothing to hand in.
 - Guesses that were made before someone moved to an artist's team still count, but they can't add to them or change them.
 - A guesser may say what made them choose a role. That's saved whenever they pause for a second, so closing a round can catch it half written. The results show it without their name, though the server does record it.
+- Reasons are shown however few people answered. If only one was counted, anyone who knows who that was can read all their guesses and reasons.
 - Members aren't told who drew a sketch until its round is closed. They are told when their own team has work in a round, which in a small team may show whose it is.
-- A role is a magnet when sketches that are meant as enough different other roles were each given it at least the chosen number of times.
+- A role is a magnet when sketches that are meant as enough different other roles were each given it at least the chosen number of times. The art director chooses how many roles are enough for each round, and that starts at three.
 - An art director can change both of those numbers at any stage, even after closing, and everyone then sees the same new flags.
 - A sketch "reads clearly" if at least two thirds chose its role. It's "misread" if some other role was chosen more often than its own, and otherwise "mixed".
 - A picture is optional, and is a PNG or a JPEG. The page turns one of over 1 MB into a JPEG of at most 2,000 pixels a side. It redraws a smaller one that has a color profile in sRGB, within that size and in its own format. The server takes up to 10 MB at a time and 2 GB from one person. Its file name, embedded text and color profile are dropped, since any of them might name the role. It stays the right way up.
+- The secret comes before a picture's exact colors. A color profile has a name, so it's dropped, and the page first converts that picture to sRGB. Its colors outside sRGB are lost.
 - Deleting a round deletes its sketches, pictures and guesses for good.
