@@ -86,6 +86,12 @@ pub spec fn may_answer(db: State, user_id: Str, round_id: Str) -> Bool {
     })
 }
 
+pub spec fn is_on_an_artists_team(db: State, user_id: Str, round_id: Str) -> Bool {
+  db.teams.row(user_id) is some(own) and db.sketches_in(round_id).any(sketch => {
+    db.teams.row(sketch.artist_id) is some(team) and names.key(team) == names.key(own)
+  })
+}
+
 pub fn round_to_answer(db: State, user_id: Str, id: Str) -> Round {
   claim succeeds == may_answer(db, user_id, id)
 

@@ -1,10 +1,12 @@
 // What each change to the saved rows has to keep to. src/state.stet names these and runs them.
 import unicode
+import server/members { Members }
 import ./access
 import ./names
 import ./roles { Role }
 import ./rows { RoleName, Stage }
 import ./state { State }
+import ./turnout
 
 // One transaction, and who it was made for.
 pub data Change { before: read State, after: read State, user_id: Text, role: Int }
@@ -142,6 +144,23 @@ pub fn Change.guessers_are_from_other_teams(self) -> Bool {
           @after.teams.get(sketch.artist_id) is some(team) and names.key(team) == names.key(own)
         }))
   })
+}
+
+// Whatever closes a round counts everyone who finished, apart from those who are then on an
+// artist's team or disabled.
+pub spec fn Change.closing_counts_just_outsiders(self, accounts: Members) -> Bool {
+  every round_id: Text {
+    if @before.rounds.row(round_id)?.stage != :closed
+        and @after.rounds.row(round_id)?.stage == :closed {
+      every id: Text {
+        turnout.of(@after, round_id).finished.has(id)
+          == (turnout.has_begun(@after, round_id, id)
+            and turnout.has_finished(@after, round_id, id)
+            and not access.is_on_an_artists_team(@after, id, round_id)
+            and accounts.get(id)?.disabled != true)
+      }
+    }
+  }
 }
 
 pub fn Change.rounds_go_whole(self) -> Bool {
