@@ -1,7 +1,6 @@
 # Notes
 
 ## Open questions about the spec
-- **Should an art director be able to strike someone's answers?** Here nobody can. If a teammate answered under the wrong team, or someone used a second account, those answers still count after the team is corrected or the account is disabled.
 - **Should what's been erased from a PNG be wiped?** Here a small one keeps its pixels as they came. Some drawing programs only make erased pixels transparent, so a guesser with an editor could bring back an erased label. Redrawing every picture in the page would wipe those, and would shrink some.
 
 ## Rules that must always hold
@@ -11,7 +10,7 @@ A round goes through three stages: pinning, guessing and closed.
 |-|-|-|
 | A visitor | Nothing | Join, or sign in |
 | A member | Every round, its numbers and its pictures. Their own intended roles and guesses. The results of a closed round | Change their name, and choose their team once. Pin, change and take down their own sketches during pinning. Answer a round during guessing |
-| An art director | The same, and who drew each sketch, how many people have answered, and everyone's email address | The same, and set up, open, close and delete any round. Take down any sketch during pinning. Correct anyone's team, including their own, and invite or disable members |
+| An art director | The same, and who drew each sketch, how many people have answered or would be set aside, and everyone's email address | The same, and set up, open, close and delete any round. Take down any sketch during pinning. Correct anyone's team, including their own, and invite or disable members |
 | An admin | The same | The same, and make people art directors or admins |
 
 1. Until a round is closed, nobody but its artist can see a sketch's intended role.
@@ -26,6 +25,8 @@ A round goes through three stages: pinning, guessing and closed.
 10. Guesses are only made or changed while the round is open for guessing.
 11. Nobody pins or guesses in someone else's name, or changes someone else's intended role.
 12. Once someone has chosen a team, only an art director can change it.
+13. Nobody who is on an artist's team, or disabled, when a round closes is counted in it, and everyone else who finished is.
+14. Once a round is closed, no change to a team or an account changes who is counted.
 
 ## Other rules that people will notice
 - Anyone who can reach the site and confirm an email address may join, and every member sees every round's pictures. A studio with unannounced work, or one that fears second accounts, should turn that off in share/joining.stet and invite people instead.
@@ -34,15 +35,17 @@ A round goes through three stages: pinning, guessing and closed.
 - Roles can be added during pinning, but none can be removed or respelled while any sketch is pinned. Refusing only the ones in use would show which those are.
 - An artist chooses their sketch's number, from 1 to 99, to match the wall. No two in a round are the same.
 - People say which team they're on, so rule 4 rests on their honesty, though an art director can see and correct every team.
-- An art director may change their own team, so one can leave their team, answer its round and go back.
+- An art director may change their own team, so one can leave their team, answer its round and go back. Their answers count if they go back after closing.
 - An art director doesn't see the intended roles before closing, so one from another team may answer too.
-- A sketch counts as the work of the team that its artist is on now, so correcting a team takes effect at once.
+- Until closing, a sketch counts as the work of the team that its artist is on now, so correcting a team takes effect at once.
 - Two names of teams, or of roles, are the same if they differ only in case, in the size or kind of their spaces, in characters that don't show, or in how a letter was typed, such as a full-width one. Accents count, apart from the dot on a Turkish i. A name with a letter from another alphabet, such as a Cyrillic А in "Art", looks right and is another name.
 - A team keeps its first member's spelling. To respell one with several members, an art director moves them all to another name and back.
 - A round needs two sketches before it can be opened. It can be closed with no answers.
 - Opening only checks that the art director has seen the same sketches, and doesn't wait for pictures. An artist can change a picture just before, and one that's still being sent is refused, with a notice.
 - Each guess is saved as it's made, and can be changed until closing. There's nothing to hand in.
-- Guesses that were made before someone moved to an artist's team still count, but they can't add to them or change them.
+- Someone who has made a guess is set aside if, at closing, they're on an artist's team or their account is disabled. Their guesses and reasons are in no count, verdict, flag, printout or download. Nobody can strike answers by hand.
+- Until closing, someone who has moved to an artist's team can't add to their guesses or change them. Moving them back, or enabling their account, restores their answers.
+- A round that was closed before answers could be set aside keeps its results, and has nobody set aside.
 - A guesser may say what made them choose a role. That's saved whenever they pause for a second, so closing a round can catch it half written. The results show it without their name, though the server does record it.
 - Reasons are shown however few people answered. If only one was counted, anyone who knows who that was can read all their guesses and reasons.
 - Members aren't told who drew a sketch until its round is closed. They are told when their own team has work in a round, which in a small team may show whose it is.

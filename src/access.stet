@@ -92,6 +92,20 @@ pub spec fn is_on_an_artists_team(db: State, user_id: Str, round_id: Str) -> Boo
   })
 }
 
+// Gives their keys, for asking about many people without reading the wall for each.
+pub fn artists_teams(db: State, round_id: Str) -> Set<Text> {
+  claim every id: Text {
+    is_on_one_of(db, id, result) == is_on_an_artists_team(db, id, round_id)
+  }
+
+  teams = db.sketches_in(round_id).filter_map(sketch => db.teams.get(sketch.artist_id))
+  Set.of(teams.map(team => names.key(team)))
+}
+
+pub fn is_on_one_of(db: State, user_id: Str, team_keys: Set<Text>) -> Bool {
+  db.teams.get(user_id) is some(own) and team_keys.has(names.key(own))
+}
+
 pub fn round_to_answer(db: State, user_id: Str, id: Str) -> Round {
   claim succeeds == may_answer(db, user_id, id)
 

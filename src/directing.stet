@@ -1,12 +1,13 @@
 // What art directors do to a round. Each export takes `Staff`, so it refuses anyone else.
 import calls { Edit, Seen }
 import server/backend { Staff, Tx }
+import server/members { Members }
 import ./access
 import ./names
 import ./role_list
 import ./rows { RoleList, Round, Setup, Stage }
 import ./sketches { Pin }
-import ./state { State }
+import ./state { database, State }
 import ./turnout
 
 // Returns the new round's id.
@@ -83,11 +84,26 @@ export mutation open(
   db.rounds.put(id, Round { ..round, stage: :guessing, stage_began: tx.now })
 }
 
-pub data Progress { finished: Int, partway: Int }
+// Those who would be set aside aren't among the `finished` or the `partway`.
+pub data Progress { finished: Int, partway: Int, set_aside: Int }
 
-export query progress(_director: Staff, db: State, id: Text) -> Progress {
-  so_far = turnout.of(db, id)
-  Progress { finished: so_far.finished.size, partway: so_far.partway.size }
+// A query that takes `db` can't read the accounts.
+export query progress(_director: Staff, id: Text) -> Progress {
+  progress_in(database.state(), database.members(), id)
+}
+
+pub fn progress_in(db: State, accounts: Members, id: Str) -> Progress {
+  so_far = if db.rounds.get(id)?.stage == :closed {
+    turnout.of(db, id)
+  } else {
+    turnout.without(db, id, turnout.to_set_aside(db, accounts, id))
+  }
+
+  Progress {
+    finished: so_far.finished.size,
+    partway: so_far.partway.size,
+    set_aside: so_far.set_aside.size,
+  }
 }
 
 export mutation close(_director: Staff, edit db: State, edit tx: Tx, id: Text) {
@@ -95,10 +111,24 @@ export mutation close(_director: Staff, edit db: State, edit tx: Tx, id: Text) {
   claim succeeds == ((old db).rounds.row(id)?.stage is some(:guessing | :closed))
   claim if succeeds { db.rounds.row(id)?.stage == :closed }
 
+  // Everyone who finished is counted, unless they're on an artist's team or disabled.
+  claim if (old db).rounds.row(id)?.stage == :guessing {
+    every person: Text {
+      turnout.of(db, id).finished.has(person)
+        == (turnout.has_begun(db, id, person)
+          and turnout.has_finished(db, id, person)
+          and not access.is_on_an_artists_team(db, person, id)
+          and tx.members.get(person)?.disabled != true)
+    }
+  }
+
   round = access.round(db, id)
   match round.stage {
     :pinning => fail calls.invalid("This round hasn't been opened for guessing yet.")
-    :guessing => db.rounds.put(id, Round { ..round, stage: :closed, stage_began: tx.now })
+    :guessing => {
+      set_aside = turnout.to_set_aside(db, tx.members, id)
+      db.rounds.put(id, Round { ..round, stage: :closed, stage_began: tx.now, set_aside })
+    }
     :closed => {}  // Another art director got there first.
   }
 }

@@ -80,7 +80,7 @@ test "correcting an artist's team changes who may answer their round" {
   })
 }
 
-test "guesses from before a move to an artist's team still count, but can't be added to or changed" {
+test "guesses from before a move to an artist's team are set aside, and can't be added to or changed" {
   play(() => {
     Scene { id, director, .. } = open_round()
     (cy, di) = (on_team("cy", "Audio"), on_team("di", "Audio"))
@@ -97,9 +97,9 @@ test "guesses from before a move to an artist's team still count, but can't be a
 
     director.send(Server.directing.close(id))
     expect director.send(Server.results.of(id)) is some(report)
-      and (report.counted, report.left_out) == (1, 1)
+      and (report.counted, report.left_out, report.set_aside) == (0, 0, 2)
       and report.outcomes.map(outcome => outcome.counts.values())
-        == [[0, 1, 0, 0, 0], [0, 0, 0, 0, 1]]
+        == [[0, 0, 0, 0, 0], [0, 0, 0, 0, 0]]
   })
 }
 
@@ -111,7 +111,8 @@ test "an art director sees who has finished, and closing ends the guessing" {
     answer(cy, id, ["Healer", "Mage"])
     answer(di, id, ["Mage"])
     answer(ed, id, ["Thief"])
-    expect director.send(Server.directing.progress(id)) == Progress { finished: 1, partway: 2 }
+    expect director.send(Server.directing.progress(id))
+      == Progress { finished: 1, partway: 2, set_aside: 0 }
 
     director.send(Server.directing.close(id))
     expect refusal(di, choosing(di, id, 1, "Healer"))

@@ -21,6 +21,7 @@ pub spec fn Recount.meant_as(self, number: Int) -> Text {
 
 pub spec fn Recount.wall(self) -> List<Sketch> { @db.sketches_in(@round_id) }
 pub spec fn Recount.finished(self) -> List<Text> { turnout.of(@db, @round_id).finished }
+pub spec fn Recount.set_aside(self) -> List<Text> { turnout.of(@db, @round_id).set_aside }
 
 pub spec fn Recount.times_given(self, number: Int, role: Str) -> Int {
   opaque
@@ -37,6 +38,7 @@ pub spec fn Recount.is_taken_for(self, number: Int, role: Str) -> Bool {
 pub spec fn Recount.agrees_on_counts(self, sent: Results) -> Bool {
   sent.counted == @finished().size
     and sent.left_out == turnout.of(@db, @round_id).partway.size
+    and sent.set_aside == @set_aside().size
     and sent.outcomes.size == @wall().size
     and every i, outcome in sent.outcomes { @agrees_on_sketch(@wall()[i].number, outcome) }
 }

@@ -30,10 +30,13 @@ pub data ConfusedPair { first: MixUp, second: MixUp }
 // `drawn_from` has the roles that were taken for this one often enough.
 pub data Magnet { role: Text, drawn_from: List<Text> }
 
-// `left_out` is how many people began, but didn't choose a role for every number.
+// `set_aside` is how many guessers were on an artist's team, or disabled, at closing. `left_out` is
+// how many others began, but didn't choose a role for every number.
 pub data Results {
   counted: Int,
   left_out: Int,
+  set_aside: Int,
+  is_reader_set_aside: Bool,
   outcomes: List<Outcome>,
   pairs: List<ConfusedPair>,
   magnets: List<Magnet>,
@@ -52,6 +55,7 @@ export query of(user: User, db: State, round_id: Text) -> Results? {
     saved.agrees_on_counts(sent)
       and saved.agrees_on_pairs(sent.pairs)
       and saved.agrees_on_magnets(sent.magnets)
+      and sent.is_reader_set_aside == saved.set_aside().has(user.id)
   }
 
   round = access.round(db, round_id)
@@ -64,6 +68,7 @@ fn work_out(user: User, db: State, round_id: Text, setup: Setup) -> Results {
   claim succeeds and saved.agrees_on_counts(result)
   claim succeeds and saved.agrees_on_pairs(result.pairs)
   claim succeeds and saved.agrees_on_magnets(result.magnets)
+  claim succeeds and result.is_reader_set_aside == saved.set_aside().has(user.id)
 
   people = turnout.of(db, round_id)
   piles = sketches.wall(user, db, round_id)
@@ -76,6 +81,8 @@ fn work_out(user: User, db: State, round_id: Text, setup: Setup) -> Results {
   Results {
     counted: people.finished.size,
     left_out: people.partway.size,
+    set_aside: people.set_aside.size,
+    is_reader_set_aside: people.set_aside.has(user.id),
     outcomes: piles.map(pile => pile.outcome(setup)),
     pairs,
     magnets,

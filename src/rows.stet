@@ -33,7 +33,14 @@ pub data Setup { title: Title, brief: Brief = "", roles: RoleList, thresholds: T
 
 pub type Stage = pinning | guessing | closed
 
-pub data Round { setup: Setup, director_id: Text, stage: Stage = :pinning, stage_began: Moment }
+// `set_aside` has the ids of the guessers who were on an artist's team, or disabled, at closing.
+pub data Round {
+  setup: Setup,
+  director_id: Text,
+  stage: Stage = :pinning,
+  stage_began: Moment,
+  set_aside: List<Text> = [],
+}
 
 // ## Sketches
 

@@ -146,21 +146,16 @@ pub fn Change.guessers_are_from_other_teams(self) -> Bool {
   })
 }
 
-// Whatever closes a round counts everyone who finished, apart from those who are then on an
-// artist's team or disabled.
-pub spec fn Change.closing_counts_just_outsiders(self, accounts: Members) -> Bool {
-  every round_id: Text {
-    if @before.rounds.row(round_id)?.stage != :closed
-        and @after.rounds.row(round_id)?.stage == :closed {
-      every id: Text {
-        turnout.of(@after, round_id).finished.has(id)
-          == (turnout.has_begun(@after, round_id, id)
-            and turnout.has_finished(@after, round_id, id)
-            and not access.is_on_an_artists_team(@after, id, round_id)
-            and accounts.get(id)?.disabled != true)
-      }
+// A closed round's wall and guesses are fixed too, so that leaves nothing to change who is counted.
+pub fn Change.closing_settles_who_counts(self, accounts: Members) -> Bool {
+  @after.rounds.all_changes(@before.rounds, (id, old_round, new_round) => {
+    now = new_round else return true
+    if old_round?.stage == :guessing and now.stage is :closed {
+      now.set_aside == turnout.to_set_aside(@before, accounts, id)
+    } else {
+      now.set_aside == (old_round?.set_aside else [])
     }
-  }
+  })
 }
 
 pub fn Change.rounds_go_whole(self) -> Bool {

@@ -1,7 +1,8 @@
 // Proofs that what the page reads gives no secret away. Nothing calls these. Each reads everything,
 // changes a secret, reads everything again, and compares the two. The round that's asked about may
 // be any, and not just the one whose secret changed.
-import server/backend { Staff, User }
+import server/backend { User }
+import server/members { Members }
 import server/private_rows { Private }
 import ./access
 import ./directing
@@ -14,8 +15,8 @@ import ./sketches
 import ./state { State }
 import ./turnout
 
-// Someone who reads about one round. `staff` is for the query that only art directors may make.
-pub data Asking { user: User, staff: Staff, round_id: Text }
+// Someone who reads about one round. `accounts` is for the art directors' figures.
+pub data Asking { user: User, accounts: Members, round_id: Text }
 
 pub fn hides_intents(
   edit db: State,
@@ -81,6 +82,36 @@ pub fn hides_who_guessed_what(edit db: State, user: User, trade: Trade) -> Proof
   proof_only(reports and works)
 }
 
+// Nobody's results depend on a guess or a reason that was set aside.
+pub fn ignores_what_is_set_aside(
+  edit db: State,
+  user: User,
+  key: (Text, Text, Int),
+  other: Guess,
+) -> ProofOnly<Bool> fails nothing {
+  claim result
+
+  stored = db.guesses.get(key) else return proof_only(true)
+  if not turnout.of(db, key.0).set_aside.has(key.1) { return proof_only(true) }
+  before = copy db
+  db.guesses.put(key, Private(stored.owner, other))
+
+  prove access.agree_but_for_guesses(before, db, user)
+  prove every id: Text {
+    if results.of(user, before, id) returns x and results.of(user, db, id) returns y {
+      identical(x, y)
+    }
+  } by {
+    results.go_by_what_counts(before, db, user, id)
+  }
+
+  proof portfolio.goes_by_the_results(before, db, user)
+
+  reports = agree(before, db, state => results.of(user, state, key.0))
+  works = agree(before, db, state => portfolio.mine(user, state))
+  proof_only(reports and works)
+}
+
 fn is_closed(db: State, round_id: Str) -> Bool { db.rounds.get(round_id)?.stage == :closed }
 
 // These are all the queries that read the table of intents or of guesses.
@@ -88,15 +119,17 @@ fn look_alike(a: State, b: State, asking: Asking) -> ProofOnly<Bool> {
   proved require access.agree_but_for_secrets(a, b, asking.user)
   claim result
 
-  Asking { user, staff, round_id } = asking
+  Asking { user, accounts, round_id } = asking
   prove every id: Text {
     if results.of(user, a, id) returns x and results.of(user, b, id) returns y { identical(x, y) }
   } by {
-    results.go_by_what_is_seen(a, b, user, id)
+    results.go_by_what_counts(a, b, user, id)
   }
 
   proof portfolio.goes_by_the_results(a, b, user)
   proof turnout.goes_by_keys(a, b, round_id)
+  proof turnout.setting_aside_goes_by_keys(a, b, accounts, round_id)
+  proof turnout.without_goes_by_keys(a, b, round_id, turnout.to_set_aside(a, accounts, round_id))
 
   walls = agree(a, b, db => sketches.wall(user, db, round_id))
   answers = agree(a, b, db => guessing.mine(user, db, round_id))
@@ -104,7 +137,7 @@ fn look_alike(a: State, b: State, asking: Asking) -> ProofOnly<Bool> {
   works = agree(a, b, db => portfolio.mine(user, db))
   summaries = agree(a, b, db => rounds.one(user, db, round_id))
   lists = agree(a, b, db => rounds.list(user, db))
-  turnouts = agree(a, b, db => directing.progress(staff, db, round_id))
+  turnouts = agree(a, b, db => directing.progress_in(db, accounts, round_id))
   prove walls
   prove answers
   prove reports

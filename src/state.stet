@@ -139,10 +139,11 @@ pub State is saved_state.Stored {
     )
     proved require not_own_team
 
-    // This one is only proved, since a test of it would just repeat the closing.
-    if not tx.skips_proof {
-      proved require change.closing_counts_just_outsiders(tx.members)
-    }
+    settled = tx.keeps_rule(
+      "who is set aside is settled at closing",
+      change.closing_settles_who_counts(tx.members),
+    )
+    proved require settled
 
     all_gone = tx.keeps_rule("a deleted round leaves nothing behind", change.rounds_go_whole())
     proved require all_gone

@@ -152,6 +152,33 @@ test "a team that's saved under a second spelling still can't answer" {
   expect tx.broken_rule is some(rule) and "{rule.text()}".contains("their team's work")
 }
 
+test "who is set aside is settled at closing" {
+  rule = "settled at closing"
+  (from, to) = each(
+    (Stage.guessing, Stage.guessing),
+    (Stage.guessing, Stage.closed),
+    (Stage.closed, Stage.closed),
+  )
+  without_cy = Round { ..round_at(to), set_aside: ["cy"] }
+  expect broken_by(from, "dee", director, db => db.rounds.put("r", round_at(to))) == ""
+  expect broken_by(from, "dee", director, db => db.rounds.put("r", without_cy)).contains(rule)
+}
+
+test "closing has to set a teammate aside, however their team is spelled" {
+  var before = sample(:guessing), tx = saved_state.fake_tx("dee", Moment.epoch(), director)
+  before.teams.put("bo", each("Art", "Art\u{200b}"))
+  force_guess(edit before, "bo")
+  var after = copy before
+  is_set_aside = each(false, true)
+  after.rounds.put("r", Round {
+    ..round_at(:closed),
+    set_aside: if is_set_aside { ["bo"] } else { [] },
+  })
+
+  saved_state.run_rules(before, after, edit tx)
+  expect (tx.broken_rule is none) == is_set_aside
+}
+
 test "a deleted round leaves nothing behind" {
   expect broken_by(:closed, "dee", director, db => db.rounds.remove("r")).contains("leaves nothing")
   deleting = broken_by(:closed, "dee", director, db => {

@@ -1,28 +1,70 @@
-// Who has answered a round. This goes by the keys alone, so it can't show what anyone guessed.
+// Who has answered a round, and who counts. This goes by the guesses' keys alone, so it can't show
+// what anyone guessed.
+import server/members { Members }
+import ./access
 import ./state { State }
 
 // Only those who have `finished`, by choosing a role for every number, count in the results.
-pub data Turnout { finished: List<Text> = [], partway: List<Text> = [] }
+// Someone who is `set_aside` is in neither of the other lists.
+pub data Turnout { finished: List<Text> = [], partway: List<Text> = [], set_aside: List<Text> }
 
+// Goes by who was set aside at closing, and not by today's teams and accounts.
 pub fn of(db: State, round_id: Str) -> Turnout {
+  claim every id: Text {
+    result.finished.has(id)
+      == (has_begun(db, round_id, id)
+        and has_finished(db, round_id, id)
+        and not (db.rounds.row(round_id) is some(round) and round.set_aside.has(id)))
+  }
+
+  without(db, round_id, db.rounds.get(round_id)?.set_aside else [])
+}
+
+// Gives the guessers that closing the round would set aside now.
+pub fn to_set_aside(db: State, accounts: Members, round_id: Str) -> List<Text> {
+  claim result.all_distinct(id => id) and result.strictly_sorted((a, b) => a < b)
+  claim every id: Text {
+    result.has(id)
+      == (has_begun(db, round_id, id)
+        and (access.is_on_an_artists_team(db, id, round_id) or accounts.get(id)?.disabled == true))
+  }
+
+  teams = access.artists_teams(db, round_id)
+  everyone = numbers_answered(db, round_id).keys().sorted()
+  prove everyone.strictly_sorted((a, b) => a < b)
+  prove every id: Text { everyone.has(id) == has_begun(db, round_id, id) }
+  everyone.filter(id => access.is_on_one_of(db, id, teams) or accounts.get(id)?.disabled == true)
+}
+
+pub fn without(db: State, round_id: Str, set_aside: [Text]) -> Turnout {
   // Nobody is listed twice, and everyone who has made a guess is in the one list that fits them.
+  claim identical(result.set_aside[..], set_aside)
   claim result.finished.all_distinct(id => id) and result.partway.all_distinct(id => id)
   claim result.finished.strictly_sorted((a, b) => a < b)
   claim result.partway.strictly_sorted((a, b) => a < b)
   claim every id: Text {
-    result.finished.has(id) == (has_begun(db, round_id, id) and has_finished(db, round_id, id))
+    result.finished.has(id)
+      == (has_begun(db, round_id, id) and not set_aside.has(id) and has_finished(db, round_id, id))
   }
 
   claim every id: Text {
-    result.partway.has(id) == (has_begun(db, round_id, id) and not has_finished(db, round_id, id))
+    result.partway.has(id)
+      == (has_begun(db, round_id, id)
+        and not set_aside.has(id)
+        and not has_finished(db, round_id, id))
   }
 
   wall = db.sketches_in(round_id)
   answered = numbers_answered(db, round_id)
-  everyone = answered.keys().sorted()
+  guessers = answered.keys().sorted()
+  prove guessers.strictly_sorted((a, b) => a < b)
+  everyone = guessers.filter(id => not set_aside.has(id))
   prove everyone.strictly_sorted((a, b) => a < b)
-  prove every id: Text { everyone.has(id) == has_begun(db, round_id, id) }
-  var turnout = Turnout {}
+  prove every id: Text {
+    everyone.has(id) == (has_begun(db, round_id, id) and not set_aside.has(id))
+  }
+
+  var turnout = Turnout { set_aside }
   for at, id in everyone {
     invariant turnout.finished == everyone[..at].filter(it => has_finished(db, round_id, it))
     invariant turnout.partway == everyone[..at].filter(it => not has_finished(db, round_id, it))
@@ -81,20 +123,48 @@ pub spec fn has_finished(db: State, round_id: Str, user_id: Str) -> Bool {
     .all(sketch => db.guesses.row((round_id, user_id, sketch.number)) is not none)
 }
 
-// What a guess says makes no difference to the turnout of any round.
-pub proof fn goes_by_keys(a: State, b: State, round_id: Str) {
-  require identical(a.sketches, b.sketches)
-  require every key: (Text, Text, Int) {
-    (a.guesses.row(key) is none) == (b.guesses.row(key) is none)
-  }
+// ## What the turnout depends on
 
+pub spec fn have_same_keys(a: State, b: State) -> Bool {
+  identical(a.rounds, b.rounds)
+    and identical(a.sketches, b.sketches)
+    and every key: (Text, Text, Int) {
+      (a.guesses.row(key) is none) == (b.guesses.row(key) is none)
+    }
+}
+
+// What a guess says makes no difference to the turnout of any round, and nor does anyone's team.
+pub proof fn goes_by_keys(a: State, b: State, round_id: Str) {
+  require have_same_keys(a, b)
   claim identical(of(a, round_id), of(b, round_id))
+
+  without_goes_by_keys(a, b, round_id, a.rounds.row(round_id)?.set_aside else [])
+}
+
+pub proof fn without_goes_by_keys(a: State, b: State, round_id: Str, set_aside: [Text]) {
+  require have_same_keys(a, b)
+  claim identical(without(a, round_id, set_aside), without(b, round_id, set_aside))
 
   prove every id: Text { has_begun(a, round_id, id) == has_begun(b, round_id, id) }
   prove every id: Text {
     has_finished(a, round_id, id) == has_finished(b, round_id, id)
   }
 
-  same_members_sorted(of(a, round_id).finished, of(b, round_id).finished, (x, y) => x < y)
-  same_members_sorted(of(a, round_id).partway, of(b, round_id).partway, (x, y) => x < y)
+  (from_a, from_b) = (without(a, round_id, set_aside), without(b, round_id, set_aside))
+  same_members_sorted(from_a.finished, from_b.finished, (x, y) => x < y)
+  same_members_sorted(from_a.partway, from_b.partway, (x, y) => x < y)
+}
+
+// Nor does what a guess says decide who would be set aside.
+pub proof fn setting_aside_goes_by_keys(a: State, b: State, accounts: Members, round_id: Str) {
+  require have_same_keys(a, b), identical(a.teams, b.teams)
+  claim identical(to_set_aside(a, accounts, round_id), to_set_aside(b, accounts, round_id))
+
+  prove every id: Text { has_begun(a, round_id, id) == has_begun(b, round_id, id) }
+
+  same_members_sorted(
+    to_set_aside(a, accounts, round_id),
+    to_set_aside(b, accounts, round_id),
+    (x, y) => x < y,
+  )
 }

@@ -189,9 +189,20 @@ pub proof fn go_by_the_guesses_alone(a: State, b: State, user: User, round_id: T
   }
 }
 
-// Nor do they depend on a guess that's hidden from the user.
-pub proof fn go_by_what_is_seen(a: State, b: State, user: User, round_id: Text) {
-  require access.agree_but_for_secrets(a, b, user)
+// Nor do they depend on a guess that's hidden from the user, or that doesn't count.
+pub proof fn go_by_what_counts(a: State, b: State, user: User, round_id: Text) {
+  require access.agree_but_for_guesses(a, b, user)
+  require if turnout.of(a, round_id) returns people {
+    every id in people.finished {
+      every number: Int {
+        identical(
+          access.guess(a, user.id, (round_id, id, number)),
+          access.guess(b, user.id, (round_id, id, number)),
+        )
+      }
+    }
+  }
+
   claim if of(user, a, round_id) returns x and of(user, b, round_id) returns y { identical(x, y) }
 
   if turnout.of(a, round_id) returns people {
