@@ -45,6 +45,7 @@ A round goes through three stages: pinning, guessing and closed.
 - Each guess is saved as it's made, and can be changed until closing. There's nothing to hand in.
 - Someone who has made a guess is set aside if, at closing, they're on an artist's team or their account is disabled. Their guesses and reasons are in no count, verdict, flag, printout or download. Nobody can strike answers by hand.
 - Until closing, someone who has moved to an artist's team can't add to their guesses or change them. Moving them back, or enabling their account, restores their answers.
+- The results say how many were set aside, without names, and those people aren't among the ones who didn't finish. Each is told in place of their score, and can still see their own guesses on screen. While guessing is open, the art director's figures leave out whoever would be set aside, and give that number.
 - A round that was closed before answers could be set aside keeps its results, and has nobody set aside.
 - A guesser may say what made them choose a role. That's saved whenever they pause for a second, so closing a round can catch it half written. The results show it without their name, though the server does record it.
 - Reasons are shown however few people answered. If only one was counted, anyone who knows who that was can read all their guesses and reasons.

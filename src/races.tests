@@ -8,10 +8,11 @@ import ./account { joined }
 import ./directing
 import ./guessing
 import ./main { play }
+import ./people { id_of }
 import ./picture_metadata { plain_png }
 import ./pictures { upload }
 import ./results
-import ./rows { TeamName }
+import ./rows { RoleName, TeamName }
 import ./sketches { Intent }
 import ./studio {
   Scene, answer, choosing, new_round, on_team, open_round, opening, pin, refusal, village,
@@ -103,6 +104,36 @@ test "when last answers race with closing, just those who weren't refused are co
     report = director.send(Server.results.of(id)) else panic("the round is closed")
     expect report.counted == saved and report.left_out == 3 - saved
     expect report.outcomes.map(outcome => outcome.counts[outcome.intent.role]) == [saved, saved]
+  })
+}
+
+test "when changes to teams and accounts race with closing, just those before it decide who counts" (
+  seed: sim.Seed,
+) {
+  play(() => {
+    (Scene { id, director, .. }, starts) = (open_round(), starts_for(seed))
+    sheets: List<(Text, RoleName)> = [("cy", "Guard"), ("di", "Healer"), ("ed", "Mage")]
+    for (name, role) in sheets { answer(on_team(name, "Audio"), id, [role, role]) }
+    ids = sheets.map(((name, _)) => id_of(director, name))
+    director.send(Server.people.set_disabled(ids[2], true))
+    to_art: Edit<TeamName?> = Edit.of(some("Audio"), some("Art"))
+    refusals = starts.race(i => match i {
+      0 => refusal(director, Server.teams.correct(ids[0], to_art))
+      1 => refusal(director, Server.people.set_disabled(ids[1], true))
+      2 => refusal(director, Server.people.set_disabled(ids[2], false))
+      else => refusal(director, Server.directing.close(id))
+    })
+
+    expect refusals.all(reason => reason == "")
+    report = director.send(Server.results.of(id)) else panic("the round is closed")
+    counts = sheets.map(((_, role)) => report.outcomes[0].counts[role])
+    expect report.counted == counts.sum() and report.counted + report.set_aside == 3
+    expect director.send(Server.directing.progress(id)).set_aside == report.set_aside
+    if starts.are_apart() {
+      was_in_time = starts.places.map(place => place < starts.places[3])
+      expect counts.map(count => count == 1)
+        == [not was_in_time[0], not was_in_time[1], was_in_time[2]]
+    }
   })
 }
 

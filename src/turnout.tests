@@ -1,6 +1,7 @@
 // Who counts in a round, as teams and accounts change around its closing.
 import calls { Edit }
-import server/scenarios { TestClient, kill, start }
+import test_tabs { css }
+import server/scenarios { TestClient, becomes_true, kill, start }
 import ./account { signed_in }
 import ./directing { Progress }
 import ./guessing
@@ -144,5 +145,86 @@ test "moving an artist sets aside the team that they join" {
       expect signed_in(name).send(Server.results.of(office.id))?.is_reader_set_aside
         == (name is "di" | "ed")
     }
+  })
+}
+
+// ## Through the page
+
+test "the art director's panel follows each change to a team or an account" with test_tabs {
+  play(() => {
+    office = answered_round()
+    tab = office.director.open_tab("/rounds/{office.id}")
+    why = "set aside, for being on an artist's team or disabled."
+    office.set_disabled("ed", true)
+    expect becomes_true(
+      15s,
+      () => tab.texts(css(".turnout")) == ["3 people have finished. 1 is {why}"],
+    )
+    office.move("bo", "Characters")
+    expect becomes_true(
+      15s,
+      () => tab.texts(css(".turnout")) == ["2 people have finished. 2 are {why}"],
+    )
+
+    office.move("bo", "Character Art")
+    office.set_disabled("ed", false)
+    expect becomes_true(15s, () => tab.texts(css(".turnout")) == ["4 people have finished."])
+    tab.click("Close and reveal")
+    tab.click("Close it")
+    expect tab.texts(css(".stats dd")) == ["50%", "4 of 8 guesses", "4", "1", "0"]
+    expect tab.is_visible("Ann told me") and not tab.screen().contains("aside")
+  })
+}
+
+test "the results say how many were set aside, and have nothing of their answers" with test_tabs {
+  play(() => {
+    office = answered_round()
+    answer(on_team("gus", "Story"), office.id, ["Healer"])
+    office.move("bo", "Characters")
+    office.set_disabled("ed", true)
+    _ = office.close()
+
+    tab = signed_in("cy").open_tab("/rounds/{office.id}")
+    expect tab.texts(css(".stats dd"))
+      == ["0%", "0 of 4 guesses", "2", "1 more didn't finish", "2 set aside", "1", "0"]
+    expect tab.texts(css(".verdict")) == ["Misread", "Misread"]
+    expect tab.is_visible("You read 0 of 2 as their artists meant them.")
+    expect not tab.screen().contains("Ann told me")
+    tab.click("Download CSV")
+    expect tab.downloads()[0].body.utf8_lossy().replace(`"`, "").lines()[1..]
+      == ["1,ann,Healer,0,0,2,0,0", "2,ann,Mage,0,2,0,0,0"]
+
+    anns = signed_in("ann").open_tab("/sketches")
+    expect anns.texts(css(".summary")) == [
+      "0 of 2 got it. Most often taken for Mage.",
+      "0 of 2 got it. Most often taken for Healer.",
+    ]
+  })
+}
+
+test "someone who was set aside is told so in place of a score, and can't print their guesses"
+    with test_tabs {
+  play(() => {
+    (office, flo) = (answered_round(), on_team("flo", "Props"))
+    answer(flo, office.id, ["Healer"])
+    for name in ["bo", "flo"] { office.move(name, "Characters") }
+    _ = office.close()
+
+    tab = signed_in(each("bo", "flo")).open_tab("/rounds/{office.id}")
+    expect tab.texts(css(".own-score"))[0].starts_with("Your answers were set aside")
+    expect tab.is_visible("You said Healer.")
+    tab.set_printing(true)
+    expect tab.is_visible("Sketch by sketch") and not tab.is_visible("You said Healer.")
+  })
+}
+
+test "a round in which everyone was set aside says so" with test_tabs {
+  play(() => {
+    office = answered_round()
+    for name in ["bo", "cy", "di", "ed"] { office.set_disabled(name, true) }
+    _ = office.close()
+    expect office.director.open_tab("/rounds/{office.id}").texts(css("p.alert")) == [
+      "4 people were set aside, and nobody else chose a role for every number, so there's nothing to count.",
+    ]
   })
 }

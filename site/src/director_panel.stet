@@ -63,6 +63,9 @@ pub view ClosePanel(round: Summary) {
       if @progress is some(so_far) {
         <strong>"{so_far.finished.with_noun("person has", "people have")} finished."</strong>
         if so_far.partway > 0 { " {so_far.partway.with_noun("is", "are")} partway through." }
+        if so_far.set_aside > 0 {
+          " {so_far.set_aside.with_noun("is", "are")} set aside, for being on an artist's team or disabled."
+        }
       }
     </p>
     <div class="row">

@@ -26,7 +26,7 @@ pub view Report(round: Summary, results: Results, answers: List<Answer>, is_dire
     </div>
   </div>
   if results.counted == 0 {
-    <p class="alert">"Nobody chose a role for every number, so there's nothing to count."</p>
+    <p class="alert">{why_nobody_counts(results)}</p>
   } else {
     <Figures results={results}/>
     <Matrix results={results}/>
@@ -35,7 +35,21 @@ pub view Report(round: Summary, results: Results, answers: List<Answer>, is_dire
   <Outcomes results={results} answers={answers}/>
 }
 
+fn why_nobody_counts(results: Results) -> Text {
+  who = if results.set_aside == 0 {
+    "Nobody"
+  } else {
+    "{results.set_aside.with_noun("person was", "people were")} set aside, and nobody else"
+  }
+
+  "{who} chose a role for every number, so there's nothing to count."
+}
+
 fn own_score(results: Results, answers: [Answer]) -> Text {
+  if results.is_reader_set_aside {
+    return "Your answers were set aside, since you were on an artist's team, or your account was disabled, when the round closed."
+  }
+
   if answers.is_empty() {
     return "This round is closed, and everyone can see the roles."
   }
@@ -67,6 +81,7 @@ view Figures(results: Results) {
       <dt>"People counted"</dt>
       <dd>"{results.counted}"</dd>
       if results.left_out > 0 { <dd>"{results.left_out} more didn't finish"</dd> }
+      if results.set_aside > 0 { <dd>"{results.set_aside} set aside"</dd> }
     </div>
     <div><dt>"Confused pairs"</dt><dd>"{results.pairs.size}"</dd></div>
     <div><dt>"Magnet roles"</dt><dd>"{results.magnets.size}"</dd></div>
