@@ -11,12 +11,37 @@ const png_end = "0000000a49444154789c636800000082008177cd72b6 0000000049454e44ae
 
 pub fn plain_png() -> List<u8> { hex(png_start + png_end) }
 
-fn chunk(name: [u8], body: [u8]) -> List<u8> {
+pub fn chunk(name: [u8], body: [u8]) -> List<u8> {
   var bytes = List<u8>()
   bytes.put_be32(u32(body.size))
   bytes.extend(concat([name, body]))
   bytes.put_be32(crc.crc32(0, concat([name, body])))
   bytes
+}
+
+// `rows` has each pixel's red, green, blue and alpha. They're stored with no compression.
+pub fn png_of(rows: [List<[u8; 4]>]) -> List<u8> {
+  var pixels = List<u8>()
+  for row in rows {
+    pixels.push(0)  // No filter.
+    for pixel in row { pixels.extend(pixel) }
+  }
+
+  var stream = hex("7801 01"), low: u32 = 1, high: u32 = 0
+  stream.put_le16(u16(pixels.size))
+  stream.put_le16(~u16(pixels.size))
+  for byte in pixels {
+    stream.push(byte)
+    low = (low + byte) % 65_521
+    high = (high + low) % 65_521
+  }
+
+  stream.put_be32((high << 16) | low)
+  var header = List<u8>()
+  header.put_be32(u32(rows[0].size))
+  header.put_be32(u32(rows.size))
+  header.extend([8, 6, 0, 0, 0])
+  concat([png_signature, chunk("IHDR", header), chunk("IDAT", stream), chunk("IEND", [])])
 }
 
 fn png_with(chunks: [u8]) -> List<u8> { concat([hex(png_start), chunks, hex(png_end)]) }

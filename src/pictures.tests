@@ -2,7 +2,7 @@ import calls { ExportCall }
 import test_tabs { css }
 import server/scenarios { TestClient, anonymous, becomes_true }
 import ./main { play }
-import ./picture_metadata { plain_png, png_titled }
+import ./picture_metadata { plain_png, png_of, png_titled }
 import ./studio { Scene, new_round, on_team, open_round, pin, refusal }
 
 with scenarios
@@ -111,5 +111,44 @@ test "a picture with a color profile is redrawn in the page, and stays a PNG" wi
     reply = ann.get(picture_address(ann, id))
     expect reply.header("content-type") == "image/png" and reply.bytes() != plain_png()
     expect not reply.bytes().contains("iCCP") and not reply.bytes().contains("healer")
+  })
+}
+
+// Pins a sketch with this picture through the page, and returns what a guesser is served.
+fn served_for(bytes: [u8], artist: TestClient, guesser: TestClient) -> List<u8> {
+  id = new_round().1
+  tab = artist.open_tab("/rounds/{id}")
+  tab.add_file("sketch.png", "image/png", bytes)
+  tab.click("Pin a sketch")
+  tab.type("Meant to suggest", "Healer")
+  tab.drop_files(css(".picture-field"), ["sketch.png"])
+  tab.click("Pin it")
+  expect becomes_true(20s, () => tab.is_visible("Enlarge number 1"))
+  tab.close()
+  guesser.get(picture_address(guesser, id)).bytes()
+}
+
+// It's solid black above, and fully transparent below, where a red H may have been erased.
+fn half_erased(has_label: Bool) -> List<u8> {
+  png_of(List.filled_by(60, y => List.filled_by(60, x => {
+    is_in_letter = 35 <= y < 55 and (x is 20 | 40 or (y == 45 and 20 < x < 40))
+    if y < 30 {
+      [u8(0), 0, 0, 255]
+    } else if has_label and is_in_letter {
+      [255, 0, 0, 0]
+    } else {
+      [255, 255, 255, 0]
+    }
+  })))
+}
+
+test "a label that was erased to transparency doesn't reach the guessers" with test_tabs {
+  set_time_limit(2m)
+  play(() => {
+    (ann, cy) = (on_team("ann", "Art"), on_team("cy", "Audio"))
+    (blank, labeled) =
+      (served_for(half_erased(false), ann, cy), served_for(half_erased(true), ann, cy))
+    is_same_file = blank == labeled
+    expect is_same_file and labeled[1..].starts_with("PNG")
   })
 }
