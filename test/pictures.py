@@ -1,0 +1,156 @@
+#!/usr/bin/env python3
+"""Sends many kinds of picture through the page in a real Chromium, and compares what a guesser is
+served with how that browser shows the artist's own file."""
+import base64
+import os
+import random
+import struct
+import zlib
+
+from chromium import Tab
+from studio import PASSWORD, Person, join, start_server, wait_for_log
+
+PNG_SIGNATURE = b"\x89PNG\r\n\x1a\n"
+GRAY, RGB, PALETTE, GRAY_ALPHA, RGBA = 0, 2, 3, 4, 6
+
+# Gives a picture's size, and its color and opacity on a wide-gamut screen at 8 by 8 points.
+LOOK = """async content => {
+  const image = new Image()
+  image.src = URL.createObjectURL(new Blob([Uint8Array.from(atob(content), c => c.charCodeAt(0))]))
+  await image.decode()
+  const { width, height } = image, points = []
+  const pen = new OffscreenCanvas(width, height).getContext("2d", { colorSpace: "display-p3" })
+  pen.drawImage(image, 0, 0)
+  for (let i = 0; i < 64; i++) {
+    const [x, y] = [(i % 8 + 0.5) * width / 8, ((i >> 3) + 0.5) * height / 8]
+    const [red, green, blue, alpha] = pen.getImageData(x, y, 1, 1).data
+    points.push(red * alpha / 255, green * alpha / 255, blue * alpha / 255, alpha)
+  }
+  return [width, height, points]
+}"""
+
+
+class Wall:
+    """A round with one sketch, which its artist has open in the browser."""
+
+    def __init__(self, tab):
+        director = Person()
+        director.call("account/sign_in", email="admin@example.com", password=PASSWORD)
+        setup = {"title": "Village", "roles": ["Healer", "Mage"], "thresholds": {}}
+        self.id = director.call("directing/create", setup=setup)
+        self.tab, self.artist, self.guesser = tab, join("ann", "Art"), join("cy", "Audio")
+        self.pin = self.artist.call("sketches/pin", round_id=self.id, number=1, intent={"role": "Mage"})
+        for cookie in self.artist.cookie.split("; "):
+            name, value = cookie.split("=", 1)
+            tab.send("Network.setCookie", name=name, value=value, url=os.environ["URL"])
+        tab.send("Page.navigate", url=f"{os.environ['URL']}/rounds/{self.id}")
+
+    def send(self, picture, name="sketch.png"):
+        """Returns what a guesser is then served."""
+        self.artist.call("pictures/remove", pin=self.pin)
+        self.tab.wait_for(".paper.blank")
+        self.tab.choose_file(".sketch input[type=file]", name, picture)
+        self.tab.wait_for(".paper img")
+        [card] = self.guesser.call("sketches/wall", round_id=self.id)
+        return self.guesser.request("GET", f"/pictures/{self.id}/{card['picture_id']}")
+
+    def check_looks_the_same(self, picture, served, what):
+        (width, height, wanted), (*size, shown) = (
+            self.tab.run(LOOK, base64.b64encode(file).decode()) for file in (picture, served)
+        )
+        longest = max(2_000, width, height)
+        fitted = [-(-side * 2_000 // longest) for side in (width, height)]
+        assert served[:2] == picture[:2], f"{what} changed its format"
+        assert size in ([width, height], fitted), f"{what} is {size}"
+        worst = max(abs(a - b) for a, b in zip(wanted, shown))
+        assert worst <= 3, f"{what} has a color that's off by {worst} in 255"
+
+
+def chunk(name, body):
+    return struct.pack(">I", len(body)) + name + body + struct.pack(">I", zlib.crc32(name + body))
+
+
+def png(width, rows, color_type=RGBA, depth=8, chunks=b""):
+    header = chunk(b"IHDR", struct.pack(">IIBBBBB", width, len(rows), depth, color_type, 0, 0, 0))
+    pixels = chunk(b"IDAT", zlib.compress(b"".join(b"\0" + row for row in rows)))
+    return PNG_SIGNATURE + header + chunks + pixels + chunk(b"IEND", b"")
+
+
+def quarters(pixels, width=64, height=32):
+    """Gives the rows of a picture with one of four pixels in each corner."""
+    top, bottom = (a * (width // 2) + b * (width // 2) for a, b in (pixels[:2], pixels[2:]))
+    return [top] * (height // 2) + [bottom] * (height // 2)
+
+
+def erased_pngs():
+    """Gives a PNG for each way of saving transparency. Each call hides other colors under it."""
+
+    def erased(drawn, color_size, alpha, width=64, **details):
+        hidden = [random.randbytes(color_size) + alpha for _ in range(width // 2)]
+        return png(width, [drawn * (width // 2) + b"".join(hidden)] * 32, **details)
+
+    def keyed(drawn, **details):
+        key = bytes([random.randrange(1, 256) for _ in drawn])
+        transparency = chunk(b"tRNS", b"".join(bytes([0, part]) for part in key))
+        return png(64, quarters([drawn, key, key, drawn]), chunks=transparency, **details)
+
+    palette = chunk(b"PLTE", b"\1\2\3" + random.randbytes(255 * 3)) + chunk(b"tRNS", b"\xff" + bytes(255))
+    indexes = [bytes(32) + bytes(random.randrange(1, 256) for _ in range(32))] * 32
+    return {
+        "color with alpha": erased(b"\x10\x80\xf0\xff", 3, b"\0"),
+        "16-bit color with alpha": erased(b"\x10\x10\x80\x80\xf0\xf0\xff\xff", 6, b"\0\0", depth=16),
+        "gray with alpha": erased(b"\x40\x80", 1, b"\0", color_type=GRAY_ALPHA),
+        "a palette": png(64, indexes, PALETTE, chunks=palette),
+        "one transparent color": keyed(b"\0\x80\xf0", color_type=RGB),
+        "one transparent gray": keyed(b"\0", color_type=GRAY),
+        "Display P3": erased(b"\xff\0\0\xff", 3, b"\0", chunks=chunk(b"cICP", bytes([12, 13, 0, 1]))),
+        "one that's scaled down": erased(b"\x10\x80\xf0\xff", 3, b"\0", width=4_600),
+    }
+
+
+def check_erased_pixels_keep_nothing(wall):
+    for (what, one), other in zip(erased_pngs().items(), erased_pngs().values()):
+        served = wall.send(one)
+        assert one != other and wall.send(other) == served, f"{what} keeps what was erased"
+        assert wall.send(other, "misnamed.jpg") == served, f"{what} depends on its name"
+        wall.check_looks_the_same(one, served, what)
+
+        padding = bytes(1_000_000)  # This makes it large enough to be turned into a JPEG.
+        assert wall.send(one + padding) == wall.send(other + padding), f"{what}, if it's large"
+
+
+def check_small_pngs_look_the_same(wall):
+    rows = quarters([b"\xff\0\0\xff", b"\x20\xc0\x40\xff", b"\x60\x30\xe0\x80", bytes(4)])
+    wide = (31270, 32900, 70800, 29200, 17000, 79700, 13100, 4600)  # Rec. 2020's primaries.
+    ways = {
+        "plain": b"",
+        "sRGB": chunk(b"sRGB", b"\0"),
+        "linear": chunk(b"gAMA", struct.pack(">I", 100_000)),
+        "wide": chunk(b"gAMA", struct.pack(">I", 45_455)) + chunk(b"cHRM", struct.pack(">8I", *wide)),
+        "Display P3": chunk(b"cICP", bytes([12, 13, 0, 1])),
+    }
+    for turn in range(1, 9):
+        exif = b"MM\0*" + struct.pack(">IHHHIHHI", 8, 1, 0x0112, 3, 1, turn, 0, 0)
+        ways[f"orientation {turn}"] = chunk(b"eXIf", exif)
+
+    for what, chunks in ways.items():
+        picture = png(64, rows, chunks=chunks)
+        wall.check_looks_the_same(picture, wall.send(picture), what)
+
+
+def main():
+    random.seed(1)
+    server, tab = start_server(), Tab()
+    try:
+        wait_for_log(r"ready \d+")
+        wall = Wall(tab)
+        check_small_pngs_look_the_same(wall)
+        check_erased_pixels_keep_nothing(wall)
+    finally:
+        server.kill()
+        server.wait()
+        tab.close()
+
+
+if __name__ == "__main__":
+    main()
