@@ -42,13 +42,13 @@ Every change is also tested against the rules in src/state.stet, and saves nothi
 - src/secrets.tests changes an intended role, a guess, a sketch's artist or a reason's author, and has others call every route to look for a difference.
 - src/races.tests has four races of four calls. With `--thorough`, each starts its calls in all 24 orders, with five different gaps.
 - src/names.tests retypes the names of teams and roles in ways that read the same.
-- src/picture_metadata.tests tries to get text through each kind of JPEG segment and 23 kinds of PNG chunk. Text among the pixels, even transparent ones, or hidden on purpose in a palette, the numbers for colors or a JPEG's tables would get through.
+- share/picture_metadata.tests tries to get text through each kind of JPEG segment and 23 kinds of PNG chunk. Text among the pixels, even transparent ones, or hidden on purpose in a palette, the numbers for colors or a JPEG's tables would get through.
 - test/largest_round.py runs 99 sketches through the built server, and recounts the results in Python.
 
 The app can't stop someone from making a second account, naming the wrong team, or writing the role on their drawing.
 
 ## Stet's parts
-The page uses the starter's look, data_table, zoomable, uploads, combobox, dialog, menus, toasts and tooltips. It leaves out tabs, since the results are one page that can be printed whole, and sortable, since the numbers on the wall set the order. It also leaves out typing, whose saver needs a revision stored with each text to settle edits between people, since a reason has just one author. src/picture_metadata.stet and site/src/shrink.stet are written by hand because this copy of Stet has no extra/exif or extra/page_photo.
+The page uses the starter's look, data_table, zoomable, uploads, combobox, dialog, menus, toasts and tooltips. It leaves out tabs, since the results are one page that can be printed whole, and sortable, since the numbers on the wall set the order. It also leaves out typing, whose saver needs a revision stored with each text to settle edits between people, since a reason has just one author. share/picture_metadata.stet and site/src/shrink.stet are written by hand because this copy of Stet has no extra/exif or extra/page_photo.
 
 ## Putting it online
 Stet's pages are experimental, and `stet doc KNOWN.pages` lists their known bugs.

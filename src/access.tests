@@ -7,7 +7,7 @@ import ./directing
 import ./guessing
 import ./main { play }
 import ./people { invited }
-import ./picture_metadata { plain_png }
+import ../share/picture_metadata { plain_png }
 import ./pictures { upload }
 import ./rows { Remark }
 import ./studio { new_round, on_team, opening, pin }

@@ -4,7 +4,7 @@ import server/backend { After, Request, Tx, User }
 import server/backend_uploads { SavedFile }
 import server/http
 import ./access
-import ./picture_metadata
+import ../share/picture_metadata
 import ./rows { Picture, Sketch }
 import ./sketches { Pin }
 import ./state { database, State }

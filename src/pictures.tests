@@ -2,7 +2,7 @@ import calls { ExportCall }
 import test_tabs { css }
 import server/scenarios { TestClient, anonymous, becomes_true }
 import ./main { play }
-import ./picture_metadata { plain_png, png_of, png_titled }
+import ../share/picture_metadata { plain_png, png_of, png_titled }
 import ./studio { Scene, new_round, on_team, open_round, pin, refusal }
 
 with scenarios

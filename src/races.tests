@@ -9,7 +9,7 @@ import ./directing
 import ./guessing
 import ./main { play }
 import ./people { id_of }
-import ./picture_metadata { plain_png }
+import ../share/picture_metadata { plain_png }
 import ./pictures { upload }
 import ./results
 import ./rows { RoleName, TeamName }

@@ -7,7 +7,7 @@ import ./account { mailed_code, signed_in }
 import ./directing
 import ./main { play }
 import ./people { id_of }
-import ./picture_metadata { plain_png }
+import ../share/picture_metadata { plain_png }
 import ./pictures { upload }
 import ./reset
 import ./rows { Setup }

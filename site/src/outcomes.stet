@@ -13,7 +13,12 @@ pub view Outcomes(results: Results, answers: List<Answer>) {
     <ol class="board outcomes">
       for outcome in @own_first key outcome.card.pin.id {
         own = answers.first_where(answer => answer.number == outcome.card.pin.number)
-        <OutcomeCard outcome={outcome} counted={results.counted} own_guess={own?.role} is_set_aside={results.is_reader_set_aside}/>
+        <OutcomeCard
+          outcome={outcome}
+          counted={results.counted}
+          own_guess={own?.role}
+          is_set_aside={results.is_reader_set_aside}
+        />
       }
     </ol>
   </section>
@@ -57,7 +62,9 @@ view OutcomeCard(outcome: Outcome, counted: Int, own_guess: Text?, is_set_aside:
           </li>
         }
       </ul>
-      if own_guess is some(role) { <small class="muted own-guess" class.screen-only={is_set_aside}>"You said {role}."</small> }
+      if own_guess is some(role) {
+        <small class="muted own-guess" class.screen-only={is_set_aside}>"You said {role}."</small>
+      }
     </div>
   </li>
 }

@@ -1,6 +1,8 @@
-// A phone's photo or a full-size export runs to many megabytes, and every guesser has to load a
-// whole wall of them. So the page sends a smaller copy.
+// The copy of a picture that the page sends. A phone's photo or a full-size export runs to many
+// megabytes, and every guesser has to load a whole wall of them, so that's made smaller. A PNG is
+// always redrawn, since a canvas keeps no color in a pixel that has been erased.
 import browser
+import ../../share/picture_metadata
 
 const small_enough_bytes = 1_000_000
 const longest_side = 2_000
@@ -8,34 +10,52 @@ const longest_side = 2_000
 // Returns the file as it is if it needs no redrawing, or if the browser can't read it. The server
 // then says what's wrong with it.
 pub fn picture(file: File) -> File {
-  is_small = Files.size(file) <= small_enough_bytes
-  if is_small and not await has_color_profile(file) { return file }
-  as_png = is_small and Files.content_type(file) == "image/png"
-  await redrawn(file, as_png) catch _ { file }
+  await copy_to_send(file) catch _ { file }
+}
+
+fn copy_to_send(file: File) -> File {
+  if Files.size(file) > small_enough_bytes { return await redrawn(file, :jpeg) }
+  bytes = await Files.read_bytes(file) else return file
+  if picture_metadata.is_png(bytes) { return await redrawn_png(file, bytes) }
+  if has_color_profile(bytes) { await redrawn(file, :jpeg) } else { file }
 }
 
 // The server drops a profile, since it has a name. Redrawing applies it to the pixels first.
-fn has_color_profile(file: File) -> Bool {
-  bytes = await Files.read_bytes(file) else return false
+fn has_color_profile(bytes: [u8]) -> Bool {
   bytes.contains("iCCP") or bytes.contains("ICC_PROFILE")
 }
 
-fn redrawn(file: File, as_png: Bool) -> File {
-  bitmap = await window.create_image_bitmap(file)
+// A color space that's given by numbers can stay, and converting it would lose what's outside sRGB.
+fn redrawn_png(file: File, bytes: [u8]) -> File {
+  if has_color_profile(bytes) { return await redrawn(file, :png) }
+  unconverted = await Files.read_bytes(await redrawn(file, :png, colors: :none_value))
+    else panic("it's in memory")
+  png = picture_metadata.with_color_space_of(bytes, unconverted) else return file
+  Files.from_bytes("sketch", "image/png", png)
+}
+
+type Format = png | jpeg
+
+fn redrawn(file: File, format: Format, colors: ColorSpaceConversion = :default) -> File {
+  bitmap = await window.create_image_bitmap(
+    file,
+    color_space_conversion: colors,
+    premultiply_alpha: :premultiply,
+  )
   longest = max(longest_side, max(bitmap.width, bitmap.height))
   width = (bitmap.width * longest_side).ceil_div(longest)
   height = (bitmap.height * longest_side).ceil_div(longest)
 
   canvas = OffscreenCanvas(width, height)
   pen = canvas.get_context("2d") else panic("a new canvas has a 2D context")
-  if not as_png {
+  if format is :jpeg {
     pen.fill_style = "white"  // A JPEG would show black where the drawing is transparent.
     pen.fill_rect(0, 0, width, height)
   }
 
   pen.image_smoothing_quality = :high
   pen.draw_image(bitmap, 0, 0, width, height)
-  content_type = if as_png { "image/png" } else { "image/jpeg" }
+  content_type = "image/{format.name}"
   blob = await canvas.convert_to_blob(type: content_type, quality: 0.88)
   File([blob], "sketch", type: content_type)
 }

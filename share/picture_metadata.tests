@@ -198,3 +198,11 @@ test "stripping a damaged file twice is the same as once" (at: u8, byte: u8, is_
   file[Int(at) % file.size] = byte
   if strip(file) is some(stripped) { expect strip(stripped) == stripped }
 }
+
+test "a redrawn PNG gets the original's color space, and nothing else of it" {
+  (p3, srgb, title) =
+    (chunk("cICP", [12, 13, 0, 1]), chunk("sRGB", [0]), chunk("tEXt", "Title\0healer"))
+  redrawn = png_with(each(List<u8>(), srgb))
+  expect with_color_space_of(png_with(concat([title, p3])), redrawn) == png_with(p3)
+  expect with_color_space_of(png_with(title), redrawn) == plain_png()
+}

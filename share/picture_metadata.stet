@@ -9,9 +9,11 @@ must only panic explicitly
 const png_signature: [u8] = [0x89, 'P', 'N', 'G', 0x0d, 0x0a, 0x1a, 0x0a]
 const jpeg_signature: [u8] = [0xff, 0xd8]
 
+pub fn is_png(file: [u8]) -> Bool { file.starts_with(png_signature) }
+
 // Returns none unless the file is a whole PNG or JPEG. Whatever follows its end is dropped too.
 pub fn strip(file: [u8]) -> List<u8>? {
-  if file.starts_with(png_signature) {
+  if is_png(file) {
     return strip_png(file) catch _ { none }
   }
 
@@ -24,7 +26,7 @@ pub fn strip(file: [u8]) -> List<u8>? {
 
 // ## PNG
 
-type Fate = keep | keep_orientation | drop | refuse
+type Fate = keep | keep_color_space | keep_orientation | drop | refuse
 
 // Only the pixels and the numbers that say how to show them stay, with no room for more.
 table chunk_fate(name: Str, size: u32) -> Fate {
@@ -32,12 +34,12 @@ table chunk_fate(name: Str, size: u32) -> Fate {
   "IHDR"                     | 13 => :keep
   "IEND"                     | 0  => :keep
   "IHDR" or "IEND"           | _  => :refuse
-  "gAMA"                     | 4  => :keep
-  "cHRM"                     | 32 => :keep
-  "sRGB"                     | 1  => :keep
-  "cICP"                     | 4  => :keep
-  "mDCV"                     | 24 => :keep
-  "cLLI"                     | 8  => :keep
+  "gAMA"                     | 4  => :keep_color_space
+  "cHRM"                     | 32 => :keep_color_space
+  "sRGB"                     | 1  => :keep_color_space
+  "cICP"                     | 4  => :keep_color_space
+  "mDCV"                     | 24 => :keep_color_space
+  "cLLI"                     | 8  => :keep_color_space
   "eXIf"                     | _  => :keep_orientation
   _                          | _  => :drop
 }
@@ -50,7 +52,7 @@ fn strip_png(file: [u8]) -> List<u8>? {
     name = input.bytes(4)
     body_and_checksum = input.bytes(Int(size) + 4)
     match chunk_fate(name.utf8() else "", size) {
-      :keep => {
+      :keep | :keep_color_space => {
         kept.put_be32(size)
         kept.extend(name)
         kept.extend(body_and_checksum)
@@ -65,6 +67,36 @@ fn strip_png(file: [u8]) -> List<u8>? {
     }
 
     if name == "IEND".bytes { return kept }
+  }
+}
+
+const png_header_end = 33  // The signature and IHDR, which have to come first.
+
+// For a copy that was drawn from a PNG's unconverted pixels. It gets the original's color space, in
+// place of any that the browser gave it. Returns none if either has no pixels.
+pub fn with_color_space_of(original: [u8], redrawn: [u8]) -> List<u8>? {
+  (color_space, _) = split_color_space(original) catch _ { return none }
+  (_, bare) = split_color_space(redrawn) catch _ { return none }
+  if bare.size < png_header_end { return none }
+  concat([bare[..png_header_end], color_space, bare[png_header_end..]])
+}
+
+// Returns the chunks that give a PNG's color space, and the PNG without them. Any that follow its
+// pixels have no effect.
+fn split_color_space(png: [u8]) -> (List<u8>, List<u8>) {
+  var input = cursor.new(png), color_space = List<u8>(), others = List<u8>()
+  others.extend(input.bytes(png_signature.size))
+  loop {
+    var ahead = cursor.new(input.rest)
+    size = ahead.be32()
+    name = ahead.bytes(4).utf8() else ""
+    if name == "IDAT" { return (color_space, concat([others, input.rest])) }
+    chunk = input.bytes(Int(size) + 12)
+    if chunk_fate(name, size) is :keep_color_space {
+      color_space.extend(chunk)
+    } else {
+      others.extend(chunk)
+    }
   }
 }
 
@@ -107,20 +139,21 @@ fn needed_part(marker: u8, body: [u8]) -> List<u8> {
   match marker {
     0xc0..=0xc7 | 0xc9..=0xcf | 0xda..=0xdf => whole_segment(marker, body)
     0xe0 if body.starts_with("JFIF\0") and body.size >= 12 =>
-      whole_segment(marker, concat([body[..12], no_thumbnail]))
+      whole_segment(marker, body[..12], no_thumbnail)
     0xe1 if body.strip_prefix(exif_label) is some(tiff) and bare_exif(tiff) is some(exif) =>
-      whole_segment(marker, concat([exif_label, exif]))
+      whole_segment(marker, exif_label, exif)
     0xee if body.starts_with("Adobe") and body.size >= 12 => whole_segment(marker, body[..12])
     else => []
   }
 }
 
-fn whole_segment(marker: u8, body: [u8]) -> List<u8> {
-  require body.size <= 0xffff - 2
+fn whole_segment(marker: u8, body: [u8], ending: [u8] = []) -> List<u8> {
+  require body.size + ending.size <= 0xffff - 2
 
   var bytes: List<u8> = [0xff, marker]
-  bytes.put_be16(u16(body.size + 2))
+  bytes.put_be16(u16(body.size + ending.size + 2))
   bytes.extend(body)
+  bytes.extend(ending)
   bytes
 }
 
