@@ -11,7 +11,7 @@ const png_end = "0000000a49444154789c636800000082008177cd72b6 0000000049454e44ae
 
 pub fn plain_png() -> List<u8> { hex(png_start + png_end) }
 
-pub fn chunk(name: [u8], body: [u8]) -> List<u8> {
+fn chunk(name: [u8], body: [u8]) -> List<u8> {
   var bytes = List<u8>()
   bytes.put_be32(u32(body.size))
   bytes.extend(concat([name, body]))
@@ -42,6 +42,16 @@ pub fn png_of(rows: [List<[u8; 4]>]) -> List<u8> {
   header.put_be32(u32(rows.size))
   header.extend([8, 6, 0, 0, 0])
   concat([png_signature, chunk("IHDR", header), chunk("IDAT", stream), chunk("IEND", [])])
+}
+
+// Each of these has a whole file's outline, and nothing that a browser could show.
+pub fn without_pixels() -> List<List<u8>> {
+  ending = chunk("IEND", [])
+  [
+    concat([hex(png_start), chunk("IDAT", "not pixels at all"), ending]),
+    concat([png_signature, ending]),
+    hex("ffd8 ffd9"),
+  ]
 }
 
 fn png_with(chunks: [u8]) -> List<u8> { concat([hex(png_start), chunks, hex(png_end)]) }

@@ -2,10 +2,12 @@ import calls { ExportCall }
 import test_tabs { css }
 import server/scenarios { TestClient, anonymous, becomes_true }
 import ./main { play }
-import ../share/picture_metadata { plain_png, png_of, png_titled }
+import ../share/picture_metadata { plain_png, png_of, png_titled, without_pixels }
 import ./studio { Scene, new_round, on_team, open_round, pin, refusal }
 
 with scenarios
+
+const damaged = "That isn't a PNG or a JPEG picture, or it's damaged."
 
 pub fn upload(sketch: Pin, bytes: [u8], name: Str = "sketch.png") -> ExportCall<()> {
   Server.pictures.set(sketch, calls.Upload {
@@ -77,7 +79,7 @@ test "a file that isn't a picture is explained, and the sketch stays pinned" wit
     tab.type("Meant to suggest", "Healer")
     tab.drop_files(css(".picture-field"), ["healer.psd"])
     tab.click("Pin it")
-    expect tab.has_text(css(".uploads"), "That isn't a PNG or a JPEG picture, or it's damaged.")
+    expect tab.has_text(css(".uploads"), damaged)
     expect tab.is_visible("1 sketch on the wall")
   })
 }
@@ -150,5 +152,20 @@ test "a label that was erased to transparency doesn't reach the guessers" with t
       (served_for(half_erased(false), ann, cy), served_for(half_erased(true), ann, cy))
     is_same_file = blank == labeled
     expect is_same_file and labeled[1..].starts_with("PNG")
+  })
+}
+
+test "a picture that can't be shown is refused" with test_tabs {
+  set_time_limit(2m)
+  play(() => {
+    ((_, id), ann) = (new_round(), on_team("ann", "Art"))
+    tab = ann.open_tab("/rounds/{id}")
+    tab.add_file("damaged.png", "image/png", without_pixels()[each(0..3)])
+    tab.click("Pin a sketch")
+    tab.type("Meant to suggest", "Healer")
+    tab.drop_files(css(".picture-field"), ["damaged.png"])
+    tab.click("Pin it")
+    expect becomes_true(20s, () => tab.has_text(css("main"), damaged))
+    expect ann.send(Server.sketches.wall(id))[0].picture_id is none
   })
 }
