@@ -43,14 +43,18 @@ class Tab:
         assert "exceptionDetails" not in reply, reply
         return reply["result"].get("value")
 
-    def wait_for(self, selector):
-        """Returns the text of the first element that matches, once there is one."""
+    def has(self, selector):
+        return self.run("selector => document.querySelector(selector) != null", selector)
+
+    def text(self):
+        return self.run("() => document.body?.innerText ?? ''")
+
+    def wait_until(self, is_ready):
         for _ in range(3_000):
-            text = self.run("selector => document.querySelector(selector)?.textContent", selector)
-            if text is not None:
-                return text
+            if is_ready():
+                return
             time.sleep(0.01)
-        raise TimeoutError(f"there's no {selector} in {self.run('() => document.body.innerText')}")
+        raise TimeoutError(f"the page still shows: {self.text()}")
 
     def choose_file(self, selector, name, content):
         path = os.path.abspath(os.path.join(tempfile.mkdtemp(dir="."), name))

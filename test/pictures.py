@@ -12,12 +12,14 @@ from studio import PASSWORD, Person, join, start_server, wait_for_log
 
 PNG_SIGNATURE = b"\x89PNG\r\n\x1a\n"
 GRAY, RGB, PALETTE, GRAY_ALPHA, RGBA = 0, 2, 3, 4, 6
+DAMAGED = "That isn't a PNG or a JPEG picture, or it's damaged."
 
 # Gives a picture's size, and its color and opacity on a wide-gamut screen at 8 by 8 points.
+# One that can't be loaded has no points.
 LOOK = """async content => {
   const image = new Image()
   image.src = URL.createObjectURL(new Blob([Uint8Array.from(atob(content), c => c.charCodeAt(0))]))
-  await image.decode()
+  try { await image.decode() } catch { return [0, 0, []] }
   const { width, height } = image, points = []
   const pen = new OffscreenCanvas(width, height).getContext("2d", { colorSpace: "display-p3" })
   pen.drawImage(image, 0, 0)
@@ -27,6 +29,17 @@ LOOK = """async content => {
     points.push(red * alpha / 255, green * alpha / 255, blue * alpha / 255, alpha)
   }
   return [width, height, points]
+}"""
+
+# Gives a 300 by 400 JPEG that fades from orange to blue.
+DRAW_JPEG = """async () => {
+  const canvas = new OffscreenCanvas(300, 400), pen = canvas.getContext("2d")
+  pen.fillStyle = pen.createLinearGradient(0, 0, 300, 400)
+  pen.fillStyle.addColorStop(0, "orange")
+  pen.fillStyle.addColorStop(1, "navy")
+  pen.fillRect(0, 0, 300, 400)
+  const jpeg = await canvas.convertToBlob({ type: "image/jpeg" })
+  return [...new Uint8Array(await jpeg.arrayBuffer())]
 }"""
 
 
@@ -45,19 +58,30 @@ class Wall:
             tab.send("Network.setCookie", name=name, value=value, url=os.environ["URL"])
         tab.send("Page.navigate", url=f"{os.environ['URL']}/rounds/{self.id}")
 
+    def picture_id(self):
+        return self.guesser.call("sketches/wall", round_id=self.id)[0].get("picture_id")
+
     def send(self, picture, name="sketch.png"):
-        """Returns what a guesser is then served."""
+        """Returns what a guesser is then served, or None if it's refused as damaged."""
+        tab = self.tab
         self.artist.call("pictures/remove", pin=self.pin)
-        self.tab.wait_for(".paper.blank")
-        self.tab.choose_file(".sketch input[type=file]", name, picture)
-        self.tab.wait_for(".paper img")
-        [card] = self.guesser.call("sketches/wall", round_id=self.id)
-        return self.guesser.request("GET", f"/pictures/{self.id}/{card['picture_id']}")
+        tab.wait_until(lambda: tab.has(".paper.blank") and not tab.has(".uploads li"))
+        earlier = self.picture_id()
+        tab.choose_file(".sketch input[type=file]", name, picture)
+        tab.wait_until(lambda: self.picture_id() != earlier or DAMAGED in tab.text())
+        if DAMAGED not in tab.text():
+            return self.guesser.request("GET", f"/pictures/{self.id}/{self.picture_id()}")
+
+        assert self.picture_id() == earlier
+        tab.run("() => document.querySelector('.uploads button').click()")
+        return None
+
+    def look_at(self, picture):
+        return self.tab.run(LOOK, base64.b64encode(picture).decode())
 
     def check_looks_the_same(self, picture, served, what):
-        (width, height, wanted), (*size, shown) = (
-            self.tab.run(LOOK, base64.b64encode(file).decode()) for file in (picture, served)
-        )
+        assert served, f"{what} is refused"
+        (width, height, wanted), (*size, shown) = self.look_at(picture), self.look_at(served)
         longest = max(2_000, width, height)
         fitted = [-(-side * 2_000 // longest) for side in (width, height)]
         assert served[:2] == picture[:2], f"{what} changed its format"
@@ -138,6 +162,47 @@ def check_small_pngs_look_the_same(wall):
         wall.check_looks_the_same(picture, wall.send(picture), what)
 
 
+def jpeg_parts(tab):
+    """Gives the segments of a JPEG that has no color profile. The last is its scan and its end."""
+    rest, parts = bytes(tab.run(DRAW_JPEG))[2:], []
+    while not rest.startswith(b"\xff\xda"):
+        size = 2 + int.from_bytes(rest[2:4], "big")
+        if b"ICC_PROFILE" not in rest[:size]:
+            parts.append(rest[:size])
+        rest = rest[size:]
+    return [*parts, rest]
+
+
+def jpeg(parts):
+    return b"\xff\xd8" + b"".join(parts)
+
+
+def damaged_pictures(tab):
+    """Gives opaque pictures that have lost a part, or whose pixels are cut short or garbled."""
+    whole = png(64, [random.randbytes(64) for _ in range(32)], GRAY)
+    header, pixels, end = whole[8:33], whole[41:-16], whole[-12:]
+    for chunks in [[], [header], [chunk(b"IDAT", pixels)]]:
+        yield PNG_SIGNATURE + b"".join(chunks) + end
+
+    for at in [0, 1, *random.sample(range(len(pixels)), 3)]:
+        for body in [pixels[:at], pixels[:at] + random.randbytes(len(pixels) - at)]:
+            yield PNG_SIGNATURE + header + chunk(b"IDAT", body) + end
+
+    parts = jpeg_parts(tab)
+    for at in range(len(parts)):
+        yield jpeg(parts[:at]) + b"\xff\xd9"
+        yield jpeg(parts[:at] + parts[at + 1 :]) + b"\xff\xd9"
+
+
+def check_what_is_accepted_shows_in_full(wall):
+    for i, picture in enumerate(damaged_pictures(wall.tab)):
+        padding = bytes(1_000_000 if i % 3 == 2 else 0)
+        if served := wall.send(picture + padding):
+            opacity = wall.look_at(served)[2][3::4]
+            assert opacity == [255] * 64, f"damaged picture {i} is saved, and can't be seen"
+            assert wall.look_at(picture)[2][3::4] == opacity, f"damaged picture {i} is painted over"
+
+
 def main():
     random.seed(1)
     server, tab = start_server(), Tab()
@@ -146,6 +211,7 @@ def main():
         wall = Wall(tab)
         check_small_pngs_look_the_same(wall)
         check_erased_pixels_keep_nothing(wall)
+        check_what_is_accepted_shows_in_full(wall)
     finally:
         server.kill()
         server.wait()
