@@ -9,7 +9,10 @@ must only panic explicitly
 const png_signature: [u8] = [0x89, 'P', 'N', 'G', 0x0d, 0x0a, 0x1a, 0x0a]
 const jpeg_signature: [u8] = [0xff, 0xd8]
 
+pub const damaged = "That isn't a PNG or a JPEG picture, or it's damaged."
+
 pub fn is_png(file: [u8]) -> Bool { file.starts_with(png_signature) }
+pub fn is_jpeg(file: [u8]) -> Bool { file.starts_with(jpeg_signature) }
 
 // Returns none unless the file is a whole PNG or JPEG. Whatever follows its end is dropped too.
 pub fn strip(file: [u8]) -> List<u8>? {
@@ -17,7 +20,7 @@ pub fn strip(file: [u8]) -> List<u8>? {
     return strip_png(file) catch _ { none }
   }
 
-  if file.starts_with(jpeg_signature) {
+  if is_jpeg(file) {
     return strip_jpeg(file) catch _ { none }
   }
 

@@ -12,8 +12,7 @@ import ./state { database, State }
 pub type PictureFile = calls.Upload<10_000_000>
 
 export mutation set(_user: User, pin: Pin, picture: PictureFile) -> After<NewPicture, ()> {
-  bytes = picture_metadata.strip(picture.bytes)
-    else fail calls.invalid("That isn't a PNG or a JPEG picture, or it's damaged.")
+  bytes = picture_metadata.strip(picture.bytes) else fail calls.invalid(picture_metadata.damaged)
 
   // Whoever saves the picture gets this name, so it mustn't be healer_final.png.
   extension = if bytes.starts_with([0xff]) { "jpg" } else { "png" }

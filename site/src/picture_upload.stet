@@ -1,6 +1,8 @@
 // Choosing a sketch's picture, and sending it.
+import calls
 import icons { Icon }
 import uploads
+import ../../share/picture_metadata { damaged }
 import ../../src/pictures
 import ../../src/sketches { Pin }
 import ./shrink
@@ -13,7 +15,10 @@ pub action send(pin: Pin, file: File) {
 
   _ = await uploads.send(
     file,
-    () => await Server.pictures.set(pin, await shrink.picture(file)),
+    () => {
+      picture = await shrink.picture(file) else fail calls.invalid(damaged)
+      await Server.pictures.set(pin, picture)
+    },
     group: pin.round_id,
   )
 }

@@ -7,17 +7,19 @@ import ../../share/picture_metadata
 const small_enough_bytes = 1_000_000
 const longest_side = 2_000
 
-// Returns the file as it is if it needs no redrawing, or if the browser can't read it. The server
-// then says what's wrong with it.
-pub fn picture(file: File) -> File {
-  await copy_to_send(file) catch _ { file }
+// Returns none if the browser can't show it. The server never looks at the pixels.
+pub fn picture(file: File) -> File? {
+  await copy_to_send(file) catch _ { none }
 }
 
-fn copy_to_send(file: File) -> File {
+fn copy_to_send(file: File) -> File? {
   if Files.size(file) > small_enough_bytes { return await redrawn(file, :jpeg) }
-  bytes = await Files.read_bytes(file) else return file
+  bytes = try await Files.read_bytes(file)
   if picture_metadata.is_png(bytes) { return await redrawn_png(file, bytes) }
-  if has_color_profile(bytes) { await redrawn(file, :jpeg) } else { file }
+  if not picture_metadata.is_jpeg(bytes) { return none }
+  if has_color_profile(bytes) { return await redrawn(file, :jpeg) }
+  _ = await window.create_image_bitmap(file)
+  file
 }
 
 // The server drops a profile, since it has a name. Redrawing applies it to the pixels first.
@@ -26,11 +28,10 @@ fn has_color_profile(bytes: [u8]) -> Bool {
 }
 
 // A color space that's given by numbers can stay, and converting it would lose what's outside sRGB.
-fn redrawn_png(file: File, bytes: [u8]) -> File {
+fn redrawn_png(file: File, bytes: [u8]) -> File? {
   if has_color_profile(bytes) { return await redrawn(file, :png) }
-  unconverted = await Files.read_bytes(await redrawn(file, :png, colors: :none_value))
-    else panic("it's in memory")
-  png = picture_metadata.with_color_space_of(bytes, unconverted) else return file
+  unconverted = try await Files.read_bytes(await redrawn(file, :png, colors: :none_value))
+  png = try picture_metadata.with_color_space_of(bytes, unconverted)
   Files.from_bytes("sketch", "image/png", png)
 }
 
