@@ -169,3 +169,41 @@ test "a picture that can't be shown is refused" with test_tabs {
     expect ann.send(Server.sketches.wall(id))[0].picture_id is none
   })
 }
+
+test "a sketch keeps its picture until its artist chooses another that can be shown"
+    with test_tabs {
+  set_time_limit(2m)
+  play(() => {
+    ((_, id), ann) = (new_round(), on_team("ann", "Art"))
+    ann.send(upload(pin(ann, id, 1, "Healer"), plain_png()))
+    (good, tab) = (picture_address(ann, id), ann.open_tab("/rounds/{id}"))
+    for i, bytes in without_pixels() {
+      tab.add_file("damaged-{i}", "image/png", bytes)
+      tab.type(css(".sketch input[type=file]"), "damaged-{i}")
+      expect becomes_true(20s, () => tab.count(css(".uploads li"), showing: damaged) == i + 1)
+      expect picture_address(ann, id) == good and tab.attribute(css(".paper img"), "src") == good
+    }
+
+    expect tab.is_visible("Replace the picture of number 1")
+    tab.add_file("other.png", "image/png", half_erased(false))
+    tab.type(css(".sketch input[type=file]"), "other.png")
+    expect becomes_true(20s, () => tab.attribute(css(".paper img"), "src") != good)
+    expect tab.attribute(css(".paper img"), "src") == picture_address(ann, id)
+  })
+}
+
+test "a damaged picture doesn't replace the one that's waiting to be pinned" with test_tabs {
+  set_time_limit(2m)
+  play(() => {
+    tab = on_team("ann", "Art").open_tab("/rounds/{new_round().1}")
+    tab.add_file("good.png", "image/png", plain_png())
+    tab.add_file("damaged.png", "image/png", without_pixels()[0])
+    tab.click("Pin a sketch")
+    tab.type("Meant to suggest", "Healer")
+    tab.drop_files(css(".picture-field"), ["good.png"])
+    tab.drop_files(css(".picture-field"), ["damaged.png"])
+    expect becomes_true(20s, () => tab.has_text(css("dialog"), damaged))
+    tab.click("Pin it")
+    expect becomes_true(20s, () => tab.is_visible("Enlarge number 1"))
+  })
+}

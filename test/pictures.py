@@ -51,9 +51,9 @@ class Wall:
         director.call("account/sign_in", email="admin@example.com", password=PASSWORD)
         setup = {"title": "Village", "roles": ["Healer", "Mage"], "thresholds": {}}
         self.id = director.call("directing/create", setup=setup)
-        self.tab, self.artist, self.guesser = tab, join("ann", "Art"), join("cy", "Audio")
-        self.pin = self.artist.call("sketches/pin", round_id=self.id, number=1, intent={"role": "Mage"})
-        for cookie in self.artist.cookie.split("; "):
+        self.tab, artist, self.guesser = tab, join("ann", "Art"), join("cy", "Audio")
+        artist.call("sketches/pin", round_id=self.id, number=1, intent={"role": "Mage"})
+        for cookie in artist.cookie.split("; "):
             name, value = cookie.split("=", 1)
             tab.send("Network.setCookie", name=name, value=value, url=os.environ["URL"])
         tab.send("Page.navigate", url=f"{os.environ['URL']}/rounds/{self.id}")
@@ -64,15 +64,14 @@ class Wall:
     def send(self, picture, name="sketch.png"):
         """Returns what a guesser is then served, or None if it's refused as damaged."""
         tab = self.tab
-        self.artist.call("pictures/remove", pin=self.pin)
-        tab.wait_until(lambda: tab.has(".paper.blank") and not tab.has(".uploads li"))
+        tab.wait_until(lambda: tab.has(".sketch input[type=file]") and not tab.has(".uploads li"))
         earlier = self.picture_id()
         tab.choose_file(".sketch input[type=file]", name, picture)
         tab.wait_until(lambda: self.picture_id() != earlier or DAMAGED in tab.text())
         if DAMAGED not in tab.text():
             return self.guesser.request("GET", f"/pictures/{self.id}/{self.picture_id()}")
 
-        assert self.picture_id() == earlier
+        assert self.picture_id() == earlier, "a refusal lost the earlier picture"
         tab.run("() => document.querySelector('.uploads button').click()")
         return None
 

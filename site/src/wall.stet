@@ -45,27 +45,29 @@ view WallCard(round: Summary, card: Card) {
           <small>"By {artist}"</small>
         }
       </div>
-      if card.is_mine and round.stage is :pinning {
-        <PictureButton card={card}/>
-        <button
-          class="ghost icon small"
-          aria-label="Edit number {@number}"
-          data-tip="Edit"
-          on.click={@is_editing = true}
-        >
-          <Icon name={icons.pencil}/>
-        </button>
-      }
-      if card.may_take_down {
-        <button
-          class="ghost icon small"
-          aria-label="Take down number {@number}"
-          data-tip="Take down"
-          on.click={await take_down()}
-        >
-          <Icon name={icons.pin_off}/>
-        </button>
-      }
+      <span class="tools">
+        if card.is_mine and round.stage is :pinning {
+          <PictureButtons card={card}/>
+          <button
+            class="ghost icon small"
+            aria-label="Edit number {@number}"
+            data-tip="Edit"
+            on.click={@is_editing = true}
+          >
+            <Icon name={icons.pencil}/>
+          </button>
+        }
+        if card.may_take_down {
+          <button
+            class="ghost icon small"
+            aria-label="Take down number {@number}"
+            data-tip="Take down"
+            on.click={await take_down()}
+          >
+            <Icon name={icons.pin_off}/>
+          </button>
+        }
+      </span>
     </div>
     if card.intent is some(intent) {
       <p class="secret"><Icon name={icons.lock}/>"Meant as {intent.role}"</p>
@@ -81,19 +83,21 @@ view WallCard(round: Summary, card: Card) {
   </li>
 }
 
-view PictureButton(card: Card) {
-  if card.picture_id is none {
-    <uploads.FileButton
-      class="ghost icon small"
-      aria-label="Add a picture to number {card.pin.number}"
-      data-tip="Add a picture"
-      accept={picture_types}
-      multiple={false}
-      on.files={for file in value { picture_upload.send(card.pin, file) }}
-    >
-      <Icon name={icons.image_plus}/>
-    </uploads.FileButton>
-  } else {
+view PictureButtons(card: Card) {
+  live has_picture = card.picture_id is not none
+  live label = if @has_picture { "Replace the picture of" } else { "Add a picture to" }
+
+  <uploads.FileButton
+    class="ghost icon small"
+    aria-label="{@label} number {card.pin.number}"
+    data-tip={if @has_picture { "Replace the picture" } else { "Add a picture" }}
+    accept={picture_types}
+    multiple={false}
+    on.files={for file in value { picture_upload.send(card.pin, file) }}
+  >
+    <Icon name={if @has_picture { icons.image_up } else { icons.image_plus }}/>
+  </uploads.FileButton>
+  if @has_picture {
     <button
       class="ghost icon small"
       aria-label="Remove the picture of number {card.pin.number}"
