@@ -107,6 +107,21 @@ fn scan() -> List<u8> { concat([segment(0xda, [1, 2]), hex("11 ff00 22 ffd3 33")
 
 fn jpeg(segments: [u8]) -> List<u8> { concat([hex("ffd8"), segments, hex("ffd9")]) }
 
+// A gray picture of 300 by 400, with these bytes before its first table. Each of its 1,900 blocks
+// takes two zero bits, which say "as the last one" and "no detail".
+pub fn gray_jpeg(stray: [u8]) -> List<u8> {
+  one_code = concat([[1], List.filled(16, u8(0))])
+  jpeg(concat([
+    segment(0xe0, concat(["JFIF\0", hex("0101 00 0001 0001 0000")])),
+    stray,
+    segment(0xdb, concat([[0], List.filled(64, u8(1))])),
+    segment(0xc0, hex("08 0190 012c 01 011100")),
+    segment(0xc4, concat([[0x00], one_code, [0x10], one_code])),
+    segment(0xda, hex("01 0100 003f00")),
+    List.filled(475, u8(0)),
+  ]))
+}
+
 test "a JPEG keeps its tables and scans, and loses the text before and between them" {
   (tables, profile) = (segment(0xdb, [7, 7]), segment(0xe2, "ICC_PROFILE\0 desc healer"))
   (xmp, photoshop) = (segment(0xe1, "<title>healer</title>"), segment(0xed, "Photoshop healer"))

@@ -2,7 +2,7 @@ import calls { ExportCall }
 import test_tabs { css }
 import server/scenarios { TestClient, anonymous, becomes_true }
 import ./main { play }
-import ../share/picture_metadata { plain_png, png_of, png_titled, without_pixels }
+import ../share/picture_metadata { gray_jpeg, plain_png, png_of, png_titled, without_pixels }
 import ./studio { Scene, new_round, on_team, open_round, pin, refusal }
 
 with scenarios
@@ -205,5 +205,21 @@ test "a damaged picture doesn't replace the one that's waiting to be pinned" wit
     expect becomes_true(20s, () => tab.has_text(css("dialog"), damaged))
     tab.click("Pin it")
     expect becomes_true(20s, () => tab.is_visible("Enlarge number 1"))
+  })
+}
+
+test "a JPEG with stray bytes between its segments is accepted, at its own size" with test_tabs {
+  set_time_limit(2m)
+  play(() => {
+    served = served_for(gray_jpeg([0, 0]), on_team("ann", "Art"), on_team("cy", "Audio"))
+    frame = served.find_bytes([0xff, 0xc0]) else panic("a JPEG has a frame")
+    expect served.be16(frame + 7) == 300 and served.be16(frame + 5) == 400
+  })
+}
+
+test "a small JPEG that needs no redrawing loses no detail to it" with test_tabs {
+  set_time_limit(2m)
+  play(() => {
+    expect served_for(gray_jpeg([]), on_team("ann", "Art"), on_team("cy", "Audio")) == gray_jpeg([])
   })
 }
