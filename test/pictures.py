@@ -99,6 +99,10 @@ def png(width, rows, color_type=RGBA, depth=8, chunks=b""):
     return PNG_SIGNATURE + header + chunks + pixels + chunk(b"IEND", b"")
 
 
+def exif(orientation):
+    return b"MM\0*" + struct.pack(">IHHHIHHI", 8, 1, 0x0112, 3, 1, orientation, 0, 0)
+
+
 def quarters(pixels, width=64, height=32):
     """Gives the rows of a picture with one of four pixels in each corner."""
     top, bottom = (a * (width // 2) + b * (width // 2) for a, b in (pixels[:2], pixels[2:]))
@@ -153,8 +157,7 @@ def check_small_pngs_look_the_same(wall):
         "Display P3": chunk(b"cICP", bytes([12, 13, 0, 1])),
     }
     for turn in range(1, 9):
-        exif = b"MM\0*" + struct.pack(">IHHHIHHI", 8, 1, 0x0112, 3, 1, turn, 0, 0)
-        ways[f"orientation {turn}"] = chunk(b"eXIf", exif)
+        ways[f"orientation {turn}"] = chunk(b"eXIf", exif(turn))
 
     for what, chunks in ways.items():
         picture = png(64, rows, chunks=chunks)
@@ -202,6 +205,23 @@ def check_what_is_accepted_shows_in_full(wall):
             assert wall.look_at(picture)[2][3::4] == opacity, f"damaged picture {i} is painted over"
 
 
+def check_untidy_jpegs_look_the_same(wall):
+    """Puts what a browser passes over between each two segments, upright and on its side."""
+    turned = b"\xff\xe1\0\x22Exif\0\0" + exif(6)
+    upright = jpeg_parts(wall.tab)
+    for parts in [upright, [upright[0], turned, *upright[1:]]]:
+        for at in range(1, len(parts)):
+            noise = bytes(random.choices(range(0xFF), k=random.randrange(1, 40)))
+            padding, restart, empty_comment = b"\xff\xff", b"\xff\xd0", b"\xff\xfe\0\0"
+
+            # To a reader that takes it for a segment, this one swallows the next.
+            false_start = b"\xff\0" + struct.pack(">H", 2 + len(parts[at]))
+            for stray in [noise, padding, restart, empty_comment, false_start]:
+                picture = jpeg([*parts[:at], stray, *parts[at:]])
+                served = wall.send(picture, random.choice(["sketch.jpg", "misnamed.png"]))
+                wall.check_looks_the_same(picture, served, f"{stray.hex()} before segment {at}")
+
+
 def main():
     random.seed(1)
     server, tab = start_server(), Tab()
@@ -211,6 +231,7 @@ def main():
         check_small_pngs_look_the_same(wall)
         check_erased_pixels_keep_nothing(wall)
         check_what_is_accepted_shows_in_full(wall)
+        check_untidy_jpegs_look_the_same(wall)
     finally:
         server.kill()
         server.wait()
