@@ -117,6 +117,9 @@ fn strip_jpeg(file: [u8]) -> List<u8>? {
     marker = try read_marker(edit input)
     if marker == end_of_image { return concat([kept, [0xff, end_of_image]]) }
 
+    // No size follows these, so a browser would go on from somewhere else than this does.
+    if marker is 0x00 | 0x01 | 0xd0..=0xd8 { return none }
+
     size = input.be16()  // This counts its own two bytes.
     if size < 2 { return none }
     body = input.bytes(size - 2)

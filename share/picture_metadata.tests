@@ -148,7 +148,11 @@ test "no segment of a JPEG gets text through, unless a decoder reads it" {
     // These are frames, tables and scans, and the end of the picture.
     if marker is 0xc0..=0xc7 | 0xc9..=0xcf | 0xd9..=0xdf { continue }
     file = jpeg(concat([segment(u8(marker), "{label} this is meant as a healer"), scan()]))
-    expect strip(file) is some(stripped) and not stripped.contains("healer")
+    if marker is 0x01 | 0xd0..=0xd8 {
+      expect strip(file) is none  // These don't begin a segment.
+    } else {
+      expect strip(file) is some(stripped) and not stripped.contains("healer")
+    }
   }
 }
 

@@ -13,14 +13,10 @@ pub const picture_types = "image/png,image/jpeg"
 pub action send(pin: Pin, file: File) {
   overlap if running
 
-  _ = await uploads.send(
-    file,
-    () => {
-      picture = await shrink.picture(file) else fail calls.invalid(damaged)
-      await Server.pictures.set(pin, picture)
-    },
-    group: pin.round_id,
-  )
+  _ = await uploads.send(file, () => {
+    picture = await shrink.picture(file) else fail calls.invalid(damaged)
+    await Server.pictures.set(pin, picture)
+  }, group: pin.round_id)
 }
 
 // Holds a picture until its sketch has been pinned.
@@ -32,7 +28,8 @@ pub view PictureField(edit file: File?) {
     queue if running
 
     earlier = replace(edit @file, chosen)
-    @is_refused = earlier is not none and chosen is some(other) and await shrink.picture(other) is none
+    @is_refused =
+      earlier is not none and chosen is some(other) and await shrink.picture(other) is none
     if @is_refused { @file = earlier }
   }
 

@@ -17,7 +17,12 @@ fn copy_to_send(file: File) -> File? {
   bytes = try await Files.read_bytes(file)
   if picture_metadata.is_png(bytes) { return await redrawn_png(file, bytes) }
   if not picture_metadata.is_jpeg(bytes) { return none }
-  if has_color_profile(bytes) { return await redrawn(file, :jpeg) }
+
+  // A browser reads some JPEGs that the server won't. Redrawing the others would only blur them.
+  if has_color_profile(bytes) or picture_metadata.strip(bytes) is none {
+    return await redrawn(file, :jpeg)
+  }
+
   _ = await window.create_image_bitmap(file)
   file
 }
