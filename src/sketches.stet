@@ -121,6 +121,12 @@ export mutation change_intent(
     is_saved(db, tx.user_id, (Text(pin.round_id), Int(pin.number)), result)
   }
 
+  // What's saved is what was typed, both the role and the clues.
+  claim if succeeds {
+    access.intent(old db, old tx.user_id, pin.round_id, pin.number) is some(was)
+      and result == change.over(shown(was))
+  }
+
   round = access.round_to_pin(db, pin.round_id)
   access.check_is_artist(tx.user_id, pinned(db, pin))
   saved = access.intent(db, tx.user_id, pin.round_id, pin.number)

@@ -4,7 +4,7 @@ import ./account { joined }
 import ./directing
 import ./main { play }
 import ./rows { Setup }
-import ./studio { new_round, on_team, pin, refusal, village }
+import ./studio { new_round, on_team, opening, pin, refusal, village }
 
 with scenarios
 
@@ -98,6 +98,27 @@ test "an artist pins a sketch under the first free number, edits it and takes it
     tab.click("Take down number 2")
     tab.click("Take down")
     expect tab.is_visible("2 sketches on the wall")
+  })
+}
+
+test "clues that are edited by themselves are saved, and shown to everyone after closing"
+    with test_tabs {
+  play(() => {
+    ((director, id), ann) = (new_round(), on_team("ann", "Art"))
+    _ = ann.send(Server.sketches.pin(id, 1, Intent { role: "Healer", clues: "Satchel" }))
+    _ = pin(ann, id, 2, "Mage")
+    tab = ann.open_tab("/rounds/{id}")
+    tab.click("Edit number 1")
+    tab.type("What should give it away", "Herbs and bandages")
+    tab.click("Save")
+    tab.reload()
+    tab.click("Edit number 1")
+    expect tab.value("What should give it away") == "Herbs and bandages"
+
+    director.send(opening(director, id))
+    director.send(Server.directing.close(id))
+    expect joined("cy").open_tab("/rounds/{id}").texts(css("#sketch-1 h3, #sketch-1 .clues"))
+      == ["No. 1, Healer", "Intended clues: Herbs and bandages"]
   })
 }
 
