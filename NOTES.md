@@ -31,7 +31,7 @@ A round goes through three stages: pinning, guessing and closed.
 ## Other rules that people will notice
 - Anyone who can reach the site and confirm an email address may join, and every member sees every round's pictures. A studio with unannounced work, or one that fears second accounts, should turn that off in share/joining.stet and invite people instead.
 - An artist chooses a role from a list that the art director writes, which is also the list that guessers get. A list made of what the artists typed would give their roles away as it grew.
-- A round offers 2 to 24 roles, in alphabetical order. Roles that no sketch is meant as are decoys, and several sketches may be meant as the same role.
+- A round offers 2 to 24 roles, in alphabetical order. None is listed twice, though an old round may have two that only look alike, and its numbers can still be changed. Roles that no sketch is meant as are decoys, and several sketches may be meant as the same role.
 - Roles can be added during pinning, but none can be removed or respelled while any sketch is pinned. Refusing only the ones in use would show which those are.
 - An artist chooses their sketch's number, from 1 to 99, to match the wall. No two in a round are the same.
 - People say which team they're on, so rule 4 rests on their honesty, though an art director can see and correct every team.

@@ -25,6 +25,18 @@ export mutation update(_director: Staff, edit db: State, id: Text, change: Edit<
       and is_set_up(db, id, change.over(was.setup), was.setup.roles)
   }
 
+  // No role comes to be listed twice, edited or not. `State.invariants` says that none was before.
+  claim if succeeds
+      and (old db).rounds.row(id) is some(was)
+      and was.setup.roles.all_distinct(role => role) {
+    db.rounds.row(id) is some(now) and now.setup.roles.all_distinct(role => role)
+  }
+
+  // An edit that leaves the roles alone is accepted, even if two of them look alike.
+  claim if (old db).rounds.row(id) is some(was) and change.over(was.setup) returns typed {
+    succeeds or typed.roles != was.setup.roles
+  }
+
   round = access.round(db, id)
   given = change.over(round.setup)
 

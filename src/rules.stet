@@ -176,6 +176,26 @@ pub fn sketches_are_under_their_numbers(before: State, after: State) -> Bool {
   })
 }
 
+// A role that was listed twice would count twice toward a magnet. This goes letter for letter,
+// since an old round may have two that only look alike.
+pub fn roles_are_listed_once(before: State, after: State) -> Bool {
+  after.rounds.all_new_values(
+    before.rounds,
+    round => round.setup.roles,
+    roles => has_no_repeats(roles),
+  )
+}
+
+fn has_no_repeats(roles: [RoleName]) -> Bool {
+  claim result == roles.all_distinct(role => role)
+
+  for at, role in roles {
+    if roles[..at].has(role) { return false }
+  }
+
+  true
+}
+
 // An intent is shown to its owner, and a round with one missing could have no results.
 pub fn sketches_have_intents(before: State, after: State) -> Bool {
   after.sketches.all_changes(before.sketches, (key, old_sketch, sketch) => {

@@ -163,6 +163,10 @@ pub State is saved_state.Stored {
     )
     proved require paired
 
+    listed_once =
+      checks.keeps_rule("no round lists a role twice", rules.roles_are_listed_once(before, after))
+    proved require listed_once
+
     spelled = rules.teams_have_one_spelling(before, after)
     checks.guard_rule("a team is spelled one way", spelled)
     prove if checks.have_passed() { spelled }  // The proof for a start needs this.

@@ -211,3 +211,18 @@ test "a team is spelled one way" {
   expect broken_by(:pinning, "dee", director, db => db.teams.put("bo", "art "))
     .contains("spelled one way")
 }
+
+test "no round lists a role twice, though an old one may have two that look alike" {
+  (twice, alike): (RoleList, RoleList) =
+    (["Healer", "Mage", "Healer"], ["Healer", "Mage", "Healer\u{200b}"])
+  expect broken_by(:pinning, "dee", director, db => force_roles(edit db, twice))
+    .contains("a role twice")
+  expect broken_by(:pinning, "dee", director, db => force_roles(edit db, alike)) == ""
+
+  // A start goes from no rows to those that were saved.
+  for (roles, is_allowed) in [(twice, false), (alike, true)] {
+    var saved = sample(:closed)
+    force_roles(edit saved, roles)
+    expect rules.roles_are_listed_once(State {}, saved) == is_allowed
+  }
+}
