@@ -52,11 +52,13 @@ class Wall:
         setup = {"title": "Village", "roles": ["Healer", "Mage"], "thresholds": {}}
         self.id = director.call("directing/create", setup=setup)
         self.tab, artist, self.guesser = tab, join("ann", "Art"), join("cy", "Audio")
-        artist.call("sketches/pin", round_id=self.id, number=1, intent={"role": "Mage"})
         for cookie in artist.cookie.split("; "):
             name, value = cookie.split("=", 1)
             tab.send("Network.setCookie", name=name, value=value, url=os.environ["URL"])
         tab.send("Page.navigate", url=f"{os.environ['URL']}/rounds/{self.id}")
+
+        # A sketch that the server had drawn would show before the page's script could take a file.
+        artist.call("sketches/pin", round_id=self.id, number=1, intent={"role": "Mage"})
 
     def picture_id(self):
         return self.guesser.call("sketches/wall", round_id=self.id)[0].get("picture_id")
@@ -146,6 +148,14 @@ def check_erased_pixels_keep_nothing(wall):
         assert wall.send(one + padding) == wall.send(other + padding), f"{what}, if it's large"
 
 
+def check_an_erased_label_is_blank(wall):
+    black, white, red = b"\0\0\0\xff", b"\xff\xff\xff\0", b"\xff\0\0\0"
+    blank, labeled = ([black * 60] * 30 + [row] * 30 for row in (white * 60, (red + white) * 30))
+    served = wall.send(png(60, labeled))
+    assert served.startswith(PNG_SIGNATURE) and served == wall.send(png(60, blank))
+    assert wall.look_at(served) == [60, 60, [0, 0, 0, 255] * 32 + [0, 0, 0, 0] * 32]
+
+
 def check_small_pngs_look_the_same(wall):
     rows = quarters([b"\xff\0\0\xff", b"\x20\xc0\x40\xff", b"\x60\x30\xe0\x80", bytes(4)])
     wide = (31270, 32900, 70800, 29200, 17000, 79700, 13100, 4600)  # Rec. 2020's primaries.
@@ -229,6 +239,7 @@ def main():
         wait_for_log(r"ready \d+")
         wall = Wall(tab)
         check_small_pngs_look_the_same(wall)
+        check_an_erased_label_is_blank(wall)
         check_erased_pixels_keep_nothing(wall)
         check_what_is_accepted_shows_in_full(wall)
         check_untidy_jpegs_look_the_same(wall)
