@@ -53,7 +53,7 @@ A round goes through three stages: pinning, guessing and closed.
 - A role is a magnet when sketches that are meant as enough different other roles were each given it at least the chosen number of times. The art director chooses how many roles are enough for each round, and that starts at three.
 - An art director can change both of those numbers at any stage, even after closing, and everyone then sees the same new flags.
 - A sketch "reads clearly" if at least two thirds chose its role. It's "misread" if some other role was chosen more often than its own, and otherwise "mixed".
-- A picture is optional, and is a PNG or a JPEG. The page turns one of over 1 MB into a JPEG of at most 2,000 pixels a side. It redraws every smaller PNG, and a smaller JPEG that has a color profile or stray bytes between its segments, within that size and in its own format, whatever the file's name says. That keeps its transparency and its colors, at 8 bits each. The server takes up to 10 MB at a time and 2 GB from one person. Its file name, embedded text and color profile are dropped, since any of them might name the role. It stays the right way up.
+- A picture is optional, and is a PNG or a JPEG. The page turns one of over 1 MB into a JPEG of at most 2,000 pixels a side. It redraws every smaller PNG, and a smaller JPEG that has a color profile or stray bytes between its segments, within that size and in its own format, whatever the file's name says. That keeps its transparency and its colors, at 8 bits each. A PNG may grow by it, and one that would pass 10 MB is brought within 1,500 pixels a side. The server takes up to 10 MB at a time and 2 GB from one person. Its file name, embedded text and color profile are dropped, since any of them might name the role. It stays the right way up.
 - In a picture that's sent through the page, a fully transparent pixel keeps nothing of what was drawn there. One that's only nearly transparent keeps its color.
 - The page refuses a picture that the artist's browser can't show, or can only show part of, as damaged. Any earlier picture stays, whether it's on the wall or waiting to be pinned.
 - The secret comes before a picture's exact colors. A color profile has a name, so it's dropped, and the page first converts that picture to sRGB. Its colors outside sRGB are lost.

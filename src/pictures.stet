@@ -3,13 +3,14 @@ import calls
 import server/backend { After, Request, Tx, User }
 import server/backend_uploads { SavedFile }
 import server/http
+import ../share/limits { max_picture_bytes }
 import ./access
 import ../share/picture_metadata
 import ./rows { Picture, Sketch }
 import ./sketches { Pin }
 import ./state { database, State }
 
-pub type PictureFile = calls.Upload<10_000_000>
+pub type PictureFile = calls.Upload<max_picture_bytes>
 
 export mutation set(_user: User, pin: Pin, picture: PictureFile) -> After<NewPicture, ()> {
   bytes = picture_metadata.strip(picture.bytes) else fail calls.invalid(picture_metadata.damaged)

@@ -174,6 +174,13 @@ def check_small_pngs_look_the_same(wall):
         wall.check_looks_the_same(picture, wall.send(picture), what)
 
 
+def check_a_png_that_swells_is_accepted(wall):
+    """Four dithered colors take under 1 MB, and over 10 once they're blended into 2,000 pixels."""
+    palette = chunk(b"PLTE", b"\xff\0\0" b"\0\xff\0" b"\0\0\xff" b"\xff\xff\xff")
+    picture = png(2_008, [random.randbytes(502) for _ in range(1_980)], PALETTE, 2, palette)
+    assert len(picture) <= 1_000_000 and wall.send(picture).startswith(PNG_SIGNATURE)
+
+
 def jpeg_parts(tab):
     """Gives the segments of a JPEG that has no color profile. The last is its scan and its end."""
     rest, parts = bytes(tab.run(DRAW_JPEG))[2:], []
@@ -241,6 +248,7 @@ def main():
         check_small_pngs_look_the_same(wall)
         check_an_erased_label_is_blank(wall)
         check_erased_pixels_keep_nothing(wall)
+        check_a_png_that_swells_is_accepted(wall)
         check_what_is_accepted_shows_in_full(wall)
         check_untidy_jpegs_look_the_same(wall)
     finally:

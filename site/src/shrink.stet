@@ -2,10 +2,12 @@
 // megabytes, and every guesser has to load a whole wall of them, so that's made smaller. A PNG is
 // always redrawn, since a canvas keeps no color in a pixel that has been erased.
 import browser
+import ../../share/limits { max_picture_bytes }
 import ../../share/picture_metadata
 
 const small_enough_bytes = 1_000_000
 const longest_side = 2_000
+const side_that_always_fits = 1_500  // At four bytes a pixel, that makes 9 MB.
 
 // Returns none if the browser can't show it. The server never looks at the pixels.
 pub fn picture(file: File) -> File? {
@@ -48,9 +50,17 @@ fn redrawn(file: File, format: Format, colors: ColorSpaceConversion = :default) 
     color_space_conversion: colors,
     premultiply_alpha: :premultiply,
   )
-  longest = max(longest_side, max(bitmap.width, bitmap.height))
-  width = (bitmap.width * longest_side).ceil_div(longest)
-  height = (bitmap.height * longest_side).ceil_div(longest)
+
+  // A small PNG that's dithered can grow to over ten times its size.
+  drawn = await drawn_within(longest_side, bitmap, format)
+  if Files.size(drawn) <= max_picture_bytes { return drawn }
+  await drawn_within(side_that_always_fits, bitmap, format)
+}
+
+fn drawn_within(side: Int, bitmap: ImageBitmap, format: Format) -> File {
+  longest = max(side, max(bitmap.width, bitmap.height))
+  width = (bitmap.width * side).ceil_div(longest)
+  height = (bitmap.height * side).ceil_div(longest)
 
   canvas = OffscreenCanvas(width, height)
   pen = canvas.get_context("2d") else panic("a new canvas has a 2D context")
