@@ -7,7 +7,7 @@ A matching questionnaire for a studio's wall of character sketches. Artists pin 
 
 That needs Node 22.15 or later. Open http://127.0.0.1:8081 and sign in as that admin, who can set up rounds and make other people art directors. Everyone else creates an account, with a code that `stet run` prints in place of mailing it. To try a whole round, you need two accounts on different teams.
 
-NOTES.md has the rules, and the questions that the brief left open. In the code, start at src/state.stet for the data, src/rules.stet and src/access.stet for who may do what, and src/results.stet and src/confusion.stet for the findings. The page is in site/src/.
+NOTES.md has the rules. In the code, start at src/state.stet for the data, src/rules.stet and src/access.stet for who may do what, src/turnout.stet for who counts, and src/results.stet and src/confusion.stet for the findings. The page is in site/src/.
 
 ## What's proved
 `stet prove` shows these for every input. It takes the store and the sign-in on trust, and says nothing of timing, or of a call that panics.
@@ -23,29 +23,35 @@ NOTES.md has the rules, and the questions that the brief left open. In the code,
 - **Two spellings of one team are saved as one name,** whether a member chooses it or an art director corrects it. Neither spelling can answer that team's round. What counts as the same name is up to src/names.stet, which is only tested.
 
 **Results**
-- **A person counts once, and exactly when they chose a role for every number.**
+- **Closing counts exactly those who chose a role for every number, and aren't then on an artist's team or disabled,** each of them once. Every other guesser who is on such a team or disabled is set aside, and isn't also among those who didn't finish. The art director's figures before closing are only tested.
+- **After closing, no change to a team or an account changes who is counted.** Who was set aside is saved with the round, and can't change. A round that was closed by an earlier release has nobody set aside.
+- **Nobody's results or "My sketches" page depends on a guess or a reason that was set aside.** The results give the right number of those people, and tell each reader whether they're one.
 - **The counts that the server sends are those of the saved guesses** of the people who count, for every sketch and every role.
 - **A pair is flagged exactly when** its sketches are meant as different roles, and each was given the other's at least the number of times that's saved for that round.
 - **The magnets and the verdicts are exactly those that NOTES.md's rules give,** from the same guesses. A role that was only ever chosen correctly isn't a magnet, a sketch that over a third got wrong doesn't "read clearly", and one that half got right isn't "misread".
 - These stop at the reply of `results.of`. Which reasons are in it, the order of the findings, that none is listed twice, and picking out an artist's own for "My sketches" are only tested.
 
 **Rounds and sketches**
-- **A round only moves forward,** and only an art director changes it. It's saved with the numbers that they chose, and an open one can always be closed. Once guessing has begun, its sketches, their intended roles and its list of roles are fixed, unless the whole round is deleted. That a valid request to set up, change, open or delete one is accepted is only tested.
-- **Anyone with a team can pin a sketch** under a free number during pinning, and it's saved with the listed role that they gave. Every sketch has an intended role, which belongs to its artist.
+- **A round only moves forward,** and only an art director changes it. It's saved with the numbers that they chose, and an open one can always be closed. Once guessing has begun, its sketches, their intended roles and its list of roles are fixed, unless the whole round is deleted. A change of settings that leaves the roles alone is accepted. That any other valid request to set up, change, open or delete one is accepted is only tested.
+- **No round lists a role twice,** letter for letter. A list that's new or edited doesn't have two that read the same either, though an old one may.
+- **Anyone with a team can pin a sketch** under a free number during pinning, and it's saved with the listed role that they gave. An edit that's accepted saves the role and the clues as they were typed. Every sketch has an intended role, which belongs to its artist.
 - **Nobody pins or guesses in another's name,** or changes another's sketch, though an art director can take one down. Only an art director changes a team that's been chosen.
 
 ## What's checked as it runs
-Every change is also tested against the rules in src/state.stet, and saves nothing if it breaks one. One of those isn't proved: that only an art director sets someone else's name. A new release tests the rows that it starts with for a sketch's number and intended role and for the spelling of teams, and won't start if they're wrong.
+Every change is also tested against the rules in src/state.stet, and saves nothing if it breaks one. One of those isn't proved: that only an art director sets someone else's name. A new release tests the rows that it starts with for a sketch's number and intended role, for a role that's listed twice and for the spelling of teams, and won't start if they're wrong.
 
 ## What's only tested
 `stet test --scripts` covers the rest, with several people in simulated tabs, lost replies and restarts. Nothing about the page is proved, including the figures on each screen.
 - src/secrets.tests changes an intended role, a guess, a sketch's artist or a reason's author, and has others call every route to look for a difference.
-- src/races.tests has four races of four calls. With `--thorough`, each starts its calls in all 24 orders, with five different gaps.
+- src/races.tests has five races of four calls. With `--thorough`, each starts its calls in all 24 orders, with five different gaps.
 - src/names.tests retypes the names of teams and roles in ways that read the same.
-- share/picture_metadata.tests tries to get text through each kind of JPEG segment and 23 kinds of PNG chunk. Text among the pixels, even transparent ones, or hidden on purpose in a palette, the numbers for colors or a JPEG's tables would get through.
+- share/picture_metadata.tests tries to get text through each kind of JPEG segment and 23 kinds of PNG chunk. Text among pixels that aren't fully transparent, or hidden on purpose in the numbers for colors or a JPEG's tables, would get through.
+- test/pictures.py sends erased, damaged and untidy pictures through the page in Chromium, and compares what's served with how the artist's file looks. No other browser has been tried.
 - test/largest_round.py runs 99 sketches through the built server, and recounts the results in Python.
 
-The app can't stop someone from making a second account, naming the wrong team, or writing the role on their drawing.
+Three things hold only for pictures that are sent through the page: a fully transparent pixel keeps nothing of what was drawn there, a picture that the browser can't show is refused, and a JPEG with stray bytes between its segments is accepted. The server never decodes a picture. If it's called directly, it keeps the pixels and the palette as they came, even damaged ones, and refuses such a JPEG. Pictures that an earlier release saved stay as they are, so send one again to have it wiped.
+
+The app can't stop someone from making a second account, naming the wrong team, or writing the role on their drawing. An art director who notices one of the first two before closing can disable the account or correct the team.
 
 ## Stet's parts
 The page uses the starter's look, data_table, zoomable, uploads, combobox, dialog, menus, toasts and tooltips. It leaves out tabs, since the results are one page that can be printed whole, and sortable, since the numbers on the wall set the order. It also leaves out typing, whose saver needs a revision stored with each text to settle edits between people, since a reason has just one author. share/picture_metadata.stet and site/src/shrink.stet are written by hand because this copy of Stet has no extra/exif or extra/page_photo.

@@ -2,12 +2,12 @@ import calls { Edit }
 import server/access_test { Customer }
 import server/scenarios { TestClient, anonymous }
 import server/two_worlds
+import ../share/picture_metadata { plain_png }
 import ./account { joined, signed_in }
 import ./directing
 import ./guessing
 import ./main { play }
 import ./people { invited }
-import ../share/picture_metadata { plain_png }
 import ./pictures { upload }
 import ./rows { Remark }
 import ./studio { new_round, on_team, opening, pin }

@@ -4,8 +4,8 @@ import server/backend { After, Request, Tx, User }
 import server/backend_uploads { SavedFile }
 import server/http
 import ../share/limits { max_picture_bytes }
-import ./access
 import ../share/picture_metadata
+import ./access
 import ./rows { Picture, Sketch }
 import ./sketches { Pin }
 import ./state { database, State }

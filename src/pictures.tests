@@ -1,8 +1,8 @@
 import calls { ExportCall }
 import test_tabs { css }
 import server/scenarios { TestClient, anonymous, becomes_true }
-import ./main { play }
 import ../share/picture_metadata { gray_jpeg, plain_png, png_of, png_titled, without_pixels }
+import ./main { play }
 import ./studio { Scene, new_round, on_team, open_round, pin, refusal }
 
 with scenarios

@@ -4,12 +4,12 @@ import calls { Edit }
 import sim
 import tasks
 import server/scenarios { wait }
+import ../share/picture_metadata { plain_png }
 import ./account { joined }
 import ./directing
 import ./guessing
 import ./main { play }
 import ./people { id_of }
-import ../share/picture_metadata { plain_png }
 import ./pictures { upload }
 import ./results
 import ./rows { RoleName, TeamName }

@@ -3,11 +3,11 @@
 import calls { Edit }
 import server/scenarios { TestClient, anonymous, checkpoint }
 import server/two_worlds
+import ../share/picture_metadata { plain_png }
 import ./account { mailed_code, signed_in }
 import ./directing
 import ./main { play }
 import ./people { id_of }
-import ../share/picture_metadata { plain_png }
 import ./pictures { upload }
 import ./reset
 import ./rows { Setup }
