@@ -10,11 +10,11 @@ pub data Turnout { finished: List<Text> = [], partway: List<Text> = [], set_asid
 
 // Goes by who was set aside at closing, and not by today's teams and accounts.
 pub fn of(db: State, round_id: Str) -> Turnout {
+  spec saved = db.rounds.row(round_id)?.set_aside else []
+  claim identical(result, without(db, round_id, saved)) and result.set_aside == saved
   claim every id: Text {
     result.finished.has(id)
-      == (has_begun(db, round_id, id)
-        and has_finished(db, round_id, id)
-        and not (db.rounds.row(round_id) is some(round) and round.set_aside.has(id)))
+      == (has_begun(db, round_id, id) and has_finished(db, round_id, id) and not saved.has(id))
   }
 
   without(db, round_id, db.rounds.get(round_id)?.set_aside else [])
