@@ -9,7 +9,7 @@ A round goes through three stages: pinning, guessing and closed.
 | Who | May see | May do |
 |-|-|-|
 | A visitor | Nothing | Join, or sign in |
-| A member | Every round, its numbers and its pictures. Their own intended roles and guesses. The results of a closed round | Change their name, and choose their team once. Pin, change and take down their own sketches during pinning. Answer a round during guessing |
+| A member | Every round, its numbers and its pictures. Their own intended roles, marks and guesses. The results of a closed round, and its comparison with the last pass | Change their name, and choose their team once. Pin, change, mark as redraws and take down their own sketches during pinning. Answer a round during guessing |
 | An art director | The same, and who drew each sketch, how many people have answered or would be set aside, and everyone's email address | The same, and set up, open, close and delete any round. Take down any sketch during pinning. Correct anyone's team, including their own, and invite or disable members |
 | An admin | The same | The same, and make people art directors or admins |
 
@@ -27,6 +27,11 @@ A round goes through three stages: pinning, guessing and closed.
 12. Once someone has chosen a team, only an art director can change it.
 13. Nobody who is on an artist's team, or disabled, when a round closes is counted in it, and everyone else who finished is.
 14. Once a round is closed, no change to a team or an account changes who is counted.
+15. Until a round is closed, the app shows nobody but a sketch's artist whether it's a redraw, or of what.
+16. A redraw has the same artist and the same role as its original.
+17. A comparison agrees with each round's own results, and a mark changes no count, verdict or flag.
+18. A round can only follow one that's closed, and follows it until that one is deleted.
+19. Once guessing has begun, no mark is added, changed or removed, unless the earlier round is deleted.
 
 ## Other rules that people will notice
 - Anyone who can reach the site and confirm an email address may join, and every member sees every round's pictures. A studio with unannounced work, or one that fears second accounts, should turn that off in share/joining.stet and invite people instead.
@@ -57,4 +62,15 @@ A round goes through three stages: pinning, guessing and closed.
 - In a picture that's sent through the page, a fully transparent pixel keeps nothing of what was drawn there. One that's only nearly transparent keeps its color.
 - The page refuses a picture that the artist's browser can't show, or can only show part of, as damaged. Any earlier picture stays, whether it's on the wall or waiting to be pinned.
 - The secret comes before a picture's exact colors. A color profile has a name, so it's dropped, and the page first converts that picture to sRGB. Its colors outside sRGB are lost.
-- Deleting a round deletes its sketches, pictures and guesses for good.
+- Deleting a round deletes its sketches, pictures and guesses for good. The rounds that followed it then follow none, even if it followed another, and their redraws become ordinary sketches. If any round follows it, the confirmation says that the comparisons will go too.
+
+### From one pass to the next
+- A round that's made by "Set up the next pass" follows that earlier round, and several may follow one. Any other follows none. The questionnaire doesn't mention the earlier round.
+- An artist may mark a sketch as a redraw of one of their own in the earlier round, which is its original. A sketch may have several redraws. An original whose role this round doesn't list is refused, and so is another role than the original's, by the usual rule for names.
+- Choosing an original fills in its role, as this round spells it, and its clues if none are typed. Choosing another replaces clues that were only filled in. Removing the mark leaves the role and the clues.
+- An artist who gives a redraw its original's number is warned, and may go ahead.
+- A closed round that follows another has "Since the last pass" above its table, even if it has no redraws or counted nobody. That says how many of the people counted had made any guess in the earlier round, whether or not they were counted there.
+- A redraw is "better" if the share that read it right rose by 20 percentage points or more, without rounding, "worse" if it fell by that much, and otherwise "about the same". It "can't be compared" if either round counted nobody.
+- A pair that's flagged in the earlier round is "not retested" unless both sketches have a redraw. Each pairing of their redraws gets the first of these that fits: "too few answers" if fewer were counted than this round's chosen number of times, "still confused" if the two are flagged, "one way" if just one was given the other's role that often, and "came apart". Both rounds' chosen numbers are taken as they are now.
+- The download of a round that follows another ends with Redraw of, Right before, Counted before and Change, which are empty for a sketch that isn't a redraw.
+- In "My sketches", a redraw shows all its earlier versions, oldest first. Once its round is closed, it says how it changed from its original.
