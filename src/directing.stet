@@ -10,12 +10,31 @@ import ./sketches { Pin }
 import ./state { database, State }
 import ./turnout
 
-// Returns the new round's id.
-export mutation create(director: Staff, edit db: State, edit tx: Tx, setup: Setup) -> Text {
+// Returns the new round's id. `follows` is that of the round that it's the next pass of.
+export mutation create(
+  director: Staff,
+  edit db: State,
+  edit tx: Tx,
+  follows: Text?,
+  setup: Setup,
+) -> Text {
   claim if succeeds { is_set_up(db, result, setup, none) }
+  claim if succeeds {
+    db.rounds.row(result) is some(round) and round.follows == follows
+  }
+
+  if follows is some(earlier_id) and access.round(db, earlier_id).stage is not :closed {
+    fail calls.invalid("A round has to be closed before its next pass is set up.")
+  }
 
   id = tx.new_id()
-  db.rounds.insert(id, Round { setup: tidy(setup), director_id: director.id, stage_began: tx.now })
+  db.rounds.insert(id, Round {
+    setup: tidy(setup),
+    director_id: director.id,
+    stage_began: tx.now,
+    follows,
+  })
+
   id
 }
 
@@ -145,9 +164,16 @@ export mutation close(_director: Staff, edit db: State, edit tx: Tx, id: Text) {
   }
 }
 
-export mutation delete(_director: Staff, edit db: State, id: Text, stage: Seen<Stage>) {
+// What the decision to delete a round rests on.
+pub data Stakes { stage: Stage, is_followed: Bool = false }
+
+export mutation delete(_director: Staff, edit db: State, id: Text, stakes: Seen<Stakes>) {
   round = db.rounds.get(id) else return
-  stage.check_unchanged(round.stage)
+  stakes.check_unchanged(Stakes { stage: round.stage, is_followed: db.is_followed(id) })
+  for later_id in db.rounds.all_with_key(it => it.follows, id).keys() {
+    _ = db.rounds.update(later_id, later => { later.follows = none })
+  }
+
   db.rounds.remove(id)
   _ = db.sketches.remove_range(:under(id))
   _ = db.intents.remove_range(:under(id))

@@ -75,7 +75,7 @@ test "a mistake in the form is explained, and what was typed stays" with test_ta
 // The page's field drops a repeated role by itself, so this calls the server directly.
 test "two spellings of one role don't make a list" {
   play(() => {
-    creating = Server.directing.create(Setup { ..village(), roles: ["Healer", "HEALER "] })
+    creating = Server.directing.create(none, Setup { ..village(), roles: ["Healer", "HEALER "] })
     expect refusal(signed_in("admin"), creating) == "List at least two different roles."
   })
 }
@@ -113,7 +113,7 @@ test "a member can't set up or change a round" with test_tabs {
     tab.visit("/rounds/{id}/settings")
     expect tab.is_visible("Only an art director can set up a round.")
 
-    expect ann.send(Server.directing.create(village())) fails e and e.kind is :forbidden
+    expect ann.send(Server.directing.create(none, village())) fails e and e.kind is :forbidden
     change = Edit.of(village(), Setup { ..village(), title: "Mine" })
     expect ann.send(Server.directing.update(id, change)) fails e and e.kind is :forbidden
   })
@@ -180,7 +180,7 @@ test "an artist can't close or delete a round" with test_tabs {
     expect not tab.is_visible("Close and reveal") and not tab.is_visible("Manage round")
     expect ann.send(opening(ann, id)) fails e and e.kind is :forbidden
     expect ann.send(Server.directing.close(id)) fails e and e.kind is :forbidden
-    expect ann.send(Server.directing.delete(id, Seen.of(Stage.guessing))) fails e
+    expect ann.send(Server.directing.delete(id, Seen.of(Stakes { stage: :guessing }))) fails e
       and e.kind is :forbidden
   })
 }
@@ -189,7 +189,7 @@ test "an art director deletes a round, but not from a screen that shows an earli
     with test_tabs {
   play(() => {
     Scene { id, director, ann } = open_round()
-    expect director.send(Server.directing.delete(id, Seen.of(Stage.pinning))) fails e
+    expect director.send(Server.directing.delete(id, Seen.of(Stakes { stage: :pinning }))) fails e
       and e.code == "changed_elsewhere"
 
     tab = director.open_tab("/rounds/{id}")

@@ -204,7 +204,7 @@ fn printed(roles: RoleList) -> BrowserTab {
   (director, ann, cy) = (signed_in("admin"), on_team("ann", "Art"), on_team("cy", "Audio"))
   var setup = Setup { ..village(), roles }
   setup.thresholds.times = 1
-  id = director.send(Server.directing.create(setup))
+  id = director.send(Server.directing.create(none, setup))
   _ = (pin(ann, id, 1, roles[0]), pin(ann, id, 2, roles[1]))
   director.send(opening(director, id))
   answer(cy, id, [roles[1], roles[0]])

@@ -20,6 +20,7 @@ pub data Summary {
   cover: List<Glimpse>,
   standing: Standing,
   answered: Int,
+  is_followed: Bool,
 }
 
 // Gives the newest first.
@@ -46,5 +47,6 @@ fn summarize(db: State, user: User, id: Str, round: Round) -> Summary {
       .map(sketch => Glimpse { number: sketch.number, picture_id: sketch.picture?.id }),
     standing: access.standing(db, user.id, id),
     answered: db.guesses.count_under((id, user.id)),
+    is_followed: db.is_followed(id),
   }
 }

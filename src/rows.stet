@@ -34,12 +34,14 @@ pub data Setup { title: Title, brief: Brief = "", roles: RoleList, thresholds: T
 pub type Stage = pinning | guessing | closed
 
 // `set_aside` has the ids of the guessers who were on an artist's team, or disabled, at closing.
+// `follows` is the id of the round that this is the next pass of.
 pub data Round {
   setup: Setup,
   director_id: Text,
   stage: Stage = :pinning,
   stage_began: Moment,
   set_aside: List<Text> = [],
+  follows: Text? = none,
 }
 
 // ## Sketches

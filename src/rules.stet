@@ -41,6 +41,18 @@ pub fn Change.rounds_move_forward(self) -> Bool {
   })
 }
 
+pub fn Change.rounds_follow_closed_ones(self) -> Bool {
+  @after.rounds.all_changes(@before.rounds, (_, old_round, new_round) => {
+    now = new_round else return true
+    match (old_round, now.follows) {
+      (none, none) => true
+      (none, some(earlier_id)) => @after.rounds.get(earlier_id)?.stage == :closed
+      (some(was), none) => not (was.follows is some(earlier_id) and @after.rounds.has(earlier_id))
+      (some(was), some(earlier_id)) => was.follows == earlier_id
+    }
+  })
+}
+
 // An art director may take someone's sketch down, but can't put another in their name.
 pub fn Change.sketches_are_own(self) -> Bool {
   own_sketches = @after.sketches.all_changes(@before.sketches, (_, old_sketch, new_sketch) => {
@@ -163,7 +175,8 @@ pub fn Change.rounds_go_whole(self) -> Bool {
     round is not none
       or (@after.sketches.count_under(id) == 0
         and @after.intents.count_under(id) == 0
-        and @after.guesses.count_under(id) == 0)
+        and @after.guesses.count_under(id) == 0
+        and not @after.is_followed(id))
   })
 }
 

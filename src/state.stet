@@ -14,7 +14,9 @@ pub type State {
   // By user id. Show these to others, and not email addresses.
   pub names: store.Table<Text, UserName> = store.Table(),
   pub teams: store.Table<Text, TeamName> = store.Table(),  // by user id
-  pub rounds: store.Table<Text, Round> = store.Table(),    // by id, so the oldest is first
+
+  // By id, so the oldest is first.
+  pub rounds: store.Table<Text, Round, store.InMemory, RoundIndexes> = store.Table(),
 
   // By round and number. An intent belongs to its sketch's artist.
   pub sketches: store.Table<(Text, Int), Sketch> = store.Table(),
@@ -25,6 +27,18 @@ pub type State {
 }
 
 pub State is store.Tables
+
+pub data RoundIndexes { follows: store.Index<Text> }
+
+pub RoundIndexes is store.Indexes<Text, Round> {
+  fn add_keys(edit self, _id: Text, round: Round) {
+    if round.follows is some(earlier_id) { @follows.add(earlier_id) }
+  }
+}
+
+pub fn State.is_followed(self, round_id: Str) -> Bool {
+  @rounds.count_by(it => it.follows, round_id) > 0
+}
 
 pub fn State.sketches_in(self, round_id: Str) -> List<Sketch> {
   // The rules and the code both call this, so only these claims would notice if it missed a sketch,
@@ -103,6 +117,12 @@ pub State is saved_state.Stored {
 
     in_order = tx.keeps_rule("a round only moves forward", change.rounds_move_forward())
     proved require in_order
+
+    in_line = tx.keeps_rule(
+      "a round follows a closed one, until that's deleted",
+      change.rounds_follow_closed_ones(),
+    )
+    proved require in_line
 
     own_sketches =
       tx.keeps_rule("only its artist can pin or change a sketch", change.sketches_are_own())

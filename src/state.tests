@@ -45,7 +45,10 @@ fn force_roles(edit current: State, roles: RoleList) {
 
 // Returns the name of the first rule that this edit breaks, or "" if the rules allow it.
 fn broken_by(stage: Stage, user_id: Str, role: Int = 0, make_edit: fn(edit State)) -> Text {
-  before = sample(stage)
+  broken_from(sample(stage), user_id, role, make_edit)
+}
+
+fn broken_from(before: State, user_id: Str, role: Int = 0, make_edit: fn(edit State)) -> Text {
   var after = copy before, tx = saved_state.fake_tx(user_id, Moment.epoch(), role)
   make_edit(edit after)
   saved_state.run_rules(before, after, edit tx)
@@ -225,4 +228,44 @@ test "no round lists a role twice, though an old one may have two that look alik
     force_roles(edit saved, roles)
     expect rules.roles_are_listed_once(State {}, saved) == is_allowed
   }
+}
+
+// ## Passes
+
+// Adds round "s", which follows "r".
+fn force_next_pass(edit current: State, stage: Stage = :pinning) {
+  current.rounds.put("s", Round { ..round_at(stage), follows: "r" })
+}
+
+// Has round "r" closed, and "s" following it.
+fn two_passes(stage: Stage) -> State {
+  var current = sample(:closed)
+  force_next_pass(edit current, stage)
+  current
+}
+
+test "a round follows a closed one, until that's deleted" {
+  (rule, stage) = ("follows a closed one", each(Stage.pinning, Stage.guessing, Stage.closed))
+  expect broken_by(stage, "dee", director, db => force_next_pass(edit db)).contains(rule)
+    == (stage is not :closed)
+
+  // "s" stops following "r", and "r" starts to follow "s".
+  for (id, follows) in [("s", none), ("r", some("s"))] {
+    rewiring = broken_from(two_passes(stage), "dee", director, db => {
+      _ = db.rounds.update(id, round => { round.follows = follows.map(it => Text(it)) })
+    })
+
+    expect rewiring.contains(rule)
+  }
+}
+
+test "no round is left following a deleted one" {
+  is_released = each(false, true)
+  deleting = broken_from(two_passes(:pinning), "dee", director, db => {
+    db.rounds.remove("r")
+    force_take_down(edit db)
+    if is_released { db.rounds.put("s", round_at(:pinning)) }
+  })
+
+  expect deleting == if is_released { "" } else { "a deleted round leaves nothing behind" }
 }

@@ -25,7 +25,7 @@ pub fn village() -> Setup {
 // Returns the art director, and the id of a round that's ready for pinning.
 pub fn new_round() -> (TestClient, Text) {
   director = signed_in("admin")
-  id = director.send(Server.directing.create(village()))
+  id = director.send(Server.directing.create(none, village()))
   (director, id)
 }
 

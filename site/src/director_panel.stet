@@ -6,7 +6,7 @@ import router
 import widgets/dialog
 import widgets/menus
 import widgets/toasts
-import ../../src/directing
+import ../../src/directing { Stakes }
 import ../../src/rounds { Summary }
 import ../../src/sketches { Card }
 
@@ -80,12 +80,17 @@ pub view ClosePanel(round: Summary) {
 }
 
 pub view RoundMenu(round: Summary) {
-  live decision = calls.deciding_on(round.stage)
+  live decision = calls.deciding_on(Stakes { stage: round.stage, is_followed: round.is_followed })
 
   fn delete() {
+    var detail = "Its sketches, pictures and guesses will be gone for good."
+    if round.is_followed {
+      detail.add(" Its comparisons with the rounds that follow it will go too.")
+    }
+
     is_sure = await dialog.confirm(
       "Delete “{round.setup.title}”?",
-      detail: "Its sketches, pictures and guesses will be gone for good.",
+      detail: detail,
       accept: "Delete",
       is_destructive: true,
     )

@@ -15,12 +15,13 @@ const common_roles: List<Text> = [
   "Merchant", "Noble", "Priest", "Scholar", "Scout", "Thief", "Villain",
 ]
 
-// `like` is the id of an earlier round, whose roles and thresholds this one starts from.
+// `like` is the id of the round that this one follows, whose roles and thresholds it starts from.
 view NewRoundScreen(like: Text? = none) at "/rounds/new" in Shell {
   live me = await Server.account.me()
   live all_rounds = await Server.rounds.list()
+  live earlier = @all_rounds.first_where(round => round.id == like)
   var draft = Draft<Setup>.blank().preset((edit new) => {
-    if @all_rounds.first_where(round => round.id == like) is some(earlier) {
+    if @earlier is some(earlier) {
       new.roles.set(earlier.setup.roles)
       new.thresholds.set(earlier.setup.thresholds)
     } else {
@@ -34,12 +35,15 @@ view NewRoundScreen(like: Text? = none) at "/rounds/new" in Shell {
     <OnlyDirectors/>
     return
   }
+  if @earlier is some(earlier) {
+    <p class="brief">"This follows “{earlier.setup.title}”, so artists can mark their redraws."</p>
+  }
   <form
     class="card setup"
     edits={edit @draft}
     key={1}
     on.submit={
-      id = await Server.directing.create(form)
+      id = await Server.directing.create(@earlier?.id, form)
       form.reset()
       router.push("/rounds/{id}")
     }
