@@ -5,7 +5,7 @@ import server/backend { User }
 import server/private_rows { Private }
 import ./names
 import ./roles { Role }
-import ./rows { Guess, Intent, Round, Sketch, Stage }
+import ./rows { Guess, Intent, Mark, Round, Sketch, Stage }
 import ./state { State }
 
 pub fn is_director(user: User) -> Bool { user.role >= Role.director.rank() }
@@ -42,6 +42,20 @@ pub fn intent(db: State, user_id: Str, round_id: Str, number: Int) -> Intent? {
   }
 
   stored = try db.intents.get((round_id, number))
+  if stored.owner != user_id and db.rounds.get(round_id)?.stage != :closed { return none }
+  stored.read(private_rows.read_as(stored.owner))
+}
+
+// A mark is as secret as an intent. Returns none too if the round follows no other.
+pub fn mark(db: State, user_id: Str, round_id: Str, number: Int) -> Mark? {
+  claim (result is not none)
+    == (db.marks.row((round_id, number)) is some(saved)
+      and (saved.owner == user_id or db.rounds.row(round_id)?.stage == :closed))
+  claim if result is some(seen) {
+    db.marks.row((round_id, number)) is some(saved) and saved == Private(saved.owner, seen)
+  }
+
+  stored = try db.marks.get((round_id, number))
   if stored.owner != user_id and db.rounds.get(round_id)?.stage != :closed { return none }
   stored.read(private_rows.read_as(stored.owner))
 }
@@ -156,18 +170,19 @@ pub fn guess(db: State, user_id: Str, key: (Text, Text, Int)) -> Guess? {
 
 // Whether the two have the same rows, as far as this user can tell without reading a guess.
 pub spec fn agree_but_for_guesses(a: State, b: State, user: User) -> Bool {
-  identical(b, State { ..a, intents: b.intents, guesses: b.guesses })
+  identical(b, State { ..a, intents: b.intents, marks: b.marks, guesses: b.guesses })
     and every key: (Text, Text, Int) {
       (a.guesses.row(key) is none) == (b.guesses.row(key) is none)
     }
     and every round_id: Text {
       every number: Int {
         identical(intent(a, user.id, round_id, number), intent(b, user.id, round_id, number))
+          and identical(mark(a, user.id, round_id, number), mark(b, user.id, round_id, number))
       }
     }
 }
 
-// Whether the two differ only inside intents and guesses that are hidden from this user.
+// Whether the two differ only inside intents, marks and guesses that are hidden from this user.
 pub spec fn agree_but_for_secrets(a: State, b: State, user: User) -> Bool {
   agree_but_for_guesses(a, b, user)
     and every round_id: Text {

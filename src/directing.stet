@@ -172,10 +172,12 @@ export mutation delete(_director: Staff, edit db: State, id: Text, stakes: Seen<
   stakes.check_unchanged(Stakes { stage: round.stage, is_followed: db.is_followed(id) })
   for later_id in db.rounds.all_with_key(it => it.follows, id).keys() {
     _ = db.rounds.update(later_id, later => { later.follows = none })
+    _ = db.marks.remove_range(:under(later_id))
   }
 
   db.rounds.remove(id)
   _ = db.sketches.remove_range(:under(id))
   _ = db.intents.remove_range(:under(id))
+  _ = db.marks.remove_range(:under(id))
   _ = db.guesses.remove_range(:under(id))
 }

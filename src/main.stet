@@ -18,8 +18,8 @@ import ./routes
 import ./secrets
 import ./state { database }
 
-// Nothing else can look inside a saved intent or guess.
-claim never uses private_rows.read_as except [access.intent, access.guess]
+// Nothing else can look inside a saved intent, mark or guess.
+claim never uses private_rows.read_as except [access.intent, access.mark, access.guess]
 
 fn main() {
   system.private_file_modes()  // so that this machine's other users can't read what it saves

@@ -57,6 +57,9 @@ pub data Picture { id: Text, file: SavedFile }
 // What a sketch is meant to suggest, and what its artist hopes will give that away.
 pub data Intent { role: RoleName, clues: Remark = "" }
 
+// The number of the sketch in the earlier round that this is a redraw of, if any.
+pub data Mark { redraw_of: Number? }
+
 // ## Guesses
 
 // The role that someone chose for a sketch, and what made them think so.

@@ -85,6 +85,20 @@ pub fn Change.wall_changes_in_pinning(self) -> Bool {
     )
 }
 
+// A mark is only removed along with its sketch, or once its round follows no other.
+pub fn Change.marks_are_own_and_made_in_pinning(self) -> Bool {
+  @after.marks.all_changes(@before.marks, (key, _, new_mark) => {
+    is_following = @after.rounds.get(key.0)?.follows is not none
+    match new_mark {
+      some(mark) => is_following
+        and mark.owner == @user_id
+        and @after.sketches.get(key)?.artist_id == @user_id
+        and @may_write(key.0, :pinning, false)
+      none => not is_following or not @after.sketches.has(key)
+    }
+  })
+}
+
 // A round's rows change at just one stage, apart from being removed along with it.
 fn Change.may_write(self, round_id: Str, stage: Stage, is_removal: Bool) -> Bool {
   match @after.rounds.get(round_id) {
@@ -171,12 +185,15 @@ pub fn Change.closing_settles_who_counts(self, accounts: Members) -> Bool {
 }
 
 pub fn Change.rounds_go_whole(self) -> Bool {
-  @after.rounds.all_changes(@before.rounds, (id, _, round) => {
-    round is not none
-      or (@after.sketches.count_under(id) == 0
+  @after.rounds.all_changes(@before.rounds, (id, old_round, new_round) => {
+    match new_round {
+      some(round) => round.follows == old_round?.follows or old_round is none or @after.marks.count_under(id) == 0
+      none => @after.sketches.count_under(id) == 0
         and @after.intents.count_under(id) == 0
+        and @after.marks.count_under(id) == 0
         and @after.guesses.count_under(id) == 0
-        and not @after.is_followed(id))
+        and not @after.is_followed(id)
+    }
   })
 }
 
@@ -218,6 +235,23 @@ pub fn sketches_have_intents(before: State, after: State) -> Bool {
 
 fn is_paired(db: State, key: (Text, Int)) -> Bool {
   db.sketches.get(key)?.artist_id == db.intents.get(key)?.owner
+}
+
+// An original is in a closed round, so only the redraw's side can change.
+pub fn redraws_match_their_originals(before: State, after: State) -> Bool {
+  after.marks.all_changes(before.marks, (key, _, _) => matches_its_original(after, key))
+    and after.intents.all_changes(before.intents, (key, _, _) => matches_its_original(after, key))
+}
+
+fn matches_its_original(db: State, key: (Text, Int)) -> Bool {
+  artist_id = db.marks.get(key)?.owner else return true
+  earlier_id = db.rounds.get(key.0)?.follows else return true
+  original = access.mark(db, artist_id, key.0, key.1)?.redraw_of else return true
+  db.sketches.get(key)?.artist_id == artist_id
+    and db.sketches.get((earlier_id, original))?.artist_id == artist_id
+    and access.intent(db, artist_id, key.0, key.1) is some(now)
+    and access.intent(db, artist_id, earlier_id, original) is some(was)
+    and names.key(now.role) == names.key(was.role)
 }
 
 // This reads every team, so it's skipped unless one was saved.

@@ -4,25 +4,39 @@ import server/backend { Tx, User }
 import server/private_rows { Private }
 import ./access
 import ./account
+import ./redraws
 import ./role_list
 import ./roles { Role }
-import ./rows { Number, Remark, RoleName, Sketch }
+import ./rows { Mark, Number, Remark, RoleName, Round, Sketch }
 import ./state { State }
 
 // Which sketch someone is looking at. A number can be used again once its sketch is taken down.
 pub data Pin { id: Text, round_id: Text, number: Number }
 
-// The page's copy of `rows.Intent`.
-pub data Intent { role: RoleName, clues: Remark = "" }
+// The page's copy of `rows.Intent` and `rows.Mark`, which an artist edits together.
+pub data Intent { role: RoleName, clues: Remark = "", redraw_of: Number? = none }
 
-fn shown(saved: rows.Intent) -> Intent {
-  claim result.role == saved.role and result.clues == saved.clues
+// Gives none while it's a secret from this user.
+fn shown(db: State, user_id: Str, round_id: Str, number: Int) -> Intent? {
+  claim match access.intent(db, user_id, round_id, number) {
+    some(saved) => result is some(seen)
+      and seen.role == saved.role
+      and seen.clues == saved.clues
+      and seen.redraw_of == access.mark(db, user_id, round_id, number)?.redraw_of
+    none => result is none
+  }
 
-  Intent { role: saved.role, clues: saved.clues }
+  saved = try access.intent(db, user_id, round_id, number)
+  redraw_of = access.mark(db, user_id, round_id, number)?.redraw_of
+  Intent { role: saved.role, clues: saved.clues, redraw_of }
 }
 
-fn sealed(artist_id: Str, intent: Intent) -> Private<rows.Intent> {
-  Private(artist_id, rows.Intent { role: intent.role, clues: intent.clues })
+fn save(edit db: State, artist_id: Str, round: Round, pin: Pin, intent: Intent) {
+  key = (Text(pin.round_id), Int(pin.number))
+  db.intents.put(key, Private(artist_id, rows.Intent { role: intent.role, clues: intent.clues }))
+  if round.follows is not none {
+    db.marks.put(key, Private(artist_id, Mark { redraw_of: intent.redraw_of }))
+  }
 }
 
 // A sketch, with only as much as the user may know of it.
@@ -43,7 +57,7 @@ export query wall(user: User, db: State, round_id: Text) -> List<Card> {
   claim if succeeds {
     result.size == hung.size and every i, card in result {
       card.pin.number == hung[i].number
-        and card.intent == access.intent(db, user.id, round_id, hung[i].number).map(shown)
+        and card.intent == shown(db, user.id, round_id, hung[i].number)
     }
   }
 
@@ -70,7 +84,7 @@ export query wall(user: User, db: State, round_id: Text) -> List<Card> {
     } else {
       none
     },
-    intent: access.intent(db, user.id, round_id, sketch.number).map(shown),
+    intent: shown(db, user.id, round_id, sketch.number),
     is_mine: sketch.artist_id == user.id,
     may_take_down: stage is :pinning and access.may_take_down(user.id, user.role, sketch),
   })
@@ -87,11 +101,13 @@ export mutation pin(
   number: Number,
   intent: Intent,
 ) -> Pin {
-  // Anyone with a team can pin under a free number, and the role is saved as they gave it.
+  // Anyone with a team can pin under a free number, and the role and any mark are saved as they
+  // gave them.
   claim succeeds
     == ((old db).rounds.row(round_id) is some(its_round)
       and its_round.stage is :pinning
       and its_round.setup.roles.has(intent.role)
+      and redraws.may_mark(old db, tx.user_id, its_round, intent.role, intent.redraw_of)
       and (old db).teams.row(tx.user_id) is not none
       and (old db).sketches.row((round_id, number)) is none)
   claim if succeeds {
@@ -101,13 +117,14 @@ export mutation pin(
   round = access.round_to_pin(db, round_id)
   if not db.teams.has(tx.user_id) { fail calls.forbidden(access.no_team) }
   role_list.check_offered(round.setup.roles, intent.role)
+  redraws.check_mark(db, tx.user_id, round, intent.role, intent.redraw_of)
   if db.sketches.has((round_id, number)) {
     fail calls.invalid("Another sketch already has number {number}.", field: "number")
   }
 
   sketch = Sketch { id: tx.new_id(), number, artist_id: tx.user_id }
   db.sketches.put((round_id, number), sketch)
-  db.intents.put((round_id, number), sealed(tx.user_id, intent))
+  save(edit db, tx.user_id, round, pin_of(round_id, sketch), intent)
   pin_of(round_id, sketch)
 }
 
@@ -121,25 +138,31 @@ export mutation change_intent(
     is_saved(db, tx.user_id, (Text(pin.round_id), Int(pin.number)), result)
   }
 
-  // What's saved is what was typed, both the role and the clues.
+  // What's saved is what was typed, be it the role, the clues or the mark.
   claim if succeeds {
-    access.intent(old db, old tx.user_id, pin.round_id, pin.number) is some(was)
-      and result == change.over(shown(was))
+    shown(old db, old tx.user_id, pin.round_id, pin.number) is some(was)
+      and result == change.over(was)
   }
 
   round = access.round_to_pin(db, pin.round_id)
   access.check_is_artist(tx.user_id, pinned(db, pin))
-  saved = access.intent(db, tx.user_id, pin.round_id, pin.number)
-    else panic("an artist may see their own intent")
+  saved =
+    shown(db, tx.user_id, pin.round_id, pin.number) else panic("an artist may see their own intent")
 
-  intent = change.over(shown(saved))
+  intent = change.over(saved)
   role_list.check_offered(round.setup.roles, intent.role)
-  db.intents.put((pin.round_id, pin.number), sealed(tx.user_id, intent))
+  redraws.check_mark(db, tx.user_id, round, intent.role, intent.redraw_of)
+  save(edit db, tx.user_id, round, pin, intent)
   intent
 }
 
 spec fn is_saved(db: State, artist_id: Str, key: (Text, Int), intent: Intent) -> Bool {
   db.intents.row(key) == Private(artist_id, rows.Intent { role: intent.role, clues: intent.clues })
+    and if db.rounds.row(key.0)?.follows is none {
+      intent.redraw_of is none
+    } else {
+      db.marks.row(key) == Private(artist_id, Mark { redraw_of: intent.redraw_of })
+    }
 }
 
 export mutation take_down(edit db: State, edit tx: Tx, pin: Pin) {
@@ -150,6 +173,7 @@ export mutation take_down(edit db: State, edit tx: Tx, pin: Pin) {
 
   db.sketches.remove((pin.round_id, pin.number))
   db.intents.remove((pin.round_id, pin.number))
+  db.marks.remove((pin.round_id, pin.number))
 }
 
 // Refuses a screen that's out of date, even if another sketch has taken the number since.

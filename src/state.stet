@@ -7,7 +7,7 @@ import server/private_rows { Private }
 import server/saved_state
 import server/store
 import ./roles { Role }
-import ./rows { Guess, Intent, Round, Sketch, TeamName, UserName }
+import ./rows { Guess, Intent, Mark, Round, Sketch, TeamName, UserName }
 import ./rules
 
 pub type State {
@@ -21,6 +21,9 @@ pub type State {
   // By round and number. An intent belongs to its sketch's artist.
   pub sketches: store.Table<(Text, Int), Sketch> = store.Table(),
   pub intents: store.Table<(Text, Int), Private<Intent>> = store.Table(),
+
+  // Every sketch in a round that follows another has one, so having one gives nothing away.
+  pub marks: store.Table<(Text, Int), Private<Mark>> = store.Table(),
 
   // By round, guesser and number, so nobody can have two guesses for one sketch.
   pub guesses: store.Table<(Text, Text, Int), Private<Guess>> = store.Table(),
@@ -95,7 +98,7 @@ pub State is saved_state.Stored {
   // nothing is saved. Each `proved require` has `stet prove` show that no mutation breaks one.
   fn rules(before: State, after: State, edit tx: saved_state.Tx) {
     // A new table won't compile until it's listed here, so that it isn't left without a rule.
-    State { names: _, teams: _, rounds: _, sketches: _, intents: _, guesses: _ } = after
+    State { names: _, teams: _, rounds: _, sketches: _, intents: _, marks: _, guesses: _ } = after
     change = rules.Change { before, after, user_id: tx.user_id, role: tx.role }
 
     tx.guard_rule("only an art director can set someone else's name", change.names_are_own())
@@ -131,6 +134,12 @@ pub State is saved_state.Stored {
     wall_stays =
       tx.keeps_rule("the wall only changes during pinning", change.wall_changes_in_pinning())
     proved require wall_stays
+
+    own_marks = tx.keeps_rule(
+      "a mark is its artist's, and is fixed once guessing has begun",
+      change.marks_are_own_and_made_in_pinning(),
+    )
+    proved require own_marks
 
     roles_stay =
       tx.keeps_rule("a role that may be in use stays on the list", change.roles_stay_listed())
@@ -182,6 +191,12 @@ pub State is saved_state.Stored {
       rules.sketches_have_intents(before, after),
     )
     proved require paired
+
+    redrawn = checks.keeps_rule(
+      "a redraw has the same artist and role as its original",
+      rules.redraws_match_their_originals(before, after),
+    )
+    proved require redrawn
 
     listed_once =
       checks.keeps_rule("no round lists a role twice", rules.roles_are_listed_once(before, after))

@@ -237,11 +237,22 @@ fn force_next_pass(edit current: State, stage: Stage = :pinning) {
   current.rounds.put("s", Round { ..round_at(stage), follows: "r" })
 }
 
-// Has round "r" closed, and "s" following it.
+// Round "r" is closed, with Ann's healer, Bo's healer and Ann's mage. In "s", which follows it, Ann
+// has pinned a redraw of the first as number 5.
 fn two_passes(stage: Stage) -> State {
   var current = sample(:closed)
+  force_pin(edit current, 2, "bo")
+  force_pin(edit current, 3, "ann")
+  current.intents.put(("r", 3), Private("ann", Intent { role: "Mage" }))
   force_next_pass(edit current, stage)
+  current.sketches.put(("s", 5), Sketch { id: "s5", number: 5, artist_id: "ann" })
+  current.intents.put(("s", 5), Private("ann", Intent { role: "Healer" }))
+  force_mark(edit current, "ann", 1)
   current
+}
+
+fn force_mark(edit current: State, owner: Str, redraw_of: Number?) {
+  current.marks.put(("s", 5), Private(owner, Mark { redraw_of }))
 }
 
 test "a round follows a closed one, until that's deleted" {
@@ -259,13 +270,46 @@ test "a round follows a closed one, until that's deleted" {
   }
 }
 
-test "no round is left following a deleted one" {
-  is_released = each(false, true)
+test "no round is left following a deleted one, or with marks that name its sketches" {
+  (is_released, is_unmarked) = each((false, false), (true, false), (true, true))
   deleting = broken_from(two_passes(:pinning), "dee", director, db => {
     db.rounds.remove("r")
-    force_take_down(edit db)
+    _ = (db.sketches.remove_range(:under("r")), db.intents.remove_range(:under("r")))
     if is_released { db.rounds.put("s", round_at(:pinning)) }
+    if is_unmarked { db.marks.remove(("s", 5)) }
   })
 
-  expect deleting == if is_released { "" } else { "a deleted round leaves nothing behind" }
+  expect deleting == if is_unmarked { "" } else { "a deleted round leaves nothing behind" }
+}
+
+test "a mark is its artist's, and is fixed once guessing has begun" {
+  (rule, stage) = ("a mark is its artist's", each(Stage.pinning, Stage.guessing, Stage.closed))
+  before = two_passes(stage)
+  expect broken_from(before, "ann", db => force_mark(edit db, "ann", none)).contains(rule)
+    == (stage is not :pinning)
+  expect broken_from(before, "ann", db => db.marks.remove(("s", 5))).contains(rule)
+  for owner in ["ann", "dee"] {
+    expect broken_from(before, "dee", director, db => force_mark(edit db, owner, none))
+      .contains(rule)
+  }
+
+  // This round follows none.
+  marking =
+    broken_by(:pinning, "ann", db => db.marks.put(("r", 1), Private("ann", Mark { redraw_of: 1 })))
+  expect marking.contains(rule)
+}
+
+test "a redraw has the same artist and role as its original" {
+  (rule, before) = ("same artist and role", two_passes(:pinning))
+  original: Number = each(2, 3, 4)
+  expect broken_from(before, "ann", db => force_mark(edit db, "ann", original)).contains(rule)
+
+  as_mage = Private("ann", Intent { role: "Mage" })
+  expect broken_from(before, "ann", db => db.intents.put(("s", 5), as_mage)).contains(rule)
+  changing_both = broken_from(before, "ann", db => {
+    db.intents.put(("s", 5), as_mage)
+    force_mark(edit db, "ann", 3)
+  })
+
+  expect changing_both == ""
 }

@@ -1,0 +1,51 @@
+// Which sketch of the earlier round a sketch may be marked as a redraw of.
+import calls
+import ./access
+import ./names
+import ./rows { Number, RoleName, Round }
+import ./state { State }
+
+// Refuses unless the artist may mark a sketch that's meant as `role` as a redraw of `original`.
+pub fn check_mark(db: State, artist_id: Str, round: Round, role: RoleName, original: Number?) {
+  proved require round.setup.roles.has(role)
+  claim succeeds == may_mark(db, artist_id, round, role, original)
+
+  number = original else return
+  earlier_id = round.follows else fail bad_mark("This round doesn't follow another.")
+  if db.sketches.get((earlier_id, number))?.artist_id != artist_id {
+    fail bad_mark("Number {number} in the last pass isn't one of your sketches.")
+  }
+
+  was = access.intent(db, artist_id, earlier_id, number) else fail calls.not_found()
+  listed = as_listed(round, was.role)
+    else fail bad_mark("Number {number} was meant as “{was.role}”, which this round doesn't list.")
+
+  if names.key(role) != names.key(was.role) {
+    fail calls.invalid(
+      "A redraw of number {number} has to be meant as “{listed}”, as that was.",
+      field: "role",
+    )
+  }
+}
+
+fn bad_mark(message: Str) -> calls.CallError { calls.invalid(message, field: "redraw_of") }
+
+// Gives an earlier round's role as this round spells it.
+fn as_listed(round: Round, role: RoleName) -> RoleName? {
+  copy round.setup.roles.first_where(listed => names.key(listed) == names.key(role))
+}
+
+pub spec fn may_mark(
+  db: State,
+  artist_id: Str,
+  round: Round,
+  role: RoleName,
+  original: Number?,
+) -> Bool {
+  if original is some(number) {
+    round.follows is some(earlier_id)
+      and db.sketches.row((earlier_id, number))?.artist_id == artist_id
+      and access.intent(db, artist_id, earlier_id, number) is some(was)
+      and names.key(was.role) == names.key(role)
+  }
+}

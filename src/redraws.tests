@@ -1,0 +1,108 @@
+import server/scenarios { TestClient }
+import ./directing
+import ./main { play }
+import ./sketches { Intent }
+import ./studio { new_round, opening, pin, refusal }
+import ./two_passes { Passes, before_pinning, editing, pass, redrawing, with_redraws }
+
+with scenarios
+
+// Gives a line for each sketch whose intent this person is sent.
+fn intents_for(person: TestClient, round_id: Str) -> List<Text> {
+  person.send(Server.sketches.wall(round_id)).filter_map(card => {
+    intent = try card.intent
+    mark = intent.redraw_of.map(original => " of {original}") else ""
+    some("{card.pin.number} {intent.role}{mark}")
+  })
+}
+
+test "an artist adds, changes and removes a mark, which nobody else is sent" {
+  play(() => {
+    Passes { second, director, ann, bo, .. } = with_redraws()
+    expect intents_for(ann, second) == ["5 Guard of 3", "7 Healer of 1", "8 Healer of 1"]
+    expect intents_for(bo, second) == ["6 Mage of 2"] and intents_for(director, second) == []
+
+    _ = ann.send(editing(ann, second, 5, Intent { role: "Healer", redraw_of: 1 }))
+    _ = ann.send(editing(ann, second, 7, Intent { role: "Healer" }))
+    _ = pin(ann, second, 9, "Guard")
+    _ = ann.send(editing(ann, second, 9, Intent { role: "Guard", redraw_of: 3 }))
+    expect intents_for(ann, second)
+      == ["5 Healer of 1", "7 Healer", "8 Healer of 1", "9 Guard of 3"]
+  })
+}
+
+test "a redraw of someone else's sketch, or as another role, is refused" {
+  play(() => {
+    Passes { second, ann, .. } = with_redraws()
+    expect refusal(ann, redrawing(second, 9, "Mage", 2))
+      == "Number 2 in the last pass isn't one of your sketches."
+    expect refusal(ann, redrawing(second, 9, "Guard", 5))
+      == "Number 5 in the last pass isn't one of your sketches."
+
+    another_role = "A redraw of number 1 has to be meant as “Healer”, as that was."
+    expect refusal(ann, redrawing(second, 9, "Mage", 1)) == another_role
+    expect refusal(ann, editing(ann, second, 7, Intent { role: "Mage", redraw_of: 1 }))
+      == another_role
+    expect refusal(ann, redrawing(new_round().1, 9, "Healer", 1))
+      == "This round doesn't follow another."
+  })
+}
+
+test "an original's role has to be listed, though it may be spelled another way" {
+  play(() => {
+    Passes { first, director, ann, .. } = before_pinning()
+    other = director.send(Server.directing.create(first, pass("Other", ["HEALER", "Mage"])))
+    _ = ann.send(redrawing(other, 1, "HEALER", 1))
+    expect intents_for(ann, other) == ["1 HEALER of 1"]
+    expect refusal(ann, redrawing(other, 2, "Mage", 3))
+      == "Number 3 was meant as “Guard”, which this round doesn't list."
+  })
+}
+
+test "once guessing opens, no mark is added, changed or removed" {
+  play(() => {
+    Passes { second, director, ann, .. } = with_redraws()
+    _ = pin(ann, second, 9, "Healer")
+    director.send(opening(director, second))
+    edits: List<(Number, Intent)> = [
+      (9, Intent { role: "Healer", redraw_of: 1 }),
+      (7, Intent { role: "Guard", redraw_of: 3 }),
+      (7, Intent { role: "Healer" }),
+    ]
+    for (number, intent) in edits {
+      expect refusal(ann, editing(ann, second, number, intent)).starts_with("Pinning is over")
+    }
+  })
+}
+
+test "a mark doesn't pass to the next sketch that has its number" {
+  play(() => {
+    Passes { second, director, bo, .. } = with_redraws()
+    director.send(Server.sketches.take_down(director.send(Server.sketches.wall(second))[0].pin))
+    _ = pin(bo, second, 5, "Guard")
+    expect intents_for(bo, second) == ["5 Guard", "6 Mage of 2"]
+  })
+}
+
+test "deleting a round leaves ordinary sketches in each that follows it, at any stage" {
+  play(() => {
+    passes = with_redraws()
+    Passes { first, second, director, ann, .. } = passes
+    other = director.send(Server.directing.create(first, pass("Other")))
+    _ = ann.send(redrawing(other, 4, "Healer", 1))
+    steps = each(0..3)
+    if steps > 0 { director.send(opening(director, second)) }
+    if steps > 1 { director.send(Server.directing.close(second)) }
+
+    passes.delete(first)
+    expect intents_for(ann, second)
+      == if steps > 1 {
+        ["5 Guard", "6 Mage", "7 Healer", "8 Healer"]
+      } else {
+        ["5 Guard", "7 Healer", "8 Healer"]
+      }
+
+    expect intents_for(ann, other) == ["4 Healer"]
+    expect refusal(ann, redrawing(other, 9, "Healer", 1)) == "This round doesn't follow another."
+  })
+}
