@@ -1,9 +1,24 @@
 // Which sketch of the earlier round a sketch may be marked as a redraw of.
 import calls
+import server/backend { User }
 import ./access
 import ./names
 import ./rows { Number, RoleName, Round }
+import ./sketches { Card, Intent }
 import ./state { State }
+
+// `listed_as` is its role as the later round spells it, or none if that doesn't list it.
+pub data Original { card: Card, intent: Intent, listed_as: RoleName? }
+
+// Gives the user's own sketches from the round that this one follows.
+export query originals(user: User, db: State, round_id: Text) -> List<Original> {
+  round = access.round(db, round_id)
+  earlier_id = round.follows else return []
+  sketches.wall(user, db, earlier_id).filter(card => card.is_mine).map(card => {
+    intent = card.intent else panic("an artist may see their own intent")
+    Original { card, intent, listed_as: as_listed(round, intent.role) }
+  })
+}
 
 // Refuses unless the artist may mark a sketch that's meant as `role` as a redraw of `original`.
 pub fn check_mark(db: State, artist_id: Str, round: Round, role: RoleName, original: Number?) {

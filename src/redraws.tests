@@ -1,5 +1,7 @@
-import server/scenarios { TestClient }
+import test_tabs { BrowserTab, css }
+import server/scenarios { TestClient, becomes_true }
 import ./directing
+import ./account { signed_in }
 import ./main { play }
 import ./sketches { Intent }
 import ./studio { new_round, opening, pin, refusal }
@@ -104,5 +106,112 @@ test "deleting a round leaves ordinary sketches in each that follows it, at any 
 
     expect intents_for(ann, other) == ["4 Healer"]
     expect refusal(ann, redrawing(other, 9, "Healer", 1)) == "This round doesn't follow another."
+  })
+}
+
+// ## Through the page
+
+const clues = "What should give it away"
+
+fn pinning_tab(artist: TestClient, round_id: Str) -> BrowserTab {
+  tab = artist.open_tab("/rounds/{round_id}")
+  tab.click("Pin a sketch")
+  tab
+}
+
+fn choose(tab: BrowserTab, original: Str) {
+  tab.click(css("#original"))
+  tab.click(css("[role=option]", text: original))
+}
+
+test "choosing an original fills in the form, and its own number is warned of but accepted"
+    with test_tabs {
+  play(() => {
+    Passes { second, ann, .. } = before_pinning()
+    tab = pinning_tab(ann, second)
+    tab.type("Number", "4")
+    tab.click(css("#original"))
+    expect tab.texts(css("[role=option]")) == ["Not a redraw", "No. 1, Healer", "No. 3, Guard"]
+    tab.click(css("[role=option]", text: "No. 1, Healer"))
+    expect tab.value("Meant to suggest") == "Healer" and tab.value(clues) == "Satchel"
+
+    warning = "The original was number 1 too, so guessers may remember it."
+    expect not tab.is_visible(warning)
+    tab.type("Number", "1")
+    expect tab.is_visible(warning)
+    tab.click("Pin it")
+    expect tab.texts(css(".sketch h3, .secret")) == ["No. 1", "Meant as Healer", "Redraw of No. 1"]
+    tab.click("Edit number 1")
+    expect tab.is_visible(warning)
+  })
+}
+
+test "clues that were typed stay, and those that were filled in follow the original"
+    with test_tabs {
+  play(() => {
+    Passes { second, ann, .. } = before_pinning()
+    tab = pinning_tab(ann, second)
+    choose(tab, "No. 1, Healer")
+    choose(tab, "No. 3, Guard")
+    expect tab.value("Meant to suggest") == "Guard" and tab.value(clues) == ""
+    tab.type(clues, "Bandages")
+    choose(tab, "No. 1, Healer")
+    expect tab.value("Meant to suggest") == "Healer" and tab.value(clues) == "Bandages"
+  })
+}
+
+test "an artist is told why a redraw can't change its role, and can remove the mark"
+    with test_tabs {
+  play(() => {
+    Passes { second, ann, .. } = with_redraws()
+    tab = ann.open_tab("/rounds/{second}")
+    tab.click("Edit number 7")
+    tab.type("Meant to suggest", "Mage")
+    tab.click("Save")
+    expect tab.is_visible("A redraw of number 1 has to be meant as “Healer”, as that was.")
+    choose(tab, "Not a redraw")
+    tab.click("Save")
+    tab.click("Edit number 8")
+    choose(tab, "Not a redraw")
+    tab.click("Save")
+    tab.click("Edit number 7")
+    choose(tab, "No. 3, Guard")
+    tab.click("Save")
+    expect intents_for(ann, second) == ["5 Guard of 3", "7 Guard of 3", "8 Healer"]
+  })
+}
+
+test "the form fills in this round's spelling, and says which originals it can't take"
+    with test_tabs {
+  play(() => {
+    Passes { first, director, ann, .. } = before_pinning()
+    other = director.send(Server.directing.create(first, pass("Other", ["HEALER", "Mage"])))
+    tab = pinning_tab(ann, other)
+    tab.click(css("#original"))
+    expect tab.is_disabled("No. 3, Guard This round doesn't list that role.")
+    tab.click(css("[role=option]", text: "No. 1, Healer"))
+    tab.click("Pin it")
+    expect intents_for(ann, other) == ["1 HEALER of 1"]
+  })
+}
+
+test "someone with no original to choose isn't asked for one" with test_tabs {
+  play(() => {
+    Passes { second, ann, .. } = before_pinning()
+    expect not pinning_tab(signed_in("Cy"), second).is_visible("Redraw of")
+    expect not pinning_tab(ann, new_round().1).is_visible("Redraw of")
+  })
+}
+
+test "a form that's open when the earlier round is deleted saves an ordinary sketch"
+    with test_tabs {
+  play(() => {
+    passes = before_pinning()
+    tab = pinning_tab(passes.ann, passes.second)
+    choose(tab, "No. 1, Healer")
+    passes.delete(passes.first)
+    expect becomes_true(15s, () => not tab.is_visible("Redraw of"))
+    tab.click("Pin it")
+    expect intents_for(passes.ann, passes.second) == ["1 Healer"]
   })
 }

@@ -9,6 +9,7 @@ import ./guessing
 import ./people
 import ./pictures
 import ./portfolio
+import ./redraws
 import ./reset
 import ./results
 import ./rounds
@@ -31,6 +32,7 @@ pub fn add(edit router: backend.Router) {
   people.add_routes(edit router)
   pictures.add_routes(edit router)
   portfolio.add_routes(edit router)
+  redraws.add_routes(edit router)
   reset.add_routes(edit router)
   results.add_routes(edit router)
   rounds.add_routes(edit router)

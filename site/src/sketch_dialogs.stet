@@ -4,11 +4,12 @@ import widgets/dialog
 import ../../src/rows { RoleList }
 import ../../src/sketches { Card, Intent, Pin }
 import ./layout { Field }
+import ./original_field { OriginalField }
 import ./picture_upload { PictureField }
 
 pub view PinDialog(round_id: Text, roles: RoleList, cards: List<Card>, on.close) {
   // This doesn't follow the wall, since the artist may already have written it on their sketch.
-  var number = first_free_number(cards)
+  var number: Int? = first_free_number(cards)
   var draft = Draft<Intent>.blank()
   var picture: File? = none
 
@@ -25,9 +26,10 @@ pub view PinDialog(round_id: Text, roles: RoleList, cards: List<Card>, on.close)
     >
       <h2>"Pin a sketch"</h2>
       <div class="hinted">
-        <Field label="Number" name="number" type="number" value={@number} required/>
+        <Field label="Number" name="number" type="number" value={edit @number} required/>
         <small>"Write this number on the sketch, and nothing that names its role."</small>
       </div>
+      <OriginalField intent={edit @draft} round_id={round_id} number={@number}/>
       <IntentFields intent={edit @draft} roles={roles}/>
       <PictureField file={edit @picture}/>
       <footer>
@@ -57,6 +59,7 @@ pub view IntentDialog(pin: Pin, intent: Intent, roles: RoleList, on.close) {
       }
     >
       <h2>"Number {pin.number}"</h2>
+      <OriginalField intent={edit @draft} round_id={pin.round_id} number={pin.number}/>
       <IntentFields intent={edit @draft} roles={roles}/>
       <footer>
         <button class="primary">"Save"</button>

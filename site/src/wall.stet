@@ -71,6 +71,9 @@ view WallCard(round: Summary, card: Card) {
     </div>
     if card.intent is some(intent) {
       <p class="secret"><Icon name={icons.lock}/>"Meant as {intent.role}"</p>
+      if intent.redraw_of is some(original) {
+        <p class="secret"><Icon name={icons.repeat}/>"Redraw of No. {original}"</p>
+      }
       if @is_editing {
         <IntentDialog
           pin={card.pin}

@@ -1,0 +1,77 @@
+// Where an artist chooses which of their sketches from the last pass this one is a redraw of.
+import editing { Draft }
+import widgets/menus
+import ../../src/redraws { Original }
+import ../../src/sketches { Intent }
+
+// `number` is that of the new sketch. This shows nothing to someone who has no original to choose.
+pub view OriginalField(edit intent: Draft<Intent>, round_id: Text, number: Int?) {
+  live originals = Server.redraws.originals(round_id)
+  live marked = @intent.redraw_of.value()
+  live chosen = @originals?.first_where(it => it.card.pin.number == @marked)
+
+  // Clues that were only filled in give way to the next original's.
+  var filled_clues = ""
+
+  fn choose(original: Original) {
+    @intent.redraw_of.set(original.card.pin.number)
+    if original.listed_as is some(role) { @intent.role.set(role) }
+    if @intent.clues.text().is_blank() or @intent.clues.text() == @filled_clues {
+      @intent.clues.set(original.intent.clues)
+      @filled_clues = original.intent.clues
+    }
+  }
+
+  // Once the earlier round is deleted there's no field to remove the mark with.
+  task forget_a_deleted_original {
+    run while @originals is not none and @marked is not none and @chosen is none
+
+    @intent.redraw_of.set(none)
+  }
+
+  if @originals is some(originals) and not originals.is_empty() {
+    <div class="hinted" form-part={edit @intent.redraw_of}>
+      <label for="original">"Redraw of"</label>
+      <menus.Select id="original" class="original">
+        view label() {
+          if @chosen is some(chosen) { <Choice original={chosen}/> } else { "Not a redraw" }
+        }
+        <menus.Option selected={@chosen is none} on.click={@intent.redraw_of.set(none)}>
+          "Not a redraw"
+        </menus.Option>
+        for original in originals key original.card.pin.id {
+          <menus.Option
+            class="original"
+            selected={original.card.pin.number == @marked}
+            disabled={original.listed_as is none}
+            on.click={choose(original)}
+          >
+            <Choice original={original}/>
+          </menus.Option>
+        }
+      </menus.Select>
+      <small>"One of your sketches from the last pass. Only you can see this until the round closes."</small>
+      if @marked is some(marked) and number == marked {
+        <p class="alert warning" role="status">
+          "The original was number {marked} too, so guessers may remember it."
+        </p>
+      }
+    </div>
+  }
+}
+
+view Choice(original: Original) {
+  live pin = original.card.pin
+
+  <span class="choice">
+    <span class="thumbnail" aria-hidden="true">
+      if original.card.picture_id is some(id) {
+        <img src="/pictures/{@pin.round_id}/{id}" alt="" loading="lazy"/>
+      }
+    </span>
+    <span>
+      "No. {@pin.number}, {original.intent.role}"
+      if original.listed_as is none { <small>" This round doesn't list that role."</small> }
+    </span>
+  </span>
+}
