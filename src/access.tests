@@ -10,7 +10,7 @@ import ./main { play }
 import ./people { invited }
 import ./pictures { upload }
 import ./rows { Remark }
-import ./studio { new_round, on_team, opening, pin }
+import ./studio { new_round, on_team, opening, pin, village }
 import ./teams
 import ./sketches { Intent }
 
@@ -20,12 +20,14 @@ test "each route keeps users apart" with scenarios {
   set_time_limit(5m)
   access_test.run(play, set_up_users, [
     :shared("/_calls/account/join"),
+    :shared("/_calls/passes/compare"),
     :shared("/_calls/reset/*"),
     :shared("/_calls/results/of"),
     :shared("/_calls/rounds/*"),
     :shared("/_calls/teams/list"),
     :shared("/pictures/*"),
     :shared_input("/_calls/sketches/*", "round_id"),
+    :shared_input("/_calls/redraws/originals", "round_id"),
     :shared_input("/_calls/guessing/*", "round_id"),
     :shared_input("/_calls/guessing/*", "id"),
   ])
@@ -68,6 +70,7 @@ fn set_up_users(name: Str) -> Customer {
   ((clerk, _), (leaver, leaver_id)) =
     (invited("clerk-{name}", :director), invited("left-{name}", :director))
   pin_and_guess(user, admin, name)
+  redraw(user, admin)
   Customer {
     people: [user],
     staff: [copy admin, copy clerk],  // They may see every user's data.
@@ -91,4 +94,20 @@ fn pin_and_guess(user: TestClient, director: TestClient, name: Str) {
   director.send(opening(director, id))
   user.send(Server.guessing.choose(first, "Mage"))
   user.send(Server.guessing.explain(first, secret))
+}
+
+// Gives the user a marked sketch, in a round that follows another.
+fn redraw(user: TestClient, director: TestClient) {
+  (_, first) = new_round()
+  _ = (pin(user, first, 1, "Healer"), pin(user, first, 2, "Healer"))
+  director.send(opening(director, first))
+  director.send(Server.directing.close(first))
+
+  second = director.send(Server.directing.create(first, village()))
+  marked = Intent { role: "Healer", redraw_of: 1 }
+  own = user.send(Server.sketches.pin(second, 3, marked))
+  _ = user.send(Server.sketches.change_intent(own, Edit.of(marked, Intent {
+    ..marked,
+    redraw_of: 2,
+  })))
 }

@@ -6,6 +6,7 @@ import ./account
 import ./account_mail
 import ./directing
 import ./guessing
+import ./passes
 import ./people
 import ./pictures
 import ./portfolio
@@ -29,6 +30,7 @@ pub fn add(edit router: backend.Router) {
   account.add_routes(edit router)
   directing.add_routes(edit router)
   guessing.add_routes(edit router)
+  passes.add_routes(edit router)
   people.add_routes(edit router)
   pictures.add_routes(edit router)
   portfolio.add_routes(edit router)

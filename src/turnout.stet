@@ -80,6 +80,12 @@ pub fn without(db: State, round_id: Str, set_aside: [Text]) -> Turnout {
   turnout
 }
 
+// Gives how many of those who count had made any guess in an earlier round, counted there or not.
+pub fn returning(db: State, round_id: Str, earlier_id: Str) -> Int {
+  answered = numbers_answered(db, earlier_id)
+  of(db, round_id).finished.count(id => answered.has(id))
+}
+
 // Gives the numbers that each person has chosen a role for.
 fn numbers_answered(db: State, round_id: Str) -> Map<Text, Set<Int>> {
   claim every id: Text { result.has(id) == has_begun(db, round_id, id) }

@@ -3,10 +3,12 @@ import calls { Edit, ExportCall, Seen }
 import server/scenarios { TestClient }
 import ./account { signed_in }
 import ./directing { Stakes }
+import ./people { id_of }
 import ./rounds
-import ./rows { Number, RoleList, RoleName, Setup, Thresholds, Title }
+import ./rows { Number, RoleList, RoleName, Setup, TeamName, Thresholds, Times, Title }
 import ./sketches { Intent, Pin }
 import ./studio { answer, on_team, opening, pin }
+import ./teams
 
 pub data Passes { first: Text, second: Text, director: TestClient, ann: TestClient, bo: TestClient }
 
@@ -54,6 +56,41 @@ pub fn with_redraws() -> Passes {
   _ = passes.ann.send(redrawing(passes.second, 7, "Healer", 1))
   _ = passes.ann.send(redrawing(passes.second, 8, "Healer", 1))
   passes
+}
+
+// Opens the second pass, whose sketches then get these guesses.
+//
+//                       Guard  Healer  Mage
+//     5  Guard, of 3      3      0      2
+//     6  Mage, of 2       1      1      3
+//     7  Healer, of 1     0      4      1
+//     8  Healer, of 1     0      1      4
+pub fn Passes.answer_second(self) {
+  @director.send(opening(@director, @second))
+  answer(signed_in("Cy"), @second, ["Guard", "Mage", "Healer", "Mage"])
+  answer(signed_in("Di"), @second, ["Guard", "Mage", "Healer", "Mage"])
+  answer(signed_in("Ed"), @second, ["Mage", "Healer", "Mage", "Mage"])
+  answer(on_team("Hal", "QA"), @second, ["Guard", "Mage", "Healer", "Healer"])
+  answer(signed_in("Ivy"), @second, ["Mage", "Guard", "Healer", "Mage"])
+}
+
+pub fn Passes.close_second(self) { @director.send(Server.directing.close(@second)) }
+
+pub fn both_closed() -> Passes {
+  passes = with_redraws()
+  passes.answer_second()
+  passes.close_second()
+  passes
+}
+
+pub fn Passes.set_times(self, round_id: Str, times: Times) {
+  was = @director.send(Server.rounds.one(round_id)).setup
+  now = Setup { ..was, thresholds: Thresholds { ..was.thresholds, times } }
+  _ = @director.send(Server.directing.update(round_id, Edit.of(was, now)))
+}
+
+pub fn Passes.move(self, name: Str, from: TeamName, to: TeamName) {
+  _ = @director.send(Server.teams.correct(id_of(@director, name), Edit.of(some(from), some(to))))
 }
 
 pub fn editing(artist: TestClient, round_id: Str, number: Number, to: Intent) -> ExportCall<Intent> {
