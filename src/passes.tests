@@ -1,6 +1,6 @@
 import calls { Seen }
-import test_tabs { css }
-import server/scenarios
+import test_tabs { BrowserTab, css }
+import server/scenarios { becomes_true }
 import ./account { signed_in }
 import ./directing { Stakes }
 import ./main { play }
@@ -199,5 +199,108 @@ test "a mark changes no count, verdict or flag" {
       == [[3, 0, 2], [1, 1, 3], [0, 4, 1], [0, 1, 4]]
     expect report.outcomes.map(it => it.verdict) == [:mixed, :mixed, :clear, :misread]
     expect report.pairs.map(it => (it.first.number, it.second.number)) == [(6, 8), (5, 6), (6, 7)]
+  })
+}
+
+// ## Through the page
+
+fn second_tab(passes: Passes) -> BrowserTab { signed_in("Di").open_tab("/rounds/{passes.second}") }
+
+// Gives each redraw's card as one line.
+fn redraws_on(tab: BrowserTab) -> List<Text> {
+  tab.texts(css(".redraw h4, .redraw .change, .redraw .facts > *"))
+    .chunks(8)
+    .map(it => it.join(" | "))
+}
+
+test "the section shows who returned, each redraw beside its original, and each pair"
+    with test_tabs {
+  play(() => {
+    passes = both_closed()
+    tab = second_tab(passes)
+    expect tab.texts(css("h2"))[..2] == ["Since the last pass", "Intended roles against guesses"]
+    expect tab.is_visible(
+      "4 of the 5 people counted had guessed in the last pass, and may remember its answers."
+    )
+    expect redraws_on(tab) == [
+      "No. 5, Guard | worse | Was No. 3 | 4 of 5 read it right | Reads clearly | Now No. 5 | 3 of 5 read it right | Mixed",
+      "No. 6, Mage | better | Was No. 2 | 2 of 5 read it right | Misread | Now No. 6 | 3 of 5 read it right | Mixed",
+      "No. 7, Healer | better | Was No. 1 | 1 of 5 read it right | Misread | Now No. 7 | 4 of 5 read it right | Reads clearly",
+      "No. 8, Healer | about the same | Was No. 1 | 1 of 5 read it right | Misread | Now No. 8 | 1 of 5 read it right | Misread",
+    ]
+    expect tab.texts(css(".earlier-pair > *")) == [
+      "No. 1, Healer, and No. 2, Mage",
+      "Nos. 7 and 6 came apart No. 7 was taken for Mage by 1, and No. 6 for Healer by 1.",
+      "Nos. 8 and 6 one way No. 8 was taken for Mage by 4, and No. 6 for Healer by 1.",
+    ]
+
+    tab.click("Pass 1")
+    expect tab.address() == "/rounds/{passes.first}" and not tab.is_visible("Since the last pass")
+  })
+}
+
+test "an open page follows both rounds' chosen numbers, and the earlier one's deletion"
+    with test_tabs {
+  play(() => {
+    passes = both_closed()
+    tab = second_tab(passes)
+    passes.set_times(passes.second, 1)
+    expect becomes_true(
+      15s,
+      () => tab.texts(css(".finding")) == ["still confused", "still confused"],
+    )
+    passes.set_times(passes.first, 4)
+    expect becomes_true(15s, () => tab.is_visible("No pair is flagged in the last pass."))
+    expect tab.count(css(".earlier-pair")) == 0 and redraws_on(tab).size == 4
+
+    table = tab.texts(css("tr.counts"))
+    passes.delete(passes.first)
+    expect becomes_true(15s, () => not tab.is_visible("Since the last pass"))
+    expect tab.texts(css("tr.counts")) == table and table.size == 4
+  })
+}
+
+test "a pair with just one sketch redrawn is listed once, as not retested" with test_tabs {
+  play(() => {
+    passes = with_redraws()
+    _ = passes.bo.send(editing(passes.bo, passes.second, 6, Intent { role: "Mage" }))
+    passes.answer_second()
+    passes.close_second()
+    tab = second_tab(passes)
+    expect tab.texts(css(".earlier-pair > *")) == ["No. 1, Healer, and No. 2, Mage", "not retested"]
+    expect tab.texts(css(".redraw h4")) == ["No. 5, Guard", "No. 7, Healer", "No. 8, Healer"]
+  })
+}
+
+test "the questionnaire doesn't mention the last pass, and without answers nothing is compared"
+    with test_tabs {
+  play(() => {
+    passes = with_redraws()
+    passes.director.send(opening(passes.director, passes.second))
+    tab = second_tab(passes)
+    expect tab.is_visible("Who is each of these?")
+    for word in ["pass 1", "last pass", "redraw"] {
+      expect not tab.screen().lower_ascii().contains(word)
+    }
+
+    passes.close_second()
+    tab.reload()
+    expect tab.is_visible("0 of the 0 people counted had guessed in the last pass.")
+    expect tab.texts(css(".change")) == List.filled(4, Text("can't be compared"))
+    expect tab.texts(css(".finding")) == ["too few answers", "too few answers"]
+  })
+}
+
+test "the section fits a phone, and is printed" with test_tabs {
+  play(() => {
+    tab = second_tab(both_closed())
+    is_printing = each(false, true)
+    tab.resize(if is_printing { 718 } else { 320 }, 900)
+    tab.set_printing(is_printing)
+    expect tab.is_visible("Since the last pass") and tab.is_visible("one way")
+    expect not tab.overflows_horizontally(css("html, .since, .since .card, .version"))
+    papers = tab.bounding_boxes(css(".redraw .paper"))
+    expect papers.size == 8 and papers.all(paper => paper.width >= 90.0)
+    expect papers[0].y == papers[1].y
   })
 }

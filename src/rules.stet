@@ -187,7 +187,9 @@ pub fn Change.closing_settles_who_counts(self, accounts: Members) -> Bool {
 pub fn Change.rounds_go_whole(self) -> Bool {
   @after.rounds.all_changes(@before.rounds, (id, old_round, new_round) => {
     match new_round {
-      some(round) => round.follows == old_round?.follows or old_round is none or @after.marks.count_under(id) == 0
+      some(round) => round.follows == old_round?.follows
+        or old_round is none
+        or @after.marks.count_under(id) == 0
       none => @after.sketches.count_under(id) == 0
         and @after.intents.count_under(id) == 0
         and @after.marks.count_under(id) == 0

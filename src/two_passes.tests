@@ -93,7 +93,12 @@ pub fn Passes.move(self, name: Str, from: TeamName, to: TeamName) {
   _ = @director.send(Server.teams.correct(id_of(@director, name), Edit.of(some(from), some(to))))
 }
 
-pub fn editing(artist: TestClient, round_id: Str, number: Number, to: Intent) -> ExportCall<Intent> {
+pub fn editing(
+  artist: TestClient,
+  round_id: Str,
+  number: Number,
+  to: Intent,
+) -> ExportCall<Intent> {
   wall = artist.send(Server.sketches.wall(round_id))
   card = wall.first_where(it => it.pin.number == number) else panic("it's pinned")
   Server.sketches.change_intent(card.pin, Edit.of(card.intent else panic("it's theirs"), to))

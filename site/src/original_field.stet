@@ -50,7 +50,9 @@ pub view OriginalField(edit intent: Draft<Intent>, round_id: Text, number: Int?)
           </menus.Option>
         }
       </menus.Select>
-      <small>"One of your sketches from the last pass. Only you can see this until the round closes."</small>
+      <small>
+        "One of your sketches from the last pass. Only you can see this until the round closes."
+      </small>
       if @marked is some(marked) and number == marked {
         <p class="alert warning" role="status">
           "The original was number {marked} too, so guessers may remember it."

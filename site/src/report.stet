@@ -1,16 +1,24 @@
 // A closed round's results.
 import icons { Icon }
 import ../../src/guessing { Answer }
+import ../../src/passes { Comparison }
 import ../../src/results { Results }
 import ../../src/rounds { Summary }
 import ./findings { Findings }
 import ./matrix { Matrix }
 import ./matrix_rows { percent }
 import ./outcomes { Outcomes }
+import ./since_last_pass { SinceLastPass }
 import ./spreadsheet
 
 // `answers` has the reader's own guesses.
-pub view Report(round: Summary, results: Results, answers: List<Answer>, is_director: Bool) {
+pub view Report(
+  round: Summary,
+  results: Results,
+  comparison: Comparison?,
+  answers: List<Answer>,
+  is_director: Bool,
+) {
   <div class="card panel screen-only">
     <p class="own-score">{own_score(results, answers)}</p>
     <div class="row">
@@ -29,6 +37,9 @@ pub view Report(round: Summary, results: Results, answers: List<Answer>, is_dire
     <p class="alert">{why_nobody_counts(results)}</p>
   } else {
     <Figures results={results}/>
+  }
+  if comparison is some(since) { <SinceLastPass comparison={since}/> }
+  if results.counted > 0 {
     <Matrix results={results}/>
     <Findings results={results} thresholds={round.setup.thresholds}/>
   }

@@ -1,6 +1,7 @@
 // One round. What's under its heading depends on its stage, and on who is looking.
 import ../../src/account
 import ../../src/guessing
+import ../../src/passes
 import ../../src/results
 import ../../src/rounds
 import ../../src/sketches
@@ -18,6 +19,7 @@ view RoundScreen(id: Text) at "/rounds/{id}" in Shell {
   live cards = await Server.sketches.wall(id)
   live answers = await Server.guessing.mine(id)
   live results = await Server.results.of(id)
+  live comparison = await Server.passes.compare(id)
 
   <title>{@round.setup.title}</title>
   <header>
@@ -43,7 +45,13 @@ view RoundScreen(id: Text) at "/rounds/{id}" in Shell {
       }
     }
     :closed => if @results is some(results) {
-      <Report round={@round} results={results} answers={@answers} is_director={@me.is_director}/>
+      <Report
+        round={@round}
+        results={results}
+        comparison={@comparison}
+        answers={@answers}
+        is_director={@me.is_director}
+      />
     }
   }
 }
