@@ -304,3 +304,51 @@ test "the section fits a phone, and is printed" with test_tabs {
     expect papers[0].y == papers[1].y
   })
 }
+
+// ## The download
+
+fn downloaded(passes: Passes) -> List<Text> {
+  tab = second_tab(passes)
+  tab.click("Download CSV")
+  file = copy tab.downloads().last() else panic("it was downloaded")
+  file.body.utf8_lossy().lines().map(line => Text(line))
+}
+
+test "the download has four more columns, until the earlier round is deleted" with test_tabs {
+  play(() => {
+    passes = both_closed()
+    expect downloaded(passes) == [
+      "Number,Artist,Meant as,Guard,Healer,Mage,Redraw of,Right before,Counted before,Change",
+      "5,Ann,Guard,3,0,2,3,4,5,worse",
+      "6,Bo,Mage,1,1,3,2,2,5,better",
+      "7,Ann,Healer,0,4,1,1,1,5,better",
+      "8,Ann,Healer,0,1,4,1,1,5,about the same",
+    ]
+
+    passes.delete(passes.first)
+    expect downloaded(passes)[..2]
+      == ["Number,Artist,Meant as,Guard,Healer,Mage", "5,Ann,Guard,3,0,2"]
+  })
+}
+
+test "those columns are empty for a sketch that isn't a redraw, and not for one with no answers"
+    with test_tabs {
+  play(() => {
+    passes = with_redraws()
+    _ = passes.bo.send(editing(passes.bo, passes.second, 6, Intent { role: "Mage" }))
+    is_answered = each(true, false)
+    if is_answered {
+      passes.answer_second()
+    } else {
+      passes.director.send(opening(passes.director, passes.second))
+    }
+
+    passes.close_second()
+    lines = downloaded(passes)
+    if is_answered {
+      expect lines[2] == "6,Bo,Mage,1,1,3,,,,"
+    } else {
+      expect lines[3] == "7,Ann,Healer,0,0,0,1,1,5,can't be compared"
+    }
+  })
+}

@@ -22,7 +22,7 @@ pub view Report(
   <div class="card panel screen-only">
     <p class="own-score">{own_score(results, answers)}</p>
     <div class="row">
-      <button class="ghost" on.click={spreadsheet.download(round.setup.title, results)}>
+      <button class="ghost" on.click={spreadsheet.download(round.setup.title, results, comparison)}>
         <Icon name={icons.download}/>"Download CSV"
       </button>
       <button class="ghost" on.click={Window.print()}><Icon name={icons.printer}/>"Print"</button>
