@@ -1,8 +1,11 @@
-import test_tabs { css }
-import server/scenarios
+import test_tabs { BrowserTab, css }
+import server/scenarios { kill, start }
 import ./account { signed_in }
+import ./directing
 import ./main { play }
-import ./studio { closed_round, new_round, pin }
+import ./rounds
+import ./studio { answer, closed_round, new_round, opening, pin }
+import ./two_passes { both_closed, pass, redrawing }
 
 test "an artist sees how each of their own sketches was read, newest round first"
     with scenarios, test_tabs {
@@ -24,5 +27,64 @@ test "an artist sees how each of their own sketches was read, newest round first
     tab.click("No. 7 in Village")
     expect tab.is_visible("Sketch by sketch")
     expect signed_in("cy").open_tab("/sketches").has_text(css("main"), "haven't pinned anything")
+  })
+}
+
+// Gives the link and the figures of each earlier version of the first sketch on the page.
+fn first_history(tab: BrowserTab) -> List<Text> {
+  tab.texts(css(".sketch:first-child .history :is(a, .figures)"))
+}
+
+test "a redraw shows its earlier versions, oldest first, until their rounds are deleted"
+    with scenarios, test_tabs {
+  play(() => {
+    passes = both_closed()
+    third = passes.director.send(Server.directing.create(passes.second, pass("Pass 3")))
+    _ = passes.ann.send(redrawing(third, 4, "Healer", 7))
+    kill()
+    start([])
+    tab = passes.ann.open_tab("/sketches")
+    expect first_history(tab)
+      == ["No. 1 in Pass 1", "1 of 5 read it right", "No. 7 in Pass 2", "4 of 5 read it right"]
+
+    // These are for numbers 5, 7 and 8, since 4's round isn't closed.
+    expect tab.texts(css(".change")) == ["worse", "better", "about the same"]
+
+    passes.delete(passes.first)
+    tab.reload()
+    expect first_history(tab) == ["No. 7 in Pass 2", "4 of 5 read it right"]
+    expect tab.count(css(".history")) == 1 and tab.count(css(".change")) == 0
+
+    passes.delete(passes.second)
+    tab.reload()
+    expect tab.texts(css(".sketch h3, .sketch a")) == ["Healer", "No. 4 in Pass 3"]
+  })
+}
+
+test "a redraw's change is from its original, and not from its first version"
+    with scenarios, test_tabs {
+  play(() => {
+    passes = both_closed()
+    third = passes.director.send(Server.directing.create(passes.second, pass("Pass 3")))
+    _ = (passes.ann.send(redrawing(third, 7, "Healer", 7)), pin(passes.bo, third, 9, "Mage"))
+    passes.director.send(opening(passes.director, third))
+    answer(signed_in("Cy"), third, ["Healer", "Mage"])
+    answer(signed_in("Di"), third, ["Mage", "Mage"])
+    passes.director.send(Server.directing.close(third))
+    expect passes.ann.open_tab("/sketches").texts(css(".sketch:first-child :is(.change, .summary)"))
+      == ["worse", "1 of 2 got it. Most often taken for Mage."]
+  })
+}
+
+test "deleting a middle pass doesn't join the passes on either side" with scenarios {
+  play(() => {
+    passes = both_closed()
+    third = passes.director.send(Server.directing.create(passes.second, pass("Pass 3")))
+    _ = passes.ann.send(redrawing(third, 4, "Healer", 7))
+    passes.delete(passes.second)
+    works = passes.ann.send(Server.portfolio.mine())
+    expect works.map(it => it.card.pin.number) == [4, 1, 3]
+      and works.all(it => it.earlier.is_empty())
+    expect not passes.director.send(Server.rounds.one(passes.first)).is_followed
   })
 }

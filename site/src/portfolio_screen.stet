@@ -1,9 +1,10 @@
 // An artist's own sketches from every round.
-import ../../src/portfolio { Work }
+import ../../src/portfolio { EarlierVersion, Work }
 import ../../src/results { Outcome }
 import ./layout { Shell }
 import ./outcomes { VerdictBadge }
 import ./paper { Paper }
+import ./versions { ChangeBadge, VersionFigure }
 
 view PortfolioScreen() at "/sketches" in Shell {
   live works = await Server.portfolio.mine()
@@ -40,7 +41,10 @@ view WorkCard(work: Work) {
       </small>
     </div>
     if work.outcome is some(outcome) {
-      <div><VerdictBadge verdict={outcome.verdict}/></div>
+      <div class="row badges">
+        <VerdictBadge verdict={outcome.verdict}/>
+        if work.change is some(change) { <ChangeBadge change={change}/> }
+      </div>
       <small class="summary">{summary(outcome)}</small>
     } else {
       <div>
@@ -49,7 +53,23 @@ view WorkCard(work: Work) {
         </span>
       </div>
     }
+    if not work.earlier.is_empty() { <History versions={work.earlier}/> }
   </li>
+}
+
+view History(versions: List<EarlierVersion>) {
+  <div class="history">
+    <h4>"Earlier versions"</h4>
+    <ol>
+      for earlier in versions key earlier.version.card.pin.id {
+        <li>
+          <VersionFigure version={earlier.version}>
+            "No. {earlier.version.card.pin.number} in {earlier.round_title}"
+          </VersionFigure>
+        </li>
+      }
+    </ol>
+  </div>
 }
 
 fn summary(outcome: Outcome) -> Text {
