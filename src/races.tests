@@ -1,23 +1,26 @@
 // Calls that are made at about the same time. A scene is long, so one simulation only has time for
 // about ten orders. Each test here runs one for each way to start its four calls.
-import calls { Edit }
+import calls { Edit, Seen }
 import sim
 import tasks
 import server/scenarios { wait }
 import ../share/picture_metadata { plain_png }
 import ./account { joined }
-import ./directing
+import ./directing { Stakes }
 import ./guessing
 import ./main { play }
 import ./people { id_of }
 import ./pictures { upload }
+import ./portfolio
 import ./results
+import ./rounds
 import ./rows { RoleName, TeamName }
 import ./sketches { Intent }
 import ./studio {
   Scene, answer, choosing, new_round, on_team, open_round, opening, pin, refusal, village,
 }
 import ./teams
+import ./two_passes { editing, redrawing }
 
 with scenarios
 
@@ -172,6 +175,43 @@ test "when changes to the wall race with opening, just those that weren't refuse
     expect wall.size == if has_third { 3 } else { 2 }
     expect (wall[0].picture_id is not none) == has_picture
     expect wall[1].intent?.role == if is_changed { "Thief" } else { "Mage" }
+  })
+}
+
+test "when marks and a next pass race with deleting the earlier round, none of them outlasts it" (
+  seed: sim.Seed,
+) {
+  play(() => {
+    (Scene { id, director, ann }, starts) = (open_round(), starts_for(seed))
+    director.send(Server.directing.close(id))
+    second = director.send(Server.directing.create(id, village()))
+    _ = pin(ann, second, 1, "Mage")
+    marking = editing(ann, second, 1, Intent { role: "Mage", redraw_of: 2 })
+    deleting = Server.directing.delete(id, Seen.of(Stakes { stage: :closed, is_followed: true }))
+    refusals = starts.race(i => match i {
+      0 => refusal(ann, marking)
+      1 => refusal(ann, redrawing(second, 2, "Healer", 1))
+      2 => refusal(director, Server.directing.create(id, village()))
+      else => refusal(director, deleting)
+    })
+
+    expect refusals[..2].all(reason => reason is "" | "This round doesn't follow another.")
+    expect refusals[2] is "" | "That round doesn't exist, or has been deleted."
+    expect refusals[3] == ""
+    if starts.are_apart() {
+      for i in 0..3 {
+        expect (refusals[i] == "") == (starts.places[i] < starts.places[3])
+      }
+    }
+
+    works = ann.send(Server.portfolio.mine())
+    expect works.size == if refusals[1] == "" { 2 } else { 1 }
+    expect works.all(work => work.card.intent?.redraw_of is none and work.earlier.is_empty())
+    left = director.send(Server.rounds.list())
+    expect left.size == if refusals[2] == "" { 2 } else { 1 }
+    for round in left {
+      expect refusal(ann, redrawing(round.id, 9, "Mage", 2)) == "This round doesn't follow another."
+    }
   })
 }
 

@@ -1,18 +1,24 @@
 // Each of these plays a scene twice, changing only a secret. The outsiders then call every route,
 // including any that's added later, and the test fails if one of their replies differs.
 import calls { Edit }
-import server/scenarios { TestClient, anonymous, checkpoint }
+import server/scenarios { Reply, TestClient, anonymous, checkpoint }
 import server/two_worlds
 import ../share/picture_metadata { plain_png }
 import ./account { mailed_code, signed_in }
 import ./directing
 import ./main { play }
+import ./passes
 import ./people { id_of }
 import ./pictures { upload }
+import ./portfolio
+import ./redraws
 import ./reset
-import ./rows { Setup }
+import ./results
+import ./rounds
+import ./rows { Number, RoleName, Setup }
 import ./sketches { Pin }
 import ./studio { Scene, answer, new_round, on_team, open_round, opening, pin, village }
+import ./two_passes { Passes, before_pinning, redrawing }
 
 with scenarios
 
@@ -64,6 +70,61 @@ test "until closing, nothing tells a guesser, a teammate or an art director an i
     },
     except: ["POST /_calls/directing/close"],
   )
+}
+
+test "until closing, nothing in either round tells anyone else that a sketch is a redraw" {
+  set_time_limit(5m)
+  is_opened = each(false, true)
+  two_worlds.run(
+    play,
+    worlds => {
+      Passes { first, second, director, ann, bo } = before_pinning()
+      cy = signed_in("Cy")
+      _ = bo.send(redrawing(second, 6, "Mage", 2))
+      outsiders = [bo, copy cy, copy director, anonymous()]
+      _ = worlds.secretly_either(
+        owner: ann,
+        outsiders: outsiders,
+        () => pin_three(ann, second, true),
+        () => pin_three(ann, second, false),
+      )
+
+      ann.send(upload(ann.send(Server.sketches.wall(second))[0].pin, plain_png()))
+      picture_id = cy.send(Server.sketches.wall(second))[0].picture_id else panic("it was sent")
+      if is_opened {
+        director.send(opening(director, second))
+        answer(cy, second, ["Guard", "Mage", "Healer", "Mage"])
+      }
+
+      for outsider in outsiders { look_at(outsider, [copy first, copy second], picture_id) }
+      call_the_rest(outsiders, cy.send(Server.sketches.wall(second)).map(card => card.pin), "Ann")
+    },
+    except: ["POST /_calls/directing/close"],
+  )
+}
+
+fn pin_three(ann: TestClient, round_id: Str, are_marked: Bool) -> Reply {
+  redrawn: List<(Number, RoleName, Number)> = [(5, "Guard", 3), (7, "Healer", 1), (8, "Healer", 1)]
+  replies = redrawn.map(((number, role, original)) => {
+    intent = sketches.Intent { role, redraw_of: if are_marked { some(original) } else { none } }
+    ann.post_call(Server.sketches.pin(round_id, number, intent))
+  })
+
+  expect replies.all(reply => reply.status() == 200)
+  copy replies[2]
+}
+
+// These are the calls of each round's screen and of "My sketches".
+fn look_at(outsider: TestClient, round_ids: [Text], picture_id: Str) {
+  _ = outsider.post_call(Server.portfolio.mine())
+  for id in round_ids {
+    _ = outsider.post_call(Server.rounds.one(id))
+    _ = outsider.post_call(Server.sketches.wall(id))
+    _ = outsider.post_call(Server.redraws.originals(id))
+    _ = outsider.post_call(Server.results.of(id))
+    _ = outsider.post_call(Server.passes.compare(id))
+    _ = outsider.get("/pictures/{id}/{picture_id}")
+  }
 }
 
 test "until closing, nothing tells an artist, a guesser or an art director what someone guessed" {
