@@ -1,0 +1,130 @@
+#!/usr/bin/env python3
+"""Runs three passes of 99 sketches through the built server. After a kill and a restart, each
+comparison and the artist's own page have to match a plain recount, written from NOTES.md."""
+import random
+from concurrent.futures import ThreadPoolExecutor
+from fractions import Fraction
+
+from studio import PASSWORD, Person, join, start_server, wait_for_log
+
+ROLES = [f"Role {letter}" for letter in "ABCDEFGHIJKLMNOPQRSTUVWX"]
+NUMBERS = range(1, 100)
+IN_USE = ROLES[:5]  # With so few, thousands of pairs are confused.
+
+
+class Pass:
+    """`originals` and `intended` are by number, and `sheets` has each guesser's guesses."""
+
+    def __init__(self, earlier, guessers, times):
+        self.earlier, self.times = earlier, times
+        self.originals = {n: random.choice(NUMBERS) for n in NUMBERS[1:]} if earlier else {}
+        self.intended = {n: random.choice(IN_USE) for n in NUMBERS}
+        self.intended |= {n: earlier.intended[original] for n, original in self.originals.items()}
+        self.sheets = {who: {n: random.choice(IN_USE) for n in NUMBERS} for who in guessers}
+
+    def play(self, director, artist):
+        setup = {"title": "A pass", "roles": ROLES, "thresholds": {"times": self.times}}
+        follows = self.earlier and self.earlier.id
+        self.id = director.call("directing/create", follows=follows, setup=setup)
+        intents = {n: {"role": self.intended[n], "redraw_of": self.originals.get(n)} for n in NUMBERS}
+        pins = [artist.call("sketches/pin", round_id=self.id, number=n, intent=intents[n]) for n in NUMBERS]
+        director.call("directing/open", id=self.id, wall=pins)
+
+        def answer(guesser):
+            for pin in pins:
+                guesser.call("guessing/choose", pin=pin, role=self.sheets[guesser][pin["number"]])
+
+        with ThreadPoolExecutor(len(self.sheets)) as pool:
+            list(pool.map(answer, self.sheets))
+        director.call("directing/close", id=self.id)
+
+    def given(self, number, role):
+        return sum(sheet[number] == role for sheet in self.sheets.values())
+
+    def figures(self, number):
+        return number, self.given(number, self.intended[number]), len(self.sheets)
+
+    def mix_ups(self, a, b):
+        return self.given(a, self.intended[b]), self.given(b, self.intended[a])
+
+    def is_flagged(self, a, b):
+        return self.intended[a] != self.intended[b] and min(self.mix_ups(a, b)) >= self.times
+
+    def change(self, number):
+        before, after = self.earlier.figures(self.originals[number]), self.figures(number)
+        points = 100 * (Fraction(*after[1:]) - Fraction(*before[1:]))
+        return "better" if points >= 20 else "worse" if points <= -20 else "same"
+
+    def retests(self, *pair):
+        firsts, seconds = ([n for n, of in self.originals.items() if of == one] for one in pair)
+        return [(a, b, *self.mix_ups(a, b), self.finding(a, b)) for a in firsts for b in seconds]
+
+    def finding(self, a, b):
+        if self.is_flagged(a, b):
+            return "still_confused"
+        return "one_way" if max(self.mix_ups(a, b)) >= self.times else "came_apart"
+
+    def history(self, number):
+        if number not in self.originals:
+            return []
+        original = self.originals[number]
+        return self.earlier.history(original) + [self.earlier.figures(original)]
+
+
+def figures(version):
+    return version["card"]["pin"]["number"], version["right"], version["counted"]
+
+
+def sides(pair, field):
+    return pair["first"][field], pair["second"][field]
+
+
+def check_comparison(sent, now):
+    was = now.earlier
+    assert sent["returning"] == len(now.sheets.keys() & was.sheets.keys())
+    assert [(figures(it["before"]), figures(it["after"]), it["change"]) for it in sent["redraws"]] == [
+        (was.figures(original), now.figures(n), now.change(n)) for n, original in now.originals.items()
+    ]
+
+    flagged = [(a, b) for a in NUMBERS for b in NUMBERS if a < b and was.is_flagged(a, b)]
+    assert flagged and sorted(sides(it["pair"], "number") for it in sent["pairs"]) == flagged
+    for earlier in sent["pairs"]:
+        lines = [(*sides(it, "number"), *sides(it, "times"), it["finding"]) for it in earlier["retests"]]
+        assert lines == now.retests(*sides(earlier["pair"], "number"))
+
+
+def check_portfolio(works, passes):
+    expected = [(it, number) for it in reversed(passes) for number in NUMBERS]
+    for work, (its_pass, number) in zip(works, expected, strict=True):
+        assert [figures(it["version"]) for it in work["earlier"]] == its_pass.history(number)
+        assert work.get("change") == (its_pass.change(number) if number in its_pass.originals else None)
+
+
+def main():
+    random.seed(1)
+    server = start_server()
+    try:
+        wait_for_log(r"ready \d+")
+        director, artist = Person(), join("artist", "Art")
+        director.call("account/sign_in", email="admin@example.com", password=PASSWORD)
+        guessers = [join(f"guesser{i}", "Audio") for i in range(8)]
+        first = Pass(None, guessers[:6], times=1)
+        second = Pass(first, guessers[3:], times=2)
+        passes = [first, second, Pass(second, guessers[1:6], times=1)]
+        for each in passes:
+            each.play(director, artist)
+
+        server.kill()
+        server.wait()
+        server = start_server()
+        wait_for_log(r"ready \d+")
+        for each in passes[1:]:
+            check_comparison(director.call("passes/compare", round_id=each.id), each)
+        check_portfolio(artist.call("portfolio/mine"), passes)
+    finally:
+        server.kill()
+        server.wait()
+
+
+if __name__ == "__main__":
+    main()
