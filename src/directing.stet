@@ -168,16 +168,66 @@ export mutation close(_director: Staff, edit db: State, edit tx: Tx, id: Text) {
 pub data Stakes { stage: Stage, is_followed: Bool = false }
 
 export mutation delete(_director: Staff, edit db: State, id: Text, stakes: Seen<Stakes>) {
-  round = db.rounds.get(id) else return
-  stakes.check_unchanged(Stakes { stage: round.stage, is_followed: db.is_followed(id) })
-  for later_id in db.rounds.all_with_key(it => it.follows, id).keys() {
-    _ = db.rounds.update(later_id, later => { later.follows = none })
-    _ = db.marks.remove_range(:under(later_id))
+  // The rounds that followed it then follow none, and every other round is left as it was.
+  claim if succeeds and (old db).rounds.row(id) is not none {
+    every other: Text {
+      if other != id and (old db).rounds.row(other) is some(was) {
+        db.rounds.row(other) == if was.follows == id { Round { ..was, follows: none } } else { was }
+      }
+    }
   }
 
+  // No other round loses a sketch, an intent or a guess, nor a mark unless it followed this one.
+  claim every key: (Text, Int) {
+    if key.0 != id {
+      db.sketches.row(key) == (old db).sketches.row(key)
+        and db.intents.row(key) == (old db).intents.row(key)
+        and ((old db).rounds.row(key.0)?.follows == id
+          or db.marks.row(key) == (old db).marks.row(key))
+    }
+  }
+
+  claim every key: (Text, Text, Int) {
+    key.0 == id or db.guesses.row(key) == (old db).guesses.row(key)
+  }
+
+  round = db.rounds.get(id) else return
+  stakes.check_unchanged(Stakes { stage: round.stage, is_followed: db.is_followed(id) })
+  release_followers(edit db, id)
   db.rounds.remove(id)
   _ = db.sketches.remove_range(:under(id))
   _ = db.intents.remove_range(:under(id))
   _ = db.marks.remove_range(:under(id))
   _ = db.guesses.remove_range(:under(id))
+  prove every other: Text { db.rounds.row(other)?.follows != id }
+}
+
+// The rounds that follow this one then follow none, and their redraws are ordinary sketches.
+fn release_followers(edit db: State, id: Str) {
+  claim identical(db, State { ..old db, rounds: db.rounds, marks: db.marks })
+  claim not db.is_followed(id)
+  claim every other: Text {
+    is_released(old db, db, other, (old db).rounds.row(other)?.follows == id)
+  }
+
+  later_ids = db.rounds.all_with_key(it => it.follows, id).keys()
+  prove every other: Text {
+    later_ids.has(other) == (db.rounds.row(other)?.follows == id)
+  }
+
+  for done, later_id in later_ids {
+    invariant every other: Text { is_released(old db, db, other, later_ids[..done].has(other)) }
+
+    _ = db.rounds.update(later_id, later => { later.follows = none })
+    _ = db.marks.remove_range(:under(later_id))
+  }
+}
+
+spec fn is_released(before: State, after: State, id: Str, is_due: Bool) -> Bool {
+  after.rounds.row(id)
+      == before.rounds.row(id).map(was => if is_due { Round { ..was, follows: none } } else { was })
+    and (not is_due or after.marks.count_in(:under(id)) == 0)
+    and every number: Int {
+      after.marks.row((id, number)) == if is_due { none } else { before.marks.row((id, number)) }
+    }
 }

@@ -18,6 +18,26 @@ pub data Comparison {
 
 // Gives none unless the round is closed and follows another.
 export query compare(user: User, db: State, round_id: Text) -> Comparison? {
+  claim if db.rounds.row(round_id) is some(its_round) {
+    if its_round.stage is :closed and its_round.follows is some(id) {
+      if db.rounds.row(id)?.stage == :closed { succeeds and result is not none }
+    } else {
+      succeeds and result is none
+    }
+  }
+
+  // It's made from the results that each round's own page gets, under today's chosen numbers.
+  claim if succeeds and result is some(sent) {
+    db.rounds.row(round_id) is some(its_round)
+      and its_round.follows == sent.earlier_id
+      and results.of(user, db, sent.earlier_id) is some(was)
+      and results.of(user, db, round_id) is some(now)
+      and sent.counted == now.counted
+      and sent.returning == turnout.returning(db, round_id, sent.earlier_id)
+      and sent.redraws == comparison.redraws(was, now)
+      and sent.pairs == comparison.pairs(was, now, its_round.setup.thresholds.times)
+  }
+
   round = access.round(db, round_id)
   earlier_id = try round.follows
   after = try results.of(user, db, round_id)
@@ -29,5 +49,21 @@ export query compare(user: User, db: State, round_id: Text) -> Comparison? {
     returning: turnout.returning(db, round_id, earlier_id),
     redraws: comparison.redraws(before, after),
     pairs: comparison.pairs(before, after, round.setup.thresholds.times),
+  }
+}
+
+// A comparison shows nothing that the results and the turnout don't.
+pub proof fn goes_by_the_results(a: State, b: State, user: User, round_id: Text) {
+  require turnout.have_same_keys(a, b)
+  require every id: Text {
+    if results.of(user, a, id) returns x and results.of(user, b, id) returns y { identical(x, y) }
+  }
+
+  claim if compare(user, a, round_id) returns x and compare(user, b, round_id) returns y {
+    identical(x, y)
+  }
+
+  if a.rounds.row(round_id)?.follows is some(earlier_id) {
+    turnout.returning_goes_by_keys(a, b, round_id, earlier_id)
   }
 }

@@ -2,13 +2,13 @@
 // this, so keep it apart from the code in results.stet that it checks.
 import ./access
 import ./results { ConfusedPair, Magnet, MixUp, Outcome, Results }
-import ./rows { Setup, Sketch }
+import ./rows { Number, Setup, Sketch }
 import ./state { State }
 import ./turnout
 
 pub data Recount { db: State, round_id: Text, setup: Setup }
 
-// Anyone may read a closed round's intents and guesses.
+// Anyone may read a closed round's intents, marks and guesses.
 const anyone = ""
 
 pub spec fn role_given(db: State, round_id: Str, guesser_id: Str, number: Int) -> Text {
@@ -17,6 +17,10 @@ pub spec fn role_given(db: State, round_id: Str, guesser_id: Str, number: Int) -
 
 pub spec fn Recount.meant_as(self, number: Int) -> Text {
   access.intent(@db, anyone, @round_id, number)?.role else ""
+}
+
+pub spec fn Recount.redraw_of(self, number: Int) -> Number? {
+  access.mark(@db, anyone, @round_id, number)?.redraw_of
 }
 
 pub spec fn Recount.wall(self) -> List<Sketch> { @db.sketches_in(@round_id) }
@@ -48,6 +52,7 @@ pub spec fn Recount.agrees_on_sketch(self, number: Int, sent: Outcome) -> Bool {
   correct = @times_given(number, @meant_as(number))
   sent.card.pin.number == number
     and sent.intent.role == @meant_as(number)
+    and sent.intent.redraw_of == @redraw_of(number)
     and @setup.roles.all(role => sent.counts.get(role) == @times_given(number, role))
     and (sent.verdict is :unanswered) == (counted == 0)
     and (sent.verdict is :clear) == (counted > 0 and 3 * correct >= 2 * counted)

@@ -61,6 +61,8 @@ pub spec fn may_mark(
     round.follows is some(earlier_id)
       and db.sketches.row((earlier_id, number))?.artist_id == artist_id
       and access.intent(db, artist_id, earlier_id, number) is some(was)
+      and names.key(was.role) returns _
+      and names.key(role) returns _
       and names.key(was.role) == names.key(role)
   }
 }

@@ -245,7 +245,7 @@ pub fn redraws_match_their_originals(before: State, after: State) -> Bool {
     and after.intents.all_changes(before.intents, (key, _, _) => matches_its_original(after, key))
 }
 
-fn matches_its_original(db: State, key: (Text, Int)) -> Bool {
+pub fn matches_its_original(db: State, key: (Text, Int)) -> Bool {
   artist_id = db.marks.get(key)?.owner else return true
   earlier_id = db.rounds.get(key.0)?.follows else return true
   original = access.mark(db, artist_id, key.0, key.1)?.redraw_of else return true

@@ -7,10 +7,12 @@ import server/private_rows { Private }
 import ./access
 import ./directing
 import ./guessing
+import ./passes
 import ./portfolio
+import ./redraws
 import ./results { Trade }
 import ./rounds
-import ./rows { Guess, Intent }
+import ./rows { Guess, Intent, Mark }
 import ./sketches
 import ./state { State }
 import ./turnout
@@ -34,6 +36,23 @@ pub fn hides_intents(
   look_alike(before, db, asking)
 }
 
+// `other` may name another original, or none.
+pub fn hides_marks(
+  edit db: State,
+  asking: Asking,
+  round_id: Text,
+  number: Int,
+  other: Mark,
+) -> ProofOnly<Bool> fails nothing {
+  claim result
+
+  stored = db.marks.get((round_id, number)) else return proof_only(true)
+  if stored.owner == asking.user.id or is_closed(db, round_id) { return proof_only(true) }
+  before = copy db
+  db.marks.put((round_id, number), Private(stored.owner, other))
+  look_alike(before, db, asking)
+}
+
 pub fn hides_guesses(
   edit db: State,
   asking: Asking,
@@ -51,8 +70,12 @@ pub fn hides_guesses(
 
 // Two people who finished trade their guesses for one sketch, reasons and all. Nobody's results
 // change, so they can't show who gave which reason, or that two reasons came from one person.
-pub fn hides_who_guessed_what(edit db: State, user: User, trade: Trade) -> ProofOnly<Bool>
-    fails nothing {
+pub fn hides_who_guessed_what(
+  edit db: State,
+  user: User,
+  trade: Trade,
+  compared_id: Text,
+) -> ProofOnly<Bool> fails nothing {
   claim result
 
   Trade { round_id, number, one_id, other_id } = trade
@@ -65,8 +88,8 @@ pub fn hides_who_guessed_what(edit db: State, user: User, trade: Trade) -> Proof
   db.guesses.put((round_id, one_id, number), Private(one_id, others))
   db.guesses.put((round_id, other_id, number), Private(other_id, ones))
 
-  prove access.agree_but_for_guesses(before, db, user)
   prove trade.leads(before, db, user)
+  prove access.agree_but_for_guesses(before, db, user)
   prove every id: Text {
     if results.of(user, before, id) returns x and results.of(user, db, id) returns y {
       identical(x, y)
@@ -76,10 +99,12 @@ pub fn hides_who_guessed_what(edit db: State, user: User, trade: Trade) -> Proof
   }
 
   proof portfolio.goes_by_the_results(before, db, user)
+  proof passes.goes_by_the_results(before, db, user, compared_id)
 
   reports = agree(before, db, state => results.of(user, state, round_id))
   works = agree(before, db, state => portfolio.mine(user, state))
-  proof_only(reports and works)
+  comparisons = agree(before, db, state => passes.compare(user, state, compared_id))
+  proof_only(reports and works and comparisons)
 }
 
 // Nobody's results depend on a guess or a reason that was set aside.
@@ -88,6 +113,7 @@ pub fn ignores_what_is_set_aside(
   user: User,
   key: (Text, Text, Int),
   other: Guess,
+  compared_id: Text,
 ) -> ProofOnly<Bool> fails nothing {
   claim result
 
@@ -106,15 +132,17 @@ pub fn ignores_what_is_set_aside(
   }
 
   proof portfolio.goes_by_the_results(before, db, user)
+  proof passes.goes_by_the_results(before, db, user, compared_id)
 
   reports = agree(before, db, state => results.of(user, state, key.0))
   works = agree(before, db, state => portfolio.mine(user, state))
-  proof_only(reports and works)
+  comparisons = agree(before, db, state => passes.compare(user, state, compared_id))
+  proof_only(reports and works and comparisons)
 }
 
 fn is_closed(db: State, round_id: Str) -> Bool { db.rounds.get(round_id)?.stage == :closed }
 
-// These are all the queries that read the table of intents or of guesses.
+// These are all the queries that read the table of intents, of marks or of guesses.
 fn look_alike(a: State, b: State, asking: Asking) -> ProofOnly<Bool> {
   proved require access.agree_but_for_secrets(a, b, asking.user)
   claim result
@@ -127,6 +155,7 @@ fn look_alike(a: State, b: State, asking: Asking) -> ProofOnly<Bool> {
   }
 
   proof portfolio.goes_by_the_results(a, b, user)
+  proof passes.goes_by_the_results(a, b, user, round_id)
   proof turnout.goes_by_keys(a, b, round_id)
   proof turnout.setting_aside_goes_by_keys(a, b, accounts, round_id)
   proof turnout.without_goes_by_keys(a, b, round_id, turnout.to_set_aside(a, accounts, round_id))
@@ -138,6 +167,8 @@ fn look_alike(a: State, b: State, asking: Asking) -> ProofOnly<Bool> {
   summaries = agree(a, b, db => rounds.one(user, db, round_id))
   lists = agree(a, b, db => rounds.list(user, db))
   turnouts = agree(a, b, db => directing.progress_in(db, accounts, round_id))
+  originals = agree(a, b, db => redraws.originals(user, db, round_id))
+  comparisons = agree(a, b, db => passes.compare(user, db, round_id))
   prove walls
   prove answers
   prove reports
@@ -145,7 +176,19 @@ fn look_alike(a: State, b: State, asking: Asking) -> ProofOnly<Bool> {
   prove summaries
   prove lists
   prove turnouts
-  proof_only(walls and answers and reports and works and summaries and lists and turnouts)
+  prove originals
+  prove comparisons
+  proof_only(
+    walls
+      and answers
+      and reports
+      and works
+      and summaries
+      and lists
+      and turnouts
+      and originals
+      and comparisons
+  )
 }
 
 fn agree<T, E>(a: State, b: State, query: fn(State) -> T fails E) -> ProofOnly<Bool> {

@@ -8,6 +8,7 @@ import ./redraws
 import ./role_list
 import ./roles { Role }
 import ./rows { Mark, Number, Remark, RoleName, Round, Sketch }
+import ./rules
 import ./state { State }
 
 // Which sketch someone is looking at. A number can be used again once its sketch is taken down.
@@ -32,10 +33,18 @@ fn shown(db: State, user_id: Str, round_id: Str, number: Int) -> Intent? {
 }
 
 fn save(edit db: State, artist_id: Str, round: Round, pin: Pin, intent: Intent) {
+  proved require db.rounds.row(pin.round_id) == round
+  proved require db.sketches.row((pin.round_id, pin.number))?.artist_id == artist_id
+  proved require redraws.may_mark(db, artist_id, round, intent.role, intent.redraw_of)
+  claim rules.matches_its_original(db, (Text(pin.round_id), Int(pin.number)))
+
   key = (Text(pin.round_id), Int(pin.number))
   db.intents.put(key, Private(artist_id, rows.Intent { role: intent.role, clues: intent.clues }))
   if round.follows is not none {
     db.marks.put(key, Private(artist_id, Mark { redraw_of: intent.redraw_of }))
+    prove access.mark(db, artist_id, pin.round_id, pin.number)?.redraw_of == intent.redraw_of
+    prove access.intent(db, artist_id, pin.round_id, pin.number)?.role == intent.role
+    prove redraws.may_mark(db, artist_id, round, intent.role, intent.redraw_of)
   }
 }
 

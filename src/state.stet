@@ -40,6 +40,8 @@ pub RoundIndexes is store.Indexes<Text, Round> {
 }
 
 pub fn State.is_followed(self, round_id: Str) -> Bool {
+  claim result == any id: Text { @rounds.row(id)?.follows == round_id }
+
   @rounds.count_by(it => it.follows, round_id) > 0
 }
 

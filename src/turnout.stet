@@ -82,6 +82,8 @@ pub fn without(db: State, round_id: Str, set_aside: [Text]) -> Turnout {
 
 // Gives how many of those who count had made any guess in an earlier round, counted there or not.
 pub fn returning(db: State, round_id: Str, earlier_id: Str) -> Int {
+  claim result == of(db, round_id).finished.count(id => has_begun(db, earlier_id, id))
+
   answered = numbers_answered(db, earlier_id)
   of(db, round_id).finished.count(id => answered.has(id))
 }
@@ -173,4 +175,13 @@ pub proof fn setting_aside_goes_by_keys(a: State, b: State, accounts: Members, r
     to_set_aside(b, accounts, round_id),
     (x, y) => x < y,
   )
+}
+
+// Nor does it decide who has guessed before.
+pub proof fn returning_goes_by_keys(a: State, b: State, round_id: Str, earlier_id: Str) {
+  require have_same_keys(a, b)
+  claim returning(a, round_id, earlier_id) == returning(b, round_id, earlier_id)
+
+  goes_by_keys(a, b, round_id)
+  prove every id: Text { has_begun(a, earlier_id, id) == has_begun(b, earlier_id, id) }
 }

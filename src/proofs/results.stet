@@ -10,6 +10,7 @@ spec fn are_piles_of(saved: Recount, piles: [Pile]) -> Bool {
 spec fn is_pile_of(saved: Recount, number: Int, pile: Pile) -> Bool {
   pile.card.pin.number == number
     and pile.intent.role == saved.meant_as(number)
+    and pile.intent.redraw_of == saved.redraw_of(number)
     and pile.reading.intended == saved.meant_as(number)
     and pile.reading.given.size == saved.finished().size
     and every role: Text {
