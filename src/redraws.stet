@@ -31,7 +31,8 @@ pub fn check_mark(db: State, artist_id: Str, round: Round, role: RoleName, origi
     fail bad_mark("Number {number} in the last pass isn't one of your sketches.")
   }
 
-  was = access.intent(db, artist_id, earlier_id, number) else fail calls.not_found()
+  was = access.intent(db, artist_id, earlier_id, number)
+    else panic("an artist may see their own intent")
   listed = as_listed(round, was.role)
     else fail bad_mark("Number {number} was meant as “{was.role}”, which this round doesn't list.")
 
@@ -50,6 +51,7 @@ fn as_listed(round: Round, role: RoleName) -> RoleName? {
   copy round.setup.roles.first_where(listed => names.key(listed) == names.key(role))
 }
 
+// The proof of the store's rule needs to know that both keys can be worked out.
 pub spec fn may_mark(
   db: State,
   artist_id: Str,
