@@ -72,5 +72,6 @@ A round goes through three stages: pinning, guessing and closed.
 - A closed round that follows another has "Since the last pass" above its table, even if it has no redraws or counted nobody. That says how many of the people counted had made any guess in the earlier round, whether or not they were counted there.
 - A redraw is "better" if the share that read it right rose by 20 percentage points or more, without rounding, "worse" if it fell by that much, and otherwise "about the same". It "can't be compared" if either round counted nobody.
 - A pair that's flagged in the earlier round is "not retested" unless both sketches have a redraw. Each pairing of their redraws gets the first of these that fits: "too few answers" if fewer were counted than this round's chosen number of times, "still confused" if the two are flagged, "one way" if just one was given the other's role that often, and "came apart". Both rounds' chosen numbers are taken as they are now.
+- An old round may have flagged two sketches whose roles only look alike. Their redraws are meant as one role, so they're never "still confused", and their two counts are of those who read them right.
 - The download of a round that follows another ends with Redraw of, Right before, Counted before and Change, which are empty for a sketch that isn't a redraw.
 - In "My sketches", a redraw shows all its earlier versions, oldest first. Once its round is closed, it says how it changed from its original.
