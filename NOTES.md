@@ -1,7 +1,7 @@
 # Notes
 
 ## Open questions about the spec
-There are none.
+- **May an artist be told whether the other half of a pair has been redrawn, when it's someone else's?** "Show artists what's left to redraw" asks for that, and rule 15 forbids it. If Ann's line changed as Bo pinned No. 6, she would know that No. 6 redraws his Mage, and so know its role too, against rule 1. The rules are kept, so such a line only reports on the reader's own half, and never says "will be retested".
 
 ## Rules that must always hold
 A round goes through three stages: pinning, guessing and closed.
@@ -32,6 +32,8 @@ A round goes through three stages: pinning, guessing and closed.
 17. A comparison agrees with each round's own results, and a mark changes no count, verdict or flag.
 18. A round can only follow one that's closed, and follows it until that one is deleted.
 19. Once guessing has begun, no mark is added, changed or removed, unless the earlier round is deleted.
+20. An artist's "To redraw" list agrees with the earlier round's results, under its chosen number as that is now.
+21. A pair is never said to be one that "will be retested" unless both its sketches have a redraw in this round.
 
 ## Other rules that people will notice
 - Anyone who can reach the site and confirm an email address may join, and every member sees every round's pictures. A studio with unannounced work, or one that fears second accounts, should turn that off in share/joining.stet and invite people instead.
@@ -58,6 +60,7 @@ A round goes through three stages: pinning, guessing and closed.
 - A role is a magnet when sketches that are meant as enough different other roles were each given it at least the chosen number of times. The art director chooses how many roles are enough for each round, and that starts at three.
 - An art director can change both of those numbers at any stage, even after closing, and everyone then sees the same new flags.
 - A sketch "reads clearly" if at least two thirds chose its role. It's "misread" if some other role was chosen more often than its own, and otherwise "mixed".
+- "My sketches" gives the count for the commonest wrong role, as in "4 of 5 got it. 1 took it for Mage." A tie names them all, as in "2 each took it for Guard, Mage and Thief."
 - A picture is optional, and is a PNG or a JPEG. The page turns one of over 1 MB into a JPEG of at most 2,000 pixels a side. It redraws every smaller PNG, and a smaller JPEG that has a color profile or stray bytes between its segments, within that size and in its own format, whatever the file's name says. That keeps its transparency and its colors, at 8 bits each. A PNG may grow by it, and one that would pass 10 MB is brought within 1,500 pixels a side. The server takes up to 10 MB at a time and 2 GB from one person. Its file name, embedded text and color profile are dropped, since any of them might name the role. It stays the right way up.
 - In a picture that's sent through the page, a fully transparent pixel keeps nothing of what was drawn there. One that's only nearly transparent keeps its color.
 - The page refuses a picture that the artist's browser can't show, or can only show part of, as damaged. Any earlier picture stays, whether it's on the wall or waiting to be pinned.
@@ -75,3 +78,10 @@ A round goes through three stages: pinning, guessing and closed.
 - An old round may have flagged two sketches whose roles only look alike. Their redraws are meant as one role, so they're never "still confused", and their two counts are of those who read them right.
 - The download of a round that follows another ends with Redraw of, Right before, Counted before and Change, which are empty for a sketch that isn't a redraw.
 - In "My sketches", a redraw shows all its earlier versions, oldest first. Once its round is closed, it says how it changed from its original.
+
+### What's left to redraw
+- While a round that follows another is in pinning, an artist has "To redraw" above the wall, unless it would be empty. It has their own sketches that are "misread" or in a flagged pair in the earlier round, in order of number. It's only a reminder, so nothing is refused because of it.
+- Each is "not redrawn yet", or gives the numbers of its redraws in this round. Only a marked sketch is a redraw.
+- One that isn't redrawn yet has a "Redraw" button, which opens the pinning form as if that original had just been chosen. If this round doesn't list its role, it says so instead. The button is disabled for someone with no team, as "Pin a sketch" is.
+- Each flagged pair that has a sketch of theirs gets a line, in the order of the earlier round's results. If both are theirs, it "will be retested" once both have a redraw, and until then it's "waiting for" those that have none.
+- If the other sketch is someone else's, the line is "waiting for" the reader's own, and then says "yours is redrawn". It adds that whether the other has been redrawn is secret until closing, and reads the same whatever anyone else pins.
