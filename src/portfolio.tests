@@ -4,8 +4,9 @@ import ./account { signed_in }
 import ./directing
 import ./main { play }
 import ./rounds
-import ./studio { answer, closed_round, new_round, opening, pin }
-import ./two_passes { both_closed, pass, redrawing }
+import ./rows { RoleName }
+import ./studio { Scene, answer, closed_round, new_round, on_team, open_round, opening, pin }
+import ./two_passes { both_closed, five_sketches, pass, redrawing }
 
 test "an artist sees how each of their own sketches was read, newest round first"
     with scenarios, test_tabs {
@@ -19,14 +20,39 @@ test "an artist sees how each of their own sketches was read, newest round first
     expect tab.texts(css(".verdict"))
       == ["Not open yet", "Reads clearly", "Misread", "Reads clearly"]
     expect tab.texts(css(".summary")) == [
-      "3 of 4 got it. Most often taken for Thief.",
-      "1 of 4 got it. Most often taken for Mage.",
-      "3 of 4 got it. Most often taken for Mage.",
+      "3 of 4 got it. 1 took it for Thief.",
+      "1 of 4 got it. 2 took it for Mage.",
+      "3 of 4 got it. 1 took it for Mage.",
     ]
 
     tab.click("No. 7 in Village")
     expect tab.is_visible("Sketch by sketch")
     expect signed_in("cy").open_tab("/sketches").has_text(css("main"), "haven't pinned anything")
+  })
+}
+
+test "the commonest wrong role is given with its count, and a tie names each"
+    with scenarios, test_tabs {
+  play(() => {
+    passes = five_sketches()
+    expect passes.ann.open_tab("/sketches").texts(css(".summary")) == [
+      "1 of 5 got it. 4 took it for Mage.",
+      "2 of 5 got it. 2 took it for Healer.",
+      "4 of 5 got it. 1 took it for Mage.",
+    ]
+    expect signed_in("Cy").open_tab("/sketches").texts(css(".summary"))
+      == ["3 of 5 got it. 1 each took it for Healer and Thief."]
+  })
+}
+
+test "a sketch that everyone read right names no other role" with scenarios, test_tabs {
+  play(() => {
+    Scene { id, director, ann } = open_round()
+    seconds: List<RoleName> = ["Thief", "Guard", "Thief", "Guard", "Healer"]
+    for i, second in seconds { answer(on_team("guesser{i}", "QA"), id, ["Healer", second]) }
+    director.send(Server.directing.close(id))
+    expect ann.open_tab("/sketches").texts(css(".summary"))
+      == ["5 of 5 got it.", "0 of 5 got it. 2 each took it for Guard and Thief."]
   })
 }
 
@@ -72,7 +98,7 @@ test "a redraw's change is from its original, and not from its first version"
     answer(signed_in("Di"), third, ["Mage", "Mage"])
     passes.director.send(Server.directing.close(third))
     expect passes.ann.open_tab("/sketches").texts(css(".sketch:first-child :is(.change, .summary)"))
-      == ["worse", "1 of 2 got it. Most often taken for Mage."]
+      == ["worse", "1 of 2 got it. 1 took it for Mage."]
   })
 }
 

@@ -195,10 +195,8 @@ test "the results say how many were set aside, and have nothing of their answers
       == ["1,ann,Healer,0,0,2,0,0", "2,ann,Mage,0,2,0,0,0"]
 
     anns = signed_in("ann").open_tab("/sketches")
-    expect anns.texts(css(".summary")) == [
-      "0 of 2 got it. Most often taken for Mage.",
-      "0 of 2 got it. Most often taken for Healer.",
-    ]
+    expect anns.texts(css(".summary"))
+      == ["0 of 2 got it. 2 took it for Mage.", "0 of 2 got it. 2 took it for Healer."]
   })
 }
 

@@ -44,6 +44,37 @@ pub fn before_pinning() -> Passes {
   Passes { first, second, director, ann, bo }
 }
 
+// Another start, with Cy on Characters too. The second pass has nothing pinned.
+//
+//                       Guard  Healer  Mage  Thief
+//     1  Healer (Ann)     0      1      4      0
+//     2  Mage (Ann)       1      2      2      0
+//     3  Guard (Ann)      4      0      1      0
+//     4  Thief (Bo)       3      0      0      2
+//     5  Guard (Cy)       3      1      0      1
+pub fn five_sketches() -> Passes {
+  director = signed_in("admin")
+  (ann, bo) = (on_team("Ann", "Characters"), on_team("Bo", "Characters"))
+  roles: RoleList = ["Guard", "Healer", "Mage", "Thief"]
+  first = director.send(Server.directing.create(none, pass("Pass 1", roles)))
+  _ = ann.send(Server.sketches.pin(first, 1, Intent { role: "Healer", clues: "Satchel" }))
+  _ = (pin(ann, first, 2, "Mage"), pin(ann, first, 3, "Guard"), pin(bo, first, 4, "Thief"))
+  _ = pin(on_team("Cy", "Characters"), first, 5, "Guard")
+  director.send(opening(director, first))
+
+  sheets: List<(Text, List<RoleName>)> = [
+    ("Di", ["Healer", "Guard", "Guard", "Guard", "Guard"]),
+    ("Ed", ["Mage", "Healer", "Guard", "Guard", "Guard"]),
+    ("Flo", ["Mage", "Healer", "Guard", "Guard", "Guard"]),
+    ("Gus", ["Mage", "Mage", "Guard", "Thief", "Healer"]),
+    ("Hal", ["Mage", "Mage", "Mage", "Thief", "Thief"]),
+  ]
+  for (name, given) in sheets { answer(on_team(name, "QA"), first, given) }
+  director.send(Server.directing.close(first))
+  second = director.send(Server.directing.create(first, pass("Pass 2", roles)))
+  Passes { first, second, director, ann, bo }
+}
+
 pub fn redrawing(round_id: Str, number: Number, role: RoleName, of: Number) -> ExportCall<Pin> {
   Server.sketches.pin(round_id, number, Intent { role, redraw_of: of })
 }

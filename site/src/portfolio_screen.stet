@@ -5,6 +5,7 @@ import ./layout { Shell }
 import ./outcomes { VerdictBadge }
 import ./paper { Paper }
 import ./versions { ChangeBadge, VersionFigure }
+import ./wording
 
 view PortfolioScreen() at "/sketches" in Shell {
   live works = await Server.portfolio.mine()
@@ -80,5 +81,7 @@ fn summary(outcome: Outcome) -> Text {
   right = "{counts[intended]} of {counted} got it."
   mistakes = counts.keys().filter(role => role != intended and counts[role] > 0)
   most = mistakes.map(role => counts[role]).max() else return right
-  "{right} Most often taken for {mistakes.filter(role => counts[role] == most).join(" or ")}."
+  commonest = mistakes.filter(role => counts[role] == most)
+  who = if commonest.size == 1 { "{most}" } else { "{most} each" }
+  "{right} {who} took it for {wording.listed(commonest)}."
 }
