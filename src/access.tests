@@ -28,6 +28,7 @@ test "each route keeps users apart" with scenarios {
     :shared("/pictures/*"),
     :shared_input("/_calls/sketches/*", "round_id"),
     :shared_input("/_calls/redraws/originals", "round_id"),
+    :shared_input("/_calls/reminders/mine", "round_id"),
     :shared_input("/_calls/guessing/*", "round_id"),
     :shared_input("/_calls/guessing/*", "id"),
   ])

@@ -11,6 +11,7 @@ import ./people
 import ./pictures
 import ./portfolio
 import ./redraws
+import ./reminders
 import ./reset
 import ./results
 import ./rounds
@@ -35,6 +36,7 @@ pub fn add(edit router: backend.Router) {
   pictures.add_routes(edit router)
   portfolio.add_routes(edit router)
   redraws.add_routes(edit router)
+  reminders.add_routes(edit router)
   reset.add_routes(edit router)
   results.add_routes(edit router)
   rounds.add_routes(edit router)

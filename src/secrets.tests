@@ -12,6 +12,7 @@ import ./people { id_of }
 import ./pictures { upload }
 import ./portfolio
 import ./redraws
+import ./reminders
 import ./reset
 import ./results
 import ./rounds
@@ -121,6 +122,7 @@ fn look_at(outsider: TestClient, round_ids: [Text], picture_id: Str) {
     _ = outsider.post_call(Server.rounds.one(id))
     _ = outsider.post_call(Server.sketches.wall(id))
     _ = outsider.post_call(Server.redraws.originals(id))
+    _ = outsider.post_call(Server.reminders.mine(id))
     _ = outsider.post_call(Server.results.of(id))
     _ = outsider.post_call(Server.passes.compare(id))
     _ = outsider.get("/pictures/{id}/{picture_id}")

@@ -1,14 +1,17 @@
 // A round while artists are pinning.
 import icons { Icon }
 import uploads
+import ../../src/reminders { ToRedraw }
 import ../../src/rounds { Summary }
 import ../../src/sketches { Card }
 import ./sketch_dialogs { PinDialog }
+import ./to_redraw { ToRedrawList }
 import ./wall { Wall }
 
-pub view Pinning(round: Summary, cards: List<Card>, has_team: Bool) {
+pub view Pinning(round: Summary, cards: List<Card>, to_redraw: ToRedraw, has_team: Bool) {
   var is_pinning = false
 
+  if not to_redraw.sketches.is_empty() { <ToRedrawList list={to_redraw}/> }
   <section>
     <header>
       <hgroup>

@@ -2,6 +2,7 @@
 import ../../src/account
 import ../../src/guessing
 import ../../src/passes
+import ../../src/reminders
 import ../../src/results
 import ../../src/rounds
 import ../../src/sketches
@@ -20,6 +21,7 @@ view RoundScreen(id: Text) at "/rounds/{id}" in Shell {
   live answers = await Server.guessing.mine(id)
   live results = await Server.results.of(id)
   live comparison = await Server.passes.compare(id)
+  live to_redraw = await Server.reminders.mine(id)
 
   <title>{@round.setup.title}</title>
   <header>
@@ -34,7 +36,7 @@ view RoundScreen(id: Text) at "/rounds/{id}" in Shell {
   match @round.stage {
     :pinning => {
       if @me.is_director { <OpenPanel round={@round} cards={@cards}/> }
-      <Pinning round={@round} cards={@cards} has_team={@me.team is not none}/>
+      <Pinning round={@round} cards={@cards} to_redraw={@to_redraw} has_team={@me.team is not none}/>
     }
     :guessing => {
       if @me.is_director { <ClosePanel round={@round}/> }

@@ -9,3 +9,10 @@ pub fn listed(items: [Text]) -> Text {
 expect listed(["Mage"]) == "Mage"
 expect listed(["Guard", "Mage"]) == "Guard and Mage"
 expect listed(["Guard", "Mage", "Thief"]) == "Guard, Mage and Thief"
+
+pub fn numbered(numbers: [Int]) -> Text {
+  "{if numbers.size == 1 { "No." } else { "Nos." }} {listed(numbers.map(number => "{number}"))}"
+}
+
+expect numbered([7]) == "No. 7"
+expect numbered([6, 8, 10]) == "Nos. 6, 8 and 10"

@@ -1,0 +1,7 @@
+.to-redraw { overflow-wrap: anywhere }
+.reminders { display: grid; grid-template-columns: repeat(auto-fill, minmax(min(17rem, 100%), 1fr)); gap: 0.75rem; margin-inline: 0; padding: 0; list-style: none }
+.reminder { display: grid; grid-template-columns: 5.5rem 1fr; align-items: start; gap: 0.9rem; padding: 0.9rem }
+.about { display: grid; justify-items: start; gap: 0.2rem }
+.reminder, .reminder > *, .about > * { margin: 0 }
+.about small { color: var(--muted-foreground) }
+.progress { font-weight: 600 }

@@ -1,0 +1,45 @@
+// What an artist has left to redraw while the next pass is being pinned. It's worked out from the
+// earlier round's results, so it can't count differently from them.
+import server/backend { User }
+import ./access
+import ./comparison { Version }
+import ./results { ConfusedPair, Outcome, Results }
+import ./sketches { Card }
+import ./state { State }
+
+// A sketch of the earlier round, and the numbers of its redraws in this one.
+pub data Reminder { version: Version, redrawn_as: List<Int> }
+
+pub data ToRedraw { sketches: List<Reminder> = [] }
+
+// It's empty unless the round is in pinning, and follows one that has the user's work.
+export query mine(user: User, db: State, round_id: Text) -> ToRedraw {
+  round = access.round(db, round_id)
+  if round.stage is not :pinning { return ToRedraw {} }
+  earlier_id = round.follows else return ToRedraw {}
+  if access.standing(db, user.id, earlier_id) is not :artist { return ToRedraw {} }
+
+  before = results.of(user, db, earlier_id) else panic("only a closed round is followed")
+  to_redraw(before, sketches.wall(user, db, round_id))
+}
+
+// `before` and `wall` are as they're sent to the artist.
+fn to_redraw(before: Results, wall: [Card]) -> ToRedraw {
+  due = before.outcomes.filter(it => it.card.is_mine and needs_another_try(it, before.pairs))
+  ToRedraw {
+    sketches: due.map(outcome => Reminder {
+      version: comparison.version(outcome, before.counted),
+      redrawn_as: redraws_of(outcome.card.pin.number, wall),
+    }),
+  }
+}
+
+fn needs_another_try(outcome: Outcome, flagged: [ConfusedPair]) -> Bool {
+  number = outcome.card.pin.number
+  outcome.verdict is :misread
+    or flagged.any(pair => pair.first.number == number or pair.second.number == number)
+}
+
+fn redraws_of(original: Int, wall: [Card]) -> List<Int> {
+  wall.filter(card => card.intent?.redraw_of == original).map(card => Int(card.pin.number))
+}

@@ -1,0 +1,107 @@
+import test_tabs { BrowserTab, css }
+import server/scenarios { TestClient, becomes_true }
+import ./account { signed_in }
+import ./directing
+import ./main { play }
+import ./sketches { Intent }
+import ./studio { opening, pin }
+import ./two_passes { Passes, editing, five_sketches, pass, redrawing }
+
+with scenarios, test_tabs
+
+fn round_tab(person: TestClient, round_id: Str) -> BrowserTab {
+  person.open_tab("/rounds/{round_id}")
+}
+
+fn listed(tab: BrowserTab) -> List<Text> { tab.texts(css(".reminder h3")) }
+fn progress(tab: BrowserTab) -> List<Text> { tab.texts(css(".reminder .progress")) }
+
+// Waits for an open page to catch up with what was done elsewhere.
+fn comes_to_say(tab: BrowserTab, lines: List<Text>) -> Bool {
+  becomes_true(15s, () => progress(tab) == lines)
+}
+
+// The second pass has Ann's 6 and 8 as redraws of 1, her 7 of 2, and her 9 of 3.
+fn all_redrawn() -> Passes {
+  passes = five_sketches()
+  _ = passes.ann.send(redrawing(passes.second, 8, "Healer", 1))
+  _ = passes.ann.send(redrawing(passes.second, 6, "Healer", 1))
+  _ = passes.ann.send(redrawing(passes.second, 7, "Mage", 2))
+  _ = passes.ann.send(redrawing(passes.second, 9, "Guard", 3))
+  passes
+}
+
+test "an artist is shown their own sketches that were misread or in a flagged pair" {
+  play(() => {
+    Passes { second, director, ann, bo, .. } = five_sketches()
+    (anns, bos) = (round_tab(ann, second), round_tab(bo, second))
+    expect anns.texts(css("main > section h2")) == ["To redraw", "0 sketches on the wall"]
+    expect anns.texts(css(".reminder .about > :is(h3, small)"))
+      == ["No. 1, Healer", "1 of 5 read it right", "No. 2, Mage", "2 of 5 read it right"]
+    expect progress(anns) == ["not redrawn yet", "not redrawn yet"]
+    expect bos.texts(css(".reminder .about > :is(h3, small)"))
+      == ["No. 4, Thief", "2 of 5 read it right"]
+
+    for person in [signed_in("Cy"), signed_in("Di"), director] {
+      expect round_tab(person, second).texts(css("main > section h2")) == ["0 sketches on the wall"]
+    }
+  })
+}
+
+test "only a marked sketch is a redraw, and redraws are given in order of number" {
+  play(() => {
+    Passes { second, ann, .. } = five_sketches()
+    tab = round_tab(ann, second)
+    _ = ann.send(redrawing(second, 8, "Healer", 1))
+    _ = ann.send(redrawing(second, 6, "Healer", 1))
+    _ = pin(ann, second, 7, "Mage")
+    expect becomes_true(15s, () => tab.is_visible("3 sketches on the wall"))
+    expect progress(tab) == ["redrawn as Nos. 6 and 8", "not redrawn yet"]
+
+    _ = ann.send(editing(ann, second, 7, Intent { role: "Mage", redraw_of: 2 }))
+    expect comes_to_say(tab, ["redrawn as Nos. 6 and 8", "redrawn as No. 7"])
+    _ = ann.send(redrawing(second, 9, "Guard", 3))
+    expect becomes_true(15s, () => tab.is_visible("4 sketches on the wall"))
+    expect listed(tab) == ["No. 1, Healer", "No. 2, Mage"]
+    expect progress(tab) == ["redrawn as Nos. 6 and 8", "redrawn as No. 7"]
+  })
+}
+
+test "an open page shows that a redraw was taken down, and the list goes when guessing opens" {
+  play(() => {
+    Passes { second, director, ann, .. } = all_redrawn()
+    tab = round_tab(ann, second)
+    director.send(Server.sketches.take_down(director.send(Server.sketches.wall(second))[1].pin))
+    expect comes_to_say(tab, ["redrawn as Nos. 6 and 8", "not redrawn yet"])
+
+    director.send(opening(director, second))
+    expect becomes_true(15s, () => not tab.is_visible("To redraw"))
+    expect ann.send(Server.reminders.mine(second)) == ToRedraw {}
+  })
+}
+
+test "the list goes by the earlier round's chosen number, until that round is deleted" {
+  play(() => {
+    passes = five_sketches()
+    (anns, bos) = (round_tab(passes.ann, passes.second), round_tab(passes.bo, passes.second))
+    passes.set_times(passes.first, 3)
+    expect becomes_true(15s, () => listed(anns) == ["No. 1, Healer"])
+    passes.set_times(passes.second, 1)
+    anns.reload()
+    expect listed(anns) == ["No. 1, Healer"]
+
+    passes.delete(passes.first)
+    expect becomes_true(15s, () => not anns.is_visible("To redraw"))
+    expect becomes_true(15s, () => not bos.is_visible("To redraw"))
+  })
+}
+
+test "a third pass goes by the second alone, where nothing is misread if nobody was counted" {
+  play(() => {
+    Passes { second, director, ann, .. } = all_redrawn()
+    director.send(opening(director, second))
+    director.send(Server.directing.close(second))
+    third = director.send(Server.directing.create(second, pass("Pass 3")))
+    expect round_tab(ann, third).texts(css("main > section h2")) == ["0 sketches on the wall"]
+  })
+}
