@@ -82,6 +82,6 @@ A round goes through three stages: pinning, guessing and closed.
 ### What's left to redraw
 - While a round that follows another is in pinning, an artist has "To redraw" above the wall, unless it would be empty. It has their own sketches that are "misread" or in a flagged pair in the earlier round, in order of number. It's only a reminder, so nothing is refused because of it.
 - Each is "not redrawn yet", or gives the numbers of its redraws in this round. Only a marked sketch is a redraw.
-- One that isn't redrawn yet has a "Redraw" button, which opens the pinning form as if that original had just been chosen. If this round doesn't list its role, it says so instead. The button is disabled for someone with no team, as "Pin a sketch" is.
+- One that isn't redrawn yet has a "Redraw" button, which opens the pinning form as if that original had just been chosen. If this round doesn't list its role, it says so instead.
 - Each flagged pair that has a sketch of theirs gets a line, in the order of the earlier round's results. If both are theirs, it "will be retested" once both have a redraw, and until then it's "waiting for" those that have none.
 - If the other sketch is someone else's, the line is "waiting for" the reader's own, and then says "yours is redrawn". It adds that whether the other has been redrawn is secret until closing, and reads the same whatever anyone else pins.

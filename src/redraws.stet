@@ -47,7 +47,7 @@ pub fn check_mark(db: State, artist_id: Str, round: Round, role: RoleName, origi
 fn bad_mark(message: Str) -> calls.CallError { calls.invalid(message, field: "redraw_of") }
 
 // Gives an earlier round's role as this round spells it.
-fn as_listed(round: Round, role: RoleName) -> RoleName? {
+pub fn as_listed(round: Round, role: RoleName) -> RoleName? {
   copy round.setup.roles.first_where(listed => names.key(listed) == names.key(role))
 }
 

@@ -3,12 +3,15 @@
 import server/backend { User }
 import ./access
 import ./comparison { Version }
+import ./redraws
 import ./results { ConfusedPair, Outcome, Results }
-import ./sketches { Card }
+import ./rows { Round }
+import ./sketches { Card, Intent }
 import ./state { State }
 
-// A sketch of the earlier round, and the numbers of its redraws in this one.
-pub data Reminder { version: Version, redrawn_as: List<Int> }
+// A sketch of the earlier round, and the numbers of its redraws in this one. `next_try` is what
+// the form for a redraw starts with, or none if this round doesn't list its role.
+pub data Reminder { version: Version, redrawn_as: List<Int>, next_try: Intent? }
 
 pub data ToRedraw { sketches: List<Reminder> = [] }
 
@@ -20,16 +23,17 @@ export query mine(user: User, db: State, round_id: Text) -> ToRedraw {
   if access.standing(db, user.id, earlier_id) is not :artist { return ToRedraw {} }
 
   before = results.of(user, db, earlier_id) else panic("only a closed round is followed")
-  to_redraw(before, sketches.wall(user, db, round_id))
+  to_redraw(before, round, sketches.wall(user, db, round_id))
 }
 
 // `before` and `wall` are as they're sent to the artist.
-fn to_redraw(before: Results, wall: [Card]) -> ToRedraw {
+fn to_redraw(before: Results, round: Round, wall: [Card]) -> ToRedraw {
   due = before.outcomes.filter(it => it.card.is_mine and needs_another_try(it, before.pairs))
   ToRedraw {
     sketches: due.map(outcome => Reminder {
       version: comparison.version(outcome, before.counted),
       redrawn_as: redraws_of(outcome.card.pin.number, wall),
+      next_try: next_try(outcome, round),
     }),
   }
 }
@@ -38,6 +42,11 @@ fn needs_another_try(outcome: Outcome, flagged: [ConfusedPair]) -> Bool {
   number = outcome.card.pin.number
   outcome.verdict is :misread
     or flagged.any(pair => pair.first.number == number or pair.second.number == number)
+}
+
+fn next_try(original: Outcome, round: Round) -> Intent? {
+  role = try redraws.as_listed(round, original.intent.role)
+  Intent { role, clues: original.intent.clues, redraw_of: original.card.pin.number }
 }
 
 fn redraws_of(original: Int, wall: [Card]) -> List<Int> {

@@ -105,3 +105,74 @@ test "a third pass goes by the second alone, where nothing is misread if nobody 
     expect round_tab(ann, third).texts(css("main > section h2")) == ["0 sketches on the wall"]
   })
 }
+
+// ## The button
+
+// Gives the original, the role and the clues that the pinning form has.
+fn filled_in(tab: BrowserTab) -> List<Text> {
+  tab.texts(css("#original")) + [tab.value("Meant to suggest"), tab.value(clues)]
+}
+
+const clues = "What should give it away"
+
+test "Redraw opens the pinning form with that original chosen, and goes once it's redrawn" {
+  play(() => {
+    Passes { second, ann, .. } = five_sketches()
+    tab = round_tab(ann, second)
+    tab.click("Redraw number 1")
+    expect filled_in(tab) == ["No. 1, Healer", "Healer", "Satchel"]
+    tab.type("Number", "8")
+    tab.click("Pin it")
+    expect ann.send(Server.sketches.wall(second)).map(card => card.intent)
+      == [some(Intent { role: "Healer", clues: "Satchel", redraw_of: 1 })]
+    expect progress(tab) == ["redrawn as No. 8", "not redrawn yet"]
+    expect not tab.is_visible("Redraw number 1")
+      and tab.texts(css(".reminder button")) == ["Redraw"]
+
+    tab.click("Pin a sketch")
+    expect filled_in(tab) == ["Not a redraw", "", ""]
+  })
+}
+
+test "the clues that Redraw fills in give way to another original's, and none outlast Cancel" {
+  play(() => {
+    Passes { second, ann, .. } = five_sketches()
+    tab = round_tab(ann, second)
+    tab.click("Redraw number 1")
+    tab.click(css("#original"))
+    tab.click(css("[role=option]", text: "No. 3, Guard"))
+    expect filled_in(tab) == ["No. 3, Guard", "Guard", ""]
+
+    tab.type(clues, "A pike")
+    tab.click("Cancel")
+    tab.click("Redraw number 2")
+    expect filled_in(tab) == ["No. 2, Mage", "Mage", ""]
+  })
+}
+
+test "another round has its own list, and no button for a role that it doesn't list" {
+  play(() => {
+    Passes { first, director, ann, .. } = all_redrawn()
+    other = director.send(Server.directing.create(first, pass("Other", ["HEALER", "Guard"])))
+    tab = round_tab(ann, other)
+    expect tab.texts(css(".reminder :is(.progress, .progress + *)"))
+      == ["not redrawn yet", "Redraw", "not redrawn yet", "This round doesn't list its role."]
+
+    tab.click("Redraw number 1")
+    expect filled_in(tab) == ["No. 1, Healer", "HEALER", "Satchel"]
+    tab.click("Pin it")
+    expect progress(tab) == ["redrawn as No. 1", "not redrawn yet"]
+  })
+}
+
+test "a form that Redraw opened saves an ordinary sketch once the earlier round is deleted" {
+  play(() => {
+    passes = five_sketches()
+    tab = round_tab(passes.ann, passes.second)
+    tab.click("Redraw number 1")
+    passes.delete(passes.first)
+    expect becomes_true(15s, () => not tab.is_visible("Redraw of"))
+    tab.click("Pin it")
+    expect tab.texts(css(".secret")) == ["Meant as Healer"]
+  })
+}

@@ -5,13 +5,13 @@ import ../../src/redraws { Original }
 import ../../src/sketches { Intent }
 
 // `number` is that of the new sketch. This shows nothing to someone who has no original to choose.
-pub view OriginalField(edit intent: Draft<Intent>, round_id: Text, number: Int?) {
+pub view OriginalField(edit intent: Draft<Intent>, round_id: Text, number: Int?, preset_clues: Str = "") {
   live originals = Server.redraws.originals(round_id)
   live marked = @intent.redraw_of.value()
   live chosen = @originals?.first_where(it => it.card.pin.number == @marked)
 
   // Clues that were only filled in give way to the next original's.
-  var filled_clues = ""
+  var filled_clues = Text(preset_clues)
 
   fn choose(original: Original) {
     @intent.redraw_of.set(original.card.pin.number)

@@ -3,15 +3,23 @@ import icons { Icon }
 import uploads
 import ../../src/reminders { ToRedraw }
 import ../../src/rounds { Summary }
-import ../../src/sketches { Card }
+import ../../src/sketches { Card, Intent }
 import ./sketch_dialogs { PinDialog }
 import ./to_redraw { ToRedrawList }
 import ./wall { Wall }
 
 pub view Pinning(round: Summary, cards: List<Card>, to_redraw: ToRedraw, has_team: Bool) {
   var is_pinning = false
+  var preset: Intent? = none
 
-  if not to_redraw.sketches.is_empty() { <ToRedrawList list={to_redraw}/> }
+  fn begin_pinning(start: Intent?) {
+    @preset = start
+    @is_pinning = true
+  }
+
+  if not to_redraw.sketches.is_empty() {
+    <ToRedrawList list={to_redraw} on.redraw={begin_pinning(value)}/>
+  }
   <section>
     <header>
       <hgroup>
@@ -24,7 +32,7 @@ pub view Pinning(round: Summary, cards: List<Card>, to_redraw: ToRedraw, has_tea
           }
         </p>
       </hgroup>
-      <button class="primary" disabled={not has_team} on.click={@is_pinning = true}>
+      <button class="primary" disabled={not has_team} on.click={begin_pinning(none)}>
         <Icon name={icons.pin}/>"Pin a sketch"
       </button>
     </header>
@@ -42,6 +50,7 @@ pub view Pinning(round: Summary, cards: List<Card>, to_redraw: ToRedraw, has_tea
       round_id={round.id}
       roles={round.setup.roles}
       cards={cards}
+      preset={@preset}
       on.close={@is_pinning = false}
     />
   }

@@ -3,5 +3,6 @@
 .reminder { display: grid; grid-template-columns: 5.5rem 1fr; align-items: start; gap: 0.9rem; padding: 0.9rem }
 .about { display: grid; justify-items: start; gap: 0.2rem }
 .reminder, .reminder > *, .about > * { margin: 0 }
+.about > button { margin-top: 0.2rem }
 .about small { color: var(--muted-foreground) }
 .progress { font-weight: 600 }
