@@ -13,7 +13,13 @@ import ./state { State }
 // the form for a redraw starts with, or none if this round doesn't list its role.
 pub data Reminder { version: Version, redrawn_as: List<Int>, next_try: Intent? }
 
-pub data ToRedraw { sketches: List<Reminder> = [] }
+pub type Outlook = will_be_retested | waiting_for(List<Int>) | own_half_redrawn
+
+// `anothers` is the number of the sketch that's someone else's, if one is. Its redraws are its
+// artist's secret until closing, so the `outlook` leaves it out.
+pub data PairReminder { pair: ConfusedPair, outlook: Outlook, anothers: Int? }
+
+pub data ToRedraw { sketches: List<Reminder> = [], pairs: List<PairReminder> = [] }
 
 // It's empty unless the round is in pinning, and follows one that has the user's work.
 export query mine(user: User, db: State, round_id: Text) -> ToRedraw {
@@ -29,12 +35,16 @@ export query mine(user: User, db: State, round_id: Text) -> ToRedraw {
 // `before` and `wall` are as they're sent to the artist.
 fn to_redraw(before: Results, round: Round, wall: [Card]) -> ToRedraw {
   due = before.outcomes.filter(it => it.card.is_mine and needs_another_try(it, before.pairs))
+  own = Set.of(before.outcomes.filter(it => it.card.is_mine).map(it => Int(it.card.pin.number)))
   ToRedraw {
     sketches: due.map(outcome => Reminder {
       version: comparison.version(outcome, before.counted),
       redrawn_as: redraws_of(outcome.card.pin.number, wall),
       next_try: next_try(outcome, round),
     }),
+    pairs: before.pairs
+      .filter(pair => own.has(pair.first.number) or own.has(pair.second.number))
+      .map(pair => pair_reminder(pair, own, wall)),
   }
 }
 
@@ -47,6 +57,21 @@ fn needs_another_try(outcome: Outcome, flagged: [ConfusedPair]) -> Bool {
 fn next_try(original: Outcome, round: Round) -> Intent? {
   role = try redraws.as_listed(round, original.intent.role)
   Intent { role, clues: original.intent.clues, redraw_of: original.card.pin.number }
+}
+
+fn pair_reminder(pair: ConfusedPair, own: Set<Int>, wall: [Card]) -> PairReminder {
+  numbers: List<Int> = [pair.first.number, pair.second.number]
+  missing = numbers.filter(number => own.has(number) and redraws_of(number, wall).is_empty())
+  anothers = copy numbers.first_where(number => not own.has(number))
+  outlook: Outlook = if not missing.is_empty() {
+    :waiting_for(missing)
+  } else if anothers is none {
+    :will_be_retested
+  } else {
+    :own_half_redrawn
+  }
+
+  PairReminder { pair, outlook, anothers }
 }
 
 fn redraws_of(original: Int, wall: [Card]) -> List<Int> {

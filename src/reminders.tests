@@ -5,7 +5,7 @@ import ./directing
 import ./main { play }
 import ./sketches { Intent }
 import ./studio { opening, pin }
-import ./two_passes { Passes, editing, five_sketches, pass, redrawing }
+import ./two_passes { Passes, before_pinning, editing, five_sketches, pass, redrawing }
 
 with scenarios, test_tabs
 
@@ -15,6 +15,8 @@ fn round_tab(person: TestClient, round_id: Str) -> BrowserTab {
 
 fn listed(tab: BrowserTab) -> List<Text> { tab.texts(css(".reminder h3")) }
 fn progress(tab: BrowserTab) -> List<Text> { tab.texts(css(".reminder .progress")) }
+fn pairs(tab: BrowserTab) -> List<Text> { tab.texts(css(".pair-reminders li")) }
+fn outlooks(tab: BrowserTab) -> List<Text> { tab.texts(css(".outlook")) }
 
 // Waits for an open page to catch up with what was done elsewhere.
 fn comes_to_say(tab: BrowserTab, lines: List<Text>) -> Bool {
@@ -39,6 +41,8 @@ test "an artist is shown their own sketches that were misread or in a flagged pa
     expect anns.texts(css(".reminder .about > :is(h3, small)"))
       == ["No. 1, Healer", "1 of 5 read it right", "No. 2, Mage", "2 of 5 read it right"]
     expect progress(anns) == ["not redrawn yet", "not redrawn yet"]
+    expect pairs(anns) == ["No. 1, Healer, and No. 2, Mage: waiting for Nos. 1 and 2"]
+    expect pairs(bos) == []
     expect bos.texts(css(".reminder .about > :is(h3, small)"))
       == ["No. 4, Thief", "2 of 5 read it right"]
 
@@ -57,13 +61,16 @@ test "only a marked sketch is a redraw, and redraws are given in order of number
     _ = pin(ann, second, 7, "Mage")
     expect becomes_true(15s, () => tab.is_visible("3 sketches on the wall"))
     expect progress(tab) == ["redrawn as Nos. 6 and 8", "not redrawn yet"]
+    expect outlooks(tab) == ["waiting for No. 2"]
 
     _ = ann.send(editing(ann, second, 7, Intent { role: "Mage", redraw_of: 2 }))
     expect comes_to_say(tab, ["redrawn as Nos. 6 and 8", "redrawn as No. 7"])
+    expect outlooks(tab) == ["will be retested"]
     _ = ann.send(redrawing(second, 9, "Guard", 3))
     expect becomes_true(15s, () => tab.is_visible("4 sketches on the wall"))
     expect listed(tab) == ["No. 1, Healer", "No. 2, Mage"]
     expect progress(tab) == ["redrawn as Nos. 6 and 8", "redrawn as No. 7"]
+    expect outlooks(tab) == ["will be retested"]
   })
 }
 
@@ -73,6 +80,7 @@ test "an open page shows that a redraw was taken down, and the list goes when gu
     tab = round_tab(ann, second)
     director.send(Server.sketches.take_down(director.send(Server.sketches.wall(second))[1].pin))
     expect comes_to_say(tab, ["redrawn as Nos. 6 and 8", "not redrawn yet"])
+    expect outlooks(tab) == ["waiting for No. 2"]
 
     director.send(opening(director, second))
     expect becomes_true(15s, () => not tab.is_visible("To redraw"))
@@ -86,9 +94,10 @@ test "the list goes by the earlier round's chosen number, until that round is de
     (anns, bos) = (round_tab(passes.ann, passes.second), round_tab(passes.bo, passes.second))
     passes.set_times(passes.first, 3)
     expect becomes_true(15s, () => listed(anns) == ["No. 1, Healer"])
+    expect pairs(anns) == []
     passes.set_times(passes.second, 1)
     anns.reload()
-    expect listed(anns) == ["No. 1, Healer"]
+    expect listed(anns) == ["No. 1, Healer"] and pairs(anns) == []
 
     passes.delete(passes.first)
     expect becomes_true(15s, () => not anns.is_visible("To redraw"))
@@ -103,6 +112,47 @@ test "a third pass goes by the second alone, where nothing is misread if nobody 
     director.send(Server.directing.close(second))
     third = director.send(Server.directing.create(second, pass("Pass 3")))
     expect round_tab(ann, third).texts(css("main > section h2")) == ["0 sketches on the wall"]
+  })
+}
+
+// ## Pairs
+
+test "a sketch that reads clearly is listed once it's in a flagged pair, and may be in several" {
+  play(() => {
+    passes = five_sketches()
+    passes.set_times(passes.first, 1)
+    _ = passes.ann.send(redrawing(passes.second, 7, "Mage", 2))
+    tab = round_tab(passes.ann, passes.second)
+    expect listed(tab) == ["No. 1, Healer", "No. 2, Mage", "No. 3, Guard"]
+    expect pairs(tab) == [
+      "No. 1, Healer, and No. 2, Mage: waiting for No. 1",
+      "No. 2, Mage, and No. 3, Guard: waiting for No. 3",
+    ]
+  })
+}
+
+test "a pair with another artist's sketch reads the same whether or not they've redrawn it" {
+  play(() => {
+    Passes { second, ann, bo, .. } = before_pinning()
+    if each(false, true) { _ = bo.send(redrawing(second, 6, "Mage", 2)) }
+    pair = "No. 1, Healer, and No. 2, Mage:"
+    secret = "No. 2 is another artist's, so whether it's been redrawn is secret until closing."
+    tab = round_tab(ann, second)
+    expect listed(tab) == ["No. 1, Healer"] and pairs(tab) == ["{pair} waiting for No. 1 {secret}"]
+
+    _ = ann.send(redrawing(second, 7, "Healer", 1))
+    expect comes_to_say(tab, ["redrawn as No. 7"])
+    expect pairs(tab) == ["{pair} yours is redrawn {secret}"]
+  })
+}
+
+test "the second artist of a pair isn't told of the first's redraw either" {
+  play(() => {
+    Passes { second, ann, bo, .. } = before_pinning()
+    if each(false, true) { _ = ann.send(redrawing(second, 7, "Healer", 1)) }
+    tab = round_tab(bo, second)
+    expect listed(tab) == ["No. 2, Mage"] and outlooks(tab) == ["waiting for No. 2"]
+    expect tab.has_text(css(".pair-reminders"), "No. 1 is another artist's")
   })
 }
 
@@ -157,6 +207,7 @@ test "another round has its own list, and no button for a role that it doesn't l
     tab = round_tab(ann, other)
     expect tab.texts(css(".reminder :is(.progress, .progress + *)"))
       == ["not redrawn yet", "Redraw", "not redrawn yet", "This round doesn't list its role."]
+    expect outlooks(tab) == ["waiting for Nos. 1 and 2"]
 
     tab.click("Redraw number 1")
     expect filled_in(tab) == ["No. 1, Healer", "HEALER", "Satchel"]

@@ -6,3 +6,7 @@
 .about > button { margin-top: 0.2rem }
 .about small { color: var(--muted-foreground) }
 .progress { font-weight: 600 }
+
+.pair-reminders { display: grid; gap: 0.5rem; margin-inline: 0; padding: 0; list-style: none }
+.pair-reminders li { margin: 0 }
+.pair-reminders small { display: block }

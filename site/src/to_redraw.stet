@@ -1,5 +1,5 @@
 // What an artist has left to redraw, above the wall of the next pass.
-import ../../src/reminders { Reminder, ToRedraw }
+import ../../src/reminders { PairReminder, Reminder, ToRedraw }
 import ../../src/sketches { Intent }
 import ./paper { Paper }
 import ./wording
@@ -15,6 +15,13 @@ pub view ToRedrawList(list: ToRedraw, on.redraw: Intent) {
         <ReminderCard reminder={reminder} on.redraw={on.redraw(value)}/>
       }
     </ul>
+    if not list.pairs.is_empty() {
+      <ul class="pair-reminders" aria-label="Confused pairs">
+        for line in list.pairs key "{line.pair.first.number} {line.pair.second.number}" {
+          <PairLine line={line}/>
+        }
+      </ul>
+    }
   </section>
 }
 
@@ -43,5 +50,23 @@ view ReminderCard(reminder: Reminder, on.redraw: Intent) {
         <p class="progress success">"redrawn as {wording.numbered(reminder.redrawn_as)}"</p>
       }
     </div>
+  </li>
+}
+
+view PairLine(line: PairReminder) {
+  (first, second) = (line.pair.first, line.pair.second)
+
+  <li>
+    "No. {first.number}, {first.role}, and No. {second.number}, {second.role}: "
+    match line.outlook {
+      :will_be_retested => <strong class="outlook success">"will be retested"</strong>
+      :waiting_for(numbers) => <strong class="outlook warning">"waiting for {wording.numbered(numbers)}"</strong>
+      :own_half_redrawn => <strong class="outlook">"yours is redrawn"</strong>
+    }
+    if line.anothers is some(number) {
+      <small class="muted">
+        " No. {number} is another artist's, so whether it's been redrawn is secret until closing."
+      </small>
+    }
   </li>
 }
