@@ -115,6 +115,19 @@ test "a third pass goes by the second alone, where nothing is misread if nobody 
   })
 }
 
+test "the list shows the original's picture, and fits a phone" {
+  play(() => {
+    Passes { first, second, ann, .. } = five_sketches()
+    picture_id = ann.send(Server.sketches.wall(first))[0].picture_id else panic("it was sent")
+    tab = round_tab(ann, second)
+    tab.resize(320, 900)
+    expect tab.attribute(css(".reminder img"), "src") == "/pictures/{first}/{picture_id}"
+    expect tab.is_visible("waiting for Nos. 1 and 2")
+    expect not tab.overflows_horizontally(css("html, .reminder, .pair-reminders"))
+    expect tab.bounding_boxes(css(".reminder .about")).all(box => box.width >= 120.0)
+  })
+}
+
 // ## Pairs
 
 test "a sketch that reads clearly is listed once it's in a flagged pair, and may be in several" {
@@ -177,7 +190,7 @@ test "Redraw opens the pinning form with that original chosen, and goes once it'
       == [some(Intent { role: "Healer", clues: "Satchel", redraw_of: 1 })]
     expect progress(tab) == ["redrawn as No. 8", "not redrawn yet"]
     expect not tab.is_visible("Redraw number 1")
-      and tab.texts(css(".reminder button")) == ["Redraw"]
+      and tab.texts(css(".reminder .about button")) == ["Redraw"]
 
     tab.click("Pin a sketch")
     expect filled_in(tab) == ["Not a redraw", "", ""]
@@ -195,6 +208,18 @@ test "the clues that Redraw fills in give way to another original's, and none ou
 
     tab.type(clues, "A pike")
     tab.click("Cancel")
+    tab.click("Redraw number 2")
+    expect filled_in(tab) == ["No. 2, Mage", "Mage", ""]
+  })
+}
+
+test "clues that were typed for one redraw aren't put in another's form after a reload" {
+  play(() => {
+    Passes { second, ann, .. } = five_sketches()
+    tab = round_tab(ann, second)
+    tab.click("Redraw number 1")
+    tab.type(clues, "Bandages")
+    tab.reload()
     tab.click("Redraw number 2")
     expect filled_in(tab) == ["No. 2, Mage", "Mage", ""]
   })

@@ -1,9 +1,11 @@
 // What the scenes about redraws share. Ann and Bo are on Characters, and the others are on QA.
 import calls { Edit, ExportCall, Seen }
 import server/scenarios { TestClient }
+import ../share/picture_metadata { plain_png }
 import ./account { signed_in }
 import ./directing { Stakes }
 import ./people { id_of }
+import ./pictures { upload }
 import ./rounds
 import ./rows { Number, RoleList, RoleName, Setup, TeamName, Thresholds, Times, Title }
 import ./sketches { Intent, Pin }
@@ -57,7 +59,8 @@ pub fn five_sketches() -> Passes {
   (ann, bo) = (on_team("Ann", "Characters"), on_team("Bo", "Characters"))
   roles: RoleList = ["Guard", "Healer", "Mage", "Thief"]
   first = director.send(Server.directing.create(none, pass("Pass 1", roles)))
-  _ = ann.send(Server.sketches.pin(first, 1, Intent { role: "Healer", clues: "Satchel" }))
+  healer = ann.send(Server.sketches.pin(first, 1, Intent { role: "Healer", clues: "Satchel" }))
+  ann.send(upload(healer, plain_png()))
   _ = (pin(ann, first, 2, "Mage"), pin(ann, first, 3, "Guard"), pin(bo, first, 4, "Thief"))
   _ = pin(on_team("Cy", "Characters"), first, 5, "Guard")
   director.send(opening(director, first))

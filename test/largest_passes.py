@@ -1,6 +1,7 @@
 #!/usr/bin/env python3
 """Runs three passes of 99 sketches through the built server. After a kill and a restart, each
-comparison and the artist's own page have to match a plain recount, written from NOTES.md."""
+comparison and the artist's own page have to match a plain recount, written from NOTES.md. So
+does the artist's list of what's left to redraw, while each later pass is being pinned."""
 import random
 from concurrent.futures import ThreadPoolExecutor
 from fractions import Fraction
@@ -28,6 +29,8 @@ class Pass:
         self.id = director.call("directing/create", follows=follows, setup=setup)
         intents = {n: {"role": self.intended[n], "redraw_of": self.originals.get(n)} for n in NUMBERS}
         pins = [artist.call("sketches/pin", round_id=self.id, number=n, intent=intents[n]) for n in NUMBERS]
+        if self.earlier:
+            check_to_redraw(artist.call("reminders/mine", round_id=self.id), self)
         director.call("directing/open", id=self.id, wall=pins)
 
         def answer(guesser):
@@ -50,13 +53,22 @@ class Pass:
     def is_flagged(self, a, b):
         return self.intended[a] != self.intended[b] and min(self.mix_ups(a, b)) >= self.times
 
+    def flagged(self):
+        return [(a, b) for a in NUMBERS for b in NUMBERS if a < b and self.is_flagged(a, b)]
+
+    def is_misread(self, number):
+        return max(self.given(number, role) for role in ROLES) > self.given(number, self.intended[number])
+
+    def redraws_of(self, original):
+        return [n for n, of in self.originals.items() if of == original]
+
     def change(self, number):
         before, after = self.earlier.figures(self.originals[number]), self.figures(number)
         points = 100 * (Fraction(*after[1:]) - Fraction(*before[1:]))
         return "better" if points >= 20 else "worse" if points <= -20 else "same"
 
     def retests(self, *pair):
-        firsts, seconds = ([n for n, of in self.originals.items() if of == one] for one in pair)
+        firsts, seconds = map(self.redraws_of, pair)
         return [(a, b, *self.mix_ups(a, b), self.finding(a, b)) for a in firsts for b in seconds]
 
     def finding(self, a, b):
@@ -86,11 +98,25 @@ def check_comparison(sent, now):
         (was.figures(original), now.figures(n), now.change(n)) for n, original in now.originals.items()
     ]
 
-    flagged = [(a, b) for a in NUMBERS for b in NUMBERS if a < b and was.is_flagged(a, b)]
+    flagged = was.flagged()
     assert flagged and sorted(sides(it["pair"], "number") for it in sent["pairs"]) == flagged
     for earlier in sent["pairs"]:
         lines = [(*sides(it, "number"), *sides(it, "times"), it["finding"]) for it in earlier["retests"]]
         assert lines == now.retests(*sides(earlier["pair"], "number"))
+
+
+def check_to_redraw(sent, now):
+    was = now.earlier
+    flagged = was.flagged()
+    due = [n for n in NUMBERS if was.is_misread(n) or any(n in pair for pair in flagged)]
+    assert [(figures(it["version"]), it["redrawn_as"]) for it in sent["sketches"]] == [
+        (was.figures(n), now.redraws_of(n)) for n in due
+    ]
+
+    assert sorted(sides(it["pair"], "number") for it in sent["pairs"]) == flagged
+    for line in sent["pairs"]:
+        missing = [n for n in sides(line["pair"], "number") if not now.redraws_of(n)]
+        assert line["outlook"] == ({"waiting_for": missing} if missing else "will_be_retested"), line
 
 
 def check_portfolio(works, passes):
