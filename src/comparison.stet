@@ -67,7 +67,7 @@ pub fn redraws(before: Results, after: Results) -> List<Redraw> {
   })
 }
 
-spec fn is_taken_from(sent: Version, outcome: Outcome, report: Results) -> Bool {
+pub spec fn is_taken_from(sent: Version, outcome: Outcome, report: Results) -> Bool {
   sent.card == outcome.card
     and sent.verdict == outcome.verdict
     and outcome.counts.get(outcome.intent.role) == sent.right

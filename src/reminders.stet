@@ -23,6 +23,30 @@ pub data ToRedraw { sketches: List<Reminder> = [], pairs: List<PairReminder> = [
 
 // It's empty unless the round is in pinning, and follows one that has the user's work.
 export query mine(user: User, db: State, round_id: Text) -> ToRedraw {
+  // It agrees with the results that the earlier round's own page gets, under today's chosen number.
+  claim if db.rounds.row(round_id) is some(its_round) {
+    if its_round.stage is :pinning and its_round.follows is some(id) {
+      if results.of(user, db, id) returns some(was)
+          and sketches.wall(user, db, round_id) returns wall {
+        succeeds
+          and lists_sketches(result.sketches, was, wall)
+          and lists_pairs(result.pairs, was, wall)
+      }
+    } else {
+      succeeds and result.sketches.is_empty() and result.pairs.is_empty()
+    }
+  }
+
+  // Nobody is promised a retest that the saved marks wouldn't give.
+  claim if succeeds {
+    every line in result.pairs {
+      if line.outlook is :will_be_retested {
+        has_a_redraw(db, user, round_id, line.pair.first.number)
+          and has_a_redraw(db, user, round_id, line.pair.second.number)
+      }
+    }
+  }
+
   round = access.round(db, round_id)
   if round.stage is not :pinning { return ToRedraw {} }
   earlier_id = round.follows else return ToRedraw {}
@@ -34,17 +58,17 @@ export query mine(user: User, db: State, round_id: Text) -> ToRedraw {
 
 // `before` and `wall` are as they're sent to the artist.
 fn to_redraw(before: Results, round: Round, wall: [Card]) -> ToRedraw {
+  claim lists_sketches(result.sketches, before, wall)
+  claim lists_pairs(result.pairs, before, wall)
+
   due = before.outcomes.filter(it => it.card.is_mine and needs_another_try(it, before.pairs))
-  own = Set.of(before.outcomes.filter(it => it.card.is_mine).map(it => Int(it.card.pin.number)))
   ToRedraw {
     sketches: due.map(outcome => Reminder {
       version: comparison.version(outcome, before.counted),
       redrawn_as: redraws_of(outcome.card.pin.number, wall),
       next_try: next_try(outcome, round),
     }),
-    pairs: before.pairs
-      .filter(pair => own.has(pair.first.number) or own.has(pair.second.number))
-      .map(pair => pair_reminder(pair, own, wall)),
+    pairs: pair_reminders(before, wall),
   }
 }
 
@@ -59,10 +83,20 @@ fn next_try(original: Outcome, round: Round) -> Intent? {
   Intent { role, clues: original.intent.clues, redraw_of: original.card.pin.number }
 }
 
-fn pair_reminder(pair: ConfusedPair, own: Set<Int>, wall: [Card]) -> PairReminder {
+fn pair_reminders(before: Results, wall: [Card]) -> List<PairReminder> {
+  claim lists_pairs(result, before, wall)
+
+  before.pairs
+    .filter(pair => drew(pair.first.number, before) or drew(pair.second.number, before))
+    .map(pair => pair_reminder(pair, before, wall))
+}
+
+fn pair_reminder(pair: ConfusedPair, before: Results, wall: [Card]) -> PairReminder {
+  claim result.pair == pair and has_its_outlook(result, before, wall)
+
   numbers: List<Int> = [pair.first.number, pair.second.number]
-  missing = numbers.filter(number => own.has(number) and redraws_of(number, wall).is_empty())
-  anothers = copy numbers.first_where(number => not own.has(number))
+  missing = numbers.filter(number => drew(number, before) and redraws_of(number, wall).is_empty())
+  anothers = copy numbers.first_where(number => not drew(number, before))
   outlook: Outlook = if not missing.is_empty() {
     :waiting_for(missing)
   } else if anothers is none {
@@ -74,6 +108,98 @@ fn pair_reminder(pair: ConfusedPair, own: Set<Int>, wall: [Card]) -> PairReminde
   PairReminder { pair, outlook, anothers }
 }
 
+fn drew(number: Int, before: Results) -> Bool {
+  before.outcomes.any(it => it.card.pin.number == number and it.card.is_mine)
+}
+
 fn redraws_of(original: Int, wall: [Card]) -> List<Int> {
+  claim are_redraws_of(result, original, wall)
+
   wall.filter(card => card.intent?.redraw_of == original).map(card => Int(card.pin.number))
+}
+
+// ## What the list has to say
+// Only claims use these, so keep them apart from the code above.
+
+// Just the artist's misread and confused sketches are listed, each with its figures and redraws.
+spec fn lists_sketches(sent: [Reminder], report: Results, wall: [Card]) -> Bool {
+  due = report.outcomes.filter(outcome => is_due(outcome, report))
+  sent.size == due.size and every i, reminder in sent {
+    comparison.is_taken_from(reminder.version, due[i], report) and every number: Int {
+      reminder.redrawn_as.has(number) == wall.any(
+        card => card.pin.number == number and card.intent?.redraw_of == due[i].card.pin.number
+      )
+    }
+  }
+}
+
+spec fn are_redraws_of(numbers: [Int], original: Int, wall: [Card]) -> Bool {
+  numbers.all(
+    number => wall.any(card => card.pin.number == number and card.intent?.redraw_of == original)
+  )
+    and every card in wall {
+      if card.intent?.redraw_of == original { numbers.has(card.pin.number) }
+    }
+}
+
+spec fn is_due(outcome: Outcome, report: Results) -> Bool {
+  outcome.card.is_mine
+    and (outcome.verdict is :misread
+      or report.pairs.any(pair => is_in(outcome.card.pin.number, pair)))
+}
+
+// Just the flagged pairs that have a sketch of theirs are listed, each with the outlook that's due.
+spec fn lists_pairs(sent: [PairReminder], report: Results, wall: [Card]) -> Bool {
+  due = report.pairs.filter(
+    pair => is_own(pair.first.number, report) or is_own(pair.second.number, report)
+  )
+
+  sent.size == due.size
+    and every i, line in sent { line.pair == due[i] and has_its_outlook(line, report, wall) }
+}
+
+spec fn has_its_outlook(line: PairReminder, report: Results, wall: [Card]) -> Bool {
+  (a, b) = (line.pair.first.number, line.pair.second.number)
+  is_shared = not is_own(a, report) or not is_own(b, report)
+  is_waiting = is_missing(a, report, wall) or is_missing(b, report, wall)
+  (line.anothers is not none) == is_shared
+    and (if line.anothers is some(number) {
+      is_in(number, line.pair) and not is_own(number, report)
+    })
+    and match line.outlook {
+      :will_be_retested => not is_waiting and not is_shared
+      :own_half_redrawn => not is_waiting and is_shared
+      :waiting_for(numbers) => is_waiting and every number: Int {
+        numbers.has(number) == (is_in(number, line.pair) and is_missing(number, report, wall))
+      }
+    }
+}
+
+spec fn is_in(number: Int, pair: ConfusedPair) -> Bool {
+  number == pair.first.number or number == pair.second.number
+}
+
+spec fn is_own(number: Int, report: Results) -> Bool {
+  report.outcomes.any(outcome => outcome.card.pin.number == number and outcome.card.is_mine)
+}
+
+spec fn is_missing(number: Int, report: Results, wall: [Card]) -> Bool {
+  is_own(number, report) and not wall.any(card => card.intent?.redraw_of == number)
+}
+
+spec fn has_a_redraw(db: State, user: User, round_id: Str, original: Int) -> Bool {
+  db.sketches_in(round_id)
+    .any(sketch => access.mark(db, user.id, round_id, sketch.number)?.redraw_of == original)
+}
+
+// The list shows nothing that the walls and the results don't.
+pub proof fn go_by_the_results(a: State, b: State, user: User, round_id: Text) {
+  require access.agree_but_for_guesses(a, b, user)
+  require every id: Text {
+    if results.of(user, a, id) returns x and results.of(user, b, id) returns y { identical(x, y) }
+  }
+
+  claim if mine(user, a, round_id) returns x and mine(user, b, round_id) returns y {
+    identical(x, y)
+  }
 }

@@ -58,6 +58,8 @@ export query of(user: User, db: State, round_id: Text) -> Results? {
       and sent.is_reader_set_aside == saved.set_aside().has(user.id)
   }
 
+  claim if succeeds and result is some(sent) { knows_whose_they_are(sent, user, db, round_id) }
+
   round = access.round(db, round_id)
   if round.stage is :closed { work_out(user, db, round_id, round.setup) } else { none }
 }
@@ -69,6 +71,7 @@ fn work_out(user: User, db: State, round_id: Text, setup: Setup) -> Results {
   claim succeeds and saved.agrees_on_pairs(result.pairs)
   claim succeeds and saved.agrees_on_magnets(result.magnets)
   claim succeeds and result.is_reader_set_aside == saved.set_aside().has(user.id)
+  claim succeeds and knows_whose_they_are(result, user, db, round_id)
 
   people = turnout.of(db, round_id)
   piles = sketches.wall(user, db, round_id)
@@ -87,6 +90,12 @@ fn work_out(user: User, db: State, round_id: Text, setup: Setup) -> Results {
     pairs,
     magnets,
   }
+}
+
+spec fn knows_whose_they_are(sent: Results, user: User, db: State, round_id: Str) -> Bool {
+  hung = db.sketches_in(round_id)
+  sent.outcomes.size == hung.size
+    and every i, outcome in sent.outcomes { outcome.card.is_mine == (hung[i].artist_id == user.id) }
 }
 
 // A sketch and its guesses, with nothing left to show who made each.

@@ -10,6 +10,7 @@ import ./guessing
 import ./passes
 import ./portfolio
 import ./redraws
+import ./reminders
 import ./results { Trade }
 import ./rounds
 import ./rows { Guess, Intent, Mark }
@@ -100,11 +101,13 @@ pub fn hides_who_guessed_what(
 
   proof portfolio.goes_by_the_results(before, db, user)
   proof passes.goes_by_the_results(before, db, user, compared_id)
+  proof reminders.go_by_the_results(before, db, user, compared_id)
 
   reports = agree(before, db, state => results.of(user, state, round_id))
   works = agree(before, db, state => portfolio.mine(user, state))
   comparisons = agree(before, db, state => passes.compare(user, state, compared_id))
-  proof_only(reports and works and comparisons)
+  to_redraw = agree(before, db, state => reminders.mine(user, state, compared_id))
+  proof_only(reports and works and comparisons and to_redraw)
 }
 
 // Nobody's results depend on a guess or a reason that was set aside.
@@ -133,11 +136,13 @@ pub fn ignores_what_is_set_aside(
 
   proof portfolio.goes_by_the_results(before, db, user)
   proof passes.goes_by_the_results(before, db, user, compared_id)
+  proof reminders.go_by_the_results(before, db, user, compared_id)
 
   reports = agree(before, db, state => results.of(user, state, key.0))
   works = agree(before, db, state => portfolio.mine(user, state))
   comparisons = agree(before, db, state => passes.compare(user, state, compared_id))
-  proof_only(reports and works and comparisons)
+  to_redraw = agree(before, db, state => reminders.mine(user, state, compared_id))
+  proof_only(reports and works and comparisons and to_redraw)
 }
 
 fn is_closed(db: State, round_id: Str) -> Bool { db.rounds.get(round_id)?.stage == :closed }
@@ -156,6 +161,7 @@ fn look_alike(a: State, b: State, asking: Asking) -> ProofOnly<Bool> {
 
   proof portfolio.goes_by_the_results(a, b, user)
   proof passes.goes_by_the_results(a, b, user, round_id)
+  proof reminders.go_by_the_results(a, b, user, round_id)
   proof turnout.goes_by_keys(a, b, round_id)
   proof turnout.setting_aside_goes_by_keys(a, b, accounts, round_id)
   proof turnout.without_goes_by_keys(a, b, round_id, turnout.to_set_aside(a, accounts, round_id))
@@ -169,6 +175,7 @@ fn look_alike(a: State, b: State, asking: Asking) -> ProofOnly<Bool> {
   turnouts = agree(a, b, db => directing.progress_in(db, accounts, round_id))
   originals = agree(a, b, db => redraws.originals(user, db, round_id))
   comparisons = agree(a, b, db => passes.compare(user, db, round_id))
+  to_redraw = agree(a, b, db => reminders.mine(user, db, round_id))
   prove walls
   prove answers
   prove reports
@@ -178,6 +185,7 @@ fn look_alike(a: State, b: State, asking: Asking) -> ProofOnly<Bool> {
   prove turnouts
   prove originals
   prove comparisons
+  prove to_redraw
   proof_only(
     walls
       and answers
@@ -188,6 +196,7 @@ fn look_alike(a: State, b: State, asking: Asking) -> ProofOnly<Bool> {
       and turnouts
       and originals
       and comparisons
+      and to_redraw
   )
 }
 

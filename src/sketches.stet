@@ -67,6 +67,7 @@ export query wall(user: User, db: State, round_id: Text) -> List<Card> {
     result.size == hung.size and every i, card in result {
       card.pin.number == hung[i].number
         and card.intent == shown(db, user.id, round_id, hung[i].number)
+        and card.is_mine == (hung[i].artist_id == user.id)
     }
   }
 

@@ -5,7 +5,12 @@ import ../../src/redraws { Original }
 import ../../src/sketches { Intent }
 
 // `number` is that of the new sketch. This shows nothing to someone who has no original to choose.
-pub view OriginalField(edit intent: Draft<Intent>, round_id: Text, number: Int?, preset_clues: Str = "") {
+pub view OriginalField(
+  edit intent: Draft<Intent>,
+  round_id: Text,
+  number: Int?,
+  preset_clues: Str = "",
+) {
   live originals = Server.redraws.originals(round_id)
   live marked = @intent.redraw_of.value()
   live chosen = @originals?.first_where(it => it.card.pin.number == @marked)

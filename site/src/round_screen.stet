@@ -36,7 +36,12 @@ view RoundScreen(id: Text) at "/rounds/{id}" in Shell {
   match @round.stage {
     :pinning => {
       if @me.is_director { <OpenPanel round={@round} cards={@cards}/> }
-      <Pinning round={@round} cards={@cards} to_redraw={@to_redraw} has_team={@me.team is not none}/>
+      <Pinning
+        round={@round}
+        cards={@cards}
+        to_redraw={@to_redraw}
+        has_team={@me.team is not none}
+      />
     }
     :guessing => {
       if @me.is_director { <ClosePanel round={@round}/> }

@@ -11,7 +11,8 @@ import ./picture_upload { PictureField }
 pub view PinDialog(round_id: Text, roles: RoleList, cards: List<Card>, preset: Intent?, on.close) {
   // This doesn't follow the wall, since the artist may already have written it on their sketch.
   var number: Int? = first_free_number(cards)
-  var draft = Draft<Intent>.blank().preset((edit new) => if preset is some(intent) { new.set(intent) })
+  var draft =
+    Draft<Intent>.blank().preset((edit new) => if preset is some(intent) { new.set(intent) })
   var picture: File? = none
 
   <dialog.Dialog aria-label="New sketch" on.close={on.close()}>
@@ -30,7 +31,12 @@ pub view PinDialog(round_id: Text, roles: RoleList, cards: List<Card>, preset: I
         <Field label="Number" name="number" type="number" value={edit @number} required/>
         <small>"Write this number on the sketch, and nothing that names its role."</small>
       </div>
-      <OriginalField intent={edit @draft} round_id={round_id} number={@number} preset_clues={preset?.clues else ""}/>
+      <OriginalField
+        intent={edit @draft}
+        round_id={round_id}
+        number={@number}
+        preset_clues={preset?.clues else ""}
+      />
       <IntentFields intent={edit @draft} roles={roles}/>
       <PictureField file={edit @picture}/>
       <footer>

@@ -60,7 +60,9 @@ view PairLine(line: PairReminder) {
     "No. {first.number}, {first.role}, and No. {second.number}, {second.role}: "
     match line.outlook {
       :will_be_retested => <strong class="outlook success">"will be retested"</strong>
-      :waiting_for(numbers) => <strong class="outlook warning">"waiting for {wording.numbered(numbers)}"</strong>
+      :waiting_for(numbers) => <strong class="outlook warning">
+        "waiting for {wording.numbered(numbers)}"
+      </strong>
       :own_half_redrawn => <strong class="outlook">"yours is redrawn"</strong>
     }
     if line.anothers is some(number) {
