@@ -10,45 +10,54 @@ That needs Node 22.15 or later. Open http://127.0.0.1:8081 and sign in as that a
 NOTES.md has the rules. In the code, start at src/state.stet for the data, src/rules.stet and src/access.stet for who may do what, src/turnout.stet for who counts, src/results.stet and src/confusion.stet for the findings, src/redraws.stet and src/comparison.stet for following a redraw from one pass to the next, and src/reminders.stet for what's left to redraw. The page is in site/src/.
 
 ## What's proved
-`stet prove` shows these for every input. It takes the store and the sign-in on trust, and says nothing of timing, or of a call that panics.
+`stet prove` shows the rules below for every input. They all have these limits:
+- **They're about what the server saves and sends.** The page, the printout and the download are only tested.
+- **Telling whether two names of a team or a role are the same is only tested.** That's src/names.stet, and each rule about teams or roles relies on it.
+- **They take the store and the sign-in on trust,** and say nothing of timing, or of a call that panics.
 
 **Secrets**
-- **Intended roles, guesses and the marks that say what's a redraw are hidden until closing.** Only three functions can look inside one, and they give it to nobody but its owner until the round is closed. Before then, changing someone else's makes no difference to the reply or the refusal of any of the ten queries that read those tables, whichever round is asked about. That covers adding or removing a mark. src/secrets.stet lists them by hand. That the other routes give nothing away is only tested.
-- **The wall doesn't name a sketch's artist before closing,** except to that artist or an art director. An artist's teammates do learn that their team has work there. That nothing else gives the artist away is only tested.
-- **The results don't show who made a guess or gave a reason.** If two people who were counted trade their guesses for a sketch, nobody's results, comparison, "To redraw" list or "My sketches" page changes. That's no help if only one or two were counted. That the other routes don't show it is only tested.
+
+These are proved for the queries that src/secrets.stet lists by hand. That no other route gives a secret away, and that saving a secret leaves no trace of it anywhere else, are only tested.
+- **Until closing, only its owner can see an intended role, a guess, or the mark that says a sketch is a redraw.** Whatever someone else's says, you get the same reply or refusal, about any round.
+- **Until closing, the wall names a sketch's artist only to that artist and to art directors.** That nothing else names them is only tested. Teammates do learn that their team has work there.
+- **The results don't show who made a guess or gave a reason.** If two people who were counted swapped their guesses for a sketch, nobody's results, comparison, "To redraw" or "My sketches" would change. That's no help if only one or two were counted.
 
 **Answers**
-- **No call saves a guess by an artist in a round that has their work,** or by someone who is on an artist's team at the time, or outside the guessing stage.
-- **Everyone else with a team can answer.** Their choice of any listed role for a pinned sketch is accepted and saved as they gave it, and so is their reason. Neither changes another guess.
-- **Two spellings of one team are saved as one name,** whether a member chooses it or an art director corrects it. Neither spelling can answer that team's round. What counts as the same name is up to src/names.stet, which is only tested.
+- **No guess is saved from an artist of that round,** or from someone who is then on an artist's team, or outside the guessing stage.
+- **Everyone else with a team can answer.** They can give any listed role to any pinned sketch, and add a reason. Both are saved as given, and no other guess changes.
+- **Another spelling of an artist's team doesn't let someone answer.** Spellings that differ in case or in the spaces around them are also saved as one name. That the others are, such as one with a doubled space, is only tested.
 
 **Results**
-- **Closing counts exactly those who chose a role for every number, and aren't then on an artist's team or disabled,** each of them once. Every other guesser who is on such a team or disabled is set aside, and isn't also among those who didn't finish. The art director's figures before closing are only tested.
-- **After closing, no change to a team or an account changes who is counted.** Who was set aside is saved with the round, and can't change. A round that was closed by an earlier release has nobody set aside.
-- **Nobody's results, comparison, "To redraw" list or "My sketches" page depends on what a guess or a reason that was set aside says.** The results give the right number of those people, and tell each reader whether they're one.
-- **The counts that the server sends are those of the saved guesses** of the people who count, for every sketch and every role.
-- **A pair is flagged exactly when** its sketches are meant as different roles, and each was given the other's at least the number of times that's saved for that round.
-- **The magnets and the verdicts are exactly those that NOTES.md's rules give,** from the same guesses. A role that was only ever chosen correctly isn't a magnet, a sketch that over a third got wrong doesn't "read clearly", and one that half got right isn't "misread".
-- These stop at the reply of `results.of`. Which reasons are in it, the order of the findings, that none is listed twice, and picking out an artist's own for "My sketches" are only tested.
+- **Closing counts just those who chose a role for every number,** once each, unless they're then on an artist's team or disabled. Any guesser who is on such a team or disabled is *set aside*, and isn't listed as unfinished.
+- **After closing, no change to a team or an account changes who is counted.**
+- **What was set aside affects nobody's results,** comparison, "To redraw" or "My sketches". The results say how many people that was, and tell each reader whether they're one.
+- **Each count is right.** For every sketch and role, it's the number of people counted who saved that guess.
+- **A pair is flagged exactly when** its sketches are meant as different roles, and each was given the other's at least the round's chosen number of times.
+- **Magnets and verdicts follow NOTES.md's rules exactly.** So a role that was only ever chosen correctly isn't a magnet, a sketch that over a third got wrong doesn't "read clearly", and one that half got right isn't "misread".
+- Only tested: which reasons, clues, picture and artist are shown with a sketch, the order of the findings, that none is listed twice, the art director's figures before closing, and what "My sketches" lists.
 
 **Rounds and sketches**
-- **A round only moves forward,** and only an art director changes it. It's saved with the numbers that they chose, and an open one can always be closed. Once guessing has begun, its sketches, their intended roles and its list of roles are fixed, unless the whole round is deleted. A change of settings that leaves the roles alone is accepted. That any other valid request to set up, change, open or delete one is accepted is only tested.
-- **No round lists a role twice,** letter for letter. A list that's new or edited doesn't have two that read the same either, though an old one may.
-- **Anyone with a team can pin a sketch** under a free number during pinning, with no mark or one that's allowed, and it's saved with the listed role and the mark that they gave. An edit that's accepted saves the role, the clues and the mark as they were typed. Every sketch has an intended role, which belongs to its artist.
-- **Nobody pins or guesses in another's name,** or changes another's sketch, though an art director can take one down. Only an art director changes a team that's been chosen.
+- **A round only moves forward, and only an art director changes it.** It keeps the numbers that they chose for flagging pairs and magnets. They can always change those, and always close an open round.
+- **Once guessing has begun, the sketches, their intended roles and the list of roles are fixed,** unless the whole round is deleted.
+- **No round lists a role twice.** A new or edited list doesn't have two spellings of one role either, though an old one may.
+- **Anyone with a team can pin a sketch** during pinning, under a free number and with a listed role. Its role, clues and mark are saved as given, and so is an edit that's accepted. Every sketch has an intended role, which belongs to its artist.
+- **Nobody pins or guesses in another's name, or changes another's sketch,** though an art director can take one down.
+- **Only an art director changes a team that's been chosen.**
+- Only tested: that the other valid requests are accepted, such as opening a round or editing a sketch, that a round lists the roles that were typed, and which picture a sketch ends up with.
 
 **Passes and redraws**
 - **A round only follows one that's closed,** and goes on following it until that's deleted.
-- **No call saves a redraw with another artist or another role than its original.** Which names are the same role is up to src/names.stet, which is only tested. Only its artist sets a mark, and only during pinning.
-- **A mark changes no count, verdict or flag,** since the claims about the results above work those out without reading one.
-- **A comparison agrees with each round's own results.** It lists just the marked sketches, each beside its original, with the figures and the verdicts of their own rounds, and the change that NOTES.md's rule gives. It lists just the pairs that are flagged in the earlier round, with a line for every pairing of their redraws. Each line has this round's two counts and the finding that's due, so it never says that a flagged pair came apart. The number who had guessed before is that of the people counted who have a guess saved in the earlier round.
-- These stop at the reply of `passes.compare`. That no pairing is listed twice, the roles that a line names, the download, the originals that an artist is offered, and the earlier versions in "My sketches" are only tested.
-- **Deleting a round leaves none following it,** and removes the marks of those that did. No other round loses a sketch, an intended role or a guess.
+- **A redraw has the same artist and role as its original.** Only its artist marks it, and only during pinning.
+- **A mark changes no count, verdict or flag.**
+- **A comparison agrees with each round's own results.** It shows just the marked sketches, each beside its original, with both rounds' figures and verdicts, and the change that NOTES.md's rule gives. It also has the right number of people who had guessed in the earlier round.
+- **A comparison follows up just the pairs that the earlier round flags.** Every pairing of their redraws gets a line, with its two counts and the finding that NOTES.md's rule gives. It never says that two redraws "came apart" while their own round flags them.
+- **Deleting a round leaves none following it,** and removes the marks in those that did. No other round loses a sketch, an intended role or a guess.
+- Only tested: that no pairing is listed twice, the roles that a line names, and the originals that an artist is offered.
 
 **What's left to redraw**
-- **An artist's list agrees with the earlier round's results,** under its chosen number as that is now. It has just their own sketches that are misread or in a flagged pair there, each with that round's figures and the numbers of its redraws in this one, and just the flagged pairs that have a sketch of theirs. It's empty unless the round is in pinning and follows another.
-- **A pair "will be retested" only if both its sketches have a redraw saved in this round,** and always does then if both are the reader's. It's "waiting for" just those of the reader's own that have none. A pair that's shared with another artist never "will be retested", since their marks are secret. NOTES.md has that as an open question.
-- These stop at the reply of `reminders.mine`. The order of the numbers, what "Redraw" fills in, whether this round lists a sketch's role, and that an open page keeps up are only tested.
+- **An artist's list agrees with the earlier round's results,** under its chosen number as that is now. It has just their own sketches that are misread or in a flagged pair, each with its figures and the numbers of its redraws, and just the flagged pairs that have a sketch of theirs. It's empty unless the round is in pinning and follows another.
+- **A pair "will be retested" exactly when both sketches are the reader's, and both have a redraw in this round.** It's "waiting for" those of the reader's own that have none. A pair that's shared with another artist never says "will be retested", since their marks are secret. NOTES.md has that as an open question.
+- Only tested: the order of the numbers, what "Redraw" fills in, and whether this round lists a sketch's role.
 
 ## What's checked as it runs
 Every change is also tested against the rules in src/state.stet, and saves nothing if it breaks one. One of those isn't proved: that only an art director sets someone else's name. A new release tests the rows that it starts with for a sketch's number and intended role, for a redraw's artist and role, for a role that's listed twice and for the spelling of teams, and won't start if they're wrong.
