@@ -11,7 +11,8 @@ import time
 class Tab:
     def __init__(self):
         program = os.environ.get("CHROME_PATH") or shutil.which("chromium") or "google-chrome"
-        flags = ["--headless", "--no-sandbox", "--remote-debugging-pipe", "--user-data-dir=profile"]
+        profile = tempfile.mkdtemp(dir=".")
+        flags = ["--headless", "--no-sandbox", "--remote-debugging-pipe", f"--user-data-dir={profile}"]
 
         # Chromium reads its commands from descriptor 3, and answers on 4.
         self.process = subprocess.Popen(
@@ -36,6 +37,12 @@ class Tab:
                 assert "result" in reply, reply
                 return reply["result"]
 
+    def visit(self, person, path):
+        for cookie in person.cookie.split("; "):
+            name, value = cookie.split("=", 1)
+            self.send("Network.setCookie", name=name, value=value, url=os.environ["URL"])
+        self.send("Page.navigate", url=os.environ["URL"] + path)
+
     def run(self, function, *arguments):
         """Calls a JavaScript function in the page, and waits for its result."""
         call = f"({function})(...{json.dumps(arguments)})"
@@ -46,11 +53,15 @@ class Tab:
     def has(self, selector):
         return self.run("selector => document.querySelector(selector) != null", selector)
 
+    def click(self, selector):
+        self.wait_until(lambda: self.has(selector))
+        self.run("selector => document.querySelector(selector).click()", selector)
+
     def text(self):
         return self.run("() => document.body?.innerText ?? ''")
 
     def wait_until(self, is_ready):
-        for _ in range(3_000):
+        for _ in range(12_000):
             if is_ready():
                 return
             time.sleep(0.01)

@@ -2,13 +2,12 @@
 """Sends many kinds of picture through the page in a real Chromium, and compares what a guesser is
 served with how that browser shows the artist's own file."""
 import base64
-import os
 import random
 import struct
 import zlib
 
 from chromium import Tab
-from studio import PASSWORD, Person, join, start_server, wait_for_log
+from studio import admin, join, new_round, start_server, wait_for_log
 
 PNG_SIGNATURE = b"\x89PNG\r\n\x1a\n"
 GRAY, RGB, PALETTE, GRAY_ALPHA, RGBA = 0, 2, 3, 4, 6
@@ -47,15 +46,9 @@ class Wall:
     """A round with one sketch, which its artist has open in the browser."""
 
     def __init__(self, tab):
-        director = Person()
-        director.call("account/sign_in", email="admin@example.com", password=PASSWORD)
-        setup = {"title": "Village", "roles": ["Healer", "Mage"], "thresholds": {}}
-        self.id = director.call("directing/create", setup=setup)
+        self.id = new_round(admin(), ["Healer", "Mage"])
         self.tab, artist, self.guesser = tab, join("ann", "Art"), join("cy", "Audio")
-        for cookie in artist.cookie.split("; "):
-            name, value = cookie.split("=", 1)
-            tab.send("Network.setCookie", name=name, value=value, url=os.environ["URL"])
-        tab.send("Page.navigate", url=f"{os.environ['URL']}/rounds/{self.id}")
+        tab.visit(artist, f"/rounds/{self.id}")
 
         # A sketch that the server had drawn would show before the page's script could take a file.
         artist.call("sketches/pin", round_id=self.id, number=1, intent={"role": "Mage"})

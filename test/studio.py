@@ -58,3 +58,14 @@ def join(name, team):
     person.call("account/join", **details, code=code)
     person.call("teams/choose", team=team)
     return person
+
+
+def admin():
+    person = Person()
+    person.call("account/sign_in", email="admin@example.com", password=PASSWORD)
+    return person
+
+
+def new_round(director, roles):
+    setup = {"title": "Village", "roles": roles, "thresholds": {}}
+    return director.call("directing/create", setup=setup)
