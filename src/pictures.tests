@@ -1,6 +1,6 @@
 import calls { ExportCall }
-import test_tabs { css }
-import server/scenarios { TestClient, anonymous, becomes_true }
+import test_tabs { BrowserTab, css }
+import server/scenarios { TestClient, anonymous, becomes_true, wait }
 import ../share/picture_metadata { gray_jpeg, plain_png, png_of, png_titled, without_pixels }
 import ./main { play }
 import ./studio { Scene, new_round, on_team, open_round, pin, refusal }
@@ -221,5 +221,56 @@ test "a small JPEG that needs no redrawing loses no detail to it" with test_tabs
   set_time_limit(2m)
   play(() => {
     expect served_for(gray_jpeg([]), on_team("ann", "Art"), on_team("cy", "Audio")) == gray_jpeg([])
+  })
+}
+
+// ## The last choice stands
+
+// Shows a round whose one sketch has a picture. The device has 2.png and 3.png, which are that
+// wide.
+fn wall_with_picture(artist: TestClient, round_id: Str) -> BrowserTab {
+  artist.send(upload(pin(artist, round_id, 1, "Healer"), plain_png()))
+  tab = artist.open_tab("/rounds/{round_id}")
+  for width in 2..=3 {
+    tab.add_file("{width}.png", "image/png", png_of([List.filled(width, [u8(0), 0, 0, 255])]))
+  }
+
+  tab
+}
+
+fn choose(tab: BrowserTab, name: Str) { tab.type(css(".sketch input[type=file]"), name) }
+
+fn width_served(member: TestClient, round_id: Str) -> Int? {
+  reply = member.get(picture_address(member, round_id))
+  if reply.status() == 404 { none } else { Int(try reply.bytes().be32(16)) }
+}
+
+type Holdup = arrives_late | is_tried_again
+
+test "a picture that was held up doesn't undo what its artist has done since" with test_tabs {
+  set_time_limit(5m)
+  play(() => {
+    ((_, id), ann) = (new_round(), on_team("ann", "Art"))
+    tab = wall_with_picture(ann, id)
+    (holdup, is_removed) = (each(Holdup.arrives_late, Holdup.is_tried_again), each(false, true))
+    tab.set_network(if holdup is :arrives_late { :late_request(4m) } else { :offline })
+    choose(tab, "2.png")
+    wait(1s)
+    tab.set_network(:offline)
+    expect becomes_true(3m, () => tab.count(css(".uploads [data-stage=failed]")) == 1)
+    tab.set_network(:ok)
+
+    if is_removed {
+      tab.click("Remove the picture of number 1")
+      tab.click(css("dialog .danger"))
+    } else {
+      choose(tab, "3.png")
+    }
+
+    wanted = if is_removed { none } else { some(3) }
+    expect becomes_true(20s, () => width_served(ann, id) == wanted)
+    if holdup is :is_tried_again { tab.click(css(".uploads button", text: "Try again")) }
+    wait(if holdup is :arrives_late { 4m } else { 20s })
+    expect width_served(ann, id) == wanted
   })
 }

@@ -15,6 +15,21 @@ from studio import admin, join, new_round, start_server, wait_for_log
 IS_SENDING = """() => document.querySelector(".uploads li:not([data-stage=failed])") != null
   || !window.dispatchEvent(new Event("beforeunload", { cancelable: true }))"""
 
+# Has a picture take as many milliseconds to read as its name says, as a large one would.
+READ_SLOWLY = """() => {
+  const read = window.createImageBitmap.bind(window)
+  window.createImageBitmap = async (file, ...options) => {
+    await new Promise(done => setTimeout(done, parseInt(file.name)))
+    return read(file, ...options)
+  }
+}"""
+
+CHOOSE_A_ROLE = """() => {
+  const field = document.querySelector("dialog select")
+  field.value = "Mage"
+  for (const name of ["input", "change"]) field.dispatchEvent(new Event(name, { bubbles: true }))
+}"""
+
 
 def plain(width, height=4):
     return png(width, [bytes(width)] * height, GRAY)
@@ -59,6 +74,19 @@ class Wall:
 
     def choose(self, number, name, picture):
         self.tab.choose_file(f".sketch:nth-child({number}) input[type=file]", name, picture)
+
+    def pin(self, number, files):
+        """Pins a sketch through the form, without waiting for it to look at these files."""
+        self.tab.click("section > header .primary")
+        self.tab.wait_until(lambda: self.tab.has("dialog select"))
+        self.tab.run(CHOOSE_A_ROLE)
+        for name, picture in files:
+            self.tab.choose_file("dialog input[type=file]", name, picture)
+
+        # A press is turned down until the form has loaded.
+        press = "() => document.querySelector('dialog .primary')?.click()"
+        self.tab.wait_until(lambda: self.tab.run(press) or not self.tab.has("dialog"))
+        self.tab.wait_until(lambda: self.tab.has(f".sketch:nth-child({number})"))
 
     def remove(self, number):
         self.tab.click(f"[aria-label='Remove the picture of number {number}']")
@@ -107,6 +135,32 @@ def check_a_quick_replacement(wall):
     assert (found := wall.widths()) == [300, None, None, None], found
 
 
+def check_any_steps_at_any_speed(wall):
+    """Each time, this pins a sketch and then changes its picture and the last one's."""
+    draw, widths = random.Random(1), iter(range(10, 1_000))
+    wall.tab.run(READ_SLOWLY)
+    wanted = [None] * len(wall.pins)
+
+    def next_file(number):
+        width, name = next(widths), f"{draw.choice([0, 0, 100, 400])}.png"
+        if draw.random() < 0.3:
+            return name, damaged(plain(width))
+        wanted[number - 1] = width
+        return name, plain(width)
+
+    for newest in range(len(wanted) + 1, len(wanted) + 21):
+        wanted.append(None)
+        wall.pin(newest, [next_file(newest) for _ in range(draw.randrange(4))])
+        for _ in range(draw.choice([0, 2, 5])):
+            number = newest - draw.randrange(2)
+            if draw.random() < 0.3 and wall.tab.has(f".sketch:nth-child({number}) img"):
+                wall.remove(number)
+                wanted[number - 1] = None
+            else:
+                wall.choose(number, *next_file(number))
+        assert (found := wall.widths()) == wanted, (found, wanted)
+
+
 def main():
     server = start_server()
     try:
@@ -117,12 +171,13 @@ def main():
             with closing(Wall(director, ann, 4)) as wall:
                 check(wall, *arguments)
 
-        with ThreadPoolExecutor(4) as pool:
+        with ThreadPoolExecutor(5) as pool:
             checks = [
                 pool.submit(run, check_on_a_slow_line, "replace", 300),
                 pool.submit(run, check_on_a_slow_line, "remove", None),
                 pool.submit(run, check_on_a_slow_line, "damage", WRONG_WIDTH),
                 pool.submit(run, check_a_quick_replacement),
+                pool.submit(run, check_any_steps_at_any_speed),
             ]
         failures = [check.exception() for check in checks if check.exception()]
         assert not failures, failures
