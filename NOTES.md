@@ -34,6 +34,7 @@ A round goes through three stages: pinning, guessing and closed.
 19. Once guessing has begun, no mark is added, changed or removed, unless the earlier round is deleted.
 20. An artist's "To redraw" list agrees with the earlier round's results, under its chosen number as that is now.
 21. A pair is never said to be one that "will be retested" unless both its sketches have a redraw in this round.
+22. Once a tab has finished sending, a sketch's picture is the last that its artist chose there that wasn't refused, or none if they removed it after that.
 
 ## Other rules that people will notice
 - Anyone who can reach the site and confirm an email address may join, and every member sees every round's pictures. A studio with unannounced work, or one that fears second accounts, should turn that off in share/joining.stet and invite people instead.
@@ -64,6 +65,8 @@ A round goes through three stages: pinning, guessing and closed.
 - A picture is optional, and is a PNG or a JPEG. The page turns one of over 1 MB into a JPEG of at most 2,000 pixels a side. It redraws every smaller PNG, and a smaller JPEG that has a color profile or stray bytes between its segments, within that size and in its own format, whatever the file's name says. That keeps its transparency and its colors, at 8 bits each. A PNG may grow by it, and one that would pass 10 MB is brought within 1,500 pixels a side. The server takes up to 10 MB at a time and 2 GB from one person. Its file name, embedded text and color profile are dropped, since any of them might name the role. It stays the right way up.
 - In a picture that's sent through the page, a fully transparent pixel keeps nothing of what was drawn there. One that's only nearly transparent keeps its color.
 - The page refuses a picture that the artist's browser can't show, or can only show part of, as damaged. Any earlier picture stays, whether it's on the wall or waiting to be pinned.
+- A picture that's replaced while it's on its way is still sent, and may be on the wall until the later one arrives. It never comes back after that, even by "Try again". Canceling a picture leaves the sketch as it would have been without it, and a newly pinned one with none.
+- Between two tabs, the picture that arrives last stands. A tab that's been reloaded counts as another.
 - The secret comes before a picture's exact colors. A color profile has a name, so it's dropped, and the page first converts that picture to sRGB. Its colors outside sRGB are lost.
 - Deleting a round deletes its sketches, pictures and guesses for good. The rounds that followed it then follow none, even if it followed another, and their redraws become ordinary sketches. If any round follows it, the confirmation says that the comparisons will go too.
 

@@ -6,13 +6,18 @@ import server/http
 import ../share/limits { max_picture_bytes }
 import ../share/picture_metadata
 import ./access
-import ./rows { Picture, Sketch }
+import ./rows { Picture, Sketch, Turn }
 import ./sketches { Pin }
 import ./state { database, State }
 
 pub type PictureFile = calls.Upload<max_picture_bytes>
 
-export mutation set(_user: User, pin: Pin, picture: PictureFile) -> After<NewPicture, ()> {
+export mutation set(
+  _user: User,
+  pin: Pin,
+  picture: PictureFile,
+  turn: Turn? = none,
+) -> After<NewPicture, ()> {
   bytes = picture_metadata.strip(picture.bytes) else fail calls.invalid(picture_metadata.damaged)
 
   // Whoever saves the picture gets this name, so it mustn't be healer_final.png.
@@ -21,27 +26,36 @@ export mutation set(_user: User, pin: Pin, picture: PictureFile) -> After<NewPic
   After(NewPicture {
     pin,
     picture: calls.Upload { client_file_name, client_content_type: "", bytes },
+    turn,
   })
 }
 
-data NewPicture { pin: Pin, picture: PictureFile }
+data NewPicture { pin: Pin, picture: PictureFile, turn: Turn? }
 
 NewPicture is backend_uploads.Change {
   fn save(self, _user: User, edit db: State, edit tx: Tx, file: SavedFile) {
     picture = Picture { id: tx.new_id(), file: copy file }
-    replace_picture(edit db, tx.user_id, @pin, picture)
+    replace_picture(edit db, tx.user_id, @pin, picture, @turn)
   }
 }
 
-export mutation remove(edit db: State, edit tx: Tx, pin: Pin) {
-  replace_picture(edit db, tx.user_id, pin, none)
+export mutation remove(edit db: State, edit tx: Tx, pin: Pin, turn: Turn? = none) {
+  replace_picture(edit db, tx.user_id, pin, none, turn)
 }
 
-fn replace_picture(edit db: State, user_id: Str, pin: Pin, picture: Picture?) {
+// A change that has been overtaken by a later one from its tab does nothing. One with no `turn`, as
+// from a page that an earlier release served, takes effect as it arrives.
+fn replace_picture(edit db: State, user_id: Str, pin: Pin, picture: Picture?, turn: Turn?) {
   _ = access.round_to_pin(db, pin.round_id)
   sketch = sketches.pinned(db, pin)
   access.check_is_artist(user_id, sketch)
-  db.sketches.put((pin.round_id, pin.number), Sketch { ..sketch, picture })
+  if (turn, sketch.picture_turn) is (some(own), some(last))
+      and own.tab_id == last.tab_id
+      and own.number < last.number {
+    return
+  }
+
+  db.sketches.put((pin.round_id, pin.number), Sketch { ..sketch, picture, picture_turn: turn })
 }
 
 // Every member may see every picture.

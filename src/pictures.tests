@@ -10,11 +10,13 @@ with scenarios
 const damaged = "That isn't a PNG or a JPEG picture, or it's damaged."
 
 pub fn upload(sketch: Pin, bytes: [u8], name: Str = "sketch.png") -> ExportCall<()> {
-  Server.pictures.set(sketch, calls.Upload {
+  file: PictureFile = calls.Upload {
     client_file_name: name,
     client_content_type: "image/png",
     bytes,
-  })
+  }
+
+  Server.pictures.set(sketch, file, Turn { tab_id: 1, number: 1 })
 }
 
 fn picture_address(member: TestClient, round_id: Str) -> Text {
@@ -272,5 +274,39 @@ test "a picture that was held up doesn't undo what its artist has done since" wi
     if holdup is :is_tried_again { tab.click(css(".uploads button", text: "Try again")) }
     wait(if holdup is :arrives_late { 4m } else { 20s })
     expect width_served(ann, id) == wanted
+  })
+}
+
+test "a new tab, or one that's reloaded, can change what an earlier one chose" with test_tabs {
+  set_time_limit(2m)
+  play(() => {
+    ((_, id), ann) = (new_round(), on_team("ann", "Art"))
+    var tab = wall_with_picture(ann, id)
+    for width in [2, 3] {
+      choose(tab, "{width}.png")
+      expect becomes_true(20s, () => width_served(ann, id) == width)
+    }
+
+    if each(false, true) { tab.reload() } else { tab = ann.open_tab("/rounds/{id}") }
+    tab.click("Remove the picture of number 1")
+    tab.click("Remove")
+    expect becomes_true(20s, () => width_served(ann, id) is none)
+  })
+}
+
+test "canceling a new sketch's picture doesn't send the one that it replaced" with test_tabs {
+  set_time_limit(2m)
+  play(() => {
+    ((_, id), ann) = (new_round(), on_team("ann", "Art"))
+    tab = wall_with_picture(ann, id)
+    tab.click("Pin a sketch")
+    tab.type("Meant to suggest", "Healer")
+    for name in ["2.png", "3.png"] { tab.drop_files(css(".picture-field"), [name]) }
+    tab.set_network(:lost_request(100), only: "pictures/set")
+    tab.click("Pin it")
+    expect becomes_true(20s, () => tab.has_text(css(".uploads"), "3.png"))
+    tab.click(css(".uploads button", text: "Cancel"))
+    expect becomes_true(2m, () => tab.is_visible(css(".uploads [data-stage=failed]")))
+    expect tab.count(css(".uploads li")) == 1 and tab.has_text(css(".uploads"), "3.png")
   })
 }

@@ -49,7 +49,17 @@ pub data Round {
 pub type Number = Int where 1 <= it <= 99, "Choose a number from 1 to 99."
 pub type Remark = Text where it.char_count() <= 200, "Keep this to 200 characters."
 
-pub data Sketch { id: Text, number: Number, artist_id: Text, picture: Picture? = none }
+// `picture_turn` is when its picture was last chosen or removed in the page.
+pub data Sketch {
+  id: Text,
+  number: Number,
+  artist_id: Text,
+  picture: Picture? = none,
+  picture_turn: Turn? = none,
+}
+
+// A tab numbers what's done in it, since pictures may reach the server in any order.
+pub data Turn { tab_id: Int, number: Int }
 
 // Each upload gets a new id, and so a new address, or a page would go on showing the old one.
 pub data Picture { id: Text, file: SavedFile }

@@ -54,8 +54,9 @@ class Tab:
         return self.run("selector => document.querySelector(selector) != null", selector)
 
     def click(self, selector):
-        self.wait_until(lambda: self.has(selector))
-        self.run("selector => document.querySelector(selector).click()", selector)
+        """Returns whether there was anything to click."""
+        click = "it => { const found = document.querySelector(it); found?.click(); return !!found }"
+        return self.run(click, selector)
 
     def text(self):
         return self.run("() => document.body?.innerText ?? ''")

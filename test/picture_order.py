@@ -11,6 +11,8 @@ from chromium import Tab
 from pictures import DAMAGED, GRAY, RGB, png
 from studio import admin, join, new_round, start_server, wait_for_log
 
+WITHDRAWN = "This page changed before you could answer"
+
 # A removal isn't in the list, but the page asks before it's closed while one is unanswered.
 IS_SENDING = """() => document.querySelector(".uploads li:not([data-stage=failed])") != null
   || !window.dispatchEvent(new Event("beforeunload", { cancelable: true }))"""
@@ -84,14 +86,22 @@ class Wall:
             self.tab.choose_file("dialog input[type=file]", name, picture)
 
         # A press is turned down until the form has loaded.
-        press = "() => document.querySelector('dialog .primary')?.click()"
-        self.tab.wait_until(lambda: self.tab.run(press) or not self.tab.has("dialog"))
+        self.tab.wait_until(lambda: not self.tab.click("dialog .primary"))
         self.tab.wait_until(lambda: self.tab.has(f".sketch:nth-child({number})"))
 
     def remove(self, number):
-        self.tab.click(f"[aria-label='Remove the picture of number {number}']")
-        self.tab.click("dialog .danger")
+        """Returns False if the page shows no picture to remove."""
+        if not self.tab.click(f"[aria-label='Remove the picture of number {number}']"):
+            return False
+
+        # The page withdraws its question, with a notice, if an earlier removal takes effect first.
+        self.tab.wait_until(lambda: self.tab.click("dialog .danger") or WITHDRAWN in self.tab.text())
         self.tab.wait_until(lambda: not self.tab.has("dialog"))
+        if WITHDRAWN not in self.tab.text():
+            return True
+        self.tab.click("#notices button")
+        self.tab.wait_until(lambda: WITHDRAWN not in self.tab.text())
+        return False
 
     def widths(self):
         """Waits until the tab has finished sending, and gives what each sketch is served with."""
@@ -120,7 +130,7 @@ def check_on_a_slow_line(wall, last_step, width):
     time.sleep(5)
 
     if last_step == "remove":
-        wall.remove(1)
+        assert wall.remove(1)
     else:
         wall.choose(1, "right.png", damaged(RIGHT) if last_step == "damage" else RIGHT)
     assert (found := wall.widths()) == [width, 2_000, 30, 40], (last_step, found)
@@ -153,8 +163,7 @@ def check_any_steps_at_any_speed(wall):
         wall.pin(newest, [next_file(newest) for _ in range(draw.randrange(4))])
         for _ in range(draw.choice([0, 2, 5])):
             number = newest - draw.randrange(2)
-            if draw.random() < 0.3 and wall.tab.has(f".sketch:nth-child({number}) img"):
-                wall.remove(number)
+            if draw.random() < 0.3 and wall.remove(number):
                 wanted[number - 1] = None
             else:
                 wall.choose(number, *next_file(number))
@@ -179,8 +188,8 @@ def main():
                 pool.submit(run, check_a_quick_replacement),
                 pool.submit(run, check_any_steps_at_any_speed),
             ]
-        failures = [check.exception() for check in checks if check.exception()]
-        assert not failures, failures
+        for check in checks:
+            check.result()
     finally:
         server.kill()
         server.wait()

@@ -13,7 +13,7 @@ pub view PinDialog(round_id: Text, roles: RoleList, cards: List<Card>, preset: I
   var number: Int? = first_free_number(cards)
   var draft =
     Draft<Intent>.blank().preset((edit new) => if preset is some(intent) { new.set(intent) })
-  var picture: File? = none
+  var pictures = List<File>()
 
   <dialog.Dialog aria-label="New sketch" on.close={on.close()}>
     <form
@@ -21,7 +21,7 @@ pub view PinDialog(round_id: Text, roles: RoleList, cards: List<Card>, preset: I
       key={round_id}
       on.submit={
         pin = await Server.sketches.pin(round_id, form)
-        if @picture is some(file) { picture_upload.send(pin, file) }
+        picture_upload.send(pin, @pictures)
         form.reset()
         on.close()
       }
@@ -38,7 +38,7 @@ pub view PinDialog(round_id: Text, roles: RoleList, cards: List<Card>, preset: I
         preset_clues={preset?.clues else ""}
       />
       <IntentFields intent={edit @draft} roles={roles}/>
-      <PictureField file={edit @picture}/>
+      <PictureField files={edit @pictures}/>
       <footer>
         <button class="primary">"Pin it"</button>
         <button type="button" on.click={on.close()}>"Cancel"</button>

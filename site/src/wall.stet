@@ -2,7 +2,6 @@
 import icons { Icon }
 import uploads
 import widgets/dialog
-import ../../src/pictures
 import ../../src/rounds { Summary }
 import ../../src/sketches { Card }
 import ./paper { Paper }
@@ -96,7 +95,7 @@ view PictureButtons(card: Card) {
     data-tip={if @has_picture { "Replace the picture" } else { "Add a picture" }}
     accept={picture_types}
     multiple={false}
-    on.files={for file in value { picture_upload.send(card.pin, file) }}
+    on.files={picture_upload.send(card.pin, value)}
   >
     <Icon name={if @has_picture { icons.image_up } else { icons.image_plus }}/>
   </uploads.FileButton>
@@ -107,7 +106,7 @@ view PictureButtons(card: Card) {
       data-tip="Remove the picture"
       on.click={
         if await dialog.confirm("Remove this picture?", accept: "Remove", is_destructive: true) {
-          await Server.pictures.remove(card.pin)
+          picture_upload.remove(card.pin)
         }
       }
     >
