@@ -8,6 +8,7 @@ import ./rows { RoleList, RoleName }
 import ./studio {
   Scene, answer, choosing, closed_round, on_team, open_round, opening, pin, refusal, village,
 }
+import ./guessing
 
 with scenarios
 
@@ -238,5 +239,28 @@ test "nothing spills off the paper or out of its cell, however many roles there 
     for cell in tab.bounding_boxes(css(".matrix th, .matrix td")) {
       expect cell.x >= 0.0 and cell.x + cell.width <= F64(paper_width)
     }
+  })
+}
+
+// Gives all that's on the paper, apart from the reader's name at the top.
+fn printout_for(name: Str, id: Str) -> Text {
+  tab = signed_in(name).open_tab("/rounds/{id}")
+  tab.set_printing(true)
+  tab.texts(css("main")).join("")
+}
+
+test "a printout doesn't show who wrote a reason" with test_tabs {
+  play(() => {
+    Scene { id, director, ann } = open_round()
+    di = on_team("di", "QA")
+    answer(di, id, ["Thief", "Mage"])
+    di.send(Server.guessing.explain(ann.send(Server.sketches.wall(id))[0].pin, "Looks amateurish"))
+    for name in ["ed", "flo"] { answer(on_team(name, "QA"), id, ["Healer", "Mage"]) }
+    director.send(Server.directing.close(id))
+
+    expect di.open_tab("/rounds/{id}").is_visible("You said Thief.")
+    paper = printout_for("di", id)
+    expect paper.contains("Thief 1 of 3 Looks amateurish")
+    expect not paper.contains("You said") and paper == printout_for("ed", id)
   })
 }
