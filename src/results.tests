@@ -1,14 +1,19 @@
+import calls { Edit }
+import random
 import test_tabs { BrowserTab, css }
 import server/scenarios { TestClient, becomes_true, kill, start }
 import ../share/limits { max_roles }
 import ./account { joined, signed_in }
 import ./directing
+import ./guessing
 import ./main { play }
-import ./rows { RoleList, RoleName }
+import ./people { id_of }
+import ./rows { RoleList, RoleName, TeamName }
 import ./studio {
   Scene, answer, choosing, closed_round, on_team, open_round, opening, pin, refusal, village,
 }
 import ./guessing
+import ./teams
 
 with scenarios
 
@@ -243,11 +248,12 @@ test "nothing spills off the paper or out of its cell, however many roles there 
 }
 
 // Gives all that's on the paper, apart from the reader's name at the top.
-fn printout_for(name: Str, id: Str) -> Text {
-  tab = signed_in(name).open_tab("/rounds/{id}")
+fn printout(tab: BrowserTab) -> Text {
   tab.set_printing(true)
-  tab.texts(css("main")).join("")
+  tab.texts(css("body")).join("").replace(tab.texts(css(".shell > header")).join(""), "")
 }
+
+fn printout_for(name: Str, id: Str) -> Text { printout(signed_in(name).open_tab("/rounds/{id}")) }
 
 test "a printout doesn't show who wrote a reason" with test_tabs {
   play(() => {
@@ -262,5 +268,37 @@ test "a printout doesn't show who wrote a reason" with test_tabs {
     paper = printout_for("di", id)
     expect paper.contains("Thief 1 of 3 Looks amateurish")
     expect not paper.contains("You said") and paper == printout_for("ed", id)
+  })
+}
+
+test "whatever someone guessed, they print the same results as someone who didn't answer"
+    with test_tabs {
+  set_time_limit(2m)
+  play(() => {
+    Scene { id, director, ann } = open_round()
+    (roles, wall) = (village().roles, ann.send(Server.sketches.wall(id)))
+    var draw = random.new(each(1, 2, 3))
+
+    // Bo doesn't finish, Cy is set aside, and Di is still typing a reason as the round closes.
+    guessers = ["bo", "cy", "di", "ed", "flo"]
+    for name in guessers {
+      guesser = on_team(name, "QA")
+      for card in wall[..if name == "bo" { 1 } else { 2 }] {
+        guesser.send(Server.guessing.choose(card.pin, roles[draw.below(roles.size)]))
+        if draw.below(2) == 0 { guesser.send(Server.guessing.explain(card.pin, "The hat")) }
+      }
+    }
+
+    moving = Edit.of(some(TeamName("QA")), some(TeamName("Art")))
+    _ = director.send(Server.teams.correct(id_of(director, "cy"), moving))
+    typing = signed_in("di").open_tab("/rounds/{id}")
+    typing.type("Why, for number 1", "Looks amateurish")
+    director.send(Server.directing.close(id))
+    expect becomes_true(15s, () => typing.has_text(css("body"), "You had typed"))
+
+    bystanders = printout(joined("gus").open_tab("/rounds/{id}"))
+    expect bystanders.contains("Sketch by sketch")
+    expect printout(typing) == bystanders
+    for name in guessers { expect printout_for(name, id) == bystanders }
   })
 }
