@@ -35,6 +35,7 @@ A round goes through three stages: pinning, guessing and closed.
 20. An artist's "To redraw" list agrees with the earlier round's results, under its chosen number as that is now.
 21. A pair is never said to be one that "will be retested" unless both its sketches have a redraw in this round.
 22. Once a tab has finished sending, a sketch's picture is the last that its artist chose there that wasn't refused, or none if they removed it after that.
+23. Printed results never show what their reader guessed.
 
 ## Other rules that people will notice
 - Anyone who can reach the site and confirm an email address may join, and every member sees every round's pictures. A studio with unannounced work, or one that fears second accounts, should turn that off in share/joining.stet and invite people instead.

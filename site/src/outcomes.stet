@@ -13,19 +13,14 @@ pub view Outcomes(results: Results, answers: List<Answer>) {
     <ol class="board outcomes">
       for outcome in @own_first key outcome.card.pin.id {
         own = answers.first_where(answer => answer.number == outcome.card.pin.number)
-        <OutcomeCard
-          outcome={outcome}
-          counted={results.counted}
-          own_guess={own?.role}
-          is_set_aside={results.is_reader_set_aside}
-        />
+        <OutcomeCard outcome={outcome} counted={results.counted} own_guess={own?.role}/>
       }
     </ol>
   </section>
 }
 
-// A reader whose guess `is_set_aside` can still see it, but it isn't printed.
-view OutcomeCard(outcome: Outcome, counted: Int, own_guess: Text?, is_set_aside: Bool) {
+// The reader's own guess isn't printed, since it could show which reason they wrote.
+view OutcomeCard(outcome: Outcome, counted: Int, own_guess: Text?) {
   live card = outcome.card
   live intended = Text(outcome.intent.role)
 
@@ -63,7 +58,7 @@ view OutcomeCard(outcome: Outcome, counted: Int, own_guess: Text?, is_set_aside:
         }
       </ul>
       if own_guess is some(role) {
-        <small class="muted own-guess" class.screen-only={is_set_aside}>"You said {role}."</small>
+        <small class="muted own-guess screen-only">"You said {role}."</small>
       }
     </div>
   </li>
