@@ -25,6 +25,7 @@ pub fn tidy(typed: [RoleName]) -> RoleList? {
 
 expect tidy(["mage", " Healer ", "Thief", "MAGE"]) == RoleList.of(["Healer", "mage", "Thief"])
 expect tidy(["Healer", "healer "]) is none
+expect tidy(["King's guard", "King’s guard", "Mage"]) == RoleList.of(["King's guard", "Mage"])
 
 pub fn check_offered(roles: RoleList, role: RoleName) {
   if not roles.has(role) {

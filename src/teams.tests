@@ -83,3 +83,27 @@ test "a stray space inside an artist's team doesn't let a teammate answer" {
     expect bo.send(Server.teams.list()) == ["Concept art"]
   })
 }
+
+test "a phone's apostrophe, a dash or a blank Braille cell doesn't let a teammate answer" {
+  play(() => {
+    ((director, id), ann, al) =
+      (new_round(), on_team("ann", "Bo's team"), on_team("al", "Art - 2D"))
+    _ = (pin(ann, id, 1, "Healer"), pin(al, id, 2, "Mage"))
+    director.send(opening(director, id))
+
+    spellings: List<(TeamName, TeamName)> = [
+      ("Bo’s team", "Bo's team"),
+      ("Bo's team\u{2800}", "Bo's team"),
+      ("Art – 2D", "Art - 2D"),
+    ]
+    for i, (typed, joins) in spellings {
+      cy = on_team("cy{i}", typed)
+      expect refusal(cy, choosing(cy, id, 0, "Mage")).contains("your team's work")
+      expect cy.send(Server.account.me()).team == joins
+    }
+
+    for outsider in [on_team("di", "Bos team"), on_team("ed", "Art 2D")] {
+      expect refusal(outsider, choosing(outsider, id, 0, "Mage")) == ""
+    }
+  })
+}
