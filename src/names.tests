@@ -22,7 +22,7 @@ table spelled(name: Name, in_capitals: Bool) -> Str {
   :silk        | true  => "İPEK YOLU"
 }
 
-type Gap = one | two | tab | no_break | wide
+type Gap = one | two | tab | no_break | wide | braille
 
 table gap_text(gap: Gap) -> Str {
   :one      => " "
@@ -30,6 +30,7 @@ table gap_text(gap: Gap) -> Str {
   :tab      => "\t"
   :no_break => "\u{a0}"
   :wide     => "\u{3000}"
+  :braille  => "\u{2800}"
 }
 
 // These come along when a name is pasted from a chat or a document.
@@ -87,4 +88,49 @@ test "a round never offers two roles that read the same" (one: Typing, other: Ty
 test "an accent, a digit or a space between two words makes another name" {
   typed: List<RoleName> = ["Decor", "Décor", "Art 1", "Art 2", "Red cap", "Redcap"]
   expect role_list.tidy(typed)?.size == typed.size
+}
+
+// The characters in each of these are one.
+const variants: List<Text> = [
+  "\u{27}\u{2018}\u{2019}\u{2bc}",
+  "\u{22}\u{201c}\u{201d}",
+  "\u{2d}\u{2010}\u{2011}\u{2012}\u{2013}\u{2014}",
+  "\u{20}\u{2800}",
+]
+
+// These look like one of those, or are numbered next to one, and each stays apart.
+const near_misses = "`´ʹʻʽ‚‛′«»„\u{201f}\u{2033}_―⁃−⠁"
+
+// Gives a name with each of those characters, and the position of that character's group.
+fn punctuated() -> List<(Int, Text)> {
+  var found = List<(Int, Text)>()
+  var groups = copy variants
+  for mark in near_misses.chars { groups.push("{mark}") }
+  for group, marks in groups {
+    for mark in marks.chars { found.push((group, "Bo{mark}s art{mark}team")) }
+  }
+
+  found
+}
+
+test "punctuation makes another team or role, unless it's a variant of the same mark" {
+  var db = State {}
+  db.sketches.put(("r", 1), Sketch { id: "s", number: 1, artist_id: "ann" })
+  for (anns_group, anns) in punctuated() {
+    for (bos_group, bos) in punctuated() {
+      db.teams.put("ann", as_team(anns))
+      db.teams.put("bo", as_team(bos))
+      is_same = anns_group == bos_group
+      expect access.standing(db, "bo", "r") == if is_same { :teammate } else { :outsider }
+      expect role_list.tidy([as_role(anns), as_role(bos), "Mage"])?.size
+        == if is_same { 2 } else { 3 }
+    }
+  }
+}
+
+// A saved redraw may rely on that, and a release wouldn't start if its roles had come apart.
+test "a mark's small or full-width form is the same as the mark" {
+  for (form, mark) in [("\u{fe58}", "\u{2014}"), ("\u{ff07}", "'"), ("\u{149}", "\u{2bc}n")] {
+    expect key("Bo{form}s") == key("Bo{mark}s")
+  }
 }
