@@ -47,7 +47,8 @@ A round goes through three stages: pinning, guessing and closed.
 - An art director may change their own team, so one can leave their team, answer its round and go back. Their answers count if they go back after closing.
 - An art director doesn't see the intended roles before closing, so one from another team may answer too.
 - Until closing, a sketch counts as the work of the team that its artist is on now, so correcting a team takes effect at once.
-- Two names of teams, or of roles, are the same if they differ only in case, in the size or kind of their spaces, in characters that don't show, or in how a letter was typed, such as a full-width one. Accents count, apart from the dot on a Turkish i. A name with a letter from another alphabet, such as a Cyrillic А in "Art", looks right and is another name.
+- Two names of teams, or of roles, are the same if they differ only in case, in the size or kind of their spaces, in characters that Unicode says don't show, in how a letter was typed, such as a full-width one, or in the kind of an apostrophe, a double quote or a dash. README.md lists those marks, and nothing else is merged. Accents count, apart from the dot on a Turkish i.
+- People whose teams were saved under two such spellings are teammates, though the People screen shows each spelling. A round that had already closed still counts whoever it counted.
 - A team keeps its first member's spelling. To respell one with several members, an art director moves them all to another name and back.
 - A round needs two sketches before it can be opened. It can be closed with no answers.
 - Opening only checks that the art director has seen the same sketches, and doesn't wait for pictures. An artist can change a picture just before, and one that's still being sent is refused, with a notice.
@@ -79,7 +80,7 @@ A round goes through three stages: pinning, guessing and closed.
 - A closed round that follows another has "Since the last pass" above its table, even if it has no redraws or counted nobody. That says how many of the people counted had made any guess in the earlier round, whether or not they were counted there.
 - A redraw is "better" if the share that read it right rose by 20 percentage points or more, without rounding, "worse" if it fell by that much, and otherwise "about the same". It "can't be compared" if either round counted nobody.
 - A pair that's flagged in the earlier round is "not retested" unless both sketches have a redraw. Each pairing of their redraws gets the first of these that fits: "too few answers" if fewer were counted than this round's chosen number of times, "still confused" if the two are flagged, "one way" if just one was given the other's role that often, and "came apart". Both rounds' chosen numbers are taken as they are now.
-- An old round may have flagged two sketches whose roles only look alike. Their redraws are meant as one role, so they're never "still confused", and their two counts are of those who read them right.
+- An old round may have flagged two sketches whose roles only look alike. If the next pass lists that role once, their redraws are meant as one role, so they're never "still confused", and their two counts are of those who read them right.
 - The download of a round that follows another ends with Redraw of, Right before, Counted before and Change, which are empty for a sketch that isn't a redraw.
 - In "My sketches", a redraw shows all its earlier versions, oldest first. Once its round is closed, it says how it changed from its original.
 

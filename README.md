@@ -9,6 +9,15 @@ That needs Node 22.15 or later. Open http://127.0.0.1:8081 and sign in as that a
 
 NOTES.md has the rules. In the code, start at src/state.stet for the data, src/rules.stet and src/access.stet for who may do what, src/turnout.stet for who counts, src/results.stet and src/confusion.stet for the findings, src/redraws.stet and src/comparison.stet for following a redraw from one pass to the next, and src/reminders.stet for what's left to redraw. The page is in site/src/.
 
+## When two names are the same
+Names of teams and of roles are compared without regard to case, spacing, characters that Unicode says don't show, or how a letter was encoded. Besides that:
+- The apostrophes U+0027, U+2018, U+2019 and U+02BC are one character.
+- So are the double quotes U+0022, U+201C and U+201D.
+- So are the hyphens and dashes U+002D and U+2010 to U+2014.
+- U+2800, a blank Braille cell, is a space.
+
+**Nothing else is merged.** "Bos team" isn't "Bo's team", and nor is one with a backtick or a prime. A minus sign isn't a hyphen, and a Cyrillic А isn't an A. Someone who types a team like that is on another team, and can answer its rounds until an art director corrects it.
+
 ## What's proved
 `stet prove` shows the rules below for every input. They all have these limits:
 - **They're about what the server saves and sends.** The page, the printout and the download are only tested.

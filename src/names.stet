@@ -2,8 +2,8 @@
 import unicode
 
 // Two names have one key if they differ only in case, in their spacing, in characters that don't
-// show, or in how a letter was encoded. A page can't show those differences, or readers ignore
-// them. Accents still count.
+// show, in how a letter was encoded, or in the kind of an apostrophe, a double quote or a dash. A
+// page can't show those differences, or readers ignore them. Accents still count.
 pub fn key(name: Str) -> Text { as_it_reads(unicode.name_key(name)) }
 
 fn as_it_reads(name: Str) -> Text {
@@ -14,5 +14,17 @@ fn as_it_reads(name: Str) -> Text {
 
   // Turkish pairs I with ı and İ with i, so those four have to be one letter.
   plain = unicode.name_key(unicode.nfkc(visible)).replace("ı", "i").replace("i\u{307}", "i")
-  unicode.words(plain).join(" ")
+
+  // This comes after NFKC, so that a mark's small or full-width form stays the same as the mark.
+  var merged = ""
+  for letter in plain.chars { merged.push_char(plainest(letter)) }
+  unicode.words(merged).join(" ")
+}
+
+table plainest(letter: Char) -> Char {
+  '\u{2018}' or '\u{2019}' or '\u{2bc}' => '\''
+  '\u{201c}' or '\u{201d}'              => '"'
+  '\u{2010}'..='\u{2014}'               => '-'
+  '\u{2800}'                            => ' '
+  else                                  => letter
 }

@@ -99,7 +99,9 @@ const variants: List<Text> = [
 ]
 
 // These look like one of those, or are numbered next to one, and each stays apart.
-const near_misses = "`´ʹʻʽ‚‛′«»„\u{201f}\u{2033}_―⁃−⠁"
+const near_misses = "\u{60}\u{b4}\u{2b9}\u{2bb}\u{2bd}\u{201a}\u{201b}\u{2032}"
+  + "\u{ab}\u{bb}\u{201e}\u{201f}\u{2033}"
+  + "\u{5f}\u{2015}\u{2043}\u{2212}\u{2801}"
 
 // Gives a name with each of those characters, and the position of that character's group.
 fn punctuated() -> List<(Int, Text)> {

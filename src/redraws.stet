@@ -46,8 +46,9 @@ pub fn check_mark(db: State, artist_id: Str, round: Round, role: RoleName, origi
 
 fn bad_mark(message: Str) -> calls.CallError { calls.invalid(message, field: "redraw_of") }
 
-// Gives an earlier round's role as this round spells it.
+// Gives an earlier round's role as this round spells it. An old round may list it in two spellings.
 pub fn as_listed(round: Round, role: RoleName) -> RoleName? {
+  if round.setup.roles.has(role) { return role }
   copy round.setup.roles.first_where(listed => names.key(listed) == names.key(role))
 }
 

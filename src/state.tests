@@ -1,5 +1,10 @@
 // These tests break each rule in `State.rules` on purpose. The mutations never do, so nothing else
 // would notice if a rule were weakened or removed.
+import server/backend
+import ./access
+import ./redraws
+import ./results
+import ./turnout
 import ./rows { Number, RoleList, RoleName, Setup, Stage, Thresholds }
 
 const director = Role.director.rank()
@@ -312,4 +317,49 @@ test "a redraw has the same artist and role as its original" {
   })
 
   expect changing_both == ""
+}
+
+// ## What an earlier release saved
+
+const kings_guards: RoleList = ["King's guard", "King’s guard"]
+
+// Ann and Cy spell their team differently, and he swapped the roles of her two sketches.
+fn with_two_spellings(stage: Stage) -> State {
+  var saved = sample(stage)
+  saved.teams.put("ann", "Bo's team")
+  saved.teams.put("cy", "Bo’s team")
+  _ = saved.rounds.update("r", round => { round.setup.thresholds.times = 1 })
+  force_roles(edit saved, kings_guards)
+  for number in [Number(1), 2] {
+    force_pin(edit saved, number, "ann")
+    saved.intents.put(("r", number), Private("ann", Intent { role: kings_guards[number - 1] }))
+    force_guess(edit saved, "cy", number, kings_guards[2 - number])
+  }
+
+  saved
+}
+
+test "a closed round keeps its results, though its teams and its roles now read the same" {
+  saved = with_two_spellings(:closed)
+  expect rules.teams_have_one_spelling(State {}, saved)
+  expect rules.roles_are_listed_once(State {}, saved)
+
+  report = results.of(backend.fake_user("cy"), saved, "r") else panic("it's closed")
+  expect report.counted == 1 and report.set_aside == 0 and report.pairs.size == 1
+  expect report.outcomes.map(outcome => outcome.counts.values()) == [[0, 1], [1, 0]]
+  expect report.outcomes.all(outcome => outcome.verdict is :misread)
+}
+
+test "in an open round, a guesser whose team now reads as the artist's is stopped and set aside" {
+  var saved = with_two_spellings(:guessing), tx = saved_state.fake_tx("cy", Moment.epoch())
+  expect access.round_to_answer(saved, "cy", "r") fails e and e.message.contains("your team's work")
+  expect turnout.to_set_aside(saved, tx.members, "r") == ["cy"]
+}
+
+test "a redraw is offered its original's own spelling, in a round that lists both" {
+  var saved = with_two_spellings(:closed)
+  force_next_pass(edit saved)
+  _ = saved.rounds.update("s", round => { round.setup.roles = kings_guards })
+  expect redraws.originals(backend.fake_user("ann"), saved, "s").map(original => original.listed_as)
+    == [some("King's guard"), some("King’s guard")]
 }
