@@ -1,0 +1,102 @@
+#!/usr/bin/env python3
+"""Scrolls to every count in the table of results, in a real Chromium. Each has to be readable
+together with its row's role and its column's heading."""
+from contextlib import closing
+
+from chromium import Tab
+from studio import admin, join, new_round, start_server, wait_for_log
+
+# Gives each count that can be read like that as [role, heading, count], and null for any other.
+READ_COUNTS = """() => {
+  const box = document.querySelector(".matrix"), headings = box.querySelector("thead tr").cells
+
+  // Each line of its text has to be on the screen from end to end, with nothing over it.
+  function shows(element) {
+    const range = document.createRange(), cell = element.closest("td, th")
+    range.selectNodeContents(element)
+    const lines = [...range.getClientRects()].filter(line => line.width > 2)
+    return lines.length > 0 && lines.every(({ left, top, right, bottom }) =>
+      cell.contains(document.elementFromPoint(left + 1, top + 1))
+        && cell.contains(document.elementFromPoint(right - 1, bottom - 1)))
+  }
+
+  return [...box.querySelectorAll("td .count")].map(count => {
+    const row = count.closest("tr"), heading = headings[count.closest("td").cellIndex]
+    const parts = [row.querySelector("strong"), heading.firstElementChild, count]
+    count.scrollIntoView({ block: "center", inline: "end", behavior: "instant" })
+    if (!parts.every(shows)) {
+      box.scrollIntoView({ block: "center", behavior: "instant" })
+      box.scrollTop += row.getBoundingClientRect().top - heading.getBoundingClientRect().bottom
+    }
+    return parts.every(shows) ? parts.map(part => part.textContent) : null
+  })
+}"""
+
+PHONES = [(340, 600), (390, 800)]
+
+
+class Studio:
+    def __init__(self, tab):
+        self.tab, self.director, self.artist = tab, admin(), join("ann", "Art")
+        self.guessers = [join(name, "QA") for name in ["di", "ed", "flo"]]
+
+    def show_closed_round(self, roles, intended, guess=lambda role: role):
+        id = new_round(self.director, roles)
+        pins = [
+            self.artist.call("sketches/pin", round_id=id, number=number, intent={"role": role})
+            for number, role in enumerate(intended, 1)
+        ]
+        self.director.call("directing/open", id=id, wall=pins)
+        for guesser in self.guessers:
+            for pin, role in zip(pins, intended):
+                guesser.call("guessing/choose", pin=pin, role=guess(role))
+        self.director.call("directing/close", id=id)
+        self.tab.visit(self.artist, f"/rounds/{id}")
+        self.tab.wait_until(lambda: self.tab.run("() => location.href").endswith(id))
+        self.tab.wait_until(lambda: self.tab.has(".legend"))
+
+    def counts(self, view, screen):
+        tab, (width, height) = self.tab, screen
+        size = {"width": width, "height": height, "deviceScaleFactor": 1, "mobile": width < 700}
+        tab.send("Emulation.setDeviceMetricsOverride", **size)
+        button = f".segmented > :nth-child({['By sketch', 'By role'].index(view) + 1})"
+        tab.wait_until(lambda: tab.click(button) and tab.has(f"{button}[aria-pressed=true]"))
+        counts = tab.run(READ_COUNTS)
+        assert all(counts), f"{view} at {screen} hides {counts.count(None)} of {len(counts)} counts"
+        return counts
+
+
+def check_sixteen_healers(studio):
+    read_right = {"Guard": 3, "Healer": 48, "Mage": 3}
+    studio.show_closed_round(list(read_right), ["Healer"] * 16 + ["Mage", "Guard"])
+    for screen in PHONES:
+        assert studio.counts("By role", screen) == [
+            [role, guess, str(count if guess == role else 0)]
+            for role, count in read_right.items()
+            for guess in read_right
+        ]
+
+
+def check_a_wall_of_captains(studio):
+    captain = "Captain of the harbor watchmen"
+    studio.show_closed_round([captain, "Mage"], [captain] * 98 + ["Mage"])
+    for screen in PHONES:
+        assert [count for *_, count in studio.counts("By role", screen)] == ["294", "0", "0", "3"]
+        assert len(studio.counts("By sketch", screen)) == 2 * 99
+
+
+def main():
+    server = start_server()
+    try:
+        wait_for_log(r"ready \d+")
+        with closing(Tab()) as tab:
+            studio = Studio(tab)
+            check_sixteen_healers(studio)
+            check_a_wall_of_captains(studio)
+    finally:
+        server.kill()
+        server.wait()
+
+
+if __name__ == "__main__":
+    main()
