@@ -1,6 +1,7 @@
 #!/usr/bin/env python3
 """Scrolls to every count in the table of results, in a real Chromium. Each has to be readable
 together with its row's role and its column's heading."""
+import random
 from contextlib import closing
 
 from chromium import Tab
@@ -33,6 +34,7 @@ READ_COUNTS = """() => {
 }"""
 
 PHONES = [(340, 600), (390, 800)]
+SCREENS = [*PHONES, (667, 340), (768, 1_024), (1_280, 800)]
 
 
 class Studio:
@@ -85,6 +87,22 @@ def check_a_wall_of_captains(studio):
         assert len(studio.counts("By sketch", screen)) == 2 * 99
 
 
+def check_any_round(studio):
+    """Draws the roles, how many sketches each has, and the guesses, up to every limit."""
+    draw = random.Random(1)
+    for role_count, sketches in [(24, 99), (2, 99), (5, 60), (9, 12), (3, 4)]:
+        roles = [
+            "".join(draw.choices(draw.choice(["W", "Wil  ", "騎士"]), k=draw.choice([1, 12, 28]))).lstrip()
+            + f"{i:02}"
+            for i in range(role_count)
+        ]
+        intended = draw.choices(roles, [1 / (1 + i) ** 2 for i in range(role_count)], k=sketches)
+        studio.show_closed_round(roles, intended, lambda _: draw.choice(intended))
+        for screen in SCREENS:
+            assert len(studio.counts("By sketch", screen)) == sketches * role_count
+            assert len(studio.counts("By role", screen)) == len(set(intended)) * role_count
+
+
 def main():
     server = start_server()
     try:
@@ -93,6 +111,7 @@ def main():
             studio = Studio(tab)
             check_sixteen_healers(studio)
             check_a_wall_of_captains(studio)
+            check_any_round(studio)
     finally:
         server.kill()
         server.wait()
