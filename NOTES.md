@@ -64,6 +64,7 @@ A round goes through three stages: pinning, guessing and closed.
 - An art director can change both of those numbers at any stage, even after closing, and everyone then sees the same new flags.
 - A sketch "reads clearly" if at least two thirds chose its role. It's "misread" if some other role was chosen more often than its own, and otherwise "mixed".
 - "My sketches" gives the count for the commonest wrong role, as in "4 of 5 got it. 1 took it for Mage." A tie names them all, as in "2 each took it for Guard, Mage and Thief."
+- On screen, the table of results is no taller than the window, and scrolls under its first column and its headings. From a width of 340 pixels, any count can be seen together with its row's role and its column's heading.
 - A picture is optional, and is a PNG or a JPEG. The page turns one of over 1 MB into a JPEG of at most 2,000 pixels a side. It redraws every smaller PNG, and a smaller JPEG that has a color profile or stray bytes between its segments, within that size and in its own format, whatever the file's name says. That keeps its transparency and its colors, at 8 bits each. A PNG may grow by it, and one that would pass 10 MB is brought within 1,500 pixels a side. The server takes up to 10 MB at a time and 2 GB from one person. Its file name, embedded text and color profile are dropped, since any of them might name the role. It stays the right way up.
 - In a picture that's sent through the page, a fully transparent pixel keeps nothing of what was drawn there. One that's only nearly transparent keeps its color.
 - The page refuses a picture that the artist's browser can't show, or can only show part of, as damaged. Any earlier picture stays, whether it's on the wall or waiting to be pinned.

@@ -21,6 +21,16 @@
 .legend li { display: flex; align-items: center; gap: 0.45rem; margin: 0 }
 .legend .count { width: 1.75rem; height: 1.35rem }
 
+/* The first column and the headings stay in view as the table scrolls, so they have to leave room
+   for a count. A row with many numbers is tall, so its counts go at the top, beside its role. */
+@media screen {
+  .matrix { max-height: calc(100dvh - var(--look-bars) - min(4rem, 8dvh)) }
+  .row-label, .guessed > div { width: max-content; max-width: min(20rem, 34vw); white-space: normal; overflow-wrap: anywhere }
+  .guessed > div { margin-inline: auto }
+  .matrix :global(.counts > td) { vertical-align: top }
+  .matrix :global(.counts > td:not(:has(.count))) { padding-block: 0.7rem }
+}
+
 /* Paper can't scroll, so the columns share its width. With many roles, their names go on end. */
 @media print {
   .matrix :global(table) { table-layout: fixed; width: 100%; min-width: 0 }

@@ -86,8 +86,10 @@ view RoleHeader(results: Results, role: Text) {
 }
 
 view RowLabel(row: MatrixRow) {
-  <strong>{row.role}</strong>
-  <span class="muted">" No. {row.numbers.map(number => "{number}").join(", ")}"</span>
+  <div class="row-label">
+    <strong>{row.role}</strong>
+    <span class="muted">" No. {row.numbers.map(number => "{number}").join(", ")}"</span>
+  </div>
 }
 
 view Count(row: MatrixRow, role: Text, count: Int) {
