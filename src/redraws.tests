@@ -3,8 +3,9 @@ import server/scenarios { TestClient, becomes_true }
 import ./directing
 import ./account { signed_in }
 import ./main { play }
+import ./rows { Remark }
 import ./sketches { Intent }
-import ./studio { new_round, opening, pin, refusal }
+import ./studio { new_round, on_team, opening, pin, refusal }
 import ./two_passes { Passes, before_pinning, editing, pass, redrawing, with_redraws }
 
 with scenarios
@@ -213,5 +214,45 @@ test "a form that's open when the earlier round is deleted saves an ordinary ske
     expect becomes_true(15s, () => not tab.is_visible("Redraw of"))
     tab.click("Pin it")
     expect intents_for(passes.ann, passes.second) == ["1 Healer"]
+  })
+}
+
+// ## Clues that were filled in
+
+// Ann's originals are a healer with "Satchel" and a mage with "Staff". Her number 7 is as given.
+fn editing_tab(intent: Intent) -> BrowserTab {
+  ((director, first), ann) = (new_round(), on_team("Ann", "Art"))
+  _ = ann.send(Server.sketches.pin(first, 1, Intent { role: "Healer", clues: "Satchel" }))
+  _ = ann.send(Server.sketches.pin(first, 2, Intent { role: "Mage", clues: "Staff" }))
+  director.send(opening(director, first))
+  director.send(Server.directing.close(first))
+  second = director.send(Server.directing.create(first, pass("Pass 2")))
+  _ = ann.send(Server.sketches.pin(second, 7, intent))
+
+  tab = ann.open_tab("/rounds/{second}")
+  tab.click("Edit number 7")
+  tab
+}
+
+// Saves the form, and gives the role and the clues that it opens with after a reload.
+fn save(tab: BrowserTab) -> Text {
+  tab.click("Save")
+  tab.reload()
+  tab.click("Edit number 7")
+  "{tab.value("Meant to suggest")}, {tab.value(clues)}"
+}
+
+test "a saved redraw's clues follow its original, unless they're the artist's own" with test_tabs {
+  play(() => {
+    (saved, typed, original, wanted): (Remark, Text?, Text, Text) = each(
+      ("Satchel", none, "No. 2, Mage", "Mage, Staff"),
+      ("Bigger satchel", none, "No. 2, Mage", "Mage, Bigger satchel"),
+      ("Satchel", "Bigger satchel", "No. 2, Mage", "Mage, Bigger satchel"),
+      ("Satchel", none, "Not a redraw", "Healer, Satchel"),
+    )
+    tab = editing_tab(Intent { role: "Healer", clues: saved, redraw_of: 1 })
+    if typed is some(text) { tab.type(clues, text) }
+    choose(tab, original)
+    expect save(tab) == wanted
   })
 }
