@@ -256,3 +256,58 @@ test "a saved redraw's clues follow its original, unless they're the artist's ow
     expect save(tab) == wanted
   })
 }
+
+table Mark | label: Str      | number: Number? | clues: Str {
+  unmarked | "Not a redraw"  | none            | ""
+  healer   | "No. 1, Healer" | 1               | "Satchel"
+  mage     | "No. 2, Mage"   | 2               | "Staff"
+}
+
+table Clues | text: Remark {
+  empty     | ""
+  blank     | " "
+  own       | "Bigger satchel"
+  healers   | "Satchel"
+  mages     | "Staff"
+}
+
+type Step = choosing(Mark) | typing | clearing | saving
+type Steps = List<Step> where it.size <= 8
+
+test "through any edits, only clues that are blank or were filled in give way to an original's" (
+  first_mark: Mark,
+  first_clues: Clues,
+  steps: Steps,
+) with test_tabs {
+  set_time_limit(2m)
+  play(() => {
+    tab = editing_tab(Intent {
+      role: if first_mark is :mage { "Mage" } else { "Healer" },
+      clues: first_clues.text,
+      redraw_of: first_mark.number,
+    })
+
+    var mark = first_mark, wanted = Text(first_clues.text), is_filled_in = wanted == mark.clues
+    for step in steps {
+      match step {
+        :choosing(other) => {
+          choose(tab, other.label)
+          mark = other
+          if other is not :unmarked and (is_filled_in or wanted.is_blank()) {
+            (wanted, is_filled_in) = (Text(other.clues), true)
+          }
+        }
+        :typing | :clearing => {
+          (wanted, is_filled_in) = (Text(if step is :typing { "A hood" } else { "" }), false)
+          tab.type(clues, wanted)
+        }
+        :saving => {
+          _ = save(tab)
+          is_filled_in = wanted == mark.clues
+        }
+      }
+
+      expect tab.value(clues) == wanted
+    }
+  })
+}
