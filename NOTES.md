@@ -76,7 +76,7 @@ A round goes through three stages: pinning, guessing and closed.
 ### From one pass to the next
 - A round that's made by "Set up the next pass" follows that earlier round, and several may follow one. Any other follows none. The questionnaire doesn't mention the earlier round.
 - An artist may mark a sketch as a redraw of one of their own in the earlier round, which is its original. A sketch may have several redraws. An original whose role this round doesn't list is refused, and so is another role than the original's, by the usual rule for names.
-- Choosing an original fills in its role, as this round spells it, and its clues if none are typed. Choosing another replaces clues that were only filled in. Removing the mark leaves the role and the clues.
+- Choosing an original fills in its role, as this round spells it, and its clues if none are typed. Choosing another replaces clues that were only filled in. When an edit begins, clues that are word for word those of the sketch's original count as filled in, and any others that aren't blank stay. Removing the mark leaves the role and the clues.
 - An artist who gives a redraw its original's number is warned, and may go ahead.
 - A closed round that follows another has "Since the last pass" above its table, even if it has no redraws or counted nobody. That says how many of the people counted had made any guess in the earlier round, whether or not they were counted there.
 - A redraw is "better" if the share that read it right rose by 20 percentage points or more, without rounding, "worse" if it fell by that much, and otherwise "about the same". It "can't be compared" if either round counted nobody.

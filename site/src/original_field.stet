@@ -4,26 +4,27 @@ import widgets/menus
 import ../../src/redraws { Original }
 import ../../src/sketches { Intent }
 
-// `number` is that of the new sketch. This shows nothing to someone who has no original to choose.
-pub view OriginalField(
-  edit intent: Draft<Intent>,
-  round_id: Text,
-  number: Int?,
-  preset_clues: Str = "",
-) {
+// `number` is that of the new sketch, and `start` is what its form began with. This shows nothing
+// to someone who has no original to choose.
+pub view OriginalField(edit intent: Draft<Intent>, round_id: Text, number: Int?, start: Intent?) {
   live originals = Server.redraws.originals(round_id)
   live marked = @intent.redraw_of.value()
   live chosen = @originals?.first_where(it => it.card.pin.number == @marked)
 
-  // Clues that were only filled in give way to the next original's.
-  var filled_clues = Text(preset_clues)
+  // Clues that were only filled in give way to the next original's. Those that the form began with
+  // count as filled in if they're their own original's, word for word.
+  live started_from = @originals?.first_where(
+    it => it.card.pin.number == start?.redraw_of and it.intent.clues == start?.clues
+  )
+  var last_filled: Text? = none
+  live filled_clues = @last_filled else Text(@started_from?.intent.clues else "")
 
   fn choose(original: Original) {
     @intent.redraw_of.set(original.card.pin.number)
     if original.listed_as is some(role) { @intent.role.set(role) }
     if @intent.clues.text().is_blank() or @intent.clues.text() == @filled_clues {
       @intent.clues.set(original.intent.clues)
-      @filled_clues = original.intent.clues
+      @last_filled = original.intent.clues
     }
   }
 

@@ -31,12 +31,7 @@ pub view PinDialog(round_id: Text, roles: RoleList, cards: List<Card>, preset: I
         <Field label="Number" name="number" type="number" value={edit @number} required/>
         <small>"Write this number on the sketch, and nothing that names its role."</small>
       </div>
-      <OriginalField
-        intent={edit @draft}
-        round_id={round_id}
-        number={@number}
-        preset_clues={preset?.clues else ""}
-      />
+      <OriginalField intent={edit @draft} round_id={round_id} number={@number} start={preset}/>
       <IntentFields intent={edit @draft} roles={roles}/>
       <PictureField files={edit @pictures}/>
       <footer>
@@ -66,7 +61,12 @@ pub view IntentDialog(pin: Pin, intent: Intent, roles: RoleList, on.close) {
       }
     >
       <h2>"Number {pin.number}"</h2>
-      <OriginalField intent={edit @draft} round_id={pin.round_id} number={pin.number}/>
+      <OriginalField
+        intent={edit @draft}
+        round_id={pin.round_id}
+        number={pin.number}
+        start={intent}
+      />
       <IntentFields intent={edit @draft} roles={roles}/>
       <footer>
         <button class="primary">"Save"</button>
