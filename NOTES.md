@@ -1,7 +1,7 @@
 # Notes
 
 ## Open questions about the spec
-- **May an artist be told whether the other half of a pair has been redrawn, when it's someone else's?** "Show artists what's left to redraw" asks for that, and rule 15 forbids it. If Ann's line changed as Bo pinned No. 6, she would know that No. 6 redraws his Mage, and so know its role too, against rule 1. The rules are kept, so such a line only reports on the reader's own half, and never says "will be retested".
+None.
 
 ## Rules that must always hold
 A round goes through three stages: pinning, guessing and closed.
@@ -40,8 +40,9 @@ A round goes through three stages: pinning, guessing and closed.
 ## Other rules that people will notice
 - Anyone who can reach the site and confirm an email address may join, and every member sees every round's pictures. A studio with unannounced work, or one that fears second accounts, should turn that off in share/joining.stet and invite people instead.
 - An artist chooses a role from a list that the art director writes, which is also the list that guessers get. A list made of what the artists typed would give their roles away as it grew.
-- A round offers 2 to 24 roles, in alphabetical order. None is listed twice, though an old round may have two that only look alike, and its numbers can still be changed. Roles that no sketch is meant as are decoys, and several sketches may be meant as the same role.
-- Roles can be added during pinning, but none can be removed or respelled while any sketch is pinned. Refusing only the ones in use would show which those are.
+- A round offers 2 to 24 roles, in alphabetical order as far as A to Z goes. An accented letter comes after Z, so Éclaireur follows Voleur. A comma ends a role as it's typed, so "Thief, retired" adds two. Roles that no sketch is meant as are decoys, and several sketches may be meant as the same role.
+- No role is listed twice, though an old round may have two that only look alike. It keeps both, and its numbers can still be changed. But no role can be added to it while any sketch is pinned, which is refused as a removal. With none pinned, an edit of its roles keeps only the first of the two.
+- Other than that, roles can be added during pinning, but none can be removed or respelled while any sketch is pinned. Refusing only the ones in use would show which those are.
 - An artist chooses their sketch's number, from 1 to 99, to match the wall. No two in a round are the same.
 - People say which team they're on, so rule 4 rests on their honesty, though an art director can see and correct every team.
 - An art director may change their own team, so one can leave their team, answer its round and go back. Their answers count if they go back after closing.
@@ -57,18 +58,19 @@ A round goes through three stages: pinning, guessing and closed.
 - Until closing, someone who has moved to an artist's team can't add to their guesses or change them. Moving them back, or enabling their account, restores their answers.
 - The results say how many were set aside, without names, and those people aren't among the ones who didn't finish. Each is told in place of their score, and can still see their own guesses on screen. While guessing is open, the art director's figures leave out whoever would be set aside, and give that number.
 - A round that was closed before answers could be set aside keeps its results, and has nobody set aside.
-- A guesser may say what made them choose a role. That's saved whenever they pause for a second, so closing a round can catch it half written. The results show it without their name, though the server does record it.
+- A guesser may say what made them choose a role. That's saved whenever they pause for a second, so closing a round can catch it half written. It stays if they change their guess. The results show it without their name, though the server does record it.
 - Reasons are shown however few people answered. If only one was counted, anyone who knows who that was can read all their guesses and reasons.
 - Members aren't told who drew a sketch until its round is closed. They are told when their own team has work in a round, which in a small team may show whose it is.
 - A role is a magnet when sketches that are meant as enough different other roles were each given it at least the chosen number of times. The art director chooses how many roles are enough for each round, and that starts at three.
-- An art director can change both of those numbers at any stage, even after closing, and everyone then sees the same new flags.
+- An art director can change both of those numbers at any stage, even after closing, and everyone then sees the same new flags. Neither grows with the turnout, so a large round may need a higher number of times.
 - A sketch "reads clearly" if at least two thirds chose its role. It's "misread" if some other role was chosen more often than its own, and otherwise "mixed".
 - "My sketches" gives the count for the commonest wrong role, as in "4 of 5 got it. 1 took it for Mage." A tie names them all, as in "2 each took it for Guard, Mage and Thief."
 - On screen, the table of results is no taller than the window, and scrolls under its first column and its headings. From a width of 340 pixels, any count can be seen together with its row's role and its column's heading.
 - A picture is optional, and is a PNG or a JPEG. The page turns one of over 1 MB into a JPEG of at most 2,000 pixels a side. It redraws every smaller PNG, and a smaller JPEG that has a color profile or stray bytes between its segments, within that size and in its own format, whatever the file's name says. That keeps its transparency and its colors, at 8 bits each. A PNG may grow by it, and one that would pass 10 MB is brought within 1,500 pixels a side. The server takes up to 10 MB at a time and 2 GB from one person. Its file name, embedded text and color profile are dropped, since any of them might name the role. It stays the right way up.
 - In a picture that's sent through the page, a fully transparent pixel keeps nothing of what was drawn there. One that's only nearly transparent keeps its color.
-- The page refuses a picture that the artist's browser can't show, or can only show part of, as damaged. Any earlier picture stays, whether it's on the wall or waiting to be pinned.
+- The page refuses a picture as damaged if the artist's browser can't decode it. Any earlier picture stays, whether it's on the wall, on its way or waiting to be pinned. A JPEG that's cut short or garbled but has its end marker is accepted, even if half of it shows as gray.
 - A picture that's replaced while it's on its way is still sent, and may be on the wall until the later one arrives. It never comes back after that, even by "Try again". Canceling a picture leaves the sketch as it would have been without it, and a newly pinned one with none.
+- While a picture is being sent, the next form to pin or edit a sketch can't be saved until that has gone.
 - Between two tabs, the picture that arrives last stands. A tab that's been reloaded counts as another.
 - The secret comes before a picture's exact colors. A color profile has a name, so it's dropped, and the page first converts that picture to sRGB. Its colors outside sRGB are lost.
 - Deleting a round deletes its sketches, pictures and guesses for good. The rounds that followed it then follow none, even if it followed another, and their redraws become ordinary sketches. If any round follows it, the confirmation says that the comparisons will go too.
@@ -90,4 +92,4 @@ A round goes through three stages: pinning, guessing and closed.
 - Each is "not redrawn yet", or gives the numbers of its redraws in this round. Only a marked sketch is a redraw.
 - One that isn't redrawn yet has a "Redraw" button, which opens the pinning form as if that original had just been chosen. If this round doesn't list its role, it says so instead.
 - Each flagged pair that has a sketch of theirs gets a line, in the order of the earlier round's results. If both are theirs, it "will be retested" once both have a redraw, and until then it's "waiting for" those that have none.
-- If the other sketch is someone else's, the line is "waiting for" the reader's own, and then says "yours is redrawn". It adds that whether the other has been redrawn is secret until closing, and reads the same whatever anyone else pins.
+- If the other sketch is someone else's, the line is "waiting for" the reader's own, and then says "yours is redrawn". An artist is never told before closing whether the other has been redrawn. The line says that it's secret, and reads the same whatever anyone else pins.

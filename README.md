@@ -65,7 +65,7 @@ These are proved for the queries that src/secrets.stet lists by hand. That no ot
 
 **What's left to redraw**
 - **An artist's list agrees with the earlier round's results,** under its chosen number as that is now. It has just their own sketches that are misread or in a flagged pair, each with its figures and the numbers of its redraws, and just the flagged pairs that have a sketch of theirs. It's empty unless the round is in pinning and follows another.
-- **A pair "will be retested" exactly when both sketches are the reader's, and both have a redraw in this round.** It's "waiting for" those of the reader's own that have none. A pair that's shared with another artist never says "will be retested", since their marks are secret. NOTES.md has that as an open question.
+- **A pair "will be retested" exactly when both sketches are the reader's, and both have a redraw in this round.** It's "waiting for" those of the reader's own that have none. A pair that's shared with another artist never says "will be retested", since their marks are secret.
 - Only tested: the order of the numbers, what "Redraw" fills in, and whether this round lists a sketch's role.
 
 ## What's checked as it runs
@@ -75,12 +75,15 @@ Every change is also tested against the rules in src/state.stet, and saves nothi
 `stet test --scripts` covers the rest, with several people in simulated tabs, lost replies and restarts. Nothing about the page is proved, including the figures on each screen.
 - src/secrets.tests changes an intended role, a mark, a guess, a sketch's artist or a reason's author, and has others call every route to look for a difference.
 - src/races.tests has six races of four calls. With `--thorough`, each starts its calls in all 24 orders, with five different gaps.
-- src/names.tests retypes the names of teams and roles in ways that read the same.
+- src/names.tests retypes the names of teams and roles in ways that read the same, and tries each two of the marks above and of 18 that resemble them.
+- src/results.tests compares the printouts of people who guessed differently. Apart from the name at the top, they have to read the same as that of someone who didn't answer.
 - share/picture_metadata.tests tries to get text through each kind of JPEG segment and 23 kinds of PNG chunk. Text among pixels that aren't fully transparent, or hidden on purpose in the numbers for colors or a JPEG's tables, would get through.
 - test/pictures.py sends erased, damaged and untidy pictures through the page in Chromium, and compares what's served with how the artist's file looks. No other browser has been tried.
+- test/picture_order.py chooses, replaces and removes pictures in Chromium while others are on their way, and checks that the last choice stands. That's only promised within one tab, until it's reloaded.
+- test/results_table.py scrolls through the table of results on screens from 340 pixels wide, and checks that a count shows together with its role and its heading.
 - test/largest_round.py runs 99 sketches through the built server, and recounts the results in Python. test/largest_passes.py does that for three passes of 99, with their comparisons, "To redraw" and "My sketches".
 
-Three things hold only for pictures that are sent through the page: a fully transparent pixel keeps nothing of what was drawn there, a picture that the browser can't show is refused, and a JPEG with stray bytes between its segments is accepted. The server never decodes a picture. If it's called directly, it keeps the pixels and the palette as they came, even damaged ones, and refuses such a JPEG. Pictures that an earlier release saved stay as they are, so send one again to have it wiped.
+Three things hold only for pictures that are sent through the page: a fully transparent pixel keeps nothing of what was drawn there, a picture that the browser can't decode is refused, and a JPEG with stray bytes between its segments is accepted. A browser does decode a JPEG that's cut short but has its end marker, so that's accepted half gray. The server never decodes a picture. If it's called directly, it keeps the pixels and the palette as they came, even damaged ones, and refuses such a JPEG. Pictures that an earlier release saved stay as they are, so send one again to have it wiped.
 
 The app can't stop someone from making a second account, naming the wrong team, or writing the role on their drawing. An art director who notices one of the first two before closing can disable the account or correct the team.
 
