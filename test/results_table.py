@@ -57,6 +57,7 @@ class Studio:
         self.director.call("directing/close", id=id)
         self.tab.visit(self.artist, f"/rounds/{id}")
         self.tab.wait_until(lambda: self.tab.run("() => location.href").endswith(id))
+        self.tab.wait_until(lambda: self.tab.run("() => document.readyState") == "complete")
         self.tab.wait_until(lambda: self.tab.has(".legend"))
 
     def counts(self, view, screen):
