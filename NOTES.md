@@ -69,7 +69,7 @@ A round goes through three stages: pinning, guessing and closed.
 - A picture is optional, and is a PNG or a JPEG. The page turns one of over 1 MB into a JPEG of at most 2,000 pixels a side. It redraws every smaller PNG, and a smaller JPEG that has a color profile or stray bytes between its segments, within that size and in its own format, whatever the file's name says. That keeps its transparency and its colors, at 8 bits each. A PNG may grow by it, and one that would pass 10 MB is brought within 1,500 pixels a side. The server takes up to 10 MB at a time and 2 GB from one person. Its file name, embedded text and color profile are dropped, since any of them might name the role. It stays the right way up.
 - In a picture that's sent through the page, a fully transparent pixel keeps nothing of what was drawn there. One that's only nearly transparent keeps its color.
 - The page refuses a picture as damaged if the artist's browser can't decode it. Any earlier picture stays, whether it's on the wall, on its way or waiting to be pinned. A JPEG that's cut short or garbled but has its end marker is accepted, even if half of it shows as gray.
-- A picture that's replaced while it's on its way is still sent, and may be on the wall until the later one arrives. It never comes back after that, even by "Try again". Canceling a picture leaves the sketch as it would have been without it, and a newly pinned one with none.
+- A picture that's replaced while it's on its way is still sent, and may be on the wall until the later one arrives. It never comes back after that, even by "Try again". Canceling a picture leaves the one before it, unless that was replaced in the pinning form.
 - While a picture is being sent, the next form to pin or edit a sketch can't be saved until that has gone.
 - Between two tabs, the picture that arrives last stands. A tab that's been reloaded counts as another.
 - The secret comes before a picture's exact colors. A color profile has a name, so it's dropped, and the page first converts that picture to sRGB. Its colors outside sRGB are lost.
