@@ -10,7 +10,7 @@ That needs Node 22.15 or later. Open http://127.0.0.1:8081 and sign in as that a
 NOTES.md has the rules. In the code, start at src/state.stet for the data, src/rules.stet and src/access.stet for who may do what, src/turnout.stet for who counts, src/results.stet and src/confusion.stet for the findings, src/redraws.stet and src/comparison.stet for following a redraw from one pass to the next, and src/reminders.stet for what's left to redraw. The page is in site/src/.
 
 ## When two names are the same
-Names of teams and of roles are compared without regard to case, spacing, characters that Unicode says don't show, or how a letter was encoded. Besides that:
+Names of teams and of roles are compared without regard to case, the size or kind of their spaces, characters that Unicode says don't show, or how a letter was encoded, as with a full-width one. Accents count, apart from the dot on a Turkish i. Besides that:
 - The apostrophes U+0027, U+2018, U+2019 and U+02BC are one character.
 - So are the double quotes U+0022, U+201C and U+201D.
 - So are the hyphens and dashes U+002D and U+2010 to U+2014.
@@ -83,7 +83,7 @@ Every change is also tested against the rules in src/state.stet, and saves nothi
 - test/results_table.py scrolls through the table of results on screens from 340 pixels wide, and checks that a count shows together with its role and its heading.
 - test/largest_round.py runs 99 sketches through the built server, and recounts the results in Python. test/largest_passes.py does that for three passes of 99, with their comparisons, "To redraw" and "My sketches".
 
-Three things hold only for pictures that are sent through the page: a fully transparent pixel keeps nothing of what was drawn there, a picture that the browser can't decode is refused, and a JPEG with stray bytes between its segments is accepted. A browser does decode a JPEG that's cut short but has its end marker, so that's accepted half gray. The server never decodes a picture. If it's called directly, it keeps the pixels and the palette as they came, even damaged ones, and refuses such a JPEG. Pictures that an earlier release saved stay as they are, so send one again to have it wiped.
+Only the page wipes erased pixels and refuses a picture that can't be decoded, so someone who calls the server directly gets around both. NOTES.md has the rules for pictures.
 
 The app can't stop someone from making a second account, naming the wrong team, or writing the role on their drawing. An art director who notices one of the first two before closing can disable the account or correct the team.
 
