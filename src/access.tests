@@ -10,7 +10,7 @@ import ./main { play }
 import ./people { invited }
 import ./pictures { upload }
 import ./rows { Remark }
-import ./studio { new_round, on_team, opening, pin, village }
+import ./studio { close_guessing, new_round, on_team, open_guessing, opening, pin, village }
 import ./teams
 import ./sketches { Intent }
 
@@ -92,7 +92,7 @@ fn pin_and_guess(user: TestClient, director: TestClient, name: Str) {
 
   ((_, id), artist) = (new_round(), on_team("artist-{name}", "Props"))
   (first, _) = (pin(artist, id, 1, "Guard"), pin(artist, id, 2, "Thief"))
-  director.send(opening(director, id))
+  open_guessing(director, id)
   user.send(Server.guessing.choose(first, "Mage"))
   user.send(Server.guessing.explain(first, secret))
 }
@@ -101,8 +101,8 @@ fn pin_and_guess(user: TestClient, director: TestClient, name: Str) {
 fn redraw(user: TestClient, director: TestClient) {
   (_, first) = new_round()
   _ = (pin(user, first, 1, "Healer"), pin(user, first, 2, "Healer"))
-  director.send(opening(director, first))
-  director.send(Server.directing.close(first))
+  open_guessing(director, first)
+  close_guessing(director, first)
 
   second = director.send(Server.directing.create(first, village()))
   marked = Intent { role: "Healer", redraw_of: 1 }

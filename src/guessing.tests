@@ -1,12 +1,13 @@
-import calls { Edit }
+import calls
 import test_tabs { css }
 import server/scenarios { becomes_true, kill, start, wait }
 import ./account { joined, signed_in }
 import ./directing { Progress }
 import ./main { play }
-import ./people { id_of }
-import ./studio { Scene, answer, choosing, new_round, on_team, open_round, opening, pin, refusal }
-import ./teams
+import ./studio {
+  Scene, answer, choosing, close_guessing, move_to, new_round, on_team, open_guessing, open_round,
+  pin, refusal,
+}
 import ./results
 
 with scenarios
@@ -45,8 +46,7 @@ test "an artist can't answer their own round, even after moving to another team"
     Scene { id, director, ann } = open_round()
     own_work = "You can't answer a round that has your own work in it."
     expect refusal(ann, choosing(ann, id, 0, "Healer")) == own_work
-    moving = Server.teams.correct(id_of(director, "ann"), Edit.of(some("Art"), some("Audio")))
-    _ = director.send(moving)
+    move_to(director, "ann", "Audio")
     expect refusal(ann, choosing(ann, id, 0, "Healer")) == own_work
   })
 }
@@ -56,7 +56,7 @@ test "an artist can answer another team's round, and nobody can before it opens"
     (ann, (director, id), bo) = (open_round().ann, new_round(), on_team("bo", "Props"))
     _ = (pin(bo, id, 1, "Guard"), pin(bo, id, 2, "Thief"))
     expect refusal(ann, choosing(ann, id, 0, "Mage")) == "This round isn't open for guessing yet."
-    director.send(opening(director, id))
+    open_guessing(director, id)
     expect refusal(ann, choosing(ann, id, 0, "Mage")) == ""
   })
 }
@@ -73,8 +73,7 @@ test "correcting an artist's team changes who may answer their round" {
   play(() => {
     Scene { id, director, .. } = open_round()
     (bo, cy) = (on_team("bo", "Art"), on_team("cy", "Concept art"))
-    ann_id = id_of(director, "ann")
-    _ = director.send(Server.teams.correct(ann_id, Edit.of(some("Art"), some("Concept art"))))
+    move_to(director, "ann", "Concept art")
     expect refusal(cy, choosing(cy, id, 0, "Mage")).contains("your team's work")
     expect refusal(bo, choosing(bo, id, 0, "Mage")) == ""
   })
@@ -87,15 +86,13 @@ test "guesses from before a move to an artist's team are set aside, and can't be
     answer(cy, id, ["Healer", "Thief"])
     answer(di, id, ["Mage"])
     for (name, mover) in [("cy", cy), ("di", di)] {
-      _ = director.send(
-        Server.teams.correct(id_of(director, name), Edit.of(some("Audio"), some("Art")))
-      )
+      move_to(director, name, "Art")
       first = mover.send(Server.sketches.wall(id))[0].pin
       expect refusal(mover, choosing(mover, id, 1, "Mage")).contains("your team's work")
       expect refusal(mover, Server.guessing.explain(first, "Herbs")).contains("your team's work")
     }
 
-    director.send(Server.directing.close(id))
+    close_guessing(director, id)
     expect director.send(Server.results.of(id)) is some(report)
       and (report.counted, report.left_out, report.set_aside) == (0, 0, 2)
       and report.outcomes.map(outcome => outcome.counts.values())
@@ -114,7 +111,7 @@ test "an art director sees who has finished, and closing ends the guessing" {
     expect director.send(Server.directing.progress(id))
       == Progress { finished: 1, partway: 2, set_aside: 0 }
 
-    director.send(Server.directing.close(id))
+    close_guessing(director, id)
     expect refusal(di, choosing(di, id, 1, "Healer"))
       == "This round has closed, so that answer wasn't saved."
   })
@@ -229,7 +226,7 @@ test "a guess that arrives just after closing is refused, and the guesser is tol
     tab = cy.open_tab("/rounds/{id}")
     tab.set_network(:late_request(2s))
     tab.click("Number 1 is Thief")
-    director.send(Server.directing.close(id))
+    close_guessing(director, id)
     expect becomes_true(15s, () => tab.has_text(css("body"), "that answer wasn't saved"))
     expect cy.send(Server.guessing.mine(id)).is_empty()
   })
@@ -283,7 +280,7 @@ test "however and whenever a guesser leaves, their reason is saved or they're wa
         tab.click("Account menu for cy")
         tab.click("Sign out")
       }
-      :round_closes => director.send(Server.directing.close(id))
+      :round_closes => close_guessing(director, id)
     }
 
     wait(15s)

@@ -4,14 +4,14 @@ import server/scenarios { becomes_true }
 import ./account { signed_in }
 import ./directing { Stakes }
 import ./main { play }
-import ./people { id_of }
 import ./rounds
 import ./rows { Times }
 import ./sketches { Intent }
 import ./studio {
-  Scene, answer, closed_round, new_round, on_team, open_round, opening, pin, refusal, village,
+  Scene, answer, close_guessing, closed_round, delete_round, editing, move_to, new_round, on_team,
+  open_guessing, open_round, pin, redrawing, refusal, results_for, set_disabled, set_times, village,
 }
-import ./two_passes { Passes, both_closed, editing, pass, redrawing, with_redraws }
+import ./two_passes { Passes, answer_second, both_closed, pass, with_redraws }
 
 with scenarios
 
@@ -101,10 +101,10 @@ test "a round is compared once it's closed, and only if it follows another" {
     passes = with_redraws()
     expect passes.ann.send(Server.passes.compare(passes.first)) is none
     expect passes.ann.send(Server.passes.compare(passes.second)) is none
-    passes.answer_second()
+    answer_second(passes)
     expect passes.ann.send(Server.passes.compare(passes.second)) is none
 
-    passes.close_second()
+    close_guessing(passes.director, passes.second)
     sent = compared(passes)
     expect sent.returning == 4 and sent.counted == 5 and changes(sent) == usual_changes
     expect retests(sent) == ["7 and 6: 1 and 1, came_apart", "8 and 6: 4 and 1, one_way"]
@@ -118,13 +118,13 @@ test "either round's chosen number changes the pairs, and not the redraws" {
       (1, "still_confused"), (5, "came_apart"), (6, "too_few_answers"),
     ]
     for (times, finding) in findings {
-      passes.set_times(passes.second, times)
+      set_times(passes.director, passes.second, times)
       sent = compared(passes)
       expect retests(sent) == ["7 and 6: 1 and 1, {finding}", "8 and 6: 4 and 1, {finding}"]
       expect changes(sent) == usual_changes
     }
 
-    passes.set_times(passes.first, 4)
+    set_times(passes.director, passes.first, 4)
     expect compared(passes).pairs.is_empty() and changes(compared(passes)) == usual_changes
   })
 }
@@ -132,9 +132,9 @@ test "either round's chosen number changes the pairs, and not the redraws" {
 test "someone who is set aside leaves the later figures, and stays in the earlier ones" {
   play(() => {
     passes = with_redraws()
-    passes.answer_second()
-    passes.move("Cy", "QA", "Characters")
-    passes.close_second()
+    answer_second(passes)
+    move_to(passes.director, "Cy", "Characters")
+    close_guessing(passes.director, passes.second)
     sent = compared(passes)
     expect sent.returning == 3 and sent.counted == 4
     expect changes(sent) == [
@@ -151,15 +151,15 @@ test "someone who was set aside last time may still remember it, but can't be co
     Scene { id, director, ann } = open_round()
     cy = on_team("cy", "Audio")
     answer(cy, id, ["Healer", "Mage"])
-    director.send(Server.people.set_disabled(id_of(director, "cy"), true))
-    director.send(Server.directing.close(id))
-    director.send(Server.people.set_disabled(id_of(director, "cy"), false))
+    set_disabled(director, "cy", true)
+    close_guessing(director, id)
+    set_disabled(director, "cy", false)
 
     second = director.send(Server.directing.create(id, pass("Again")))
     _ = (ann.send(redrawing(second, 3, "Healer", 1)), pin(ann, second, 4, "Mage"))
-    director.send(opening(director, second))
+    open_guessing(director, second)
     answer(signed_in("cy"), second, ["Healer", "Mage"])
-    director.send(Server.directing.close(second))
+    close_guessing(director, second)
     sent = ann.send(Server.passes.compare(second)) else panic("it's closed")
     expect sent.returning == 1 and changes(sent) == ["1 to 3: 0/0 to 1/1, incomparable"]
   })
@@ -169,12 +169,12 @@ test "each redraw of one sketch in a pair is paired with each redraw of the othe
   play(() => {
     passes = with_redraws()
     _ = passes.bo.send(redrawing(passes.second, 9, "Mage", 2))
-    passes.answer_second()
+    answer_second(passes)
     for name in ["Cy", "Di"] {
       answer(signed_in(name), passes.second, ["Guard", "Mage", "Healer", "Mage", "Healer"])
     }
 
-    passes.close_second()
+    close_guessing(passes.director, passes.second)
     expect retests(compared(passes)) == [
       "7 and 6: 0 and 0, came_apart",
       "7 and 9: 0 and 2, one_way",
@@ -191,10 +191,10 @@ test "a mark changes no count, verdict or flag" {
       _ = passes.bo.send(editing(passes.bo, passes.second, 6, Intent { role: "Mage" }))
     }
 
-    passes.answer_second()
-    passes.close_second()
-    passes.set_times(passes.second, 1)
-    report = passes.ann.send(Server.results.of(passes.second)) else panic("it's closed")
+    answer_second(passes)
+    close_guessing(passes.director, passes.second)
+    set_times(passes.director, passes.second, 1)
+    report = results_for(passes.ann, passes.second)
     expect report.outcomes.map(it => it.counts.values())
       == [[3, 0, 2], [1, 1, 3], [0, 4, 1], [0, 1, 4]]
     expect report.outcomes.map(it => it.verdict) == [:mixed, :mixed, :clear, :misread]
@@ -244,17 +244,17 @@ test "an open page follows both rounds' chosen numbers, and the earlier one's de
   play(() => {
     passes = both_closed()
     tab = second_tab(passes)
-    passes.set_times(passes.second, 1)
+    set_times(passes.director, passes.second, 1)
     expect becomes_true(
       15s,
       () => tab.texts(css(".finding")) == ["still confused", "still confused"],
     )
-    passes.set_times(passes.first, 4)
+    set_times(passes.director, passes.first, 4)
     expect becomes_true(15s, () => tab.is_visible("No pair is flagged in the last pass."))
     expect tab.count(css(".earlier-pair")) == 0 and redraws_on(tab).size == 4
 
     table = tab.texts(css("tr.counts"))
-    passes.delete(passes.first)
+    delete_round(passes.director, passes.first)
     expect becomes_true(15s, () => not tab.is_visible("Since the last pass"))
     expect tab.texts(css("tr.counts")) == table and table.size == 4
   })
@@ -264,8 +264,8 @@ test "a pair with just one sketch redrawn is listed once, as not retested" with 
   play(() => {
     passes = with_redraws()
     _ = passes.bo.send(editing(passes.bo, passes.second, 6, Intent { role: "Mage" }))
-    passes.answer_second()
-    passes.close_second()
+    answer_second(passes)
+    close_guessing(passes.director, passes.second)
     tab = second_tab(passes)
     expect tab.texts(css(".earlier-pair > *")) == ["No. 1, Healer, and No. 2, Mage", "not retested"]
     expect tab.texts(css(".redraw h4")) == ["No. 5, Guard", "No. 7, Healer", "No. 8, Healer"]
@@ -276,14 +276,14 @@ test "the questionnaire doesn't mention the last pass, and without answers nothi
     with test_tabs {
   play(() => {
     passes = with_redraws()
-    passes.director.send(opening(passes.director, passes.second))
+    open_guessing(passes.director, passes.second)
     tab = second_tab(passes)
     expect tab.is_visible("Who is each of these?")
     for word in ["pass 1", "last pass", "redraw"] {
       expect not tab.screen().lower_ascii().contains(word)
     }
 
-    passes.close_second()
+    close_guessing(passes.director, passes.second)
     tab.reload()
     expect tab.is_visible("0 of the 0 people counted had guessed in the last pass.")
     expect tab.texts(css(".change")) == List.filled(4, Text("can't be compared"))
@@ -325,7 +325,7 @@ test "the download has four more columns, until the earlier round is deleted" wi
       "8,Ann,Healer,0,1,4,1,1,5,about the same",
     ]
 
-    passes.delete(passes.first)
+    delete_round(passes.director, passes.first)
     expect downloaded(passes)[..2]
       == ["Number,Artist,Meant as,Guard,Healer,Mage", "5,Ann,Guard,3,0,2"]
   })
@@ -337,13 +337,9 @@ test "those columns are empty for a sketch that isn't a redraw, and not for one 
     passes = with_redraws()
     _ = passes.bo.send(editing(passes.bo, passes.second, 6, Intent { role: "Mage" }))
     is_answered = each(true, false)
-    if is_answered {
-      passes.answer_second()
-    } else {
-      passes.director.send(opening(passes.director, passes.second))
-    }
+    if is_answered { answer_second(passes) } else { open_guessing(passes.director, passes.second) }
 
-    passes.close_second()
+    close_guessing(passes.director, passes.second)
     lines = downloaded(passes)
     if is_answered {
       expect lines[2] == "6,Bo,Mage,1,1,3,,,,"

@@ -14,10 +14,12 @@ pub fn invited(name: Str, role: Role = :member) -> (TestClient, Text) {
   (signed_in(name), id_of(admin, name))
 }
 
-pub fn id_of(staff: TestClient, name: Str) -> Text {
+pub fn person_named(staff: TestClient, name: Str) -> Person {
   everyone = staff.send(Server.people.list())
-  copy (everyone.first_where(it => it.email == "{name}@example.com") else panic("not listed")).id
+  copy everyone.first_where(it => it.email == "{name}@example.com") else panic("not listed")
 }
+
+pub fn id_of(staff: TestClient, name: Str) -> Text { person_named(staff, name).id }
 
 test "an admin invites an art director, demotes them, and disables them" with scenarios, test_tabs {
   play(() => {

@@ -5,8 +5,11 @@ import ./directing
 import ./main { play }
 import ./rounds
 import ./rows { RoleName }
-import ./studio { Scene, answer, closed_round, new_round, on_team, open_round, opening, pin }
-import ./two_passes { both_closed, five_sketches, pass, redrawing }
+import ./studio {
+  Scene, answer, close_guessing, closed_round, delete_round, new_round, on_team, open_guessing,
+  open_round, pin, redrawing,
+}
+import ./two_passes { both_closed, five_sketches, pass }
 
 test "an artist sees how each of their own sketches was read, newest round first"
     with scenarios, test_tabs {
@@ -50,7 +53,7 @@ test "a sketch that everyone read right names no other role" with scenarios, tes
     Scene { id, director, ann } = open_round()
     seconds: List<RoleName> = ["Thief", "Guard", "Thief", "Guard", "Healer"]
     for i, second in seconds { answer(on_team("guesser{i}", "QA"), id, ["Healer", second]) }
-    director.send(Server.directing.close(id))
+    close_guessing(director, id)
     expect ann.open_tab("/sketches").texts(css(".summary"))
       == ["5 of 5 got it.", "0 of 5 got it. 2 each took it for Guard and Thief."]
   })
@@ -76,12 +79,12 @@ test "a redraw shows its earlier versions, oldest first, until their rounds are 
     // These are for numbers 5, 7 and 8, since 4's round isn't closed.
     expect tab.texts(css(".change")) == ["worse", "better", "about the same"]
 
-    passes.delete(passes.first)
+    delete_round(passes.director, passes.first)
     tab.reload()
     expect first_history(tab) == ["No. 7 in Pass 2", "4 of 5 read it right"]
     expect tab.count(css(".history")) == 1 and tab.count(css(".change")) == 0
 
-    passes.delete(passes.second)
+    delete_round(passes.director, passes.second)
     tab.reload()
     expect tab.texts(css(".sketch h3, .sketch a")) == ["Healer", "No. 4 in Pass 3"]
   })
@@ -93,10 +96,10 @@ test "a redraw's change is from its original, and not from its first version"
     passes = both_closed()
     third = passes.director.send(Server.directing.create(passes.second, pass("Pass 3")))
     _ = (passes.ann.send(redrawing(third, 7, "Healer", 7)), pin(passes.bo, third, 9, "Mage"))
-    passes.director.send(opening(passes.director, third))
+    open_guessing(passes.director, third)
     answer(signed_in("Cy"), third, ["Healer", "Mage"])
     answer(signed_in("Di"), third, ["Mage", "Mage"])
-    passes.director.send(Server.directing.close(third))
+    close_guessing(passes.director, third)
     expect passes.ann.open_tab("/sketches").texts(css(".sketch:first-child :is(.change, .summary)"))
       == ["worse", "1 of 2 got it. 1 took it for Mage."]
   })
@@ -107,7 +110,7 @@ test "deleting a middle pass doesn't join the passes on either side" with scenar
     passes = both_closed()
     third = passes.director.send(Server.directing.create(passes.second, pass("Pass 3")))
     _ = passes.ann.send(redrawing(third, 4, "Healer", 7))
-    passes.delete(passes.second)
+    delete_round(passes.director, passes.second)
     works = passes.ann.send(Server.portfolio.mine())
     expect works.map(it => it.card.pin.number) == [4, 1, 3]
       and works.all(it => it.earlier.is_empty())

@@ -12,15 +12,14 @@ import ./main { play }
 import ./people { id_of }
 import ./pictures { upload }
 import ./portfolio
-import ./results
 import ./rounds
 import ./rows { RoleName, TeamName }
 import ./sketches { Intent }
 import ./studio {
-  Scene, answer, choosing, new_round, on_team, open_round, opening, pin, refusal, village,
+  Scene, answer, choosing, close_guessing, editing, moving, new_round, on_team, open_round, opening,
+  pin, redrawing, refusal, results_for, set_disabled, village,
 }
 import ./teams
-import ./two_passes { editing, redrawing }
 
 with scenarios
 
@@ -104,7 +103,7 @@ test "when last answers race with closing, just those who weren't refused are co
     }
 
     saved = refusals[..3].count(reason => reason == "")
-    report = director.send(Server.results.of(id)) else panic("the round is closed")
+    report = results_for(director, id)
     expect report.counted == saved and report.left_out == 3 - saved
     expect report.outcomes.map(outcome => outcome.counts[outcome.intent.role]) == [saved, saved]
   })
@@ -118,17 +117,17 @@ test "when changes to teams and accounts race with closing, just those before it
     sheets: List<(Text, RoleName)> = [("cy", "Guard"), ("di", "Healer"), ("ed", "Mage")]
     for (name, role) in sheets { answer(on_team(name, "Audio"), id, [role, role]) }
     ids = sheets.map(((name, _)) => id_of(director, name))
-    director.send(Server.people.set_disabled(ids[2], true))
-    to_art: Edit<TeamName?> = Edit.of(some("Audio"), some("Art"))
+    set_disabled(director, "ed", true)
+    to_art = moving(director, "cy", "Art")
     refusals = starts.race(i => match i {
-      0 => refusal(director, Server.teams.correct(ids[0], to_art))
+      0 => refusal(director, to_art)
       1 => refusal(director, Server.people.set_disabled(ids[1], true))
       2 => refusal(director, Server.people.set_disabled(ids[2], false))
       else => refusal(director, Server.directing.close(id))
     })
 
     expect refusals.all(reason => reason == "")
-    report = director.send(Server.results.of(id)) else panic("the round is closed")
+    report = results_for(director, id)
     counts = sheets.map(((_, role)) => report.outcomes[0].counts[role])
     expect report.counted == counts.sum() and report.counted + report.set_aside == 3
     expect director.send(Server.directing.progress(id)).set_aside == report.set_aside
@@ -183,7 +182,7 @@ test "when marks and a next pass race with deleting the earlier round, none of t
 ) {
   play(() => {
     (Scene { id, director, ann }, starts) = (open_round(), starts_for(seed))
-    director.send(Server.directing.close(id))
+    close_guessing(director, id)
     second = director.send(Server.directing.create(id, village()))
     _ = pin(ann, second, 1, "Mage")
     marking = editing(ann, second, 1, Intent { role: "Mage", redraw_of: 2 })

@@ -5,8 +5,11 @@ import ./account { signed_in }
 import ./main { play }
 import ./rows { Remark }
 import ./sketches { Intent }
-import ./studio { new_round, on_team, opening, pin, refusal }
-import ./two_passes { Passes, before_pinning, editing, pass, redrawing, with_redraws }
+import ./studio {
+  choosing, close_guessing, delete_round, editing, new_round, on_team, open_guessing, pin,
+  redrawing, refusal,
+}
+import ./two_passes { Passes, before_pinning, pass, with_redraws }
 
 with scenarios
 
@@ -66,7 +69,7 @@ test "once guessing opens, no mark is added, changed or removed" {
   play(() => {
     Passes { second, director, ann, .. } = with_redraws()
     _ = pin(ann, second, 9, "Healer")
-    director.send(opening(director, second))
+    open_guessing(director, second)
     edits: List<(Number, Intent)> = [
       (9, Intent { role: "Healer", redraw_of: 1 }),
       (7, Intent { role: "Guard", redraw_of: 3 }),
@@ -94,10 +97,10 @@ test "deleting a round leaves ordinary sketches in each that follows it, at any 
     other = director.send(Server.directing.create(first, pass("Other")))
     _ = ann.send(redrawing(other, 4, "Healer", 1))
     steps = each(0..3)
-    if steps > 0 { director.send(opening(director, second)) }
-    if steps > 1 { director.send(Server.directing.close(second)) }
+    if steps > 0 { open_guessing(director, second) }
+    if steps > 1 { close_guessing(director, second) }
 
-    passes.delete(first)
+    delete_round(passes.director, first)
     expect intents_for(ann, second)
       == if steps > 1 {
         ["5 Guard", "6 Mage", "7 Healer", "8 Healer"]
@@ -210,7 +213,7 @@ test "a form that's open when the earlier round is deleted saves an ordinary ske
     passes = before_pinning()
     tab = pinning_tab(passes.ann, passes.second)
     choose(tab, "No. 1, Healer")
-    passes.delete(passes.first)
+    delete_round(passes.director, passes.first)
     expect becomes_true(15s, () => not tab.is_visible("Redraw of"))
     tab.click("Pin it")
     expect intents_for(passes.ann, passes.second) == ["1 Healer"]
@@ -224,8 +227,8 @@ fn editing_tab(intent: Intent) -> BrowserTab {
   ((director, first), ann) = (new_round(), on_team("Ann", "Art"))
   _ = ann.send(Server.sketches.pin(first, 1, Intent { role: "Healer", clues: "Satchel" }))
   _ = ann.send(Server.sketches.pin(first, 2, Intent { role: "Mage", clues: "Staff" }))
-  director.send(opening(director, first))
-  director.send(Server.directing.close(first))
+  open_guessing(director, first)
+  close_guessing(director, first)
   second = director.send(Server.directing.create(first, pass("Pass 2")))
   _ = ann.send(Server.sketches.pin(second, 7, intent))
 

@@ -4,8 +4,8 @@ import ./account { signed_in }
 import ./directing
 import ./main { play }
 import ./sketches { Intent }
-import ./studio { opening, pin }
-import ./two_passes { Passes, before_pinning, editing, five_sketches, pass, redrawing }
+import ./studio { close_guessing, delete_round, editing, open_guessing, pin, redrawing, set_times }
+import ./two_passes { Passes, before_pinning, five_sketches, pass }
 
 with scenarios, test_tabs
 
@@ -82,7 +82,7 @@ test "an open page shows that a redraw was taken down, and the list goes when gu
     expect comes_to_say(tab, ["redrawn as Nos. 6 and 8", "not redrawn yet"])
     expect outlooks(tab) == ["waiting for No. 2"]
 
-    director.send(opening(director, second))
+    open_guessing(director, second)
     expect becomes_true(15s, () => not tab.is_visible("To redraw"))
     expect ann.send(Server.reminders.mine(second)) == ToRedraw {}
   })
@@ -92,14 +92,14 @@ test "the list goes by the earlier round's chosen number, until that round is de
   play(() => {
     passes = five_sketches()
     (anns, bos) = (round_tab(passes.ann, passes.second), round_tab(passes.bo, passes.second))
-    passes.set_times(passes.first, 3)
+    set_times(passes.director, passes.first, 3)
     expect becomes_true(15s, () => listed(anns) == ["No. 1, Healer"])
     expect pairs(anns) == []
-    passes.set_times(passes.second, 1)
+    set_times(passes.director, passes.second, 1)
     anns.reload()
     expect listed(anns) == ["No. 1, Healer"] and pairs(anns) == []
 
-    passes.delete(passes.first)
+    delete_round(passes.director, passes.first)
     expect becomes_true(15s, () => not anns.is_visible("To redraw"))
     expect becomes_true(15s, () => not bos.is_visible("To redraw"))
   })
@@ -108,8 +108,8 @@ test "the list goes by the earlier round's chosen number, until that round is de
 test "a third pass goes by the second alone, where nothing is misread if nobody was counted" {
   play(() => {
     Passes { second, director, ann, .. } = all_redrawn()
-    director.send(opening(director, second))
-    director.send(Server.directing.close(second))
+    open_guessing(director, second)
+    close_guessing(director, second)
     third = director.send(Server.directing.create(second, pass("Pass 3")))
     expect round_tab(ann, third).texts(css("main > section h2")) == ["0 sketches on the wall"]
   })
@@ -133,7 +133,7 @@ test "the list shows the original's picture, and fits a phone" {
 test "a sketch that reads clearly is listed once it's in a flagged pair, and may be in several" {
   play(() => {
     passes = five_sketches()
-    passes.set_times(passes.first, 1)
+    set_times(passes.director, passes.first, 1)
     _ = passes.ann.send(redrawing(passes.second, 7, "Mage", 2))
     tab = round_tab(passes.ann, passes.second)
     expect listed(tab) == ["No. 1, Healer", "No. 2, Mage", "No. 3, Guard"]
@@ -246,7 +246,7 @@ test "a form that Redraw opened saves an ordinary sketch once the earlier round 
     passes = five_sketches()
     tab = round_tab(passes.ann, passes.second)
     tab.click("Redraw number 1")
-    passes.delete(passes.first)
+    delete_round(passes.director, passes.first)
     expect becomes_true(15s, () => not tab.is_visible("Redraw of"))
     tab.click("Pin it")
     expect tab.texts(css(".secret")) == ["Meant as Healer"]

@@ -1,25 +1,19 @@
-import calls { Edit }
+import calls
 import random
 import test_tabs { BrowserTab, css }
-import server/scenarios { TestClient, becomes_true, kill, start }
+import server/scenarios { becomes_true, kill, start }
 import ../share/limits { max_roles }
 import ./account { joined, signed_in }
 import ./directing
 import ./guessing
 import ./main { play }
-import ./people { id_of }
-import ./rows { RoleList, RoleName, TeamName }
+import ./rows { RoleList, RoleName }
 import ./studio {
-  Scene, answer, choosing, closed_round, on_team, open_round, opening, pin, refusal, village,
+  Scene, answer, choosing, close_guessing, closed_round, move_to, on_team, open_guessing,
+  open_round, pin, results_for, village,
 }
-import ./guessing
-import ./teams
 
 with scenarios
-
-fn results_for(person: TestClient, id: Str) -> Results {
-  person.send(Server.results.of(id)) else panic("the round is closed")
-}
 
 test "nobody gets results before closing, and every member does afterward" {
   play(() => {
@@ -28,7 +22,7 @@ test "nobody gets results before closing, and every member does afterward" {
     answer(cy, id, ["Mage", "Healer"])
     for person in [copy director, ann, cy] { expect person.send(Server.results.of(id)) is none }
 
-    director.send(Server.directing.close(id))
+    close_guessing(director, id)
     outcomes = results_for(joined("newcomer"), id).outcomes
     expect outcomes.map(outcome => Text(outcome.intent.role)) == ["Healer", "Mage"]
     expect outcomes.all(outcome => outcome.card.artist == "ann")
@@ -68,7 +62,7 @@ test "a guess counts once, even if the server crashes or its disk fails" {
     last_answer = choosing(cy, id, 1, "Thief")
     _ = simulate(() => cy.post_call(last_answer))
     cy.send(last_answer)
-    director.send(Server.directing.close(id))
+    close_guessing(director, id)
     expect results_for(cy, id).outcomes.map(outcome => outcome.counts["Thief"]) == [1, 1]
   })
 }
@@ -115,7 +109,7 @@ test "a guesser's screen turns to the results when the round closes" with test_t
     Scene { id, director, .. } = open_round()
     tab = on_team("cy", "Audio").open_tab("/rounds/{id}")
     tab.click("Number 1 is Healer")
-    director.send(Server.directing.close(id))
+    close_guessing(director, id)
     expect becomes_true(15s, () => tab.has_text(css("main"), "there's nothing to count"))
     expect tab.texts(css(".outcome h3")) == ["No. 1, Healer", "No. 2, Mage"]
     expect tab.texts(css(".verdict")) == ["No answers", "No answers"]
@@ -131,12 +125,12 @@ test "the findings name the pair and the magnet, and follow the chosen numbers" 
     expect tab.texts(css("li.magnet h3, li.magnet p, li.magnet li"))
       == ["Mage", "Drew 6 wrong guesses, and pulled in:", "Healer", "Thief"]
 
-    set_times(tab, id, "3")
+    type_times(tab, id, "3")
     expect tab.is_visible("Each was given the other's role at least 3 times.")
     expect tab.is_visible("No two sketches were confused both ways.")
     expect tab.count(css("li.magnet, td .confused")) == 0
 
-    set_times(tab, id, "1")
+    type_times(tab, id, "1")
     expect tab.is_visible("2 or more other roles were each taken for it at least once.")
     expect tab.texts(css(".stats dd"))[4..] == ["2", "1"]
     expect tab.texts(css(".pair h3"))
@@ -144,7 +138,7 @@ test "the findings name the pair and the magnet, and follow the chosen numbers" 
   })
 }
 
-fn set_times(tab: BrowserTab, id: Str, times: Str) {
+fn type_times(tab: BrowserTab, id: Str, times: Str) {
   tab.visit("/rounds/{id}/settings")
   tab.type("Mix-ups each way", times)
   tab.click("Save")
@@ -212,9 +206,9 @@ fn printed(roles: RoleList) -> BrowserTab {
   setup.thresholds.times = 1
   id = director.send(Server.directing.create(none, setup))
   _ = (pin(ann, id, 1, roles[0]), pin(ann, id, 2, roles[1]))
-  director.send(opening(director, id))
+  open_guessing(director, id)
   answer(cy, id, [roles[1], roles[0]])
-  director.send(Server.directing.close(id))
+  close_guessing(director, id)
 
   tab = ann.open_tab("/rounds/{id}")
   tab.resize(paper_width, 1_000)
@@ -262,7 +256,7 @@ test "a printout doesn't show who wrote a reason" with test_tabs {
     answer(di, id, ["Thief", "Mage"])
     di.send(Server.guessing.explain(ann.send(Server.sketches.wall(id))[0].pin, "Looks amateurish"))
     for name in ["ed", "flo"] { answer(on_team(name, "QA"), id, ["Healer", "Mage"]) }
-    director.send(Server.directing.close(id))
+    close_guessing(director, id)
 
     expect di.open_tab("/rounds/{id}").is_visible("You said Thief.")
     paper = printout_for("di", id)
@@ -289,11 +283,10 @@ test "whatever someone guessed, they print the same results as someone who didn'
       }
     }
 
-    moving = Edit.of(some(TeamName("QA")), some(TeamName("Art")))
-    _ = director.send(Server.teams.correct(id_of(director, "cy"), moving))
+    move_to(director, "cy", "Art")
     typing = signed_in("di").open_tab("/rounds/{id}")
     typing.type("Why, for number 1", "Looks amateurish")
-    director.send(Server.directing.close(id))
+    close_guessing(director, id)
     expect becomes_true(15s, () => typing.has_text(css("body"), "You had typed"))
 
     bystanders = printout(joined("gus").open_tab("/rounds/{id}"))

@@ -18,8 +18,11 @@ import ./results
 import ./rounds
 import ./rows { Number, RoleName, Setup }
 import ./sketches { Pin }
-import ./studio { Scene, answer, new_round, on_team, open_round, opening, pin, village }
-import ./two_passes { Passes, before_pinning, redrawing }
+import ./studio {
+  Scene, answer, close_guessing, new_round, on_team, open_guessing, open_round, pin, redrawing,
+  village,
+}
+import ./two_passes { Passes, before_pinning }
 
 with scenarios
 
@@ -63,7 +66,7 @@ test "until closing, nothing tells a guesser, a teammate or an art director an i
       _ = director.post_call(Server.directing.update(id, Edit.of(village(), without_healer)))
       _ = bo.post_call(Server.sketches.change_intent(anns, Edit.of(healer, mage)))
       if is_opened {
-        director.send(opening(director, id))
+        open_guessing(director, id)
         answer(cy, id, ["Healer", "Healer"])
       }
 
@@ -93,7 +96,7 @@ test "until closing, nothing in either round tells anyone else that a sketch is 
       ann.send(upload(ann.send(Server.sketches.wall(second))[0].pin, plain_png()))
       picture_id = cy.send(Server.sketches.wall(second))[0].picture_id else panic("it was sent")
       if is_opened {
-        director.send(opening(director, second))
+        open_guessing(director, second)
         answer(cy, second, ["Guard", "Mage", "Healer", "Mage"])
       }
 
@@ -172,7 +175,7 @@ test "until closing, nothing tells a member which artist drew a sketch" {
     )
 
     if is_opened {
-      director.send(opening(director, id))
+      open_guessing(director, id)
       answer(cy, id, ["Healer", "Healer"])
     }
 
@@ -200,7 +203,7 @@ test "after closing, nothing tells an artist, a guesser or an art director who g
       () => ed.post_call(explaining),
     )
 
-    director.send(Server.directing.close(id))
+    close_guessing(director, id)
     call_the_rest(outsiders, [first], "cy")
   })
 }

@@ -4,7 +4,7 @@ import ./account { joined }
 import ./directing
 import ./main { play }
 import ./rows { Setup }
-import ./studio { new_round, on_team, opening, pin, refusal, village }
+import ./studio { close_guessing, new_round, on_team, open_guessing, pin, refusal, village }
 
 with scenarios
 
@@ -115,8 +115,8 @@ test "clues that are edited by themselves are saved, and shown to everyone after
     tab.click("Edit number 1")
     expect tab.value("What should give it away") == "Herbs and bandages"
 
-    director.send(opening(director, id))
-    director.send(Server.directing.close(id))
+    open_guessing(director, id)
+    close_guessing(director, id)
     expect joined("cy").open_tab("/rounds/{id}").texts(css("#sketch-1 h3, #sketch-1 .clues"))
       == ["No. 1, Healer", "Intended clues: Herbs and bandages"]
   })

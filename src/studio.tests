@@ -1,18 +1,45 @@
-// What the scenes share: a small studio, and the steps of a round.
-import calls { ExportCall, Seen }
+// What the scenes share. Each step takes whoever does it first, and works on any round. One that's
+// named like `opening` only makes the call, for a test to race it or to see it refused.
+import calls { Edit, ExportCall, Seen }
 import server/scenarios { TestClient }
 import ./account { joined, signed_in }
-import ./directing
+import ./directing { Stakes }
 import ./guessing
-import ./rows { Number, Remark, RoleName, Setup, TeamName, Thresholds }
+import ./people { id_of, person_named }
+import ./results { Results }
+import ./rounds
+import ./rows { Number, Remark, RoleName, Setup, TeamName, Thresholds, Times }
 import ./sketches { Intent, Pin }
 import ./teams
+
+// Returns what the person is told, or "" if the call isn't refused.
+pub fn refusal<T: Owned>(client: TestClient, call: ExportCall<T>) -> Text {
+  _ = client.send(call) catch error { return error.message }
+  ""
+}
+
+// ## People
 
 pub fn on_team(name: Str, team: TeamName) -> TestClient {
   person = joined(name)
   person.send(Server.teams.choose(team))
   person
 }
+
+pub fn moving(director: TestClient, name: Str, team: TeamName) -> ExportCall<TeamName?> {
+  person = person_named(director, name)
+  Server.teams.correct(person.id, Edit.of(person.team, some(team)))
+}
+
+pub fn move_to(director: TestClient, name: Str, team: TeamName) {
+  _ = director.send(moving(director, name, team))
+}
+
+pub fn set_disabled(director: TestClient, name: Str, is_disabled: Bool) {
+  director.send(Server.people.set_disabled(id_of(director, name), is_disabled))
+}
+
+// ## Directing a round
 
 pub fn village() -> Setup {
   Setup {
@@ -29,23 +56,50 @@ pub fn new_round() -> (TestClient, Text) {
   (director, id)
 }
 
-pub fn pin(artist: TestClient, round_id: Str, number: Number, role: RoleName) -> Pin {
-  artist.send(Server.sketches.pin(round_id, number, Intent { role }))
-}
-
 pub fn opening(director: TestClient, round_id: Str) -> ExportCall<()> {
   pins = director.send(Server.sketches.wall(round_id)).map(card => card.pin)
   Server.directing.open(round_id, Seen.of(pins))
 }
 
-pub data Scene { id: Text, director: TestClient, ann: TestClient }
+pub fn open_guessing(director: TestClient, round_id: Str) {
+  director.send(opening(director, round_id))
+}
 
-// A round that's open for guessing. Ann of the art team drew 1 as a healer and 2 as a mage.
-pub fn open_round() -> Scene {
-  ((director, id), ann) = (new_round(), on_team("ann", "Art"))
-  _ = (pin(ann, id, 1, "Healer"), pin(ann, id, 2, "Mage"))
-  director.send(opening(director, id))
-  Scene { id, director, ann }
+pub fn close_guessing(director: TestClient, round_id: Str) {
+  director.send(Server.directing.close(round_id))
+}
+
+pub fn set_times(director: TestClient, round_id: Str, times: Times) {
+  was = director.send(Server.rounds.one(round_id)).setup
+  now = Setup { ..was, thresholds: Thresholds { ..was.thresholds, times } }
+  _ = director.send(Server.directing.update(round_id, Edit.of(was, now)))
+}
+
+pub fn delete_round(director: TestClient, round_id: Str) {
+  round = director.send(Server.rounds.one(round_id))
+  stakes = Stakes { stage: round.stage, is_followed: round.is_followed }
+  director.send(Server.directing.delete(round_id, Seen.of(stakes)))
+}
+
+// ## Taking part in one
+
+pub fn pin(artist: TestClient, round_id: Str, number: Number, role: RoleName) -> Pin {
+  artist.send(Server.sketches.pin(round_id, number, Intent { role }))
+}
+
+pub fn redrawing(round_id: Str, number: Number, role: RoleName, of: Number) -> ExportCall<Pin> {
+  Server.sketches.pin(round_id, number, Intent { role, redraw_of: of })
+}
+
+pub fn editing(
+  artist: TestClient,
+  round_id: Str,
+  number: Number,
+  to: Intent,
+) -> ExportCall<Intent> {
+  wall = artist.send(Server.sketches.wall(round_id))
+  card = wall.first_where(it => it.pin.number == number) else panic("it's pinned")
+  Server.sketches.change_intent(card.pin, Edit.of(card.intent else panic("it's theirs"), to))
 }
 
 pub fn choosing(guesser: TestClient, round_id: Str, place: Int, role: RoleName) -> ExportCall<()> {
@@ -56,6 +110,22 @@ pub fn choosing(guesser: TestClient, round_id: Str, place: Int, role: RoleName) 
 pub fn answer(guesser: TestClient, round_id: Str, roles: [RoleName]) {
   wall = guesser.send(Server.sketches.wall(round_id))
   for place, role in roles { guesser.send(Server.guessing.choose(wall[place].pin, role)) }
+}
+
+pub fn results_for(person: TestClient, round_id: Str) -> Results {
+  person.send(Server.results.of(round_id)) else panic("the round is closed")
+}
+
+// ## Rounds to start from. Those with a next pass are in two_passes.tests.
+
+pub data Scene { id: Text, director: TestClient, ann: TestClient }
+
+// A round that's open for guessing. Ann of the art team drew 1 as a healer and 2 as a mage.
+pub fn open_round() -> Scene {
+  ((director, id), ann) = (new_round(), on_team("ann", "Art"))
+  _ = (pin(ann, id, 1, "Healer"), pin(ann, id, 2, "Mage"))
+  open_guessing(director, id)
+  Scene { id, director, ann }
 }
 
 // A closed round that four people finished and a fifth only began. Their guesses add up to:
@@ -75,7 +145,7 @@ pub fn closed_round() -> Scene {
     pin(bo, id, 7, "Thief"),
     pin(bo, id, 8, "Healer"),
   )
-  director.send(opening(director, id))
+  open_guessing(director, id)
 
   sheets: List<(Text, Remark, List<RoleName>)> = [
     ("cy", "The staff", ["Mage", "Healer", "Guard", "Mage", "Healer"]),
@@ -90,12 +160,6 @@ pub fn closed_round() -> Scene {
     guesser.send(Server.guessing.explain(first, reason))
   }
 
-  director.send(Server.directing.close(id))
+  close_guessing(director, id)
   Scene { id, director, ann }
-}
-
-// Returns what the person is told, or "" if the call isn't refused.
-pub fn refusal<T: Owned>(client: TestClient, call: ExportCall<T>) -> Text {
-  _ = client.send(call) catch error { return error.message }
-  ""
 }

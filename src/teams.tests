@@ -3,8 +3,7 @@ import test_tabs { css }
 import server/scenarios
 import ./account { joined, signed_in }
 import ./main { play }
-import ./people { id_of }
-import ./studio { choosing, new_round, on_team, opening, pin, refusal }
+import ./studio { choosing, moving, new_round, on_team, open_guessing, pin, refusal }
 
 with scenarios
 
@@ -36,8 +35,7 @@ test "a member can't change their team, but an art director can" with test_tabs 
     (ann, director) = (on_team("ann", "Art"), signed_in("admin"))
     expect refusal(ann, Server.teams.choose("Audio"))
       == "You're already on Art. An art director can change that."
-    moving = Server.teams.correct(id_of(director, "ann"), Edit.of(some("Art"), some("Audio")))
-    expect ann.send(moving) fails e and e.kind is :forbidden
+    expect ann.send(moving(director, "ann", "Audio")) fails e and e.kind is :forbidden
 
     tab = director.open_tab("/people")
     tab.click("Change ann@example.com")
@@ -54,15 +52,13 @@ test "another spelling of an artist's team can't answer, whether it's chosen or 
   play(() => {
     ((director, id), ann) = (new_round(), on_team("ann", "Décor"))
     _ = (pin(ann, id, 1, "Healer"), pin(ann, id, 2, "Mage"))
-    director.send(opening(director, id))
+    open_guessing(director, id)
 
     spellings: List<TeamName> = ["DÉCOR", "De\u{301}cor", "\u{a0}décor\u{3000}", "\u{feff}Décor\t"]
     for i, spelling in spellings {
       (chooser, mover) = (on_team("bo{i}", spelling), on_team("cy{i}", "Decor"))
       expect refusal(mover, choosing(mover, id, 0, "Mage")) == ""
-      moving =
-        Server.teams.correct(id_of(director, "cy{i}"), Edit.of(some("Decor"), some(spelling)))
-      expect director.send(moving) == "Décor"
+      expect director.send(moving(director, "cy{i}", spelling)) == "Décor"
       for person in [chooser, mover] {
         expect refusal(person, choosing(person, id, 1, "Mage")).contains("your team's work")
       }
@@ -76,7 +72,7 @@ test "a stray space inside an artist's team doesn't let a teammate answer" {
   play(() => {
     ((director, id), ann) = (new_round(), on_team("ann", "Concept art"))
     _ = (pin(ann, id, 1, "Healer"), pin(ann, id, 2, "Mage"))
-    director.send(opening(director, id))
+    open_guessing(director, id)
 
     bo = on_team("bo", "Concept  art")
     expect refusal(bo, choosing(bo, id, 0, "Healer")).contains("your team's work")
@@ -89,7 +85,7 @@ test "a phone's apostrophe, a dash or a blank Braille cell doesn't let a teammat
     ((director, id), ann, al) =
       (new_round(), on_team("ann", "Bo's team"), on_team("al", "Art - 2D"))
     _ = (pin(ann, id, 1, "Healer"), pin(al, id, 2, "Mage"))
-    director.send(opening(director, id))
+    open_guessing(director, id)
 
     spellings: List<(TeamName, TeamName)> = [
       ("Bo’s team", "Bo's team"),

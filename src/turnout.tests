@@ -1,27 +1,25 @@
 // Who counts in a round, as teams and accounts change around its closing.
-import calls { Edit }
+import calls
 import test_tabs { css }
 import server/scenarios { TestClient, becomes_true, kill, start }
 import ./account { signed_in }
 import ./directing { Progress }
 import ./guessing
 import ./main { play }
-import ./people { id_of }
-import ./results { Results }
-import ./rows { TeamName }
-import ./studio { answer, new_round, on_team, opening, pin }
-import ./teams
+import ./results
+import ./studio {
+  Scene, answer, close_guessing, move_to, new_round, on_team, open_guessing, pin, results_for,
+  set_disabled,
+}
 
 with scenarios
 
-data Office { id: Text, director: TestClient }
-
 // Ann, on Characters, drew 1 as a healer and 2 as a mage. Bo and Ed got both right, and Cy and Di
 // swapped them.
-fn answered_round() -> Office {
+fn answered_round() -> Scene {
   ((director, id), ann) = (new_round(), on_team("ann", "Characters"))
   (first, _) = (pin(ann, id, 1, "Healer"), pin(ann, id, 2, "Mage"))
-  director.send(opening(director, id))
+  open_guessing(director, id)
 
   bo = on_team("bo", "Character Art")
   answer(bo, id, ["Healer", "Mage"])
@@ -29,37 +27,21 @@ fn answered_round() -> Office {
   answer(on_team("cy", "Audio"), id, ["Mage", "Healer"])
   answer(on_team("di", "QA"), id, ["Mage", "Healer"])
   answer(on_team("ed", "QA"), id, ["Healer", "Mage"])
-  Office { id, director }
+  Scene { id, director, ann }
 }
 
-fn Office.move(self, name: Str, team: TeamName) {
-  everyone = @director.send(Server.people.list())
-  person = everyone.first_where(it => it.name == name) else panic("they've joined")
-  _ = @director.send(Server.teams.correct(person.id, Edit.of(person.team, some(team))))
-}
-
-fn Office.set_disabled(self, name: Str, is_disabled: Bool) {
-  @director.send(Server.people.set_disabled(id_of(@director, name), is_disabled))
-}
-
-fn Office.progress(self) -> Progress { @director.send(Server.directing.progress(@id)) }
-
-fn Office.results(self) -> Results {
-  @director.send(Server.results.of(@id)) else panic("the round is closed")
-}
-
-fn Office.close(self) -> Results {
-  @director.send(Server.directing.close(@id))
-  @results()
+fn progress(director: TestClient, round_id: Str) -> Progress {
+  director.send(Server.directing.progress(round_id))
 }
 
 test "a teammate whose team was corrected, and a disabled account, aren't counted" {
   play(() => {
-    office = answered_round()
-    office.move("bo", "Characters")
-    office.set_disabled("ed", true)
-    expect office.progress() == Progress { finished: 2, partway: 0, set_aside: 2 }
-    report = office.close()
+    Scene { id, director, .. } = answered_round()
+    move_to(director, "bo", "Characters")
+    set_disabled(director, "ed", true)
+    expect progress(director, id) == Progress { finished: 2, partway: 0, set_aside: 2 }
+    close_guessing(director, id)
+    report = results_for(director, id)
     expect report.counted == 2 and report.left_out == 0 and report.pairs.size == 1
     expect report.set_aside == 2
     for outcome in report.outcomes {
@@ -71,13 +53,14 @@ test "a teammate whose team was corrected, and a disabled account, aren't counte
 
 test "moving someone back, or enabling them, before closing restores their answers" {
   play(() => {
-    office = answered_round()
-    office.move("bo", "Characters")
-    office.set_disabled("ed", true)
-    office.move("bo", "Character Art")
-    office.set_disabled("ed", false)
-    expect office.progress() == Progress { finished: 4, partway: 0, set_aside: 0 }
-    report = office.close()
+    Scene { id, director, .. } = answered_round()
+    move_to(director, "bo", "Characters")
+    set_disabled(director, "ed", true)
+    move_to(director, "bo", "Character Art")
+    set_disabled(director, "ed", false)
+    expect progress(director, id) == Progress { finished: 4, partway: 0, set_aside: 0 }
+    close_guessing(director, id)
+    report = results_for(director, id)
     expect report.counted == 4 and report.set_aside == 0
     for outcome in report.outcomes {
       expect outcome.counts[outcome.intent.role] == 2 and outcome.verdict is :mixed
@@ -89,30 +72,31 @@ test "moving someone back, or enabling them, before closing restores their answe
 
 test "nothing that follows closing changes who is counted" {
   play(() => {
-    office = answered_round()
-    office.move("bo", "Characters")
-    office.set_disabled("ed", true)
-    at_closing = office.close()
+    Scene { id, director, .. } = answered_round()
+    move_to(director, "bo", "Characters")
+    set_disabled(director, "ed", true)
+    close_guessing(director, id)
+    at_closing = results_for(director, id)
     for step in 0..7 {
       match step {
-        0 => office.move("bo", "Character Art")
-        1 => office.set_disabled("ed", false)
-        2 => office.move("cy", "Characters")
-        3 => office.set_disabled("di", true)
-        4 => office.move("ann", "QA")
-        5 => office.director.send(Server.directing.close(office.id))
+        0 => move_to(director, "bo", "Character Art")
+        1 => set_disabled(director, "ed", false)
+        2 => move_to(director, "cy", "Characters")
+        3 => set_disabled(director, "di", true)
+        4 => move_to(director, "ann", "QA")
+        5 => close_guessing(director, id)
         else => {
           kill()
           start([])
         }
       }
 
-      expect office.results() == at_closing
-      expect office.progress() == Progress { finished: 2, partway: 0, set_aside: 2 }
+      expect results_for(director, id) == at_closing
+      expect progress(director, id) == Progress { finished: 2, partway: 0, set_aside: 2 }
     }
 
     for name in ["ann", "bo", "cy", "ed"] {
-      expect signed_in(name).send(Server.results.of(office.id))?.is_reader_set_aside
+      expect signed_in(name).send(Server.results.of(id))?.is_reader_set_aside
         == (name is "bo" | "ed")
     }
   })
@@ -120,29 +104,31 @@ test "nothing that follows closing changes who is counted" {
 
 test "someone who is set aside isn't also among those who didn't finish" {
   play(() => {
-    office = answered_round()
-    answer(on_team("flo", "Props"), office.id, ["Healer"])
-    answer(on_team("gus", "Story"), office.id, ["Healer"])
+    Scene { id, director, .. } = answered_round()
+    answer(on_team("flo", "Props"), id, ["Healer"])
+    answer(on_team("gus", "Story"), id, ["Healer"])
     _ = on_team("hal", "Characters")  // He made no guess, so there's nothing to set aside.
-    office.move("flo", "Characters")
-    expect office.progress() == Progress { finished: 4, partway: 1, set_aside: 1 }
-    report = office.close()
+    move_to(director, "flo", "Characters")
+    expect progress(director, id) == Progress { finished: 4, partway: 1, set_aside: 1 }
+    close_guessing(director, id)
+    report = results_for(director, id)
     expect (report.counted, report.left_out, report.set_aside) == (4, 1, 1)
   })
 }
 
 test "moving an artist sets aside the team that they join" {
   play(() => {
-    office = answered_round()
-    office.move("ann", "QA")
-    report = office.close()
+    Scene { id, director, .. } = answered_round()
+    move_to(director, "ann", "QA")
+    close_guessing(director, id)
+    report = results_for(director, id)
     expect report.counted == 2 and report.set_aside == 2 and report.pairs.is_empty()
     for outcome in report.outcomes {
       expect outcome.counts[outcome.intent.role] == 1 and outcome.verdict is :mixed
     }
 
     for name in ["bo", "cy", "di", "ed"] {
-      expect signed_in(name).send(Server.results.of(office.id))?.is_reader_set_aside
+      expect signed_in(name).send(Server.results.of(id))?.is_reader_set_aside
         == (name is "di" | "ed")
     }
   })
@@ -152,22 +138,22 @@ test "moving an artist sets aside the team that they join" {
 
 test "the art director's panel follows each change to a team or an account" with test_tabs {
   play(() => {
-    office = answered_round()
-    tab = office.director.open_tab("/rounds/{office.id}")
+    Scene { id, director, .. } = answered_round()
+    tab = director.open_tab("/rounds/{id}")
     why = "set aside, for being on an artist's team or disabled."
-    office.set_disabled("ed", true)
+    set_disabled(director, "ed", true)
     expect becomes_true(
       15s,
       () => tab.texts(css(".turnout")) == ["3 people have finished. 1 is {why}"],
     )
-    office.move("bo", "Characters")
+    move_to(director, "bo", "Characters")
     expect becomes_true(
       15s,
       () => tab.texts(css(".turnout")) == ["2 people have finished. 2 are {why}"],
     )
 
-    office.move("bo", "Character Art")
-    office.set_disabled("ed", false)
+    move_to(director, "bo", "Character Art")
+    set_disabled(director, "ed", false)
     expect becomes_true(15s, () => tab.texts(css(".turnout")) == ["4 people have finished."])
     tab.click("Close and reveal")
     tab.click("Close it")
@@ -178,13 +164,13 @@ test "the art director's panel follows each change to a team or an account" with
 
 test "the results say how many were set aside, and have nothing of their answers" with test_tabs {
   play(() => {
-    office = answered_round()
-    answer(on_team("gus", "Story"), office.id, ["Healer"])
-    office.move("bo", "Characters")
-    office.set_disabled("ed", true)
-    _ = office.close()
+    Scene { id, director, .. } = answered_round()
+    answer(on_team("gus", "Story"), id, ["Healer"])
+    move_to(director, "bo", "Characters")
+    set_disabled(director, "ed", true)
+    close_guessing(director, id)
 
-    tab = signed_in("cy").open_tab("/rounds/{office.id}")
+    tab = signed_in("cy").open_tab("/rounds/{id}")
     expect tab.texts(css(".stats dd"))
       == ["0%", "0 of 4 guesses", "2", "1 more didn't finish", "2 set aside", "1", "0"]
     expect tab.texts(css(".verdict")) == ["Misread", "Misread"]
@@ -203,12 +189,12 @@ test "the results say how many were set aside, and have nothing of their answers
 test "someone who was set aside is told so in place of a score, and can't print their guesses"
     with test_tabs {
   play(() => {
-    (office, flo) = (answered_round(), on_team("flo", "Props"))
-    answer(flo, office.id, ["Healer"])
-    for name in ["bo", "flo"] { office.move(name, "Characters") }
-    _ = office.close()
+    (Scene { id, director, .. }, flo) = (answered_round(), on_team("flo", "Props"))
+    answer(flo, id, ["Healer"])
+    for name in ["bo", "flo"] { move_to(director, name, "Characters") }
+    close_guessing(director, id)
 
-    tab = signed_in(each("bo", "flo")).open_tab("/rounds/{office.id}")
+    tab = signed_in(each("bo", "flo")).open_tab("/rounds/{id}")
     expect tab.texts(css(".own-score"))[0].starts_with("Your answers were set aside")
     expect tab.is_visible("You said Healer.")
     tab.set_printing(true)
@@ -218,10 +204,10 @@ test "someone who was set aside is told so in place of a score, and can't print 
 
 test "a round in which everyone was set aside says so" with test_tabs {
   play(() => {
-    office = answered_round()
-    for name in ["bo", "cy", "di", "ed"] { office.set_disabled(name, true) }
-    _ = office.close()
-    expect office.director.open_tab("/rounds/{office.id}").texts(css("p.alert")) == [
+    Scene { id, director, .. } = answered_round()
+    for name in ["bo", "cy", "di", "ed"] { set_disabled(director, name, true) }
+    close_guessing(director, id)
+    expect director.open_tab("/rounds/{id}").texts(css("p.alert")) == [
       "4 people were set aside, and nobody else chose a role for every number, so there's nothing to count.",
     ]
   })

@@ -1,16 +1,13 @@
 // What the scenes about redraws share. Ann and Bo are on Characters, and the others are on QA.
-import calls { Edit, ExportCall, Seen }
+import calls
 import server/scenarios { TestClient }
 import ../share/picture_metadata { plain_png }
 import ./account { signed_in }
-import ./directing { Stakes }
-import ./people { id_of }
+import ./directing
 import ./pictures { upload }
-import ./rounds
-import ./rows { Number, RoleList, RoleName, Setup, TeamName, Thresholds, Times, Title }
-import ./sketches { Intent, Pin }
-import ./studio { answer, on_team, opening, pin }
-import ./teams
+import ./rows { RoleList, RoleName, Setup, Thresholds, Title }
+import ./sketches { Intent }
+import ./studio { answer, close_guessing, on_team, open_guessing, pin, redrawing }
 
 pub data Passes { first: Text, second: Text, director: TestClient, ann: TestClient, bo: TestClient }
 
@@ -30,7 +27,7 @@ pub fn before_pinning() -> Passes {
   first = director.send(Server.directing.create(none, pass("Pass 1")))
   _ = ann.send(Server.sketches.pin(first, 1, Intent { role: "Healer", clues: "Satchel" }))
   _ = (pin(bo, first, 2, "Mage"), pin(ann, first, 3, "Guard"))
-  director.send(opening(director, first))
+  open_guessing(director, first)
 
   sheets: List<(Text, List<RoleName>)> = [
     ("Cy", ["Mage", "Healer", "Guard"]),
@@ -41,7 +38,7 @@ pub fn before_pinning() -> Passes {
     ("Ivy", ["Healer"]),
   ]
   for (name, roles) in sheets { answer(on_team(name, "QA"), first, roles) }
-  director.send(Server.directing.close(first))
+  close_guessing(director, first)
   second = director.send(Server.directing.create(first, pass("Pass 2")))
   Passes { first, second, director, ann, bo }
 }
@@ -63,7 +60,7 @@ pub fn five_sketches() -> Passes {
   ann.send(upload(healer, plain_png()))
   _ = (pin(ann, first, 2, "Mage"), pin(ann, first, 3, "Guard"), pin(bo, first, 4, "Thief"))
   _ = pin(on_team("Cy", "Characters"), first, 5, "Guard")
-  director.send(opening(director, first))
+  open_guessing(director, first)
 
   sheets: List<(Text, List<RoleName>)> = [
     ("Di", ["Healer", "Guard", "Guard", "Guard", "Guard"]),
@@ -73,13 +70,9 @@ pub fn five_sketches() -> Passes {
     ("Hal", ["Mage", "Mage", "Mage", "Thief", "Thief"]),
   ]
   for (name, given) in sheets { answer(on_team(name, "QA"), first, given) }
-  director.send(Server.directing.close(first))
+  close_guessing(director, first)
   second = director.send(Server.directing.create(first, pass("Pass 2", roles)))
   Passes { first, second, director, ann, bo }
-}
-
-pub fn redrawing(round_id: Str, number: Number, role: RoleName, of: Number) -> ExportCall<Pin> {
-  Server.sketches.pin(round_id, number, Intent { role, redraw_of: of })
 }
 
 // The second pass has Ann's 5, 7 and 8, and Bo's 6.
@@ -99,47 +92,19 @@ pub fn with_redraws() -> Passes {
 //     6  Mage, of 2       1      1      3
 //     7  Healer, of 1     0      4      1
 //     8  Healer, of 1     0      1      4
-pub fn Passes.answer_second(self) {
-  @director.send(opening(@director, @second))
-  answer(signed_in("Cy"), @second, ["Guard", "Mage", "Healer", "Mage"])
-  answer(signed_in("Di"), @second, ["Guard", "Mage", "Healer", "Mage"])
-  answer(signed_in("Ed"), @second, ["Mage", "Healer", "Mage", "Mage"])
-  answer(on_team("Hal", "QA"), @second, ["Guard", "Mage", "Healer", "Healer"])
-  answer(signed_in("Ivy"), @second, ["Mage", "Guard", "Healer", "Mage"])
+pub fn answer_second(passes: Passes) {
+  Passes { second, director, .. } = passes
+  open_guessing(director, second)
+  answer(signed_in("Cy"), second, ["Guard", "Mage", "Healer", "Mage"])
+  answer(signed_in("Di"), second, ["Guard", "Mage", "Healer", "Mage"])
+  answer(signed_in("Ed"), second, ["Mage", "Healer", "Mage", "Mage"])
+  answer(on_team("Hal", "QA"), second, ["Guard", "Mage", "Healer", "Healer"])
+  answer(signed_in("Ivy"), second, ["Mage", "Guard", "Healer", "Mage"])
 }
-
-pub fn Passes.close_second(self) { @director.send(Server.directing.close(@second)) }
 
 pub fn both_closed() -> Passes {
   passes = with_redraws()
-  passes.answer_second()
-  passes.close_second()
+  answer_second(passes)
+  close_guessing(passes.director, passes.second)
   passes
-}
-
-pub fn Passes.set_times(self, round_id: Str, times: Times) {
-  was = @director.send(Server.rounds.one(round_id)).setup
-  now = Setup { ..was, thresholds: Thresholds { ..was.thresholds, times } }
-  _ = @director.send(Server.directing.update(round_id, Edit.of(was, now)))
-}
-
-pub fn Passes.move(self, name: Str, from: TeamName, to: TeamName) {
-  _ = @director.send(Server.teams.correct(id_of(@director, name), Edit.of(some(from), some(to))))
-}
-
-pub fn editing(
-  artist: TestClient,
-  round_id: Str,
-  number: Number,
-  to: Intent,
-) -> ExportCall<Intent> {
-  wall = artist.send(Server.sketches.wall(round_id))
-  card = wall.first_where(it => it.pin.number == number) else panic("it's pinned")
-  Server.sketches.change_intent(card.pin, Edit.of(card.intent else panic("it's theirs"), to))
-}
-
-pub fn Passes.delete(self, round_id: Str) {
-  round = @director.send(Server.rounds.one(round_id))
-  stakes = Stakes { stage: round.stage, is_followed: round.is_followed }
-  @director.send(Server.directing.delete(round_id, Seen.of(stakes)))
 }
