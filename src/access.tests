@@ -10,7 +10,7 @@ import ./main { play }
 import ./people { invited }
 import ./pictures { upload }
 import ./rows { Remark }
-import ./studio { close_guessing, new_round, on_team, open_guessing, opening, pin, village }
+import ./studio { new_round, next_pass, on_team, open_guessing, opening, pin, play_out, village }
 import ./teams
 import ./sketches { Intent }
 
@@ -101,10 +101,9 @@ fn pin_and_guess(user: TestClient, director: TestClient, name: Str) {
 fn redraw(user: TestClient, director: TestClient) {
   (_, first) = new_round()
   _ = (pin(user, first, 1, "Healer"), pin(user, first, 2, "Healer"))
-  open_guessing(director, first)
-  close_guessing(director, first)
+  play_out(director, first, [])
 
-  second = director.send(Server.directing.create(first, village()))
+  second = next_pass(director, first, village())
   marked = Intent { role: "Healer", redraw_of: 1 }
   own = user.send(Server.sketches.pin(second, 3, marked))
   _ = user.send(Server.sketches.change_intent(own, Edit.of(marked, Intent {

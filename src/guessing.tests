@@ -4,10 +4,7 @@ import server/scenarios { becomes_true, kill, start, wait }
 import ./account { joined, signed_in }
 import ./directing { Progress }
 import ./main { play }
-import ./studio {
-  Scene, answer, choosing, close_guessing, move_to, new_round, on_team, open_guessing, open_round,
-  pin, refusal,
-}
+import ./studio { Scene, answer, choosing, close_guessing, move_to, new_round, on_team, open_guessing, open_round, pin, refusal }
 import ./results
 
 with scenarios

@@ -8,8 +8,9 @@ import ./rounds
 import ./rows { Times }
 import ./sketches { Intent }
 import ./studio {
-  Scene, answer, close_guessing, closed_round, delete_round, editing, move_to, new_round, on_team,
-  open_guessing, open_round, pin, redrawing, refusal, results_for, set_disabled, set_times, village,
+  Scene, answer, close_guessing, closed_round, delete_round, editing, move_to, new_round, next_pass,
+  on_team, open_guessing, open_round, pin, redrawing, refusal, results_for, set_disabled, set_times,
+  village,
 }
 import ./two_passes { Passes, answer_second, both_closed, pass, with_redraws }
 
@@ -60,7 +61,7 @@ test "only a closed round can be followed" {
 test "a round isn't deleted from a screen that didn't know that another follows it" {
   play(() => {
     Scene { id, director, .. } = closed_round()
-    later_id = director.send(Server.directing.create(id, village()))
+    later_id = next_pass(director, id, village())
     unaware = Server.directing.delete(id, Seen.of(Stakes { stage: :closed }))
     expect director.send(unaware) fails e and e.code == "changed_elsewhere"
 
@@ -155,7 +156,7 @@ test "someone who was set aside last time may still remember it, but can't be co
     close_guessing(director, id)
     set_disabled(director, "cy", false)
 
-    second = director.send(Server.directing.create(id, pass("Again")))
+    second = next_pass(director, id, pass("Again"))
     _ = (ann.send(redrawing(second, 3, "Healer", 1)), pin(ann, second, 4, "Mage"))
     open_guessing(director, second)
     answer(signed_in("cy"), second, ["Healer", "Mage"])

@@ -1,15 +1,14 @@
 import test_tabs { BrowserTab, css }
 import server/scenarios { kill, start }
 import ./account { signed_in }
-import ./directing
 import ./main { play }
 import ./rounds
 import ./rows { RoleName }
 import ./studio {
-  Scene, answer, close_guessing, closed_round, delete_round, new_round, on_team, open_guessing,
-  open_round, pin, redrawing,
+  Scene, answer, close_guessing, closed_round, delete_round, new_round, next_pass, on_team,
+  open_guessing, open_round, pin, redrawing,
 }
-import ./two_passes { both_closed, five_sketches, pass }
+import ./two_passes { both_closed, pair_by_one_artist, pass }
 
 test "an artist sees how each of their own sketches was read, newest round first"
     with scenarios, test_tabs {
@@ -37,7 +36,7 @@ test "an artist sees how each of their own sketches was read, newest round first
 test "the commonest wrong role is given with its count, and a tie names each"
     with scenarios, test_tabs {
   play(() => {
-    passes = five_sketches()
+    passes = pair_by_one_artist()
     expect passes.ann.open_tab("/sketches").texts(css(".summary")) == [
       "1 of 5 got it. 4 took it for Mage.",
       "2 of 5 got it. 2 took it for Healer.",
@@ -68,7 +67,7 @@ test "a redraw shows its earlier versions, oldest first, until their rounds are 
     with scenarios, test_tabs {
   play(() => {
     passes = both_closed()
-    third = passes.director.send(Server.directing.create(passes.second, pass("Pass 3")))
+    third = next_pass(passes.director, passes.second, pass("Pass 3"))
     _ = passes.ann.send(redrawing(third, 4, "Healer", 7))
     kill()
     start([])
@@ -94,7 +93,7 @@ test "a redraw's change is from its original, and not from its first version"
     with scenarios, test_tabs {
   play(() => {
     passes = both_closed()
-    third = passes.director.send(Server.directing.create(passes.second, pass("Pass 3")))
+    third = next_pass(passes.director, passes.second, pass("Pass 3"))
     _ = (passes.ann.send(redrawing(third, 7, "Healer", 7)), pin(passes.bo, third, 9, "Mage"))
     open_guessing(passes.director, third)
     answer(signed_in("Cy"), third, ["Healer", "Mage"])
@@ -108,7 +107,7 @@ test "a redraw's change is from its original, and not from its first version"
 test "deleting a middle pass doesn't join the passes on either side" with scenarios {
   play(() => {
     passes = both_closed()
-    third = passes.director.send(Server.directing.create(passes.second, pass("Pass 3")))
+    third = next_pass(passes.director, passes.second, pass("Pass 3"))
     _ = passes.ann.send(redrawing(third, 4, "Healer", 7))
     delete_round(passes.director, passes.second)
     works = passes.ann.send(Server.portfolio.mine())

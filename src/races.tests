@@ -16,8 +16,8 @@ import ./rounds
 import ./rows { RoleName, TeamName }
 import ./sketches { Intent }
 import ./studio {
-  Scene, answer, choosing, close_guessing, editing, moving, new_round, on_team, open_round, opening,
-  pin, redrawing, refusal, results_for, set_disabled, village,
+  Scene, answer, choosing, close_guessing, editing, moving, new_round, next_pass, on_team,
+  open_round, opening, pin, redrawing, refusal, results_for, set_disabled, village,
 }
 import ./teams
 
@@ -183,7 +183,7 @@ test "when marks and a next pass race with deleting the earlier round, none of t
   play(() => {
     (Scene { id, director, ann }, starts) = (open_round(), starts_for(seed))
     close_guessing(director, id)
-    second = director.send(Server.directing.create(id, village()))
+    second = next_pass(director, id, village())
     _ = pin(ann, second, 1, "Mage")
     marking = editing(ann, second, 1, Intent { role: "Mage", redraw_of: 2 })
     deleting = Server.directing.delete(id, Seen.of(Stakes { stage: :closed, is_followed: true }))

@@ -1,15 +1,14 @@
 import test_tabs { BrowserTab, css }
 import server/scenarios { TestClient, becomes_true }
-import ./directing
 import ./account { signed_in }
 import ./main { play }
 import ./rows { Remark }
 import ./sketches { Intent }
 import ./studio {
-  choosing, close_guessing, delete_round, editing, new_round, on_team, open_guessing, pin,
-  redrawing, refusal,
+  close_guessing, delete_round, editing, new_round, next_pass, on_team, open_guessing, pin,
+  play_out, redrawing, refusal,
 }
-import ./two_passes { Passes, before_pinning, pass, with_redraws }
+import ./two_passes { Passes, pair_by_two_artists, pass, with_redraws }
 
 with scenarios
 
@@ -56,8 +55,8 @@ test "a redraw of someone else's sketch, or as another role, is refused" {
 
 test "an original's role has to be listed, though it may be spelled another way" {
   play(() => {
-    Passes { first, director, ann, .. } = before_pinning()
-    other = director.send(Server.directing.create(first, pass("Other", ["HEALER", "Mage"])))
+    Passes { first, director, ann, .. } = pair_by_two_artists()
+    other = next_pass(director, first, pass("Other", ["HEALER", "Mage"]))
     _ = ann.send(redrawing(other, 1, "HEALER", 1))
     expect intents_for(ann, other) == ["1 HEALER of 1"]
     expect refusal(ann, redrawing(other, 2, "Mage", 3))
@@ -94,7 +93,7 @@ test "deleting a round leaves ordinary sketches in each that follows it, at any 
   play(() => {
     passes = with_redraws()
     Passes { first, second, director, ann, .. } = passes
-    other = director.send(Server.directing.create(first, pass("Other")))
+    other = next_pass(director, first, pass("Other"))
     _ = ann.send(redrawing(other, 4, "Healer", 1))
     steps = each(0..3)
     if steps > 0 { open_guessing(director, second) }
@@ -131,7 +130,7 @@ fn choose(tab: BrowserTab, original: Str) {
 test "choosing an original fills in the form, and its own number is warned of but accepted"
     with test_tabs {
   play(() => {
-    Passes { second, ann, .. } = before_pinning()
+    Passes { second, ann, .. } = pair_by_two_artists()
     tab = pinning_tab(ann, second)
     tab.type("Number", "4")
     tab.click(css("#original"))
@@ -153,7 +152,7 @@ test "choosing an original fills in the form, and its own number is warned of bu
 test "clues that were typed stay, and those that were filled in follow the original"
     with test_tabs {
   play(() => {
-    Passes { second, ann, .. } = before_pinning()
+    Passes { second, ann, .. } = pair_by_two_artists()
     tab = pinning_tab(ann, second)
     choose(tab, "No. 1, Healer")
     choose(tab, "No. 3, Guard")
@@ -188,8 +187,8 @@ test "an artist is told why a redraw can't change its role, and can remove the m
 test "the form fills in this round's spelling, and says which originals it can't take"
     with test_tabs {
   play(() => {
-    Passes { first, director, ann, .. } = before_pinning()
-    other = director.send(Server.directing.create(first, pass("Other", ["HEALER", "Mage"])))
+    Passes { first, director, ann, .. } = pair_by_two_artists()
+    other = next_pass(director, first, pass("Other", ["HEALER", "Mage"]))
     tab = pinning_tab(ann, other)
     tab.click(css("#original"))
     expect tab.is_disabled("No. 3, Guard This round doesn't list that role.")
@@ -201,7 +200,7 @@ test "the form fills in this round's spelling, and says which originals it can't
 
 test "someone with no original to choose isn't asked for one" with test_tabs {
   play(() => {
-    Passes { second, ann, .. } = before_pinning()
+    Passes { second, ann, .. } = pair_by_two_artists()
     expect not pinning_tab(signed_in("Cy"), second).is_visible("Redraw of")
     expect not pinning_tab(ann, new_round().1).is_visible("Redraw of")
   })
@@ -210,7 +209,7 @@ test "someone with no original to choose isn't asked for one" with test_tabs {
 test "a form that's open when the earlier round is deleted saves an ordinary sketch"
     with test_tabs {
   play(() => {
-    passes = before_pinning()
+    passes = pair_by_two_artists()
     tab = pinning_tab(passes.ann, passes.second)
     choose(tab, "No. 1, Healer")
     delete_round(passes.director, passes.first)
@@ -225,11 +224,10 @@ test "a form that's open when the earlier round is deleted saves an ordinary ske
 // Ann's originals are a healer with "Satchel" and a mage with "Staff". Her number 7 is as given.
 fn editing_tab(intent: Intent) -> BrowserTab {
   ((director, first), ann) = (new_round(), on_team("Ann", "Art"))
-  _ = ann.send(Server.sketches.pin(first, 1, Intent { role: "Healer", clues: "Satchel" }))
-  _ = ann.send(Server.sketches.pin(first, 2, Intent { role: "Mage", clues: "Staff" }))
-  open_guessing(director, first)
-  close_guessing(director, first)
-  second = director.send(Server.directing.create(first, pass("Pass 2")))
+  _ = pin(ann, first, 1, "Healer", clues: "Satchel")
+  _ = pin(ann, first, 2, "Mage", clues: "Staff")
+  play_out(director, first, [])
+  second = next_pass(director, first, pass("Pass 2"))
   _ = ann.send(Server.sketches.pin(second, 7, intent))
 
   tab = ann.open_tab("/rounds/{second}")

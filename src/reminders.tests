@@ -1,11 +1,12 @@
 import test_tabs { BrowserTab, css }
 import server/scenarios { TestClient, becomes_true }
 import ./account { signed_in }
-import ./directing
 import ./main { play }
 import ./sketches { Intent }
-import ./studio { close_guessing, delete_round, editing, open_guessing, pin, redrawing, set_times }
-import ./two_passes { Passes, before_pinning, five_sketches, pass }
+import ./studio {
+  delete_round, editing, next_pass, open_guessing, pin, play_out, redrawing, set_times,
+}
+import ./two_passes { Passes, pair_by_one_artist, pair_by_two_artists, pass }
 
 with scenarios, test_tabs
 
@@ -25,7 +26,7 @@ fn comes_to_say(tab: BrowserTab, lines: List<Text>) -> Bool {
 
 // The second pass has Ann's 6 and 8 as redraws of 1, her 7 of 2, and her 9 of 3.
 fn all_redrawn() -> Passes {
-  passes = five_sketches()
+  passes = pair_by_one_artist()
   _ = passes.ann.send(redrawing(passes.second, 8, "Healer", 1))
   _ = passes.ann.send(redrawing(passes.second, 6, "Healer", 1))
   _ = passes.ann.send(redrawing(passes.second, 7, "Mage", 2))
@@ -35,7 +36,7 @@ fn all_redrawn() -> Passes {
 
 test "an artist is shown their own sketches that were misread or in a flagged pair" {
   play(() => {
-    Passes { second, director, ann, bo, .. } = five_sketches()
+    Passes { second, director, ann, bo, .. } = pair_by_one_artist()
     (anns, bos) = (round_tab(ann, second), round_tab(bo, second))
     expect anns.texts(css("main > section h2")) == ["To redraw", "0 sketches on the wall"]
     expect anns.texts(css(".reminder .about > :is(h3, small)"))
@@ -54,7 +55,7 @@ test "an artist is shown their own sketches that were misread or in a flagged pa
 
 test "only a marked sketch is a redraw, and redraws are given in order of number" {
   play(() => {
-    Passes { second, ann, .. } = five_sketches()
+    Passes { second, ann, .. } = pair_by_one_artist()
     tab = round_tab(ann, second)
     _ = ann.send(redrawing(second, 8, "Healer", 1))
     _ = ann.send(redrawing(second, 6, "Healer", 1))
@@ -90,7 +91,7 @@ test "an open page shows that a redraw was taken down, and the list goes when gu
 
 test "the list goes by the earlier round's chosen number, until that round is deleted" {
   play(() => {
-    passes = five_sketches()
+    passes = pair_by_one_artist()
     (anns, bos) = (round_tab(passes.ann, passes.second), round_tab(passes.bo, passes.second))
     set_times(passes.director, passes.first, 3)
     expect becomes_true(15s, () => listed(anns) == ["No. 1, Healer"])
@@ -108,16 +109,15 @@ test "the list goes by the earlier round's chosen number, until that round is de
 test "a third pass goes by the second alone, where nothing is misread if nobody was counted" {
   play(() => {
     Passes { second, director, ann, .. } = all_redrawn()
-    open_guessing(director, second)
-    close_guessing(director, second)
-    third = director.send(Server.directing.create(second, pass("Pass 3")))
+    play_out(director, second, [])
+    third = next_pass(director, second, pass("Pass 3"))
     expect round_tab(ann, third).texts(css("main > section h2")) == ["0 sketches on the wall"]
   })
 }
 
 test "the list shows the original's picture, and fits a phone" {
   play(() => {
-    Passes { first, second, ann, .. } = five_sketches()
+    Passes { first, second, ann, .. } = pair_by_one_artist()
     picture_id = ann.send(Server.sketches.wall(first))[0].picture_id else panic("it was sent")
     tab = round_tab(ann, second)
     tab.resize(320, 900)
@@ -132,7 +132,7 @@ test "the list shows the original's picture, and fits a phone" {
 
 test "a sketch that reads clearly is listed once it's in a flagged pair, and may be in several" {
   play(() => {
-    passes = five_sketches()
+    passes = pair_by_one_artist()
     set_times(passes.director, passes.first, 1)
     _ = passes.ann.send(redrawing(passes.second, 7, "Mage", 2))
     tab = round_tab(passes.ann, passes.second)
@@ -146,7 +146,7 @@ test "a sketch that reads clearly is listed once it's in a flagged pair, and may
 
 test "a pair with another artist's sketch reads the same whether or not they've redrawn it" {
   play(() => {
-    Passes { second, ann, bo, .. } = before_pinning()
+    Passes { second, ann, bo, .. } = pair_by_two_artists()
     if each(false, true) { _ = bo.send(redrawing(second, 6, "Mage", 2)) }
     pair = "No. 1, Healer, and No. 2, Mage:"
     secret = "No. 2 is another artist's, so whether it's been redrawn is secret until closing."
@@ -161,7 +161,7 @@ test "a pair with another artist's sketch reads the same whether or not they've 
 
 test "the second artist of a pair isn't told of the first's redraw either" {
   play(() => {
-    Passes { second, ann, bo, .. } = before_pinning()
+    Passes { second, ann, bo, .. } = pair_by_two_artists()
     if each(false, true) { _ = ann.send(redrawing(second, 7, "Healer", 1)) }
     tab = round_tab(bo, second)
     expect listed(tab) == ["No. 2, Mage"] and outlooks(tab) == ["waiting for No. 2"]
@@ -180,7 +180,7 @@ const clues = "What should give it away"
 
 test "Redraw opens the pinning form with that original chosen, and goes once it's redrawn" {
   play(() => {
-    Passes { second, ann, .. } = five_sketches()
+    Passes { second, ann, .. } = pair_by_one_artist()
     tab = round_tab(ann, second)
     tab.click("Redraw number 1")
     expect filled_in(tab) == ["No. 1, Healer", "Healer", "Satchel"]
@@ -199,7 +199,7 @@ test "Redraw opens the pinning form with that original chosen, and goes once it'
 
 test "the clues that Redraw fills in give way to another original's, and none outlast Cancel" {
   play(() => {
-    Passes { second, ann, .. } = five_sketches()
+    Passes { second, ann, .. } = pair_by_one_artist()
     tab = round_tab(ann, second)
     tab.click("Redraw number 1")
     tab.click(css("#original"))
@@ -215,7 +215,7 @@ test "the clues that Redraw fills in give way to another original's, and none ou
 
 test "clues that were typed for one redraw aren't put in another's form after a reload" {
   play(() => {
-    Passes { second, ann, .. } = five_sketches()
+    Passes { second, ann, .. } = pair_by_one_artist()
     tab = round_tab(ann, second)
     tab.click("Redraw number 1")
     tab.type(clues, "Bandages")
@@ -228,7 +228,7 @@ test "clues that were typed for one redraw aren't put in another's form after a 
 test "another round has its own list, and no button for a role that it doesn't list" {
   play(() => {
     Passes { first, director, ann, .. } = all_redrawn()
-    other = director.send(Server.directing.create(first, pass("Other", ["HEALER", "Guard"])))
+    other = next_pass(director, first, pass("Other", ["HEALER", "Guard"]))
     tab = round_tab(ann, other)
     expect tab.texts(css(".reminder :is(.progress, .progress + *)"))
       == ["not redrawn yet", "Redraw", "not redrawn yet", "This round doesn't list its role."]
@@ -243,7 +243,7 @@ test "another round has its own list, and no button for a role that it doesn't l
 
 test "a form that Redraw opened saves an ordinary sketch once the earlier round is deleted" {
   play(() => {
-    passes = five_sketches()
+    passes = pair_by_one_artist()
     tab = round_tab(passes.ann, passes.second)
     tab.click("Redraw number 1")
     delete_round(passes.director, passes.first)

@@ -4,13 +4,12 @@ import test_tabs { BrowserTab, css }
 import server/scenarios { becomes_true, kill, start }
 import ../share/limits { max_roles }
 import ./account { joined, signed_in }
-import ./directing
 import ./guessing
 import ./main { play }
 import ./rows { RoleList, RoleName }
 import ./studio {
-  Scene, answer, choosing, close_guessing, closed_round, move_to, on_team, open_guessing,
-  open_round, pin, results_for, village,
+  Scene, answer, choosing, close_guessing, closed_round, move_to, new_round, on_team, open_round,
+  pin, play_out, results_for, sheet, village,
 }
 
 with scenarios
@@ -201,14 +200,11 @@ const paper_width = 718
 
 // Shows a closed round as it's printed. Its two sketches were confused with each other.
 fn printed(roles: RoleList) -> BrowserTab {
-  (director, ann, cy) = (signed_in("admin"), on_team("ann", "Art"), on_team("cy", "Audio"))
   var setup = Setup { ..village(), roles }
   setup.thresholds.times = 1
-  id = director.send(Server.directing.create(none, setup))
+  ((director, id), ann) = (new_round(setup), on_team("ann", "Art"))
   _ = (pin(ann, id, 1, roles[0]), pin(ann, id, 2, roles[1]))
-  open_guessing(director, id)
-  answer(cy, id, [roles[1], roles[0]])
-  close_guessing(director, id)
+  play_out(director, id, [sheet("cy", [roles[1], roles[0]])])
 
   tab = ann.open_tab("/rounds/{id}")
   tab.resize(paper_width, 1_000)

@@ -18,11 +18,8 @@ import ./results
 import ./rounds
 import ./rows { Number, RoleName, Setup }
 import ./sketches { Pin }
-import ./studio {
-  Scene, answer, close_guessing, new_round, on_team, open_guessing, open_round, pin, redrawing,
-  village,
-}
-import ./two_passes { Passes, before_pinning }
+import ./studio { Scene, answer, close_guessing, new_round, on_team, open_guessing, open_round, pin, redrawing, village }
+import ./two_passes { Passes, pair_by_two_artists }
 
 with scenarios
 
@@ -82,7 +79,7 @@ test "until closing, nothing in either round tells anyone else that a sketch is 
   two_worlds.run(
     play,
     worlds => {
-      Passes { first, second, director, ann, bo } = before_pinning()
+      Passes { first, second, director, ann, bo } = pair_by_two_artists()
       cy = signed_in("Cy")
       _ = bo.send(redrawing(second, 6, "Mage", 2))
       outsiders = [bo, copy cy, copy director, anonymous()]

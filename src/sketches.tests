@@ -4,7 +4,7 @@ import ./account { joined }
 import ./directing
 import ./main { play }
 import ./rows { Setup }
-import ./studio { close_guessing, new_round, on_team, open_guessing, pin, refusal, village }
+import ./studio { new_round, on_team, pin, play_out, refusal, village }
 
 with scenarios
 
@@ -105,7 +105,7 @@ test "clues that are edited by themselves are saved, and shown to everyone after
     with test_tabs {
   play(() => {
     ((director, id), ann) = (new_round(), on_team("ann", "Art"))
-    _ = ann.send(Server.sketches.pin(id, 1, Intent { role: "Healer", clues: "Satchel" }))
+    _ = pin(ann, id, 1, "Healer", clues: "Satchel")
     _ = pin(ann, id, 2, "Mage")
     tab = ann.open_tab("/rounds/{id}")
     tab.click("Edit number 1")
@@ -115,8 +115,7 @@ test "clues that are edited by themselves are saved, and shown to everyone after
     tab.click("Edit number 1")
     expect tab.value("What should give it away") == "Herbs and bandages"
 
-    open_guessing(director, id)
-    close_guessing(director, id)
+    play_out(director, id, [])
     expect joined("cy").open_tab("/rounds/{id}").texts(css("#sketch-1 h3, #sketch-1 .clues"))
       == ["No. 1, Healer", "Intended clues: Herbs and bandages"]
   })

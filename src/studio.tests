@@ -50,10 +50,14 @@ pub fn village() -> Setup {
 }
 
 // Returns the art director, and the id of a round that's ready for pinning.
-pub fn new_round() -> (TestClient, Text) {
+pub fn new_round(setup: Setup = village()) -> (TestClient, Text) {
   director = signed_in("admin")
-  id = director.send(Server.directing.create(none, village()))
+  id = director.send(Server.directing.create(none, setup))
   (director, id)
+}
+
+pub fn next_pass(director: TestClient, earlier_id: Text, setup: Setup) -> Text {
+  director.send(Server.directing.create(earlier_id, setup))
 }
 
 pub fn opening(director: TestClient, round_id: Str) -> ExportCall<()> {
@@ -83,8 +87,14 @@ pub fn delete_round(director: TestClient, round_id: Str) {
 
 // ## Taking part in one
 
-pub fn pin(artist: TestClient, round_id: Str, number: Number, role: RoleName) -> Pin {
-  artist.send(Server.sketches.pin(round_id, number, Intent { role }))
+pub fn pin(
+  artist: TestClient,
+  round_id: Str,
+  number: Number,
+  role: RoleName,
+  clues: Remark = "",
+) -> Pin {
+  artist.send(Server.sketches.pin(round_id, number, Intent { role, clues }))
 }
 
 pub fn redrawing(round_id: Str, number: Number, role: RoleName, of: Number) -> ExportCall<Pin> {
@@ -112,12 +122,35 @@ pub fn answer(guesser: TestClient, round_id: Str, roles: [RoleName]) {
   for place, role in roles { guesser.send(Server.guessing.choose(wall[place].pin, role)) }
 }
 
+// What someone answers. A `reason` is for the sketch with the lowest number.
+pub data Sheet { name: Text, roles: List<RoleName>, reason: Remark? }
+
+pub fn sheet(name: Text, roles: List<RoleName>, reason: Remark? = none) -> Sheet {
+  Sheet { name, roles, reason }
+}
+
+// Opens a round whose sketches are pinned, has a new member of QA answer each sheet, and closes it.
+pub fn play_out(director: TestClient, round_id: Str, sheets: [Sheet]) {
+  open_guessing(director, round_id)
+  for sheet in sheets {
+    guesser = on_team(sheet.name, "QA")
+    answer(guesser, round_id, sheet.roles)
+    if sheet.reason is some(reason) {
+      first = guesser.send(Server.sketches.wall(round_id))[0].pin
+      guesser.send(Server.guessing.explain(first, reason))
+    }
+  }
+
+  close_guessing(director, round_id)
+}
+
 pub fn results_for(person: TestClient, round_id: Str) -> Results {
   person.send(Server.results.of(round_id)) else panic("the round is closed")
 }
 
 // ## Rounds to start from. Those with a next pass are in two_passes.tests.
 
+// `ann` is one of its artists.
 pub data Scene { id: Text, director: TestClient, ann: TestClient }
 
 // A round that's open for guessing. Ann of the art team drew 1 as a healer and 2 as a mage.
@@ -138,28 +171,15 @@ pub fn open_round() -> Scene {
 //     8  Healer (Bo)      0      3      1       0        0
 pub fn closed_round() -> Scene {
   ((director, id), ann, bo) = (new_round(), on_team("ann", "Art"), on_team("bo", "Art"))
-  first = ann.send(Server.sketches.pin(id, 1, Intent { role: "Healer", clues: "Herb satchel" }))
-  _ = (
-    pin(ann, id, 2, "Mage"),
-    pin(bo, id, 4, "Guard"),
-    pin(bo, id, 7, "Thief"),
-    pin(bo, id, 8, "Healer"),
-  )
-  open_guessing(director, id)
+  _ = (pin(ann, id, 1, "Healer", clues: "Herb satchel"), pin(ann, id, 2, "Mage"))
+  _ = (pin(bo, id, 4, "Guard"), pin(bo, id, 7, "Thief"), pin(bo, id, 8, "Healer"))
+  play_out(director, id, [
+    sheet("cy", ["Mage", "Healer", "Guard", "Mage", "Healer"], reason: "The staff"),
+    sheet("di", ["Mage", "Healer", "Guard", "Mage", "Healer"], reason: "A pointed hood"),
+    sheet("ed", ["Mage", "Mage", "Guard", "Merchant", "Healer"], reason: ""),
+    sheet("flo", ["Healer", "Mage", "Thief", "Thief", "Mage"], reason: "Kind face"),
+    sheet("gus", ["Mage", "Healer", "Mage", "Mage"], reason: "Never finished"),
+  ])
 
-  sheets: List<(Text, Remark, List<RoleName>)> = [
-    ("cy", "The staff", ["Mage", "Healer", "Guard", "Mage", "Healer"]),
-    ("di", "A pointed hood", ["Mage", "Healer", "Guard", "Mage", "Healer"]),
-    ("ed", "", ["Mage", "Mage", "Guard", "Merchant", "Healer"]),
-    ("flo", "Kind face", ["Healer", "Mage", "Thief", "Thief", "Mage"]),
-    ("gus", "Never finished", ["Mage", "Healer", "Mage", "Mage"]),
-  ]
-  for (name, reason, roles) in sheets {
-    guesser = on_team(name, "Audio")
-    answer(guesser, id, roles)
-    guesser.send(Server.guessing.explain(first, reason))
-  }
-
-  close_guessing(director, id)
   Scene { id, director, ann }
 }

@@ -7,10 +7,7 @@ import ./directing { Progress }
 import ./guessing
 import ./main { play }
 import ./results
-import ./studio {
-  Scene, answer, close_guessing, move_to, new_round, on_team, open_guessing, pin, results_for,
-  set_disabled,
-}
+import ./studio { Scene, answer, close_guessing, move_to, new_round, on_team, open_guessing, pin, results_for, set_disabled }
 
 with scenarios
 

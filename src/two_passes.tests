@@ -1,13 +1,11 @@
-// What the scenes about redraws share. Ann and Bo are on Characters, and the others are on QA.
-import calls
+// A round and its next pass, for the scenes about redraws to start from. Their steps are in
+// studio.tests. Ann and Bo are on Characters, and the guessers are on QA.
 import server/scenarios { TestClient }
 import ../share/picture_metadata { plain_png }
 import ./account { signed_in }
-import ./directing
 import ./pictures { upload }
-import ./rows { RoleList, RoleName, Setup, Thresholds, Title }
-import ./sketches { Intent }
-import ./studio { answer, close_guessing, on_team, open_guessing, pin, redrawing }
+import ./rows { RoleList, Setup, Thresholds, Title }
+import ./studio { answer, close_guessing, new_round, next_pass, on_team, open_guessing, pin, play_out, redrawing, sheet }
 
 pub data Passes { first: Text, second: Text, director: TestClient, ann: TestClient, bo: TestClient }
 
@@ -15,35 +13,33 @@ pub fn pass(title: Title, roles: RoleList = ["Guard", "Healer", "Mage"]) -> Setu
   Setup { title, roles, thresholds: Thresholds { times: 2 } }
 }
 
-// The second pass has nothing pinned. The first is closed, and Ivy answered only its number 1.
+// The first pass is closed, and flags Ann's 1 with Bo's 2. Ivy answered only its number 1. The
+// second has nothing pinned.
 //
 //                       Guard  Healer  Mage
 //     1  Healer (Ann)     0      1      4
 //     2  Mage (Bo)        0      3      2
 //     3  Guard (Ann)      4      0      1
-pub fn before_pinning() -> Passes {
-  director = signed_in("admin")
+pub fn pair_by_two_artists() -> Passes {
+  (director, first) = new_round(pass("Pass 1"))
   (ann, bo) = (on_team("Ann", "Characters"), on_team("Bo", "Characters"))
-  first = director.send(Server.directing.create(none, pass("Pass 1")))
-  _ = ann.send(Server.sketches.pin(first, 1, Intent { role: "Healer", clues: "Satchel" }))
+  _ = pin(ann, first, 1, "Healer", clues: "Satchel")
   _ = (pin(bo, first, 2, "Mage"), pin(ann, first, 3, "Guard"))
-  open_guessing(director, first)
+  play_out(director, first, [
+    sheet("Cy", ["Mage", "Healer", "Guard"]),
+    sheet("Di", ["Mage", "Healer", "Guard"]),
+    sheet("Ed", ["Mage", "Healer", "Guard"]),
+    sheet("Flo", ["Mage", "Mage", "Guard"]),
+    sheet("Gus", ["Healer", "Mage", "Mage"]),
+    sheet("Ivy", ["Healer"]),
+  ])
 
-  sheets: List<(Text, List<RoleName>)> = [
-    ("Cy", ["Mage", "Healer", "Guard"]),
-    ("Di", ["Mage", "Healer", "Guard"]),
-    ("Ed", ["Mage", "Healer", "Guard"]),
-    ("Flo", ["Mage", "Mage", "Guard"]),
-    ("Gus", ["Healer", "Mage", "Mage"]),
-    ("Ivy", ["Healer"]),
-  ]
-  for (name, roles) in sheets { answer(on_team(name, "QA"), first, roles) }
-  close_guessing(director, first)
-  second = director.send(Server.directing.create(first, pass("Pass 2")))
+  second = next_pass(director, first, pass("Pass 2"))
   Passes { first, second, director, ann, bo }
 }
 
-// Another start, with Cy on Characters too. The second pass has nothing pinned.
+// The first pass is closed, and flags Ann's 1, which has a picture, with her 2. Cy is on Characters
+// too. The second has nothing pinned.
 //
 //                       Guard  Healer  Mage  Thief
 //     1  Healer (Ann)     0      1      4      0
@@ -51,33 +47,29 @@ pub fn before_pinning() -> Passes {
 //     3  Guard (Ann)      4      0      1      0
 //     4  Thief (Bo)       3      0      0      2
 //     5  Guard (Cy)       3      1      0      1
-pub fn five_sketches() -> Passes {
-  director = signed_in("admin")
-  (ann, bo) = (on_team("Ann", "Characters"), on_team("Bo", "Characters"))
+pub fn pair_by_one_artist() -> Passes {
   roles: RoleList = ["Guard", "Healer", "Mage", "Thief"]
-  first = director.send(Server.directing.create(none, pass("Pass 1", roles)))
-  healer = ann.send(Server.sketches.pin(first, 1, Intent { role: "Healer", clues: "Satchel" }))
+  (director, first) = new_round(pass("Pass 1", roles))
+  (ann, bo) = (on_team("Ann", "Characters"), on_team("Bo", "Characters"))
+  healer = pin(ann, first, 1, "Healer", clues: "Satchel")
   ann.send(upload(healer, plain_png()))
   _ = (pin(ann, first, 2, "Mage"), pin(ann, first, 3, "Guard"), pin(bo, first, 4, "Thief"))
   _ = pin(on_team("Cy", "Characters"), first, 5, "Guard")
-  open_guessing(director, first)
+  play_out(director, first, [
+    sheet("Di", ["Healer", "Guard", "Guard", "Guard", "Guard"]),
+    sheet("Ed", ["Mage", "Healer", "Guard", "Guard", "Guard"]),
+    sheet("Flo", ["Mage", "Healer", "Guard", "Guard", "Guard"]),
+    sheet("Gus", ["Mage", "Mage", "Guard", "Thief", "Healer"]),
+    sheet("Hal", ["Mage", "Mage", "Mage", "Thief", "Thief"]),
+  ])
 
-  sheets: List<(Text, List<RoleName>)> = [
-    ("Di", ["Healer", "Guard", "Guard", "Guard", "Guard"]),
-    ("Ed", ["Mage", "Healer", "Guard", "Guard", "Guard"]),
-    ("Flo", ["Mage", "Healer", "Guard", "Guard", "Guard"]),
-    ("Gus", ["Mage", "Mage", "Guard", "Thief", "Healer"]),
-    ("Hal", ["Mage", "Mage", "Mage", "Thief", "Thief"]),
-  ]
-  for (name, given) in sheets { answer(on_team(name, "QA"), first, given) }
-  close_guessing(director, first)
-  second = director.send(Server.directing.create(first, pass("Pass 2", roles)))
+  second = next_pass(director, first, pass("Pass 2", roles))
   Passes { first, second, director, ann, bo }
 }
 
-// The second pass has Ann's 5, 7 and 8, and Bo's 6.
+// Goes on from `pair_by_two_artists`. The second pass has Ann's 5, 7 and 8, and Bo's 6.
 pub fn with_redraws() -> Passes {
-  passes = before_pinning()
+  passes = pair_by_two_artists()
   _ = passes.ann.send(redrawing(passes.second, 5, "Guard", 3))
   _ = passes.bo.send(redrawing(passes.second, 6, "Mage", 2))
   _ = passes.ann.send(redrawing(passes.second, 7, "Healer", 1))
@@ -85,7 +77,7 @@ pub fn with_redraws() -> Passes {
   passes
 }
 
-// Opens the second pass, whose sketches then get these guesses.
+// Opens the second pass of `with_redraws`, whose sketches then get these guesses.
 //
 //                       Guard  Healer  Mage
 //     5  Guard, of 3      3      0      2
@@ -102,6 +94,7 @@ pub fn answer_second(passes: Passes) {
   answer(signed_in("Ivy"), second, ["Mage", "Guard", "Healer", "Mage"])
 }
 
+// Goes on from `answer_second`.
 pub fn both_closed() -> Passes {
   passes = with_redraws()
   answer_second(passes)
