@@ -4,7 +4,7 @@ import ./account { joined, signed_in }
 import ./main { play }
 import ./rounds
 import ./sketches { Intent }
-import ./studio { Scene, new_round, on_team, open_round, opening, pin, refusal, village }
+import ./studio { Scene, new_round, on_team, open_round, opening, pin, refusal, round_tab, village }
 
 with scenarios
 
@@ -83,7 +83,7 @@ test "two spellings of one role don't make a list" {
 test "an art director renames a round and adds a role" with test_tabs {
   play(() => {
     (director, id) = new_round()
-    tab = director.open_tab("/rounds/{id}")
+    tab = round_tab(director, id)
     tab.click("Manage round")
     tab.click("Settings")
     tab.type("Title", "Old town")
@@ -125,7 +125,7 @@ test "an art director opens a round once it has two sketches, and then closes it
   play(() => {
     ((director, id), ann) = (new_round(), on_team("ann", "Art"))
     _ = pin(ann, id, 1, "Healer")
-    tab = director.open_tab("/rounds/{id}")
+    tab = round_tab(director, id)
     expect tab.is_disabled("Open guessing")
     expect refusal(director, opening(director, id)) == "A round needs at least two sketches."
     expect refusal(director, Server.directing.close(id)).contains("hasn't been opened")
@@ -176,7 +176,7 @@ test "once guessing has begun, the wall and the roles are fixed, but not the thr
 test "an artist can't close or delete a round" with test_tabs {
   play(() => {
     Scene { id, ann, .. } = open_round()
-    tab = ann.open_tab("/rounds/{id}")
+    tab = round_tab(ann, id)
     expect not tab.is_visible("Close and reveal") and not tab.is_visible("Manage round")
     expect ann.send(opening(ann, id)) fails e and e.kind is :forbidden
     expect ann.send(Server.directing.close(id)) fails e and e.kind is :forbidden
@@ -192,11 +192,11 @@ test "an art director deletes a round, but not from a screen that shows an earli
     expect director.send(Server.directing.delete(id, Seen.of(Stakes { stage: :pinning }))) fails e
       and e.code == "changed_elsewhere"
 
-    tab = director.open_tab("/rounds/{id}")
+    tab = round_tab(director, id)
     tab.click("Manage round")
     tab.click("Delete round")
     tab.click("Delete")
     expect tab.address() == "/" and tab.is_visible("There are no rounds yet.")
-    expect ann.open_tab("/rounds/{id}").is_visible("That round doesn't exist, or has been deleted.")
+    expect round_tab(ann, id).is_visible("That round doesn't exist, or has been deleted.")
   })
 }

@@ -4,7 +4,10 @@ import server/scenarios { becomes_true, kill, start, wait }
 import ./account { joined, signed_in }
 import ./directing { Progress }
 import ./main { play }
-import ./studio { Scene, answer, choosing, close_guessing, move_to, new_round, on_team, open_guessing, open_round, pin, refusal }
+import ./studio {
+  Scene, answer, choosing, close_guessing, move_to, new_round, on_team, open_guessing, open_round,
+  pin, refusal, round_tab,
+}
 import ./results
 
 with scenarios
@@ -119,7 +122,7 @@ test "an art director sees who has finished, and closing ends the guessing" {
 test "a colleague answers a round, and the list and the art director follow along" with test_tabs {
   play(() => {
     Scene { id, director, .. } = open_round()
-    (tab, office) = (on_team("cy", "Audio").open_tab("/"), director.open_tab("/rounds/{id}"))
+    (tab, office) = (on_team("cy", "Audio").open_tab("/"), round_tab(director, id))
     expect tab.texts(css(".part")) == ["Waiting for your answers"]
     tab.click("Village")
     tab.click("Number 1 is Thief")
@@ -152,11 +155,11 @@ test "those who can't answer are told why, and a newcomer can once they have a t
   play(() => {
     Scene { id, ann, .. } = open_round()
     for (person, why) in [(ann, "Your own work"), (on_team("bo", "Art"), "Your team has work")] {
-      tab = person.open_tab("/rounds/{id}")
+      tab = round_tab(person, id)
       expect tab.has_text(css(".alert"), why) and tab.count(css("input[type=radio]")) == 0
     }
 
-    newcomer = joined("cy").open_tab("/rounds/{id}")
+    newcomer = round_tab(joined("cy"), id)
     expect newcomer.has_text(css(".alert"), "first say which team")
     newcomer.type("Your team", "Audio")
     newcomer.click("Save team")
@@ -167,7 +170,7 @@ test "those who can't answer are told why, and a newcomer can once they have a t
 test "other people's answers don't disturb a reason that's being typed" with test_tabs {
   play(() => {
     (id, cy) = (open_round().id, on_team("cy", "Audio"))
-    tab = cy.open_tab("/rounds/{id}")
+    tab = round_tab(cy, id)
     tab.click("Number 1 is Thief")
     tab.focus("Why, for number 1")
     tab.press("a")
@@ -184,7 +187,7 @@ test "a reason that's saved in pieces isn't disturbed by a slow save, or lost in
   play(() => {
     (id, cy) = (open_round().id, on_team("cy", "Audio"))
     answer(cy, id, ["Thief", "Mage"])
-    tab = cy.open_tab("/rounds/{id}")
+    tab = round_tab(cy, id)
     tab.focus("Why, for number 1")
     tab.set_network(each(:late_request(2s), :lost_reply(1)))
     for letter in ["h", "o", "o", "d"] {
@@ -206,7 +209,7 @@ test "a reason that's saved in pieces isn't disturbed by a slow save, or lost in
 test "a choice that can't be saved goes back, and isn't counted as answered" with test_tabs {
   play(() => {
     id = open_round().id
-    tab = on_team("cy", "Audio").open_tab("/rounds/{id}")
+    tab = round_tab(on_team("cy", "Audio"), id)
     tab.set_network(:offline)
     tab.click("Number 1 is Thief")
     expect tab.is_checked("Number 1 is Thief") and tab.has_text(css(".progress"), "0 of 2")
@@ -220,7 +223,7 @@ test "a guess that arrives just after closing is refused, and the guesser is tol
   play(() => {
     Scene { id, director, .. } = open_round()
     cy = on_team("cy", "Audio")
-    tab = cy.open_tab("/rounds/{id}")
+    tab = round_tab(cy, id)
     tab.set_network(:late_request(2s))
     tab.click("Number 1 is Thief")
     close_guessing(director, id)
@@ -232,7 +235,7 @@ test "a guess that arrives just after closing is refused, and the guesser is tol
 test "an art director copies a link to the round" with test_tabs {
   play(() => {
     Scene { id, director, .. } = open_round()
-    tab = director.open_tab("/rounds/{id}")
+    tab = round_tab(director, id)
     tab.click("Copy link")
     expect tab.copied() is some(link)
       and link.starts_with("http")
@@ -244,7 +247,7 @@ test "a reason is saved even if the tab is closed with the caret still in it" wi
   play(() => {
     (id, cy) = (open_round().id, on_team("cy", "Audio"))
     answer(cy, id, ["Thief", "Mage"])
-    tab = cy.open_tab("/rounds/{id}")
+    tab = round_tab(cy, id)
     tab.focus("Why, for number 2")
     for letter in ["h", "a", "t"] { tab.press(letter) }
     wait(5s)

@@ -9,8 +9,8 @@ import ./rows { Times }
 import ./sketches { Intent }
 import ./studio {
   Scene, answer, close_guessing, closed_round, delete_round, editing, move_to, new_round, next_pass,
-  on_team, open_guessing, open_round, pin, redrawing, refusal, results_for, set_disabled, set_times,
-  village,
+  on_team, open_guessing, open_round, pin, redrawing, refusal, results_for, round_tab, set_disabled,
+  set_times, village,
 }
 import ./two_passes { Passes, answer_second, both_closed, pass, with_redraws }
 
@@ -20,7 +20,7 @@ test "a round that's set up as the next pass follows the earlier one, and no oth
     with test_tabs {
   play(() => {
     Scene { id, director, .. } = closed_round()
-    tab = director.open_tab("/rounds/{id}")
+    tab = round_tab(director, id)
     is_next_pass = each(false, true)
     if is_next_pass {
       tab.click("Set up the next pass")
@@ -205,8 +205,6 @@ test "a mark changes no count, verdict or flag" {
 
 // ## Through the page
 
-fn second_tab(passes: Passes) -> BrowserTab { signed_in("Di").open_tab("/rounds/{passes.second}") }
-
 // Gives each redraw's card as one line.
 fn redraws_on(tab: BrowserTab) -> List<Text> {
   tab.texts(css(".redraw h4, .redraw .change, .redraw .facts > *"))
@@ -218,7 +216,7 @@ test "the section shows who returned, each redraw beside its original, and each 
     with test_tabs {
   play(() => {
     passes = both_closed()
-    tab = second_tab(passes)
+    tab = round_tab(signed_in("Di"), passes.second)
     expect tab.texts(css("h2"))[..2] == ["Since the last pass", "Intended roles against guesses"]
     expect tab.is_visible(
       "4 of the 5 people counted had guessed in the last pass, and may remember its answers."
@@ -244,7 +242,7 @@ test "an open page follows both rounds' chosen numbers, and the earlier one's de
     with test_tabs {
   play(() => {
     passes = both_closed()
-    tab = second_tab(passes)
+    tab = round_tab(signed_in("Di"), passes.second)
     set_times(passes.director, passes.second, 1)
     expect becomes_true(
       15s,
@@ -267,7 +265,7 @@ test "a pair with just one sketch redrawn is listed once, as not retested" with 
     _ = passes.bo.send(editing(passes.bo, passes.second, 6, Intent { role: "Mage" }))
     answer_second(passes)
     close_guessing(passes.director, passes.second)
-    tab = second_tab(passes)
+    tab = round_tab(signed_in("Di"), passes.second)
     expect tab.texts(css(".earlier-pair > *")) == ["No. 1, Healer, and No. 2, Mage", "not retested"]
     expect tab.texts(css(".redraw h4")) == ["No. 5, Guard", "No. 7, Healer", "No. 8, Healer"]
   })
@@ -278,7 +276,7 @@ test "the questionnaire doesn't mention the last pass, and without answers nothi
   play(() => {
     passes = with_redraws()
     open_guessing(passes.director, passes.second)
-    tab = second_tab(passes)
+    tab = round_tab(signed_in("Di"), passes.second)
     expect tab.is_visible("Who is each of these?")
     for word in ["pass 1", "last pass", "redraw"] {
       expect not tab.screen().lower_ascii().contains(word)
@@ -294,7 +292,8 @@ test "the questionnaire doesn't mention the last pass, and without answers nothi
 
 test "the section fits a phone, and is printed" with test_tabs {
   play(() => {
-    tab = second_tab(both_closed())
+    second = both_closed().second
+    tab = round_tab(signed_in("Di"), second)
     is_printing = each(false, true)
     tab.resize(if is_printing { 718 } else { 320 }, 900)
     tab.set_printing(is_printing)
@@ -309,7 +308,7 @@ test "the section fits a phone, and is printed" with test_tabs {
 // ## The download
 
 fn downloaded(passes: Passes) -> List<Text> {
-  tab = second_tab(passes)
+  tab = round_tab(signed_in("Di"), passes.second)
   tab.click("Download CSV")
   file = copy tab.downloads().last() else panic("it was downloaded")
   file.body.utf8_lossy().lines().map(line => Text(line))

@@ -3,7 +3,7 @@ import test_tabs { BrowserTab, css }
 import server/scenarios { TestClient, anonymous, becomes_true, wait }
 import ../share/picture_metadata { gray_jpeg, plain_png, png_of, png_titled, without_pixels }
 import ./main { play }
-import ./studio { Scene, new_round, on_team, open_round, pin, refusal }
+import ./studio { Scene, new_round, on_team, open_round, pin, refusal, round_tab }
 
 with scenarios
 
@@ -56,7 +56,7 @@ test "only its artist sets a sketch's picture, and only during pinning" {
 test "an artist pins a sketch with a picture, enlarges it and removes it" with test_tabs {
   play(() => {
     ((_, id), ann) = (new_round(), on_team("ann", "Art"))
-    tab = ann.open_tab("/rounds/{id}")
+    tab = round_tab(ann, id)
     tab.add_file("healer.png", "image/png", plain_png())
     tab.click("Pin a sketch")
     tab.type("Meant to suggest", "Healer")
@@ -75,7 +75,7 @@ test "an artist pins a sketch with a picture, enlarges it and removes it" with t
 
 test "a file that isn't a picture is explained, and the sketch stays pinned" with test_tabs {
   play(() => {
-    tab = on_team("ann", "Art").open_tab("/rounds/{new_round().1}")
+    tab = round_tab(on_team("ann", "Art"), new_round().1)
     tab.add_file("healer.psd", "image/png", "8BPS")
     tab.click("Pin a sketch")
     tab.type("Meant to suggest", "Healer")
@@ -90,7 +90,7 @@ test "a large picture is sent as a small JPEG" with test_tabs {
   set_time_limit(2m)
   play(() => {
     ((_, id), ann) = (new_round(), on_team("ann", "Art"))
-    tab = ann.open_tab("/rounds/{id}")
+    tab = round_tab(ann, id)
     tab.add_file("scan.png", "image/png", concat([plain_png(), List.filled(1_000_000, u8(0))]))
     tab.click("Pin a sketch")
     tab.type("Meant to suggest", "Healer")
@@ -105,7 +105,7 @@ test "a picture with a color profile is redrawn in the page, and stays a PNG" wi
   set_time_limit(2m)
   play(() => {
     ((_, id), ann) = (new_round(), on_team("ann", "Art"))
-    tab = ann.open_tab("/rounds/{id}")
+    tab = round_tab(ann, id)
     tab.add_file("scan.png", "image/png", png_titled("healer"))
     tab.click("Pin a sketch")
     tab.type("Meant to suggest", "Healer")
@@ -121,7 +121,7 @@ test "a picture with a color profile is redrawn in the page, and stays a PNG" wi
 // Pins a sketch with this picture through the page, and returns what a guesser is served.
 fn served_for(bytes: [u8], artist: TestClient, guesser: TestClient) -> List<u8> {
   id = new_round().1
-  tab = artist.open_tab("/rounds/{id}")
+  tab = round_tab(artist, id)
   tab.add_file("sketch.png", "image/png", bytes)
   tab.click("Pin a sketch")
   tab.type("Meant to suggest", "Healer")
@@ -161,7 +161,7 @@ test "a picture that can't be shown is refused" with test_tabs {
   set_time_limit(2m)
   play(() => {
     ((_, id), ann) = (new_round(), on_team("ann", "Art"))
-    tab = ann.open_tab("/rounds/{id}")
+    tab = round_tab(ann, id)
     tab.add_file("damaged.png", "image/png", without_pixels()[each(0..3)])
     tab.click("Pin a sketch")
     tab.type("Meant to suggest", "Healer")
@@ -178,7 +178,7 @@ test "a sketch keeps its picture until its artist chooses another that can be sh
   play(() => {
     ((_, id), ann) = (new_round(), on_team("ann", "Art"))
     ann.send(upload(pin(ann, id, 1, "Healer"), plain_png()))
-    (good, tab) = (picture_address(ann, id), ann.open_tab("/rounds/{id}"))
+    (good, tab) = (picture_address(ann, id), round_tab(ann, id))
     for i, bytes in without_pixels() {
       tab.add_file("damaged-{i}", "image/png", bytes)
       tab.type(css(".sketch input[type=file]"), "damaged-{i}")
@@ -197,7 +197,7 @@ test "a sketch keeps its picture until its artist chooses another that can be sh
 test "a damaged picture doesn't replace the one that's waiting to be pinned" with test_tabs {
   set_time_limit(2m)
   play(() => {
-    tab = on_team("ann", "Art").open_tab("/rounds/{new_round().1}")
+    tab = round_tab(on_team("ann", "Art"), new_round().1)
     tab.add_file("good.png", "image/png", plain_png())
     tab.add_file("damaged.png", "image/png", without_pixels()[0])
     tab.click("Pin a sketch")
@@ -232,7 +232,7 @@ test "a small JPEG that needs no redrawing loses no detail to it" with test_tabs
 // wide.
 fn wall_with_picture(artist: TestClient, round_id: Str) -> BrowserTab {
   artist.send(upload(pin(artist, round_id, 1, "Healer"), plain_png()))
-  tab = artist.open_tab("/rounds/{round_id}")
+  tab = round_tab(artist, round_id)
   for width in 2..=3 {
     tab.add_file("{width}.png", "image/png", png_of([List.filled(width, [u8(0), 0, 0, 255])]))
   }
@@ -287,7 +287,7 @@ test "a new tab, or one that's reloaded, can change what an earlier one chose" w
       expect becomes_true(20s, () => width_served(ann, id) == width)
     }
 
-    if each(false, true) { tab.reload() } else { tab = ann.open_tab("/rounds/{id}") }
+    if each(false, true) { tab.reload() } else { tab = round_tab(ann, id) }
     tab.click("Remove the picture of number 1")
     tab.click("Remove")
     expect becomes_true(20s, () => width_served(ann, id) is none)

@@ -5,8 +5,8 @@ import ./main { play }
 import ./rows { Remark }
 import ./sketches { Intent }
 import ./studio {
-  close_guessing, delete_round, editing, new_round, next_pass, on_team, open_guessing, pin,
-  play_out, redrawing, refusal,
+  choose_original, close_guessing, clues_field, delete_round, editing, new_round, next_pass,
+  on_team, open_guessing, pin, play_out, redrawing, refusal, round_tab,
 }
 import ./two_passes { Passes, pair_by_two_artists, pass, with_redraws }
 
@@ -114,17 +114,10 @@ test "deleting a round leaves ordinary sketches in each that follows it, at any 
 
 // ## Through the page
 
-const clues = "What should give it away"
-
 fn pinning_tab(artist: TestClient, round_id: Str) -> BrowserTab {
-  tab = artist.open_tab("/rounds/{round_id}")
+  tab = round_tab(artist, round_id)
   tab.click("Pin a sketch")
   tab
-}
-
-fn choose(tab: BrowserTab, original: Str) {
-  tab.click(css("#original"))
-  tab.click(css("[role=option]", text: original))
 }
 
 test "choosing an original fills in the form, and its own number is warned of but accepted"
@@ -136,7 +129,7 @@ test "choosing an original fills in the form, and its own number is warned of bu
     tab.click(css("#original"))
     expect tab.texts(css("[role=option]")) == ["Not a redraw", "No. 1, Healer", "No. 3, Guard"]
     tab.click(css("[role=option]", text: "No. 1, Healer"))
-    expect tab.value("Meant to suggest") == "Healer" and tab.value(clues) == "Satchel"
+    expect tab.value("Meant to suggest") == "Healer" and tab.value(clues_field) == "Satchel"
 
     warning = "The original was number 1 too, so guessers may remember it."
     expect not tab.is_visible(warning)
@@ -154,12 +147,12 @@ test "clues that were typed stay, and those that were filled in follow the origi
   play(() => {
     Passes { second, ann, .. } = pair_by_two_artists()
     tab = pinning_tab(ann, second)
-    choose(tab, "No. 1, Healer")
-    choose(tab, "No. 3, Guard")
-    expect tab.value("Meant to suggest") == "Guard" and tab.value(clues) == ""
-    tab.type(clues, "Bandages")
-    choose(tab, "No. 1, Healer")
-    expect tab.value("Meant to suggest") == "Healer" and tab.value(clues) == "Bandages"
+    choose_original(tab, "No. 1, Healer")
+    choose_original(tab, "No. 3, Guard")
+    expect tab.value("Meant to suggest") == "Guard" and tab.value(clues_field) == ""
+    tab.type(clues_field, "Bandages")
+    choose_original(tab, "No. 1, Healer")
+    expect tab.value("Meant to suggest") == "Healer" and tab.value(clues_field) == "Bandages"
   })
 }
 
@@ -167,18 +160,18 @@ test "an artist is told why a redraw can't change its role, and can remove the m
     with test_tabs {
   play(() => {
     Passes { second, ann, .. } = with_redraws()
-    tab = ann.open_tab("/rounds/{second}")
+    tab = round_tab(ann, second)
     tab.click("Edit number 7")
     tab.type("Meant to suggest", "Mage")
     tab.click("Save")
     expect tab.is_visible("A redraw of number 1 has to be meant as “Healer”, as that was.")
-    choose(tab, "Not a redraw")
+    choose_original(tab, "Not a redraw")
     tab.click("Save")
     tab.click("Edit number 8")
-    choose(tab, "Not a redraw")
+    choose_original(tab, "Not a redraw")
     tab.click("Save")
     tab.click("Edit number 7")
-    choose(tab, "No. 3, Guard")
+    choose_original(tab, "No. 3, Guard")
     tab.click("Save")
     expect intents_for(ann, second) == ["5 Guard of 3", "7 Guard of 3", "8 Healer"]
   })
@@ -211,7 +204,7 @@ test "a form that's open when the earlier round is deleted saves an ordinary ske
   play(() => {
     passes = pair_by_two_artists()
     tab = pinning_tab(passes.ann, passes.second)
-    choose(tab, "No. 1, Healer")
+    choose_original(tab, "No. 1, Healer")
     delete_round(passes.director, passes.first)
     expect becomes_true(15s, () => not tab.is_visible("Redraw of"))
     tab.click("Pin it")
@@ -230,7 +223,7 @@ fn editing_tab(intent: Intent) -> BrowserTab {
   second = next_pass(director, first, pass("Pass 2"))
   _ = ann.send(Server.sketches.pin(second, 7, intent))
 
-  tab = ann.open_tab("/rounds/{second}")
+  tab = round_tab(ann, second)
   tab.click("Edit number 7")
   tab
 }
@@ -240,7 +233,7 @@ fn save(tab: BrowserTab) -> Text {
   tab.click("Save")
   tab.reload()
   tab.click("Edit number 7")
-  "{tab.value("Meant to suggest")}, {tab.value(clues)}"
+  "{tab.value("Meant to suggest")}, {tab.value(clues_field)}"
 }
 
 test "a saved redraw's clues follow its original, unless they're the artist's own" with test_tabs {
@@ -252,8 +245,8 @@ test "a saved redraw's clues follow its original, unless they're the artist's ow
       ("Satchel", none, "Not a redraw", "Healer, Satchel"),
     )
     tab = editing_tab(Intent { role: "Healer", clues: saved, redraw_of: 1 })
-    if typed is some(text) { tab.type(clues, text) }
-    choose(tab, original)
+    if typed is some(text) { tab.type(clues_field, text) }
+    choose_original(tab, original)
     expect save(tab) == wanted
   })
 }
@@ -292,7 +285,7 @@ test "through any edits, only clues that are blank or were filled in give way to
     for step in steps {
       match step {
         :choosing(other) => {
-          choose(tab, other.label)
+          choose_original(tab, other.label)
           mark = other
           if other is not :unmarked and (is_filled_in or wanted.is_blank()) {
             (wanted, is_filled_in) = (Text(other.clues), true)
@@ -300,7 +293,7 @@ test "through any edits, only clues that are blank or were filled in give way to
         }
         :typing | :clearing => {
           (wanted, is_filled_in) = (Text(if step is :typing { "A hood" } else { "" }), false)
-          tab.type(clues, wanted)
+          tab.type(clues_field, wanted)
         }
         :saving => {
           _ = save(tab)
@@ -308,7 +301,7 @@ test "through any edits, only clues that are blank or were filled in give way to
         }
       }
 
-      expect tab.value(clues) == wanted
+      expect tab.value(clues_field) == wanted
     }
   })
 }

@@ -1,18 +1,15 @@
 import test_tabs { BrowserTab, css }
-import server/scenarios { TestClient, becomes_true }
+import server/scenarios { becomes_true }
 import ./account { signed_in }
 import ./main { play }
 import ./sketches { Intent }
 import ./studio {
-  delete_round, editing, next_pass, open_guessing, pin, play_out, redrawing, set_times,
+  choose_original, clues_field, delete_round, editing, next_pass, open_guessing, pin, play_out,
+  redrawing, round_tab, set_times,
 }
 import ./two_passes { Passes, pair_by_one_artist, pair_by_two_artists, pass }
 
 with scenarios, test_tabs
-
-fn round_tab(person: TestClient, round_id: Str) -> BrowserTab {
-  person.open_tab("/rounds/{round_id}")
-}
 
 fn listed(tab: BrowserTab) -> List<Text> { tab.texts(css(".reminder h3")) }
 fn progress(tab: BrowserTab) -> List<Text> { tab.texts(css(".reminder .progress")) }
@@ -173,10 +170,8 @@ test "the second artist of a pair isn't told of the first's redraw either" {
 
 // Gives the original, the role and the clues that the pinning form has.
 fn filled_in(tab: BrowserTab) -> List<Text> {
-  tab.texts(css("#original")) + [tab.value("Meant to suggest"), tab.value(clues)]
+  tab.texts(css("#original")) + [tab.value("Meant to suggest"), tab.value(clues_field)]
 }
-
-const clues = "What should give it away"
 
 test "Redraw opens the pinning form with that original chosen, and goes once it's redrawn" {
   play(() => {
@@ -202,11 +197,10 @@ test "the clues that Redraw fills in give way to another original's, and none ou
     Passes { second, ann, .. } = pair_by_one_artist()
     tab = round_tab(ann, second)
     tab.click("Redraw number 1")
-    tab.click(css("#original"))
-    tab.click(css("[role=option]", text: "No. 3, Guard"))
+    choose_original(tab, "No. 3, Guard")
     expect filled_in(tab) == ["No. 3, Guard", "Guard", ""]
 
-    tab.type(clues, "A pike")
+    tab.type(clues_field, "A pike")
     tab.click("Cancel")
     tab.click("Redraw number 2")
     expect filled_in(tab) == ["No. 2, Mage", "Mage", ""]
@@ -218,7 +212,7 @@ test "clues that were typed for one redraw aren't put in another's form after a 
     Passes { second, ann, .. } = pair_by_one_artist()
     tab = round_tab(ann, second)
     tab.click("Redraw number 1")
-    tab.type(clues, "Bandages")
+    tab.type(clues_field, "Bandages")
     tab.reload()
     tab.click("Redraw number 2")
     expect filled_in(tab) == ["No. 2, Mage", "Mage", ""]

@@ -9,7 +9,7 @@ import ./main { play }
 import ./rows { RoleList, RoleName }
 import ./studio {
   Scene, answer, choosing, close_guessing, closed_round, move_to, new_round, on_team, open_round,
-  pin, play_out, results_for, sheet, village,
+  pin, play_out, results_for, round_tab, sheet, village,
 }
 
 with scenarios
@@ -77,7 +77,7 @@ test "the table shows intended roles against guesses, and marks the pair and the
     with test_tabs {
   play(() => {
     Scene { id, ann, .. } = closed_round()
-    tab = ann.open_tab("/rounds/{id}")
+    tab = round_tab(ann, id)
     expect tab.texts(css(".stats dd"))
       == ["50%", "10 of 20 guesses", "4", "1 more didn't finish", "1", "1"]
     expect tab.texts(css("th.guessed"))
@@ -106,7 +106,7 @@ test "the table shows intended roles against guesses, and marks the pair and the
 test "a guesser's screen turns to the results when the round closes" with test_tabs {
   play(() => {
     Scene { id, director, .. } = open_round()
-    tab = on_team("cy", "Audio").open_tab("/rounds/{id}")
+    tab = round_tab(on_team("cy", "Audio"), id)
     tab.click("Number 1 is Healer")
     close_guessing(director, id)
     expect becomes_true(15s, () => tab.has_text(css("main"), "there's nothing to count"))
@@ -118,7 +118,7 @@ test "a guesser's screen turns to the results when the round closes" with test_t
 test "the findings name the pair and the magnet, and follow the chosen numbers" with test_tabs {
   play(() => {
     Scene { id, director, .. } = closed_round()
-    tab = director.open_tab("/rounds/{id}")
+    tab = round_tab(director, id)
     expect tab.texts(css(".pair h3, .pair p"))
       == ["No. 1, Healer", "Taken for Mage by 3 of 4", "No. 2, Mage", "Taken for Healer by 2 of 4"]
     expect tab.texts(css("li.magnet h3, li.magnet p, li.magnet li"))
@@ -146,7 +146,7 @@ fn type_times(tab: BrowserTab, id: Str, times: Str) {
 test "an artist sees their own sketches first, with each verdict, count and reason" with test_tabs {
   play(() => {
     id = closed_round().id
-    tab = signed_in("bo").open_tab("/rounds/{id}")
+    tab = round_tab(signed_in("bo"), id)
     expect tab.texts(css(".outcome h3"))
       == ["No. 4, Guard", "No. 7, Thief", "No. 8, Healer", "No. 1, Healer", "No. 2, Mage"]
     expect tab.texts(css(".verdict"))
@@ -163,18 +163,18 @@ test "an artist sees their own sketches first, with each verdict, count and reas
 
 test "a guesser sees their own score, unless they didn't finish" with test_tabs {
   play(() => {
-    address = "/rounds/{closed_round().id}"
-    tab = signed_in("ed").open_tab(address)
+    id = closed_round().id
+    tab = round_tab(signed_in("ed"), id)
     expect tab.is_visible("You read 3 of 5 as their artists meant them.")
     expect tab.texts(css("#sketch-7 .own-guess")) == ["You said Merchant."]
-    expect signed_in("gus").open_tab(address).has_text(css(".own-score"), "weren't counted")
+    expect round_tab(signed_in("gus"), id).has_text(css(".own-score"), "weren't counted")
   })
 }
 
 test "anyone downloads the table, and an art director starts the next pass from it" with test_tabs {
   play(() => {
     Scene { id, director, ann } = closed_round()
-    tab = ann.open_tab("/rounds/{id}")
+    tab = round_tab(ann, id)
     expect not tab.is_visible("Set up the next pass")
     tab.click("Download CSV")
     file = tab.downloads()[0]
@@ -184,7 +184,7 @@ test "anyone downloads the table, and an art director starts the next pass from 
     expect lines[0] == "Number,Artist,Meant as,Guard,Healer,Mage,Merchant,Thief"
     expect lines[4] == "7,bo,Thief,0,0,2,1,1"
 
-    office = director.open_tab("/rounds/{id}")
+    office = round_tab(director, id)
     office.click("Set up the next pass")
     expect office.value("Mix-ups each way") == "2"
     office.type("Title", "Village again")
@@ -206,7 +206,7 @@ fn printed(roles: RoleList) -> BrowserTab {
   _ = (pin(ann, id, 1, roles[0]), pin(ann, id, 2, roles[1]))
   play_out(director, id, [sheet("cy", [roles[1], roles[0]])])
 
-  tab = ann.open_tab("/rounds/{id}")
+  tab = round_tab(ann, id)
   tab.resize(paper_width, 1_000)
   tab.set_printing(true)
   tab
@@ -243,7 +243,7 @@ fn printout(tab: BrowserTab) -> Text {
   tab.texts(css("body")).join("").replace(tab.texts(css(".shell > header")).join(""), "")
 }
 
-fn printout_for(name: Str, id: Str) -> Text { printout(signed_in(name).open_tab("/rounds/{id}")) }
+fn printout_for(name: Str, id: Str) -> Text { printout(round_tab(signed_in(name), id)) }
 
 test "a printout doesn't show who wrote a reason" with test_tabs {
   play(() => {
@@ -254,7 +254,7 @@ test "a printout doesn't show who wrote a reason" with test_tabs {
     for name in ["ed", "flo"] { answer(on_team(name, "QA"), id, ["Healer", "Mage"]) }
     close_guessing(director, id)
 
-    expect di.open_tab("/rounds/{id}").is_visible("You said Thief.")
+    expect round_tab(di, id).is_visible("You said Thief.")
     paper = printout_for("di", id)
     expect paper.contains("Thief 1 of 3 Looks amateurish")
     expect not paper.contains("You said") and paper == printout_for("ed", id)
@@ -280,12 +280,12 @@ test "whatever someone guessed, they print the same results as someone who didn'
     }
 
     move_to(director, "cy", "Art")
-    typing = signed_in("di").open_tab("/rounds/{id}")
+    typing = round_tab(signed_in("di"), id)
     typing.type("Why, for number 1", "Looks amateurish")
     close_guessing(director, id)
     expect becomes_true(15s, () => typing.has_text(css("body"), "You had typed"))
 
-    bystanders = printout(joined("gus").open_tab("/rounds/{id}"))
+    bystanders = printout(round_tab(joined("gus"), id))
     expect bystanders.contains("Sketch by sketch")
     expect printout(typing) == bystanders
     for name in guessers { expect printout_for(name, id) == bystanders }

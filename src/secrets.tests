@@ -18,7 +18,10 @@ import ./results
 import ./rounds
 import ./rows { Number, RoleName, Setup }
 import ./sketches { Pin }
-import ./studio { Scene, answer, close_guessing, new_round, on_team, open_guessing, open_round, pin, redrawing, village }
+import ./studio {
+  Scene, answer, close_guessing, new_round, on_team, open_guessing, open_round, pin, redrawing,
+  village,
+}
 import ./two_passes { Passes, pair_by_two_artists }
 
 with scenarios

@@ -4,7 +4,7 @@ import ./account { joined }
 import ./directing
 import ./main { play }
 import ./rows { Setup }
-import ./studio { new_round, on_team, pin, play_out, refusal, village }
+import ./studio { clues_field, new_round, on_team, pin, play_out, refusal, round_tab, village }
 
 with scenarios
 
@@ -81,7 +81,7 @@ test "an artist pins a sketch under the first free number, edits it and takes it
   play(() => {
     ((_, id), ann, bo) = (new_round(), on_team("ann", "Art"), on_team("bo", "Art"))
     _ = (pin(bo, id, 1, "Mage"), pin(bo, id, 3, "Thief"))
-    tab = ann.open_tab("/rounds/{id}")
+    tab = round_tab(ann, id)
     tab.click("Pin a sketch")
     expect tab.value("Number") == "2"
     tab.type("Meant to suggest", "Healer")
@@ -107,16 +107,16 @@ test "clues that are edited by themselves are saved, and shown to everyone after
     ((director, id), ann) = (new_round(), on_team("ann", "Art"))
     _ = pin(ann, id, 1, "Healer", clues: "Satchel")
     _ = pin(ann, id, 2, "Mage")
-    tab = ann.open_tab("/rounds/{id}")
+    tab = round_tab(ann, id)
     tab.click("Edit number 1")
-    tab.type("What should give it away", "Herbs and bandages")
+    tab.type(clues_field, "Herbs and bandages")
     tab.click("Save")
     tab.reload()
     tab.click("Edit number 1")
-    expect tab.value("What should give it away") == "Herbs and bandages"
+    expect tab.value(clues_field) == "Herbs and bandages"
 
     play_out(director, id, [])
-    expect joined("cy").open_tab("/rounds/{id}").texts(css("#sketch-1 h3, #sketch-1 .clues"))
+    expect round_tab(joined("cy"), id).texts(css("#sketch-1 h3, #sketch-1 .clues"))
       == ["No. 1, Healer", "Intended clues: Herbs and bandages"]
   })
 }
@@ -124,7 +124,7 @@ test "clues that are edited by themselves are saved, and shown to everyone after
 test "an artist whose number was taken meanwhile is told, and chooses another" with test_tabs {
   play(() => {
     (_, id) = new_round()
-    tab = on_team("ann", "Art").open_tab("/rounds/{id}")
+    tab = round_tab(on_team("ann", "Art"), id)
     expect tab.is_visible("Nothing is pinned yet.")
     tab.click("Pin a sketch")
     tab.type("Meant to suggest", "Healer")
@@ -141,7 +141,7 @@ test "an artist whose number was taken meanwhile is told, and chooses another" w
 test "a sketch is pinned once, whatever the network does" with test_tabs {
   play(() => {
     (_, id) = new_round()
-    tab = on_team("ann", "Art").open_tab("/rounds/{id}")
+    tab = round_tab(on_team("ann", "Art"), id)
     tab.click("Pin a sketch")
     tab.type("Meant to suggest", "Healer")
     tab.set_network(each(:lost_request(1), :lost_reply(1), :repeat(5s)))

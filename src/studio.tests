@@ -1,6 +1,7 @@
 // What the scenes share. Each step takes whoever does it first, and works on any round. One that's
 // named like `opening` only makes the call, for a test to race it or to see it refused.
 import calls { Edit, ExportCall, Seen }
+import test_tabs { BrowserTab, css }
 import server/scenarios { TestClient }
 import ./account { joined, signed_in }
 import ./directing { Stakes }
@@ -146,6 +147,20 @@ pub fn play_out(director: TestClient, round_id: Str, sheets: [Sheet]) {
 
 pub fn results_for(person: TestClient, round_id: Str) -> Results {
   person.send(Server.results.of(round_id)) else panic("the round is closed")
+}
+
+// ## The page
+
+pub fn round_tab(person: TestClient, round_id: Str) -> BrowserTab {
+  person.open_tab("/rounds/{round_id}")
+}
+
+// These two are for the form that pins or edits a sketch.
+pub const clues_field = "What should give it away"
+
+pub fn choose_original(tab: BrowserTab, label: Str) {
+  tab.click(css("#original"))
+  tab.click(css("[role=option]", text: label))
 }
 
 // ## Rounds to start from. Those with a next pass are in two_passes.tests.

@@ -7,7 +7,10 @@ import ./directing { Progress }
 import ./guessing
 import ./main { play }
 import ./results
-import ./studio { Scene, answer, close_guessing, move_to, new_round, on_team, open_guessing, pin, results_for, set_disabled }
+import ./studio {
+  Scene, answer, close_guessing, move_to, new_round, on_team, open_guessing, pin, results_for,
+  round_tab, set_disabled,
+}
 
 with scenarios
 
@@ -136,7 +139,7 @@ test "moving an artist sets aside the team that they join" {
 test "the art director's panel follows each change to a team or an account" with test_tabs {
   play(() => {
     Scene { id, director, .. } = answered_round()
-    tab = director.open_tab("/rounds/{id}")
+    tab = round_tab(director, id)
     why = "set aside, for being on an artist's team or disabled."
     set_disabled(director, "ed", true)
     expect becomes_true(
@@ -167,7 +170,7 @@ test "the results say how many were set aside, and have nothing of their answers
     set_disabled(director, "ed", true)
     close_guessing(director, id)
 
-    tab = signed_in("cy").open_tab("/rounds/{id}")
+    tab = round_tab(signed_in("cy"), id)
     expect tab.texts(css(".stats dd"))
       == ["0%", "0 of 4 guesses", "2", "1 more didn't finish", "2 set aside", "1", "0"]
     expect tab.texts(css(".verdict")) == ["Misread", "Misread"]
@@ -191,7 +194,7 @@ test "someone who was set aside is told so in place of a score, and can't print 
     for name in ["bo", "flo"] { move_to(director, name, "Characters") }
     close_guessing(director, id)
 
-    tab = signed_in(each("bo", "flo")).open_tab("/rounds/{id}")
+    tab = round_tab(signed_in(each("bo", "flo")), id)
     expect tab.texts(css(".own-score"))[0].starts_with("Your answers were set aside")
     expect tab.is_visible("You said Healer.")
     tab.set_printing(true)
@@ -204,7 +207,7 @@ test "a round in which everyone was set aside says so" with test_tabs {
     Scene { id, director, .. } = answered_round()
     for name in ["bo", "cy", "di", "ed"] { set_disabled(director, name, true) }
     close_guessing(director, id)
-    expect director.open_tab("/rounds/{id}").texts(css("p.alert")) == [
+    expect round_tab(director, id).texts(css("p.alert")) == [
       "4 people were set aside, and nobody else chose a role for every number, so there's nothing to count.",
     ]
   })

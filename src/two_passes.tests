@@ -5,7 +5,10 @@ import ../share/picture_metadata { plain_png }
 import ./account { signed_in }
 import ./pictures { upload }
 import ./rows { RoleList, Setup, Thresholds, Title }
-import ./studio { answer, close_guessing, new_round, next_pass, on_team, open_guessing, pin, play_out, redrawing, sheet }
+import ./studio {
+  answer, close_guessing, new_round, next_pass, on_team, open_guessing, pin, play_out, redrawing,
+  sheet,
+}
 
 pub data Passes { first: Text, second: Text, director: TestClient, ann: TestClient, bo: TestClient }
 
