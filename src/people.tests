@@ -1,4 +1,4 @@
-import test_tabs { open_tab }
+import test_tabs { css, open_tab }
 import server/scenarios { TestClient, anonymous, checkpoint }
 import ./account { mailed_code, signed_in }
 import ./main { play }
@@ -40,6 +40,25 @@ test "an admin invites an art director, demotes them, and disables them" with sc
     office.click("Change ann@example.com")
     office.click("Disable")
     expect ann.send(Server.people.list()) fails e and e.kind is :signed_out
+  })
+}
+
+test "a withdrawn invitation's link is refused, and its address can be invited again"
+    with scenarios, test_tabs {
+  play(() => {
+    (admin, since) = (signed_in("admin"), checkpoint())
+    admin.send(Server.people.invite("Nat", "nat@example.com", :member))
+    (code, office) = (mailed_code("Nat", since), admin.open_tab("/people"))
+    expect office.is_visible(css("tr", text: "Nat nat@example.com Member Invited"))
+    office.click("Change nat@example.com")
+    office.click("Withdraw invitation")
+    expect office.texts(css("tbody tr > :first-child")) == ["Admin"]
+
+    nats = open_tab("/reset#{code}", browser: "Nat's")
+    nats.type("Password", "a-password")
+    nats.click("Set password")
+    expect nats.is_visible("This link has been used or has expired.")
+    expect invited("nat").0.send(Server.account.me()).name == "nat"
   })
 }
 

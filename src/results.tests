@@ -1,4 +1,5 @@
-import calls
+import calls { Edit }
+import csv
 import random
 import test_tabs { BrowserTab, css }
 import server/scenarios { becomes_true, kill, start }
@@ -6,10 +7,10 @@ import ../share/limits { max_roles }
 import ./account { joined, signed_in }
 import ./guessing
 import ./main { play }
-import ./rows { RoleList, RoleName }
+import ./rows { RoleList, RoleName, UserName }
 import ./studio {
   Scene, answer, choosing, close_guessing, closed_round, move_to, new_round, on_team, open_round,
-  pin, play_out, results_for, round_tab, sheet, village,
+  pin, play_out, results_for, round_tab, set_times, sheet, village,
 }
 
 with scenarios
@@ -70,7 +71,8 @@ test "a guess counts once, even if the server crashes or its disk fails" {
 
 // Gives each row of the table as one line.
 fn table_of(tab: BrowserTab) -> List<Text> {
-  tab.texts(css("tr.counts > *, tr.totals > *")).chunks(7).map(cells => cells.join(" | "))
+  columns = tab.count(css(".matrix thead th"))
+  tab.texts(css("tr.counts > *, tr.totals > *")).chunks(columns).map(cells => cells.join(" | "))
 }
 
 test "the table shows intended roles against guesses, and marks the pair and the magnet"
@@ -143,6 +145,48 @@ fn type_times(tab: BrowserTab, id: Str, times: Str) {
   tab.click("Save")
 }
 
+// Shows a closed round in which everyone swapped 3 and 4, and only some swapped 1 and 2.
+fn two_pairs_tab() -> BrowserTab {
+  (director, id) = new_round(Setup { ..village(), roles: ["Guard", "Healer", "Mage", "Thief"] })
+  ann = on_team("ann", "Art")
+  set_times(director, id, 1)
+  _ = (pin(ann, id, 1, "Healer"), pin(ann, id, 2, "Mage"))
+  _ = (pin(ann, id, 3, "Guard"), pin(ann, id, 4, "Thief"))
+  play_out(director, id, [
+    sheet("Di", ["Mage", "Healer", "Thief", "Guard"]),
+    sheet("Ed", ["Healer", "Healer", "Thief", "Guard"]),
+    sheet("Flo", ["Healer", "Mage", "Thief", "Guard"]),
+  ])
+
+  round_tab(ann, id)
+}
+
+test "the pair that was confused most often comes first" with test_tabs {
+  play(() => {
+    expect two_pairs_tab().texts(css(".pair h3, .pair p")).chunks(2).map(it => it.join(": ")) == [
+      "No. 3, Guard: Taken for Thief by 3 of 3",
+      "No. 4, Thief: Taken for Guard by 3 of 3",
+      "No. 1, Healer: Taken for Mage by 1 of 3",
+      "No. 2, Mage: Taken for Healer by 2 of 3",
+    ]
+  })
+}
+
+test "the table sorts both ways by who was read right, and its totals stay last" with test_tabs {
+  play(() => {
+    tab = two_pairs_tab()
+    guard = "Guard No. 3 | 0 | 0 | 0 | 3 | 0%"
+    thief = "Thief No. 4 | 3 | 0 | 0 | 0 | 0%"
+    mage = "Mage No. 2 | 0 | 2 | 1 | 0 | 33%"
+    healer = "Healer No. 1 | 0 | 2 | 1 | 0 | 67%"
+    totals = "Wrong guesses | 3 | 2 | 1 | 3 | "
+    tab.click("Right")
+    expect table_of(tab) == [guard, thief, mage, healer, totals]
+    tab.click("Right")
+    expect table_of(tab) == [healer, mage, guard, thief, totals]
+  })
+}
+
 test "an artist sees their own sketches first, with each verdict, count and reason" with test_tabs {
   play(() => {
     id = closed_round().id
@@ -190,6 +234,25 @@ test "anyone downloads the table, and an art director starts the next pass from 
     office.type("Title", "Village again")
     office.click("Create round")
     expect office.texts(css(".roles li")) == ["Guard", "Healer", "Mage", "Merchant", "Thief"]
+  })
+}
+
+test "the download keeps a name in one cell, and a role from being a formula" with test_tabs {
+  play(() => {
+    (director, id) = new_round(Setup { ..village(), roles: ["=Mage", "Éclaireur", "Healer"] })
+    jo = on_team("jo", "Art")
+    name: UserName = `Jo "JJ", Lee`
+    _ = jo.send(Server.account.rename(Edit.of("jo", name)))
+    _ = (pin(jo, id, 1, "Healer"), pin(jo, id, 2, "=Mage"))
+    play_out(director, id, [sheet("di", ["Éclaireur", "=Mage"])])
+
+    tab = round_tab(jo, id)
+    tab.click("Download CSV")
+    expect csv.rows(tab.downloads()[0].body.utf8_lossy(), ',') == [
+      ["Number", "Artist", "Meant as", "'=Mage", "Healer", "Éclaireur"],
+      ["1", name, "Healer", "0", "0", "1"],
+      ["2", name, "'=Mage", "1", "0", "0"],
+    ]
   })
 }
 

@@ -3,7 +3,7 @@ import test_tabs { css }
 import server/scenarios
 import ./account { joined, signed_in }
 import ./main { play }
-import ./studio { choosing, moving, new_round, on_team, open_guessing, pin, refusal }
+import ./studio { choosing, move_to, moving, new_round, on_team, open_guessing, pin, refusal }
 
 with scenarios
 
@@ -44,6 +44,19 @@ test "a member can't change their team, but an art director can" with test_tabs 
     tab.click("Save")
     expect ann.send(Server.account.me()).team == "Audio"
     expect tab.is_visible(css("td", text: "Audio"))
+  })
+}
+
+test "a team is only respelled once all its members have moved away and back" {
+  play(() => {
+    (director, lu, mo) = (signed_in("admin"), on_team("Lu", "Sound"), on_team("Mo", "Sound"))
+    move_to(director, "Lu", "SOUND")
+    expect lu.send(Server.account.me()).team == "Sound"
+
+    for name in ["Lu", "Mo"] { move_to(director, name, "Other") }
+    move_to(director, "Lu", "SOUND")
+    move_to(director, "Mo", "sound")
+    for person in [lu, mo] { expect person.send(Server.account.me()).team == "SOUND" }
   })
 }
 
