@@ -3,10 +3,9 @@
 comparison and the artist's own page have to match a plain recount, written from NOTES.md. So
 does the artist's list of what's left to redraw, while each later pass is being pinned."""
 import random
-from concurrent.futures import ThreadPoolExecutor
 from fractions import Fraction
 
-from studio import PASSWORD, Person, join, start_server, wait_for_log
+from studio import Server, admin, join, new_round, pin_all, play_out
 
 ROLES = [f"Role {letter}" for letter in "ABCDEFGHIJKLMNOPQRSTUVWX"]
 NUMBERS = range(1, 100)
@@ -24,22 +23,11 @@ class Pass:
         self.sheets = {who: {n: random.choice(IN_USE) for n in NUMBERS} for who in guessers}
 
     def play(self, director, artist):
-        setup = {"title": "A pass", "roles": ROLES, "thresholds": {"times": self.times}}
-        follows = self.earlier and self.earlier.id
-        self.id = director.call("directing/create", follows=follows, setup=setup)
-        intents = {n: {"role": self.intended[n], "redraw_of": self.originals.get(n)} for n in NUMBERS}
-        pins = [artist.call("sketches/pin", round_id=self.id, number=n, intent=intents[n]) for n in NUMBERS]
+        self.id = new_round(director, ROLES, self.earlier and self.earlier.id, times=self.times)
+        pins = pin_all(artist, self.id, self.intended, self.originals)
         if self.earlier:
             check_to_redraw(artist.call("reminders/mine", round_id=self.id), self)
-        director.call("directing/open", id=self.id, wall=pins)
-
-        def answer(guesser):
-            for pin in pins:
-                guesser.call("guessing/choose", pin=pin, role=self.sheets[guesser][pin["number"]])
-
-        with ThreadPoolExecutor(len(self.sheets)) as pool:
-            list(pool.map(answer, self.sheets))
-        director.call("directing/close", id=self.id)
+        play_out(director, self.id, pins, self.sheets)
 
     def given(self, number, role):
         return sum(sheet[number] == role for sheet in self.sheets.values())
@@ -128,11 +116,8 @@ def check_portfolio(works, passes):
 
 def main():
     random.seed(1)
-    server = start_server()
-    try:
-        wait_for_log(r"ready \d+")
-        director, artist = Person(), join("artist", "Art")
-        director.call("account/sign_in", email="admin@example.com", password=PASSWORD)
+    with Server() as server:
+        director, artist = admin(), join("artist", "Art")
         guessers = [join(f"guesser{i}", "Audio") for i in range(8)]
         first = Pass(None, guessers[:6], times=1)
         second = Pass(first, guessers[3:], times=2)
@@ -140,16 +125,10 @@ def main():
         for each in passes:
             each.play(director, artist)
 
-        server.kill()
-        server.wait()
-        server = start_server()
-        wait_for_log(r"ready \d+")
+        server.kill_and_restart()
         for each in passes[1:]:
             check_comparison(director.call("passes/compare", round_id=each.id), each)
         check_portfolio(artist.call("portfolio/mine"), passes)
-    finally:
-        server.kill()
-        server.wait()
 
 
 if __name__ == "__main__":

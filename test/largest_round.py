@@ -5,9 +5,8 @@ import random
 import struct
 import zlib
 from collections import Counter
-from concurrent.futures import ThreadPoolExecutor
 
-from studio import PASSWORD, Person, join, start_server, wait_for_log
+from studio import Server, admin, join, new_round, pin_all, play_out
 
 ROLES = [f"Role {letter}" for letter in "ABCDEFGHIJKLMNOPQRSTUVWX"]
 NUMBERS = range(1, 100)
@@ -24,28 +23,12 @@ def noisy_png(side):
 
 
 def play_round(intended, sheets, picture):
-    director = Person()
-    director.call("account/sign_in", email="admin@example.com", password=PASSWORD)
-    thresholds = {"times": TIMES, "magnet_roles": MAGNET_ROLES}
-    setup = {"title": "Everyone", "roles": ROLES, "thresholds": thresholds}
-    round_id = director.call("directing/create", setup=setup)
-
-    artist = join("artist", "Art")
-    pins = [
-        artist.call("sketches/pin", round_id=round_id, number=number, intent={"role": role})
-        for number, role in intended.items()
-    ]
+    director, artist = admin(), join("artist", "Art")
+    round_id = new_round(director, ROLES, times=TIMES, magnet_roles=MAGNET_ROLES)
+    pins = pin_all(artist, round_id, intended)
     artist.upload(pins[0], picture)
-    director.call("directing/open", id=round_id, wall=pins)
-
-    def answer(guesser, sheet):
-        for pin in pins:
-            guesser.call("guessing/choose", pin=pin, role=sheet[pin["number"]])
-
     guessers = [join(f"guesser{i}", "Audio") for i in range(len(sheets))]
-    with ThreadPoolExecutor(len(sheets)) as pool:
-        list(pool.map(answer, guessers, sheets))
-    director.call("directing/close", id=round_id)
+    play_out(director, round_id, pins, dict(zip(guessers, sheets)))
     return director, round_id
 
 
@@ -79,22 +62,14 @@ def main():
     sheets = [{number: random.choice(ROLES) for number in NUMBERS} for _ in range(GUESSERS)]
     picture = noisy_png(3_150)
 
-    server = start_server()
-    try:
-        wait_for_log(r"ready \d+")
+    with Server() as server:
         director, round_id = play_round(intended, sheets, picture)
-        server.kill()
-        server.wait()
-        server = start_server()
-        wait_for_log(r"ready \d+")
+        server.kill_and_restart()
 
         results = director.call("results/of", round_id=round_id)
         check(results, intended, sheets)
         picture_id = results["outcomes"][0]["card"]["picture_id"]
         assert director.request("GET", f"/pictures/{round_id}/{picture_id}") == picture
-    finally:
-        server.kill()
-        server.wait()
 
 
 if __name__ == "__main__":

@@ -9,7 +9,7 @@ from contextlib import closing
 
 from chromium import Tab
 from pictures import DAMAGED, GRAY, RGB, png
-from studio import admin, join, new_round, start_server, wait_for_log
+from studio import Server, admin, join, new_round
 
 WITHDRAWN = "This page changed before you could answer"
 
@@ -171,9 +171,7 @@ def check_any_steps_at_any_speed(wall):
 
 
 def main():
-    server = start_server()
-    try:
-        wait_for_log(r"ready \d+")
+    with Server():
         director, ann = admin(), join("ann", "Art")
 
         def run(check, *arguments):
@@ -190,9 +188,6 @@ def main():
             ]
         for check in checks:
             check.result()
-    finally:
-        server.kill()
-        server.wait()
 
 
 if __name__ == "__main__":

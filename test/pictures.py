@@ -5,9 +5,10 @@ import base64
 import random
 import struct
 import zlib
+from contextlib import closing
 
 from chromium import Tab
-from studio import admin, join, new_round, start_server, wait_for_log
+from studio import Server, admin, join, new_round
 
 PNG_SIGNATURE = b"\x89PNG\r\n\x1a\n"
 GRAY, RGB, PALETTE, GRAY_ALPHA, RGBA = 0, 2, 3, 4, 6
@@ -234,9 +235,7 @@ def check_untidy_jpegs_look_the_same(wall):
 
 def main():
     random.seed(1)
-    server, tab = start_server(), Tab()
-    try:
-        wait_for_log(r"ready \d+")
+    with Server(), closing(Tab()) as tab:
         wall = Wall(tab)
         check_small_pngs_look_the_same(wall)
         check_an_erased_label_is_blank(wall)
@@ -244,10 +243,6 @@ def main():
         check_a_png_that_swells_is_accepted(wall)
         check_what_is_accepted_shows_in_full(wall)
         check_untidy_jpegs_look_the_same(wall)
-    finally:
-        server.kill()
-        server.wait()
-        tab.close()
 
 
 if __name__ == "__main__":

@@ -5,7 +5,7 @@ import random
 from contextlib import closing
 
 from chromium import Tab
-from studio import admin, join, new_round, start_server, wait_for_log
+from studio import Server, admin, join, new_round, pin_all, play_out
 
 # Gives each count that can be read like that as [role, heading, count], and null for any other.
 # Of the largest table it reads every seventh, which still takes in each row and each column.
@@ -45,16 +45,9 @@ class Studio:
         self.guessers = [join(name, "QA") for name in ["di", "ed", "flo"]]
 
     def show_closed_round(self, roles, intended, guess=lambda role: role):
-        id = new_round(self.director, roles)
-        pins = [
-            self.artist.call("sketches/pin", round_id=id, number=number, intent={"role": role})
-            for number, role in enumerate(intended, 1)
-        ]
-        self.director.call("directing/open", id=id, wall=pins)
-        for guesser in self.guessers:
-            for pin, role in zip(pins, intended):
-                guesser.call("guessing/choose", pin=pin, role=guess(role))
-        self.director.call("directing/close", id=id)
+        id, by_number = new_round(self.director, roles), dict(enumerate(intended, 1))
+        sheets = {who: {n: guess(role) for n, role in by_number.items()} for who in self.guessers}
+        play_out(self.director, id, pin_all(self.artist, id, by_number), sheets)
         self.tab.visit(self.artist, f"/rounds/{id}")
         self.tab.wait_until(lambda: self.tab.run("() => location.href").endswith(id))
         self.tab.wait_until(lambda: self.tab.run("() => document.readyState") == "complete")
@@ -109,17 +102,11 @@ def check_any_round(studio):
 
 
 def main():
-    server = start_server()
-    try:
-        wait_for_log(r"ready \d+")
-        with closing(Tab()) as tab:
-            studio = Studio(tab)
-            check_sixteen_healers(studio)
-            check_a_wall_of_captains(studio)
-            check_any_round(studio)
-    finally:
-        server.kill()
-        server.wait()
+    with Server(), closing(Tab()) as tab:
+        studio = Studio(tab)
+        check_sixteen_healers(studio)
+        check_a_wall_of_captains(studio)
+        check_any_round(studio)
 
 
 if __name__ == "__main__":

@@ -1,10 +1,11 @@
-"""What the scripts share: the built server, and the people who call it."""
+"""What the scripts share: the built server, the people who call it, and the steps of a round."""
 import http.client
 import json
 import os
 import re
 import subprocess
 import time
+from concurrent.futures import ThreadPoolExecutor
 
 PASSWORD = "a-password"
 
@@ -18,12 +19,35 @@ def wait_for_log(pattern):
     raise TimeoutError(f"the server never logged {pattern}")
 
 
-def start_server():
-    settings = {"SMTP": "log", "ADMIN_EMAIL": "admin@example.com", "ADMIN_PASSWORD": PASSWORD}
-    with open("server.log", "w") as log:
-        return subprocess.Popen(
-            [os.environ["PROGRAM"]], env=os.environ | settings, stdout=log, stderr=log
-        )
+class Server:
+    """The built server, which is ready for calls throughout a `with` block."""
+
+    def __enter__(self):
+        self.start()
+        return self
+
+    def __exit__(self, *_):
+        self.kill()
+
+    def start(self):
+        settings = {"SMTP": "log", "ADMIN_EMAIL": "admin@example.com", "ADMIN_PASSWORD": PASSWORD}
+        with open("server.log", "w") as log:
+            self.process = subprocess.Popen(
+                [os.environ["PROGRAM"]], env=os.environ | settings, stdout=log, stderr=log
+            )
+        try:
+            wait_for_log(r"ready \d+")
+        except BaseException:
+            self.kill()
+            raise
+
+    def kill(self):
+        self.process.kill()
+        self.process.wait()
+
+    def kill_and_restart(self):
+        self.kill()
+        self.start()
 
 
 class Person:
@@ -66,6 +90,26 @@ def admin():
     return person
 
 
-def new_round(director, roles):
-    setup = {"title": "Village", "roles": roles, "thresholds": {}}
-    return director.call("directing/create", setup=setup)
+def new_round(director, roles, follows=None, **thresholds):
+    setup = {"title": "Village", "roles": roles, "thresholds": thresholds}
+    return director.call("directing/create", follows=follows, setup=setup)
+
+
+def pin_all(artist, round_id, intended, originals={}):
+    """`intended` has each sketch's role, and `originals` what each redraw is of, by number."""
+    intents = {n: {"role": role, "redraw_of": originals.get(n)} for n, role in intended.items()}
+    return [artist.call("sketches/pin", round_id=round_id, number=n, intent=intents[n]) for n in intents]
+
+
+def play_out(director, round_id, pins, sheets):
+    """Opens a round, has everyone answer at once, and closes it. `sheets` has each guesser's roles
+    by number."""
+
+    def answer(guesser):
+        for pin in pins:
+            guesser.call("guessing/choose", pin=pin, role=sheets[guesser][pin["number"]])
+
+    director.call("directing/open", id=round_id, wall=pins)
+    with ThreadPoolExecutor(len(sheets)) as pool:
+        list(pool.map(answer, sheets))
+    director.call("directing/close", id=round_id)
