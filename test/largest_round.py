@@ -2,24 +2,14 @@
 """Runs the largest round that's allowed through the built server: 99 sketches, 24 roles and a
 picture of nearly 10 MB. After a kill and a restart, its results have to match a plain recount."""
 import random
-import struct
-import zlib
 from collections import Counter
 
+from pngs import noisy_png
 from studio import Server, admin, join, new_round, pin_all, play_out
 
 ROLES = [f"Role {letter}" for letter in "ABCDEFGHIJKLMNOPQRSTUVWX"]
 NUMBERS = range(1, 100)
 GUESSERS, TIMES, MAGNET_ROLES = 8, 2, 3
-
-
-def noisy_png(side):
-    def chunk(name, body):
-        return struct.pack(">I", len(body)) + name + body + struct.pack(">I", zlib.crc32(name + body))
-
-    pixels = b"".join(b"\0" + random.randbytes(side) for _ in range(side))
-    header = chunk(b"IHDR", struct.pack(">IIBBBBB", side, side, 8, 0, 0, 0, 0))
-    return b"\x89PNG\r\n\x1a\n" + header + chunk(b"IDAT", zlib.compress(pixels, 0)) + chunk(b"IEND", b"")
 
 
 def play_round(intended, sheets, picture):
@@ -60,7 +50,7 @@ def main():
     random.seed(1)
     intended = {number: random.choice(ROLES) for number in NUMBERS}
     sheets = [{number: random.choice(ROLES) for number in NUMBERS} for _ in range(GUESSERS)]
-    picture = noisy_png(3_150)
+    picture = noisy_png(3_150, 3_150)
 
     with Server() as server:
         director, round_id = play_round(intended, sheets, picture)

@@ -7,15 +7,9 @@ import time
 from concurrent.futures import ThreadPoolExecutor
 from contextlib import closing
 
-from chromium import Tab
-from pictures import DAMAGED, GRAY, RGB, png
-from studio import Server, admin, join, new_round
-
-WITHDRAWN = "This page changed before you could answer"
-
-# A removal isn't in the list, but the page asks before it's closed while one is unanswered.
-IS_SENDING = """() => document.querySelector(".uploads li:not([data-stage=failed])") != null
-  || !window.dispatchEvent(new Event("beforeunload", { cancelable: true }))"""
+from pngs import GRAY, RGB, noisy_png, png
+from studio import Server, admin, join
+from wall import DAMAGED, Wall
 
 # Has a picture take as many milliseconds to read as its name says, as a large one would.
 READ_SLOWLY = """() => {
@@ -24,12 +18,6 @@ READ_SLOWLY = """() => {
     await new Promise(done => setTimeout(done, parseInt(file.name)))
     return read(file, ...options)
   }
-}"""
-
-CHOOSE_A_ROLE = """() => {
-  const field = document.querySelector("dialog select")
-  field.value = "Mage"
-  for (const name of ["input", "change"]) field.dispatchEvent(new Event(name, { bubbles: true }))
 }"""
 
 
@@ -47,73 +35,13 @@ def width_of(picture):
     return struct.unpack_from(">H", picture, picture.index(b"\xff\xc0\0\x11") + 7)[0]
 
 
-class Wall:
-    """A round whose sketches are numbered from 1, and which their artist has open in a tab."""
-
-    def __init__(self, director, artist, sketches):
-        self.id, self.artist, self.tab = new_round(director, ["Healer", "Mage"]), artist, Tab()
-        self.tab.visit(artist, f"/rounds/{self.id}")
-
-        # A sketch that the server had drawn would show before the page's script could take a file.
-        self.tab.wait_until(lambda: "Nothing is pinned yet." in self.tab.text())
-        self.pins = [
-            artist.call("sketches/pin", round_id=self.id, number=number, intent={"role": "Mage"})
-            for number in range(1, sketches + 1)
-        ]
-        self.tab.wait_until(lambda: self.tab.has(f".sketch:nth-child({sketches})"))
-
-    def close(self):
-        self.tab.close()
-
-    def slow_to(self, bits_a_second):
-        self.tab.send("Network.enable")
-        line = {"offline": False, "latency": 0, "downloadThroughput": -1}
-        self.tab.send("Network.emulateNetworkConditions", **line, uploadThroughput=bits_a_second / 8)
-
-    def give_first_picture(self, number, picture):
-        self.artist.upload(self.pins[number - 1], picture)
-        self.tab.wait_until(lambda: self.tab.has(f".sketch:nth-child({number}) img"))
-
-    def choose(self, number, name, picture):
-        self.tab.choose_file(f".sketch:nth-child({number}) input[type=file]", name, picture)
-
-    def pin(self, number, files):
-        """Pins a sketch through the form, without waiting for it to look at these files."""
-        self.tab.click("section > header .primary")
-        self.tab.wait_until(lambda: self.tab.has("dialog select"))
-        self.tab.run(CHOOSE_A_ROLE)
-        for name, picture in files:
-            self.tab.choose_file("dialog input[type=file]", name, picture)
-
-        # A press is turned down until the form has loaded.
-        self.tab.wait_until(lambda: not self.tab.click("dialog .primary"))
-        self.tab.wait_until(lambda: self.tab.has(f".sketch:nth-child({number})"))
-
-    def remove(self, number):
-        """Returns False if the page shows no picture to remove."""
-        if not self.tab.click(f"[aria-label='Remove the picture of number {number}']"):
-            return False
-
-        # The page withdraws its question, with a notice, if an earlier removal takes effect first.
-        self.tab.wait_until(lambda: self.tab.click("dialog .danger") or WITHDRAWN in self.tab.text())
-        self.tab.wait_until(lambda: not self.tab.has("dialog"))
-        if WITHDRAWN not in self.tab.text():
-            return True
-        self.tab.click("#notices button")
-        self.tab.wait_until(lambda: WITHDRAWN not in self.tab.text())
-        return False
-
-    def widths(self):
-        """Waits until the tab has finished sending, and gives what each sketch is served with."""
-        self.tab.wait_until(lambda: not self.tab.run(IS_SENDING))
-        cards = self.artist.call("sketches/wall", round_id=self.id)
-        return [
-            id and width_of(self.artist.request("GET", f"/pictures/{self.id}/{id}"))
-            for id in (card.get("picture_id") for card in cards)
-        ]
+def widths(wall):
+    """Waits until the tab has finished sending, and gives what each sketch is served with."""
+    wall.wait_until_sent()
+    return [id and width_of(wall.served(id)) for id in wall.picture_ids()]
 
 
-PHOTO = png(2_000, [random.randbytes(2_000) for _ in range(1_500)], GRAY)
+PHOTO = noisy_png(2_000, 1_500)
 WRONG = png(7_016, [random.randbytes(120).ljust(3 * 7_016) for _ in range(9_921)], RGB)
 WRONG_WIDTH = 1_415  # What's left of it within 2,000 pixels a side.
 RIGHT = plain(300, 400)
@@ -133,7 +61,7 @@ def check_on_a_slow_line(wall, last_step, width):
         assert wall.remove(1)
     else:
         wall.choose(1, "right.png", damaged(RIGHT) if last_step == "damage" else RIGHT)
-    assert (found := wall.widths()) == [width, 2_000, 30, 40], (last_step, found)
+    assert (found := widths(wall)) == [width, 2_000, 30, 40], (last_step, found)
     assert (DAMAGED in wall.tab.text()) == (last_step == "damage")
 
 
@@ -142,17 +70,17 @@ def check_a_quick_replacement(wall):
     wall.choose(1, "wrong.png", WRONG)
     time.sleep(0.3)
     wall.choose(1, "right.png", RIGHT)
-    assert (found := wall.widths()) == [300, None, None, None], found
+    assert (found := widths(wall)) == [300, None, None, None], found
 
 
 def check_any_steps_at_any_speed(wall):
     """Each time, this pins a sketch and then changes its picture and the last one's."""
-    draw, widths = random.Random(1), iter(range(10, 1_000))
+    draw, unused_widths = random.Random(1), iter(range(10, 1_000))
     wall.tab.run(READ_SLOWLY)
     wanted = [None] * len(wall.pins)
 
     def next_file(number):
-        width, name = next(widths), f"{draw.choice([0, 0, 100, 400])}.png"
+        width, name = next(unused_widths), f"{draw.choice([0, 0, 100, 400])}.png"
         if draw.random() < 0.3:
             return name, damaged(plain(width))
         wanted[number - 1] = width
@@ -167,15 +95,15 @@ def check_any_steps_at_any_speed(wall):
                 wanted[number - 1] = None
             else:
                 wall.choose(number, *next_file(number))
-        assert (found := wall.widths()) == wanted, (found, wanted)
+        assert (found := widths(wall)) == wanted, (found, wanted)
 
 
 def main():
     with Server():
-        director, ann = admin(), join("ann", "Art")
+        director, ann, cy = admin(), join("ann", "Art"), join("cy", "Audio")
 
         def run(check, *arguments):
-            with closing(Wall(director, ann, 4)) as wall:
+            with closing(Wall(director, ann, cy, 4)) as wall:
                 check(wall, *arguments)
 
         with ThreadPoolExecutor(5) as pool:

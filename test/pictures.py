@@ -4,15 +4,11 @@ served with how that browser shows the artist's own file."""
 import base64
 import random
 import struct
-import zlib
 from contextlib import closing
 
-from chromium import Tab
-from studio import Server, admin, join, new_round
-
-PNG_SIGNATURE = b"\x89PNG\r\n\x1a\n"
-GRAY, RGB, PALETTE, GRAY_ALPHA, RGBA = 0, 2, 3, 4, 6
-DAMAGED = "That isn't a PNG or a JPEG picture, or it's damaged."
+from pngs import GRAY, GRAY_ALPHA, PALETTE, PNG_SIGNATURE, RGB, chunk, noisy_png, png
+from studio import Server, admin, join
+from wall import Wall
 
 # Gives a picture's size, and its color and opacity on a wide-gamut screen at 8 by 8 points.
 # One that can't be loaded has no points.
@@ -43,56 +39,19 @@ DRAW_JPEG = """async () => {
 }"""
 
 
-class Wall:
-    """A round with one sketch, which its artist has open in the browser."""
-
-    def __init__(self, tab):
-        self.id = new_round(admin(), ["Healer", "Mage"])
-        self.tab, artist, self.guesser = tab, join("ann", "Art"), join("cy", "Audio")
-        tab.visit(artist, f"/rounds/{self.id}")
-
-        # A sketch that the server had drawn would show before the page's script could take a file.
-        artist.call("sketches/pin", round_id=self.id, number=1, intent={"role": "Mage"})
-
-    def picture_id(self):
-        return self.guesser.call("sketches/wall", round_id=self.id)[0].get("picture_id")
-
-    def send(self, picture, name="sketch.png"):
-        """Returns what a guesser is then served, or None if it's refused as damaged."""
-        tab = self.tab
-        tab.wait_until(lambda: tab.has(".sketch input[type=file]") and not tab.has(".uploads li"))
-        earlier = self.picture_id()
-        tab.choose_file(".sketch input[type=file]", name, picture)
-        tab.wait_until(lambda: self.picture_id() != earlier or DAMAGED in tab.text())
-        if DAMAGED not in tab.text():
-            return self.guesser.request("GET", f"/pictures/{self.id}/{self.picture_id()}")
-
-        assert self.picture_id() == earlier, "a refusal lost the earlier picture"
-        tab.run("() => document.querySelector('.uploads button').click()")
-        return None
-
-    def look_at(self, picture):
-        return self.tab.run(LOOK, base64.b64encode(picture).decode())
-
-    def check_looks_the_same(self, picture, served, what):
-        assert served, f"{what} is refused"
-        (width, height, wanted), (*size, shown) = self.look_at(picture), self.look_at(served)
-        longest = max(2_000, width, height)
-        fitted = [-(-side * 2_000 // longest) for side in (width, height)]
-        assert served[:2] == picture[:2], f"{what} changed its format"
-        assert size in ([width, height], fitted), f"{what} is {size}"
-        worst = max(abs(a - b) for a, b in zip(wanted, shown))
-        assert worst <= 3, f"{what} has a color that's off by {worst} in 255"
+def look_at(tab, picture):
+    return tab.run(LOOK, base64.b64encode(picture).decode())
 
 
-def chunk(name, body):
-    return struct.pack(">I", len(body)) + name + body + struct.pack(">I", zlib.crc32(name + body))
-
-
-def png(width, rows, color_type=RGBA, depth=8, chunks=b""):
-    header = chunk(b"IHDR", struct.pack(">IIBBBBB", width, len(rows), depth, color_type, 0, 0, 0))
-    pixels = chunk(b"IDAT", zlib.compress(b"".join(b"\0" + row for row in rows)))
-    return PNG_SIGNATURE + header + chunks + pixels + chunk(b"IEND", b"")
+def check_looks_the_same(tab, picture, served, what):
+    assert served, f"{what} is refused"
+    (width, height, wanted), (*size, shown) = look_at(tab, picture), look_at(tab, served)
+    longest = max(2_000, width, height)
+    fitted = [-(-side * 2_000 // longest) for side in (width, height)]
+    assert served[:2] == picture[:2], f"{what} changed its format"
+    assert size in ([width, height], fitted), f"{what} is {size}"
+    worst = max(abs(a - b) for a, b in zip(wanted, shown))
+    assert worst <= 3, f"{what} has a color that's off by {worst} in 255"
 
 
 def exif(orientation):
@@ -136,7 +95,7 @@ def check_erased_pixels_keep_nothing(wall):
         served = wall.send(one)
         assert one != other and wall.send(other) == served, f"{what} keeps what was erased"
         assert wall.send(other, "misnamed.jpg") == served, f"{what} depends on its name"
-        wall.check_looks_the_same(one, served, what)
+        check_looks_the_same(wall.tab, one, served, what)
 
         padding = bytes(1_000_000)  # This makes it large enough to be turned into a JPEG.
         assert wall.send(one + padding) == wall.send(other + padding), f"{what}, if it's large"
@@ -147,7 +106,7 @@ def check_an_erased_label_is_blank(wall):
     blank, labeled = ([black * 60] * 30 + [row] * 30 for row in (white * 60, (red + white) * 30))
     served = wall.send(png(60, labeled))
     assert served.startswith(PNG_SIGNATURE) and served == wall.send(png(60, blank))
-    assert wall.look_at(served) == [60, 60, [0, 0, 0, 255] * 32 + [0, 0, 0, 0] * 32]
+    assert look_at(wall.tab, served) == [60, 60, [0, 0, 0, 255] * 32 + [0, 0, 0, 0] * 32]
 
 
 def check_small_pngs_look_the_same(wall):
@@ -165,7 +124,7 @@ def check_small_pngs_look_the_same(wall):
 
     for what, chunks in ways.items():
         picture = png(64, rows, chunks=chunks)
-        wall.check_looks_the_same(picture, wall.send(picture), what)
+        check_looks_the_same(wall.tab, picture, wall.send(picture), what)
 
 
 def check_a_png_that_swells_is_accepted(wall):
@@ -192,7 +151,7 @@ def jpeg(parts):
 
 def damaged_pictures(tab):
     """Gives opaque pictures that have lost a part, or whose pixels are cut short or garbled."""
-    whole = png(64, [random.randbytes(64) for _ in range(32)], GRAY)
+    whole = noisy_png(64, 32)
     header, pixels, end = whole[8:33], whole[41:-16], whole[-12:]
     for chunks in [[], [header], [chunk(b"IDAT", pixels)]]:
         yield PNG_SIGNATURE + b"".join(chunks) + end
@@ -211,9 +170,9 @@ def check_what_is_accepted_shows_in_full(wall):
     for i, picture in enumerate(damaged_pictures(wall.tab)):
         padding = bytes(1_000_000 if i % 3 == 2 else 0)
         if served := wall.send(picture + padding):
-            opacity = wall.look_at(served)[2][3::4]
+            opacity = look_at(wall.tab, served)[2][3::4]
             assert opacity == [255] * 64, f"damaged picture {i} is saved, and can't be seen"
-            assert wall.look_at(picture)[2][3::4] == opacity, f"damaged picture {i} is painted over"
+            assert look_at(wall.tab, picture)[2][3::4] == opacity, f"damaged picture {i} is painted over"
 
 
 def check_untidy_jpegs_look_the_same(wall):
@@ -230,13 +189,12 @@ def check_untidy_jpegs_look_the_same(wall):
             for stray in [noise, padding, restart, empty_comment, false_start]:
                 picture = jpeg([*parts[:at], stray, *parts[at:]])
                 served = wall.send(picture, random.choice(["sketch.jpg", "misnamed.png"]))
-                wall.check_looks_the_same(picture, served, f"{stray.hex()} before segment {at}")
+                check_looks_the_same(wall.tab, picture, served, f"{stray.hex()} before segment {at}")
 
 
 def main():
     random.seed(1)
-    with Server(), closing(Tab()) as tab:
-        wall = Wall(tab)
+    with Server(), closing(Wall(admin(), join("ann", "Art"), join("cy", "Audio"), 1)) as wall:
         check_small_pngs_look_the_same(wall)
         check_an_erased_label_is_blank(wall)
         check_erased_pixels_keep_nothing(wall)
