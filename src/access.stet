@@ -3,8 +3,8 @@
 import calls
 import server/backend { User }
 import server/private_rows { Private }
+import ./account_roles { Role }
 import ./names
-import ./roles { Role }
 import ./rows { Guess, Intent, Mark, Round, Sketch, Stage }
 import ./state { State }
 

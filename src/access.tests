@@ -12,7 +12,7 @@ import ./pictures { upload }
 import ./rows { Remark }
 import ./studio { new_round, next_pass, on_team, open_guessing, opening, pin, play_out, village }
 import ./teams
-import ./sketches { Intent }
+import ./sketches { IntentAndMark }
 
 // This fails if a user can see or change what's another's, or use what's only for staff. It finds
 // each export by itself. What the whole studio is meant to share is listed here.
@@ -86,7 +86,8 @@ fn pin_and_guess(user: TestClient, director: TestClient, name: Str) {
   secret = Remark.of("{name}'s secret") else panic("that's short enough")
   user.send(Server.teams.choose("Art"))
   own = pin(user, new_round().1, 1, "Healer")
-  first_try = Edit.of(Intent { role: "Healer" }, Intent { role: "Healer", clues: secret })
+  first_try =
+    Edit.of(IntentAndMark { role: "Healer" }, IntentAndMark { role: "Healer", clues: secret })
   _ = user.send(Server.sketches.change_intent(own, first_try))
   user.send(upload(own, plain_png()))
 
@@ -104,9 +105,9 @@ fn redraw(user: TestClient, director: TestClient) {
   play_out(director, first, [])
 
   second = next_pass(director, first, village())
-  marked = Intent { role: "Healer", redraw_of: 1 }
+  marked = IntentAndMark { role: "Healer", redraw_of: 1 }
   own = user.send(Server.sketches.pin(second, 3, marked))
-  _ = user.send(Server.sketches.change_intent(own, Edit.of(marked, Intent {
+  _ = user.send(Server.sketches.change_intent(own, Edit.of(marked, IntentAndMark {
     ..marked,
     redraw_of: 2,
   })))

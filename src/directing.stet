@@ -3,8 +3,8 @@ import calls { Edit, Seen }
 import server/backend { Staff, Tx }
 import server/members { Members }
 import ./access
+import ./character_roles
 import ./names
-import ./role_list
 import ./rows { RoleList, Round, Setup, Stage }
 import ./sketches { Pin }
 import ./state { database, State }
@@ -89,7 +89,7 @@ fn check_new_roles(db: State, id: Str, round: Round, roles: RoleList) {
 }
 
 fn tidy(setup: Setup) -> Setup {
-  roles = role_list.tidy(setup.roles)
+  roles = character_roles.tidy(setup.roles)
     else fail calls.invalid("List at least two different roles.", field: "roles")
 
   Setup { ..setup, roles }
@@ -127,7 +127,7 @@ pub fn progress_in(db: State, accounts: Members, id: Str) -> Progress {
   so_far = if db.rounds.get(id)?.stage == :closed {
     turnout.of(db, id)
   } else {
-    turnout.without(db, id, turnout.to_set_aside(db, accounts, id))
+    turnout.with_set_aside(db, id, turnout.to_set_aside(db, accounts, id))
   }
 
   Progress {

@@ -3,7 +3,7 @@ import server/scenarios
 import ./account { joined, signed_in }
 import ./main { play }
 import ./rounds
-import ./sketches { Intent }
+import ./sketches { IntentAndMark }
 import ./studio { Scene, new_round, on_team, open_round, opening, pin, refusal, round_tab, village }
 
 with scenarios
@@ -155,10 +155,10 @@ test "a round isn't opened with a wall that the art director hasn't seen" {
 test "once guessing has begun, the wall and the roles are fixed, but not the thresholds" {
   play(() => {
     Scene { id, director, ann } = open_round()
-    (first, healer) = (ann.send(Server.sketches.wall(id))[0].pin, Intent { role: "Healer" })
+    (first, healer) = (ann.send(Server.sketches.wall(id))[0].pin, IntentAndMark { role: "Healer" })
     too_late = "Pinning is over, so this round's sketches can no longer change."
     expect refusal(ann, Server.sketches.pin(id, 3, healer)) == too_late
-    expect refusal(ann, Server.sketches.change_intent(first, Edit.of(healer, Intent {
+    expect refusal(ann, Server.sketches.change_intent(first, Edit.of(healer, IntentAndMark {
       role: "Mage",
     }))) == too_late
 

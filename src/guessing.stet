@@ -3,7 +3,7 @@ import calls
 import server/backend { Tx, User }
 import server/private_rows { Private }
 import ./access
-import ./role_list
+import ./character_roles
 import ./rows { Guess, Remark, RoleName }
 import ./sketches { Pin }
 import ./state { State }
@@ -37,7 +37,7 @@ export mutation choose(edit db: State, edit tx: Tx, pin: Pin, role: RoleName) {
 
   round = access.round_to_answer(db, tx.user_id, pin.round_id)
   _ = sketches.pinned(db, pin)
-  role_list.check_offered(round.setup.roles, role)
+  character_roles.check_offered(round.setup.roles, role)
   key = key_of(tx.user_id, pin)
   reason = access.guess(db, tx.user_id, key)?.reason else ""
   db.guesses.put(key, Private(tx.user_id, Guess { role, reason }))

@@ -2,7 +2,7 @@
 // each way that a reader would overlook, and don't use the code's own idea of "the same".
 import unicode
 import ./access
-import ./role_list
+import ./character_roles
 import ./rows { RoleName, Sketch, TeamName }
 import ./state { State }
 
@@ -82,12 +82,12 @@ test "an artist's teammates are just those whose team reads the same" (one: Typi
 
 test "a round never offers two roles that read the same" (one: Typing, other: Typing) {
   typed = Name.all.flat_map(name => [as_role(one.of(name)), as_role(other.of(name))])
-  expect role_list.tidy(typed)?.size == Name.all.size
+  expect character_roles.tidy(typed)?.size == Name.all.size
 }
 
 test "an accent, a digit or a space between two words makes another name" {
   typed: List<RoleName> = ["Decor", "Décor", "Art 1", "Art 2", "Red cap", "Redcap"]
-  expect role_list.tidy(typed)?.size == typed.size
+  expect character_roles.tidy(typed)?.size == typed.size
 }
 
 // The characters in each of these are one.
@@ -124,7 +124,7 @@ test "punctuation makes another team or role, unless it's a variant of the same 
       db.teams.put("bo", as_team(bos))
       is_same = anns_group == bos_group
       expect access.standing(db, "bo", "r") == if is_same { :teammate } else { :outsider }
-      expect role_list.tidy([as_role(anns), as_role(bos), "Mage"])?.size
+      expect character_roles.tidy([as_role(anns), as_role(bos), "Mage"])?.size
         == if is_same { 2 } else { 3 }
     }
   }

@@ -6,7 +6,7 @@ import ./directing { Stakes }
 import ./main { play }
 import ./rounds
 import ./rows { Times }
-import ./sketches { Intent }
+import ./sketches { IntentAndMark }
 import ./studio {
   Scene, answer, close_guessing, closed_round, delete_round, editing, move_to, new_round, next_pass,
   on_team, open_guessing, open_round, pin, redrawing, refusal, results_for, round_tab, set_disabled,
@@ -189,7 +189,7 @@ test "a mark changes no count, verdict or flag" {
   play(() => {
     passes = with_redraws()
     if each(false, true) {
-      _ = passes.bo.send(editing(passes.bo, passes.second, 6, Intent { role: "Mage" }))
+      _ = passes.bo.send(editing(passes.bo, passes.second, 6, IntentAndMark { role: "Mage" }))
     }
 
     answer_second(passes)
@@ -262,7 +262,7 @@ test "an open page follows both rounds' chosen numbers, and the earlier one's de
 test "a pair with just one sketch redrawn is listed once, as not retested" with test_tabs {
   play(() => {
     passes = with_redraws()
-    _ = passes.bo.send(editing(passes.bo, passes.second, 6, Intent { role: "Mage" }))
+    _ = passes.bo.send(editing(passes.bo, passes.second, 6, IntentAndMark { role: "Mage" }))
     answer_second(passes)
     close_guessing(passes.director, passes.second)
     tab = round_tab(signed_in("Di"), passes.second)
@@ -335,7 +335,7 @@ test "those columns are empty for a sketch that isn't a redraw, and not for one 
     with test_tabs {
   play(() => {
     passes = with_redraws()
-    _ = passes.bo.send(editing(passes.bo, passes.second, 6, Intent { role: "Mage" }))
+    _ = passes.bo.send(editing(passes.bo, passes.second, 6, IntentAndMark { role: "Mage" }))
     is_answered = each(true, false)
     if is_answered { answer_second(passes) } else { open_guessing(passes.director, passes.second) }
 

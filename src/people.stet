@@ -10,8 +10,7 @@ import server/members
 import server/password_reset
 import ./account
 import ./account_mail
-import ./roles
-import ./roles { Role }
+import ./account_roles { Role }
 import ./rows { TeamName, UserName }
 import ./state { database, State }
 
@@ -46,7 +45,7 @@ export query list(staff: Staff) -> List<Person> {
     name: account.name_of(database.state(), member.id),
     email: member.name,
     team: database.state().teams.get(member.id),
-    role: roles.with_rank(member.role),
+    role: account_roles.with_rank(member.role),
     is_invited: member.invited,
     is_disabled: member.disabled,
     may_change: member.role < staff.role
@@ -66,7 +65,7 @@ data Invitation { name: UserName, email: Text, role: Role }
 
 Invitation is backend.Change {
   fn save(self, staff: Staff, edit db: State, edit tx: Tx) {
-    if @role is not :member { roles.check_at_least(staff.role, :admin) }
+    if @role is not :member { account_roles.check_at_least(staff.role, :admin) }
     member = password_reset.invite(edit tx, @email, members.as_staff(staff), database)
     members.set_role(edit tx, member.id, @role.rank(), members.as_staff(staff), database)
     db.names.put(member.id, @name)
@@ -81,7 +80,7 @@ export mutation withdraw(staff: Staff, edit db: State, edit tx: Tx, id: Text) {
 }
 
 export mutation set_role(staff: Staff, edit _db: State, edit tx: Tx, id: Text, role: Role) {
-  roles.check_at_least(staff.role, :admin)
+  account_roles.check_at_least(staff.role, :admin)
   members.set_role(edit tx, id, role.rank(), members.as_staff(staff), database)
 }
 

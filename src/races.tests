@@ -14,7 +14,7 @@ import ./pictures { upload }
 import ./portfolio
 import ./rounds
 import ./rows { RoleName, TeamName }
-import ./sketches { Intent }
+import ./sketches { IntentAndMark }
 import ./studio {
   Scene, answer, choosing, close_guessing, editing, moving, new_round, next_pass, on_team,
   open_round, opening, pin, redrawing, refusal, results_for, set_disabled, village,
@@ -61,8 +61,10 @@ test "of four artists who want the same number at once, one gets it" (seed: sim.
     ((_, id), starts) = (new_round(), starts_for(seed))
     artists = ["ann", "bo", "cy", "di"].map(name => on_team(name, "Art"))
     roles = village().roles
-    answers =
-      starts.race(i => refusal(artists[i], Server.sketches.pin(id, 1, Intent { role: roles[i] })))
+    answers = starts.race(i => refusal(artists[i], Server.sketches.pin(id, 1, IntentAndMark {
+      role: roles[i],
+    })))
+
     expect answers.count(answer => answer == "") == 1
     expect answers.count(answer => answer == "Another sketch already has number 1.") == 3
 
@@ -71,7 +73,7 @@ test "of four artists who want the same number at once, one gets it" (seed: sim.
       if starts.are_apart() { expect is_winner == (starts.places[i] == 0) }
       [card] = artist.send(Server.sketches.wall(id)) else panic("there should be one sketch")
       expect card.is_mine == is_winner
-      expect card.intent == if is_winner { some(Intent { role: roles[i] }) } else { none }
+      expect card.intent == if is_winner { some(IntentAndMark { role: roles[i] }) } else { none }
     }
   })
 }
@@ -146,12 +148,12 @@ test "when changes to the wall race with opening, just those that weren't refuse
   play(() => {
     ((director, id), ann, starts) = (new_round(), on_team("ann", "Art"), starts_for(seed))
     (first, second) = (pin(ann, id, 1, "Healer"), pin(ann, id, 2, "Mage"))
-    to_thief = Edit.of(Intent { role: "Mage" }, Intent { role: "Thief" })
+    to_thief = Edit.of(IntentAndMark { role: "Mage" }, IntentAndMark { role: "Thief" })
     with_two = opening(director, id)
     refusals = starts.race(i => match i {
       0 => refusal(ann, upload(first, plain_png()))
       1 => refusal(ann, Server.sketches.change_intent(second, to_thief))
-      2 => refusal(ann, Server.sketches.pin(id, 3, Intent { role: "Guard" }))
+      2 => refusal(ann, Server.sketches.pin(id, 3, IntentAndMark { role: "Guard" }))
       else => refusal(director, with_two)
     })
 
@@ -185,7 +187,7 @@ test "when marks and a next pass race with deleting the earlier round, none of t
     close_guessing(director, id)
     second = next_pass(director, id, village())
     _ = pin(ann, second, 1, "Mage")
-    marking = editing(ann, second, 1, Intent { role: "Mage", redraw_of: 2 })
+    marking = editing(ann, second, 1, IntentAndMark { role: "Mage", redraw_of: 2 })
     deleting = Server.directing.delete(id, Seen.of(Stakes { stage: :closed, is_followed: true }))
     refusals = starts.race(i => match i {
       0 => refusal(ann, marking)

@@ -4,11 +4,11 @@ import server/backend { User }
 import ./access
 import ./names
 import ./rows { Number, RoleName, Round }
-import ./sketches { Card, Intent }
+import ./sketches { Card, IntentAndMark }
 import ./state { State }
 
 // `listed_as` is its role as the later round spells it, or none if that doesn't list it.
-pub data Original { card: Card, intent: Intent, listed_as: RoleName? }
+pub data Original { card: Card, intent: IntentAndMark, listed_as: RoleName? }
 
 // Gives the user's own sketches from the round that this one follows.
 export query originals(user: User, db: State, round_id: Text) -> List<Original> {

@@ -3,7 +3,7 @@ import server/scenarios { TestClient, becomes_true }
 import ./account { signed_in }
 import ./main { play }
 import ./rows { Remark }
-import ./sketches { Intent }
+import ./sketches { IntentAndMark }
 import ./studio {
   choose_original, close_guessing, clues_field, delete_round, editing, new_round, next_pass,
   on_team, open_guessing, pin, play_out, redrawing, refusal, round_tab,
@@ -27,10 +27,10 @@ test "an artist adds, changes and removes a mark, which nobody else is sent" {
     expect intents_for(ann, second) == ["5 Guard of 3", "7 Healer of 1", "8 Healer of 1"]
     expect intents_for(bo, second) == ["6 Mage of 2"] and intents_for(director, second) == []
 
-    _ = ann.send(editing(ann, second, 5, Intent { role: "Healer", redraw_of: 1 }))
-    _ = ann.send(editing(ann, second, 7, Intent { role: "Healer" }))
+    _ = ann.send(editing(ann, second, 5, IntentAndMark { role: "Healer", redraw_of: 1 }))
+    _ = ann.send(editing(ann, second, 7, IntentAndMark { role: "Healer" }))
     _ = pin(ann, second, 9, "Guard")
-    _ = ann.send(editing(ann, second, 9, Intent { role: "Guard", redraw_of: 3 }))
+    _ = ann.send(editing(ann, second, 9, IntentAndMark { role: "Guard", redraw_of: 3 }))
     expect intents_for(ann, second)
       == ["5 Healer of 1", "7 Healer", "8 Healer of 1", "9 Guard of 3"]
   })
@@ -46,7 +46,7 @@ test "a redraw of someone else's sketch, or as another role, is refused" {
 
     another_role = "A redraw of number 1 has to be meant as “Healer”, as that was."
     expect refusal(ann, redrawing(second, 9, "Mage", 1)) == another_role
-    expect refusal(ann, editing(ann, second, 7, Intent { role: "Mage", redraw_of: 1 }))
+    expect refusal(ann, editing(ann, second, 7, IntentAndMark { role: "Mage", redraw_of: 1 }))
       == another_role
     expect refusal(ann, redrawing(new_round().1, 9, "Healer", 1))
       == "This round doesn't follow another."
@@ -69,10 +69,10 @@ test "once guessing opens, no mark is added, changed or removed" {
     Passes { second, director, ann, .. } = with_redraws()
     _ = pin(ann, second, 9, "Healer")
     open_guessing(director, second)
-    edits: List<(Number, Intent)> = [
-      (9, Intent { role: "Healer", redraw_of: 1 }),
-      (7, Intent { role: "Guard", redraw_of: 3 }),
-      (7, Intent { role: "Healer" }),
+    edits: List<(Number, IntentAndMark)> = [
+      (9, IntentAndMark { role: "Healer", redraw_of: 1 }),
+      (7, IntentAndMark { role: "Guard", redraw_of: 3 }),
+      (7, IntentAndMark { role: "Healer" }),
     ]
     for (number, intent) in edits {
       expect refusal(ann, editing(ann, second, number, intent)).starts_with("Pinning is over")
@@ -215,7 +215,7 @@ test "a form that's open when the earlier round is deleted saves an ordinary ske
 // ## Clues that were filled in
 
 // Ann's originals are a healer with "Satchel" and a mage with "Staff". Her number 7 is as given.
-fn editing_tab(intent: Intent) -> BrowserTab {
+fn editing_tab(intent: IntentAndMark) -> BrowserTab {
   ((director, first), ann) = (new_round(), on_team("Ann", "Art"))
   _ = pin(ann, first, 1, "Healer", clues: "Satchel")
   _ = pin(ann, first, 2, "Mage", clues: "Staff")
@@ -244,17 +244,17 @@ test "a saved redraw's clues follow its original, unless they're the artist's ow
       ("Satchel", "Bigger satchel", "No. 2, Mage", "Mage, Bigger satchel"),
       ("Satchel", none, "Not a redraw", "Healer, Satchel"),
     )
-    tab = editing_tab(Intent { role: "Healer", clues: saved, redraw_of: 1 })
+    tab = editing_tab(IntentAndMark { role: "Healer", clues: saved, redraw_of: 1 })
     if typed is some(text) { tab.type(clues_field, text) }
     choose_original(tab, original)
     expect save(tab) == wanted
   })
 }
 
-table Mark | label: Str      | number: Number? | clues: Str {
-  unmarked | "Not a redraw"  | none            | ""
-  healer   | "No. 1, Healer" | 1               | "Satchel"
-  mage     | "No. 2, Mage"   | 2               | "Staff"
+table MarkChoice | label: Str      | number: Number? | clues: Str {
+  unmarked       | "Not a redraw"  | none            | ""
+  healer         | "No. 1, Healer" | 1               | "Satchel"
+  mage           | "No. 2, Mage"   | 2               | "Staff"
 }
 
 table Clues | text: Remark {
@@ -265,17 +265,17 @@ table Clues | text: Remark {
   mages     | "Staff"
 }
 
-type Step = choosing(Mark) | typing | clearing | saving
+type Step = choosing(MarkChoice) | typing | clearing | saving
 type Steps = List<Step> where it.size <= 8
 
 test "through any edits, only clues that are blank or were filled in give way to an original's" (
-  first_mark: Mark,
+  first_mark: MarkChoice,
   first_clues: Clues,
   steps: Steps,
 ) with test_tabs {
   set_time_limit(2m)
   play(() => {
-    tab = editing_tab(Intent {
+    tab = editing_tab(IntentAndMark {
       role: if first_mark is :mage { "Mage" } else { "Healer" },
       clues: first_clues.text,
       redraw_of: first_mark.number,

@@ -1,23 +1,27 @@
 // What an artist has left to redraw while the next pass is being pinned. It's worked out from the
 // earlier round's results, so it can't count differently from them.
+import json { Json }
 import server/backend { User }
 import ./access
 import ./comparison { Version }
 import ./redraws
 import ./results { ConfusedPair, Outcome, Results }
 import ./rows { Round }
-import ./sketches { Card, Intent }
+import ./sketches { Card, IntentAndMark }
 import ./state { State }
 
 // A sketch of the earlier round, and the numbers of its redraws in this one. `next_try` is what
 // the form for a redraw starts with, or none if this round doesn't list its role.
-pub data Reminder { version: Version, redrawn_as: List<Int>, next_try: Intent? }
+pub data Reminder { version: Version, redrawn_as: List<Int>, next_try: IntentAndMark? }
 
 pub type Outlook = will_be_retested | waiting_for(List<Int>) | own_half_redrawn
 
-// `anothers` is the number of the sketch that's someone else's, if one is. Its redraws are its
-// artist's secret until closing, so the `outlook` leaves it out.
-pub data PairReminder { pair: ConfusedPair, outlook: Outlook, anothers: Int? }
+// If one of its sketches is someone else's, that has the `other_artists_number`. Its redraws are
+// its artist's secret until closing, so the `outlook` leaves it out.
+pub data PairReminder { pair: ConfusedPair, outlook: Outlook, other_artists_number: Int? }
+
+// A page that an earlier release served reads it by this name.
+pub PairReminder is Json { other_artists_number as "anothers" }
 
 pub data ToRedraw { sketches: List<Reminder> = [], pairs: List<PairReminder> = [] }
 
@@ -78,9 +82,9 @@ fn needs_another_try(outcome: Outcome, flagged: [ConfusedPair]) -> Bool {
     or flagged.any(pair => pair.first.number == number or pair.second.number == number)
 }
 
-fn next_try(original: Outcome, round: Round) -> Intent? {
+fn next_try(original: Outcome, round: Round) -> IntentAndMark? {
   role = try redraws.as_listed(round, original.intent.role)
-  Intent { role, clues: original.intent.clues, redraw_of: original.card.pin.number }
+  IntentAndMark { role, clues: original.intent.clues, redraw_of: original.card.pin.number }
 }
 
 fn pair_reminders(before: Results, wall: [Card]) -> List<PairReminder> {
@@ -96,16 +100,16 @@ fn pair_reminder(pair: ConfusedPair, before: Results, wall: [Card]) -> PairRemin
 
   numbers: List<Int> = [pair.first.number, pair.second.number]
   missing = numbers.filter(number => drew(number, before) and redraws_of(number, wall).is_empty())
-  anothers = copy numbers.first_where(number => not drew(number, before))
+  other_artists_number = copy numbers.first_where(number => not drew(number, before))
   outlook: Outlook = if not missing.is_empty() {
     :waiting_for(missing)
-  } else if anothers is none {
+  } else if other_artists_number is none {
     :will_be_retested
   } else {
     :own_half_redrawn
   }
 
-  PairReminder { pair, outlook, anothers }
+  PairReminder { pair, outlook, other_artists_number }
 }
 
 fn drew(number: Int, before: Results) -> Bool {
@@ -162,8 +166,8 @@ spec fn has_its_outlook(line: PairReminder, report: Results, wall: [Card]) -> Bo
   (a, b) = (line.pair.first.number, line.pair.second.number)
   is_shared = not is_own(a, report) or not is_own(b, report)
   is_waiting = is_missing(a, report, wall) or is_missing(b, report, wall)
-  (line.anothers is not none) == is_shared
-    and (if line.anothers is some(number) {
+  (line.other_artists_number is not none) == is_shared
+    and (if line.other_artists_number is some(number) {
       is_in(number, line.pair) and not is_own(number, report)
     })
     and match line.outlook {

@@ -2,7 +2,7 @@ import test_tabs { BrowserTab, css }
 import server/scenarios { becomes_true }
 import ./account { signed_in }
 import ./main { play }
-import ./sketches { Intent }
+import ./sketches { IntentAndMark }
 import ./studio {
   choose_original, clues_field, delete_round, editing, next_pass, open_guessing, pin, play_out,
   redrawing, round_tab, set_times,
@@ -61,7 +61,7 @@ test "only a marked sketch is a redraw, and redraws are given in order of number
     expect progress(tab) == ["redrawn as Nos. 6 and 8", "not redrawn yet"]
     expect outlooks(tab) == ["waiting for No. 2"]
 
-    _ = ann.send(editing(ann, second, 7, Intent { role: "Mage", redraw_of: 2 }))
+    _ = ann.send(editing(ann, second, 7, IntentAndMark { role: "Mage", redraw_of: 2 }))
     expect comes_to_say(tab, ["redrawn as Nos. 6 and 8", "redrawn as No. 7"])
     expect outlooks(tab) == ["will be retested"]
     _ = ann.send(redrawing(second, 9, "Guard", 3))
@@ -182,7 +182,7 @@ test "Redraw opens the pinning form with that original chosen, and goes once it'
     tab.type("Number", "8")
     tab.click("Pin it")
     expect ann.send(Server.sketches.wall(second)).map(card => card.intent)
-      == [some(Intent { role: "Healer", clues: "Satchel", redraw_of: 1 })]
+      == [some(IntentAndMark { role: "Healer", clues: "Satchel", redraw_of: 1 })]
     expect progress(tab) == ["redrawn as No. 8", "not redrawn yet"]
     expect not tab.is_visible("Redraw number 1")
       and tab.texts(css(".reminder .about button")) == ["Redraw"]

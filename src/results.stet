@@ -6,7 +6,7 @@ import ./access
 import ./confusion { Reading, Verdict }
 import ./recount { Recount }
 import ./rows { Guess, Setup }
-import ./sketches { Card, Intent }
+import ./sketches { Card, IntentAndMark }
 import ./state { State }
 import ./turnout
 
@@ -16,7 +16,7 @@ pub data Reason { role: Text, text: Text }
 // `counts` has how many people chose each of the round's roles.
 pub data Outcome {
   card: Card,
-  intent: Intent,
+  intent: IntentAndMark,
   counts: Map<Text, Int>,
   verdict: Verdict,
   reasons: List<Reason>,
@@ -99,7 +99,7 @@ spec fn knows_whose_they_are(sent: Results, user: User, db: State, round_id: Str
 }
 
 // A sketch and its guesses, with nothing left to show who made each.
-data Pile { card: Card, intent: Intent, reading: Reading, reasons: List<Reason> }
+data Pile { card: Card, intent: IntentAndMark, reading: Reading, reasons: List<Reason> }
 
 fn pile_for(db: State, user_id: Str, round_id: Str, card: Card, people: [Text]) -> Pile {
   claim result.card == card

@@ -15,7 +15,7 @@ pub type Title = Text
 
 pub type Brief = Text where it.char_count() <= 500, "Keep this to 500 characters."
 
-// What a character is meant to be, such as a healer. An account's role is in roles.stet.
+// What a character is meant to be, such as a healer. An account's role is in account_roles.stet.
 pub type RoleName = Text
   where not it.is_blank() and it.char_count() <= 30, "Keep each role to 30 characters."
 

@@ -2,22 +2,22 @@
 import unicode
 import server/members { Members }
 import ./access
+import ./account_roles { Role }
 import ./names
-import ./roles { Role }
 import ./rows { RoleName, Stage }
 import ./state { State }
 import ./turnout
 
 // One transaction, and who it was made for.
-pub data Change { before: read State, after: read State, user_id: Text, role: Int }
+pub data Transaction { before: read State, after: read State, user_id: Text, role: Int }
 
-fn Change.is_by_director(self) -> Bool { @role >= Role.director.rank() }
+fn Transaction.is_by_director(self) -> Bool { @role >= Role.director.rank() }
 
-pub fn Change.names_are_own(self) -> Bool {
+pub fn Transaction.names_are_own(self) -> Bool {
   @is_by_director() or @after.names.all_changes(@before.names, (id, _, _) => id == @user_id)
 }
 
-pub fn Change.teams_are_chosen_once(self) -> Bool {
+pub fn Transaction.teams_are_chosen_once(self) -> Bool {
   @is_by_director()
     or @after.teams.all_changes(
       @before.teams,
@@ -25,11 +25,11 @@ pub fn Change.teams_are_chosen_once(self) -> Bool {
     )
 }
 
-pub fn Change.rounds_are_directed(self) -> Bool {
+pub fn Transaction.rounds_are_directed(self) -> Bool {
   @is_by_director() or @after.rounds.all_changes(@before.rounds, (_, _, _) => false)
 }
 
-pub fn Change.rounds_move_forward(self) -> Bool {
+pub fn Transaction.rounds_move_forward(self) -> Bool {
   @after.rounds.all_changes(@before.rounds, (_, old_round, new_round) => {
     match (old_round?.stage, new_round?.stage) {
       (none, some(:pinning))
@@ -41,7 +41,7 @@ pub fn Change.rounds_move_forward(self) -> Bool {
   })
 }
 
-pub fn Change.rounds_follow_closed_ones(self) -> Bool {
+pub fn Transaction.rounds_follow_closed_ones(self) -> Bool {
   @after.rounds.all_changes(@before.rounds, (_, old_round, new_round) => {
     now = new_round else return true
     match (old_round, now.follows) {
@@ -54,7 +54,7 @@ pub fn Change.rounds_follow_closed_ones(self) -> Bool {
 }
 
 // An art director may take someone's sketch down, but can't put another in their name.
-pub fn Change.sketches_are_own(self) -> Bool {
+pub fn Transaction.sketches_are_own(self) -> Bool {
   own_sketches = @after.sketches.all_changes(@before.sketches, (_, old_sketch, new_sketch) => {
     was_own = old_sketch is none or old_sketch?.artist_id == @user_id
     match new_sketch {
@@ -74,7 +74,7 @@ pub fn Change.sketches_are_own(self) -> Bool {
   own_sketches and own_intents
 }
 
-pub fn Change.wall_changes_in_pinning(self) -> Bool {
+pub fn Transaction.wall_changes_in_pinning(self) -> Bool {
   @after.sketches.all_changes(
     @before.sketches,
     (key, _, sketch) => @may_write(key.0, :pinning, sketch is none),
@@ -86,7 +86,7 @@ pub fn Change.wall_changes_in_pinning(self) -> Bool {
 }
 
 // A mark is only removed along with its sketch, or once its round follows no other.
-pub fn Change.marks_are_own_and_made_in_pinning(self) -> Bool {
+pub fn Transaction.marks_are_own_and_made_in_pinning(self) -> Bool {
   @after.marks.all_changes(@before.marks, (key, _, new_mark) => {
     is_following = @after.rounds.get(key.0)?.follows is not none
     match new_mark {
@@ -100,7 +100,7 @@ pub fn Change.marks_are_own_and_made_in_pinning(self) -> Bool {
 }
 
 // A round's rows change at just one stage, apart from being removed along with it.
-fn Change.may_write(self, round_id: Str, stage: Stage, is_removal: Bool) -> Bool {
+fn Transaction.may_write(self, round_id: Str, stage: Stage, is_removal: Bool) -> Bool {
   match @after.rounds.get(round_id) {
     some(round) => round.stage == stage and @before.rounds.get(round_id)?.stage == stage
     none => is_removal
@@ -108,7 +108,7 @@ fn Change.may_write(self, round_id: Str, stage: Stage, is_removal: Bool) -> Bool
 }
 
 // The list is free while the wall is empty, can grow during the rest of pinning, and is then fixed.
-pub fn Change.roles_stay_listed(self) -> Bool {
+pub fn Transaction.roles_stay_listed(self) -> Bool {
   @after.rounds.all_changes(@before.rounds, (id, old_round, new_round) => {
     (some(was), some(now)) = (old_round, new_round) else return true
     if was.setup.roles == now.setup.roles { return true }
@@ -119,7 +119,7 @@ pub fn Change.roles_stay_listed(self) -> Bool {
 }
 
 // The results have a column for each listed role, so a guess of any other would be lost.
-pub fn Change.roles_are_from_the_list(self) -> Bool {
+pub fn Transaction.roles_are_from_the_list(self) -> Bool {
   @after.intents.all_changes(@before.intents, ((round_id, number), _, row) => {
     row is none or @offers(round_id, access.intent(@after, @user_id, round_id, number)?.role)
   })
@@ -129,12 +129,12 @@ pub fn Change.roles_are_from_the_list(self) -> Bool {
     })
 }
 
-fn Change.offers(self, round_id: Str, role: RoleName?) -> Bool {
+fn Transaction.offers(self, round_id: Str, role: RoleName?) -> Bool {
   @after.rounds.get(round_id) is some(round) and round.setup.roles.any(listed => listed == role)
 }
 
 // A guess can be changed, but is only removed along with its round.
-pub fn Change.guesses_are_own(self) -> Bool {
+pub fn Transaction.guesses_are_own(self) -> Bool {
   @after.guesses.all_changes(@before.guesses, (key, _, new_guess) => {
     (round_id, guesser_id, number) = key
     match new_guess {
@@ -146,7 +146,7 @@ pub fn Change.guesses_are_own(self) -> Bool {
   })
 }
 
-pub fn Change.guesses_change_in_guessing(self) -> Bool {
+pub fn Transaction.guesses_change_in_guessing(self) -> Bool {
   @after.guesses.all_changes(
     @before.guesses,
     (key, _, guess) => @may_write(key.0, :guessing, guess is none),
@@ -154,14 +154,14 @@ pub fn Change.guesses_change_in_guessing(self) -> Bool {
 }
 
 // The wall is fixed before the first guess, so a guesser can't become an artist afterward.
-pub fn Change.guessers_are_not_artists(self) -> Bool {
+pub fn Transaction.guessers_are_not_artists(self) -> Bool {
   @after.guesses.all_changes(@before.guesses, (key, _, guess) => {
     (round_id, guesser_id, _) = key
     guess is none or @after.sketches_in(round_id).all(sketch => sketch.artist_id != guesser_id)
   })
 }
 
-pub fn Change.guessers_are_from_other_teams(self) -> Bool {
+pub fn Transaction.guessers_are_from_other_teams(self) -> Bool {
   @after.guesses.all_changes(@before.guesses, (key, _, guess) => {
     (round_id, guesser_id, _) = key
     guess is none
@@ -173,7 +173,7 @@ pub fn Change.guessers_are_from_other_teams(self) -> Bool {
 }
 
 // A closed round's wall and guesses are fixed too, so that leaves nothing to change who is counted.
-pub fn Change.closing_settles_who_counts(self, accounts: Members) -> Bool {
+pub fn Transaction.closing_settles_who_counts(self, accounts: Members) -> Bool {
   @after.rounds.all_changes(@before.rounds, (id, old_round, new_round) => {
     now = new_round else return true
     if old_round?.stage == :guessing and now.stage is :closed {
@@ -184,7 +184,7 @@ pub fn Change.closing_settles_who_counts(self, accounts: Members) -> Bool {
   })
 }
 
-pub fn Change.rounds_go_whole(self) -> Bool {
+pub fn Transaction.rounds_go_whole(self) -> Bool {
   @after.rounds.all_changes(@before.rounds, (id, old_round, new_round) => {
     match new_round {
       some(round) => round.follows == old_round?.follows

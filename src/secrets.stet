@@ -164,7 +164,12 @@ fn look_alike(a: State, b: State, asking: Asking) -> ProofOnly<Bool> {
   proof reminders.go_by_the_results(a, b, user, round_id)
   proof turnout.goes_by_keys(a, b, round_id)
   proof turnout.setting_aside_goes_by_keys(a, b, accounts, round_id)
-  proof turnout.without_goes_by_keys(a, b, round_id, turnout.to_set_aside(a, accounts, round_id))
+  proof turnout.with_set_aside_goes_by_keys(
+    a,
+    b,
+    round_id,
+    turnout.to_set_aside(a, accounts, round_id),
+  )
 
   walls = agree(a, b, db => sketches.wall(user, db, round_id))
   answers = agree(a, b, db => guessing.mine(user, db, round_id))
@@ -201,13 +206,13 @@ fn look_alike(a: State, b: State, asking: Asking) -> ProofOnly<Bool> {
 }
 
 fn agree<T, E>(a: State, b: State, query: fn(State) -> T fails E) -> ProofOnly<Bool> {
-  (first, second) = (outcome(() => query(a)), outcome(() => query(b)))
+  (first, second) = (response(() => query(a)), response(() => query(b)))
   proof_only(identical(first, second))
 }
 
 // A refusal could give a secret away too, so that's compared as well.
-type Outcome<T, E> = replied(T) | refused(E)
+type Response<T, E> = replied(T) | refused(E)
 
-fn outcome<T, E>(query: fn() -> T fails E) -> Outcome<T, E> {
+fn response<T, E>(query: fn() -> T fails E) -> Response<T, E> {
   :replied(query() catch failure { return :refused(failure) })
 }

@@ -17,7 +17,7 @@ import ./reset
 import ./results
 import ./rounds
 import ./rows { Number, RoleName, Setup }
-import ./sketches { Pin }
+import ./sketches { IntentAndMark, Pin }
 import ./studio {
   Scene, answer, close_guessing, new_round, on_team, open_guessing, open_round, pin, redrawing,
   village,
@@ -50,9 +50,9 @@ test "until closing, nothing tells a guesser, a teammate or an art director an i
       (director, id) = new_round()
       (ann, bo, cy) = (on_team("ann", "Art"), on_team("bo", "Art"), on_team("cy", "Audio"))
       (anns, bos) = (pin(ann, id, 1, "Guard"), pin(bo, id, 2, "Mage"))
-      was = sketches.Intent { role: "Guard" }
-      healer = sketches.Intent { role: "Healer", clues: "Herbs" }
-      mage = sketches.Intent { role: "Mage", clues: "A wand" }
+      was = IntentAndMark { role: "Guard" }
+      healer = IntentAndMark { role: "Healer", clues: "Herbs" }
+      mage = IntentAndMark { role: "Mage", clues: "A wand" }
       outsiders = [copy bo, copy cy, copy director, anonymous()]
       _ = worlds.secretly_either(
         owner: ann,
@@ -110,7 +110,8 @@ test "until closing, nothing in either round tells anyone else that a sketch is 
 fn pin_three(ann: TestClient, round_id: Str, are_marked: Bool) -> Reply {
   redrawn: List<(Number, RoleName, Number)> = [(5, "Guard", 3), (7, "Healer", 1), (8, "Healer", 1)]
   replies = redrawn.map(((number, role, original)) => {
-    intent = sketches.Intent { role, redraw_of: if are_marked { some(original) } else { none } }
+    intent = IntentAndMark { role, redraw_of: if are_marked { some(original) } else { none } }
+
     ann.post_call(Server.sketches.pin(round_id, number, intent))
   })
 
@@ -165,7 +166,7 @@ test "until closing, nothing tells a member which artist drew a sketch" {
     (ann, bo) = (on_team("ann", "Art"), on_team("bo", "Art"))
     (cy, di) = (on_team("cy", "Audio"), on_team("di", "Art"))
     _ = pin(ann, id, 1, "Guard")
-    pinning = Server.sketches.pin(id, 2, sketches.Intent { role: "Mage" })
+    pinning = Server.sketches.pin(id, 2, IntentAndMark { role: "Mage" })
     outsiders = [copy cy, di, anonymous()]
     _ = worlds.secretly_either(
       owner: ann,

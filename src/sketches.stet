@@ -4,21 +4,21 @@ import server/backend { Tx, User }
 import server/private_rows { Private }
 import ./access
 import ./account
+import ./account_roles { Role }
+import ./character_roles
 import ./redraws
-import ./role_list
-import ./roles { Role }
-import ./rows { Mark, Number, Remark, RoleName, Round, Sketch }
+import ./rows { Intent, Mark, Number, Remark, RoleName, Round, Sketch }
 import ./rules
 import ./state { State }
 
 // Which sketch someone is looking at. A number can be used again once its sketch is taken down.
 pub data Pin { id: Text, round_id: Text, number: Number }
 
-// The page's copy of `rows.Intent` and `rows.Mark`, which an artist edits together.
-pub data Intent { role: RoleName, clues: Remark = "", redraw_of: Number? = none }
+// The page's copy of two saved rows, which an artist edits together.
+pub data IntentAndMark { role: RoleName, clues: Remark = "", redraw_of: Number? = none }
 
 // Gives none while it's a secret from this user.
-fn shown(db: State, user_id: Str, round_id: Str, number: Int) -> Intent? {
+fn shown(db: State, user_id: Str, round_id: Str, number: Int) -> IntentAndMark? {
   claim match access.intent(db, user_id, round_id, number) {
     some(saved) => result is some(seen)
       and seen.role == saved.role
@@ -29,17 +29,17 @@ fn shown(db: State, user_id: Str, round_id: Str, number: Int) -> Intent? {
 
   saved = try access.intent(db, user_id, round_id, number)
   redraw_of = access.mark(db, user_id, round_id, number)?.redraw_of
-  Intent { role: saved.role, clues: saved.clues, redraw_of }
+  IntentAndMark { role: saved.role, clues: saved.clues, redraw_of }
 }
 
-fn save(edit db: State, artist_id: Str, round: Round, pin: Pin, intent: Intent) {
+fn save(edit db: State, artist_id: Str, round: Round, pin: Pin, intent: IntentAndMark) {
   proved require db.rounds.row(pin.round_id) == round
   proved require db.sketches.row((pin.round_id, pin.number))?.artist_id == artist_id
   proved require redraws.may_mark(db, artist_id, round, intent.role, intent.redraw_of)
   claim rules.matches_its_original(db, (Text(pin.round_id), Int(pin.number)))
 
   key = (Text(pin.round_id), Int(pin.number))
-  db.intents.put(key, Private(artist_id, rows.Intent { role: intent.role, clues: intent.clues }))
+  db.intents.put(key, Private(artist_id, Intent { role: intent.role, clues: intent.clues }))
   if round.follows is not none {
     db.marks.put(key, Private(artist_id, Mark { redraw_of: intent.redraw_of }))
     prove access.mark(db, artist_id, pin.round_id, pin.number)?.redraw_of == intent.redraw_of
@@ -53,7 +53,7 @@ pub data Card {
   pin: Pin,
   picture_id: Text?,
   artist: Text?,
-  intent: Intent?,
+  intent: IntentAndMark?,
   is_mine: Bool,
   may_take_down: Bool,
 }
@@ -109,7 +109,7 @@ export mutation pin(
   edit tx: Tx,
   round_id: Text,
   number: Number,
-  intent: Intent,
+  intent: IntentAndMark,
 ) -> Pin {
   // Anyone with a team can pin under a free number, and the role and any mark are saved as they
   // gave them.
@@ -126,7 +126,7 @@ export mutation pin(
 
   round = access.round_to_pin(db, round_id)
   if not db.teams.has(tx.user_id) { fail calls.forbidden(access.no_team) }
-  role_list.check_offered(round.setup.roles, intent.role)
+  character_roles.check_offered(round.setup.roles, intent.role)
   redraws.check_mark(db, tx.user_id, round, intent.role, intent.redraw_of)
   if db.sketches.has((round_id, number)) {
     fail calls.invalid("Another sketch already has number {number}.", field: "number")
@@ -142,8 +142,8 @@ export mutation change_intent(
   edit db: State,
   edit tx: Tx,
   pin: Pin,
-  change: Edit<Intent>,
-) -> Intent {
+  change: Edit<IntentAndMark>,
+) -> IntentAndMark {
   claim if succeeds {
     is_saved(db, tx.user_id, (Text(pin.round_id), Int(pin.number)), result)
   }
@@ -160,14 +160,14 @@ export mutation change_intent(
     shown(db, tx.user_id, pin.round_id, pin.number) else panic("an artist may see their own intent")
 
   intent = change.over(saved)
-  role_list.check_offered(round.setup.roles, intent.role)
+  character_roles.check_offered(round.setup.roles, intent.role)
   redraws.check_mark(db, tx.user_id, round, intent.role, intent.redraw_of)
   save(edit db, tx.user_id, round, pin, intent)
   intent
 }
 
-spec fn is_saved(db: State, artist_id: Str, key: (Text, Int), intent: Intent) -> Bool {
-  db.intents.row(key) == Private(artist_id, rows.Intent { role: intent.role, clues: intent.clues })
+spec fn is_saved(db: State, artist_id: Str, key: (Text, Int), intent: IntentAndMark) -> Bool {
+  db.intents.row(key) == Private(artist_id, Intent { role: intent.role, clues: intent.clues })
     and if db.rounds.row(key.0)?.follows is none {
       intent.redraw_of is none
     } else {

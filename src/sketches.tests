@@ -25,10 +25,10 @@ test "only its artist sees a sketch's role, and only an art director who else dr
 
 test "a sketch needs a team, a listed role and a round" {
   play(() => {
-    ((_, id), ann, healer) = (new_round(), on_team("ann", "Art"), Intent { role: "Healer" })
+    ((_, id), ann, healer) = (new_round(), on_team("ann", "Art"), IntentAndMark { role: "Healer" })
     expect refusal(joined("bo"), Server.sketches.pin(id, 1, healer))
       == "Say which team you're on first."
-    expect refusal(ann, Server.sketches.pin(id, 1, Intent { role: "Pirate" }))
+    expect refusal(ann, Server.sketches.pin(id, 1, IntentAndMark { role: "Pirate" }))
       == "“Pirate” isn't one of this round's roles."
     expect refusal(ann, Server.sketches.pin("other", 1, healer)).contains("doesn't exist")
   })
@@ -38,7 +38,7 @@ test "nobody changes another artist's sketch, and only an art director takes it 
   play(() => {
     ((director, id), ann, bo) = (new_round(), on_team("ann", "Art"), on_team("bo", "Art"))
     anns = pin(ann, id, 1, "Healer")
-    change = Edit.of(Intent { role: "Healer" }, Intent { role: "Mage" })
+    change = Edit.of(IntentAndMark { role: "Healer" }, IntentAndMark { role: "Mage" })
     for other in [copy bo, copy director] {
       expect refusal(other, Server.sketches.change_intent(anns, change))
         == "Only its artist can change a sketch."

@@ -6,7 +6,7 @@ import server/members
 import server/private_rows { Private }
 import server/saved_state
 import server/store
-import ./roles { Role }
+import ./account_roles { Role }
 import ./rows { Guess, Intent, Mark, Round, Sketch, TeamName, UserName }
 import ./rules
 
@@ -101,7 +101,7 @@ pub State is saved_state.Stored {
   fn rules(before: State, after: State, edit tx: saved_state.Tx) {
     // A new table won't compile until it's listed here, so that it isn't left without a rule.
     State { names: _, teams: _, rounds: _, sketches: _, intents: _, marks: _, guesses: _ } = after
-    change = rules.Change { before, after, user_id: tx.user_id, role: tx.role }
+    change = rules.Transaction { before, after, user_id: tx.user_id, role: tx.role }
 
     tx.guard_rule("only an art director can set someone else's name", change.names_are_own())
 

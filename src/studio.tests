@@ -10,7 +10,7 @@ import ./people { id_of, person_named }
 import ./results { Results }
 import ./rounds
 import ./rows { Number, Remark, RoleName, Setup, TeamName, Thresholds, Times }
-import ./sketches { Intent, Pin }
+import ./sketches { IntentAndMark, Pin }
 import ./teams
 
 // Returns what the person is told, or "" if the call isn't refused.
@@ -95,19 +95,19 @@ pub fn pin(
   role: RoleName,
   clues: Remark = "",
 ) -> Pin {
-  artist.send(Server.sketches.pin(round_id, number, Intent { role, clues }))
+  artist.send(Server.sketches.pin(round_id, number, IntentAndMark { role, clues }))
 }
 
 pub fn redrawing(round_id: Str, number: Number, role: RoleName, of: Number) -> ExportCall<Pin> {
-  Server.sketches.pin(round_id, number, Intent { role, redraw_of: of })
+  Server.sketches.pin(round_id, number, IntentAndMark { role, redraw_of: of })
 }
 
 pub fn editing(
   artist: TestClient,
   round_id: Str,
   number: Number,
-  to: Intent,
-) -> ExportCall<Intent> {
+  to: IntentAndMark,
+) -> ExportCall<IntentAndMark> {
   wall = artist.send(Server.sketches.wall(round_id))
   card = wall.first_where(it => it.pin.number == number) else panic("it's pinned")
   Server.sketches.change_intent(card.pin, Edit.of(card.intent else panic("it's theirs"), to))

@@ -11,13 +11,13 @@ pub data Turnout { finished: List<Text> = [], partway: List<Text> = [], set_asid
 // Goes by who was set aside at closing, and not by today's teams and accounts.
 pub fn of(db: State, round_id: Str) -> Turnout {
   spec saved = db.rounds.row(round_id)?.set_aside else []
-  claim identical(result, without(db, round_id, saved)) and result.set_aside == saved
+  claim identical(result, with_set_aside(db, round_id, saved)) and result.set_aside == saved
   claim every id: Text {
     result.finished.has(id)
       == (has_begun(db, round_id, id) and has_finished(db, round_id, id) and not saved.has(id))
   }
 
-  without(db, round_id, db.rounds.get(round_id)?.set_aside else [])
+  with_set_aside(db, round_id, db.rounds.get(round_id)?.set_aside else [])
 }
 
 // Gives the guessers that closing the round would set aside now.
@@ -36,7 +36,8 @@ pub fn to_set_aside(db: State, accounts: Members, round_id: Str) -> List<Text> {
   everyone.filter(id => access.is_on_one_of(db, id, teams) or accounts.get(id)?.disabled == true)
 }
 
-pub fn without(db: State, round_id: Str, set_aside: [Text]) -> Turnout {
+// Gives the turnout that a round has if just these people are set aside.
+pub fn with_set_aside(db: State, round_id: Str, set_aside: [Text]) -> Turnout {
   // Nobody is listed twice, and everyone who has made a guess is in the one list that fits them.
   claim identical(result.set_aside[..], set_aside)
   claim result.finished.all_distinct(id => id) and result.partway.all_distinct(id => id)
@@ -146,19 +147,20 @@ pub proof fn goes_by_keys(a: State, b: State, round_id: Str) {
   require have_same_keys(a, b)
   claim identical(of(a, round_id), of(b, round_id))
 
-  without_goes_by_keys(a, b, round_id, a.rounds.row(round_id)?.set_aside else [])
+  with_set_aside_goes_by_keys(a, b, round_id, a.rounds.row(round_id)?.set_aside else [])
 }
 
-pub proof fn without_goes_by_keys(a: State, b: State, round_id: Str, set_aside: [Text]) {
+pub proof fn with_set_aside_goes_by_keys(a: State, b: State, round_id: Str, set_aside: [Text]) {
   require have_same_keys(a, b)
-  claim identical(without(a, round_id, set_aside), without(b, round_id, set_aside))
+  claim identical(with_set_aside(a, round_id, set_aside), with_set_aside(b, round_id, set_aside))
 
   prove every id: Text { has_begun(a, round_id, id) == has_begun(b, round_id, id) }
   prove every id: Text {
     has_finished(a, round_id, id) == has_finished(b, round_id, id)
   }
 
-  (from_a, from_b) = (without(a, round_id, set_aside), without(b, round_id, set_aside))
+  (from_a, from_b) =
+    (with_set_aside(a, round_id, set_aside), with_set_aside(b, round_id, set_aside))
   same_members_sorted(from_a.finished, from_b.finished, (x, y) => x < y)
   same_members_sorted(from_a.partway, from_b.partway, (x, y) => x < y)
 }

@@ -2,11 +2,16 @@
 import editing { Draft }
 import widgets/menus
 import ../../src/redraws { Original }
-import ../../src/sketches { Intent }
+import ../../src/sketches { IntentAndMark }
 
 // `number` is that of the new sketch, and `start` is what its form began with. This shows nothing
 // to someone who has no original to choose.
-pub view OriginalField(edit intent: Draft<Intent>, round_id: Text, number: Int?, start: Intent?) {
+pub view OriginalField(
+  edit intent: Draft<IntentAndMark>,
+  round_id: Text,
+  number: Int?,
+  start: IntentAndMark?,
+) {
   live originals = Server.redraws.originals(round_id)
   live marked = @intent.redraw_of.value()
   live chosen = @originals?.first_where(it => it.card.pin.number == @marked)

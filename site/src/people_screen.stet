@@ -6,7 +6,7 @@ import widgets/menus
 import widgets/toasts
 import ../../src/account
 import ../../src/people { Person }
-import ../../src/roles { Role }
+import ../../src/account_roles { Role }
 import ./layout { Field, Shell }
 import ./team_forms { TeamDialog }
 
@@ -37,7 +37,7 @@ view PeopleScreen() at "/people" in Shell {
   <DataTable table={@table} label="People">
     view cell(person, field) {
       match field {
-        "role" => <Standing person={person}/>
+        "role" => <AccountStatus person={person}/>
         "actions" => <PersonMenu
           person={person}
           is_admin={@me.is_admin}
@@ -55,7 +55,7 @@ view PeopleScreen() at "/people" in Shell {
   }
 }
 
-view Standing(person: Person) {
+view AccountStatus(person: Person) {
   "{person.role.label} "
   if person.is_invited { <span class="badge">"Invited"</span> }
   if person.is_disabled { <span class="badge danger">"Disabled"</span> }

@@ -3,16 +3,16 @@ import icons { Icon }
 import uploads
 import ../../src/reminders { ToRedraw }
 import ../../src/rounds { Summary }
-import ../../src/sketches { Card, Intent }
+import ../../src/sketches { Card, IntentAndMark }
 import ./sketch_dialogs { PinDialog }
 import ./to_redraw { ToRedrawList }
 import ./wall { Wall }
 
 pub view Pinning(round: Summary, cards: List<Card>, to_redraw: ToRedraw, has_team: Bool) {
   var is_pinning = false
-  var preset: Intent? = none
+  var preset: IntentAndMark? = none
 
-  fn begin_pinning(start: Intent?) {
+  fn begin_pinning(start: IntentAndMark?) {
     @preset = start
     @is_pinning = true
   }

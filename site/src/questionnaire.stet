@@ -23,7 +23,7 @@ pub view Questionnaire(roles: RoleList, cards: List<Card>, answers: List<Answer>
         />
       }
     </ol>
-    <Progress numbers={cards.map(card => Int(card.pin.number))} answers={answers}/>
+    <AnswersSoFar numbers={cards.map(card => Int(card.pin.number))} answers={answers}/>
   </section>
 }
 
@@ -88,7 +88,7 @@ view Question(card: Card, roles: RoleList, saved: Answer?) {
 }
 
 // This counts only what the server has saved, so it never says "done" too early.
-view Progress(numbers: List<Int>, answers: List<Answer>) {
+view AnswersSoFar(numbers: List<Int>, answers: List<Answer>) {
   live next = numbers.first_where(number => not answers.any(answer => answer.number == number))
 
   <div class="card panel progress" class.done={@next is none}>

@@ -2,17 +2,23 @@
 import editing { Draft }
 import widgets/dialog
 import ../../src/rows { RoleList }
-import ../../src/sketches { Card, Intent, Pin }
+import ../../src/sketches { Card, IntentAndMark, Pin }
 import ./layout { Field }
 import ./original_field { OriginalField }
 import ./picture_upload { PictureField }
 
 // `preset` is for a redraw whose original has been chosen already.
-pub view PinDialog(round_id: Text, roles: RoleList, cards: List<Card>, preset: Intent?, on.close) {
+pub view PinDialog(
+  round_id: Text,
+  roles: RoleList,
+  cards: List<Card>,
+  preset: IntentAndMark?,
+  on.close,
+) {
   // This doesn't follow the wall, since the artist may already have written it on their sketch.
   var number: Int? = first_free_number(cards)
   var draft =
-    Draft<Intent>.blank().preset((edit new) => if preset is some(intent) { new.set(intent) })
+    Draft<IntentAndMark>.blank().preset((edit new) => if preset is some(intent) { new.set(intent) })
   var pictures = List<File>()
 
   <dialog.Dialog aria-label="New sketch" on.close={on.close()}>
@@ -48,7 +54,7 @@ fn first_free_number(cards: [Card]) -> Int {
   number
 }
 
-pub view IntentDialog(pin: Pin, intent: Intent, roles: RoleList, on.close) {
+pub view IntentDialog(pin: Pin, intent: IntentAndMark, roles: RoleList, on.close) {
   var draft = Draft.of(intent)
 
   <dialog.Dialog aria-label="Edit sketch" on.close={on.close()}>
@@ -76,7 +82,7 @@ pub view IntentDialog(pin: Pin, intent: Intent, roles: RoleList, on.close) {
   </dialog.Dialog>
 }
 
-view IntentFields(edit intent: Draft<Intent>, roles: RoleList) {
+view IntentFields(edit intent: Draft<IntentAndMark>, roles: RoleList) {
   <div class="hinted">
     <label>
       "Meant to suggest"

@@ -1,10 +1,10 @@
 // What an artist has left to redraw, above the wall of the next pass.
 import ../../src/reminders { PairReminder, Reminder, ToRedraw }
-import ../../src/sketches { Intent }
+import ../../src/sketches { IntentAndMark }
 import ./paper { Paper }
 import ./wording
 
-pub view ToRedrawList(list: ToRedraw, on.redraw: Intent) {
+pub view ToRedrawList(list: ToRedraw, on.redraw: IntentAndMark) {
   <section class="to-redraw">
     <hgroup>
       <h2>"To redraw"</h2>
@@ -25,7 +25,7 @@ pub view ToRedrawList(list: ToRedraw, on.redraw: Intent) {
   </section>
 }
 
-view ReminderCard(reminder: Reminder, on.redraw: Intent) {
+view ReminderCard(reminder: Reminder, on.redraw: IntentAndMark) {
   live card = reminder.version.card
 
   <li class="card reminder">
@@ -65,7 +65,7 @@ view PairLine(line: PairReminder) {
       </strong>
       :own_half_redrawn => <strong class="outlook">"yours is redrawn"</strong>
     }
-    if line.anothers is some(number) {
+    if line.other_artists_number is some(number) {
       <small class="muted">
         " No. {number} is another artist's, so whether it's been redrawn is secret until closing."
       </small>

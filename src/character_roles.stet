@@ -1,4 +1,4 @@
-// The list of roles that a round offers.
+// The list of roles that a round offers for its characters, such as a healer and a mage.
 import calls
 import unicode
 import ./names
