@@ -165,29 +165,3 @@ pub fn guess(db: State, user_id: Str, key: (Text, Text, Int)) -> Guess? {
   if stored.owner != user_id and db.rounds.get(key.0)?.stage != :closed { return none }
   stored.read(private_rows.read_as(stored.owner))
 }
-
-// ## Comparing two states, for the proofs in secrets.stet
-
-// Whether the two have the same rows, as far as this user can tell without reading a guess.
-pub spec fn agree_but_for_guesses(a: State, b: State, user: User) -> Bool {
-  identical(b, State { ..a, intents: b.intents, marks: b.marks, guesses: b.guesses })
-    and every key: (Text, Text, Int) {
-      (a.guesses.row(key) is none) == (b.guesses.row(key) is none)
-    }
-    and every round_id: Text {
-      every number: Int {
-        identical(intent(a, user.id, round_id, number), intent(b, user.id, round_id, number))
-          and identical(mark(a, user.id, round_id, number), mark(b, user.id, round_id, number))
-      }
-    }
-}
-
-// Whether the two differ only inside intents, marks and guesses that are hidden from this user.
-pub spec fn agree_but_for_secrets(a: State, b: State, user: User) -> Bool {
-  agree_but_for_guesses(a, b, user)
-    and every round_id: Text {
-      a.guesses.count_in(:under((round_id, user.id)))
-        == b.guesses.count_in(:under((round_id, user.id)))
-    }
-    and every key: (Text, Text, Int) { identical(guess(a, user.id, key), guess(b, user.id, key)) }
-}

@@ -1,4 +1,6 @@
 // What a closed round shows about the one that it follows.
+part proofs/passes
+
 import server/backend { User }
 import ./access
 import ./comparison { EarlierPair, Redraw }
@@ -49,21 +51,5 @@ export query compare(user: User, db: State, round_id: Text) -> Comparison? {
     returning: turnout.returning(db, round_id, earlier_id),
     redraws: comparison.redraws(before, after),
     pairs: comparison.pairs(before, after, round.setup.thresholds.times),
-  }
-}
-
-// A comparison shows nothing that the results and the turnout don't.
-pub proof fn goes_by_the_results(a: State, b: State, user: User, round_id: Text) {
-  require turnout.have_same_keys(a, b)
-  require every id: Text {
-    if results.of(user, a, id) returns x and results.of(user, b, id) returns y { identical(x, y) }
-  }
-
-  claim if compare(user, a, round_id) returns x and compare(user, b, round_id) returns y {
-    identical(x, y)
-  }
-
-  if a.rounds.row(round_id)?.follows is some(earlier_id) {
-    turnout.returning_goes_by_keys(a, b, round_id, earlier_id)
   }
 }

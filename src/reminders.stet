@@ -1,5 +1,7 @@
 // What an artist has left to redraw while the next pass is being pinned. It's worked out from the
 // earlier round's results, so it can't count differently from them.
+part proofs/reminders
+
 import json { Json }
 import server/backend { User }
 import ./access
@@ -194,16 +196,4 @@ spec fn is_missing(number: Int, report: Results, wall: [Card]) -> Bool {
 spec fn has_a_redraw(db: State, user: User, round_id: Str, original: Int) -> Bool {
   db.sketches_in(round_id)
     .any(sketch => access.mark(db, user.id, round_id, sketch.number)?.redraw_of == original)
-}
-
-// The list shows nothing that the walls and the results don't.
-pub proof fn go_by_the_results(a: State, b: State, user: User, round_id: Text) {
-  require access.agree_but_for_guesses(a, b, user)
-  require every id: Text {
-    if results.of(user, a, id) returns x and results.of(user, b, id) returns y { identical(x, y) }
-  }
-
-  claim if mine(user, a, round_id) returns x and mine(user, b, round_id) returns y {
-    identical(x, y)
-  }
 }

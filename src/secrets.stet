@@ -1,6 +1,6 @@
 // Proofs that what the page reads gives no secret away. Nothing calls these. Each reads everything,
 // changes a secret, reads everything again, and compares the two. The round that's asked about may
-// be any, and not just the one whose secret changed.
+// be any, and not just the one whose secret changed. The lemmas are in proofs/.
 import server/backend { User }
 import server/members { Members }
 import server/private_rows { Private }
@@ -9,6 +9,7 @@ import ./directing
 import ./guessing
 import ./passes
 import ./portfolio
+import ./proofs/two_states
 import ./redraws
 import ./reminders
 import ./results { Trade }
@@ -75,7 +76,7 @@ pub fn hides_who_guessed_what(
   edit db: State,
   user: User,
   trade: Trade,
-  compared_id: Text,
+  asked_id: Text,
 ) -> ProofOnly<Bool> fails nothing {
   claim result
 
@@ -90,24 +91,12 @@ pub fn hides_who_guessed_what(
   db.guesses.put((round_id, other_id, number), Private(other_id, ones))
 
   prove trade.leads(before, db, user)
-  prove access.agree_but_for_guesses(before, db, user)
-  prove every id: Text {
-    if results.of(user, before, id) returns x and results.of(user, db, id) returns y {
-      identical(x, y)
-    }
-  } by {
+  prove two_states.agree_but_for_guesses(before, db, user)
+  prove every id: Text { two_states.give_same_results_in(before, db, user, id) } by {
     results.ignore_a_trade(before, db, user, trade, id)
   }
 
-  proof portfolio.goes_by_the_results(before, db, user)
-  proof passes.goes_by_the_results(before, db, user, compared_id)
-  proof reminders.go_by_the_results(before, db, user, compared_id)
-
-  reports = agree(before, db, state => results.of(user, state, round_id))
-  works = agree(before, db, state => portfolio.mine(user, state))
-  comparisons = agree(before, db, state => passes.compare(user, state, compared_id))
-  to_redraw = agree(before, db, state => reminders.mine(user, state, compared_id))
-  proof_only(reports and works and comparisons and to_redraw)
+  findings_look_alike(before, db, user, asked_id)
 }
 
 // Nobody's results depend on a guess or a reason that was set aside.
@@ -116,7 +105,7 @@ pub fn ignores_what_is_set_aside(
   user: User,
   key: (Text, Text, Int),
   other: Guess,
-  compared_id: Text,
+  asked_id: Text,
 ) -> ProofOnly<Bool> fails nothing {
   claim result
 
@@ -125,84 +114,69 @@ pub fn ignores_what_is_set_aside(
   before = copy db
   db.guesses.put(key, Private(stored.owner, other))
 
-  prove access.agree_but_for_guesses(before, db, user)
-  prove every id: Text {
-    if results.of(user, before, id) returns x and results.of(user, db, id) returns y {
-      identical(x, y)
-    }
-  } by {
+  prove two_states.agree_but_for_guesses(before, db, user)
+  prove every id: Text { two_states.give_same_results_in(before, db, user, id) } by {
     results.go_by_what_counts(before, db, user, id)
   }
 
-  proof portfolio.goes_by_the_results(before, db, user)
-  proof passes.goes_by_the_results(before, db, user, compared_id)
-  proof reminders.go_by_the_results(before, db, user, compared_id)
-
-  reports = agree(before, db, state => results.of(user, state, key.0))
-  works = agree(before, db, state => portfolio.mine(user, state))
-  comparisons = agree(before, db, state => passes.compare(user, state, compared_id))
-  to_redraw = agree(before, db, state => reminders.mine(user, state, compared_id))
-  proof_only(reports and works and comparisons and to_redraw)
+  findings_look_alike(before, db, user, asked_id)
 }
 
 fn is_closed(db: State, round_id: Str) -> Bool { db.rounds.get(round_id)?.stage == :closed }
 
-// These are all the queries that read the table of intents, of marks or of guesses.
+// These, with the findings, are all the queries that read the table of intents, of marks or of
+// guesses.
 fn look_alike(a: State, b: State, asking: Asking) -> ProofOnly<Bool> {
-  proved require access.agree_but_for_secrets(a, b, asking.user)
+  proved require two_states.agree_but_for_secrets(a, b, asking.user)
   claim result
 
   Asking { user, accounts, round_id } = asking
-  prove every id: Text {
-    if results.of(user, a, id) returns x and results.of(user, b, id) returns y { identical(x, y) }
-  } by {
+  prove every id: Text { two_states.give_same_results_in(a, b, user, id) } by {
     results.go_by_what_counts(a, b, user, id)
   }
+
+  proof turnout.goes_by_keys(a, b, round_id)
+  proof turnout.setting_aside_goes_by_keys(a, b, accounts, round_id)
+  spec set_aside = turnout.to_set_aside(a, accounts, round_id)
+  proof turnout.with_set_aside_goes_by_keys(a, b, round_id, set_aside)
+
+  agreements = [
+    findings_look_alike(a, b, user, round_id),
+    proved_alone(agree(a, b, db => sketches.wall(user, db, round_id))),
+    proved_alone(agree(a, b, db => guessing.mine(user, db, round_id))),
+    proved_alone(agree(a, b, db => rounds.one(user, db, round_id))),
+    proved_alone(agree(a, b, db => rounds.list(user, db))),
+    proved_alone(agree(a, b, db => directing.progress_in(db, accounts, round_id))),
+    proved_alone(agree(a, b, db => redraws.originals(user, db, round_id))),
+  ]
+  proof_only(every agreed in agreements { agreed })
+}
+
+// The findings are a round's results, and all the queries that are worked out from those.
+fn findings_look_alike(a: State, b: State, user: User, round_id: Text) -> ProofOnly<Bool> {
+  proved require two_states.agree_but_for_guesses(a, b, user)
+  proved require two_states.give_same_results(a, b, user)
+  claim result
 
   proof portfolio.goes_by_the_results(a, b, user)
   proof passes.goes_by_the_results(a, b, user, round_id)
   proof reminders.go_by_the_results(a, b, user, round_id)
-  proof turnout.goes_by_keys(a, b, round_id)
-  proof turnout.setting_aside_goes_by_keys(a, b, accounts, round_id)
-  proof turnout.with_set_aside_goes_by_keys(
-    a,
-    b,
-    round_id,
-    turnout.to_set_aside(a, accounts, round_id),
-  )
 
-  walls = agree(a, b, db => sketches.wall(user, db, round_id))
-  answers = agree(a, b, db => guessing.mine(user, db, round_id))
-  reports = agree(a, b, db => results.of(user, db, round_id))
-  works = agree(a, b, db => portfolio.mine(user, db))
-  summaries = agree(a, b, db => rounds.one(user, db, round_id))
-  lists = agree(a, b, db => rounds.list(user, db))
-  turnouts = agree(a, b, db => directing.progress_in(db, accounts, round_id))
-  originals = agree(a, b, db => redraws.originals(user, db, round_id))
-  comparisons = agree(a, b, db => passes.compare(user, db, round_id))
-  to_redraw = agree(a, b, db => reminders.mine(user, db, round_id))
-  prove walls
-  prove answers
-  prove reports
-  prove works
-  prove summaries
-  prove lists
-  prove turnouts
-  prove originals
-  prove comparisons
-  prove to_redraw
-  proof_only(
-    walls
-      and answers
-      and reports
-      and works
-      and summaries
-      and lists
-      and turnouts
-      and originals
-      and comparisons
-      and to_redraw
-  )
+  agreements = [
+    proved_alone(agree(a, b, db => results.of(user, db, round_id))),
+    proved_alone(agree(a, b, db => portfolio.mine(user, db))),
+    proved_alone(agree(a, b, db => passes.compare(user, db, round_id))),
+    proved_alone(agree(a, b, db => reminders.mine(user, db, round_id))),
+  ]
+  proof_only(every agreed in agreements { agreed })
+}
+
+// Has each query proved by itself, which is quicker than all at once, and shows which one leaks.
+fn proved_alone(agreement: ProofOnly<Bool>) -> ProofOnly<Bool> {
+  proved require agreement
+  claim result
+
+  agreement
 }
 
 fn agree<T, E>(a: State, b: State, query: fn(State) -> T fails E) -> ProofOnly<Bool> {

@@ -1,5 +1,7 @@
 // Who has answered a round, and who counts. This goes by the guesses' keys alone, so it can't show
 // what anyone guessed.
+part proofs/turnout
+
 import server/members { Members }
 import ./access
 import ./state { State }
@@ -130,60 +132,4 @@ pub spec fn has_begun(db: State, round_id: Str, user_id: Str) -> Bool {
 pub spec fn has_finished(db: State, round_id: Str, user_id: Str) -> Bool {
   db.sketches_in(round_id)
     .all(sketch => db.guesses.row((round_id, user_id, sketch.number)) is not none)
-}
-
-// ## What the turnout depends on
-
-pub spec fn have_same_keys(a: State, b: State) -> Bool {
-  identical(a.rounds, b.rounds)
-    and identical(a.sketches, b.sketches)
-    and every key: (Text, Text, Int) {
-      (a.guesses.row(key) is none) == (b.guesses.row(key) is none)
-    }
-}
-
-// What a guess says makes no difference to the turnout of any round, and nor does anyone's team.
-pub proof fn goes_by_keys(a: State, b: State, round_id: Str) {
-  require have_same_keys(a, b)
-  claim identical(of(a, round_id), of(b, round_id))
-
-  with_set_aside_goes_by_keys(a, b, round_id, a.rounds.row(round_id)?.set_aside else [])
-}
-
-pub proof fn with_set_aside_goes_by_keys(a: State, b: State, round_id: Str, set_aside: [Text]) {
-  require have_same_keys(a, b)
-  claim identical(with_set_aside(a, round_id, set_aside), with_set_aside(b, round_id, set_aside))
-
-  prove every id: Text { has_begun(a, round_id, id) == has_begun(b, round_id, id) }
-  prove every id: Text {
-    has_finished(a, round_id, id) == has_finished(b, round_id, id)
-  }
-
-  (from_a, from_b) =
-    (with_set_aside(a, round_id, set_aside), with_set_aside(b, round_id, set_aside))
-  same_members_sorted(from_a.finished, from_b.finished, (x, y) => x < y)
-  same_members_sorted(from_a.partway, from_b.partway, (x, y) => x < y)
-}
-
-// Nor does what a guess says decide who would be set aside.
-pub proof fn setting_aside_goes_by_keys(a: State, b: State, accounts: Members, round_id: Str) {
-  require have_same_keys(a, b), identical(a.teams, b.teams)
-  claim identical(to_set_aside(a, accounts, round_id), to_set_aside(b, accounts, round_id))
-
-  prove every id: Text { has_begun(a, round_id, id) == has_begun(b, round_id, id) }
-
-  same_members_sorted(
-    to_set_aside(a, accounts, round_id),
-    to_set_aside(b, accounts, round_id),
-    (x, y) => x < y,
-  )
-}
-
-// Nor does it decide who has guessed before.
-pub proof fn returning_goes_by_keys(a: State, b: State, round_id: Str, earlier_id: Str) {
-  require have_same_keys(a, b)
-  claim returning(a, round_id, earlier_id) == returning(b, round_id, earlier_id)
-
-  goes_by_keys(a, b, round_id)
-  prove every id: Text { has_begun(a, earlier_id, id) == has_begun(b, earlier_id, id) }
 }

@@ -2,6 +2,8 @@
 // the piles, so the findings match the rows.
 part of results
 
+import ./two_states
+
 spec fn are_piles_of(saved: Recount, piles: [Pile]) -> Bool {
   piles.size == saved.wall().size
     and every i, pile in piles { is_pile_of(saved, saved.wall()[i].number, pile) }
@@ -167,12 +169,12 @@ pub spec fn have_same_guesses(
 
 // The results depend on which guesses each sketch got, and not on who made which.
 pub proof fn go_by_the_guesses_alone(a: State, b: State, user: User, round_id: Text) {
-  require access.agree_but_for_guesses(a, b, user)
+  require two_states.agree_but_for_guesses(a, b, user)
   require if turnout.of(a, round_id) returns people {
     have_same_guesses(a, b, user, round_id, people.finished)
   }
 
-  claim if of(user, a, round_id) returns x and of(user, b, round_id) returns y { identical(x, y) }
+  claim two_states.give_same_results_in(a, b, user, round_id)
 
   turnout.goes_by_keys(a, b, round_id)
   if turnout.of(a, round_id) returns people {
@@ -192,7 +194,7 @@ pub proof fn go_by_the_guesses_alone(a: State, b: State, user: User, round_id: T
 
 // Nor do they depend on a guess that's hidden from the user, or that doesn't count.
 pub proof fn go_by_what_counts(a: State, b: State, user: User, round_id: Text) {
-  require access.agree_but_for_guesses(a, b, user)
+  require two_states.agree_but_for_guesses(a, b, user)
   require if turnout.of(a, round_id) returns people {
     every id in people.finished {
       every number: Int {
@@ -204,7 +206,7 @@ pub proof fn go_by_what_counts(a: State, b: State, user: User, round_id: Text) {
     }
   }
 
-  claim if of(user, a, round_id) returns x and of(user, b, round_id) returns y { identical(x, y) }
+  claim two_states.give_same_results_in(a, b, user, round_id)
 
   if turnout.of(a, round_id) returns people {
     prove every number: Int {
@@ -268,12 +270,12 @@ proof fn trading_only_reorders(
 }
 
 pub proof fn ignore_a_trade(a: State, b: State, user: User, trade: Trade, round_id: Text) {
-  require access.agree_but_for_guesses(a, b, user), trade.leads(a, b, user)
+  require two_states.agree_but_for_guesses(a, b, user), trade.leads(a, b, user)
   require if turnout.of(a, trade.round_id) returns counted {
     counted.finished.has(trade.one_id) and counted.finished.has(trade.other_id)
   }
 
-  claim if of(user, a, round_id) returns x and of(user, b, round_id) returns y { identical(x, y) }
+  claim two_states.give_same_results_in(a, b, user, round_id)
 
   if turnout.of(a, round_id) returns people {
     prove every number: Int {
