@@ -73,6 +73,31 @@ pub fn may_take_down(user_id: Str, role: Int, sketch: Sketch) -> Bool {
   sketch.artist_id == user_id or role >= Role.director.rank()
 }
 
+// ## Teams
+// Refusing an answer and setting one aside both go by `artists_teams` and `is_on_one_of`.
+
+// Gives the `names.key` of each team that has work on this wall.
+pub fn artists_teams(db: State, wall: [Sketch]) -> Set<Text> {
+  claim every team_key: Text { result.has(team_key) == has_work_from(db, wall, team_key) }
+
+  // A key takes a while to work out, and many sketches share a team.
+  teams = Set.of(wall.filter_map(sketch => db.teams.get(sketch.artist_id)))
+  Set.of(teams.map(team => names.key(team)))
+}
+
+pub fn is_on_one_of(db: State, user_id: Str, team_keys: Set<Text>) -> Bool {
+  db.teams.get(user_id) is some(own) and team_keys.has(names.key(own))
+}
+
+// What those two have to work out. Only claims use this, so keep it apart from them.
+pub spec fn is_on_an_artists_team(db: State, user_id: Str, round_id: Str) -> Bool {
+  db.teams.row(user_id) is some(own) and has_work_from(db, db.sketches_in(round_id), names.key(own))
+}
+
+spec fn has_work_from(db: State, wall: [Sketch], team_key: Text) -> Bool {
+  wall.any(sketch => db.teams.row(sketch.artist_id) is some(team) and names.key(team) == team_key)
+}
+
 // ## Guesses
 
 // How someone is connected to a round. Only an outsider may answer it.
@@ -81,43 +106,17 @@ pub type Standing = artist | teammate | teamless | outsider
 pub fn standing(db: State, user_id: Str, round_id: Str) -> Standing {
   wall = db.sketches_in(round_id)
   if wall.any(sketch => sketch.artist_id == user_id) { return :artist }
-  own = db.teams.get(user_id) else return :teamless
-  is_teammate = wall.any(
-    sketch => db.teams.get(sketch.artist_id) is some(team) and names.key(team) == names.key(own)
-  )
-
-  if is_teammate { :teammate } else { :outsider }
+  if not db.teams.has(user_id) { return :teamless }
+  if is_on_one_of(db, user_id, artists_teams(db, wall)) { :teammate } else { :outsider }
 }
 
 // The rules would all hold if everyone were refused, so claims use this to say exactly who's let
 // in.
 pub spec fn may_answer(db: State, user_id: Str, round_id: Str) -> Bool {
   db.rounds.row(round_id)?.stage == :guessing
-    and db.teams.row(user_id) is some(own)
-    and db.sketches_in(round_id).all(sketch => {
-      sketch.artist_id != user_id
-        and not (db.teams.row(sketch.artist_id) is some(team) and names.key(team) == names.key(own))
-    })
-}
-
-pub spec fn is_on_an_artists_team(db: State, user_id: Str, round_id: Str) -> Bool {
-  db.teams.row(user_id) is some(own) and db.sketches_in(round_id).any(sketch => {
-    db.teams.row(sketch.artist_id) is some(team) and names.key(team) == names.key(own)
-  })
-}
-
-// Gives their keys, for asking about many people without reading the wall for each.
-pub fn artists_teams(db: State, round_id: Str) -> Set<Text> {
-  claim every id: Text {
-    is_on_one_of(db, id, result) == is_on_an_artists_team(db, id, round_id)
-  }
-
-  teams = db.sketches_in(round_id).filter_map(sketch => db.teams.get(sketch.artist_id))
-  Set.of(teams.map(team => names.key(team)))
-}
-
-pub fn is_on_one_of(db: State, user_id: Str, team_keys: Set<Text>) -> Bool {
-  db.teams.get(user_id) is some(own) and team_keys.has(names.key(own))
+    and db.teams.row(user_id) is not none
+    and db.sketches_in(round_id).all(sketch => sketch.artist_id != user_id)
+    and not is_on_an_artists_team(db, user_id, round_id)
 }
 
 pub fn round_to_answer(db: State, user_id: Str, id: Str) -> Round {

@@ -31,7 +31,7 @@ pub fn to_set_aside(db: State, accounts: Members, round_id: Str) -> List<Text> {
         and (access.is_on_an_artists_team(db, id, round_id) or accounts.get(id)?.disabled == true))
   }
 
-  teams = access.artists_teams(db, round_id)
+  teams = access.artists_teams(db, db.sketches_in(round_id))
   everyone = numbers_answered(db, round_id).keys().sorted()
   prove everyone.strictly_sorted((a, b) => a < b)
   prove every id: Text { everyone.has(id) == has_begun(db, round_id, id) }
