@@ -4,7 +4,12 @@ import unicode
 // Two names have one key if they differ only in case, in their spacing, in characters that don't
 // show, in how a letter was encoded, or in the kind of an apostrophe, a double quote or a dash. A
 // page can't show those differences, or readers ignore them. Accents still count.
-pub fn key(name: Str) -> Text { as_it_reads(unicode.name_key(name)) }
+pub fn key(name: Str) -> Text { as_it_reads(old_key(name)) }
+
+// What earlier releases went by. It only overlooks case, the spaces around a name and how an accent
+// was encoded. Only the rule in team_spelling.stet should compare by it, for the sake of saved
+// rows.
+pub fn old_key(name: Str) -> Text { unicode.name_key(name) }
 
 fn as_it_reads(name: Str) -> Text {
   var visible = ""

@@ -1,5 +1,4 @@
 // What each change to the saved rows has to keep to. src/state.stet names these and runs them.
-import unicode
 import server/members { Members }
 import ./access
 import ./account_roles { Role }
@@ -254,20 +253,4 @@ pub fn matches_its_original(db: State, key: (Text, Int)) -> Bool {
     and access.intent(db, artist_id, key.0, key.1) is some(now)
     and access.intent(db, artist_id, earlier_id, original) is some(was)
     and names.key(now.role) == names.key(was.role)
-}
-
-// This reads every team, so it's skipped unless one was saved.
-pub fn teams_have_one_spelling(before: State, after: State) -> Bool {
-  claim if result and before.teams.size() == 0 { after.spells_each_team_one_way() }
-
-  is_unchanged = after.teams.all_changes(before.teams, (_, _, team) => team is none)
-  (is_unchanged and before.teams.size() > 0) or has_one_spelling_each(after)
-}
-
-fn has_one_spelling_each(db: State) -> Bool {
-  claim if result { db.spells_each_team_one_way() }
-
-  teams = db.teams.all().values()
-  spellings = Map.of(teams, team => (unicode.name_key(team), team))
-  teams.all(team => spellings.get(unicode.name_key(team)) == team)
 }

@@ -1,6 +1,5 @@
 // What the server saves. Rows are held in memory, and each change is synced to a log on disk before
 // the reply is sent.
-import unicode
 import server/attachments
 import server/members
 import server/private_rows { Private }
@@ -9,6 +8,7 @@ import server/store
 import ./account_roles { Role }
 import ./rows { Guess, Intent, Mark, Round, Sketch, TeamName, UserName }
 import ./rules
+import ./team_spelling
 
 pub type State {
   // By user id. Show these to others, and not email addresses.
@@ -59,24 +59,6 @@ pub fn State.sketches_in(self, round_id: Str) -> List<Sketch> {
   @sketches.all().under(round_id).values()
 }
 
-// This goes by `unicode.name_key`, since a release won't start on rows that break it, and saved
-// teams may differ in what only `names.key` overlooks. Those are still one team.
-pub spec fn State.spells_each_team_one_way(self) -> Bool {
-  every one: Text {
-    every other: Text {
-      if @teams.row(one) is some(a) and @teams.row(other) is some(b) { are_same_or_distinct(a, b) }
-    }
-  }
-}
-
-pub spec fn are_same_or_distinct(a: TeamName, b: TeamName) -> Bool {
-  if unicode.name_key(a) returns a_key and unicode.name_key(b) returns b_key {
-    a == b or a_key != b_key
-  }
-}
-
-pub proof fn new_state_spells_each_team_one_way() { claim State {}.spells_each_team_one_way() }
-
 pub const database = saved_state.Database<State>.new()
 
 // Users sign in with an email address that they've shown is theirs. Their session is in a cookie.
@@ -113,7 +95,9 @@ pub State is saved_state.Stored {
 
     // `invariants` tests this, and here it's proved that no mutation fails that test.
     if not tx.skips_proof {
-      proved require if before.spells_each_team_one_way() { after.spells_each_team_one_way() }
+      proved require if team_spelling.is_unique_by_old_key(before) {
+        team_spelling.is_unique_by_old_key(after)
+      }
     }
 
     directed =
@@ -204,11 +188,11 @@ pub State is saved_state.Stored {
       checks.keeps_rule("no round lists a role twice", rules.roles_are_listed_once(before, after))
     proved require listed_once
 
-    spelled = rules.teams_have_one_spelling(before, after)
+    spelled = team_spelling.stays_unique_by_old_key(before, after)
     checks.guard_rule("a team is spelled one way", spelled)
     prove if checks.have_passed() { spelled }  // The proof for a start needs this.
-    proved require if before.spells_each_team_one_way() and checks.have_passed() {
-      after.spells_each_team_one_way()
+    proved require if team_spelling.is_unique_by_old_key(before) and checks.have_passed() {
+      team_spelling.is_unique_by_old_key(after)
     }
   }
 }

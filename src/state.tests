@@ -341,7 +341,7 @@ fn with_two_spellings(stage: Stage) -> State {
 
 test "a closed round keeps its results, though its teams and its roles now read the same" {
   saved = with_two_spellings(:closed)
-  expect rules.teams_have_one_spelling(State {}, saved)
+  expect team_spelling.stays_unique_by_old_key(State {}, saved)
   expect rules.roles_are_listed_once(State {}, saved)
 
   report = results.of(backend.fake_user("cy"), saved, "r") else panic("it's closed")

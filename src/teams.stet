@@ -4,7 +4,8 @@ import unicode
 import server/backend { Staff, Tx, User }
 import ./names
 import ./rows { TeamName }
-import ./state { State, are_same_or_distinct }
+import ./state { State }
+import ./team_spelling
 
 // The teams that anyone is on, in alphabetical order.
 export query list(_user: User, db: State) -> List<Text> {
@@ -48,16 +49,23 @@ export mutation correct(
 // Someone who types "audio " joins those who are already on "Audio", and is shown as they are.
 fn usual_spelling(db: State, typed: TeamName, person_id: Str) -> TeamName {
   claim names.key(result) == names.key(trimmed(typed))
-  claim if db.spells_each_team_one_way() {
+  claim if team_spelling.is_unique_by_old_key(db) {
     every id: Text {
-      if id != person_id and db.teams.row(id) is some(team) { are_same_or_distinct(team, result) }
+      if id != person_id and db.teams.row(id) is some(team) {
+        team_spelling.are_equal_or_differ_by_old_key(team, result)
+      }
     }
   }
 
   name = trimmed(typed)
   wanted = names.key(name)
   for (id, team) in db.teams.all().to_list() {
+    prove db.teams.row(id) == team
     if id != person_id and names.key(team) == wanted { return team }
+  }
+
+  prove every id: Text {
+    if id != person_id and db.teams.row(id) is some(team) { names.key(team) != wanted }
   }
 
   name
