@@ -4,6 +4,7 @@ import ../../src/results { ConfusedPair, Magnet, MixUp, Results }
 import ../../src/rows { Thresholds }
 import ./matrix_rows
 import ./paper { Paper }
+import ./wording
 
 pub view Findings(results: Results, thresholds: Thresholds) {
   live how_often = if thresholds.times == 1 {
@@ -58,7 +59,7 @@ view PairSide(results: Results, mix_up: MixUp) {
   <div class="side">
     <Paper card={outcome.card}/>
     <div>
-      <h3><a href="#sketch-{mix_up.number}">"No. {mix_up.number}, {mix_up.role}"</a></h3>
+      <h3><a href="#sketch-{mix_up.number}">{wording.sketch(mix_up.number, mix_up.role)}</a></h3>
       <p>
         "Taken for " <strong>{mix_up.taken_for}</strong> " by {mix_up.times} of {results.counted}"
       </p>

@@ -2,7 +2,8 @@
 import icons { Icon }
 import extra/data_table
 import ../../src/results { Results }
-import ./matrix_rows { MatrixRow, percent }
+import ./matrix_rows { MatrixRow }
+import ./percentages { percent }
 
 pub view Matrix(results: Results) {
   var is_by_role = false

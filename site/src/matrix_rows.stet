@@ -1,6 +1,7 @@
 // The rows and columns of the table of intended roles against guesses.
 import fields
 import ../../src/results { Outcome, Results }
+import ./percentages { percent }
 
 // One sketch, or all those that are meant as one role. `counts` has a number for each column, and
 // `confused_with` the roles of the sketches that these are paired with.
@@ -63,10 +64,3 @@ pub fn wrong_guesses(results: Results, role: Str) -> Int {
     .filter(outcome => outcome.intent.role != role)
     .sum(outcome => outcome.counts[role])
 }
-
-// Rounds to the nearest, and gives 0 if there's nothing to take a share of.
-pub fn percent(part: Int, whole: Int) -> Int {
-  if whole == 0 { 0 } else { (200 * part + whole) / (2 * whole) }
-}
-
-expect [percent(1, 3), percent(2, 3), percent(1, 8), percent(0, 0)] == [33, 67, 13, 0]

@@ -3,6 +3,8 @@ import editing { Draft }
 import widgets/menus
 import ../../src/redraws { Original }
 import ../../src/sketches { IntentAndMark }
+import ./paper { picture_address }
+import ./wording
 
 // `number` is that of the new sketch, and `start` is what its form began with. This shows nothing
 // to someone who has no original to choose.
@@ -79,11 +81,11 @@ view Choice(original: Original) {
   <span class="choice">
     <span class="thumbnail" aria-hidden="true">
       if original.card.picture_id is some(id) {
-        <img src="/pictures/{@pin.round_id}/{id}" alt="" loading="lazy"/>
+        <img src={picture_address(@pin.round_id, id)} alt="" loading="lazy"/>
       }
     </span>
     <span>
-      "No. {@pin.number}, {original.intent.role}"
+      {wording.sketch(@pin.number, original.intent.role)}
       if original.listed_as is none { <small>" This round doesn't list that role."</small> }
     </span>
   </span>

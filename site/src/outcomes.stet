@@ -2,8 +2,9 @@
 import ../../src/confusion { Verdict }
 import ../../src/guessing { Answer }
 import ../../src/results { Outcome, Results }
-import ./matrix_rows { percent }
 import ./paper { Paper }
+import ./percentages { percent }
+import ./wording
 
 pub view Outcomes(results: Results, answers: List<Answer>) {
   live own_first = results.outcomes.sorted_by(outcome => not outcome.card.is_mine)
@@ -34,7 +35,7 @@ view OutcomeCard(outcome: Outcome, counted: Int, own_guess: Text?) {
     <div class="reading">
       <header>
         <div>
-          <h3>"No. {@card.pin.number}, {@intended}"</h3>
+          <h3>{wording.sketch(@card.pin.number, @intended)}</h3>
           <small class="muted">
             if @card.is_mine { "Yours" } else { "By {@card.artist else ""}" }
           </small>

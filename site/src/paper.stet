@@ -4,12 +4,16 @@ import extra/zoomable { Zoomable }
 import widgets/dialog
 import ../../src/sketches { Card }
 
+pub fn picture_address(round_id: Str, picture_id: Str) -> Url {
+  "/pictures/{round_id}/{picture_id}"
+}
+
 pub view Paper(card: Card) {
   var is_enlarged = false
   live number = card.pin.number
 
   if card.picture_id is some(id) {
-    address: Url = "/pictures/{card.pin.round_id}/{id}"
+    address = picture_address(card.pin.round_id, id)
     <button
       type="button"
       class="plain paper"

@@ -6,8 +6,8 @@ import ../../src/results { Results }
 import ../../src/rounds { Summary }
 import ./findings { Findings }
 import ./matrix { Matrix }
-import ./matrix_rows { percent }
 import ./outcomes { Outcomes }
+import ./percentages { percent }
 import ./since_last_pass { SinceLastPass }
 import ./spreadsheet
 

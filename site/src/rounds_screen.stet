@@ -5,6 +5,7 @@ import ../../src/account
 import ../../src/rounds { Summary }
 import ../../src/rows { Stage }
 import ./layout { Shell }
+import ./paper { picture_address }
 import ./welcome { HowItWorks }
 
 // What needs someone's attention comes first.
@@ -90,7 +91,7 @@ view Cover(round: Summary) {
     for sketch in round.cover key sketch.number {
       <span>
         if sketch.picture_id is some(id) {
-          <img src="/pictures/{round.id}/{id}" alt="" loading="lazy"/>
+          <img src={picture_address(round.id, id)} alt="" loading="lazy"/>
         } else {
           "{sketch.number}"
         }

@@ -3,6 +3,7 @@ import icons { Icon }
 import ../../src/comparison { EarlierPair, Finding, Redraw, Retest }
 import ../../src/passes { Comparison }
 import ./versions { ChangeBadge, VersionFigure }
+import ./wording
 
 pub view SinceLastPass(comparison: Comparison) {
   <section class="since">
@@ -44,7 +45,7 @@ view RedrawCard(redraw: Redraw) {
 
   <li class="card redraw">
     <header>
-      <h4>"No. {@card.pin.number}, {@card.intent?.role else ""}"</h4>
+      <h4>{wording.sketch(@card.pin.number, @card.intent?.role else "")}</h4>
       <ChangeBadge change={redraw.change}/>
     </header>
     <VersionFigure version={redraw.before}>"Was No. {redraw.before.card.pin.number}"</VersionFigure>
@@ -54,10 +55,8 @@ view RedrawCard(redraw: Redraw) {
 }
 
 view EarlierPairCard(earlier: EarlierPair) {
-  (first, second) = (earlier.pair.first, earlier.pair.second)
-
   <li class="card earlier-pair">
-    <h4>"No. {first.number}, {first.role}, and No. {second.number}, {second.role}"</h4>
+    <h4>{wording.pair(earlier.pair)}</h4>
     if earlier.retests.is_empty() { <p><span class="badge finding">"not retested"</span></p> }
     for retest in earlier.retests key "{retest.first.number} {retest.second.number}" {
       <RetestLine retest={retest}/>

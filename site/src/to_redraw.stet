@@ -31,7 +31,7 @@ view ReminderCard(reminder: Reminder, on.redraw: IntentAndMark) {
   <li class="card reminder">
     <Paper card={@card}/>
     <div class="about">
-      <h3>"No. {@card.pin.number}, {@card.intent?.role else ""}"</h3>
+      <h3>{wording.sketch(@card.pin.number, @card.intent?.role else "")}</h3>
       <small>"{reminder.version.right} of {reminder.version.counted} read it right"</small>
       if reminder.redrawn_as.is_empty() {
         <p class="progress warning">"not redrawn yet"</p>
@@ -54,10 +54,8 @@ view ReminderCard(reminder: Reminder, on.redraw: IntentAndMark) {
 }
 
 view PairLine(line: PairReminder) {
-  (first, second) = (line.pair.first, line.pair.second)
-
   <li>
-    "No. {first.number}, {first.role}, and No. {second.number}, {second.role}: "
+    "{wording.pair(line.pair)}: "
     match line.outlook {
       :will_be_retested => <strong class="outlook success">"will be retested"</strong>
       :waiting_for(numbers) => <strong class="outlook warning">

@@ -1,4 +1,14 @@
-// Lists, as they're written in a sentence.
+// How the page writes sketches and lists in its text.
+import ../../src/results { ConfusedPair }
+
+pub fn sketch(number: Int, role: Str) -> Text { "No. {number}, {role}" }
+
+expect sketch(1, "Healer") == "No. 1, Healer"
+
+pub fn pair(confused: ConfusedPair) -> Text {
+  ConfusedPair { first, second } = confused
+  "{sketch(first.number, first.role)}, and {sketch(second.number, second.role)}"
+}
 
 pub fn listed(items: [Text]) -> Text {
   if items.size < 2 { return items.join("") }
