@@ -17,19 +17,20 @@ pub view OriginalField(
   live originals = Server.redraws.originals(round_id)
   live marked = @intent.redraw_of.value()
   live chosen = @originals?.first_where(it => it.card.pin.number == @marked)
-
-  // Clues that were only filled in give way to the next original's. Those that the form began with
-  // count as filled in if they're their own original's, word for word.
-  live started_from = @originals?.first_where(
-    it => it.card.pin.number == start?.redraw_of and it.intent.clues == start?.clues
-  )
   var last_filled: Text? = none
-  live filled_clues = @last_filled else Text(@started_from?.intent.clues else "")
+
+  // Whether the next original's clues may replace these. Until this field has filled any in, those
+  // that the form began with count as filled in if they're their original's, word for word.
+  fn are_filled_in(clues: Str) -> Bool {
+    if @last_filled is some(filled) { return clues == filled }
+    original = @originals?.first_where(it => it.card.pin.number == start?.redraw_of)
+    clues == start?.clues and clues == original?.intent.clues
+  }
 
   fn choose(original: Original) {
     @intent.redraw_of.set(original.card.pin.number)
     if original.listed_as is some(role) { @intent.role.set(role) }
-    if @intent.clues.text().is_blank() or @intent.clues.text() == @filled_clues {
+    if @intent.clues.text().is_blank() or are_filled_in(@intent.clues.text()) {
       @intent.clues.set(original.intent.clues)
       @last_filled = original.intent.clues
     }
