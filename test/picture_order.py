@@ -73,6 +73,17 @@ def check_a_quick_replacement(wall):
     assert (found := widths(wall)) == [300, None, None, None], found
 
 
+def check_fallbacks(wall):
+    """Pins two sketches before the form has refused their last two pictures, and gives the second
+    another while those are still being read."""
+    wall.tab.run(READ_SLOWLY)
+    unreadable = ("3000.png", damaged(plain(10)))
+    for number in [5, 6]:
+        wall.pin(number, [("0.png", plain(20)), ("0.png", plain(50)), unreadable, unreadable])
+    wall.choose(6, "0.png", plain(60))
+    assert (found := widths(wall)[4:]) == [50, 60], found
+
+
 def check_any_steps_at_any_speed(wall):
     """Each time, this pins a sketch and then changes its picture and the last one's."""
     draw, unused_widths = random.Random(1), iter(range(10, 1_000))
@@ -106,12 +117,13 @@ def main():
             with closing(Wall(director, ann, cy, 4)) as wall:
                 check(wall, *arguments)
 
-        with ThreadPoolExecutor(5) as pool:
+        with ThreadPoolExecutor(6) as pool:
             checks = [
                 pool.submit(run, check_on_a_slow_line, "replace", 300),
                 pool.submit(run, check_on_a_slow_line, "remove", None),
                 pool.submit(run, check_on_a_slow_line, "damage", WRONG_WIDTH),
                 pool.submit(run, check_a_quick_replacement),
+                pool.submit(run, check_fallbacks),
                 pool.submit(run, check_any_steps_at_any_speed),
             ]
         for check in checks:

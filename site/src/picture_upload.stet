@@ -10,6 +10,20 @@ import ./shrink
 
 pub const picture_types = "image/png,image/jpeg"
 
+// `replaced` has the files that were chosen before this one in the pinning form, oldest first.
+pub data ChosenPicture { file: File, replaced: List<File> = [] }
+
+fn ChosenPicture.replaced_by(self, file: File) -> ChosenPicture {
+  ChosenPicture { file, replaced: @replaced + [@file] }
+}
+
+// Gives the picture that stands if this one is refused.
+fn ChosenPicture.fallback(self) -> ChosenPicture? {
+  var replaced = @replaced
+  file = try replaced.pop()
+  ChosenPicture { file, replaced }
+}
+
 var last_turn = Turn { tab_id: Random.below(2.pow(53)), number: 0 }
 
 // Take a turn before waiting for anything, so that it's the artist's order that the server keeps.
@@ -18,27 +32,25 @@ fn next_turn() -> Turn {
   @last_turn
 }
 
-// Sends the last of these files, or the one before it if that's refused, and so on. This is at the
+pub action send(pin: Pin, chosen: ChosenPicture) { send_in_turn(pin, chosen, next_turn()) }
+
+// A fallback takes over the refused picture's turn, so it can't undo a later choice. This is at the
 // top of a file so that it goes on after the dialog that began it has closed.
-pub action send(pin: Pin, files: List<File>) {
+action send_in_turn(pin: Pin, chosen: ChosenPicture, turn: Turn) {
   overlap if running
 
-  var choices = List<(File, Turn)>()
-  for file in files { choices.push((file, next_turn())) }
-  for (file, turn) in choices.reversed() {
-    var is_refused = false
-    _ = await uploads.send(file, () => {
-      await send_one(pin, file, turn) catch error {
-        is_refused = error.kind is :invalid
-        fail error
+  _ = await uploads.send(chosen.file, () => {
+    await shrink_and_save(pin, chosen.file, turn) catch error {
+      if error.kind is :invalid and chosen.fallback() is some(earlier) {
+        send_in_turn(pin, earlier, turn)
       }
-    }, group: pin.round_id)
 
-    if not is_refused { return }
-  }
+      fail error  // The list of uploads shows it.
+    }
+  }, group: pin.round_id)
 }
 
-fn send_one(pin: Pin, file: File, turn: Turn) {
+fn shrink_and_save(pin: Pin, file: File, turn: Turn) {
   picture = await shrink.picture(file) else fail calls.invalid(damaged)
   await Server.pictures.set(pin, picture, turn)
 }
@@ -49,28 +61,30 @@ pub action remove(pin: Pin) {
   await Server.pictures.remove(pin, next_turn())
 }
 
-// Holds the pictures that were chosen, in order, until their sketch has been pinned.
-pub view PictureField(edit files: List<File>) {
+// Holds a picture until its sketch has been pinned.
+pub view PictureField(edit picture: ChosenPicture?) {
   var is_refused = false
 
-  // `send` would refuse a damaged picture too, but the form should show the one that will stay.
+  // `send` would reach the same fallback, but the form should show the picture that will stay.
   action choose(chosen: File?) {
     restart if running
 
-    @files.push(chosen else return)
+    file = chosen else return
+    @picture = @picture?.replaced_by(file) else ChosenPicture { file }
     @is_refused = false
-    while @files.size > 1 and await shrink.picture(@files[@files.size - 1]) is none {
-      _ = @files.pop()
+    while @picture is some(latest) and latest.fallback() is some(earlier) {
+      if await shrink.picture(latest.file) is not none { return }
+      @picture = earlier
       @is_refused = true
     }
   }
 
   <uploads.DropZone class="picture-field" on.files={choose(value.first())}>
-    if @files.last() is some(chosen) { <img file={chosen} alt="The picture that you chose"/> }
+    if @picture?.file is some(chosen) { <img file={chosen} alt="The picture that you chose"/> }
     <div>
       <uploads.FileButton accept={picture_types} multiple={false} on.files={choose(value.first())}>
         <Icon name={icons.image}/>
-        if @files.is_empty() { "Add a picture" } else { "Choose another" }
+        if @picture is none { "Add a picture" } else { "Choose another" }
       </uploads.FileButton>
       <small>"Optional. Drop or paste a PNG or a JPEG."</small>
       if @is_refused { <p class="danger" role="alert">{damaged}</p> }

@@ -5,7 +5,7 @@ import ../../src/rows { RoleList }
 import ../../src/sketches { Card, IntentAndMark, Pin }
 import ./layout { Field }
 import ./original_field { OriginalField }
-import ./picture_upload { PictureField }
+import ./picture_upload { ChosenPicture, PictureField }
 
 // `preset` is for a redraw whose original has been chosen already.
 pub view PinDialog(
@@ -19,7 +19,7 @@ pub view PinDialog(
   var number: Int? = first_free_number(cards)
   var draft =
     Draft<IntentAndMark>.blank().preset((edit new) => if preset is some(intent) { new.set(intent) })
-  var pictures = List<File>()
+  var picture: ChosenPicture? = none
 
   <dialog.Dialog aria-label="New sketch" on.close={on.close()}>
     <form
@@ -27,7 +27,7 @@ pub view PinDialog(
       key={round_id}
       on.submit={
         pin = await Server.sketches.pin(round_id, form)
-        picture_upload.send(pin, @pictures)
+        if @picture is some(chosen) { picture_upload.send(pin, chosen) }
         form.reset()
         on.close()
       }
@@ -39,7 +39,7 @@ pub view PinDialog(
       </div>
       <OriginalField intent={edit @draft} round_id={round_id} number={@number} start={preset}/>
       <IntentFields intent={edit @draft} roles={roles}/>
-      <PictureField files={edit @pictures}/>
+      <PictureField picture={edit @picture}/>
       <footer>
         <button class="primary">"Pin it"</button>
         <button type="button" on.click={on.close()}>"Cancel"</button>

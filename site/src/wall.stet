@@ -5,7 +5,7 @@ import widgets/dialog
 import ../../src/rounds { Summary }
 import ../../src/sketches { Card }
 import ./paper { Paper }
-import ./picture_upload { picture_types }
+import ./picture_upload { ChosenPicture, picture_types }
 import ./sketch_dialogs { IntentDialog }
 
 pub view Wall(round: Summary, cards: List<Card>) {
@@ -95,7 +95,7 @@ view PictureButtons(card: Card) {
     data-tip={if @has_picture { "Replace the picture" } else { "Add a picture" }}
     accept={picture_types}
     multiple={false}
-    on.files={picture_upload.send(card.pin, value)}
+    on.files={for file in value { picture_upload.send(card.pin, ChosenPicture { file }) }}
   >
     <Icon name={if @has_picture { icons.image_up } else { icons.image_plus }}/>
   </uploads.FileButton>
