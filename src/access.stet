@@ -65,6 +65,10 @@ pub fn may_know_artist(user: User, stage: Stage, sketch: Sketch) -> Bool {
   stage is :closed or sketch.artist_id == user.id or is_director(user)
 }
 
+pub fn has_work_on(wall: [Sketch], user_id: Str) -> Bool {
+  wall.any(sketch => sketch.artist_id == user_id)
+}
+
 pub fn check_is_artist(user_id: Str, sketch: Sketch) {
   if sketch.artist_id != user_id { fail calls.forbidden("Only its artist can change a sketch.") }
 }
@@ -80,8 +84,14 @@ pub fn may_take_down(user_id: Str, role: Int, sketch: Sketch) -> Bool {
 pub fn artists_teams(db: State, wall: [Sketch]) -> Set<Text> {
   claim every team_key: Text { result.has(team_key) == has_work_from(db, wall, team_key) }
 
-  // A key takes a while to work out, and many sketches share a team.
-  teams = Set.of(wall.filter_map(sketch => db.teams.get(sketch.artist_id)))
+  // Many sketches share an artist, and many artists a team, so each is only looked at once.
+  artists = Set.of(wall.map(sketch => sketch.artist_id[..]))
+  teams = Set.of(artists.filter_map(id => db.teams.get(id)))
+  prove every team in teams { wall.any(sketch => db.teams.row(sketch.artist_id) == team) }
+  prove every sketch in wall {
+    if db.teams.row(sketch.artist_id) is some(team) { teams.has(team) }
+  }
+
   Set.of(teams.map(team => names.key(team)))
 }
 
@@ -105,7 +115,7 @@ pub type Standing = artist | teammate | teamless | outsider
 
 pub fn standing(db: State, user_id: Str, round_id: Str) -> Standing {
   wall = db.sketches_in(round_id)
-  if wall.any(sketch => sketch.artist_id == user_id) { return :artist }
+  if has_work_on(wall, user_id) { return :artist }
   if not db.teams.has(user_id) { return :teamless }
   if is_on_one_of(db, user_id, artists_teams(db, wall)) { :teammate } else { :outsider }
 }

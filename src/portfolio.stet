@@ -37,7 +37,7 @@ fn entries(user: User, db: State) -> List<Entry> {
 }
 
 fn works_in(user: User, db: State, id: Text, round: Round) -> List<Entry> {
-  if access.standing(db, user.id, id) is not :artist { return [] }
+  if not access.has_work_on(db.sketches_in(id), user.id) { return [] }
   own_works(round, sketches.wall(user, db, id), results.of(user, db, id)) catch _ {
     panic("neither refuses a round that exists")
   }

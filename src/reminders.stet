@@ -56,7 +56,7 @@ export query mine(user: User, db: State, round_id: Text) -> ToRedraw {
   round = access.round(db, round_id)
   if round.stage is not :pinning { return ToRedraw {} }
   earlier_id = round.follows else return ToRedraw {}
-  if access.standing(db, user.id, earlier_id) is not :artist { return ToRedraw {} }
+  if not access.has_work_on(db.sketches_in(earlier_id), user.id) { return ToRedraw {} }
 
   before = results.of(user, db, earlier_id) else panic("only a closed round is followed")
   to_redraw(before, round, sketches.wall(user, db, round_id))

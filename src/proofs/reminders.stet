@@ -10,4 +10,9 @@ pub proof fn go_by_the_results(a: State, b: State, user: User, round_id: Text) {
   claim if mine(user, a, round_id) returns x and mine(user, b, round_id) returns y {
     identical(x, y)
   }
+
+  prove if sketches.wall(user, a, round_id) returns x
+      and sketches.wall(user, b, round_id) returns y {
+    identical(x, y)
+  }
 }
