@@ -189,6 +189,13 @@ pub proof fn go_by_the_guesses_alone(a: State, b: State, user: User, round_id: T
         guesses_for(b, user.id, round_id, number, people.finished),
       )
     }
+
+    prove every card: Card {
+      if pile_for(a, user.id, round_id, card, people.finished) returns x
+          and pile_for(b, user.id, round_id, card, people.finished) returns y {
+        identical(x, y)
+      }
+    }
   }
 }
 
