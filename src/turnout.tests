@@ -1,16 +1,15 @@
 // Who counts in a round, as teams and accounts change around its closing.
-import calls
 import test_tabs { css }
 import server/scenarios { TestClient, becomes_true, kill, start }
 import ./account { signed_in }
 import ./directing { Progress }
 import ./guessing
 import ./main { play }
-import ./results
 import ./studio {
   Scene, answer, close_guessing, move_to, new_round, on_team, open_guessing, pin, results_for,
   round_tab, set_disabled,
 }
+import ./results
 
 with scenarios
 
